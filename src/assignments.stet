@@ -1,0 +1,166 @@
+// The teacher's list of assignments, and which of them a loosely named file belongs to.
+import unicode
+import ./words { Word }
+
+// `title` names the marking folder. `names` are the title and what else pupils may call it.
+pub type Assignment { pub readonly title: Text, names: List<Name> }
+
+// A file has to have each phrase of a name, in any order. A phrase is a word with the numbers that
+// go with it, so that "homework 3 page 5" doesn't have the name "Homework 5".
+type Name { phrases: List<List<Word>> }
+
+pub table Mistake | message: LogLine {
+  bad_title       | "a title names a folder, so it can't have a / or begin with a dot"
+  empty_name      | "each name needs a letter or a digit"
+  repeated_title  | "this title is already listed"
+}
+
+pub data BadLine { number: Int, mistake: Mistake }
+
+BadLine is Shown {
+  fn text(self) -> LogLine { "line {@number} of assignments.txt: {@mistake.message}" }
+}
+
+// Reads lines such as "Дроби = fractions, дз 5".
+pub fn parse(text: Str) -> List<Assignment> {
+  var listed = List<Assignment>()
+  for index, line in text.lines() {
+    entry = unicode.trim(line)
+    if entry.is_empty() or entry.starts_with("#") { continue }
+    assignment = parse_line(entry) catch mistake { fail BadLine { number: index + 1, mistake } }
+    if find(listed, assignment.title) is not none {
+      fail BadLine { number: index + 1, mistake: :repeated_title }
+    }
+
+    listed.push(assignment)
+  }
+
+  listed
+}
+
+fn parse_line(line: Str) -> Assignment {
+  (before, others) = line.cut('=')
+  title = unicode.trim(before)
+  if title.contains("/") or title.starts_with(".") { fail Mistake.bad_title }
+
+  var names = names_from(title)
+  for other in (others else "").split(',') {
+    if not other.is_blank() { names.append(names_from(other)) }
+  }
+
+  Assignment { title, names }
+}
+
+// Returns the name as it's written, and with its words run together, as in "mysummer".
+fn names_from(text: Str) -> List<Name> {
+  apart = words.split(text)
+  if apart.is_empty() { fail Mistake.empty_name }
+
+  var together = List<Word>()
+  for word in apart {
+    if not word.is_number and edit together.last() is some(last) and not last.is_number {
+      last.text.add(word.text)
+    } else {
+      together.push(word)
+    }
+  }
+
+  if together.size == apart.size { [name_of(apart)] } else { [name_of(apart), name_of(together)] }
+}
+
+fn name_of(all: [Word]) -> Name {
+  var phrases = List<List<Word>>()
+  for word in all {
+    if edit phrases.last() is some(phrase) and (word.is_number or are_numbers(phrase)) {
+      phrase.push(word)
+    } else {
+      phrases.push([word])
+    }
+  }
+
+  Name { phrases }
+}
+
+fn are_numbers(phrase: [Word]) -> Bool { phrase.all(word => word.is_number) }
+
+// Finds an assignment by its title, in any case.
+pub fn find(listed: [Assignment], title: Str) -> Text? {
+  key = unicode.name_key(title)
+  listed.first_where(assignment => unicode.name_key(assignment.title) == key)?.title
+}
+
+// The words of a file's folders and of its own name. `spelled_out` reads "homework 5, 6" as
+// "homework 5, homework 6", which is only one of the things that it may mean.
+pub type Clues { plain: List<List<Word>>, spelled_out: List<List<Word>> }
+
+// `path` is below the pupil's folder, and has no extension.
+pub fn Clues.new(path: Str) -> Clues {
+  plain = path.split('/').map(part => words.split(part))
+  Clues { plain, spelled_out: plain.map(part => spell_out_lists(part)) }
+}
+
+const words_for_and: List<Text> = ["i", "ta", "and", "und", "et"]
+
+fn spell_out_lists(part: [Word]) -> List<Word> {
+  var spelled_out = List<Word>(), subject: Word? = none
+  for at, word in part {
+    if word.is_number and continues_list(part[..at], word) and subject is some(repeated) {
+      spelled_out.push(repeated)
+    }
+
+    if not word.is_number and not words_for_and.has(word.text) { subject = word }
+    spelled_out.push(word)
+  }
+
+  spelled_out
+}
+
+fn continues_list(before: [Word], number: Word) -> Bool {
+  last = before.last() else return false
+  if words_for_and.has(last.text) { return before.size > 1 and before[before.size - 2].is_number }
+  is_higher = (number.text.size, number.text[..]) > (last.text.size, last.text[..])
+  last.is_number and (number.gap is "," | "+" | "&" or (number.gap == "-" and is_higher))
+}
+
+// Numbers with no word have to begin the part, or every date and page number would count.
+fn has_phrase(part: [Word], phrase: [Word]) -> Bool {
+  for start in 0..=part.size - phrase.size {
+    if every at in 0..phrase.size { phrase[at].is_like(part[start + at]) } { return true }
+    if are_numbers(phrase) { break }
+  }
+
+  false
+}
+
+fn Assignment.is_named_in(self, parts: [List<Word>]) -> Bool {
+  @names.any(name => name.phrases.all(phrase => parts.any(part => has_phrase(part, phrase))))
+}
+
+fn Assignment.fits(self, clues: Clues) -> Bool { @is_named_in(clues.plain) }
+
+fn Assignment.could_fit(self, clues: Clues) -> Bool {
+  claim if @fits(clues) { result }
+
+  @fits(clues) or @is_named_in(clues.spelled_out)
+}
+
+// `unsure` has the titles that the file could belong to, which may be none.
+pub type Match = sure(title: Text) | unsure(titles: List<Text>)
+
+pub fn match_file(listed: [Assignment], clues: Clues) -> Match {
+  // A file is only matched to an assignment that it fits, and if it could fit no other.
+  claim if result is :sure(title) {
+    listed.any(each => each.title == title and each.fits(clues))
+      and listed.all(each => each.title == title or not each.could_fit(clues))
+  }
+
+  // The teacher isn't asked about a file that plainly belongs to one assignment.
+  claim if listed.count(each => each.could_fit(clues)) == 1
+      and listed.any(each => each.fits(clues)) {
+    result is :sure(_)
+  }
+
+  candidates = listed.filter(each => each.could_fit(clues))
+  if candidates is [only] and only.fits(clues) { return :sure(only.title) }
+  :unsure(candidates.map(each => each.title))
+}
