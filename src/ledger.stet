@@ -1,0 +1,18 @@
+// What the program remembers between runs: each attempt that it has collected.
+import json { Json }
+
+// The SHA-256 of a file, in hex. Files are told apart by this, since names and times change.
+pub type Digest = Text
+
+// One file of an attempt. `path` is where it was found in the pupil's folder.
+pub data Page { path: Text, digest: Digest, modified: Moment }
+
+// `number` counts one pupil's attempts at one assignment.
+pub data Attempt { pupil: Text, assignment: Text, number: Int, pages: List<Page> }
+
+// The attempts are in the order that they were collected.
+pub type Ledger { pub readonly attempts: List<Attempt> = [] }
+
+pub Ledger is Json { is_saved = true }
+
+pub fn Ledger.new() -> Ledger { Ledger {} }
