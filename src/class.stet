@@ -16,6 +16,7 @@ import ./ledger { Ledger }
 const assignments_file = "assignments.txt"
 const own_folder = ".homework"
 const ledger_file = ".homework/ledger.json"
+const digests_file = ".homework/digests.json"
 
 const sample_assignments = """
   # One assignment on each line. After an = sign, list what else pupils may call it:
@@ -66,3 +67,9 @@ pub fn Class.read_ledger(self) -> Ledger {
     fail error.other("{@top.name_of(ledger_file)} is damaged: {reason}")
   }
 }
+
+pub fn Class.read_digests(self) -> List<u8> {
+  @top.read(digests_file) catch io.Error { reason: :missing, .. } { [] }
+}
+
+pub fn Class.save_digests(self, saved: Str) { @top.save(digests_file, saved, durable: false) }

@@ -1,0 +1,39 @@
+// What a run has to tell the teacher.
+import io
+import printf
+import tasks
+
+pub table Kind | prefix: Str {
+  done         | ""
+  to_place     | "to place: "
+  waiting      | "waiting: "
+  left_alone   | "left alone: "
+  failed       | "failed: "
+}
+
+pub data Note { kind: Kind, text: Text }
+
+pub type Report { pub readonly notes: List<Note> = [] }
+
+pub fn Report.new() -> Report { Report {} }
+
+pub fn Report.add(edit self, kind: Kind, text: Str) { @notes.push(Note { kind, text }) }
+
+// One file's failure doesn't hold up the rest of the class, but a cancel has to end the run.
+pub fn Report.add_failure(edit self, take failure: io.Error) {
+  if tasks.is_canceled() { fail failure }
+  @add(:failed, failure.unquoted())
+}
+
+pub fn Report.has(self, kind: Kind) -> Bool { @notes.any(note => note.kind == kind) }
+
+// Pupils choose their files' names, which mustn't be able to control the teacher's terminal.
+pub fn Note.line(self) -> Text { "{@kind.prefix}{printf.replace_control_chars(@text)}" }
+
+pub fn Report.print(self) {
+  for kind in Kind.all {
+    for note in @notes {
+      if note.kind == kind { Console.print(note.line()) }
+    }
+  }
+}

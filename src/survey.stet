@@ -1,0 +1,146 @@
+// Looks at every file in the pupils' folders and the marking folders. It changes none of them.
+import codec
+import file_details
+import io
+import json { Json }
+import sha256 { Sha256 }
+import ./class { Class }
+import ./ledger { Digest }
+import ./names
+import ./report { Report }
+
+// `path` is below a pupil's folder or an assignment's marking folder. `still_for` is how long ago
+// the file last changed on this machine, which for a synced file is later than `modified`.
+pub data Seen {
+  path: Text,
+  digest: Digest,
+  modified: Moment,
+  still_for: Duration,
+  is_empty: Bool = false,
+  is_open: Bool = false,
+}
+
+// A file that's open or has only just changed may be half written.
+pub fn Seen.is_settled(self, settle: Duration) -> Bool { not @is_open and @still_for >= settle }
+
+// The files of each pupil, and the files in each assignment's marking folder.
+pub data Survey { pupils: Map<Text, List<Seen>>, marking: Map<Text, List<Seen>> }
+
+pub fn Survey.marking_files(self, assignment: Str) -> [Seen] {
+  if @marking.get(assignment) is some(files) { files } else { [] }
+}
+
+// A file is only read again if its `stamp` has changed. That includes the kernel's change time,
+// which no program can set back.
+data Remembered { stamp: Text, digest: Digest }
+data Digests { by_path: Map<Text, Remembered> = Map() }
+
+Digests is Json
+
+// On the coarsest disks, a file can change twice in this time and keep its stamp.
+const clock_tick = 2s
+
+type Surveyor { earlier: Digests, current: Digests = Digests {} }
+
+pub fn look_at(class: Class, edit report: Report) -> Survey {
+  // These can all be worked out again, so a damaged file is as good as none.
+  saved = class.read_digests()
+  earlier = json.decode<Digests>(saved) catch _ { Digests {} }
+  var surveyor = Surveyor { earlier }, survey = Survey { pupils: Map(), marking: Map() }
+
+  for pupil in folders_in(class.top, "pupils", edit report) {
+    survey.pupils[pupil] = surveyor.scan(class.top, "pupils/{pupil}", edit report) catch e {
+      report.add_failure(e)
+      continue
+    }
+  }
+
+  // Here a failure ends the run, since a folder that seemed empty would hide the teacher's marks.
+  for title in folders_in(class.top, "marking", edit report) {
+    survey.marking[title] = surveyor.scan(class.top, "marking/{title}", edit report)
+  }
+
+  if surveyor.current != surveyor.earlier { class.save_digests(json.encode(surveyor.current)) }
+  survey
+}
+
+fn folders_in(top: io.Folder, path: Str, edit report: Report) -> List<Text> {
+  var folders = List<Text>()
+  for entry in top.list(path) {
+    if entry.stat.kind is :folder {
+      if not names.is_hidden(entry.name) { folders.push(entry.name) }
+    } else if not names.is_scratch(entry.name) {
+      report.add(:left_alone, "{path}/{entry.name} is a file or a link, and not a folder")
+    }
+  }
+
+  folders
+}
+
+fn Surveyor.scan(edit self, top: io.Folder, root: Str, edit report: Report) -> List<Seen> {
+  folder = top.subfolder(root)
+  entries = folder.walk(
+    enter: below => not names.is_hidden(below),
+    on_failure: (_, failure) => report.add_failure(failure),
+  )
+
+  // A lock in a pupil's folder came from another machine, and may never be removed.
+  hidden = Set.of(entries.map(entry => entry.name).filter(path => names.is_hidden(path)))
+  heeds_locks = root.starts_with("marking/")
+
+  var files = List<Seen>()
+  for entry in entries {
+    if entry.stat.kind is :folder or names.is_scratch(entry.name) { continue }
+    found = @look(folder, root, entry) catch e {
+      if e.reason is not :missing { report.add_failure(e) }
+      continue
+    }
+
+    var file = found else {
+      report.add(:left_alone, "{root}/{entry.name} is a link, or isn't an ordinary file")
+      continue
+    }
+
+    if heeds_locks and names.editor_locks(file.path).any(lock => hidden.has(lock)) {
+      file.is_open = true
+    }
+
+    files.push(file)
+  }
+
+  files
+}
+
+// Returns none unless it's a regular file with one name. A second name could be in anyone's folder.
+fn Surveyor.look(edit self, folder: io.Folder, root: Str, entry: io.Entry) -> Seen? {
+  if entry.stat.kind is not :file { return none }
+  is_open = folder.is_open_for_writing(entry.name) == true
+  file = folder.open(entry.name)
+  details = file_details.metadata_of(file)
+  if details.links > 1 { return none }
+
+  // A file server's clock may be ahead of ours, and its files can't wait until we catch up.
+  (now, changed) = (Clock.now(), details.changed.moment())
+  still_for = if changed <= now { now - changed } else { changed - now }
+
+  key = "{root}/{entry.name}"
+  stamp = "{details.inode} {details.size} {details.modified} {details.changed}"
+  digest = if @earlier.by_path.get(key) is some(known) and known.stamp == stamp {
+    known.digest
+  } else {
+    digest_of(file)
+  }
+
+  if still_for >= clock_tick and not is_open {
+    @current.by_path[key] = Remembered { stamp, digest }
+  }
+
+  modified = details.modified.moment()
+  Seen { path: entry.name, digest, modified, still_for, is_empty: details.size == 0, is_open }
+}
+
+fn digest_of(file: io.File) -> Digest {
+  var hash = Sha256.new()
+  file.read_with(chunk => hash.add(chunk))
+  codec.hex(hash.digest())
+}
