@@ -16,3 +16,14 @@ pub type Ledger { pub readonly attempts: List<Attempt> = [] }
 pub Ledger is Json { is_saved = true }
 
 pub fn Ledger.new() -> Ledger { Ledger {} }
+
+// Returns the position of a pupil's newest attempt at an assignment.
+pub fn Ledger.newest(self, pupil: Str, assignment: Str) -> Int? {
+  @attempts.find_last_where(attempt => attempt.pupil == pupil and attempt.assignment == assignment)
+}
+
+pub fn Ledger.start_attempt(edit self, pupil: Str, assignment: Str, number: Int, take page: Page) {
+  @attempts.push(Attempt { pupil, assignment, number, pages: [page] })
+}
+
+pub fn Ledger.add_page(edit self, at: Int, take page: Page) { @attempts[at].pages.push(page) }

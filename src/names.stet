@@ -36,3 +36,8 @@ pub fn editor_locks(path: Str) -> List<Text> {
   locks: List<Text> = [".~lock.{name}#", ".{name}.swp", ".{name}.kate-swp", ".#{name}"]
   locks.map(lock => "{folder_prefix(path)}{lock}")
 }
+
+// Shortens `start` so that the whole name fits in the 255 bytes that Linux allows.
+pub fn fitted(start: Str, ending: Str) -> Text {
+  "{start.first_bytes(max(255 - ending.size, 0))}{ending}"
+}

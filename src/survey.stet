@@ -81,7 +81,7 @@ fn Surveyor.scan(edit self, top: io.Folder, root: Str, edit report: Report) -> L
   folder = top.subfolder(root)
   entries = folder.walk(
     enter: below => not names.is_hidden(below),
-    on_failure: (_, failure) => report.add_failure(failure),
+    on_failure: (_, failure) => report.add_failure(copy failure),
   )
 
   // A lock in a pupil's folder came from another machine, and may never be removed.
