@@ -1,0 +1,81 @@
+// Sorts the files in the pupils' folders into new work, work that's been seen before, and files
+// that the teacher has to place.
+import ./assignments { Assignment, Clues }
+import ./ledger { Digest, Ledger }
+import ./names
+import ./survey { Seen, Survey }
+
+pub data Arrival { pupil: Text, assignment: Text, file: Seen }
+pub data Unplaced { pupil: Text, file: Seen, could_be: List<Text> }
+
+// The arrivals are in the order that each pupil made them.
+pub data Intake { arrivals: List<Arrival> = [], unplaced: List<Unplaced> = [] }
+
+// Where the same bytes have been found before, in the same pupil's folder.
+data Sighting { assignment: Text, path: Text }
+
+type Verdict = nothing_new | collect(assignment: Text) | ask(could_be: List<Text>)
+
+pub fn sort_out(found: Survey, listed: [Assignment], book: Ledger) -> Intake {
+  var intake = Intake {}
+  for pupil, files in found.pupils {
+    var history = history_of(pupil, book)
+    for file in files.sorted_by(each => each.modified) {
+      // A sync program may make an empty file first, and fill it later.
+      if file.is_empty { continue }
+      edit earlier = history.get_or_insert(file.digest, [])
+      match judge(file.path, earlier, listed) {
+        :nothing_new => {}
+        :ask(could_be) => intake.unplaced.push(Unplaced { pupil, file, could_be })
+        :collect(assignment) => {
+          earlier.push(Sighting { assignment, path: file.path })
+          intake.arrivals.push(Arrival { pupil, assignment, file })
+        }
+      }
+    }
+  }
+
+  intake
+}
+
+fn history_of(pupil: Str, book: Ledger) -> Map<Digest, List<Sighting>> {
+  var history = Map<Digest, List<Sighting>>()
+  for attempt in book.attempts {
+    if attempt.pupil != pupil { continue }
+    for page in attempt.pages {
+      sighting = Sighting { assignment: attempt.assignment, path: page.path }
+      history.get_or_insert(page.digest, []).push(sighting)
+    }
+  }
+
+  history
+}
+
+fn judge(path: Str, earlier: [Sighting], listed: [Assignment]) -> Verdict {
+  // A file stays where it was collected, even if its name would fit an assignment that came later.
+  if earlier.any(was => was.path == path and listed.any(each => each.title == was.assignment)) {
+    return :nothing_new
+  }
+
+  match assignments.match_file(listed, Clues.new(names.without_extension(path))) {
+    :sure(title) => if has_it(title, earlier) { :nothing_new } else { :collect(title) }
+    :unsure(titles) => {
+      is_known = not earlier.is_empty() and titles.all(title => has_it(title, earlier))
+      if is_known { :nothing_new } else { :ask(titles) }
+    }
+  }
+}
+
+fn has_it(assignment: Str, earlier: [Sighting]) -> Bool {
+  earlier.any(was => was.assignment == assignment)
+}
+
+pub fn Unplaced.description(self) -> Text {
+  guess = if @could_be.is_empty() {
+    "fits no assignment"
+  } else {
+    "could be {@could_be.join(" or ")}"
+  }
+
+  "pupils/{@pupil}/{@file.path} ({guess})"
+}
