@@ -7,16 +7,23 @@
 //
 // It's all reached through open folders, which follow no links, so a link that a pupil plants can't
 // lead a read or a write into someone else's folder.
+import codec
 import error
+import file_changes
 import io
 import json
+import sha256 { Sha256 }
 import ./assignments { Assignment }
-import ./ledger { Ledger }
+import ./ledger { Digest, Ledger }
 
 const assignments_file = "assignments.txt"
 const own_folder = ".homework"
 const ledger_file = ".homework/ledger.json"
 const digests_file = ".homework/digests.json"
+
+// Each page as it was handed in, named by its digest. The pupil and the teacher may both change
+// theirs.
+const originals_folder = ".homework/originals"
 
 const sample_assignments = """
   # One assignment on each line. After an = sign, list what else pupils may call it:
@@ -36,6 +43,7 @@ pub fn create(path: Path) {
   // Pupils may have accounts on this machine, and these two hold everybody's work.
   top.make_folders("marking", mode: 0o700)
   top.make_folders(own_folder, mode: 0o700)
+  top.make_folders(originals_folder)
 
   _lock = top.subfolder(own_folder).lock()
   add_text(top, assignments_file, sample_assignments)
@@ -68,8 +76,51 @@ pub fn Class.read_ledger(self) -> Ledger {
   }
 }
 
+pub fn Class.save_ledger(self, book: Ledger) { @top.save(ledger_file, json.encode(book)) }
+
 pub fn Class.read_digests(self) -> List<u8> {
   @top.read(digests_file) catch io.Error { reason: :missing, .. } { [] }
 }
 
 pub fn Class.save_digests(self, saved: Str) { @top.save(digests_file, saved, durable: false) }
+
+pub fn digest_of(file: io.File) -> Digest {
+  var hash = Sha256.new()
+  file.read_with(chunk => hash.add(chunk))
+  codec.hex(hash.digest())
+}
+
+// Makes a new file, which appears whole or not at all. It fails with `exists` if the name is taken,
+// and with `changed` if `source` doesn't have the bytes that the caller decided to copy.
+fn add_copy(source: io.File, digest: Digest, folder: io.Folder, name: Str) {
+  options = file_changes.SaveOptions { mode: 0o666, overwrite: :nothing }
+  file_changes.save_many((edit batch) => batch.stage(folder, name, options, add => {
+    var hash = Sha256.new()
+    source.read_with(chunk => {
+      hash.add(chunk)
+      add(chunk)
+    })
+
+    if codec.hex(hash.digest()) != digest { fail source.error(:changed) }
+  }))
+}
+
+pub fn Class.keep_original(self, pupil: Str, path: Str, digest: Digest) {
+  originals = @top.subfolder(originals_folder)
+
+  // The run that made it may have been killed before it could sync the name.
+  if originals.exists(digest) { return originals.sync() }
+  add_copy(@top.open("pupils/{pupil}/{path}"), digest, originals, digest)
+}
+
+// Makes an assignment's marking folder if need be, with an empty file in it for the teacher to
+// fill.
+pub fn Class.add_blank_for_marking(self, assignment: Str, name: Str) {
+  @top.make_folders("marking/{assignment}")
+  add_text(@top, "marking/{assignment}/{name}", "")
+}
+
+pub fn Class.copy_for_marking(self, digest: Digest, assignment: Str, name: Str) {
+  original = @top.open("{originals_folder}/{digest}")
+  add_copy(original, digest, @top.subfolder("marking/{assignment}"), name)
+}

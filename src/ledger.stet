@@ -5,7 +5,7 @@ import json { Json }
 pub type Digest = Text
 
 // One file of an attempt. `path` is where it was found in the pupil's folder.
-pub data Page { path: Text, digest: Digest, modified: Moment }
+pub data Page { path: Text, digest: Digest, modified: Moment, is_copied: Bool = false }
 
 // `number` counts one pupil's attempts at one assignment.
 pub data Attempt { pupil: Text, assignment: Text, number: Int, pages: List<Page> }
@@ -27,3 +27,7 @@ pub fn Ledger.start_attempt(edit self, pupil: Str, assignment: Str, number: Int,
 }
 
 pub fn Ledger.add_page(edit self, at: Int, take page: Page) { @attempts[at].pages.push(page) }
+
+pub fn Ledger.note_copied(edit self, at: Int) {
+  for edit page in @attempts[at].pages { page.is_copied = true }
+}

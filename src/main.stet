@@ -3,27 +3,59 @@
 // Gathers pupils' work into marking folders, and returns what the teacher has marked.
 import cli
 import io
+import tasks
 import ./class
+import ./collecting
+import ./report { Report }
+import ./visit { Visit }
 
 // Collects homework from pupils' folders, and returns it once it's marked.
 type Command =
-  | init(class: cli.File)  // make a folder for a class
+  | init(class: cli.File)     // make a folder for a class
+  | collect(class: cli.File)  // copy new work into the marking folders
 
 Command is cli.Cli
 
-fn run(command: Command) -> u8 {
+// How long a file has to be left alone before a command takes it for complete.
+const settle = 3s
+
+// If some files have only just changed, lets them settle and does the work once more.
+fn visit_patiently<E>(
+  folder: Path,
+  edit report: Report,
+  work: fn(edit Visit, edit Report) fails E,
+) {
+  for is_last in [false, true] {
+    var visit = Visit.begin(folder, edit report)
+    work(edit visit, edit report)
+    if is_last or not report.has(:waiting) or tasks.sleep(settle) is not :woke { return }
+    report.keep_only(:done)
+  }
+}
+
+fn run(command: Command, edit report: Report) {
   match command {
     :init(folder) => {
       class.create(folder.path())
-      Console.print(
-        "List the assignments in assignments.txt, and give each pupil a folder in pupils/."
+      report.add(
+        :done,
+        "List the assignments in assignments.txt, and give each pupil a folder in pupils/.",
       )
-      0
     }
+    :collect(folder) => visit_patiently(folder.path(), edit report, (edit visit, edit notes) => {
+      collecting.collect(edit visit, settle, edit notes)
+    })
   }
 }
 
 fn main() -> u8 {
   command = cli.read<Command>("homework") catch e { return cli.report(e) }
-  run(command) catch e { io.report(2, "homework: {e}") }
+  var report = Report.new()
+  run(command, edit report) catch e {
+    report.print()
+    return io.report(1, "homework: {e}")
+  }
+
+  report.print()
+  if report.has(:failed) { 1 } else { 0 }
 }

@@ -1,9 +1,7 @@
 // Looks at every file in the pupils' folders and the marking folders. It changes none of them.
-import codec
 import file_details
 import io
 import json { Json }
-import sha256 { Sha256 }
 import ./class { Class }
 import ./ledger { Digest }
 import ./names
@@ -42,25 +40,25 @@ const clock_tick = 2s
 
 type Surveyor { earlier: Digests, current: Digests = Digests {} }
 
-pub fn look_at(class: Class, edit report: Report) -> Survey {
+pub fn look_at(opened: Class, edit report: Report) -> Survey {
   // These can all be worked out again, so a damaged file is as good as none.
-  saved = class.read_digests()
+  saved = opened.read_digests()
   earlier = json.decode<Digests>(saved) catch _ { Digests {} }
   var surveyor = Surveyor { earlier }, survey = Survey { pupils: Map(), marking: Map() }
 
-  for pupil in folders_in(class.top, "pupils", edit report) {
-    survey.pupils[pupil] = surveyor.scan(class.top, "pupils/{pupil}", edit report) catch e {
+  for pupil in folders_in(opened.top, "pupils", edit report) {
+    survey.pupils[pupil] = surveyor.scan(opened.top, "pupils/{pupil}", edit report) catch e {
       report.add_failure(e)
       continue
     }
   }
 
   // Here a failure ends the run, since a folder that seemed empty would hide the teacher's marks.
-  for title in folders_in(class.top, "marking", edit report) {
-    survey.marking[title] = surveyor.scan(class.top, "marking/{title}", edit report)
+  for title in folders_in(opened.top, "marking", edit report) {
+    survey.marking[title] = surveyor.scan(opened.top, "marking/{title}", edit report)
   }
 
-  if surveyor.current != surveyor.earlier { class.save_digests(json.encode(surveyor.current)) }
+  if surveyor.current != surveyor.earlier { opened.save_digests(json.encode(surveyor.current)) }
   survey
 }
 
@@ -128,7 +126,7 @@ fn Surveyor.look(edit self, folder: io.Folder, root: Str, entry: io.Entry) -> Se
   digest = if @earlier.by_path.get(key) is some(known) and known.stamp == stamp {
     known.digest
   } else {
-    digest_of(file)
+    class.digest_of(file)
   }
 
   if still_for >= clock_tick and not is_open {
@@ -137,10 +135,4 @@ fn Surveyor.look(edit self, folder: io.Folder, root: Str, entry: io.Entry) -> Se
 
   modified = details.modified.moment()
   Seen { path: entry.name, digest, modified, still_for, is_empty: details.size == 0, is_open }
-}
-
-fn digest_of(file: io.File) -> Digest {
-  var hash = Sha256.new()
-  file.read_with(chunk => hash.add(chunk))
-  codec.hex(hash.digest())
 }

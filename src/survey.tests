@@ -1,5 +1,4 @@
 import file_details
-import io
 import system { FakeDisk }
 
 with Fs, Disk, FileInfo, FileControl = FakeDisk.new()

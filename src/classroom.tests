@@ -1,0 +1,29 @@
+// Helpers for tests that run the real main on a simulated machine, whose class is in the folder c.
+import server/scenarios { main_host, read_file, run_command, write_file }
+
+// Sets up a class with two assignments, and two pupils who have handed in nothing.
+pub fn open_class() {
+  expect run_command("init c").exit_code == 0
+  write_file("c/assignments.txt", "Дроби = fractions\nEssay\n")
+  for pupil in ["Ann", "Bob"] { write_file("c/pupils/{pupil}/.keep", "") }
+}
+
+// Runs a command that has to succeed, and returns what it printed.
+pub fn homework(arguments: Str) -> Text {
+  outcome = run_command(arguments)
+  expect outcome.stderr == "" and outcome.exit_code == 0
+  outcome.stdout
+}
+
+// Returns each file below a folder that's neither hidden nor empty, as "path: contents", sorted.
+pub fn files_in(folder: Str) -> List<Text> {
+  paths = main_host().edit_disk(disk => disk.files.keys())
+  var files = List<Text>()
+  for path in paths {
+    below = path.strip_prefix("c/{folder}/") else continue
+    contents = read_file(path) else panic("{path} has no text")
+    if not "/{below}".contains("/.") and contents != "" { files.push("{below}: {contents}") }
+  }
+
+  files.sorted()
+}

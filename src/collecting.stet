@@ -1,0 +1,84 @@
+// Takes new work into the marking folders. It keeps each original, then saves the ledger, and only
+// then makes the teacher's copies. So whenever a run is cut short, the next one can finish its
+// work.
+import ./grouping
+import ./intake { Arrival }
+import ./labels
+import ./ledger { Attempt, Page }
+import ./marks
+import ./names
+import ./report { Report }
+import ./survey { Seen }
+import ./visit { Visit }
+
+// Leaves for later any file that has changed in the last `settle`.
+pub fn collect(edit visit: Visit, settle: Duration, edit report: Report) {
+  sorted = intake.sort_out(visit.found, visit.listed, visit.book)
+  for unplaced in sorted.unplaced { report.add(:to_place, unplaced.description()) }
+  for arrival in sorted.arrivals {
+    if not arrival.file.is_settled(settle) {
+      report.add(:waiting, "pupils/{arrival.pupil}/{arrival.file.path} is still arriving")
+    }
+  }
+
+  take_in(edit visit, sorted.arrivals.filter(each => each.file.is_settled(settle)), edit report)
+}
+
+pub fn take_in(edit visit: Visit, arrivals: [Arrival], edit report: Report) {
+  for Arrival { pupil, assignment, file } in arrivals {
+    visit.class.keep_original(pupil, file.path, file.digest) catch e {
+      report.add_failure(e)
+      continue
+    }
+
+    page = Page { path: file.path, digest: file.digest, modified: file.modified }
+    grouping.add(edit visit.book, pupil, assignment, page, visit.found.marking_files(assignment))
+  }
+
+  if not arrivals.is_empty() { visit.save() }
+  make_copies(edit visit, edit report)
+}
+
+fn make_copies(edit visit: Visit, edit report: Report) {
+  var has_news = false
+  for at in 0..visit.book.attempts.size {
+    attempt = visit.book.attempts[at]
+    folder = visit.found.marking_files(attempt.assignment)
+    files = marks.files_labeled(labels.label_of(attempt), folder)
+
+    // The teacher may clear away old attempts, but work that's waiting for marks mustn't get lost.
+    is_awaited = visit.is_listed(attempt.assignment)
+      and not marks.is_started(attempt, files)
+      and visit.book.newest(attempt.pupil, attempt.assignment) == at
+    wanted = attempt.pages.filter(page => {
+      (is_awaited or not page.is_copied) and not has_copy(attempt, page, files)
+    })
+
+    copy_pages(visit, attempt, wanted, edit report) catch e {
+      report.add_failure(e)
+      continue
+    }
+
+    if attempt.pages.any(page => not page.is_copied) {
+      visit.book.note_copied(at)
+      has_news = true
+    }
+  }
+
+  if has_news { visit.save() }
+}
+
+fn has_copy(attempt: Attempt, page: Page, files: [Seen]) -> Bool {
+  name = labels.copy_name(attempt, page)
+  files.any(file => file.digest == page.digest or names.file_name(file.path) == name)
+}
+
+fn copy_pages(visit: Visit, attempt: Attempt, pages: [Page], edit report: Report) {
+  if pages.is_empty() { return }
+  visit.class.add_blank_for_marking(attempt.assignment, labels.comments_name(attempt))
+  for page in pages {
+    name = labels.copy_name(attempt, page)
+    visit.class.copy_for_marking(page.digest, attempt.assignment, name)
+    report.add(:done, "collected marking/{attempt.assignment}/{name}")
+  }
+}
