@@ -1,9 +1,7 @@
+import ./samples { seen }
+
 fn page(path: Str, minute: Int) -> Page {
   Page { path, digest: "{path} at {minute}", modified: Moment.epoch() + 1m * minute }
-}
-
-fn seen(path: Str, digest: Str, is_open: Bool = false) -> Seen {
-  Seen { path, digest, modified: Moment.epoch(), still_for: 1h, is_open }
 }
 
 // Adds Ann's pages, and returns each attempt's number and pages.

@@ -20,3 +20,20 @@ pub fn copy_name(attempt: Attempt, page: Page) -> Text {
 }
 
 pub fn comments_name(attempt: Attempt) -> Text { "{label_of(attempt)} comments.txt" }
+
+// Returns the page that a file is a marked copy of. The teacher may have saved it in another
+// format, or added to its name, as in "Олена #2 - дроби-annotated.pdf".
+pub fn page_answered(attempt: Attempt, path: Str) -> Page? {
+  name = names.file_name(path)
+  if attempt.pages.first_where(page => copy_name(attempt, page) == name) is some(page) {
+    return page
+  }
+
+  stems = attempt.pages.map(page => copy_stem(attempt, page))
+  at = try stems.find_max_by(stem => if name.starts_with(stem) { stem.size } else { 0 })
+  if name.starts_with(stems[at]) { attempt.pages[at] } else { none }
+}
+
+fn copy_stem(attempt: Attempt, page: Page) -> Text {
+  names.without_extension(copy_name(attempt, page))
+}

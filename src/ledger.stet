@@ -1,4 +1,4 @@
-// What the program remembers between runs: each attempt that it has collected.
+// What the program remembers between runs: each attempt that it has collected and returned.
 import json { Json }
 
 // The SHA-256 of a file, in hex. Files are told apart by this, since names and times change.
@@ -7,8 +7,21 @@ pub type Digest = Text
 // One file of an attempt. `path` is where it was found in the pupil's folder.
 pub data Page { path: Text, digest: Digest, modified: Moment, is_copied: Bool = false }
 
-// `number` counts one pupil's attempts at one assignment.
-pub data Attempt { pupil: Text, assignment: Text, number: Int, pages: List<Page> }
+// A file of the teacher's that has been returned.
+pub data Feedback {
+  source: Text,  // its path in the marking folder
+  path: Text,    // its path in the pupil's folder
+  digest: Digest,
+  answers: Digest?,  // the page that it's a marked copy of, or none for a comment
+}
+
+pub data Attempt {
+  pupil: Text,
+  assignment: Text,
+  number: Int,  // counts this pupil's attempts at this assignment
+  pages: List<Page>,
+  returned: List<Feedback> = [],
+}
 
 // The attempts are in the order that they were collected.
 pub type Ledger { pub readonly attempts: List<Attempt> = [] }
@@ -30,4 +43,8 @@ pub fn Ledger.add_page(edit self, at: Int, take page: Page) { @attempts[at].page
 
 pub fn Ledger.note_copied(edit self, at: Int) {
   for edit page in @attempts[at].pages { page.is_copied = true }
+}
+
+pub fn Ledger.note_returned(edit self, at: Int, take feedback: Feedback) {
+  @attempts[at].returned.push(feedback)
 }

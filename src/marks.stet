@@ -1,6 +1,6 @@
 // Finds what the teacher has done in a marking folder.
 import ./labels
-import ./ledger { Attempt }
+import ./ledger { Attempt, Ledger }
 import ./names
 import ./survey { Seen }
 
@@ -17,5 +17,26 @@ pub fn is_feedback(attempt: Attempt, file: Seen) -> Bool {
 
 pub fn is_started(attempt: Attempt, folder: [Seen]) -> Bool {
   files = files_labeled(labels.label_of(attempt), folder)
-  files.any(file => file.is_open or is_feedback(attempt, file))
+  not attempt.returned.is_empty() or files.any(file => file.is_open or is_feedback(attempt, file))
+}
+
+// Whether the pupil has yet to get this file as it is now. A change that's undone counts, since the
+// pupil would otherwise take the changed version for the last word.
+pub fn is_unsent(attempt: Attempt, file: Seen) -> Bool {
+  if not is_feedback(attempt, file) { return false }
+  if attempt.returned.last_where(sent => sent.source == file.path) is some(latest) {
+    return latest.digest != file.digest
+  }
+
+  answers = labels.page_answered(attempt, file.path)?.digest
+  not attempt.returned.any(sent => sent.digest == file.digest and sent.answers == answers)
+}
+
+// Returns the files that have no attempt's label, such as an answer key. They're never sent.
+pub fn strays(book: Ledger, assignment: Str, folder: [Seen]) -> List<Seen> {
+  known = book.attempts.filter_map(each => {
+    if each.assignment == assignment { labels.label_of(each) } else { none }
+  })
+
+  folder.filter(file => not known.any(label => labels.has_label(names.file_name(file.path), label)))
 }
