@@ -14,7 +14,8 @@ import io
 import json
 import sha256 { Sha256 }
 import ./assignments { Assignment }
-import ./ledger { Digest, Ledger }
+import ./ledger { Attempt, Digest, Ledger, Page }
+import ./names
 
 const assignments_file = "assignments.txt"
 const own_folder = ".homework"
@@ -123,4 +124,31 @@ pub fn Class.add_blank_for_marking(self, assignment: Str, name: Str) {
 pub fn Class.copy_for_marking(self, digest: Digest, assignment: Str, name: Str) {
   original = @top.open("{originals_folder}/{digest}")
   add_copy(original, digest, @top.subfolder("marking/{assignment}"), name)
+}
+
+// Puts one of an attempt's pages back in its pupil's folder. Returns false if `path` is taken.
+pub fn Class.give_original(self, attempt: Attempt, page: Page, path: Str) -> Bool {
+  @give(@top.open("{originals_folder}/{page.digest}"), page.digest, attempt.pupil, path)
+}
+
+// Copies the file `source` from an attempt's marking folder to its pupil's. Returns false if `path`
+// is taken.
+pub fn Class.give_feedback(self, attempt: Attempt, source: Str, digest: Digest, path: Str) -> Bool {
+  @give(@top.open("marking/{attempt.assignment}/{source}"), digest, attempt.pupil, path)
+}
+
+fn Class.give(self, source: io.File, digest: Digest, pupil: Str, path: Str) -> Bool {
+  // If the pupil's own folder is gone, this fails, and doesn't make one that nobody shares.
+  home = @top.subfolder("pupils/{pupil}")
+  below = names.folder_prefix(path).trim_suffix("/")
+  if home.stat(path) is some(there) {
+    // The same bytes are there if a run was cut short just after it had written them.
+    if there.kind is not :file or digest_of(home.open(path)) != digest { return false }
+    home.sync(below)
+    return true
+  }
+
+  if not below.is_empty() { home.make_folders(below) }
+  add_copy(source, digest, home.subfolder(below), names.file_name(path))
+  true
 }

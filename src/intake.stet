@@ -11,7 +11,7 @@ pub data Unplaced { pupil: Text, file: Seen, could_be: List<Text> }
 // The arrivals are in the order that each pupil made them.
 pub data Intake { arrivals: List<Arrival> = [], unplaced: List<Unplaced> = [] }
 
-// Where the same bytes have been found before, in the same pupil's folder.
+// Where the same bytes have been before, in the same pupil's folder. Feedback has no path.
 data Sighting { assignment: Text, path: Text }
 
 type Verdict = nothing_new | collect(assignment: Text) | ask(could_be: List<Text>)
@@ -46,12 +46,19 @@ fn history_of(pupil: Str, book: Ledger) -> Map<Digest, List<Sighting>> {
       sighting = Sighting { assignment: attempt.assignment, path: page.path }
       history.get_or_insert(page.digest, []).push(sighting)
     }
+
+    for digest in attempt.announced {
+      history.get_or_insert(digest, []).push(Sighting { assignment: attempt.assignment, path: "" })
+    }
   }
 
   history
 }
 
 fn judge(path: Str, earlier: [Sighting], listed: [Assignment]) -> Verdict {
+  // A returned file only becomes work once the pupil has changed it.
+  if names.is_returned(path) and not earlier.is_empty() { return :nothing_new }
+
   // A file stays where it was collected, even if its name would fit an assignment that came later.
   if earlier.any(was => was.path == path and listed.any(each => each.title == was.assignment)) {
     return :nothing_new

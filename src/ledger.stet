@@ -21,6 +21,7 @@ pub data Attempt {
   number: Int,  // counts this pupil's attempts at this assignment
   pages: List<Page>,
   returned: List<Feedback> = [],
+  announced: List<Digest> = [],  // all the feedback that may have reached the pupil
 }
 
 // The attempts are in the order that they were collected.
@@ -47,4 +48,8 @@ pub fn Ledger.note_copied(edit self, at: Int) {
 
 pub fn Ledger.note_returned(edit self, at: Int, take feedback: Feedback) {
   @attempts[at].returned.push(feedback)
+}
+
+pub fn Ledger.announce(edit self, at: Int, digest: Digest) {
+  @attempts[at].announced.push_unique(digest)
 }

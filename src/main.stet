@@ -7,14 +7,16 @@ import tasks
 import ./class
 import ./collecting
 import ./report { Report }
+import ./returning
 import ./visit { Visit }
 
 // Collects homework from pupils' folders, and returns it once it's marked.
 type Command =
-  | init(class: cli.File)     // make a folder for a class
-  | collect(class: cli.File)  // copy new work into the marking folders
+  | init(class: cli.File)                          // make a folder for a class
+  | collect(class: cli.File)                       // copy new work into the marking folders
+  | give_back(class: cli.File, assignment: Text?)  // collect, and then return what's been marked
 
-Command is cli.Cli
+Command is cli.Cli { give_back as "return" }
 
 // How long a file has to be left alone before a command takes it for complete.
 const settle = 3s
@@ -45,6 +47,17 @@ fn run(command: Command, edit report: Report) {
     :collect(folder) => visit_patiently(folder.path(), edit report, (edit visit, edit notes) => {
       collecting.collect(edit visit, settle, edit notes)
     })
+    :give_back(folder, typed) => visit_patiently(
+      folder.path(),
+      edit report,
+      (edit visit, edit notes) => {
+        only = if typed is some(title) { visit.title_of(title) } else { none }
+
+        // Collecting first tells a resubmission that came during the marking from a reply to it.
+        collecting.collect(edit visit, settle, edit notes)
+        returning.return_marked(edit visit, only, settle, edit notes)
+      },
+    )
   }
 }
 

@@ -84,3 +84,84 @@ test "nothing is done in a folder that isn't a sound class" with scenarios {
     expect files_in("marking").is_empty() and read_file(path) == damage
   })
 }
+
+// Ann hands in two pages, and the teacher marks the second and writes a comment.
+fn hand_in_and_mark() {
+  write_file("c/pupils/Ann/droby/1.jpg", "one")
+  write_file("c/pupils/Ann/droby/2.jpg", "two")
+  _ = homework("collect c")
+  write_file("c/marking/Дроби/Ann #1 - 2.jpg", "two, marked")
+  write_file("c/marking/Дроби/Ann #1 comments.txt", "Молодець")
+}
+
+test "marks and comments go back beside their pages, once" with scenarios {
+  in_class(() => {
+    hand_in_and_mark()
+    write_file("c/marking/Дроби/answers.pdf", "the key")
+    stray = "left alone: marking/Дроби/answers.pdf has no attempt's label\n"
+    expect homework("return c essay") == ""
+    expect homework("return c") == """
+      returned pupils/Ann/droby/2 (attempt 1, marked).jpg
+      returned pupils/Ann/droby/1 (attempt 1, comments).txt
+      {stray}
+      """
+    expect homework("return c") == stray
+    expect files_in("pupils") == [
+      "Ann/droby/1 (attempt 1, comments).txt: Молодець",
+      "Ann/droby/1.jpg: one",
+      "Ann/droby/2 (attempt 1, marked).jpg: two, marked",
+      "Ann/droby/2.jpg: two",
+    ]
+  })
+}
+
+test "marks follow a page that has moved, and bring back one that was overwritten" with scenarios {
+  in_class(() => {
+    hand_in_and_mark()
+    remove_file("c/pupils/Ann/droby/1.jpg")
+    write_file("c/pupils/Ann/old/first.jpg", "one")
+    write_file("c/pupils/Ann/droby/2.jpg", "two, redone")
+    _ = homework("return c")
+    expect homework("return c") == ""
+    expect files_in("pupils") == [
+      "Ann/droby/2 (attempt 1, as handed in).jpg: two",
+      "Ann/droby/2 (attempt 1, marked).jpg: two, marked",
+      "Ann/droby/2.jpg: two, redone",
+      "Ann/old/first (attempt 1, comments).txt: Молодець",
+      "Ann/old/first.jpg: one",
+    ]
+  })
+}
+
+test "a pupil's corrections to a marked file are kept, and are a new attempt" with scenarios {
+  in_class(() => {
+    hand_in_and_mark()
+    _ = homework("return c")
+    write_file("c/pupils/Ann/droby/2 (attempt 1, marked).jpg", "corrected")
+    write_file("c/marking/Дроби/Ann #1 - 2.jpg", "two, marked again")
+    expect homework("return c") == """
+      collected marking/Дроби/Ann #2 - 2 (attempt 1, marked).jpg
+      returned pupils/Ann/droby/2 (attempt 1, marked 2).jpg
+
+      """
+    expect read_file("c/pupils/Ann/droby/2 (attempt 1, marked).jpg") == "corrected"
+  })
+}
+
+test "nothing of an attempt goes back while the teacher has a file open" with scenarios {
+  in_class(() => {
+    hand_in_and_mark()
+    write_file("c/marking/Дроби/.~lock.Ann #1 - 1.jpg#", "teacher")
+    expect homework("return c") == "waiting: marking/Дроби/Ann #1 - 1.jpg is still being edited\n"
+  })
+}
+
+test "a page that's saved under the wrong pupil's label isn't sent" with scenarios {
+  in_class(() => {
+    write_file("c/pupils/Bob/fractions.jpg", "his")
+    hand_in_and_mark()
+    write_file("c/marking/Дроби/Bob #1 more.jpg", each("one", "two, marked"))
+    expect homework("return c").contains("Bob #1 more.jpg may be Ann's, so it isn't sent to Bob")
+    expect files_in("pupils/Bob") == ["fractions.jpg: his"]
+  })
+}

@@ -41,3 +41,14 @@ pub fn editor_locks(path: Str) -> List<Text> {
 pub fn fitted(start: Str, ending: Str) -> Text {
   "{start.first_bytes(max(255 - ending.size, 0))}{ending}"
 }
+
+const returned_tag = " (attempt "
+
+pub fn is_returned(path: Str) -> Bool { file_name(path).contains(returned_tag) }
+
+// Returns a path such as "дроби/1 (attempt 2, marked).pdf", which sorts next to the page at
+// `beside`.
+pub fn returned_path(beside: Str, attempt: Int, note: Str, ending: Str) -> Text {
+  (stem, _) = without_extension(file_name(beside)).cut_text(returned_tag)
+  "{folder_prefix(beside)}{fitted(stem, "{returned_tag}{attempt}, {note}){ending}")}"
+}

@@ -9,3 +9,10 @@ test "other programs' files aren't homework" {
   expect is_scratch(each(".DS_Store", "a/~$say.docx", "a.txt~", "Thumbs.db", "a.jpg.part", "#a#"))
   expect not is_scratch(each("#1.jpg", "part.jpg", "a~b.txt"))
 }
+
+test "a returned file is named after its page, and its name always fits" {
+  expect returned_path("a/1.jpg", 2, "marked", ".pdf") == "a/1 (attempt 2, marked).pdf"
+  expect returned_path("1 (attempt 1, marked).jpg", 2, "marked", "") == "1 (attempt 2, marked)"
+  long = returned_path("{"я".repeat(125)}.jpg", 1, "marked", ".jpg")
+  expect long.size <= 255 and long.ends_with("я (attempt 1, marked).jpg")
+}

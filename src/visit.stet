@@ -1,4 +1,5 @@
 // One turn at a class: its folder, locked, and all that was in it when the turn began.
+import error
 import ./assignments { Assignment }
 import ./class { Class }
 import ./ledger { Ledger }
@@ -16,5 +17,10 @@ pub fn Visit.begin(path: Path, edit report: Report) -> Visit {
 }
 
 pub fn Visit.is_listed(self, title: Str) -> Bool { @listed.any(each => each.title == title) }
+
+// Returns the title of the assignment that the teacher typed.
+pub fn Visit.title_of(self, typed: Str) -> Text {
+  assignments.find(@listed, typed) else fail error.other("assignments.txt doesn't have {typed}")
+}
 
 pub fn Visit.save(self) { @class.save_ledger(@book) }

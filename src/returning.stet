@@ -1,0 +1,155 @@
+// Carries the teacher's files back to the pupils.
+import ./labels
+import ./ledger { Attempt, Feedback, Page }
+import ./marks
+import ./names
+import ./privacy
+import ./report { Report }
+import ./survey { Seen }
+import ./visit { Visit }
+
+// The files to send for the attempt at this position in the ledger.
+data Parcel { at: Int, files: List<Seen> }
+
+// Leaves an attempt for later if any of its feedback has changed in the last `settle`.
+pub fn return_marked(edit visit: Visit, only: Text?, settle: Duration, edit report: Report) {
+  var parcels = List<Parcel>()
+  for at, attempt in visit.book.attempts {
+    if only is some(title) and attempt.assignment != title { continue }
+    files = ready_to_send(visit, attempt, settle, edit report)
+    if not files.is_empty() { parcels.push(Parcel { at, files }) }
+  }
+
+  for title, folder in visit.found.marking {
+    if only is some(wanted) and title != wanted { continue }
+    for file in marks.strays(visit.book, title, folder) {
+      report.add(:left_alone, "marking/{title}/{file.path} has no attempt's label")
+    }
+  }
+
+  if parcels.is_empty() { return }
+
+  // This is saved first, or a crash could leave feedback that would pass for the pupil's new work.
+  for parcel in parcels {
+    for file in parcel.files { visit.book.announce(parcel.at, file.digest) }
+  }
+
+  visit.save()
+  for parcel in parcels {
+    send(edit visit, parcel, edit report) catch e { report.add_failure(e) }
+  }
+
+  visit.save()
+}
+
+fn ready_to_send(
+  visit: Visit,
+  attempt: Attempt,
+  settle: Duration,
+  edit report: Report,
+) -> List<Seen> {
+  files =
+    marks.files_labeled(labels.label_of(attempt), visit.found.marking_files(attempt.assignment))
+  unsent = files.filter(file => marks.is_unsent(attempt, file))
+  if unsent.is_empty() { return [] }
+
+  folder = "marking/{attempt.assignment}"
+  if not visit.found.pupils.has(attempt.pupil) {
+    report.add(:left_alone, "{folder}/{labels.label_of(attempt)} has no pupil's folder to go to")
+    return []
+  }
+
+  busy = files.first_where(file => file.is_open)
+    else unsent.first_where(file => not file.is_settled(settle))
+  if busy is some(file) {
+    report.add(:waiting, "{folder}/{file.path} is still being edited")
+    return []
+  }
+
+  var cleared = List<Seen>()
+  for file in unsent {
+    if privacy.other_owner(visit.book, visit.found, attempt, file) is some(other) {
+      report.add(
+        :left_alone,
+        "{folder}/{file.path} may be {other}'s, so it isn't sent to {attempt.pupil}",
+      )
+    } else {
+      cleared.push(file)
+    }
+  }
+
+  cleared
+}
+
+fn send(edit visit: Visit, parcel: Parcel, edit report: Report) {
+  attempt = visit.book.attempts[parcel.at]
+  var pages = List<Page>()
+  for page in attempt.pages {
+    pages.push(Page { ..page, path: find_or_restore(visit, attempt, page, edit report) })
+  }
+
+  for file in parcel.files {
+    // It may be a duplicate of the file before it.
+    so_far = visit.book.attempts[parcel.at]
+    if not marks.is_unsent(so_far, file) { continue }
+
+    // A comment goes beside the first page.
+    answers = labels.page_answered(attempt, file.path)?.digest
+    beside = pages[pages.find_where(page => page.digest == answers) else 0].path
+    note = if answers is none { note_in_name(attempt, file) } else { "marked" }
+    path = give_under_free_name(so_far, beside, note, names.extension(file.path), path => {
+      visit.class.give_feedback(attempt, file.path, file.digest, path)
+    })
+
+    report.add(:done, "returned pupils/{attempt.pupil}/{path}")
+    feedback = Feedback { source: file.path, path, digest: file.digest, answers }
+    visit.book.note_returned(parcel.at, feedback)
+  }
+}
+
+// Returns where the page is now in its pupil's folder, after putting it back if it's nowhere.
+fn find_or_restore(visit: Visit, attempt: Attempt, page: Page, edit report: Report) -> Text {
+  files = visit.found.pupils.get(attempt.pupil) else panic("a parcel's pupil has a folder")
+  same = files.filter(file => file.digest == page.digest)
+  if (same.first_where(file => file.path == page.path) else same.first()) is some(file) {
+    return file.path
+  }
+
+  restored = give_under_free_name(
+    attempt,
+    page.path,
+    "as handed in",
+    names.extension(page.path),
+    path => { visit.class.give_original(attempt, page, path) },
+  )
+
+  report.add(:done, "put back pupils/{attempt.pupil}/{restored}")
+  restored
+}
+
+// Returns "voice" for "Олена #2 voice.ogg".
+fn note_in_name(attempt: Attempt, file: Seen) -> Text {
+  name = names.without_extension(names.file_name(file.path))
+  note = name.trim_prefix(labels.label_of(attempt)).trim_chars(separators).first_bytes(100)
+  if note.is_empty() { "comments" } else { note }
+}
+
+const separators = ascii_set(" -_.,")
+
+// Tries "marked", "marked 2" and so on, until `give` returns true. A name that's been used is never
+// used again, so the highest number is always the latest.
+fn give_under_free_name<E>(
+  attempt: Attempt,
+  beside: Str,
+  note: Str,
+  ending: Str,
+  give: fn(Str) -> Bool fails E,
+) -> Text {
+  var version = 1
+  loop {
+    numbered = if version == 1 { "{note}" } else { "{note} {version}" }
+    path = names.returned_path(beside, attempt.number, numbered, ending)
+    if not attempt.returned.any(sent => sent.path == path) and give(path) { return path }
+    version += 1
+  }
+}
