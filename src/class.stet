@@ -53,8 +53,12 @@ pub fn create(path: Path) {
 
 // Does nothing if the name is taken.
 fn add_text(folder: io.Folder, path: Str, text: Str) {
-  if not folder.exists(path) { folder.save_new(path, text) }
-  folder.sync(path)
+  if folder.exists(path) {
+    // The run that made it may have been killed before it could sync the name.
+    folder.sync(names.folder_of(path))
+  } else {
+    folder.save_new(path, text)
+  }
 }
 
 pub fn Class.open(path: Path) -> Class {
@@ -108,8 +112,6 @@ fn add_copy(source: io.File, digest: Digest, folder: io.Folder, name: Str) {
 
 pub fn Class.keep_original(self, pupil: Str, path: Str, digest: Digest) {
   originals = @top.subfolder(originals_folder)
-
-  // The run that made it may have been killed before it could sync the name.
   if originals.exists(digest) { return originals.sync() }
   add_copy(@top.open("pupils/{pupil}/{path}"), digest, originals, digest)
 }
@@ -140,7 +142,7 @@ pub fn Class.give_feedback(self, attempt: Attempt, source: Str, digest: Digest, 
 fn Class.give(self, source: io.File, digest: Digest, pupil: Str, path: Str) -> Bool {
   // If the pupil's own folder is gone, this fails, and doesn't make one that nobody shares.
   home = @top.subfolder("pupils/{pupil}")
-  below = names.folder_prefix(path).trim_suffix("/")
+  below = names.folder_of(path)
   if home.stat(path) is some(there) {
     // The same bytes are there if a run was cut short just after it had written them.
     if there.kind is not :file or digest_of(home.open(path)) != digest { return false }
@@ -151,4 +153,22 @@ fn Class.give(self, source: io.File, digest: Digest, pupil: Str, path: Str) -> B
   if not below.is_empty() { home.make_folders(below) }
   add_copy(source, digest, home.subfolder(below), names.file_name(path))
   true
+}
+
+// A pupil's folder gets an empty file with their name, so that we notice if another folder is later
+// given that name. It never says whose a folder is by itself, since the pupil could forge it.
+const tag_prefix = ".homework of "
+
+fn tag_name(pupil: Str) -> Text { names.fitted("{tag_prefix}{pupil}", "") }
+
+pub type Tag = own | others | untagged
+
+pub fn Class.read_tag(self, pupil: Str) -> Tag {
+  found = @top.list_names("pupils/{pupil}")
+  if found.has(tag_name(pupil)) { return :own }
+  if found.any(name => name.starts_with(tag_prefix)) { :others } else { :untagged }
+}
+
+pub fn Class.tag_folder(self, pupil: Str) {
+  add_text(@top.subfolder("pupils/{pupil}"), tag_name(pupil), "")
 }

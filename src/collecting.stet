@@ -26,7 +26,10 @@ pub fn collect(edit visit: Visit, settle: Duration, edit report: Report) {
 
 pub fn take_in(edit visit: Visit, arrivals: [Arrival], edit report: Report) {
   for Arrival { pupil, assignment, file } in arrivals {
-    visit.class.keep_original(pupil, file.path, file.digest) catch e {
+    {
+      if not visit.book.knows(pupil) { visit.class.tag_folder(pupil) }
+      visit.class.keep_original(pupil, file.path, file.digest)
+    } catch e {
       report.add_failure(e)
       continue
     }

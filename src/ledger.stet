@@ -53,3 +53,5 @@ pub fn Ledger.note_returned(edit self, at: Int, take feedback: Feedback) {
 pub fn Ledger.announce(edit self, at: Int, digest: Digest) {
   @attempts[at].announced.push_unique(digest)
 }
+
+pub fn Ledger.knows(self, pupil: Str) -> Bool { @attempts.any(attempt => attempt.pupil == pupil) }

@@ -4,17 +4,19 @@
 import cli
 import io
 import tasks
-import ./class
+import ./class { Class }
 import ./collecting
+import ./names
 import ./report { Report }
 import ./returning
 import ./visit { Visit }
 
 // Collects homework from pupils' folders, and returns it once it's marked.
 type Command =
-  | init(class: cli.File)                          // make a folder for a class
-  | collect(class: cli.File)                       // copy new work into the marking folders
+  | init(class: cli.File)  // make a folder for a class
+  | collect(class: cli.File)  // copy new work into the marking folders
   | give_back(class: cli.File, assignment: Text?)  // collect, and then return what's been marked
+  | confirm(class: cli.File, pupil: Text)  // say that a renamed or replaced folder is this pupil's
 
 Command is cli.Cli { give_back as "return" }
 
@@ -43,6 +45,10 @@ fn run(command: Command, edit report: Report) {
         :done,
         "List the assignments in assignments.txt, and give each pupil a folder in pupils/.",
       )
+    }
+    :confirm(folder, typed) => {
+      pupil = typed.trim_suffix("/")
+      Class.open(folder.path()).tag_folder(names.file_name(pupil))
     }
     :collect(folder) => visit_patiently(folder.path(), edit report, (edit visit, edit notes) => {
       collecting.collect(edit visit, settle, edit notes)

@@ -1,5 +1,6 @@
 // These tests run the real main on a simulated machine. test/ has those that need a real one.
-import server/scenarios { read_file, remove_file, run_command, wait, write_file }
+import io
+import server/scenarios { main_host, read_file, remove_file, run_command, wait, write_file }
 import ./classroom { files_in, homework, open_class }
 
 fn in_class(story: fn()) {
@@ -163,5 +164,32 @@ test "a page that's saved under the wrong pupil's label isn't sent" with scenari
     write_file("c/marking/Дроби/Bob #1 more.jpg", each("one", "two, marked"))
     expect homework("return c").contains("Bob #1 more.jpg may be Ann's, so it isn't sent to Bob")
     expect files_in("pupils/Bob") == ["fractions.jpg: his"]
+  })
+}
+
+fn rename(from: Path, to: Path) {
+  main_host().run_function(() => io.rename(from, to) catch e { panic("can't rename: {e}") })
+}
+
+test "a folder that takes over a pupil's name gets nothing of theirs" with scenarios {
+  in_class(() => {
+    hand_in_and_mark()
+    rename("c/pupils/Ann", "c/pupils/Anna")
+    rename("c/pupils/Bob", "c/pupils/Ann")
+    output = homework("return c")
+    expect output.contains("pupils/Ann has been renamed")
+      and output.contains("pupils/Anna has been")
+    expect files_in("pupils") == ["Anna/droby/1.jpg: one", "Anna/droby/2.jpg: two"]
+  })
+}
+
+test "a replaced folder gets its feedback once the teacher confirms it" with scenarios {
+  in_class(() => {
+    hand_in_and_mark()
+    remove_file("c/pupils/Ann/.homework of Ann")
+    expect not homework("return c").contains("returned")
+    expect run_command("confirm c Eve").exit_code == 1
+    _ = homework("confirm c c/pupils/Ann/")
+    expect homework("return c").count("returned") == 2
   })
 }

@@ -8,6 +8,8 @@ pub fn file_name(path: Str) -> Str {
 // Returns the folders of a path with their last slash, or "" if it has none.
 pub fn folder_prefix(path: Str) -> Str { path[..path.size - file_name(path).size] }
 
+pub fn folder_of(path: Str) -> Str { folder_prefix(path).trim_suffix("/") }
+
 // Returns the extension with its dot, or "". The end of "Exercise 5.1" isn't one.
 pub fn extension(path: Str) -> Str {
   (before, some(ending)) = path.cut_last('.') else return ""

@@ -12,8 +12,27 @@ pub fn Visit.begin(path: Path, edit report: Report) -> Visit {
   opened = Class.open(path)
   listed = opened.read_assignments()
   book = opened.read_ledger()
-  found = survey.look_at(opened, edit report)
+  var found = survey.look_at(opened, edit report)
+  for pupil in found.pupils.keys() {
+    if not is_own_folder(opened, book, pupil, edit report) {
+      found.pupils.retain((name, _) => name != pupil)
+    }
+  }
+
   Visit { class: opened, listed, book, found }
+}
+
+// A folder that's been renamed or replaced is left out of everything until the teacher confirms it.
+fn is_own_folder(opened: Class, book: Ledger, pupil: Str, edit report: Report) -> Bool {
+  tag = opened.read_tag(pupil) catch e {
+    report.add_failure(e)
+    return false
+  }
+
+  if tag is :own or (tag is :untagged and not book.knows(pupil)) { return true }
+  advice = "If it's really {pupil}'s, say so with `homework confirm`"
+  report.add(:left_alone, "pupils/{pupil} has been renamed or replaced. {advice}")
+  false
 }
 
 pub fn Visit.is_listed(self, title: Str) -> Bool { @listed.any(each => each.title == title) }
