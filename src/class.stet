@@ -151,7 +151,7 @@ fn Class.give(self, source: io.File, digest: Digest, pupil: Str, path: Str) -> B
   }
 
   if not below.is_empty() { home.make_folders(below) }
-  add_copy(source, digest, home.subfolder(below), names.file_name(path))
+  home.with_parent(path, (folder, name) => add_copy(source, digest, folder, name))
   true
 }
 

@@ -12,7 +12,8 @@ pub data Feedback {
   source: Text,  // its path in the marking folder
   path: Text,    // its path in the pupil's folder
   digest: Digest,
-  answers: Digest?,  // the page that it's a marked copy of, or none for a comment
+  answers: Digest?,     // the page that it's a marked copy of, or none for a comment
+  newest_attempt: Int,  // the number of the pupil's newest attempt when it was returned
 }
 
 pub data Attempt {

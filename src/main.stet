@@ -6,6 +6,7 @@ import io
 import tasks
 import ./class { Class }
 import ./collecting
+import ./listing
 import ./names
 import ./report { Report }
 import ./returning
@@ -13,10 +14,11 @@ import ./visit { Visit }
 
 // Collects homework from pupils' folders, and returns it once it's marked.
 type Command =
-  | init(class: cli.File)  // make a folder for a class
-  | collect(class: cli.File)  // copy new work into the marking folders
+  | init(class: cli.File)                          // make a folder for a class
+  | collect(class: cli.File)                       // copy new work into the marking folders
   | give_back(class: cli.File, assignment: Text?)  // collect, and then return what's been marked
-  | confirm(class: cli.File, pupil: Text)  // say that a renamed or replaced folder is this pupil's
+  | list(class: cli.File, assignment: Text?)       // show where each pupil stands
+  | confirm(class: cli.File, pupil: Text)          // say whose a renamed or replaced folder is
 
 Command is cli.Cli { give_back as "return" }
 
@@ -37,33 +39,41 @@ fn visit_patiently<E>(
   }
 }
 
+fn init(folder: Path) {
+  class.create(folder)
+  Console.print("List the assignments in assignments.txt, and give each pupil a folder in pupils/.")
+}
+
+fn collect(folder: Path, edit report: Report) {
+  visit_patiently(folder, edit report, (edit visit, edit notes) => {
+    collecting.collect(edit visit, settle, edit notes)
+  })
+}
+
+fn give_back(folder: Path, assignment: Text?, edit report: Report) {
+  visit_patiently(folder, edit report, (edit visit, edit notes) => {
+    only = visit.chosen(assignment)
+
+    // Collecting first tells a resubmission that came during the marking from a reply to it.
+    collecting.collect(edit visit, settle, edit notes)
+    returning.return_marked(edit visit, only, settle, edit notes)
+  })
+}
+
+fn list(folder: Path, assignment: Text?, edit report: Report) {
+  visit = Visit.begin(folder, edit report)
+  listing.add_rows(visit, visit.chosen(assignment), edit report)
+}
+
 fn run(command: Command, edit report: Report) {
   match command {
-    :init(folder) => {
-      class.create(folder.path())
-      report.add(
-        :done,
-        "List the assignments in assignments.txt, and give each pupil a folder in pupils/.",
-      )
+    :init(folder) => init(folder.path())
+    :collect(folder) => collect(folder.path(), edit report)
+    :give_back(folder, assignment) => give_back(folder.path(), assignment, edit report)
+    :list(folder, assignment) => list(folder.path(), assignment, edit report)
+    :confirm(folder, pupil) => {
+      Class.open(folder.path()).tag_folder(names.file_name(pupil.trim_suffix("/")))
     }
-    :confirm(folder, typed) => {
-      pupil = typed.trim_suffix("/")
-      Class.open(folder.path()).tag_folder(names.file_name(pupil))
-    }
-    :collect(folder) => visit_patiently(folder.path(), edit report, (edit visit, edit notes) => {
-      collecting.collect(edit visit, settle, edit notes)
-    })
-    :give_back(folder, typed) => visit_patiently(
-      folder.path(),
-      edit report,
-      (edit visit, edit notes) => {
-        only = if typed is some(title) { visit.title_of(title) } else { none }
-
-        // Collecting first tells a resubmission that came during the marking from a reply to it.
-        collecting.collect(edit visit, settle, edit notes)
-        returning.return_marked(edit visit, only, settle, edit notes)
-      },
-    )
   }
 }
 

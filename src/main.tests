@@ -193,3 +193,63 @@ test "a replaced folder gets its feedback once the teacher confirms it" with sce
     expect homework("return c").count("returned") == 2
   })
 }
+
+// Returns Ann's row for the essay, with single spaces.
+fn anns_row() -> Text {
+  row = homework("list c essay").lines().first_where(line => line.starts_with("  Ann")) else "none"
+  row.words().list().join(" ")
+}
+
+test "the list has a row for each pupil and assignment" with scenarios {
+  in_class(() => {
+    hand_in_and_mark()
+    write_file("c/pupils/Bob/essay and fractions.jpg", "both")
+    write_file("c/pupils/Bob/essay.txt", "")
+    write_file("c/pupils/Ann/IMG\u{1b}1.jpg", "what")
+    expect homework("list c") == """
+      Дроби
+        Ann  being marked  #1 marks not returned yet
+        Bob  to place      has files to place
+      Essay
+        Ann  missing   has files to place
+        Bob  to place  has files to place
+      to place: pupils/Ann/IMG\u{fffd}1.jpg (fits no assignment)
+      to place: pupils/Bob/essay and fractions.jpg (could be Дроби or Essay)
+      left alone: pupils/Bob/essay.txt is empty
+
+      """
+  })
+}
+
+test "the list follows work that's resubmitted while it's being marked" with scenarios {
+  in_class(() => {
+    expect anns_row() == "Ann missing"
+    write_file("c/pupils/Ann/essay.txt", "first")
+    expect anns_row() == "Ann unmarked new work not collected yet"
+    _ = homework("collect c")
+    expect anns_row() == "Ann unmarked #1 unmarked"
+    write_file("c/marking/Essay/Ann #1 - essay.txt", "first, marked")
+    write_file("c/pupils/Ann/essay.txt", "second")
+    expect anns_row() == "Ann resubmitted #1 marks not returned yet, new work not collected yet"
+    _ = homework("return c")
+    expect anns_row() == "Ann resubmitted #1 returned, #2 unmarked"
+    write_file("c/marking/Essay/Ann #2 comments.txt", "better")
+    _ = homework("return c")
+    expect anns_row() == "Ann returned #1 returned, #2 returned"
+
+    // A reply to the feedback didn't cross with it.
+    write_file("c/pupils/Ann/essay.txt", "third")
+    _ = homework("collect c")
+    expect anns_row() == "Ann unmarked #1 returned, #2 returned, #3 unmarked"
+  })
+}
+
+test "an assignment that's over is listed only until its marks are returned" with scenarios {
+  in_class(() => {
+    hand_in_and_mark()
+    write_file("c/assignments.txt", "")
+    expect homework("list c") == "Дроби\n  Ann  being marked  #1 marks not returned yet\n"
+    _ = homework("return c")
+    expect homework("list c") == ""
+  })
+}

@@ -4,6 +4,7 @@ import printf
 import tasks
 
 pub table Kind | prefix: Str {
+  row          | ""
   done         | ""
   to_place     | "to place: "
   waiting      | "waiting: "

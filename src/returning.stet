@@ -83,6 +83,9 @@ fn ready_to_send(
 
 fn send(edit visit: Visit, parcel: Parcel, edit report: Report) {
   attempt = visit.book.attempts[parcel.at]
+  newest = visit.book.newest(attempt.pupil, attempt.assignment) else panic("there's this attempt")
+  newest_attempt = visit.book.attempts[newest].number
+
   var pages = List<Page>()
   for page in attempt.pages {
     pages.push(Page { ..page, path: find_or_restore(visit, attempt, page, edit report) })
@@ -102,7 +105,7 @@ fn send(edit visit: Visit, parcel: Parcel, edit report: Report) {
     })
 
     report.add(:done, "returned pupils/{attempt.pupil}/{path}")
-    feedback = Feedback { source: file.path, path, digest: file.digest, answers }
+    feedback = Feedback { source: file.path, path, digest: file.digest, answers, newest_attempt }
     visit.book.note_returned(parcel.at, feedback)
   }
 }

@@ -82,9 +82,8 @@ fn Surveyor.scan(edit self, top: io.Folder, root: Str, edit report: Report) -> L
     on_failure: (_, failure) => report.add_failure(copy failure),
   )
 
-  // A lock in a pupil's folder came from another machine, and may never be removed.
   hidden = Set.of(entries.map(entry => entry.name).filter(path => names.is_hidden(path)))
-  heeds_locks = root.starts_with("marking/")
+  is_marking = root.starts_with("marking/")
 
   var files = List<Seen>()
   for entry in entries {
@@ -99,7 +98,10 @@ fn Surveyor.scan(edit self, top: io.Folder, root: Str, edit report: Report) -> L
       continue
     }
 
-    if heeds_locks and names.editor_locks(file.path).any(lock => hidden.has(lock)) {
+    if file.is_empty and not is_marking { report.add(:left_alone, "{root}/{file.path} is empty") }
+
+    // A lock in a pupil's folder came from another machine, and may never be removed.
+    if is_marking and names.editor_locks(file.path).any(lock => hidden.has(lock)) {
       file.is_open = true
     }
 

@@ -42,4 +42,7 @@ pub fn Visit.title_of(self, typed: Str) -> Text {
   assignments.find(@listed, typed) else fail error.other("assignments.txt doesn't have {typed}")
 }
 
+// The same, for a command that takes every assignment unless one is named.
+pub fn Visit.chosen(self, typed: Text?) -> Text? { @title_of(try typed) }
+
 pub fn Visit.save(self) { @class.save_ledger(@book) }
