@@ -16,33 +16,32 @@ pub fn collect(edit visit: Visit, settle: Duration, edit report: Report) {
   sorted = intake.sort_out(visit.found, visit.listed, visit.book)
   for unplaced in sorted.unplaced { report.add(:to_place, unplaced.description()) }
   for arrival in sorted.arrivals {
-    if not arrival.file.is_settled(settle) {
+    if arrival.file.is_settled(settle) {
+      take_in(edit visit, arrival, edit report)
+    } else {
       report.add(:waiting, "pupils/{arrival.pupil}/{arrival.file.path} is still arriving")
     }
   }
 
-  take_in(edit visit, sorted.arrivals.filter(each => each.file.is_settled(settle)), edit report)
-}
-
-pub fn take_in(edit visit: Visit, arrivals: [Arrival], edit report: Report) {
-  for Arrival { pupil, assignment, file } in arrivals {
-    {
-      if not visit.book.knows(pupil) { visit.class.tag_folder(pupil) }
-      visit.class.keep_original(pupil, file.path, file.digest)
-    } catch e {
-      report.add_failure(e)
-      continue
-    }
-
-    page = Page { path: file.path, digest: file.digest, modified: file.modified }
-    grouping.add(edit visit.book, pupil, assignment, page, visit.found.marking_files(assignment))
-  }
-
-  if not arrivals.is_empty() { visit.save() }
+  if sorted.arrivals.any(arrival => arrival.file.is_settled(settle)) { visit.save() }
   make_copies(edit visit, edit report)
 }
 
-fn make_copies(edit visit: Visit, edit report: Report) {
+// Keeps the original and adds it to an attempt. The caller has to save the ledger.
+pub fn take_in(edit visit: Visit, arrival: Arrival, edit report: Report) {
+  Arrival { pupil, assignment, file } = arrival
+  {
+    if not visit.book.knows(pupil) { visit.class.tag_folder(pupil) }
+    visit.class.keep_original(pupil, file.path, file.digest)
+  } catch e {
+    return report.add_failure(e)
+  }
+
+  page = Page { path: file.path, digest: file.digest, modified: file.modified }
+  grouping.add(edit visit.book, pupil, assignment, page, visit.found.marking_files(assignment))
+}
+
+pub fn make_copies(edit visit: Visit, edit report: Report) {
   var has_news = false
   for at in 0..visit.book.attempts.size {
     attempt = visit.book.attempts[at]
@@ -54,7 +53,8 @@ fn make_copies(edit visit: Visit, edit report: Report) {
       and not marks.is_started(attempt, files)
       and visit.book.newest(attempt.pupil, attempt.assignment) == at
     wanted = attempt.pages.filter(page => {
-      (is_awaited or not page.is_copied) and not has_copy(attempt, page, files)
+      is_due = not page.is_copied or (is_awaited and not page.is_withdrawn)
+      is_due and not has_copy(attempt, page, files)
     })
 
     copy_pages(visit, attempt, wanted, edit report) catch e {

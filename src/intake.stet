@@ -1,7 +1,7 @@
 // Sorts the files in the pupils' folders into new work, work that's been seen before, and files
 // that the teacher has to place.
 import ./assignments { Assignment, Clues }
-import ./ledger { Digest, Ledger }
+import ./ledger { Decision, Digest, Ledger }
 import ./names
 import ./survey { Seen, Survey }
 
@@ -23,6 +23,7 @@ pub fn sort_out(found: Survey, listed: [Assignment], book: Ledger) -> Intake {
     for file in files.sorted_by(each => each.modified) {
       // A sync program may make an empty file first, and fill it later.
       if file.is_empty { continue }
+      if book.decisions.has(Decision { pupil, path: file.path, digest: file.digest }) { continue }
       edit earlier = history.get_or_insert(file.digest, [])
       match judge(file.path, earlier, listed) {
         :nothing_new => {}

@@ -4,8 +4,14 @@ import json { Json }
 // The SHA-256 of a file, in hex. Files are told apart by this, since names and times change.
 pub type Digest = Text
 
-// One file of an attempt. `path` is where it was found in the pupil's folder.
-pub data Page { path: Text, digest: Digest, modified: Moment, is_copied: Bool = false }
+// One file of an attempt.
+pub data Page {
+  path: Text,  // where it was found in the pupil's folder
+  digest: Digest,
+  modified: Moment,
+  is_copied: Bool = false,     // it has been in the marking folder
+  is_withdrawn: Bool = false,  // the teacher has said that it isn't for this assignment
+}
 
 // A file of the teacher's that has been returned.
 pub data Feedback {
@@ -25,8 +31,14 @@ pub data Attempt {
   announced: List<Digest> = [],  // all the feedback that may have reached the pupil
 }
 
+// A file that the teacher has placed or ignored, so that its name no longer matters.
+pub data Decision { pupil: Text, path: Text, digest: Digest }
+
 // The attempts are in the order that they were collected.
-pub type Ledger { pub readonly attempts: List<Attempt> = [] }
+pub type Ledger {
+  pub readonly attempts: List<Attempt> = [],
+  pub readonly decisions: Set<Decision> = Set(),
+}
 
 pub Ledger is Json { is_saved = true }
 
@@ -56,3 +68,15 @@ pub fn Ledger.announce(edit self, at: Int, digest: Digest) {
 }
 
 pub fn Ledger.knows(self, pupil: Str) -> Bool { @attempts.any(attempt => attempt.pupil == pupil) }
+
+// Withdraws the file from every assignment but this one.
+pub fn Ledger.decide(edit self, take decision: Decision, assignment: Text?) {
+  for edit attempt in @attempts {
+    if attempt.pupil != decision.pupil { continue }
+    for edit page in attempt.pages {
+      if page.digest == decision.digest { page.is_withdrawn = assignment != attempt.assignment }
+    }
+  }
+
+  @decisions.add(decision)
+}

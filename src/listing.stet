@@ -46,6 +46,7 @@ fn row_for(visit: Visit, sorted: Intake, pupil: Str, title: Str) -> Row {
   var stages = List<Stage>(), details = List<Text>()
   for attempt in attempts {
     stage = stage_of(attempt, visit.found.marking_files(title))
+    if stage is not :being_marked and attempt.pages.all(page => page.is_withdrawn) { continue }
     stages.push(stage)
     details.push("#{attempt.number} {stage.words}")
   }

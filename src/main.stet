@@ -8,6 +8,7 @@ import ./class { Class }
 import ./collecting
 import ./listing
 import ./names
+import ./placing
 import ./report { Report }
 import ./returning
 import ./visit { Visit }
@@ -18,9 +19,14 @@ type Command =
   | collect(class: cli.File)                       // copy new work into the marking folders
   | give_back(class: cli.File, assignment: Text?)  // collect, and then return what's been marked
   | list(class: cli.File, assignment: Text?)       // show where each pupil stands
-  | confirm(class: cli.File, pupil: Text)          // say whose a renamed or replaced folder is
+  // say which assignment some files are for
+  | place(class: cli.File, assignment: Text, files: Files)
+  | ignore(class: cli.File, files: Files)  // say that some files aren't homework
+  | confirm(class: cli.File, pupil: Text)  // say whose a renamed or replaced folder is
 
 Command is cli.Cli { give_back as "return" }
+
+type Files = List<Text> where it.size > 0
 
 // How long a file has to be left alone before a command takes it for complete.
 const settle = 3s
@@ -65,12 +71,28 @@ fn list(folder: Path, assignment: Text?, edit report: Report) {
   listing.add_rows(visit, visit.chosen(assignment), edit report)
 }
 
+// A file may be named as the list shows it, or with the class's folder first, as a shell completes
+// it.
+fn below_class(folder: cli.File, files: [Text]) -> List<Text> {
+  prefix = "{folder.text().trim_suffix("/")}/"
+  files.map(file => "{(file.strip_prefix(prefix) else file).trim_suffix("/")}")
+}
+
 fn run(command: Command, edit report: Report) {
   match command {
     :init(folder) => init(folder.path())
     :collect(folder) => collect(folder.path(), edit report)
     :give_back(folder, assignment) => give_back(folder.path(), assignment, edit report)
     :list(folder, assignment) => list(folder.path(), assignment, edit report)
+    :place(folder, assignment, files) => {
+      var visit = Visit.begin(folder.path(), edit report)
+      title = visit.title_of(assignment)
+      placing.place(edit visit, title, below_class(folder, files), edit report)
+    }
+    :ignore(folder, files) => {
+      var visit = Visit.begin(folder.path(), edit report)
+      placing.ignore(edit visit, below_class(folder, files), edit report)
+    }
     :confirm(folder, pupil) => {
       Class.open(folder.path()).tag_folder(names.file_name(pupil.trim_suffix("/")))
     }

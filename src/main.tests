@@ -253,3 +253,47 @@ test "an assignment that's over is listed only until its marks are returned" wit
     expect homework("list c") == ""
   })
 }
+
+test "the teacher places a doubtful file, or a folder's worth of them" with scenarios {
+  in_class(() => {
+    for name in ["essay fractions", "IMG_1", "IMG_2", "droby"] {
+      write_file("c/pupils/Ann/{name}.jpg", name)
+    }
+
+    _ = homework("place c essay 'c/pupils/Ann/essay fractions.jpg'")
+    _ = homework("place c/ Essay pupils/Ann/")
+    expect homework("collect c") == "collected marking/Дроби/Ann #1 - droby.jpg\n"
+    expect files_in("marking/Essay") == [
+      "Ann #1 - IMG_1.jpg: IMG_1",
+      "Ann #1 - IMG_2.jpg: IMG_2",
+      "Ann #1 - essay fractions.jpg: essay fractions",
+    ]
+
+    // A new file of the same name may be for anything.
+    write_file("c/pupils/Ann/IMG_1.jpg", "another")
+    expect homework("collect c").starts_with("to place: pupils/Ann/IMG_1.jpg")
+  })
+}
+
+test "a file that was misnamed stops counting, until it's placed back" with scenarios {
+  in_class(() => {
+    write_file("c/pupils/Ann/essay.jpg", "sums")
+    _ = homework("collect c")
+    _ = homework("{each("place c дроби", "ignore c")} pupils/Ann/essay.jpg")
+    remove_file("c/marking/Essay/Ann #1 - essay.jpg")
+    expect homework("collect c") == "" and anns_row() == "Ann missing"
+
+    expect homework("place c essay pupils/Ann/essay.jpg")
+      == "collected marking/Essay/Ann #1 - essay.jpg\n"
+    expect anns_row() == "Ann unmarked #1 unmarked"
+  })
+}
+
+test "a mistyped name places nothing" with scenarios {
+  in_class(() => {
+    write_file("c/pupils/Ann/1.jpg", "one")
+    arguments = each("Poem pupils/Ann/1.jpg", "Essay pupils/Ann/1.jpg pupils/Bob/../Ann/1.jpg")
+    expect run_command("place c {arguments}").exit_code == 1
+    expect files_in("marking").is_empty()
+  })
+}

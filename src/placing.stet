@@ -1,0 +1,75 @@
+// The teacher's own say about which assignment a file is for, which overrules its name.
+import error
+import ./collecting
+import ./intake { Arrival }
+import ./ledger { Decision }
+import ./report { Report }
+import ./survey { Seen }
+import ./visit { Visit }
+
+data Chosen { pupil: Text, file: Seen }
+
+// Each of `paths` begins with pupils/. A folder stands for the files in it that have to be placed.
+fn choose(visit: Visit, paths: [Text]) -> List<Chosen> {
+  unplaced = intake.sort_out(visit.found, visit.listed, visit.book).unplaced
+  var chosen = List<Chosen>()
+  for path in paths {
+    before = chosen.size
+    for pupil, files in visit.found.pupils {
+      for file in files {
+        if "pupils/{pupil}/{file.path}" == path and not file.is_empty {
+          chosen.push(Chosen { pupil, file })
+        }
+      }
+    }
+
+    for each in unplaced {
+      if "pupils/{each.pupil}/{each.file.path}".starts_with("{path}/") {
+        chosen.push(Chosen { pupil: each.pupil, file: each.file })
+      }
+    }
+
+    if chosen.size == before {
+      fail error.other("there's no pupil's work to place at {path}")
+    }
+  }
+
+  chosen.sorted_by(each => each.file.modified)
+}
+
+fn Chosen.is_in(self, visit: Visit, title: Str) -> Bool {
+  visit.book.attempts.any(attempt => {
+    attempt.pupil == @pupil
+      and attempt.assignment == title
+      and attempt.pages.any(page => page.digest == @file.digest)
+  })
+}
+
+fn Chosen.decision(self) -> Decision {
+  Decision { pupil: @pupil, path: @file.path, digest: @file.digest }
+}
+
+pub fn place(edit visit: Visit, title: Str, paths: [Text], edit report: Report) {
+  chosen = choose(visit, paths)
+  for each in chosen {
+    if not each.is_in(visit, title) {
+      arrival = Arrival { pupil: each.pupil, assignment: title, file: each.file }
+      collecting.take_in(edit visit, arrival, edit report)
+    }
+
+    // A file that couldn't be read is still for the teacher to place.
+    if each.is_in(visit, title) { visit.book.decide(each.decision(), "{title}") }
+  }
+
+  visit.save()
+  collecting.make_copies(edit visit, edit report)
+}
+
+pub fn ignore(edit visit: Visit, paths: [Text], edit report: Report) {
+  chosen = choose(visit, paths)
+  for each in chosen { visit.book.decide(each.decision(), none) }
+  visit.save()
+  for each in chosen {
+    report.add(:done, "ignored pupils/{each.pupil}/{each.file.path}")
+  }
+}
