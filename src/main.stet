@@ -3,6 +3,7 @@
 // Gathers pupils' work into marking folders, and returns what the teacher has marked.
 import cli
 import io
+import sockets
 import tasks
 import ./class { Class }
 import ./collecting
@@ -12,6 +13,7 @@ import ./placing
 import ./report { Report }
 import ./returning
 import ./visit { Visit }
+import ./watching
 
 // Collects homework from pupils' folders, and returns it once it's marked.
 type Command =
@@ -21,8 +23,9 @@ type Command =
   | list(class: cli.File, assignment: Text?)       // show where each pupil stands
   // say which assignment some files are for
   | place(class: cli.File, assignment: Text, files: Files)
-  | ignore(class: cli.File, files: Files)  // say that some files aren't homework
-  | confirm(class: cli.File, pupil: Text)  // say whose a renamed or replaced folder is
+  | ignore(class: cli.File, files: Files)    // say that some files aren't homework
+  | watch(class: cli.File, watching.Delays)  // collect and return until it's stopped
+  | confirm(class: cli.File, pupil: Text)    // say whose a renamed or replaced folder is
 
 Command is cli.Cli { give_back as "return" }
 
@@ -92,6 +95,13 @@ fn run(command: Command, edit report: Report) {
     :ignore(folder, files) => {
       var visit = Visit.begin(folder.path(), edit report)
       placing.ignore(edit visit, below_class(folder, files), edit report)
+    }
+    :watch(folder, delays) => {
+      _ = sockets.until_signal(
+        [:int, :term, :hup],
+        10s,
+        () => watching.watch(folder.path(), delays),
+      )
     }
     :confirm(folder, pupil) => {
       Class.open(folder.path()).tag_folder(names.file_name(pupil.trim_suffix("/")))
