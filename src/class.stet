@@ -16,6 +16,7 @@ import sha256 { Sha256 }
 import ./assignments { Assignment }
 import ./ledger { Attempt, Digest, Ledger, Page }
 import ./names
+import ./privacy { Cleared }
 
 const assignments_file = "assignments.txt"
 const own_folder = ".homework"
@@ -130,13 +131,20 @@ pub fn Class.copy_for_marking(self, digest: Digest, assignment: Str, name: Str) 
 
 // Puts one of an attempt's pages back in its pupil's folder. Returns false if `path` is taken.
 pub fn Class.give_original(self, attempt: Attempt, page: Page, path: Str) -> Bool {
+  proved require attempt.pages.has(page)
+  claim before Class.give(_, _, digest, pupil) { digest == page.digest and pupil == attempt.pupil }
+
   @give(@top.open("{originals_folder}/{page.digest}"), page.digest, attempt.pupil, path)
 }
 
-// Copies the file `source` from an attempt's marking folder to its pupil's. Returns false if `path`
-// is taken.
-pub fn Class.give_feedback(self, attempt: Attempt, source: Str, digest: Digest, path: Str) -> Bool {
-  @give(@top.open("marking/{attempt.assignment}/{source}"), digest, attempt.pupil, path)
+// Copies a file from a marking folder to its pupil's. Returns false if `path` is taken.
+pub fn Class.give_feedback(self, pass: Cleared, path: Str) -> Bool {
+  claim before Class.give(_, _, digest, pupil) {
+    digest == pass.file.digest and pupil == pass.pupil
+  }
+
+  source = @top.open("marking/{pass.assignment}/{pass.file.path}")
+  @give(source, pass.file.digest, pass.pupil, path)
 }
 
 fn Class.give(self, source: io.File, digest: Digest, pupil: Str, path: Str) -> Bool {

@@ -39,6 +39,19 @@ pub type Ledger {
   pub readonly attempts: List<Attempt> = [],
   pub readonly decisions: Set<Decision> = Set(),
 }
+  // No attempt is ever forgotten or given to another pupil, and none loses a page.
+  claim every method {
+    @attempts.size >= old @attempts.size
+      and every at, was in old @attempts { keeps(was, @attempts[at]) }
+  }
+
+spec fn keeps(was: Attempt, now: Attempt) -> Bool {
+  now.pupil == was.pupil
+    and now.assignment == was.assignment
+    and now.number == was.number
+    and now.pages.size >= was.pages.size
+    and every at, page in was.pages { now.pages[at].digest == page.digest }
+}
 
 pub Ledger is Json { is_saved = true }
 

@@ -2,6 +2,7 @@
 //
 // Gathers pupils' work into marking folders, and returns what the teacher has marked.
 import cli
+import file_changes
 import io
 import sockets
 import tasks
@@ -14,6 +15,28 @@ import ./report { Report }
 import ./returning
 import ./visit { Visit }
 import ./watching
+
+// Nothing that a person wrote is ever overwritten or removed. The program can only make folders,
+// make files under names that are free, and replace its own two records.
+claim never uses files except [
+  files.read,
+  io.Folder.open_to_edit,
+  io.Folder.open_or_create,
+  io.Folder.lock,
+  io.Folder.sync,
+  io.Folder.make_folders,
+  io.Folder.save_new,
+  io.Folder.save,
+  file_changes.save_many,
+  file_changes.SaveBatch.stage,
+]
+
+claim before file_changes.SaveBatch.stage(_, _, _, options) { options.overwrite is :nothing }
+claim before io.Folder.save(_, path) { path is ".homework/ledger.json" | ".homework/digests.json" }
+
+// A copy only reaches a pupil as one of their own pages, or as feedback that's been cleared for
+// them.
+claim never uses class.Class.give except [class.Class.give_original, class.Class.give_feedback]
 
 // Collects homework from pupils' folders, and returns it once it's marked.
 type Command =

@@ -5,18 +5,36 @@ import ./ledger { Attempt, Digest, Ledger }
 import ./names
 import ./survey { Seen, Survey }
 
-// Returns another pupil whose file this could be. It's in the marking folder, with `attempt`'s
-// label.
-pub fn other_owner(book: Ledger, found: Survey, attempt: Attempt, file: Seen) -> Text? {
+// A file in this assignment's marking folder that may go to this pupil. Only `clear` makes one, and
+// feedback can't be sent without it.
+pub type Cleared {
+  pub readonly pupil: Text,
+  pub readonly assignment: Text,
+  pub readonly file: Seen,
+}
+
+pub type Verdict = cleared(Cleared) | may_be_for(pupil: Text)
+
+pub fn clear(book: Ledger, found: Survey, attempt: Attempt, file: Seen) -> Verdict {
+  proved require names.file_name(file.path).starts_with(labels.label_of(attempt))
+
   // A file isn't cleared if it's somebody else's page, or if it has somebody else's label too.
-  claim if result is none {
-    every other in book.attempts {
-      other.pupil == attempt.pupil
-        or not (other.pages.any(page => page.digest == file.digest)
-          or (other.assignment == attempt.assignment and has_label_of(other, file)))
-    }
+  claim if result is :cleared(pass) {
+    pass.pupil == attempt.pupil
+      and pass.assignment == attempt.assignment
+      and pass.file == file
+      and every other in book.attempts {
+        other.pupil == pass.pupil
+          or not (other.pages.any(page => page.digest == file.digest)
+            or (other.assignment == pass.assignment and has_label_of(other, file)))
+      }
   }
 
+  if other_owner(book, found, attempt, file) is some(other) { return :may_be_for(other) }
+  :cleared(Cleared { pupil: attempt.pupil, assignment: attempt.assignment, file })
+}
+
+fn other_owner(book: Ledger, found: Survey, attempt: Attempt, file: Seen) -> Text? {
   twins = twins_of(file, found)
   book.attempts.first_where(other => {
     other.pupil != attempt.pupil

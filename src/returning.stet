@@ -3,13 +3,13 @@ import ./labels
 import ./ledger { Attempt, Feedback, Page }
 import ./marks
 import ./names
-import ./privacy
+import ./privacy { Cleared }
 import ./report { Report }
 import ./survey { Seen }
 import ./visit { Visit }
 
 // The files to send for the attempt at this position in the ledger.
-data Parcel { at: Int, files: List<Seen> }
+data Parcel { at: Int, files: List<Cleared> }
 
 // Leaves an attempt for later if any of its feedback has changed in the last `settle`.
 pub fn return_marked(edit visit: Visit, only: Text?, settle: Duration, edit report: Report) {
@@ -31,7 +31,7 @@ pub fn return_marked(edit visit: Visit, only: Text?, settle: Duration, edit repo
 
   // This is saved first, or a crash could leave feedback that would pass for the pupil's new work.
   for parcel in parcels {
-    for file in parcel.files { visit.book.announce(parcel.at, file.digest) }
+    for pass in parcel.files { visit.book.announce(parcel.at, pass.file.digest) }
   }
 
   visit.save()
@@ -47,7 +47,7 @@ fn ready_to_send(
   attempt: Attempt,
   settle: Duration,
   edit report: Report,
-) -> List<Seen> {
+) -> List<Cleared> {
   files =
     marks.files_labeled(labels.label_of(attempt), visit.found.marking_files(attempt.assignment))
   unsent = files.filter(file => marks.is_unsent(attempt, file))
@@ -66,15 +66,14 @@ fn ready_to_send(
     return []
   }
 
-  var cleared = List<Seen>()
+  var cleared = List<Cleared>()
   for file in unsent {
-    if privacy.other_owner(visit.book, visit.found, attempt, file) is some(other) {
-      report.add(
-        :left_alone,
-        "{folder}/{file.path} may be {other}'s, so it isn't sent to {attempt.pupil}",
-      )
-    } else {
-      cleared.push(file)
+    match privacy.clear(visit.book, visit.found, attempt, file) {
+      :cleared(pass) => cleared.push(pass)
+      :may_be_for(other) => {
+        reason = "may be {other}'s, so it isn't sent to {attempt.pupil}"
+        report.add(:left_alone, "{folder}/{file.path} {reason}")
+      }
     }
   }
 
@@ -91,7 +90,9 @@ fn send(edit visit: Visit, parcel: Parcel, edit report: Report) {
     pages.push(Page { ..page, path: find_or_restore(visit, attempt, page, edit report) })
   }
 
-  for file in parcel.files {
+  for pass in parcel.files {
+    file = pass.file
+
     // It may be a duplicate of the file before it.
     so_far = visit.book.attempts[parcel.at]
     if not marks.is_unsent(so_far, file) { continue }
@@ -101,7 +102,7 @@ fn send(edit visit: Visit, parcel: Parcel, edit report: Report) {
     beside = pages[pages.find_where(page => page.digest == answers) else 0].path
     note = if answers is none { note_in_name(attempt, file) } else { "marked" }
     path = give_under_free_name(so_far, beside, note, names.extension(file.path), path => {
-      visit.class.give_feedback(attempt, file.path, file.digest, path)
+      visit.class.give_feedback(pass, path)
     })
 
     report.add(:done, "returned pupils/{attempt.pupil}/{path}")
@@ -112,6 +113,8 @@ fn send(edit visit: Visit, parcel: Parcel, edit report: Report) {
 
 // Returns where the page is now in its pupil's folder, after putting it back if it's nowhere.
 fn find_or_restore(visit: Visit, attempt: Attempt, page: Page, edit report: Report) -> Text {
+  proved require attempt.pages.has(page)
+
   files = visit.found.pupils.get(attempt.pupil) else panic("a parcel's pupil has a folder")
   same = files.filter(file => file.digest == page.digest)
   if (same.first_where(file => file.path == page.path) else same.first()) is some(file) {
