@@ -69,6 +69,9 @@ pub fn Class.open(path: Path) -> Class {
   }
 
   lock = top.subfolder(own_folder).lock()
+
+  // The last run may have stopped before its ledger was durable, and this one will build on it.
+  top.sync(own_folder)
   Class { top, lock }
 }
 
@@ -124,9 +127,16 @@ pub fn Class.add_blank_for_marking(self, assignment: Str, name: Str) {
   add_text(@top, "marking/{assignment}/{name}", "")
 }
 
+pub fn Class.sync_marking(self, assignment: Str) { @top.sync("marking/{assignment}") }
+
 pub fn Class.copy_for_marking(self, digest: Digest, assignment: Str, name: Str) {
   original = @top.open("{originals_folder}/{digest}")
   add_copy(original, digest, @top.subfolder("marking/{assignment}"), name)
+}
+
+pub fn Class.pupil_has(self, pupil: Str, path: Str, digest: Digest) -> Bool {
+  file = "pupils/{pupil}/{path}"
+  @top.stat(file)?.kind == :file and digest_of(@top.open(file)) == digest
 }
 
 // Puts one of an attempt's pages back in its pupil's folder. Returns false if `path` is taken.
@@ -151,9 +161,9 @@ fn Class.give(self, source: io.File, digest: Digest, pupil: Str, path: Str) -> B
   // If the pupil's own folder is gone, this fails, and doesn't make one that nobody shares.
   home = @top.subfolder("pupils/{pupil}")
   below = names.folder_of(path)
-  if home.stat(path) is some(there) {
+  if home.exists(path) {
     // The same bytes are there if a run was cut short just after it had written them.
-    if there.kind is not :file or digest_of(home.open(path)) != digest { return false }
+    if not @pupil_has(pupil, path, digest) { return false }
     home.sync(below)
     return true
   }

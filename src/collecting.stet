@@ -37,7 +37,13 @@ pub fn take_in(edit visit: Visit, arrival: Arrival, edit report: Report) {
     return report.add_failure(e)
   }
 
-  page = Page { path: file.path, digest: file.digest, modified: file.modified }
+  page = Page {
+    path: file.path,
+    digest: file.digest,
+    modified: file.modified,
+    arrived: file.arrived,
+  }
+
   grouping.add(edit visit.book, pupil, assignment, page, visit.found.marking_files(assignment))
 }
 
@@ -77,6 +83,11 @@ fn has_copy(attempt: Attempt, page: Page, files: [Seen]) -> Bool {
 }
 
 fn copy_pages(visit: Visit, attempt: Attempt, pages: [Page], edit report: Report) {
+  // A copy that's there before the ledger says so was left by a run that may not have synced it.
+  if attempt.pages.any(page => not page.is_copied and not pages.has(page)) {
+    visit.class.sync_marking(attempt.assignment)
+  }
+
   if pages.is_empty() { return }
   visit.class.add_blank_for_marking(attempt.assignment, labels.comments_name(attempt))
   for page in pages {

@@ -1,7 +1,7 @@
-import ./samples { seen }
+import ./samples { page_of, seen }
 
 fn page(path: Str, minute: Int) -> Page {
-  Page { path, digest: "{path} at {minute}", modified: Moment.epoch() + 1m * minute }
+  Page { ..page_of(path, "{path} at {minute}"), modified: Moment.epoch() + 1m * minute }
 }
 
 // Adds Ann's pages, and returns each attempt's number and pages.

@@ -1,13 +1,12 @@
-import ./ledger { Page }
+import ./samples { page_of, seen }
 
 // Ann has handed in "essay 2.jpg" for Essay. Returns what's made of the files that she has now,
 // each a path and its contents.
 fn sorted_out(list: Str, files: [(Str, Str)]) -> Text {
   var book = Ledger.new()
-  modified = Moment.epoch()
-  book.start_attempt("Ann", "Essay", 1, Page { path: "essay 2.jpg", digest: "old", modified })
-  seen = files.map(((path, digest)) => Seen { path, digest, modified, still_for: 1h })
-  found = Survey { pupils: Map.of_pairs([("Ann", seen)]), marking: Map() }
+  book.start_attempt("Ann", "Essay", 1, page_of("essay 2.jpg", "old"))
+  anns = files.map(((path, digest)) => seen(path, digest))
+  found = Survey { pupils: Map.of_pairs([("Ann", anns)]), marking: Map() }
 
   Intake { arrivals, unplaced } = sort_out(found, assignments.parse(list), book)
   lines = arrivals.map(one => "{one.file.path} to {one.assignment}")

@@ -8,7 +8,8 @@ pub type Digest = Text
 pub data Page {
   path: Text,  // where it was found in the pupil's folder
   digest: Digest,
-  modified: Moment,
+  modified: Moment,            // by the pupil's clock
+  arrived: Moment,             // by ours
   is_copied: Bool = false,     // it has been in the marking folder
   is_withdrawn: Bool = false,  // the teacher has said that it isn't for this assignment
 }
@@ -18,8 +19,8 @@ pub data Feedback {
   source: Text,  // its path in the marking folder
   path: Text,    // its path in the pupil's folder
   digest: Digest,
-  answers: Digest?,     // the page that it's a marked copy of, or none for a comment
-  newest_attempt: Int,  // the number of the pupil's newest attempt when it was returned
+  answers: Digest?,  // the page that it's a marked copy of, or none for a comment
+  sent: Moment,
 }
 
 pub data Attempt {

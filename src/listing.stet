@@ -43,21 +43,24 @@ pub fn add_rows(visit: Visit, only: Text?, edit report: Report) {
 
 fn row_for(visit: Visit, sorted: Intake, pupil: Str, title: Str) -> Row {
   attempts = visit.book.attempts.filter(each => each.pupil == pupil and each.assignment == title)
-  var stages = List<Stage>(), details = List<Text>()
+  var stages = List<Stage>(), details = List<Text>(), last_arrival: Moment? = none
   for attempt in attempts {
     stage = stage_of(attempt, visit.found.marking_files(title))
     if stage is not :being_marked and attempt.pages.all(page => page.is_withdrawn) { continue }
     stages.push(stage)
     details.push("#{attempt.number} {stage.words}")
+    last_arrival = attempt.pages.first()?.arrived
   }
 
-  has_crossed = attempts.last() is some(newest)
-    and newest.returned.is_empty()
-    and attempts.any(each => each.returned.any(sent => sent.newest_attempt >= newest.number))
-  if sorted.arrivals.any(arrival => arrival.pupil == pupil and arrival.assignment == title) {
+  if sorted.arrivals.last_where(each => each.pupil == pupil and each.assignment == title)
+      is some(new) {
     stages.push(:uncollected)
     details.push("new work {Stage.uncollected.words}")
+    last_arrival = new.file.arrived
   }
+
+  has_crossed = last_arrival is some(arrived)
+    and attempts.any(each => each.returned.any(feedback => feedback.sent >= arrived))
 
   has_unplaced = sorted.unplaced.any(each => each.pupil == pupil and each.could_be.has(title))
   has_nameless = sorted.unplaced.any(each => each.pupil == pupil and each.could_be.is_empty())

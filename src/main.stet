@@ -86,7 +86,7 @@ fn give_back(folder: Path, assignment: Text?, edit report: Report) {
   visit_patiently(folder, edit report, (edit visit, edit notes) => {
     only = visit.chosen(assignment)
 
-    // Collecting first tells a resubmission that came during the marking from a reply to it.
+    // Collecting comes first, so that the teacher has any newer attempt to look at.
     collecting.collect(edit visit, settle, edit notes)
     returning.return_marked(edit visit, only, settle, edit notes)
   })

@@ -8,7 +8,7 @@ fn attempt_with(returned: [Str]) -> Attempt {
     number: 1,
     pages: [page_of("x/a.jpg", "one"), page_of("x/a2.jpg", "two")],
     returned: returned.map(digest => {
-      Feedback { source: "Ann #1 - a.jpg", path: "", digest, answers: "one", newest_attempt: 1 }
+      Feedback { source: "Ann #1 - a.jpg", path: "", digest, answers: "one", sent: Moment.epoch() }
     }),
   }
 }

@@ -22,7 +22,14 @@ test "another pupil's page is held back, marked or not" {
   expect doubt(book, [seen(name, "his")]) == "Bob"
   expect doubt(book, [seen(name, "his, marked"), seen("Bob #1 - a.jpg", "his, marked")]) == "Bob"
 
-  sent = Feedback { source: "", path: "", digest: "his, marked", answers: "his", newest_attempt: 1 }
+  sent = Feedback {
+    source: "",
+    path: "",
+    digest: "his, marked",
+    answers: "his",
+    sent: Moment.epoch(),
+  }
+
   book.note_returned(1, sent)
   expect doubt(book, [seen(name, "his, marked")]) == "Bob"
 }

@@ -82,9 +82,6 @@ fn ready_to_send(
 
 fn send(edit visit: Visit, parcel: Parcel, edit report: Report) {
   attempt = visit.book.attempts[parcel.at]
-  newest = visit.book.newest(attempt.pupil, attempt.assignment) else panic("there's this attempt")
-  newest_attempt = visit.book.attempts[newest].number
-
   var pages = List<Page>()
   for page in attempt.pages {
     pages.push(Page { ..page, path: find_or_restore(visit, attempt, page, edit report) })
@@ -106,7 +103,7 @@ fn send(edit visit: Visit, parcel: Parcel, edit report: Report) {
     })
 
     report.add(:done, "returned pupils/{attempt.pupil}/{path}")
-    feedback = Feedback { source: file.path, path, digest: file.digest, answers, newest_attempt }
+    feedback = Feedback { source: file.path, path, digest: file.digest, answers, sent: Clock.now() }
     visit.book.note_returned(parcel.at, feedback)
   }
 }
@@ -120,6 +117,9 @@ fn find_or_restore(visit: Visit, attempt: Attempt, page: Page, edit report: Repo
   if (same.first_where(file => file.path == page.path) else same.first()) is some(file) {
     return file.path
   }
+
+  // The survey leaves out a file that it couldn't read, which doesn't mean that it's gone.
+  if visit.class.pupil_has(attempt.pupil, page.path, page.digest) { return page.path }
 
   restored = give_under_free_name(
     attempt,

@@ -2,8 +2,10 @@
 import ./ledger { Page }
 import ./survey { Seen }
 
-pub fn page_of(path: Str, digest: Str) -> Page { Page { path, digest, modified: Moment.epoch() } }
+pub fn page_of(path: Str, digest: Str) -> Page {
+  Page { path, digest, modified: Moment.epoch(), arrived: Moment.epoch() }
+}
 
 pub fn seen(path: Str, digest: Str, is_open: Bool = false) -> Seen {
-  Seen { path, digest, modified: Moment.epoch(), still_for: 1h, is_open }
+  Seen { path, digest, modified: Moment.epoch(), arrived: Moment.epoch(), still_for: 1h, is_open }
 }

@@ -7,12 +7,14 @@ import ./ledger { Digest }
 import ./names
 import ./report { Report }
 
-// `path` is below a pupil's folder or an assignment's marking folder. `still_for` is how long ago
-// the file last changed on this machine, which for a synced file is later than `modified`.
+// `path` is below a pupil's folder or an assignment's marking folder. A sync program keeps the
+// `modified` that a file had elsewhere, so `arrived` and `still_for` go by its last change on this
+// machine.
 pub data Seen {
   path: Text,
   digest: Digest,
   modified: Moment,
+  arrived: Moment,
   still_for: Duration,
   is_empty: Bool = false,
   is_open: Bool = false,
@@ -136,5 +138,13 @@ fn Surveyor.look(edit self, folder: io.Folder, root: Str, entry: io.Entry) -> Se
   }
 
   modified = details.modified.moment()
-  Seen { path: entry.name, digest, modified, still_for, is_empty: details.size == 0, is_open }
+  Seen {
+    path: entry.name,
+    digest,
+    modified,
+    arrived: min(changed, now),
+    still_for,
+    is_empty: details.size == 0,
+    is_open,
+  }
 }
