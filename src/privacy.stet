@@ -53,14 +53,14 @@ fn has_page(attempt: Attempt, digest: Digest) -> Bool {
   attempt.pages.any(page => page.digest == digest)
 }
 
-data Twin { assignment: Text, file: Seen }
+// The paths of the files that have the same bytes, in each assignment's marking folder.
+type Twins = Map<Text, List<Text>>
 
-// Returns the files in any marking folder that have the same bytes.
-fn twins_of(file: Seen, found: Survey) -> List<Twin> {
-  var twins = List<Twin>()
+fn twins_of(file: Seen, found: Survey) -> Twins {
+  var twins = Map<Text, List<Text>>()
   for assignment, folder in found.marking {
     for other in folder {
-      if other.digest == file.digest { twins.push(Twin { assignment, file: other }) }
+      if other.digest == file.digest { twins.get_or_insert(assignment, []).push(other.path) }
     }
   }
 
@@ -69,15 +69,17 @@ fn twins_of(file: Seen, found: Survey) -> List<Twin> {
 
 // Returns the attempt's pages that have, or had, a marked copy with these bytes. Comments don't
 // count, since many pupils get the same "Well done!".
-fn pages_marked_as(digest: Digest, attempt: Attempt, twins: [Twin]) -> List<Digest> {
+fn pages_marked_as(digest: Digest, attempt: Attempt, twins: Twins) -> List<Digest> {
   var pages = List<Digest>()
   for sent in attempt.returned {
     if sent.digest == digest and sent.answers is some(page) { pages.push(page) }
   }
 
-  for twin in twins {
-    if twin.assignment != attempt.assignment or not has_label_of(attempt, twin.file) { continue }
-    if labels.page_answered(attempt, twin.file.path) is some(page) { pages.push(page.digest) }
+  paths = twins.get(attempt.assignment) else return pages
+  label = labels.label_of(attempt)
+  for path in paths {
+    if not labels.has_label(names.file_name(path), label) { continue }
+    if labels.page_answered(attempt, path) is some(page) { pages.push(page.digest) }
   }
 
   pages
