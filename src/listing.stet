@@ -14,6 +14,7 @@ data Row { standing: Standing, details: List<Text> }
 pub fn add_rows(visit: Visit, only: Text?, edit report: Report) {
   sorted = intake.sort_out(visit.found, visit.listed, visit.book)
   for unplaced in sorted.unplaced { report.add(:to_place, unplaced.description()) }
+  visit.report_strays(only, edit report)
 
   var titles = Set.of(visit.listed.map(assignment => assignment.title))
   var pupils = Set.of(visit.found.pupils.keys())

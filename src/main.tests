@@ -248,6 +248,30 @@ test "the list follows work that's resubmitted while it's being marked" with sce
   })
 }
 
+test "if the ledger is lost, the old marks are listed, and neither sent nor overwritten"
+    with scenarios {
+  in_class(() => {
+    hand_in_and_mark()
+    remove_file("c/.homework/ledger.json")
+    _ = homework("init c")
+    expect not homework("return c").contains("returned")
+    expect homework("list c").contains("marking/Дроби/Ann #1 - 2.jpg has no attempt's label")
+    expect read_file("c/marking/Дроби/Ann #1 - 2.jpg") == "two, marked"
+    expect read_file("c/marking/Дроби/Ann #2 - 2.jpg") == "two"
+  })
+}
+
+test "the list is shown even if the disk is full" with scenarios {
+  in_class(() => {
+    write_file("c/pupils/Ann/essay.txt", "first")
+    wait(5s)
+    main_host().edit_disk(disk => { disk.free_bytes = 0 })
+    outcome = run_command("list c")
+    expect outcome.stdout.contains("Ann  unmarked") and outcome.stdout.contains("failed: ")
+    expect outcome.exit_code == 1
+  })
+}
+
 test "an assignment that's over is listed only until its marks are returned" with scenarios {
   in_class(() => {
     hand_in_and_mark()

@@ -20,13 +20,7 @@ pub fn return_marked(edit visit: Visit, only: Text?, settle: Duration, edit repo
     if not files.is_empty() { parcels.push(Parcel { at, files }) }
   }
 
-  for title, folder in visit.found.marking {
-    if only is some(wanted) and title != wanted { continue }
-    for file in marks.strays(visit.book, title, folder) {
-      report.add(:left_alone, "marking/{title}/{file.path} has no attempt's label")
-    }
-  }
-
+  visit.report_strays(only, edit report)
   if parcels.is_empty() { return }
 
   // This is saved first, or a crash could leave feedback that would pass for the pupil's new work.

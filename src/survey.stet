@@ -60,7 +60,10 @@ pub fn look_at(opened: Class, edit report: Report) -> Survey {
     survey.marking[title] = surveyor.scan(opened.top, "marking/{title}", edit report)
   }
 
-  if surveyor.current != surveyor.earlier { opened.save_digests(json.encode(surveyor.current)) }
+  if surveyor.current != surveyor.earlier {
+    opened.save_digests(json.encode(surveyor.current)) catch e { report.add_failure(e) }
+  }
+
   survey
 }
 

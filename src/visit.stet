@@ -3,6 +3,7 @@ import error
 import ./assignments { Assignment }
 import ./class { Class }
 import ./ledger { Ledger }
+import ./marks
 import ./report { Report }
 import ./survey { Survey }
 
@@ -44,5 +45,15 @@ pub fn Visit.title_of(self, typed: Str) -> Text {
 
 // The same, for a command that takes every assignment unless one is named.
 pub fn Visit.chosen(self, typed: Text?) -> Text? { @title_of(try typed) }
+
+// A file with no label may be feedback that the teacher saved under the wrong name.
+pub fn Visit.report_strays(self, only: Text?, edit report: Report) {
+  for title, folder in @found.marking {
+    if only is some(wanted) and title != wanted { continue }
+    for file in marks.strays(@book, title, folder) {
+      report.add(:left_alone, "marking/{title}/{file.path} has no attempt's label")
+    }
+  }
+}
 
 pub fn Visit.save(self) { @class.save_ledger(@book) }
