@@ -29,7 +29,8 @@ pub data Attempt {
   number: Int,  // counts this pupil's attempts at this assignment
   pages: List<Page>,
   returned: List<Feedback> = [],
-  announced: List<Digest> = [],  // all the feedback that may have reached the pupil
+  announced: List<Digest> = [],     // all the feedback that may have reached the pupil
+  held: Map<Digest, Text> = Map(),  // feedback that was held back, and whose it may be
 }
 
 // A file that the teacher has placed or ignored, so that its name no longer matters.
@@ -93,4 +94,11 @@ pub fn Ledger.decide(edit self, take decision: Decision, assignment: Text?) {
   }
 
   @decisions.add(decision)
+}
+
+// Returns false if it was already held.
+pub fn Ledger.hold(edit self, at: Int, digest: Digest, other_pupil: Str) -> Bool {
+  if @attempts[at].held.has(digest) { return false }
+  @attempts[at].held[digest] = other_pupil
+  true
 }

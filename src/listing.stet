@@ -53,8 +53,8 @@ fn row_for(visit: Visit, sorted: Intake, pupil: Str, title: Str) -> Row {
     last_arrival = attempt.pages.first()?.arrived
   }
 
-  if sorted.arrivals.last_where(each => each.pupil == pupil and each.assignment == title)
-      is some(new) {
+  new_work = sorted.arrivals.last_where(each => each.pupil == pupil and each.assignment == title)
+  if new_work is some(new) {
     stages.push(:uncollected)
     details.push("new work {Stage.uncollected.words}")
     last_arrival = new.file.arrived

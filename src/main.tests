@@ -171,6 +171,23 @@ test "a page that's saved under the wrong pupil's label isn't sent" with scenari
   })
 }
 
+test "a pasted page stays held after the copy that it came from has changed" with scenarios {
+  in_class(() => {
+    for pupil in ["Ann", "Bob"] { write_file("c/pupils/{pupil}/essay.txt", pupil) }
+    _ = homework("collect c")
+    for pupil in ["Ann", "Bob"] {
+      write_file("c/marking/Essay/{pupil} #1 - essay.txt", "Bob, 7")
+    }
+
+    expect not homework("return c").contains("returned")
+
+    write_file("c/marking/Essay/Bob #1 - essay.txt", "Bob, 8")
+    _ = homework("return c")
+    expect files_in("pupils")
+      == ["Ann/essay.txt: Ann", "Bob/essay (attempt 1, marked).txt: Bob, 8", "Bob/essay.txt: Bob"]
+  })
+}
+
 fn rename(from: Path, to: Path) {
   main_host().run_function(() => io.rename(from, to) catch e { panic("can't rename: {e}") })
 }

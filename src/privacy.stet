@@ -35,6 +35,9 @@ pub fn clear(book: Ledger, found: Survey, attempt: Attempt, file: Seen) -> Verdi
 }
 
 fn other_owner(book: Ledger, found: Survey, attempt: Attempt, file: Seen) -> Text? {
+  // A pasted page is still somebody else's after the copy that it came from has changed.
+  if attempt.held.get(file.digest) is some(other) { return other }
+
   twins = twins_of(file, found)
   book.attempts.first_where(other => {
     other.pupil != attempt.pupil

@@ -13,15 +13,28 @@ data Parcel { at: Int, files: List<Cleared> }
 
 // Leaves an attempt for later if any of its feedback has changed in the last `settle`.
 pub fn return_marked(edit visit: Visit, only: Text?, settle: Duration, edit report: Report) {
-  var parcels = List<Parcel>()
-  for at, attempt in visit.book.attempts {
+  var parcels = List<Parcel>(), has_new_holds = false
+  for at in 0..visit.book.attempts.size {
+    attempt = visit.book.attempts[at]
     if only is some(title) and attempt.assignment != title { continue }
-    files = ready_to_send(visit, attempt, settle, edit report)
+
+    var files = List<Cleared>()
+    for file in ready_to_send(visit, attempt, settle, edit report) {
+      match privacy.clear(visit.book, visit.found, attempt, file) {
+        :cleared(pass) => files.push(pass)
+        :may_be_for(other) => {
+          reason = "may be {other}'s, so it isn't sent to {attempt.pupil} unless you change it"
+          report.add(:left_alone, "marking/{attempt.assignment}/{file.path} {reason}")
+          if visit.book.hold(at, file.digest, other) { has_new_holds = true }
+        }
+      }
+    }
+
     if not files.is_empty() { parcels.push(Parcel { at, files }) }
   }
 
   visit.report_strays(only, edit report)
-  if parcels.is_empty() { return }
+  if parcels.is_empty() and not has_new_holds { return }
 
   // This is saved first, or a crash could leave feedback that would pass for the pupil's new work.
   for parcel in parcels {
@@ -41,7 +54,7 @@ fn ready_to_send(
   attempt: Attempt,
   settle: Duration,
   edit report: Report,
-) -> List<Cleared> {
+) -> List<Seen> {
   files =
     marks.files_labeled(labels.label_of(attempt), visit.found.marking_files(attempt.assignment))
   unsent = files.filter(file => marks.is_unsent(attempt, file))
@@ -60,18 +73,7 @@ fn ready_to_send(
     return []
   }
 
-  var cleared = List<Cleared>()
-  for file in unsent {
-    match privacy.clear(visit.book, visit.found, attempt, file) {
-      :cleared(pass) => cleared.push(pass)
-      :may_be_for(other) => {
-        reason = "may be {other}'s, so it isn't sent to {attempt.pupil}"
-        report.add(:left_alone, "{folder}/{file.path} {reason}")
-      }
-    }
-  }
-
-  cleared
+  unsent
 }
 
 fn send(edit visit: Visit, parcel: Parcel, edit report: Report) {
@@ -120,7 +122,7 @@ fn find_or_restore(visit: Visit, attempt: Attempt, page: Page, edit report: Repo
     page.path,
     "as handed in",
     names.extension(page.path),
-    path => { visit.class.give_original(attempt, page, path) },
+    path => visit.class.give_original(attempt, page, path),
   )
 
   report.add(:done, "put back pupils/{attempt.pupil}/{restored}")
