@@ -6,6 +6,8 @@
 - **How far apart can the pages of one attempt be?** The spec doesn't say. An hour is used.
 - **Which language should the program speak?** Names can be in any language, but its own words,
   such as "marked" in a returned file's name, are in English, as the spec is.
+- **Should an attempt that replaces one page include the others?** It has only the new files, and
+  the earlier attempt is beside it in the marking folder.
 
 ## Rules that must always hold
 1. One pupil's work or feedback never reaches another's folder.
@@ -17,3 +19,47 @@
 5. No work and no feedback is lost or delivered twice, even if the power fails halfway.
 6. The list tells the truth: it never calls work missing that was handed in under the assignment's
    name, or returned while some of my marks are still waiting.
+
+## Other rules
+
+### Matching
+- A file fits an assignment if its name and its folders' names have all the words of the title, or
+  of one of the other names, in any order. What's in the file doesn't count.
+- Case, accents and the alphabet don't matter. A word of five letters may have one slip, and one of
+  ten may have two.
+- A number has to be exact, and next to its word. A name that's only numbers has to begin a file's
+  or a folder's name. `homework 5, 6` and `homework 5-6` could be either, so they're listed.
+- A file that fits no assignment is listed too, even if it came with one that does.
+- Hidden files, backups and unfinished downloads are passed over. Empty files, links and files with
+  a second hard link are reported and left alone.
+- Bytes that a pupil has already handed in for an assignment aren't a new attempt, under any name.
+- Placing a file that was collected elsewhere, or ignoring it, takes it off that assignment's list.
+  Its old copy stays. A folder stands for the files in it that have to be placed.
+- A placement is for that file as it is. A new version of it is matched afresh.
+- An assignment is its title. Under a new title, the work that fits it is collected again. One that's
+  taken out of assignments.txt stays in the list while it has work to mark or return.
+
+### Attempts
+- A file joins the pupil's newest attempt if it was made within an hour of one of its pages, no page
+  there has its name, and the teacher hasn't opened or marked that attempt. Otherwise it starts a
+  new one, which has only the new files. Documents are grouped as photographs are.
+- A file that's open for writing is left for later. `collect` and `return` wait three seconds for
+  one that has only just changed.
+- If the copy of a pupil's newest attempt is deleted before it's marked, it's made again.
+- An attempt's number is skipped if some other file in the marking folder already has that label.
+
+### Returning
+- Subfolders of a marking folder count as part of it.
+- Nothing of an attempt goes back while one of its files is open for writing, or has the lock file
+  of LibreOffice, Vim, Kate or Emacs beside it.
+- A copy that's marked again goes back as "marked 2", and so on. Comments go beside the first page.
+- A returned file that the pupil changes is new work.
+- A file with the same bytes as another pupil's page or marked copy is held until it's changed. If
+  two pupils' copies are the same, both are held, unless they handed in the same thing.
+- "Resubmitted" lasts until the teacher starts on the newer attempt. An attempt that arrives after
+  the feedback went back is just "unmarked".
+
+### Pupils
+- A pupil is a folder's name. The folder can be a mount, but not a link. It gets a hidden, empty file
+  with that name, and without that it's left out of everything until the teacher confirms it.
+- A folder that's confirmed under a new name is a new pupil, whose work is collected afresh.
