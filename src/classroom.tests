@@ -27,3 +27,17 @@ pub fn files_in(folder: Str) -> List<Text> {
 
   files.sorted()
 }
+
+// Returns the rows of a list with single spaces, each after its title, as in "Essay: Ann missing".
+pub fn rows_in(list: Str) -> List<Text> {
+  var rows = List<Text>(), title = ""
+  for line in list.lines() {
+    if line.starts_with("  ") {
+      rows.push("{title}: {line.words().list().join(" ")}")
+    } else {
+      title = line
+    }
+  }
+
+  rows
+}

@@ -3,9 +3,10 @@ import io
 import sim
 import server/scenarios {
   check_concurrent, main_host, power_loss, read_file, remove_file, run_command, start_command, wait,
-  wait, write_file,
+  write_file,
 }
 import ./classroom { files_in, homework, open_class }
+import ./model { Event, Model }
 
 fn in_class(story: fn()) {
   scenarios.run(main, autostart: false, () => {
@@ -580,5 +581,19 @@ test "the rules hold whatever the pupils and the teacher do" (story: Story) with
     }
 
     expect not homework("list c").contains("not returned")
+  })
+}
+
+// An array, since a generated list is seldom long enough to reach a second attempt.
+test "each row of the list says what has happened" (events: [Event; 30]) with scenarios {
+  set_time_limit(300s)
+  in_class(() => {
+    var expected = Model.new()
+    opening: List<Event> = [:hand_in(:ann, :essay), :hand_in(:bob, :sums_page), :collect, :mark(1)]
+    for event in opening + copy events[..] {
+      expected.play(event)
+      expected.expect_true_list()
+      expected.expect_deliveries()
+    }
   })
 }

@@ -1,0 +1,267 @@
+// A plain model of a class, written from NOTES.md. It only knows what people have done, and shares
+// no code with the program.
+import server/scenarios { remove_file, run_command, wait, write_file }
+import ./classroom { files_in, homework, rows_in }
+
+pub table Pupil | folder: Str {
+  ann           | "Ann"
+  bob           | "Bob"
+}
+
+pub table Topic | title: Str {
+  sums          | "Дроби"
+  essay         | "Essay"
+}
+
+pub table Upload | folder: Str | file: Str {
+  essay          | ""          | "essay.txt"
+  essay_page     | "essay/"    | "1.jpg"
+  sums_page      | "droby/"    | "1.jpg"
+  both           | ""          | "essay fractions.jpg"
+  nameless       | ""          | "IMG.jpg"
+}
+
+fn Upload.could_be(self) -> List<Topic> {
+  match self {
+    :essay | :essay_page => [:essay]
+    :sums_page => [:sums]
+    :both => [:sums, :essay]
+    :nameless => []
+  }
+}
+
+// A `work` picks one of the pupils' files, and a `sheet` one of the teacher's.
+pub type Event =
+  | hand_in(Pupil, Upload)
+  | delete(work: u8)
+  | place(work: u8, Topic)
+  | ignore(work: u8)
+  | mark(sheet: u8)
+  | open_or_close(sheet: u8)
+  | collect
+  | give_back(only: Topic?)
+  | replace_folder(Pupil)
+  | confirm(Pupil)
+  | go_away
+
+// A pupil's file. No two have the same text.
+data Work { pupil: Pupil, upload: Upload, text: Text, made: Duration, is_new: Bool = true }
+
+data Attempt { pupil: Pupil, topic: Topic, number: Int, pages: List<Work> = [] }
+
+// A file in a marking folder: the copy of a page, or else the attempt's comments.
+data Sheet { attempt: Int, name: Text, page: Text?, unsent: Text? = none, is_open: Bool = false }
+
+data Delivery { sheet: Sheet, text: Text, sent: Duration }
+
+pub type Model {
+  now: Duration = 0s,
+  works: List<Work> = [],
+  attempts: List<Attempt> = [],
+  sheets: List<Sheet> = [],
+  deliveries: List<Delivery> = [],
+  counts_for: Map<Text, Topic> = Map(),  // by the text of each page that isn't ignored
+  unconfirmed: Set<Pupil> = Set(),
+}
+
+pub fn Model.new() -> Model { Model {} }
+
+fn pick(which: u8, size: Int) -> Int? {
+  if size == 0 { none } else { Int(which) % size }
+}
+
+fn Work.path(self) -> Text { "pupils/{@pupil.folder}/{@upload.folder}{@upload.file}" }
+
+fn Model.folder_of(self, sheet: Sheet) -> Text {
+  "c/marking/{@attempts[sheet.attempt].topic.title}"
+}
+
+// Makes the event happen, both on the simulated machine and in the model.
+pub fn Model.play(edit self, event: Event) {
+  match event {
+    :hand_in(pupil, upload) => {
+      work = Work { pupil, upload, text: "work at {@now}", made: @now }
+      write_file("c/{work.path()}", work.text)
+      @works.retain(other => other.path() != work.path())
+      @works.push(work)
+    }
+    :delete(which) => if pick(which, @works.size) is some(at) {
+      remove_file("c/{@works.remove(at).path()}")
+    }
+    :place(which, topic) => if pick(which, @works.size) is some(at) { @decide(at, topic) }
+    :ignore(which) => if pick(which, @works.size) is some(at) { @decide(at, none) }
+    :mark(which) => if pick(which, @sheets.size) is some(at) {
+      write_file("{@folder_of(@sheets[at])}/{@sheets[at].name}", "marks at {@now}")
+      @sheets[at].unsent = "marks at {@now}"
+    }
+    :open_or_close(which) => if pick(which, @sheets.size) is some(at) {
+      lock = "{@folder_of(@sheets[at])}/.~lock.{@sheets[at].name}#"
+      if @sheets[at].is_open { remove_file(lock) } else { write_file(lock, "teacher") }
+      @sheets[at].is_open = not @sheets[at].is_open
+    }
+    :collect => {
+      _ = homework("collect c")
+      @collect()
+    }
+    :give_back(only) => {
+      _ = homework("return c {only?.title else ""}")
+      @collect()
+      @give_back(only)
+    }
+    :replace_folder(pupil) => if @attempts.any(attempt => attempt.pupil == pupil) {
+      if @unconfirmed.add(pupil) {
+        remove_file("c/pupils/{pupil.folder}/.homework of {pupil.folder}")
+      }
+    }
+    :confirm(pupil) => {
+      _ = homework("confirm c {pupil.folder}")
+      @unconfirmed.retain(other => other != pupil)
+    }
+    :go_away => @pass(2h)
+  }
+
+  @pass(5s)
+}
+
+fn Model.pass(edit self, time: Duration) {
+  wait(time)
+  @now += time
+}
+
+fn Model.decide(edit self, at: Int, topic: Topic?) {
+  work = @works[at]
+  command = if topic is some(chosen) { "place c {chosen.title}" } else { "ignore c" }
+  exit_code = run_command("{command} '{work.path()}'").exit_code
+  expect exit_code == if @unconfirmed.has(work.pupil) { 1 } else { 0 }
+  if exit_code != 0 { return }
+
+  @works[at].is_new = false
+  _ = @counts_for.swap_remove(work.text)
+  if topic is some(chosen) { @take_in(work, chosen) }
+}
+
+fn Model.collect(edit self) {
+  for at, work in copy @works {
+    if work.is_new and not @unconfirmed.has(work.pupil) and work.upload.could_be() is [topic] {
+      @works[at].is_new = false
+      @take_in(work, topic)
+    }
+  }
+}
+
+fn Model.attempts_by(self, pupil: Pupil, topic: Topic) -> List<Int> {
+  List
+    .filled_by(@attempts.size, at => at)
+    .filter(at => @attempts[at].pupil == pupil and @attempts[at].topic == topic)
+}
+
+fn Model.take_in(edit self, work: Work, topic: Topic) {
+  @counts_for[work.text] = topic
+  earlier = @attempts_by(work.pupil, topic)
+  if earlier.any(at => @attempts[at].pages.any(page => page.text == work.text)) { return }
+
+  var attempt = @attempts.size
+  if earlier.last() is some(newest) and @may_join(newest, work) {
+    attempt = newest
+  } else {
+    @attempts.push(Attempt { pupil: work.pupil, topic, number: earlier.size + 1 })
+    @sheets.push(Sheet { attempt, name: "{@label(attempt)} comments.txt", page: none })
+  }
+
+  @attempts[attempt].pages.push(work)
+  @sheets.push(Sheet { attempt, name: "{@label(attempt)} - {work.upload.file}", page: work.text })
+}
+
+fn Model.label(self, at: Int) -> Text { "{@attempts[at].pupil.folder} #{@attempts[at].number}" }
+
+fn Model.may_join(self, at: Int, work: Work) -> Bool {
+  @stage(at) == "unmarked"
+    and @attempts[at].pages.any(page => page.made - 1h <= work.made <= page.made + 1h)
+    and @attempts[at].pages.all(page => page.upload.file != work.upload.file)
+}
+
+fn Model.is_open(self, at: Int) -> Bool { @sheets.any(it => it.attempt == at and it.is_open) }
+
+fn Model.give_back(edit self, only: Topic?) {
+  for at, sheet in copy @sheets {
+    text = sheet.unsent else continue
+    attempt = @attempts[sheet.attempt]
+    if only is some(topic) and topic != attempt.topic { continue }
+    if @unconfirmed.has(attempt.pupil) or @is_open(sheet.attempt) { continue }
+    @deliveries.push(Delivery { sheet, text, sent: @now })
+    @sheets[at].unsent = none
+  }
+}
+
+const waiting = "marks not returned yet"
+
+fn Model.stage(self, at: Int) -> Text {
+  if @sheets.any(sheet => sheet.attempt == at and sheet.unsent is not none) { return waiting }
+  if @deliveries.any(delivery => delivery.sheet.attempt == at) { return "returned" }
+  if @is_open(at) { waiting } else { "unmarked" }
+}
+
+// Returns none if the list should have no such row.
+fn Model.row(self, pupil: Pupil, topic: Topic) -> Text? {
+  attempts = @attempts_by(pupil, topic)
+  shown = attempts.filter(at => {
+    @stage(at) == waiting or @attempts[at].pages.any(page => @counts_for.get(page.text) == topic)
+  })
+
+  new = @works.filter(work => work.pupil == pupil and work.is_new and not @unconfirmed.has(pupil))
+  uncollected = new.last_where(work => work.upload.could_be() == [topic])
+  has_doubtful = new.any(work => work.upload is :both)
+  has_nothing = shown.is_empty() and uncollected is none
+  is_marking = shown.any(at => @stage(at) == waiting)
+
+  var unmarked_since = uncollected?.made
+  if uncollected is none and shown.last() is some(at) and @stage(at) == "unmarked" {
+    unmarked_since = @attempts[at].pages[0].made
+  }
+
+  standing = if has_nothing {
+    if has_doubtful { "to place" } else { "missing" }
+  } else if unmarked_since is some(made) {
+    has_crossed = @deliveries.any(it => attempts.has(it.sheet.attempt) and it.sent > made)
+    if is_marking or has_crossed { "resubmitted" } else { "unmarked" }
+  } else {
+    if is_marking { "being marked" } else { "returned" }
+  }
+
+  if @unconfirmed.has(pupil) and standing is "missing" | "returned" { return none }
+
+  var details = shown.map(at => "#{@attempts[at].number} {@stage(at)}")
+  if uncollected is not none { details.push("new work not collected yet") }
+  if has_doubtful or (has_nothing and new.any(work => work.upload is :nameless)) {
+    details.push("has files to place")
+  }
+
+  "{"{topic.title}: {pupil.folder} {standing} {details.join(", ")}".trim()}"
+}
+
+// Each row of the list, and each file to place, is as the model says.
+pub fn Model.expect_true_list(self) {
+  output = homework("list c")
+  rows = Topic.all.flat_map(topic => Pupil.all.filter_map(pupil => @row(pupil, topic)))
+  expect rows_in(output).sorted() == rows.sorted()
+
+  unplaced = @works.filter(work => {
+    work.is_new and work.upload.could_be().size != 1 and not @unconfirmed.has(work.pupil)
+  })
+
+  expect output.count("to place: ") == unplaced.size
+  expect unplaced.all(work => output.contains("to place: {work.path()} ("))
+}
+
+// The pupils have just the marks that were sent, once each, and under the right attempt's number.
+pub fn Model.expect_deliveries(self) {
+  given = files_in("pupils").filter(file => file.contains(": marks at "))
+  expect given.size == @deliveries.size
+  for delivery in @deliveries {
+    attempt = @attempts[delivery.sheet.attempt]
+    note = if delivery.sheet.page is none { "comments" } else { "marked" }
+    file = given.first_where(it => it.ends_with(": {delivery.text}")) else "lost"
+    expect file.starts_with("{attempt.pupil.folder}/")
+    expect file.contains("(attempt {attempt.number}, {note}")
+  }
+}
