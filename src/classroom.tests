@@ -1,4 +1,5 @@
 // Helpers for tests that run the real main on a simulated machine, whose class is in the folder c.
+import io
 import server/scenarios { main_host, read_file, run_command, write_file }
 
 // Sets up a class with two assignments, and two pupils who have handed in nothing.
@@ -40,4 +41,15 @@ pub fn rows_in(list: Str) -> List<Text> {
   }
 
   rows
+}
+
+// Renames a file or a folder of the class, as `mv` does. It makes the new name's folder if need be.
+pub fn move(from: Str, to: Str) {
+  top: Path = "."
+  (some(old_path), some(new_path)) = (top.inside(from), top.inside(to)) else panic("a bad path")
+  folder = top.inside(to.cut_last('/').0) else panic("a bad folder")
+  main_host().run_function(() => {
+    io.make_folders(folder) catch e { panic("can't make the folder: {e}") }
+    io.rename(old_path, new_path) catch e { panic("can't rename: {e}") }
+  })
 }

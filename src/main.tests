@@ -5,7 +5,7 @@ import server/scenarios {
   check_concurrent, main_host, power_loss, read_file, remove_file, run_command, start_command, wait,
   write_file,
 }
-import ./classroom { files_in, homework, open_class }
+import ./classroom { files_in, homework, move, open_class }
 import ./model { Event, Model }
 
 fn in_class(story: fn()) {
@@ -154,6 +154,30 @@ test "a pupil's corrections to a marked file are kept, and are a new attempt" wi
   })
 }
 
+test "marks that are filed away and brought back aren't sent again" with scenarios {
+  in_class(() => {
+    hand_in_and_mark()
+    _ = homework("return c")
+    (on_top, filed) = ("c/marking/Дроби/Ann #1 - 2.jpg", "c/marking/Дроби/done/Ann #1 - 2.jpg")
+    move(on_top, filed)
+    write_file(filed, "two, marked again")
+    expect homework("return c") == "returned pupils/Ann/droby/2 (attempt 1, marked 2).jpg\n"
+    move(filed, on_top)
+    expect homework("return c") == ""
+  })
+}
+
+test "marks go back once under a free name, even if there are two copies of them" with scenarios {
+  in_class(() => {
+    hand_in_and_mark()
+    write_file("c/marking/Дроби/done/Ann #1 - 2.jpg", "two, marked")
+    write_file("c/pupils/Ann/droby/2 (attempt 1, marked).jpg", "her own")
+    _ = homework("return c")
+    expect files_in("pupils/Ann/droby").filter(file => file.contains("marked"))
+      == ["2 (attempt 1, marked 2).jpg: two, marked", "2 (attempt 1, marked).jpg: her own"]
+  })
+}
+
 test "nothing of an attempt goes back while the teacher has a file open" with scenarios {
   in_class(() => {
     hand_in_and_mark()
@@ -189,15 +213,11 @@ test "a pasted page stays held after the copy that it came from has changed" wit
   })
 }
 
-fn rename(from: Path, to: Path) {
-  main_host().run_function(() => io.rename(from, to) catch e { panic("can't rename: {e}") })
-}
-
 test "a folder that takes over a pupil's name gets nothing of theirs" with scenarios {
   in_class(() => {
     hand_in_and_mark()
-    rename("c/pupils/Ann", "c/pupils/Anna")
-    rename("c/pupils/Bob", "c/pupils/Ann")
+    move("c/pupils/Ann", "c/pupils/Anna")
+    move("c/pupils/Bob", "c/pupils/Ann")
     output = homework("return c")
     expect output.contains("pupils/Ann has been renamed")
       and output.contains("pupils/Anna has been")

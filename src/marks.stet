@@ -23,13 +23,25 @@ pub fn is_started(attempt: Attempt, folder: [Seen]) -> Bool {
 // Whether the pupil has yet to get this file as it is now. A change that's undone counts, since the
 // pupil would otherwise take the changed version for the last word.
 pub fn is_unsent(attempt: Attempt, file: Seen) -> Bool {
-  if not is_feedback(attempt, file) { return false }
-  if attempt.returned.last_where(sent => sent.source == file.path) is some(latest) {
-    return latest.digest != file.digest
+  // Marks that were never sent are waiting.
+  claim if is_feedback(attempt, file) and attempt.returned.all(sent => sent.digest != file.digest) {
+    result
   }
 
+  // The marks that were sent last aren't sent again, wherever their file has been moved.
+  claim if attempt.returned.last() is some(sent)
+      and sent.digest == file.digest
+      and sent.answers == labels.page_answered(attempt, file.path)?.digest {
+    not result
+  }
+
+  if not is_feedback(attempt, file) { return false }
+  latest = attempt.returned.find_last_where(sent => sent.source == file.path)
+  if latest is some(at) and attempt.returned[at].digest == file.digest { return false }
+
   answers = labels.page_answered(attempt, file.path)?.digest
-  not attempt.returned.any(sent => sent.digest == file.digest and sent.answers == answers)
+  since = attempt.returned[latest else 0..]
+  not since.any(sent => sent.digest == file.digest and sent.answers == answers)
 }
 
 // Returns the files that have no attempt's label, such as an answer key. They're never sent.

@@ -1,7 +1,7 @@
 // A plain model of a class, written from NOTES.md. It only knows what people have done, and shares
 // no code with the program.
 import server/scenarios { remove_file, run_command, wait, write_file }
-import ./classroom { files_in, homework, rows_in }
+import ./classroom { files_in, homework, move, rows_in }
 
 pub table Pupil | folder: Str {
   ann           | "Ann"
@@ -38,6 +38,7 @@ pub type Event =
   | ignore(work: u8)
   | mark(sheet: u8)
   | open_or_close(sheet: u8)
+  | file_or_unfile(sheet: u8)
   | collect
   | give_back(only: Topic?)
   | replace_folder(Pupil)
@@ -50,7 +51,14 @@ data Work { pupil: Pupil, upload: Upload, text: Text, made: Duration, is_new: Bo
 data Attempt { pupil: Pupil, topic: Topic, number: Int, pages: List<Work> = [] }
 
 // A file in a marking folder: the copy of a page, or else the attempt's comments.
-data Sheet { attempt: Int, name: Text, page: Text?, unsent: Text? = none, is_open: Bool = false }
+data Sheet {
+  attempt: Int,
+  name: Text,
+  page: Text?,
+  unsent: Text? = none,
+  is_open: Bool = false,
+  is_filed: Bool = false,  // it's in the subfolder done/
+}
 
 data Delivery { sheet: Sheet, text: Text, sent: Duration }
 
@@ -73,7 +81,7 @@ fn pick(which: u8, size: Int) -> Int? {
 fn Work.path(self) -> Text { "pupils/{@pupil.folder}/{@upload.folder}{@upload.file}" }
 
 fn Model.folder_of(self, sheet: Sheet) -> Text {
-  "c/marking/{@attempts[sheet.attempt].topic.title}"
+  "c/marking/{@attempts[sheet.attempt].topic.title}{if sheet.is_filed { "/done" } else { "" }}"
 }
 
 // Makes the event happen, both on the simulated machine and in the model.
@@ -98,6 +106,11 @@ pub fn Model.play(edit self, event: Event) {
       lock = "{@folder_of(@sheets[at])}/.~lock.{@sheets[at].name}#"
       if @sheets[at].is_open { remove_file(lock) } else { write_file(lock, "teacher") }
       @sheets[at].is_open = not @sheets[at].is_open
+    }
+    :file_or_unfile(which) => if pick(which, @sheets.size) is some(at) and not @sheets[at].is_open {
+      from = "{@folder_of(@sheets[at])}/{@sheets[at].name}"
+      @sheets[at].is_filed = not @sheets[at].is_filed
+      move(from, "{@folder_of(@sheets[at])}/{@sheets[at].name}")
     }
     :collect => {
       _ = homework("collect c")
