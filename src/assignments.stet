@@ -1,5 +1,6 @@
 // The teacher's list of assignments, and which of them a loosely named file belongs to.
 import unicode
+import ./number_lists
 import ./words { Word }
 
 // `title` names the marking folder. `names` are the title and what else pupils may call it.
@@ -89,37 +90,13 @@ pub fn find(listed: [Assignment], title: Str) -> Text? {
   listed.first_where(assignment => unicode.name_key(assignment.title) == key)?.title
 }
 
-// The words of a file's folders and of its own name. `spelled_out` reads "homework 5, 6" as
-// "homework 5, homework 6", which is only one of the things that it may mean.
-pub type Clues { plain: List<List<Word>>, spelled_out: List<List<Word>> }
+// The words of each of a file's folders, and of its own name.
+pub type Clues { plain: List<List<Word>>, without_dates: List<List<Word>> }
 
 // `path` is below the pupil's folder, and has no extension.
 pub fn Clues.new(path: Str) -> Clues {
   plain = path.split('/').map(part => words.split(part))
-  Clues { plain, spelled_out: plain.map(part => spell_out_lists(part)) }
-}
-
-const words_for_and: List<Text> = ["i", "ta", "and", "und", "et"]
-
-fn spell_out_lists(part: [Word]) -> List<Word> {
-  var spelled_out = List<Word>(), subject: Word? = none
-  for at, word in part {
-    if word.is_number and continues_list(part[..at], word) and subject is some(repeated) {
-      spelled_out.push(repeated)
-    }
-
-    if not word.is_number and not words_for_and.has(word.text) { subject = word }
-    spelled_out.push(word)
-  }
-
-  spelled_out
-}
-
-fn continues_list(before: [Word], number: Word) -> Bool {
-  last = before.last() else return false
-  if words_for_and.has(last.text) { return before.size > 1 and before[before.size - 2].is_number }
-  is_higher = (number.text.size, number.text[..]) > (last.text.size, last.text[..])
-  last.is_number and (number.gap is "," | "+" | "&" or (number.gap == "-" and is_higher))
+  Clues { plain, without_dates: plain.map(part => number_lists.without_dates(part)) }
 }
 
 // Numbers with no word have to begin the part, or every date and page number would count.
@@ -132,16 +109,28 @@ fn has_phrase(part: [Word], phrase: [Word]) -> Bool {
   false
 }
 
-fn Assignment.is_named_in(self, parts: [List<Word>]) -> Bool {
-  @names.any(name => name.phrases.all(phrase => parts.any(part => has_phrase(part, phrase))))
+// The same, if the phrase's numbers may be in a list or a range. So "дз 5-7" may have "дз 6".
+fn may_have_phrase(part: [Word], phrase: [Word]) -> Bool {
+  word = phrase.find_where(each => not each.is_number)
+    else return number_lists.may_mean(number_lists.leading_run(part), phrase)
+
+  any at in 0..part.size {
+    phrase[word].is_like(part[at])
+      and number_lists.may_mean(number_lists.trailing_run(part[..at]), phrase[..word])
+      and number_lists.may_mean(number_lists.leading_run(part[at + 1..]), phrase[word + 1..])
+  }
 }
 
-fn Assignment.fits(self, clues: Clues) -> Bool { @is_named_in(clues.plain) }
+fn Assignment.fits(self, clues: Clues) -> Bool {
+  @names.any(name => name.phrases.all(phrase => clues.plain.any(part => has_phrase(part, phrase))))
+}
 
 fn Assignment.could_fit(self, clues: Clues) -> Bool {
   claim if @fits(clues) { result }
 
-  @fits(clues) or @is_named_in(clues.spelled_out)
+  @fits(clues) or @names.any(name => {
+    name.phrases.all(phrase => clues.without_dates.any(part => may_have_phrase(part, phrase)))
+  })
 }
 
 // `unsure` has the titles that the file could belong to, which may be none.

@@ -1,0 +1,116 @@
+// All that the numbers in a file's name may stand for, as in "дз 2, 5-7". It reads generously,
+// since a reading that's missed lets a file be guessed, and one too many only asks the teacher.
+import ./words { Word }
+
+// How a number is joined to the one before it. With `part`, as in "5.1" or "5 (2)", the two are one
+// item.
+type Joint = part | space | list | range
+
+// These are spelled as `words.split` spells them, so "i" is also "і" and "й", and "ci" is "чи".
+table joint_of_word(text: Str) -> Joint? {
+  "i" or "ta" or "abo" or "ci" or "and" or "or" => :list
+  "und" or "oder" or "et" or "a" or "oraz" or "lub" => :list
+  "po" or "do" or "to" or "bis" or "az" or "throuhh" => :range
+  else => none
+}
+
+fn joint_of_gap(gap: Str) -> Joint {
+  if ["-", "‐", "‑", "–", "—", "−", "~", "..", "…"].any(sign => gap.contains(sign)) {
+    return :range
+  }
+
+  if [",", ";", "+", "&"].any(sign => gap.contains(sign)) { return :list }
+  if gap is "" | "№" | "#" { :space } else { :part }
+}
+
+// A run is a stretch of numbers and of words that join them. Its first number begins a list.
+fn joint_at(run: [Word], at: Int) -> Joint {
+  if at == 0 { return :list }
+  if run[at - 1].is_number { return joint_of_gap(run[at].gap) }
+  joint_of_word(run[at - 1].text) else :list
+}
+
+fn ends_run(word: Word) -> Bool { not word.is_number and joint_of_word(word.text) is none }
+
+pub fn leading_run(all: [Word]) -> [Word] { all[..all.find_where(ends_run) else all.size] }
+
+pub fn trailing_run(all: [Word]) -> [Word] { all[(all.find_last_where(ends_run) else -1) + 1..] }
+
+// Whether the run may stand for this item, such as 6 or 5.2, perhaps among others.
+pub fn may_mean(run: [Word], wanted: [Word]) -> Bool {
+  wanted.is_empty() or any at in 0..run.size { run[at].is_number and brings_in(run, at, wanted) }
+}
+
+fn brings_in(run: [Word], at: Int, wanted: [Word]) -> Bool {
+  (earlier, so_far) = (run[..at], run[..end_of_item(run, at)])
+  is_higher = ranks(run[at..at + 1]) > ranks(last_item(earlier).last_items(1))
+  is_named = ranks(run[at..].first_items(wanted.size)) == ranks(wanted)
+  match joint_at(run, at) {
+    :part => false
+    :space => is_higher and is_named
+    :list => is_named or is_between(last_in_full(so_far), wanted, last_in_full(so_far))
+    :range => {
+      (is_higher and is_named)
+        or is_between(last_item(earlier), wanted, last_item(so_far))
+        or is_between(last_in_full(earlier), wanted, last_in_full(so_far))
+    }
+  }
+}
+
+fn continues_item(run: [Word], at: Int) -> Bool { run[at].is_number and joint_at(run, at) is :part }
+
+fn end_of_item(run: [Word], start: Int) -> Int {
+  var end = start + 1
+  while end < run.size and continues_item(run, end) { end += 1 }
+  end
+}
+
+fn last_item(run: [Word]) -> [Word] {
+  last = run.find_last_where(word => word.is_number) else return []
+  var start = last
+  while continues_item(run, start) { start -= 1 }
+  run[start..last + 1]
+}
+
+// The 3 of "5.1, 2, 3" may be short for 5.3.
+fn last_in_full(run: [Word]) -> List<Word> {
+  var in_full = List<Word>()
+  for at, word in run {
+    if not word.is_number or end_of_item(run, at) != at + 1 { continue }
+    item = last_item(run[..at + 1])
+    in_full.truncate(max(in_full.size - item.size, 0))
+    in_full.extend(item)
+  }
+
+  in_full
+}
+
+// Puts numbers of any length in order.
+fn ranks(numbers: [Word]) -> List<(Int, Text)> { numbers.map(it => (it.text.size, it.text)) }
+
+// An end may have more numbers than `wanted`, such as a page's in "5-7 (2)".
+fn is_between(low: [Word], wanted: [Word], high: [Word]) -> Bool {
+  size = wanted.size
+  low.size >= size
+    and ranks(low.first_items(size)) <= ranks(wanted) <= ranks(high.first_items(size))
+}
+
+// Leaves out dates such as 2027-01-07, 7-1-2027 and 20270107, which would pass for wide ranges.
+pub fn without_dates(all: [Word]) -> List<Word> {
+  var kept = List<Word>()
+  for _, word in reverse all {
+    if word.is_number and word.text.size >= 8 and word.text.starts_with("20") { continue }
+    kept.insert(0, word)
+    if is_date(kept.first_items(3)) { kept.remove_range(0, 3) }
+  }
+
+  kept
+}
+
+fn is_date(three: [Word]) -> Bool {
+  [first, middle, last] = three else return false
+  three.all(word => word.is_number)
+    and middle.gap is "-" | "."
+    and last.gap == middle.gap
+    and (first.text.size, middle.text.size, last.text.size) is (4, 1..=2, 1..=2) | (1..=2, 1..=2, 4)
+}
