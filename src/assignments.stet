@@ -111,14 +111,24 @@ fn has_phrase(part: [Word], phrase: [Word]) -> Bool {
 
 // The same, if the phrase's numbers may be in a list or a range. So "дз 5-7" may have "дз 6".
 fn may_have_phrase(part: [Word], phrase: [Word]) -> Bool {
-  word = phrase.find_where(each => not each.is_number)
-    else return number_lists.may_mean(number_lists.leading_run(part), phrase)
+  claim if plainly_has(part, phrase) { result }
 
-  any at in 0..part.size {
-    phrase[word].is_like(part[at])
-      and number_lists.may_mean(number_lists.trailing_run(part[..at]), phrase[..word])
-      and number_lists.may_mean(number_lists.leading_run(part[at + 1..]), phrase[word + 1..])
+  if are_numbers(phrase) {
+    return number_lists.may_mean(number_lists.leading_run(part), phrase)
   }
+
+  any at in 0..part.size { may_have_phrase_at(part, at, phrase) }
+}
+
+// `at` is where the phrase's one word would be.
+fn may_have_phrase_at(part: [Word], at: Int, phrase: [Word]) -> Bool {
+  require 0 <= at < part.size
+  claim if plainly_has_at(part, at, phrase) { result }
+
+  word = phrase.find_where(each => not each.is_number) else return false
+  phrase[word].is_like(part[at])
+    and number_lists.may_mean(number_lists.trailing_run(part[..at]), phrase[..word])
+    and number_lists.may_mean(number_lists.leading_run(part[at + 1..]), phrase[word + 1..])
 }
 
 fn Assignment.fits(self, clues: Clues) -> Bool {
@@ -127,10 +137,35 @@ fn Assignment.fits(self, clues: Clues) -> Bool {
 
 fn Assignment.could_fit(self, clues: Clues) -> Bool {
   claim if @fits(clues) { result }
+  claim if is_plainly_named(self, clues) { result }
 
   @fits(clues) or @names.any(name => {
     name.phrases.all(phrase => clues.without_dates.any(part => may_have_phrase(part, phrase)))
   })
+}
+
+// What anyone would read in a name, said without the code that does the matching: the phrase's very
+// word, and then its number if it has one, alone or in a list or a range.
+spec fn plainly_has_at(part: [Word], at: Int, phrase: [Word]) -> Bool {
+  require 0 <= at < part.size
+
+  [word, ..] = phrase else return false
+  not word.is_number
+    and part[at].text == word.text
+    and (phrase.size == 1
+      or (phrase.size == 2 and number_lists.plainly_include(part[at + 1..], phrase[1])))
+}
+
+spec fn plainly_has(part: [Word], phrase: [Word]) -> Bool {
+  any at in 0..part.size { plainly_has_at(part, at, phrase) }
+}
+
+spec fn is_plainly_named(assignment: Assignment, clues: Clues) -> Bool {
+  any name in assignment.names {
+    every phrase in name.phrases {
+      any part in clues.without_dates { plainly_has(part, phrase) }
+    }
+  }
 }
 
 // `unsure` has the titles that the file could belong to, which may be none.
@@ -141,6 +176,16 @@ pub fn match_file(listed: [Assignment], clues: Clues) -> Match {
   claim if result is :sure(title) {
     listed.any(each => each.title == title and each.fits(clues))
       and listed.all(each => each.title == title or not each.could_fit(clues))
+  }
+
+  // An assignment that the name plainly mentions is never passed over, for another or for none.
+  claim every each in listed {
+    if is_plainly_named(each, clues) {
+      match result {
+        :sure(title) => title == each.title
+        :unsure(titles) => titles.has(each.title)
+      }
+    }
   }
 
   // The teacher isn't asked about a file that plainly belongs to one assignment.

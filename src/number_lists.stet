@@ -32,19 +32,48 @@ fn joint_at(run: [Word], at: Int) -> Joint {
 
 fn ends_run(word: Word) -> Bool { not word.is_number and joint_of_word(word.text) is none }
 
-pub fn leading_run(all: [Word]) -> [Word] { all[..all.find_where(ends_run) else all.size] }
+pub fn leading_run(all: [Word]) -> [Word] {
+  claim every number: Word {
+    if plainly_include(all, number) { plainly_include(result, number) }
+  }
+
+  all[..all.find_where(ends_run) else all.size]
+}
 
 pub fn trailing_run(all: [Word]) -> [Word] { all[(all.find_last_where(ends_run) else -1) + 1..] }
 
+// Numbers have no leading zeros, so the shorter one is the lower.
+spec fn is_at_most(a: Word, b: Word) -> Bool {
+  a.text.size < b.text.size or (a.text.size == b.text.size and a.text <= b.text)
+}
+
+// Whether the words begin with this number, or with a pair such as "5, 6" or "5-7" that has it.
+// It's for the claims, so it mustn't call the code below.
+pub spec fn plainly_include(all: [Word], number: Word) -> Bool {
+  if all is [only, ..] and only.is_number and only.text == number.text { return true }
+  [first, second, ..] = all else return false
+  is_in_list = second.gap == "," and number.text == second.text
+  is_in_range = second.gap == "-" and is_at_most(first, number) and is_at_most(number, second)
+  first.is_number and second.is_number and (is_in_list or is_in_range)
+}
+
 // Whether the run may stand for this item, such as 6 or 5.2, perhaps among others.
 pub fn may_mean(run: [Word], wanted: [Word]) -> Bool {
+  claim if wanted is [number] and plainly_include(run, number) { result }
+
   wanted.is_empty() or any at in 0..run.size { run[at].is_number and brings_in(run, at, wanted) }
 }
 
 fn brings_in(run: [Word], at: Int, wanted: [Word]) -> Bool {
+  claim if at == 0 and wanted is [number] and number.text == run[0].text { result }
+  claim if at == 1 and wanted is [number] and plainly_include(run, number) {
+    result or number.text == run[0].text
+  }
+
   (earlier, so_far) = (run[..at], run[..end_of_item(run, at)])
-  is_higher = ranks(run[at..at + 1]) > ranks(last_item(earlier).last_items(1))
-  is_named = ranks(run[at..].first_items(wanted.size)) == ranks(wanted)
+  is_higher = last_item(earlier).last() is some(previous) and is_lower(previous, run[at])
+  is_named = wanted.size <= run.size - at
+    and every offset in 0..wanted.size { run[at + offset].text == wanted[offset].text }
   match joint_at(run, at) {
     :part => false
     :space => is_higher and is_named
@@ -60,12 +89,23 @@ fn brings_in(run: [Word], at: Int, wanted: [Word]) -> Bool {
 fn continues_item(run: [Word], at: Int) -> Bool { run[at].is_number and joint_at(run, at) is :part }
 
 fn end_of_item(run: [Word], start: Int) -> Int {
+  require 0 <= start < run.size
+  claim start < result <= run.size and every at in start + 1..result { continues_item(run, at) }
+
   var end = start + 1
   while end < run.size and continues_item(run, end) { end += 1 }
   end
 }
 
 fn last_item(run: [Word]) -> [Word] {
+  claim every start in 0..run.size {
+    if run[start].is_number
+        and not continues_item(run, start)
+        and every at in start + 1..run.size { continues_item(run, at) } {
+      result == run[start..]
+    }
+  }
+
   last = run.find_last_where(word => word.is_number) else return []
   var start = last
   while continues_item(run, start) { start -= 1 }
@@ -85,14 +125,21 @@ fn last_in_full(run: [Word]) -> List<Word> {
   in_full
 }
 
-// Puts numbers of any length in order.
-fn ranks(numbers: [Word]) -> List<(Int, Text)> { numbers.map(it => (it.text.size, it.text)) }
+fn is_lower(a: Word, b: Word) -> Bool { (a.text.size, a.text[..]) < (b.text.size, b.text[..]) }
 
-// An end may have more numbers than `wanted`, such as a page's in "5-7 (2)".
+// Only as many numbers count as both have, so a page's doesn't in "5-7 (2)".
+fn is_in_order(a: [Word], b: [Word]) -> Bool {
+  claim if min(a.size, b.size) == 1 { result == is_at_most(a[0], b[0]) }
+
+  for at in 0..min(a.size, b.size) {
+    if a[at].text != b[at].text { return is_lower(a[at], b[at]) }
+  }
+
+  true
+}
+
 fn is_between(low: [Word], wanted: [Word], high: [Word]) -> Bool {
-  size = wanted.size
-  low.size >= size
-    and ranks(low.first_items(size)) <= ranks(wanted) <= ranks(high.first_items(size))
+  low.size >= wanted.size and is_in_order(low, wanted) and is_in_order(wanted, high)
 }
 
 // Leaves out dates such as 2027-01-07, 7-1-2027 and 20270107, which would pass for wide ranges.

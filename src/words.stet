@@ -123,6 +123,8 @@ pub fn split(name: Str) -> List<Word> {
 // Whether `typed` is this word, allowing for a slip or another ending, as in "дробів" for "дроби".
 // Numbers and short words have to be exact.
 pub fn Word.is_like(self, typed: Word) -> Bool {
+  claim if @is_number or typed.is_number { result == (@text == typed.text) }
+
   if @text == typed.text { return true }
   if @is_number or typed.is_number { return false }
   wanted = @text.char_list()
