@@ -17,6 +17,14 @@ data Sighting { assignment: Text, path: Text }
 type Verdict = nothing_new | collect(assignment: Text) | ask(could_be: List<Text>)
 
 pub fn sort_out(found: Survey, listed: [Assignment], book: Ledger) -> Intake {
+  // Work is only collected for the pupil whose folder has it, and if its name leaves no doubt.
+  claim every arrival in result.arrivals {
+    found.pupils.get(arrival.pupil) is some(files)
+      and files.has(arrival.file)
+      and match_path(arrival.file.path, listed) is :sure(title)
+      and title == arrival.assignment
+  }
+
   var intake = Intake {}
   for pupil, files in found.pupils {
     var history = history_of(pupil, book)
@@ -56,7 +64,16 @@ fn history_of(pupil: Str, book: Ledger) -> Map<Digest, List<Sighting>> {
   history
 }
 
+fn match_path(path: Str, listed: [Assignment]) -> assignments.Match {
+  assignments.match_file(listed, Clues.new(names.without_extension(path)))
+}
+
 fn judge(path: Str, earlier: [Sighting], listed: [Assignment]) -> Verdict {
+  claim if result is :collect(title) { match_path(path, listed) == :sure(title) }
+
+  // Bytes that the pupil has never had before are either collected or listed.
+  claim if earlier.is_empty() { result is not :nothing_new }
+
   // A returned file only becomes work once the pupil has changed it.
   if names.is_returned(path) and not earlier.is_empty() { return :nothing_new }
 
@@ -65,7 +82,7 @@ fn judge(path: Str, earlier: [Sighting], listed: [Assignment]) -> Verdict {
     return :nothing_new
   }
 
-  match assignments.match_file(listed, Clues.new(names.without_extension(path))) {
+  match match_path(path, listed) {
     :sure(title) => if has_it(title, earlier) { :nothing_new } else { :collect(title) }
     :unsure(titles) => {
       is_known = not earlier.is_empty() and titles.all(title => has_it(title, earlier))
