@@ -2,7 +2,7 @@
 import ./labels
 import ./ledger { Attempt, Ledger }
 import ./names
-import ./survey { Seen }
+import ./survey { Seen, Survey }
 
 // Returns the files in an assignment's marking folder that have this label.
 pub fn files_labeled(label: Str, folder: [Seen]) -> List<Seen> {
@@ -42,6 +42,14 @@ pub fn is_unsent(attempt: Attempt, file: Seen) -> Bool {
   answers = labels.page_answered(attempt, file.path)?.digest
   since = attempt.returned[latest else 0..]
   not since.any(sent => sent.digest == file.digest and sent.answers == answers)
+}
+
+pub fn files_of(attempt: Attempt, found: Survey) -> List<Seen> {
+  files_labeled(labels.label_of(attempt), found.marking_files(attempt.assignment))
+}
+
+pub fn unsent(attempt: Attempt, found: Survey) -> List<Seen> {
+  files_of(attempt, found).filter(file => is_unsent(attempt, file))
 }
 
 // Returns the files that have no attempt's label, such as an answer key. They're never sent.

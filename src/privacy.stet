@@ -1,9 +1,10 @@
-// Catches the teacher's slips that would send one pupil's file to another, such as a page that was
-// pasted or saved under the wrong label.
+// Catches the teacher's slips that would send one pupil's file to another, or beside the wrong
+// attempt, such as a page that was pasted or saved under the wrong label.
 import ./labels
 import ./ledger { Attempt, Digest, Ledger }
 import ./names
-import ./survey { Seen, Survey }
+import ./owners { Owners }
+import ./survey { Seen }
 
 // A file in this assignment's marking folder that may go to this pupil. Only `clear` makes one, and
 // feedback can't be sent without it.
@@ -13,9 +14,11 @@ pub type Cleared {
   pub readonly file: Seen,
 }
 
+// The pupil may be the attempt's own, if the file seems to be for another of their attempts.
 pub type Verdict = cleared(Cleared) | may_be_for(pupil: Text)
 
-pub fn clear(book: Ledger, found: Survey, attempt: Attempt, file: Seen) -> Verdict {
+pub fn clear(book: Ledger, known: Owners, attempt: Attempt, file: Seen) -> Verdict {
+  proved require known.covers(book)
   proved require names.file_name(file.path).starts_with(labels.label_of(attempt))
 
   // A file isn't cleared if it's somebody else's page, or if it has somebody else's label too.
@@ -30,20 +33,34 @@ pub fn clear(book: Ledger, found: Survey, attempt: Attempt, file: Seen) -> Verdi
       }
   }
 
-  if other_owner(book, found, attempt, file) is some(other) { return :may_be_for(other) }
+  // A page or a marked copy that's on record is only cleared for an attempt that has that page.
+  claim if result is :cleared(_) {
+    every other in book.attempts {
+      every page: Digest {
+        if owners.is_on_record(other, page, file.digest) {
+          attempt.pages.any(own => own.digest == page)
+        }
+      }
+    }
+  }
+
+  if other_owner(book, known, attempt, file) is some(other) { return :may_be_for(other) }
   :cleared(Cleared { pupil: attempt.pupil, assignment: attempt.assignment, file })
 }
 
-fn other_owner(book: Ledger, found: Survey, attempt: Attempt, file: Seen) -> Text? {
+fn other_owner(book: Ledger, known: Owners, attempt: Attempt, file: Seen) -> Text? {
   // A pasted page is still somebody else's after the copy that it came from has changed.
   if attempt.held.get(file.digest) is some(other) { return other }
 
-  twins = twins_of(file, found)
+  for owner in known.of(file.digest) {
+    is_others_page = owner.pupil != attempt.pupil and owner.page == file.digest
+    if is_others_page or not has_page(attempt, owner.page) { return owner.pupil }
+  }
+
   book.attempts.first_where(other => {
-    other.pupil != attempt.pupil
-      and (other.pages.any(page => page.digest == file.digest)
-        or (other.assignment == attempt.assignment and has_label_of(other, file))
-        or pages_marked_as(file.digest, other, twins).any(page => not has_page(attempt, page)))
+    other.assignment == attempt.assignment
+      and other.pupil != attempt.pupil
+      and has_label_of(other, file)
   })?.pupil
 }
 
@@ -54,36 +71,4 @@ fn has_label_of(attempt: Attempt, file: Seen) -> Bool {
 // Two pupils who hand in the same thing may rightly get the same marks.
 fn has_page(attempt: Attempt, digest: Digest) -> Bool {
   attempt.pages.any(page => page.digest == digest)
-}
-
-// The paths of the files that have the same bytes, in each assignment's marking folder.
-type Twins = Map<Text, List<Text>>
-
-fn twins_of(file: Seen, found: Survey) -> Twins {
-  var twins = Map<Text, List<Text>>()
-  for assignment, folder in found.marking {
-    for other in folder {
-      if other.digest == file.digest { twins.get_or_insert(assignment, []).push(other.path) }
-    }
-  }
-
-  twins
-}
-
-// Returns the attempt's pages that have, or had, a marked copy with these bytes. Comments don't
-// count, since many pupils get the same "Well done!".
-fn pages_marked_as(digest: Digest, attempt: Attempt, twins: Twins) -> List<Digest> {
-  var pages = List<Digest>()
-  for sent in attempt.returned {
-    if sent.digest == digest and sent.answers is some(page) { pages.push(page) }
-  }
-
-  paths = twins.get(attempt.assignment) else return pages
-  label = labels.label_of(attempt)
-  for path in paths {
-    if not labels.has_label(names.file_name(path), label) { continue }
-    if labels.page_answered(attempt, path) is some(page) { pages.push(page.digest) }
-  }
-
-  pages
 }

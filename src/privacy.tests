@@ -1,5 +1,6 @@
 import ./ledger { Feedback }
 import ./samples { page_of, seen }
+import ./survey { Survey }
 
 fn class_of(pupils: [(Str, Str)]) -> Ledger {
   var book = Ledger.new()
@@ -13,7 +14,7 @@ fn class_of(pupils: [(Str, Str)]) -> Ledger {
 // Asks about the first file, for the first pupil.
 fn doubt(book: Ledger, folder: List<Seen>) -> Text? {
   found = Survey { pupils: Map(), marking: Map.of_pairs([("Essay", folder)]) }
-  other_owner(book, found, book.attempts[0], folder[0])
+  other_owner(book, Owners.new(book, found), book.attempts[0], folder[0])
 }
 
 test "another pupil's page is held back, marked or not" {
@@ -45,4 +46,11 @@ test "two pupils can get the same comment, or the same marks for the same work" 
 
   copies: List<Seen> = [seen("Ann #1 - a.jpg", "4, right"), seen("Bob #1 - a.jpg", "4, right")]
   expect doubt(class_of([("Ann", "4"), ("Bob", "4")]), copies) is none
+}
+
+test "a page of the same pupil's other attempt is held back, marked or not" {
+  var book = class_of([("Ann", "first")])
+  book.start_attempt("Ann", "Essay", 2, page_of("a.jpg", "second"))
+  expect doubt(book, [seen("Ann #1 - a.jpg", "second")]) == "Ann"
+  expect doubt(book, [seen("Ann #1 - a.jpg", "marks"), seen("Ann #2 - a.jpg", "marks")]) == "Ann"
 }

@@ -3,6 +3,7 @@ import ./labels
 import ./ledger { Attempt, Feedback, Page }
 import ./marks
 import ./names
+import ./owners { Owners }
 import ./privacy { Cleared }
 import ./report { Report }
 import ./survey { Seen }
@@ -13,6 +14,7 @@ data Parcel { at: Int, files: List<Cleared> }
 
 // Leaves an attempt for later if any of its feedback has changed in the last `settle`.
 pub fn return_marked(edit visit: Visit, only: Text?, settle: Duration, edit report: Report) {
+  known = Owners.new(visit.book, visit.found)
   var parcels = List<Parcel>(), has_new_holds = false
   for at in 0..visit.book.attempts.size {
     attempt = visit.book.attempts[at]
@@ -20,7 +22,7 @@ pub fn return_marked(edit visit: Visit, only: Text?, settle: Duration, edit repo
 
     var files = List<Cleared>()
     for file in ready_to_send(visit, attempt, settle, edit report) {
-      match privacy.clear(visit.book, visit.found, attempt, file) {
+      match privacy.clear(visit.book, known, attempt, file) {
         :cleared(pass) => files.push(pass)
         :may_be_for(other) => {
           reason = "may be {other}'s, so it isn't sent to {attempt.pupil} unless you change it"
@@ -55,8 +57,7 @@ fn ready_to_send(
   settle: Duration,
   edit report: Report,
 ) -> List<Seen> {
-  files =
-    marks.files_labeled(labels.label_of(attempt), visit.found.marking_files(attempt.assignment))
+  files = marks.files_of(attempt, visit.found)
   unsent = files.filter(file => marks.is_unsent(attempt, file))
   if unsent.is_empty() { return [] }
 
