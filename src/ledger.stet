@@ -23,6 +23,9 @@ pub data Feedback {
   sent: Moment,
 }
 
+// A version of the teacher's copy of a page, whether or not it was returned.
+pub data Marked { page: Digest, digest: Digest }
+
 pub data Attempt {
   pupil: Text,
   assignment: Text,
@@ -31,6 +34,7 @@ pub data Attempt {
   returned: List<Feedback> = [],
   announced: List<Digest> = [],     // all the feedback that may have reached the pupil
   held: Map<Digest, Text> = Map(),  // feedback that was held back, and whose it may be
+  marked: List<Marked> = [],        // every marked copy that a run has seen
 }
 
 // A file that the teacher has placed or ignored, so that its name no longer matters.
@@ -41,7 +45,8 @@ pub type Ledger {
   pub readonly attempts: List<Attempt> = [],
   pub readonly decisions: Set<Decision> = Set(),
 }
-  // No attempt is ever forgotten or given to another pupil, and none loses a page.
+  // No attempt is ever forgotten or given to another pupil, and none loses a page, or its record
+  // of what was marked, returned or held back.
   claim every method {
     @attempts.size >= old @attempts.size
       and every at, was in old @attempts { keeps(was, @attempts[at]) }
@@ -53,6 +58,9 @@ spec fn keeps(was: Attempt, now: Attempt) -> Bool {
     and now.number == was.number
     and now.pages.size >= was.pages.size
     and every at, page in was.pages { now.pages[at].digest == page.digest }
+    and every marked in was.marked { now.marked.has(marked) }
+    and every sent in was.returned { now.returned.has(sent) }
+    and every digest, _ in was.held { now.held.has(digest) }
 }
 
 pub Ledger is Json { is_saved = true }
@@ -96,9 +104,10 @@ pub fn Ledger.decide(edit self, take decision: Decision, assignment: Text?) {
   @decisions.add(decision)
 }
 
-// Returns false if it was already held.
-pub fn Ledger.hold(edit self, at: Int, digest: Digest, other_pupil: Str) -> Bool {
-  if @attempts[at].held.has(digest) { return false }
+pub fn Ledger.note_marked(edit self, at: Int, take marked: Marked) {
+  @attempts[at].marked.push_unique(marked)
+}
+
+pub fn Ledger.hold(edit self, at: Int, digest: Digest, other_pupil: Str) {
   @attempts[at].held[digest] = other_pupil
-  true
 }

@@ -213,6 +213,40 @@ test "a pasted page stays held after the copy that it came from has changed" wit
   })
 }
 
+test "a marked page that's renamed for another pupil is held until it's moved back" with scenarios {
+  in_class(() => {
+    for pupil in ["Тарас", "Марія"] { write_file("c/pupils/{pupil}/droby.jpg", pupil) }
+    _ = homework("collect c")
+    (his, hers) = ("c/marking/Дроби/Тарас #1 - droby.jpg", "c/marking/Дроби/Марія #1 - droby.jpg")
+    write_file(his, "Тарас, 7")
+    _ = homework(each("collect c", "list c", "list c essay", "return c essay"))
+    move(his, hers)
+    for _ in 0..2 {
+      expect homework("return c").count("may be Тарас's, so it isn't sent to Марія") == 1
+    }
+
+    move(hers, his)
+    _ = homework("return c")
+    expect files_in("pupils") == [
+      "Марія/droby.jpg: Марія",
+      "Тарас/droby (attempt 1, marked).jpg: Тарас, 7",
+      "Тарас/droby.jpg: Тарас",
+    ]
+    expect read_file(hers) == "Марія"
+  })
+}
+
+test "a page that's pasted before it's collected is held too" with scenarios {
+  in_class(() => {
+    hand_in_and_mark()
+    write_file("c/pupils/Bob/essay.txt", "his")
+    write_file("c/marking/Дроби/Ann #1 more.txt", "his")
+    wait(5s)
+    expect homework("return c").count("Ann #1 more.txt may be Bob's") == 1
+    expect not files_in("pupils/Ann").any(file => file.ends_with(": his"))
+  })
+}
+
 test "a folder that takes over a pupil's name gets nothing of theirs" with scenarios {
   in_class(() => {
     hand_in_and_mark()

@@ -6,7 +6,12 @@ import ./marks
 import ./survey { Survey }
 
 // `digest` is a version of the `page` that `pupil` handed in, and may be that page itself.
-pub data Owner { pupil: Text, page: Digest, digest: Digest }
+pub data Owner {
+  pupil: Text,
+  page: Digest,
+  digest: Digest,
+  is_new: Bool = false,  // it's from the marking folder, and not from the ledger
+}
 
 pub type Owners { by_digest: Map<Digest, List<Owner>> }
 
@@ -17,6 +22,7 @@ pub fn Owners.of(self, digest: Digest) -> [Owner] {
 // Whether the ledger says that these bytes are this page of the attempt, or a marked copy of it.
 pub spec fn is_on_record(attempt: Attempt, page: Digest, digest: Digest) -> Bool {
   attempt.pages.any(each => each.digest == page and each.digest == digest)
+    or attempt.marked.any(each => each.page == page and each.digest == digest)
     or attempt.returned.any(sent => sent.answers == page and sent.digest == digest)
 }
 
@@ -47,13 +53,15 @@ fn versions_in(attempt: Attempt, found: Survey) -> List<Owner> {
 
   pupil = attempt.pupil
   handed_in = attempt.pages.map(page => Owner { pupil, page: page.digest, digest: page.digest })
+  marked = attempt.marked.map(each => Owner { pupil, page: each.page, digest: each.digest })
   returned = attempt.returned.filter_map(sent => {
     Owner { pupil, page: try sent.answers, digest: sent.digest }
   })
 
   waiting = marks.unsent(attempt, found).filter_map(file => {
-    Owner { pupil, page: try labels.page_answered(attempt, file.path)?.digest, digest: file.digest }
+    page = try labels.page_answered(attempt, file.path)
+    Owner { pupil, page: page.digest, digest: file.digest, is_new: true }
   })
 
-  handed_in + returned + waiting
+  handed_in + marked + returned + waiting
 }

@@ -17,6 +17,20 @@ pub type Cleared {
 // The pupil may be the attempt's own, if the file seems to be for another of their attempts.
 pub type Verdict = cleared(Cleared) | may_be_for(pupil: Text)
 
+// A file that wasn't cleared for the attempt at this position in the ledger.
+pub data Held { at: Int, file: Seen, other: Text }
+
+pub fn Held.description(self, book: Ledger) -> Text {
+  attempt = book.attempts[@at]
+  reason = if @other == attempt.pupil {
+    "may be for another of {@other}'s attempts, so it isn't sent from here unless you change it"
+  } else {
+    "may be {@other}'s, so it isn't sent to {attempt.pupil} unless you change it"
+  }
+
+  "marking/{attempt.assignment}/{@file.path} {reason}"
+}
+
 pub fn clear(book: Ledger, known: Owners, attempt: Attempt, file: Seen) -> Verdict {
   proved require known.covers(book)
   proved require names.file_name(file.path).starts_with(labels.label_of(attempt))

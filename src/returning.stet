@@ -4,7 +4,7 @@ import ./ledger { Attempt, Feedback, Page }
 import ./marks
 import ./names
 import ./owners { Owners }
-import ./privacy { Cleared }
+import ./privacy { Cleared, Held }
 import ./report { Report }
 import ./survey { Seen }
 import ./visit { Visit }
@@ -25,9 +25,7 @@ pub fn return_marked(edit visit: Visit, only: Text?, settle: Duration, edit repo
       match privacy.clear(visit.book, known, attempt, file) {
         :cleared(pass) => files.push(pass)
         :may_be_for(other) => {
-          reason = "may be {other}'s, so it isn't sent to {attempt.pupil} unless you change it"
-          report.add(:left_alone, "marking/{attempt.assignment}/{file.path} {reason}")
-          if visit.book.hold(at, file.digest, other) { has_new_holds = true }
+          if visit.hold(Held { at, file, other }, edit report) { has_new_holds = true }
         }
       }
     }

@@ -4,23 +4,50 @@ import ./assignments { Assignment }
 import ./class { Class }
 import ./ledger { Ledger }
 import ./marks
+import ./privacy { Held }
 import ./report { Report }
 import ./survey { Survey }
+import ./tracing
 
-pub data Visit { class: Class, listed: List<Assignment>, book: Ledger, found: Survey }
+pub data Visit {
+  class: Class,
+  listed: List<Assignment>,
+  book: Ledger,
+  found: Survey,
+  held: List<Held>,
+}
 
 pub fn Visit.begin(path: Path, edit report: Report) -> Visit {
   opened = Class.open(path)
   listed = opened.read_assignments()
-  book = opened.read_ledger()
+  saved = opened.read_ledger()
   var found = survey.look_at(opened, edit report)
   for pupil in found.pupils.keys() {
-    if not is_own_folder(opened, book, pupil, edit report) {
+    if not is_own_folder(opened, saved, pupil, edit report) {
       found.pupils.retain((name, _) => name != pupil)
     }
   }
 
-  Visit { class: opened, listed, book, found }
+  var book = saved
+  held = tracing.update(edit book, found)
+  for each in held { report.add(:left_alone, each.description(book)) }
+
+  // The list is still worth showing if the disk is full.
+  if book != saved {
+    opened.save_ledger(book) catch e { report.add_failure(e) }
+  }
+
+  Visit { class: opened, listed, book, found, held }
+}
+
+// Holds a file that work collected in this turn has put in doubt. Returns false if it was already
+// held. The caller has to save the ledger.
+pub fn Visit.hold(edit self, take doubted: Held, edit report: Report) -> Bool {
+  if @held.any(each => each.at == doubted.at and each.file == doubted.file) { return false }
+  @book.hold(doubted.at, doubted.file.digest, doubted.other)
+  report.add(:left_alone, doubted.description(@book))
+  @held.push(doubted)
+  true
 }
 
 // A folder that's been renamed or replaced is left out of everything until the teacher confirms it.
