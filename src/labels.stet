@@ -37,3 +37,27 @@ pub fn page_answered(attempt: Attempt, path: Str) -> Page? {
 fn copy_stem(attempt: Attempt, page: Page) -> Text {
   names.without_extension(copy_name(attempt, page))
 }
+
+// How much of a file's name one of the attempt's pages accounts for. A copy's very name beats any
+// other.
+pub fn likeness(attempt: Attempt, name: Str) -> Int {
+  claim (result > name.size) == attempt.pages.any(page => copy_name(attempt, page) == name)
+  claim result <= name.size + 1
+
+  var longest = 0
+  for page in attempt.pages {
+    if copy_name(attempt, page) == name { return name.size + 1 }
+    stem = copy_stem(attempt, page)
+    if name.starts_with(stem) { longest = max(longest, stem.size) }
+  }
+
+  longest
+}
+
+// A pupil's labels are the same in every assignment, so only the rest of a name can show that a
+// file in `here`'s marking folder has come from `other`'s.
+pub fn is_named_for(other: Attempt, here: Attempt, path: Str) -> Bool {
+  other.number == here.number
+    and other.pupil == here.pupil
+    and likeness(other, names.file_name(path)) > likeness(here, names.file_name(path))
+}

@@ -4,10 +4,11 @@ import ./intake { Intake }
 import ./labels
 import ./ledger { Attempt }
 import ./marks
+import ./privacy { Held }
 import ./report { Report }
 import ./standing { Facts, Stage, Standing }
-import ./survey { Seen }
 import ./visit { Visit }
+import ./survey { Seen }
 
 data Row { standing: Standing, details: List<Text> }
 
@@ -46,8 +47,8 @@ fn row_for(visit: Visit, sorted: Intake, pupil: Str, title: Str) -> Row {
   attempts = visit.book.attempts.filter(each => each.pupil == pupil and each.assignment == title)
   var stages = List<Stage>(), details = List<Text>(), last_arrival: Moment? = none
   for attempt in attempts {
-    stage = stage_of(attempt, visit.found.marking_files(title))
-    if stage is not :being_marked and attempt.pages.all(page => page.is_withdrawn) { continue }
+    stage = stage_of(visit, attempt)
+    if stage is not :being_marked and is_withdrawn(attempt) { continue }
     stages.push(stage)
     details.push("#{attempt.number} {stage.words}")
     last_arrival = attempt.pages.first()?.arrived
@@ -66,12 +67,39 @@ fn row_for(visit: Visit, sorted: Intake, pupil: Str, title: Str) -> Row {
   has_unplaced = sorted.unplaced.any(each => each.pupil == pupil and each.could_be.has(title))
   has_nameless = sorted.unplaced.any(each => each.pupil == pupil and each.could_be.is_empty())
   if has_unplaced or (has_nameless and stages.is_empty()) { details.push("has files to place") }
+  if visit.held.any(held => attempts.has(visit.book.attempts[held.at])) {
+    details.push("has files held back")
+  }
+
   Row { standing: standing.of(Facts { stages, has_unplaced, has_crossed }), details }
 }
 
-fn stage_of(attempt: Attempt, folder: [Seen]) -> Stage {
-  files = marks.files_labeled(labels.label_of(attempt), folder)
-  if files.any(file => marks.is_unsent(attempt, file)) { return :being_marked }
+fn is_withdrawn(attempt: Attempt) -> Bool { attempt.pages.all(page => page.is_withdrawn) }
+
+fn stage_of(visit: Visit, attempt: Attempt) -> Stage {
+  if visit.held.any(held => has_marks_for(visit, held, attempt)) { return :being_marked }
+
+  // Another attempt's file doesn't make this one marked. But the doubt may be mistaken, so it does
+  // keep a finished attempt open.
+  is_finished = not attempt.returned.is_empty() or is_withdrawn(attempt)
+  files = marks.files_of(attempt, visit.found)
+  if files.any(
+    file => marks.is_unsent(attempt, file) and (is_finished or not is_held(visit, attempt, file))
+  ) {
+    return :being_marked
+  }
+
   if not attempt.returned.is_empty() { return :returned }
   if files.any(file => file.is_open) { :being_marked } else { :unmarked }
+}
+
+fn is_held(visit: Visit, attempt: Attempt, file: Seen) -> Bool {
+  visit.held.any(held => held.file == file and visit.book.attempts[held.at] == attempt)
+}
+
+// Whether a held file, wherever it is, has marks that this attempt is still owed.
+fn has_marks_for(visit: Visit, held: Held, attempt: Attempt) -> Bool {
+  is_its_own = attempt.marked.any(marked => marked.digest == held.file.digest)
+    or labels.is_named_for(attempt, visit.book.attempts[held.at], held.file.path)
+  is_its_own and marks.is_unsent(attempt, held.file)
 }

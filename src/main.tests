@@ -5,7 +5,7 @@ import server/scenarios {
   check_concurrent, main_host, power_loss, read_file, remove_file, run_command, start_command, wait,
   write_file,
 }
-import ./classroom { files_in, homework, move, open_class }
+import ./classroom { files_in, homework, move, open_class, rows_in }
 import ./model { Event, Model }
 
 fn in_class(story: fn()) {
@@ -233,6 +233,41 @@ test "a marked page that's renamed for another pupil is held until it's moved ba
       "Тарас/droby.jpg: Тарас",
     ]
     expect read_file(hers) == "Марія"
+  })
+}
+
+test "a marked copy that's moved to another assignment is held until it's moved back"
+    with scenarios {
+  in_class(() => {
+    for name in ["droby", "essay"] { write_file("c/pupils/Ann/{name}.jpg", name) }
+    _ = homework("collect c")
+    (right, wrong) = ("c/marking/Дроби/Ann #1 - droby.jpg", "c/marking/Essay/Ann #1 - droby.jpg")
+    write_file(right, "droby, 7")
+    move(right, wrong)
+    expect homework("return c") == """
+      collected marking/Дроби/Ann #1 - droby.jpg
+      left alone: {wrong[2..]} is named after a page of Дроби, so move it there or rename it
+
+      """
+    expect rows_in(homework("list c")).filter(row => row.contains("Ann")) == [
+      "Дроби: Ann being marked #1 marks not returned yet",
+      "Essay: Ann unmarked #1 unmarked, has files held back",
+    ]
+
+    move(wrong, right)
+    expect homework("return c") == "returned pupils/Ann/droby (attempt 1, marked).jpg\n"
+    expect anns_row() == "Ann unmarked #1 unmarked"
+  })
+}
+
+test "marks can follow their page to the assignment that it's placed in" with scenarios {
+  in_class(() => {
+    write_file("c/pupils/Ann/essay.jpg", "sums")
+    _ = homework("collect c")
+    write_file("c/marking/Essay/Ann #1 - essay.jpg", "sums, 7")
+    _ = homework("place c дроби pupils/Ann/essay.jpg")
+    move("c/marking/Essay/Ann #1 - essay.jpg", "c/marking/Дроби/Ann #1 - essay.jpg")
+    expect homework("return c") == "returned pupils/Ann/essay (attempt 1, marked).jpg\n"
   })
 }
 

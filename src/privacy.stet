@@ -14,21 +14,32 @@ pub type Cleared {
   pub readonly file: Seen,
 }
 
-// The pupil may be the attempt's own, if the file seems to be for another of their attempts.
-pub type Verdict = cleared(Cleared) | may_be_for(pupil: Text)
+pub type Doubt =
+  | may_be_for(pupil: Text)  // who may be the same pupil, at another attempt
+  | named_for(assignment: Text)
+
+pub type Verdict = cleared(Cleared) | doubted(Doubt)
 
 // A file that wasn't cleared for the attempt at this position in the ledger.
-pub data Held { at: Int, file: Seen, other: Text }
+pub data Held { at: Int, file: Seen, doubt: Doubt }
 
 pub fn Held.description(self, book: Ledger) -> Text {
   attempt = book.attempts[@at]
-  reason = if @other == attempt.pupil {
-    "may be for another of {@other}'s attempts, so it isn't sent from here unless you change it"
-  } else {
-    "may be {@other}'s, so it isn't sent to {attempt.pupil} unless you change it"
+  reason = match @doubt {
+    :may_be_for(pupil) if pupil == attempt.pupil => {
+      "may be for another of {pupil}'s attempts, so it isn't sent from here unless you change it"
+    }
+    :may_be_for(other) =>
+      "may be {other}'s, so it isn't sent to {attempt.pupil} unless you change it"
+    :named_for(title) => "is named after a page of {title}, so move it there or rename it"
   }
 
   "marking/{attempt.assignment}/{@file.path} {reason}"
+}
+
+// A doubt about the bytes has to outlast what caused it. One about the name ends with the name.
+pub fn Held.record(self, edit book: Ledger) {
+  if @doubt is :may_be_for(other) { book.hold(@at, @file.digest, other) }
 }
 
 pub fn clear(book: Ledger, known: Owners, attempt: Attempt, file: Seen) -> Verdict {
@@ -58,7 +69,20 @@ pub fn clear(book: Ledger, known: Owners, attempt: Attempt, file: Seen) -> Verdi
     }
   }
 
-  if other_owner(book, known, attempt, file) is some(other) { return :may_be_for(other) }
+  // A copy that's been moved from the pupil's other assignment isn't cleared, even if no run has
+  // seen it, unless there's a page of the same name in this one.
+  claim if result is :cleared(_) {
+    every other in book.attempts {
+      if other.pupil == attempt.pupil
+          and other.number == attempt.number
+          and has_copy_named(other, file) {
+        has_copy_named(attempt, file)
+      }
+    }
+  }
+
+  if other_owner(book, known, attempt, file) is some(other) { return :doubted(:may_be_for(other)) }
+  if named_assignment(book, attempt, file) is some(title) { return :doubted(:named_for(title)) }
   :cleared(Cleared { pupil: attempt.pupil, assignment: attempt.assignment, file })
 }
 
@@ -76,6 +100,15 @@ fn other_owner(book: Ledger, known: Owners, attempt: Attempt, file: Seen) -> Tex
       and other.pupil != attempt.pupil
       and has_label_of(other, file)
   })?.pupil
+}
+
+fn named_assignment(book: Ledger, attempt: Attempt, file: Seen) -> Text? {
+  if has_copy_named(attempt, file) { return none }
+  book.attempts.first_where(other => labels.is_named_for(other, attempt, file.path))?.assignment
+}
+
+fn has_copy_named(attempt: Attempt, file: Seen) -> Bool {
+  attempt.pages.any(page => labels.copy_name(attempt, page) == names.file_name(file.path))
 }
 
 fn has_label_of(attempt: Attempt, file: Seen) -> Bool {

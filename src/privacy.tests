@@ -54,3 +54,19 @@ test "a page of the same pupil's other attempt is held back, marked or not" {
   expect doubt(book, [seen("Ann #1 - a.jpg", "second")]) == "Ann"
   expect doubt(book, [seen("Ann #1 - a.jpg", "marks"), seen("Ann #2 - a.jpg", "marks")]) == "Ann"
 }
+
+test "a file is for the assignment whose page accounts for most of its name" {
+  var book = class_of([("Ann", "hers")])
+  book.start_attempt("Ann", "Poem", 1, page_of("a2.jpg", "poem"))
+  book.start_attempt("Ann", "Sums", 1, page_of("a.png", "sums"))
+  book.start_attempt("Bob", "Poem", 1, page_of("b.jpg", "his"))
+  (name, assignment) = each(
+    ("Ann #1 - a.jpg", "Essay"),
+    ("Ann #1 - a-red.pdf", "Essay"),
+    ("Ann #1 - b.jpg", "Essay"),
+    ("Ann #1 - a2.jpg", "Poem"),
+    ("done/Ann #1 - a2-red.pdf", "Poem"),
+    ("Ann #1 - a.png", "Sums"),
+  )
+  expect (named_assignment(book, book.attempts[0], seen(name, "marks")) else "Essay") == assignment
+}

@@ -24,8 +24,8 @@ pub fn return_marked(edit visit: Visit, only: Text?, settle: Duration, edit repo
     for file in ready_to_send(visit, attempt, settle, edit report) {
       match privacy.clear(visit.book, known, attempt, file) {
         :cleared(pass) => files.push(pass)
-        :may_be_for(other) => {
-          if visit.hold(Held { at, file, other }, edit report) { has_new_holds = true }
+        :doubted(doubt) => {
+          if visit.hold(Held { at, file, doubt }, edit report) { has_new_holds = true }
         }
       }
     }

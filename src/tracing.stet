@@ -13,12 +13,14 @@ pub fn update(edit book: Ledger, found: Survey) -> List<Held> {
   var held = List<Held>(), seen = List<(Int, Marked)>()
   for at, attempt in book.attempts {
     for file in marks.unsent(attempt, found) {
-      if privacy.clear(book, known, attempt, file) is :may_be_for(other) {
-        held.push(Held { at, file, other })
+      if privacy.clear(book, known, attempt, file) is :doubted(doubt) {
+        held.push(Held { at, file, doubt })
 
         // Bytes stay with the attempt that had them first, so that they can be moved back. If they
         // appeared under two labels at once, they could be either's.
-        if known.of(file.digest).any(owner => not owner.is_new) { continue }
+        if doubt is :named_for(_) or known.of(file.digest).any(owner => not owner.is_new) {
+          continue
+        }
       }
 
       page = labels.page_answered(attempt, file.path) else continue
@@ -27,6 +29,6 @@ pub fn update(edit book: Ledger, found: Survey) -> List<Held> {
   }
 
   for (at, marked) in seen { book.note_marked(at, marked) }
-  for each in held { book.hold(each.at, each.file.digest, each.other) }
+  for each in held { each.record(edit book) }
   held
 }

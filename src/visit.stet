@@ -44,7 +44,7 @@ pub fn Visit.begin(path: Path, edit report: Report) -> Visit {
 // held. The caller has to save the ledger.
 pub fn Visit.hold(edit self, take doubted: Held, edit report: Report) -> Bool {
   if @held.any(each => each.at == doubted.at and each.file == doubted.file) { return false }
-  @book.hold(doubted.at, doubted.file.digest, doubted.other)
+  doubted.record(edit @book)
   report.add(:left_alone, doubted.description(@book))
   @held.push(doubted)
   true
