@@ -35,6 +35,7 @@ pub data Attempt {
   announced: List<Digest> = [],     // all the feedback that may have reached the pupil
   held: Map<Digest, Text> = Map(),  // feedback that was held back, and whose it may be
   marked: List<Marked> = [],        // every marked copy that a run has seen
+  comments: List<Digest> = [],      // the other feedback that the last run found unsent
 }
 
 // A file that the teacher has placed or ignored, so that its name no longer matters.
@@ -104,9 +105,15 @@ pub fn Ledger.decide(edit self, take decision: Decision, assignment: Text?) {
   @decisions.add(decision)
 }
 
-pub fn Ledger.note_marked(edit self, at: Int, take marked: Marked) {
-  @attempts[at].marked.push_unique(marked)
+// `answers` is the page that it's a marked copy of, or none for a comment.
+pub fn Ledger.note_feedback(edit self, at: Int, answers: Digest?, digest: Digest) {
+  match answers {
+    some(page) => @attempts[at].marked.push_unique(Marked { page, digest })
+    none => @attempts[at].comments.push_unique(digest)
+  }
 }
+
+pub fn Ledger.forget_comments(edit self, at: Int) { @attempts[at].comments.clear() }
 
 pub fn Ledger.hold(edit self, at: Int, digest: Digest, other_pupil: Str) {
   @attempts[at].held[digest] = other_pupil

@@ -100,6 +100,7 @@ fn is_held(visit: Visit, attempt: Attempt, file: Seen) -> Bool {
 // Whether a held file, wherever it is, has marks that this attempt is still owed.
 fn has_marks_for(visit: Visit, held: Held, attempt: Attempt) -> Bool {
   is_its_own = attempt.marked.any(marked => marked.digest == held.file.digest)
+    or attempt.comments.has(held.file.digest)
     or labels.is_named_for(attempt, visit.book.attempts[held.at], held.file.path)
   is_its_own and marks.is_unsent(attempt, held.file)
 }

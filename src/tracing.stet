@@ -1,34 +1,103 @@
 // Follows the teacher's files from one run to the next, since a file that has been renamed no
-// longer says whose it was. Every command does this first.
+// longer says whose it was. Every visit to a class does this first.
 import ./labels
-import ./ledger { Ledger, Marked }
+import ./ledger { Attempt, Digest, Ledger }
 import ./marks
-import ./owners { Owners }
+import ./owners { Owner, Owners }
 import ./privacy { Held }
 import ./survey { Survey }
 
-// Records whose each new marked copy is, and returns the files that are held back.
+// Feedback that's no longer under the label of the attempt at `from` in the ledger.
+data Departure { from: Int, digest: Digest }
+
+// Records whose the teacher's files are, and returns those that are held back.
 pub fn update(edit book: Ledger, found: Survey) -> List<Held> {
+  departures = departed_comments(book, found)
+  hold_arrivals(edit book, found, departures)
+
   known = Owners.new(book, found)
-  var held = List<Held>(), seen = List<(Int, Marked)>()
+  held = doubtful_files(book, found, known)
+  for each in held { each.record(edit book) }
+  for at in 0..book.attempts.size { note_feedback(edit book, at, found, known, held) }
+
+  // A comment that's held somewhere else is still owed to the attempt that it left.
+  for each in departures {
+    if held.any(it => it.file.digest == each.digest) {
+      book.note_feedback(each.from, none, each.digest)
+    }
+  }
+
+  held
+}
+
+// Many pupils get the same comment, so its bytes only show that it was moved if they leave one
+// attempt unsent just as they appear in another.
+fn departed_comments(book: Ledger, found: Survey) -> List<Departure> {
+  var departures = List<Departure>()
+  for from, attempt in book.attempts {
+    for digest in attempt.comments {
+      if attempt.returned.any(sent => sent.digest == digest) { continue }
+      if marks.files_of(attempt, found).any(file => file.digest == digest) { continue }
+      departures.push(Departure { from, digest })
+    }
+  }
+
+  departures
+}
+
+fn hold_arrivals(edit book: Ledger, found: Survey, departures: [Departure]) {
+  if departures.is_empty() { return }
+  for at in 0..book.attempts.size {
+    attempt = book.attempts[at]
+    for file in marks.unsent(attempt, found) {
+      if attempt.comments.has(file.digest) { continue }
+      departure = departures.first_where(each => {
+        each.digest == file.digest and not is_same_work(book.attempts[each.from], attempt)
+      }) else continue
+
+      book.hold(at, file.digest, book.attempts[departure.from].pupil)
+    }
+  }
+}
+
+// A page that the teacher has placed in another assignment is in two attempts.
+fn is_same_work(a: Attempt, b: Attempt) -> Bool {
+  a.pupil == b.pupil and a.pages.any(page => b.pages.any(other => other.digest == page.digest))
+}
+
+fn doubtful_files(book: Ledger, found: Survey, known: Owners) -> List<Held> {
+  proved require known.covers(book)
+
+  var held = List<Held>()
   for at, attempt in book.attempts {
     for file in marks.unsent(attempt, found) {
       if privacy.clear(book, known, attempt, file) is :doubted(doubt) {
         held.push(Held { at, file, doubt })
-
-        // Bytes stay with the attempt that had them first, so that they can be moved back. If they
-        // appeared under two labels at once, they could be either's.
-        if doubt is :named_for(_) or known.of(file.digest).any(owner => not owner.is_new) {
-          continue
-        }
       }
-
-      page = labels.page_answered(attempt, file.path) else continue
-      seen.push((at, Marked { page: page.digest, digest: file.digest }))
     }
   }
 
-  for (at, marked) in seen { book.note_marked(at, marked) }
-  for each in held { each.record(edit book) }
   held
+}
+
+fn note_feedback(edit book: Ledger, at: Int, found: Survey, known: Owners, held: [Held]) {
+  attempt = book.attempts[at]
+  book.forget_comments(at)
+  for file in marks.unsent(attempt, found) {
+    page = labels.page_answered(attempt, file.path)?.digest
+    is_its_own = match held.first_where(each => each.at == at and each.file == file)?.doubt {
+      none => true
+      some(:named_for(_)) => false
+
+      // Bytes stay with the attempt that had them first, so that they can be moved back. If they
+      // appeared in two copies at once, they could be either's.
+      some(:may_be_for(_)) => page is not none and is_new_twin(known.of(file.digest))
+    }
+
+    if is_its_own { book.note_feedback(at, page, file.digest) }
+  }
+}
+
+fn is_new_twin(versions: [Owner]) -> Bool {
+  versions.size > 1 and versions.all(each => each.is_new)
 }

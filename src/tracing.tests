@@ -1,0 +1,44 @@
+import ./samples { page_of, seen }
+import ./survey { Seen }
+
+const anns_comments = "Ann #1 comments.txt"
+const bobs_comments = "Bob #1 comments.txt"
+
+// Each of `runs` is what one run finds in the marking folder. Returns what the last holds back.
+fn held_after(runs: [List<Seen>]) -> List<Text> {
+  var book = Ledger.new(), held = List<Held>()
+  for pupil in ["Ann", "Bob", "Eve"] {
+    book.start_attempt(pupil, "Essay", 1, page_of("a.jpg", pupil))
+  }
+
+  for folder in runs {
+    held = update(edit book, Survey { pupils: Map(), marking: Map.of_pairs([("Essay", folder)]) })
+  }
+
+  held.map(one => one.file.path)
+}
+
+test "a comment that's moved to another pupil is held until it's changed or moved back" {
+  (hers, his) =
+    (seen(anns_comments, "See me"), seen(each(bobs_comments, "Bob #1 - a.jpg"), "See me"))
+  expect held_after([[hers], [his], [his]]) == [his.path]
+  expect held_after([[hers], [his], [seen("Eve #1.txt", "See me")]]) == ["Eve #1.txt"]
+  expect held_after([[hers], [his], [each(hers, seen(his.path, "Good"))]]).is_empty()
+}
+
+test "the same comment can be given to many, even after one of them is reworded" {
+  (hers, his) = (seen(anns_comments, "Good"), seen(bobs_comments, "Good"))
+  reworded = seen(anns_comments, "Very good")
+  expect held_after([[hers], [hers, his], [reworded, his]]).is_empty()
+  expect held_after([[hers], [reworded], [reworded, his]]).is_empty()
+}
+
+test "an old version of a marked copy is still its pupil's" {
+  (first, second) = (seen("Ann #1 - a.jpg", "Ann, 7"), seen("Ann #1 - a.jpg", "Ann, 8"))
+  expect held_after([[first], [second], [], [seen(bobs_comments, "Ann, 7")]]) == [bobs_comments]
+}
+
+test "a copy that could be either of two pupils' doesn't go to a third" {
+  twins: List<Seen> = [seen("Ann #1 - a.jpg", "7"), seen("Bob #1 - a.jpg", "7")]
+  expect held_after([twins, [seen("Eve #1 - a.jpg", "7")]]) == ["Eve #1 - a.jpg"]
+}
