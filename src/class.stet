@@ -10,9 +10,11 @@
 import codec
 import error
 import file_changes
+import file_details
 import io
 import json
 import sha256 { Sha256 }
+import unix { FileInfo }
 import ./assignments { Assignment }
 import ./ledger { Attempt, Digest, Ledger, Page }
 import ./names
@@ -97,6 +99,18 @@ pub fn digest_of(file: io.File) -> Digest {
   var hash = Sha256.new()
   file.read_with(chunk => hash.add(chunk))
   codec.hex(hash.digest())
+}
+
+// An inode's number is soon reused, so it only identifies a file together with its time of birth.
+// Returns none on a disk that doesn't keep that.
+pub fn identity_of(file: io.File, inode: Int) -> Text? {
+  :ok(details) = FileInfo.id_of(file.handle) else return none
+  "{inode} {try details.created}"
+}
+
+pub fn Class.identity_in_marking(self, assignment: Str, name: Str) -> Text? {
+  file = @top.open("marking/{assignment}/{name}")
+  identity_of(file, file_details.metadata_of(file).inode)
 }
 
 // Makes a new file, which appears whole or not at all. It fails with `exists` if the name is taken,

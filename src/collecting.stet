@@ -4,7 +4,7 @@
 import ./grouping
 import ./intake { Arrival }
 import ./labels
-import ./ledger { Attempt, Page }
+import ./ledger { Attempt, Page, Sheet }
 import ./marks
 import ./names
 import ./report { Report }
@@ -63,9 +63,17 @@ pub fn make_copies(edit visit: Visit, edit report: Report) {
       is_due and not has_copy(attempt, page, files)
     })
 
-    copy_pages(visit, attempt, wanted, edit report) catch e {
+    made = {
+      copy_pages(visit, attempt, wanted, edit report)
+      new_sheets(visit, attempt, wanted, files)
+    } catch e {
       report.add_failure(e)
       continue
+    }
+
+    if not made.is_empty() {
+      visit.book.set_sheets(at, attempt.sheets + made)
+      has_news = true
     }
 
     if attempt.pages.any(page => not page.is_copied) {
@@ -95,4 +103,18 @@ fn copy_pages(visit: Visit, attempt: Attempt, pages: [Page], edit report: Report
     visit.class.copy_for_marking(page.digest, attempt.assignment, name)
     report.add(:done, "collected marking/{attempt.assignment}/{name}")
   }
+}
+
+// Identifies the files that were just made, since the teacher may move one before the next run.
+// `earlier` has the attempt's files that were there already.
+fn new_sheets(visit: Visit, attempt: Attempt, pages: [Page], earlier: [Seen]) -> List<Sheet> {
+  if pages.is_empty() { return [] }
+  var sheets = List<Sheet>()
+  for name in pages.map(page => labels.copy_name(attempt, page)) + [labels.comments_name(attempt)] {
+    identity = visit.class.identity_in_marking(attempt.assignment, name) else continue
+    if earlier.any(file => file.identity == identity) { continue }
+    sheets.push(Sheet { identity, answers: labels.page_answered(attempt, name)?.digest })
+  }
+
+  sheets
 }

@@ -26,6 +26,9 @@ pub data Feedback {
 // A version of the teacher's copy of a page, whether or not it was returned.
 pub data Marked { page: Digest, digest: Digest }
 
+// A file in a marking folder, by the `identity` that it keeps when it's changed or renamed.
+pub data Sheet { identity: Text, answers: Digest? }
+
 pub data Attempt {
   pupil: Text,
   assignment: Text,
@@ -36,6 +39,7 @@ pub data Attempt {
   held: Map<Digest, Text> = Map(),  // feedback that was held back, and whose it may be
   marked: List<Marked> = [],        // every marked copy that a run has seen
   comments: List<Digest> = [],      // the other feedback that the last run found unsent
+  sheets: List<Sheet> = [],         // its files as the last run left them
 }
 
 // A file that the teacher has placed or ignored, so that its name no longer matters.
@@ -114,6 +118,10 @@ pub fn Ledger.note_feedback(edit self, at: Int, answers: Digest?, digest: Digest
 }
 
 pub fn Ledger.forget_comments(edit self, at: Int) { @attempts[at].comments.clear() }
+
+pub fn Ledger.set_sheets(edit self, at: Int, take sheets: List<Sheet>) {
+  @attempts[at].sheets = sheets
+}
 
 pub fn Ledger.hold(edit self, at: Int, digest: Digest, other_pupil: Str) {
   @attempts[at].held[digest] = other_pupil

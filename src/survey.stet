@@ -18,6 +18,7 @@ pub data Seen {
   still_for: Duration,
   is_empty: Bool = false,
   is_open: Bool = false,
+  identity: Text? = none,
 }
 
 // A file that's open or has only just changed may be half written.
@@ -149,5 +150,6 @@ fn Surveyor.look(edit self, folder: io.Folder, root: Str, entry: io.Entry) -> Se
     still_for,
     is_empty: details.size == 0,
     is_open,
+    identity: class.identity_of(file, details.inode),
   }
 }

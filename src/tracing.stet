@@ -1,33 +1,61 @@
 // Follows the teacher's files from one run to the next, since a file that has been renamed no
 // longer says whose it was. Every visit to a class does this first.
 import ./labels
-import ./ledger { Attempt, Digest, Ledger }
+import ./ledger { Attempt, Digest, Ledger, Sheet }
 import ./marks
+import ./names
 import ./owners { Owner, Owners }
-import ./privacy { Held }
-import ./survey { Survey }
+import ./privacy { Doubt, Held }
+import ./survey { Seen, Survey }
 
 // Feedback that's no longer under the label of the attempt at `from` in the ledger.
-data Departure { from: Int, digest: Digest }
+data Departure { from: Int, digest: Digest, answers: Digest? = none }
 
 // Records whose the teacher's files are, and returns those that are held back.
 pub fn update(edit book: Ledger, found: Survey) -> List<Held> {
-  departures = departed_comments(book, found)
+  departures = departed_sheets(book, found) + departed_comments(book, found)
   hold_arrivals(edit book, found, departures)
+  for each in departures { book.note_feedback(each.from, each.answers, each.digest) }
 
   known = Owners.new(book, found)
   held = doubtful_files(book, found, known)
   for each in held { each.record(edit book) }
-  for at in 0..book.attempts.size { note_feedback(edit book, at, found, known, held) }
+  for at in 0..book.attempts.size {
+    note_feedback(edit book, at, found, known, held)
+    note_sheets(edit book, at, found, held)
+  }
 
   // A comment that's held somewhere else is still owed to the attempt that it left.
   for each in departures {
     if held.any(it => it.file.digest == each.digest) {
-      book.note_feedback(each.from, none, each.digest)
+      book.note_feedback(each.from, each.answers, each.digest)
     }
   }
 
   held
+}
+
+// These are noticed even if no run saw the marks before they were moved.
+fn departed_sheets(book: Ledger, found: Survey) -> List<Departure> {
+  var homes = Map<Text, (Int, Digest?)>()
+  for at, attempt in book.attempts {
+    for sheet in attempt.sheets { homes[sheet.identity] = (at, sheet.answers) }
+  }
+
+  var departures = List<Departure>()
+  for title, folder in found.marking {
+    for file in folder {
+      (from, answers) = homes.get(file.identity else continue) else continue
+      attempt = book.attempts[from]
+      is_at_home = title == attempt.assignment
+        and labels.has_label(names.file_name(file.path), labels.label_of(attempt))
+      if not is_at_home and marks.is_feedback(attempt, file) {
+        departures.push(Departure { from, digest: file.digest, answers })
+      }
+    }
+  }
+
+  departures
 }
 
 // Many pupils get the same comment, so its bytes only show that it was moved if they leave one
@@ -85,7 +113,7 @@ fn note_feedback(edit book: Ledger, at: Int, found: Survey, known: Owners, held:
   book.forget_comments(at)
   for file in marks.unsent(attempt, found) {
     page = labels.page_answered(attempt, file.path)?.digest
-    is_its_own = match held.first_where(each => each.at == at and each.file == file)?.doubt {
+    is_its_own = match doubt_about(at, file, held) {
       none => true
       some(:named_for(_)) => false
 
@@ -100,4 +128,19 @@ fn note_feedback(edit book: Ledger, at: Int, found: Survey, known: Owners, held:
 
 fn is_new_twin(versions: [Owner]) -> Bool {
   versions.size > 1 and versions.all(each => each.is_new)
+}
+
+// A held file is left out, so that the teacher can release it by changing it.
+fn note_sheets(edit book: Ledger, at: Int, found: Survey, held: [Held]) {
+  attempt = book.attempts[at]
+  sheets = marks.files_of(attempt, found).filter_map(file => {
+    if doubt_about(at, file, held) is not none { return none }
+    Sheet { identity: try file.identity, answers: labels.page_answered(attempt, file.path)?.digest }
+  })
+
+  book.set_sheets(at, sheets)
+}
+
+fn doubt_about(at: Int, file: Seen, held: [Held]) -> Doubt? {
+  held.first_where(each => each.at == at and each.file == file)?.doubt
 }

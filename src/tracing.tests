@@ -1,5 +1,4 @@
 import ./samples { page_of, seen }
-import ./survey { Seen }
 
 const anns_comments = "Ann #1 comments.txt"
 const bobs_comments = "Bob #1 comments.txt"
@@ -41,4 +40,14 @@ test "an old version of a marked copy is still its pupil's" {
 test "a copy that could be either of two pupils' doesn't go to a third" {
   twins: List<Seen> = [seen("Ann #1 - a.jpg", "7"), seen("Bob #1 - a.jpg", "7")]
   expect held_after([twins, [seen("Eve #1 - a.jpg", "7")]]) == ["Eve #1 - a.jpg"]
+}
+
+// The simulated disk has no times of birth, so test/moves.sh tries these on a real one.
+test "a file is followed by its identity, even if no run saw its marks" {
+  hers = Seen { ..seen(each("Ann #1 - a.jpg", anns_comments), "Ann"), identity: "hers" }
+  moved = Seen { ..hers, path: each("Bob #1 - a.jpg", bobs_comments), digest: "7" }
+  expect held_after([[hers], [moved], [moved]]) == [moved.path]
+  expect held_after([[hers], [moved], [Seen { ..moved, path: "Eve #1.jpg" }]]) == ["Eve #1.jpg"]
+  expect held_after([[hers], [moved], [Seen { ..moved, path: hers.path }]]).is_empty()
+  expect held_after([[hers], [moved], [Seen { ..moved, digest: "Bob, 8" }]]).is_empty()
 }
