@@ -50,6 +50,9 @@ pub type Ledger {
   pub readonly attempts: List<Attempt> = [],
   pub readonly decisions: Set<Decision> = Set(),
 }
+  // Feedback needs a page to go beside. A ledger that's read without one counts as damaged.
+  claim every attempt in @attempts { attempt.pages.size > 0 }
+
   // No attempt is ever forgotten or given to another pupil, and none loses a page, or its record
   // of what was marked, returned or held back.
   claim every method {

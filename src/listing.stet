@@ -4,7 +4,7 @@ import ./intake { Intake }
 import ./labels
 import ./ledger { Attempt }
 import ./marks
-import ./privacy { Held }
+import ./names
 import ./report { Report }
 import ./standing { Facts, Stage, Standing }
 import ./visit { Visit }
@@ -77,7 +77,7 @@ fn row_for(visit: Visit, sorted: Intake, pupil: Str, title: Str) -> Row {
 fn is_withdrawn(attempt: Attempt) -> Bool { attempt.pages.all(page => page.is_withdrawn) }
 
 fn stage_of(visit: Visit, attempt: Attempt) -> Stage {
-  if visit.held.any(held => has_marks_for(visit, held, attempt)) { return :being_marked }
+  if has_misplaced_marks(visit, attempt) { return :being_marked }
 
   // Another attempt's file doesn't make this one marked. But the doubt may be mistaken, so it does
   // keep a finished attempt open.
@@ -97,10 +97,22 @@ fn is_held(visit: Visit, attempt: Attempt, file: Seen) -> Bool {
   visit.held.any(held => held.file == file and visit.book.attempts[held.at] == attempt)
 }
 
-// Whether a held file, wherever it is, has marks that this attempt is still owed.
-fn has_marks_for(visit: Visit, held: Held, attempt: Attempt) -> Bool {
-  is_its_own = attempt.marked.any(marked => marked.digest == held.file.digest)
-    or attempt.comments.has(held.file.digest)
-    or labels.is_named_for(attempt, visit.book.attempts[held.at], held.file.path)
-  is_its_own and marks.is_unsent(attempt, held.file)
+// Whether a file that's held or has no label, wherever it is, has marks that this attempt is owed.
+fn has_misplaced_marks(visit: Visit, attempt: Attempt) -> Bool {
+  for held in visit.held {
+    is_named = labels.is_named_for(attempt, visit.book.attempts[held.at], held.file.path)
+    if is_owed(attempt, held.file, is_named) { return true }
+  }
+
+  label = labels.label_of(attempt)
+  visit.strays.any(stray => {
+    name = names.file_name(stray.file.path)
+    is_owed(attempt, stray.file, name.starts_with(label) and labels.likeness(attempt, name) > 0)
+  })
+}
+
+fn is_owed(attempt: Attempt, file: Seen, is_named: Bool) -> Bool {
+  was_seen =
+    attempt.marked.any(marked => marked.digest == file.digest) or attempt.comments.has(file.digest)
+  (is_named or was_seen) and marks.is_unsent(attempt, file)
 }

@@ -7,6 +7,7 @@ import server/scenarios {
 }
 import ./classroom { files_in, homework, move, open_class, rows_in }
 import ./model { Event, Model }
+import ./slips { Desk, Slip }
 
 fn in_class(story: fn()) {
   scenarios.run(main, autostart: false, () => {
@@ -75,6 +76,9 @@ test "a copy that's deleted comes back only if it's the newest and unmarked" wit
   })
 }
 
+const attempt_without_pages =
+  `{"attempts":[{"pupil":"Ann","assignment":"Essay","number":1,"pages":[]}]}`
+
 test "nothing is done in a folder that isn't a sound class" with scenarios {
   in_class(() => {
     write_file("c/pupils/Ann/essay.txt", "first")
@@ -83,6 +87,7 @@ test "nothing is done in a folder that isn't a sound class" with scenarios {
     (path, damage, message) = each(
       ("c/assignments.txt", "Essay\nessay", "line 2 of assignments.txt"),
       ("c/.homework/ledger.json", "[", "is damaged"),
+      ("c/.homework/ledger.json", attempt_without_pages, "is damaged"),
     )
     write_file(path, damage)
     outcome = run_command("collect c")
@@ -257,6 +262,17 @@ test "a marked copy that's moved to another assignment is held until it's moved 
     move(wrong, right)
     expect homework("return c") == "returned pupils/Ann/droby (attempt 1, marked).jpg\n"
     expect anns_row() == "Ann unmarked #1 unmarked"
+  })
+}
+
+test "work isn't called returned while new marks lie in a folder with no such attempt"
+    with scenarios {
+  in_class(() => {
+    hand_in_and_mark()
+    _ = homework("return c")
+    write_file("c/marking/Дроби/Ann #1 - 2.jpg", "two, marked again")
+    move("c/marking/Дроби/Ann #1 - 2.jpg", "c/marking/Essay/Ann #1 - 2.jpg")
+    expect rows_in(homework("list c")).has("Дроби: Ann being marked #1 marks not returned yet")
   })
 }
 
@@ -684,5 +700,15 @@ test "each row of the list says what has happened" (events: [Event; 30]) with sc
       expected.expect_true_list()
       expected.expect_deliveries()
     }
+  })
+}
+
+test "no slip of the teacher's sends a file to the wrong pupil or attempt" (story: [Slip; 24])
+    with scenarios {
+  set_time_limit(300s)
+  in_class(() => {
+    var desk = Desk.new()
+    for slip in story { desk.play(slip) }
+    desk.tidy_up()
   })
 }

@@ -52,11 +52,22 @@ pub fn unsent(attempt: Attempt, found: Survey) -> List<Seen> {
   files_of(attempt, found).filter(file => is_unsent(attempt, file))
 }
 
-// Returns the files that have no attempt's label, such as an answer key. They're never sent.
-pub fn strays(book: Ledger, assignment: Str, folder: [Seen]) -> List<Seen> {
-  known = book.attempts.filter_map(each => {
-    if each.assignment == assignment { labels.label_of(each) } else { none }
-  })
+// A file that has no attempt's label, such as an answer key. It's never sent.
+pub data Stray { assignment: Text, file: Seen }
 
-  folder.filter(file => not known.any(label => labels.has_label(names.file_name(file.path), label)))
+pub fn strays(book: Ledger, found: Survey) -> List<Stray> {
+  var unlabeled = List<Stray>()
+  for assignment, folder in found.marking {
+    known = book.attempts.filter_map(each => {
+      if each.assignment == assignment { labels.label_of(each) } else { none }
+    })
+
+    for file in folder {
+      name = names.file_name(file.path)
+      if known.any(label => labels.has_label(name, label)) { continue }
+      unlabeled.push(Stray { assignment, file })
+    }
+  }
+
+  unlabeled
 }

@@ -25,11 +25,11 @@ pub fn update(edit book: Ledger, found: Survey) -> List<Held> {
     note_sheets(edit book, at, found, held)
   }
 
-  // A comment that's held somewhere else is still owed to the attempt that it left.
+  // A comment that's held somewhere else, or has no label, is still owed to the attempt it left.
+  if departures.is_empty() { return held }
+  adrift = held.map(it => it.file.digest) + marks.strays(book, found).map(it => it.file.digest)
   for each in departures {
-    if held.any(it => it.file.digest == each.digest) {
-      book.note_feedback(each.from, each.answers, each.digest)
-    }
+    if adrift.has(each.digest) { book.note_feedback(each.from, each.answers, each.digest) }
   }
 
   held

@@ -3,7 +3,7 @@ import error
 import ./assignments { Assignment }
 import ./class { Class }
 import ./ledger { Ledger }
-import ./marks
+import ./marks { Stray }
 import ./privacy { Held }
 import ./report { Report }
 import ./survey { Survey }
@@ -15,6 +15,7 @@ pub data Visit {
   book: Ledger,
   found: Survey,
   held: List<Held>,
+  strays: List<Stray>,
 }
 
 pub fn Visit.begin(path: Path, edit report: Report) -> Visit {
@@ -37,7 +38,7 @@ pub fn Visit.begin(path: Path, edit report: Report) -> Visit {
     opened.save_ledger(book) catch e { report.add_failure(e) }
   }
 
-  Visit { class: opened, listed, book, found, held }
+  Visit { class: opened, listed, book, found, held, strays: marks.strays(book, found) }
 }
 
 // Holds a file that work collected in this turn has put in doubt. Returns false if it was already
@@ -75,11 +76,9 @@ pub fn Visit.chosen(self, typed: Text?) -> Text? { @title_of(try typed) }
 
 // A file with no label may be feedback that the teacher saved under the wrong name.
 pub fn Visit.report_strays(self, only: Text?, edit report: Report) {
-  for title, folder in @found.marking {
-    if only is some(wanted) and title != wanted { continue }
-    for file in marks.strays(@book, title, folder) {
-      report.add(:left_alone, "marking/{title}/{file.path} has no attempt's label")
-    }
+  for stray in @strays {
+    if only is some(wanted) and stray.assignment != wanted { continue }
+    report.add(:left_alone, "marking/{stray.assignment}/{stray.file.path} has no attempt's label")
   }
 }
 
