@@ -43,11 +43,55 @@ pub fn add_rows(visit: Visit, only: Text?, edit report: Report) {
   }
 }
 
+// Whether a file under the attempt's label has bytes that were neither handed in nor sent back.
+spec fn has_new_bytes(attempt: Attempt, files: [Seen]) -> Bool {
+  any file in files {
+    not file.is_empty
+      and attempt.pages.all(page => page.digest != file.digest)
+      and attempt.returned.all(sent => sent.digest != file.digest)
+  }
+}
+
 fn row_for(visit: Visit, sorted: Intake, pupil: Str, title: Str) -> Row {
+  // Work isn't missing if it's about to be collected, or was collected and still counts.
+  claim if result.standing is :missing {
+    sorted.arrivals.all(each => each.pupil != pupil or each.assignment != title)
+      and sorted.unplaced.all(each => each.pupil != pupil or not each.could_be.has(title))
+      and every attempt in visit.book.attempts {
+        if attempt.pupil == pupil and attempt.assignment == title {
+          attempt.pages.all(page => page.is_withdrawn)
+        }
+      }
+  }
+
+  // Work is only returned if something has gone back for it, and no attempt has new marks.
+  claim if result.standing is :returned {
+    any attempt in visit.book.attempts {
+      attempt.pupil == pupil and attempt.assignment == title and not attempt.returned.is_empty()
+    }
+  }
+
+  claim every attempt in visit.book.attempts {
+    if result.standing is :returned and attempt.pupil == pupil and attempt.assignment == title {
+      not has_new_bytes(attempt, marks.files_of(attempt, visit.found))
+    }
+  }
+
   attempts = visit.book.attempts.filter(each => each.pupil == pupil and each.assignment == title)
-  var stages = List<Stage>(), details = List<Text>(), last_arrival: Moment? = none
-  for attempt in attempts {
-    stage = stage_of(visit, attempt)
+  var stages = List<Stage>(), details = List<Text>(), last_arrival: Moment? = none, has_held = false
+  for at, attempt in attempts {
+    invariant if stages.is_empty() { attempts[..at].all(each => is_withdrawn(each)) }
+    invariant if stages.has(:returned) { attempts.any(each => not each.returned.is_empty()) }
+    invariant every each in attempts[..at] {
+      if has_new_bytes(each, marks.files_of(each, visit.found)) {
+        stages.has(:being_marked) or has_held
+      }
+    }
+
+    held = held_files(visit, attempt)
+    if not held.is_empty() { has_held = true }
+    var stage = stage_of(attempt, marks.files_of(attempt, visit.found), held)
+    if has_misplaced_marks(visit, attempt) { stage = :being_marked }
     if stage is not :being_marked and is_withdrawn(attempt) { continue }
     stages.push(stage)
     details.push("#{attempt.number} {stage.words}")
@@ -67,34 +111,29 @@ fn row_for(visit: Visit, sorted: Intake, pupil: Str, title: Str) -> Row {
   has_unplaced = sorted.unplaced.any(each => each.pupil == pupil and each.could_be.has(title))
   has_nameless = sorted.unplaced.any(each => each.pupil == pupil and each.could_be.is_empty())
   if has_unplaced or (has_nameless and stages.is_empty()) { details.push("has files to place") }
-  if visit.held.any(held => attempts.has(visit.book.attempts[held.at])) {
-    details.push("has files held back")
-  }
 
-  Row { standing: standing.of(Facts { stages, has_unplaced, has_crossed }), details }
+  if has_held { details.push("has files held back") }
+  Row { standing: standing.of(Facts { stages, has_unplaced, has_crossed, has_held }), details }
 }
 
 fn is_withdrawn(attempt: Attempt) -> Bool { attempt.pages.all(page => page.is_withdrawn) }
 
-fn stage_of(visit: Visit, attempt: Attempt) -> Stage {
-  if has_misplaced_marks(visit, attempt) { return :being_marked }
+// `files` are under the attempt's label. Those that are `held` don't make it marked, since they may
+// be another attempt's.
+fn stage_of(attempt: Attempt, files: [Seen], held: [Seen]) -> Stage {
+  claim if has_new_bytes(attempt, files) and held.is_empty() { result is :being_marked }
+  claim if result is :returned { not attempt.returned.is_empty() }
 
-  // Another attempt's file doesn't make this one marked. But the doubt may be mistaken, so it does
-  // keep a finished attempt open.
-  is_finished = not attempt.returned.is_empty() or is_withdrawn(attempt)
-  files = marks.files_of(attempt, visit.found)
-  if files.any(
-    file => marks.is_unsent(attempt, file) and (is_finished or not is_held(visit, attempt, file))
-  ) {
-    return :being_marked
+  for file in files {
+    if marks.is_unsent(attempt, file) and not held.has(file) { return :being_marked }
   }
 
   if not attempt.returned.is_empty() { return :returned }
   if files.any(file => file.is_open) { :being_marked } else { :unmarked }
 }
 
-fn is_held(visit: Visit, attempt: Attempt, file: Seen) -> Bool {
-  visit.held.any(held => held.file == file and visit.book.attempts[held.at] == attempt)
+fn held_files(visit: Visit, attempt: Attempt) -> List<Seen> {
+  visit.held.filter(held => visit.book.attempts[held.at] == attempt).map(held => held.file)
 }
 
 // Whether a file that's held or has no label, wherever it is, has marks that this attempt is owed.
@@ -114,5 +153,6 @@ fn has_misplaced_marks(visit: Visit, attempt: Attempt) -> Bool {
 fn is_owed(attempt: Attempt, file: Seen, is_named: Bool) -> Bool {
   was_seen =
     attempt.marked.any(marked => marked.digest == file.digest) or attempt.comments.has(file.digest)
-  (is_named or was_seen) and marks.is_unsent(attempt, file)
+  was_sent = attempt.returned.any(sent => sent.digest == file.digest)
+  (is_named or (was_seen and not was_sent)) and marks.is_unsent(attempt, file)
 }

@@ -276,6 +276,22 @@ test "work isn't called returned while new marks lie in a folder with no such at
   })
 }
 
+test "work isn't called returned while a file of an earlier attempt is held" with scenarios {
+  in_class(() => {
+    for version in ["first", "again"] {
+      write_file("c/pupils/Ann/essay.txt", version)
+      _ = homework("collect c")
+    }
+
+    for number in [2, 1] {
+      write_file("c/marking/Essay/Ann #{number} - essay.txt", "marked")
+      _ = homework("return c")
+    }
+
+    expect anns_row() == "Ann being marked #1 unmarked, #2 returned, has files held back"
+  })
+}
+
 test "marks can follow their page to the assignment that it's placed in" with scenarios {
   in_class(() => {
     write_file("c/pupils/Ann/essay.jpg", "sums")

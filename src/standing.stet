@@ -20,6 +20,7 @@ pub data Facts {
   stages: List<Stage>,  // of each attempt, oldest first
   has_unplaced: Bool,   // a file that's waiting to be placed could be for this assignment
   has_crossed: Bool,    // the newest attempt was already in when an earlier one was returned
+  has_held: Bool,       // a file is held back, and may really be this pupil's marks
 }
 
 pub fn of(facts: Facts) -> Standing {
@@ -27,7 +28,9 @@ pub fn of(facts: Facts) -> Standing {
 
   // Nothing is called returned while the newest attempt or some marks are waiting.
   claim (result is :returned)
-    == (facts.stages.last() == Stage.returned and not facts.stages.has(:being_marked))
+    == (facts.stages.last() == Stage.returned
+      and not facts.stages.has(:being_marked)
+      and not facts.has_held)
 
   // A teacher who's marking an old attempt is always told that there's a newer one to do.
   claim if facts.stages.has(:being_marked)
@@ -36,10 +39,11 @@ pub fn of(facts: Facts) -> Standing {
   }
 
   is_overtaken = facts.has_crossed or facts.stages.has(:being_marked)
+  is_unfinished = facts.has_held or facts.stages.has(:being_marked)
   newest = facts.stages.last() else return if facts.has_unplaced { :to_place } else { :missing }
   match newest {
     :uncollected | :unmarked => if is_overtaken { :resubmitted } else { :unmarked }
     :being_marked => :being_marked
-    :returned => if facts.stages.has(:being_marked) { :being_marked } else { :returned }
+    :returned => if is_unfinished { :being_marked } else { :returned }
   }
 }
