@@ -32,7 +32,7 @@ pub fn add_rows(visit: Visit, only: Text?, edit report: Report) {
 
       // A pupil who has left, or an assignment that's over, only shows while there's work to do.
       is_current = visit.is_listed(title) and visit.found.pupils.has(pupil)
-      if is_current or row.standing is not (:missing | :to_place | :returned) {
+      if is_current or row.standing is not (:missing | :to_place | :returned | :unknown) {
         cells.push(["  {pupil}", row.standing.words, row.details.join(", ")])
       }
     }
@@ -77,6 +77,10 @@ fn row_for(visit: Visit, sorted: Intake, pupil: Str, title: Str) -> Row {
     }
   }
 
+  // Neither is said on the strength of a folder that wasn't all read.
+  claim if result.standing is :missing { not visit.found.incomplete.has("pupils/{pupil}") }
+  claim if result.standing is :returned { not visit.found.incomplete.has("marking/{title}") }
+
   attempts = visit.book.attempts.filter(each => each.pupil == pupil and each.assignment == title)
   var stages = List<Stage>(), details = List<Text>(), last_arrival: Moment? = none, has_held = false
   for at, attempt in attempts {
@@ -111,9 +115,15 @@ fn row_for(visit: Visit, sorted: Intake, pupil: Str, title: Str) -> Row {
   has_unplaced = sorted.unplaced.any(each => each.pupil == pupil and each.could_be.has(title))
   has_nameless = sorted.unplaced.any(each => each.pupil == pupil and each.could_be.is_empty())
   if has_unplaced or (has_nameless and stages.is_empty()) { details.push("has files to place") }
-
   if has_held { details.push("has files held back") }
-  Row { standing: standing.of(Facts { stages, has_unplaced, has_crossed, has_held }), details }
+
+  apparent = standing.of(Facts { stages, has_unplaced, has_crossed, has_held })
+  if (apparent is :missing and visit.found.incomplete.has("pupils/{pupil}"))
+      or (apparent is :returned and visit.found.incomplete.has("marking/{title}")) {
+    return Row { standing: :unknown, details: details + ["some files weren't read"] }
+  }
+
+  Row { standing: apparent, details }
 }
 
 fn is_withdrawn(attempt: Attempt) -> Bool { attempt.pages.all(page => page.is_withdrawn) }

@@ -1,4 +1,5 @@
 // These tests run the real main on a simulated machine. test/ has those that need a real one.
+import file_details
 import io
 import sim
 import server/scenarios {
@@ -411,6 +412,20 @@ test "the list is shown even if the disk is full" with scenarios {
   })
 }
 
+test "work that can't be read isn't called missing" with scenarios {
+  in_class(() => {
+    write_file("c/pupils/Ann/essay.txt", "first")
+    main_host().run_function(() => {
+      file_details.chmod("c/pupils/Ann/essay.txt", 0) catch e { panic("can't chmod: {e}") }
+    })
+
+    outcome = run_command("list c essay")
+    expect outcome.exit_code == 1
+    expect rows_in(outcome.stdout)
+      == ["Essay: Ann unknown some files weren't read", "Essay: Bob missing"]
+  })
+}
+
 test "an assignment that's over is listed only until its marks are returned" with scenarios {
   in_class(() => {
     hand_in_and_mark()
@@ -517,6 +532,10 @@ fn busy_day() {
   write_file("c/pupils/Ann/droby/2.jpg", "two, redone")
   write_file("c/pupils/Bob/essay.txt", "his")
   write_file("c/pupils/Bob/IMG_1.jpg", "his photo")
+  let_settle()
+}
+
+fn let_settle() {
   main_host().run_function(() => io.sync_tree("c") catch e { panic("can't sync: {e}") })
   wait(5s)
 }
@@ -562,6 +581,38 @@ test "whatever fails, a file is placed once" with scenarios {
     power_loss()
     expect files_in("marking/Essay") == ["Bob #1 - IMG_1.jpg: his photo"]
     expect not homework("list c").contains("to place")
+  })
+}
+
+test "whatever fails, a file that's been moved to another pupil stays held" with scenarios {
+  set_time_limit(300s)
+  in_class(() => {
+    write_file("c/pupils/Bob/droby/2.jpg", "his")
+    hand_in_and_mark()
+    _ = homework("list c")
+    for ending in ["- 2.jpg", "comments.txt"] {
+      move("c/marking/Дроби/Ann #1 {ending}", "c/marking/Дроби/Bob #1 {ending}")
+    }
+
+    let_settle()
+    _ = simulate(() => run_command("return c"))
+    _ = homework("return c")
+    expect files_in("pupils/Bob") == ["droby/2.jpg: his"]
+  })
+}
+
+test "whatever fails, the list doesn't wrongly call work missing or returned" with scenarios {
+  set_time_limit(300s)
+  in_class(() => {
+    hand_in_and_mark()
+    _ = homework("return c")
+    write_file("c/marking/Дроби/Ann #1 - 1.jpg", "one, marked")
+    write_file("c/pupils/Bob/essay/1.jpg", "his")
+    let_settle()
+    rows = rows_in(simulate(() => run_command("list c")).stdout)
+    expect not rows.any(
+      row => row.starts_with("Дроби: Ann returned") or row == "Essay: Bob missing"
+    )
   })
 }
 

@@ -14,6 +14,7 @@ pub table Standing | words: Str {
   being_marked     | "being marked"
   returned         | "returned"
   resubmitted      | "resubmitted"
+  unknown          | "unknown"
 }
 
 pub data Facts {

@@ -24,8 +24,17 @@ pub data Seen {
 // A file that's open or has only just changed may be half written.
 pub fn Seen.is_settled(self, settle: Duration) -> Bool { not @is_open and @still_for >= settle }
 
-// The files of each pupil, and the files in each assignment's marking folder.
-pub data Survey { pupils: Map<Text, List<Seen>>, marking: Map<Text, List<Seen>> }
+// The files of each pupil, and the files in each assignment's marking folder. The folders in
+// `incomplete`, such as "pupils/Олена", have other files too, which weren't read.
+pub data Survey {
+  pupils: Map<Text, List<Seen>>,
+  marking: Map<Text, List<Seen>>,
+  incomplete: Set<Text> = Set(),
+}
+
+pub fn Survey.has_all_marks(self) -> Bool {
+  not @incomplete.any(root => root.starts_with("marking/"))
+}
 
 pub fn Survey.marking_files(self, assignment: Str) -> [Seen] {
   if @marking.get(assignment) is some(files) { files } else { [] }
@@ -41,7 +50,7 @@ Digests is Json
 // On the coarsest disks, a file can change twice in this time and keep its stamp.
 const clock_tick = 2s
 
-type Surveyor { earlier: Digests, current: Digests = Digests {} }
+type Surveyor { earlier: Digests, current: Digests = Digests {}, incomplete: Set<Text> = Set() }
 
 pub fn look_at(opened: Class, edit report: Report) -> Survey {
   // These can all be worked out again, so a damaged file is as good as none.
@@ -65,6 +74,7 @@ pub fn look_at(opened: Class, edit report: Report) -> Survey {
     opened.save_digests(json.encode(surveyor.current)) catch e { report.add_failure(e) }
   }
 
+  survey.incomplete = surveyor.incomplete
   survey
 }
 
@@ -83,10 +93,10 @@ fn folders_in(top: io.Folder, path: Str, edit report: Report) -> List<Text> {
 
 fn Surveyor.scan(edit self, top: io.Folder, root: Str, edit report: Report) -> List<Seen> {
   folder = top.subfolder(root)
-  entries = folder.walk(
-    enter: below => not names.is_hidden(below),
-    on_failure: (_, failure) => report.add_failure(copy failure),
-  )
+  entries = folder.walk(enter: below => not names.is_hidden(below), on_failure: (_, failure) => {
+    @incomplete.add(root)
+    report.add_failure(copy failure)
+  })
 
   hidden = Set.of(entries.map(entry => entry.name).filter(path => names.is_hidden(path)))
   is_marking = root.starts_with("marking/")
@@ -95,11 +105,13 @@ fn Surveyor.scan(edit self, top: io.Folder, root: Str, edit report: Report) -> L
   for entry in entries {
     if entry.stat.kind is :folder or names.is_scratch(entry.name) { continue }
     found = @look(folder, root, entry) catch e {
+      @incomplete.add(root)
       if e.reason is not :missing { report.add_failure(e) }
       continue
     }
 
     var file = found else {
+      if entry.stat.kind is :file { @incomplete.add(root) }
       report.add(:left_alone, "{root}/{entry.name} is a link, or isn't an ordinary file")
       continue
     }

@@ -110,7 +110,9 @@ fn doubtful_files(book: Ledger, found: Survey, known: Owners) -> List<Held> {
 
 fn note_feedback(edit book: Ledger, at: Int, found: Survey, known: Owners, held: [Held]) {
   attempt = book.attempts[at]
-  book.forget_comments(at)
+
+  // A file that wasn't read may be one of these, under another label.
+  if found.has_all_marks() { book.forget_comments(at) }
   for file in marks.unsent(attempt, found) {
     page = labels.page_answered(attempt, file.path)?.digest
     is_its_own = match doubt_about(at, file, held) {
@@ -133,10 +135,16 @@ fn is_new_twin(versions: [Owner]) -> Bool {
 // A held file is left out, so that the teacher can release it by changing it.
 fn note_sheets(edit book: Ledger, at: Int, found: Survey, held: [Held]) {
   attempt = book.attempts[at]
-  sheets = marks.files_of(attempt, found).filter_map(file => {
+  var sheets = marks.files_of(attempt, found).filter_map(file => {
     if doubt_about(at, file, held) is not none { return none }
     Sheet { identity: try file.identity, answers: labels.page_answered(attempt, file.path)?.digest }
   })
+
+  if not found.has_all_marks() {
+    for sheet in attempt.sheets {
+      if not held.any(each => each.file.identity == sheet.identity) { sheets.push_unique(sheet) }
+    }
+  }
 
   book.set_sheets(at, sheets)
 }
