@@ -1,6 +1,8 @@
 # Notes
 
 ## Open questions
+- **Should changing a held file release it?** It does, as the teacher's only way to overrule a false
+  alarm. So a teacher who overlooks the report, and goes on marking the wrong pupil's page, sends it.
 - **Should a longer name win?** With the assignments "Fractions" and "Decimal fractions", the file
   `decimal fractions.jpg` fits both. It's listed for the teacher, since the spec forbids a guess.
 - **Is the 6 of `дз 5_6` a page or an assignment?** It's taken for a page, as in `дз 5 (6)`, and so
@@ -56,10 +58,23 @@
 - Subfolders of a marking folder count as part of it.
 - Nothing of an attempt goes back while one of its files is open for writing, or has the lock file
   of LibreOffice, Vim, Kate or Emacs beside it.
-- A copy that's marked again goes back as "marked 2", and so on. Comments go beside the first page.
+- A copy that's marked again goes back as "marked 2", and so on, as does a change back to an
+  earlier version. Moving it within its marking folder sends nothing. Comments go beside the first page.
 - A returned file that the pupil changes is new work.
-- A file with the same bytes as another pupil's page or marked copy is held until it's changed. If
-  two pupils' copies are the same, both are held, unless they handed in the same thing.
+- A file with the bytes of another attempt's page or marked copy, in any version that a run has seen,
+  is held until it's changed or moved back. So is a file that was moved here from another attempt.
+  If two attempts' copies are the same, both are held until they're changed, unless they answer the
+  same page.
+- A file that's named more like a page of the pupil's other assignment than like any here is held
+  until it's moved or renamed.
+- Every command but `init` and `confirm` records what it sees in the marking folders, even `list`,
+  and reports all that's held.
+
+### The list
+- Marks that are held or have lost their label count as waiting for the attempt that they came from,
+  if that's known. A held file doesn't count as marks where it lies, but that row isn't "returned".
+- A row says "unknown" in place of "missing" if a file in the pupil's folder can't be read or has a
+  second hard link, and in place of "returned" if that's so in the marking folder.
 - "Resubmitted" lasts until the teacher starts on the newer attempt. An attempt that arrives after
   the feedback went back is just "unmarked".
 
