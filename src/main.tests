@@ -242,6 +242,23 @@ test "a marked page that's renamed for another pupil is held until it's moved ba
   })
 }
 
+test "a held page stays held if the teacher overlooks the report and marks it" with scenarios {
+  in_class(() => {
+    for pupil in ["Ann", "Bob"] { write_file("c/pupils/{pupil}/essay.txt", pupil) }
+    _ = homework("collect c")
+    (hers, his) = ("c/marking/Essay/Ann #1 - essay.txt", "c/marking/Essay/Bob #1 - essay.txt")
+    move(hers, his)
+    _ = homework("collect c")
+    write_file(his, "Ann, 7")
+    expect homework("return c").contains("may be Ann's")
+    expect files_in("pupils/Bob") == ["essay.txt: Bob"]
+    expect anns_row() == "Ann being marked #1 marks not returned yet"
+
+    move(his, hers)
+    expect homework("return c").contains("returned pupils/Ann/essay (attempt 1, marked).txt")
+  })
+}
+
 test "a marked copy that's moved to another assignment is held until it's moved back"
     with scenarios {
   in_class(() => {
