@@ -24,6 +24,7 @@ pub type Slip =
   | mark(Work, is_comment: Bool)
   | rename(which: u8, to: Spot)
   | paste(which: u8, to: Spot)
+  | mark_further(which: u8)
   | list
   | give_back
 
@@ -35,8 +36,10 @@ pub type Desk { written: Map<Text, Marks> = Map(), last_given: Map<Text, Text> =
 
 fn Work.folder(self) -> Text { "{@pupil}/{@title}/try {@number}" }
 
+fn Work.label(self) -> Text { "{@pupil} #{@number}" }
+
 fn Spot.path(self) -> Text {
-  "c/marking/{@work.title}/{@kind.prefix}{@work.pupil} #{@work.number}{@kind.ending}"
+  "c/marking/{@work.title}/{@kind.prefix}{@work.label()}{@kind.ending}"
 }
 
 pub fn Desk.new() -> Desk {
@@ -70,11 +73,31 @@ pub fn Desk.play(edit self, slip: Slip) {
     }
     :rename(which, to) => @misplace(which, to, is_paste: false)
     :paste(which, to) => @misplace(which, to, is_paste: true)
+    :mark_further(which) => @mark_further(which)
     :list => @expect_true_list()
     :give_back => @give_back()
   }
 
   wait(5s)
+}
+
+// The teacher doesn't read the reports, and adds to a file under whatever label it has.
+fn Desk.mark_further(edit self, which: u8) {
+  files = texts_in("marking").filter(file => not file.0.contains("/copy of "))
+  if files.is_empty() { return }
+  (path, text) = files[Int(which) % files.size]
+  work = Work.from_name(text.cut('|').0) else panic("no such work")
+  home = @written.get(text)?.home else Spot { work, kind: :page }
+  if path != home.path() and path.contains("/{work.title}/") and path.contains(work.label()) {
+    return
+  }
+
+  // A run has to see the slip first, as it does the marks.
+  @expect_true_list()
+  further = "{work.name}|marks {@written.size}"
+  write_file(path, further)
+  @written[further] = Marks { home }
+  @expect_true_list()
 }
 
 fn Desk.misplace(edit self, which: u8, to: Spot, is_paste: Bool) {
