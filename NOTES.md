@@ -1,8 +1,6 @@
 # Notes
 
 ## Open questions
-- **Should changing a held file release it?** It does, as the teacher's only way to overrule a false
-  alarm. So a teacher who overlooks the report, and goes on marking the wrong pupil's page, sends it.
 - **Should a longer name win?** With the assignments "Fractions" and "Decimal fractions", the file
   `decimal fractions.jpg` fits both. It's listed for the teacher, since the spec forbids a guess.
 - **Is the 6 of `дз 5_6` a page or an assignment?** It's taken for a page, as in `дз 5 (6)`, and so
@@ -62,13 +60,14 @@
   earlier version. Moving it within its marking folder sends nothing. Comments go beside the first page.
 - A returned file that the pupil changes is new work.
 - A file with the bytes of another attempt's page or marked copy, in any version that a run has seen,
-  is held until it's changed or moved back. So is a file that was moved here from another attempt.
-  If two attempts' copies are the same, both are held until they're changed, unless they answer the
-  same page.
+  is held until it's moved back. So is a file that was moved here from another attempt. If two
+  attempts' copies are the same, both are held, unless they answer the same page.
+- A held file stays held when it's changed or replaced, until the teacher releases it or a run finds
+  it gone. It can't be released unchanged. The file that a paste came from only needs the change.
 - A file that's named more like a page of the pupil's other assignment than like any here is held
   until it's moved or renamed.
-- Every command but `init` and `confirm` records what it sees in the marking folders, even `list`,
-  and reports all that's held.
+- Every command but `init` and `confirm` records what it sees in the marking folders, even `list`.
+  Apart from `release`, they report all that's held.
 
 ### The list
 - Marks that are held or have lost their label count as waiting for the attempt that they came from,

@@ -42,6 +42,26 @@ pub data Attempt {
   sheets: List<Sheet> = [],         // its files as the last run left them
 }
 
+pub data AttemptId { pupil: Text, assignment: Text, number: Int }
+
+pub fn Attempt.id(self) -> AttemptId {
+  AttemptId { pupil: @pupil, assignment: @assignment, number: @number }
+}
+
+// A file in a marking folder that was held back, as the last run left it.
+pub data Suspect {
+  assignment: Text,
+  path: Text,
+  digest: Digest,
+  identity: Text?,
+  pupil: Text,             // whose it may be
+  homes: List<AttemptId>,  // the attempts that it may have come from
+}
+
+fn Suspect.is_at(self, assignment: Str, path: Str) -> Bool {
+  @assignment == assignment and @path == path
+}
+
 // A file that the teacher has placed or ignored, so that its name no longer matters.
 pub data Decision { pupil: Text, path: Text, digest: Digest }
 
@@ -49,6 +69,7 @@ pub data Decision { pupil: Text, path: Text, digest: Digest }
 pub type Ledger {
   pub readonly attempts: List<Attempt> = [],
   pub readonly decisions: Set<Decision> = Set(),
+  pub readonly suspects: List<Suspect> = [],
 }
   // Feedback needs a page to go beside. A ledger that's read without one counts as damaged.
   claim every attempt in @attempts { attempt.pages.size > 0 }
@@ -129,3 +150,18 @@ pub fn Ledger.set_sheets(edit self, at: Int, take sheets: List<Sheet>) {
 pub fn Ledger.hold(edit self, at: Int, digest: Digest, other_pupil: Str) {
   @attempts[at].held[digest] = other_pupil
 }
+
+pub fn Ledger.suspect_at(self, assignment: Str, path: Str) -> read Suspect? {
+  @suspects.first_where(each => each.is_at(assignment, path))
+}
+
+pub fn Ledger.suspect(edit self, take suspect: Suspect) {
+  @release(suspect.assignment, suspect.path)
+  @suspects.push(suspect)
+}
+
+pub fn Ledger.release(edit self, assignment: Str, path: Str) {
+  @suspects.retain(each => not each.is_at(assignment, path))
+}
+
+pub fn Ledger.forget_suspects(edit self) { @suspects.clear() }

@@ -2,7 +2,7 @@
 import unicode
 import ./intake { Intake }
 import ./labels
-import ./ledger { Attempt }
+import ./ledger { Attempt, Ledger }
 import ./marks
 import ./names
 import ./report { Report }
@@ -150,19 +150,21 @@ fn held_files(visit: Visit, attempt: Attempt) -> List<Seen> {
 fn has_misplaced_marks(visit: Visit, attempt: Attempt) -> Bool {
   for held in visit.held {
     is_named = labels.is_named_for(attempt, visit.book.attempts[held.at], held.file.path)
-    if is_owed(attempt, held.file, is_named) { return true }
+    if is_owed(visit.book, attempt, held.file, is_named) { return true }
   }
 
   label = labels.label_of(attempt)
   visit.strays.any(stray => {
     name = names.file_name(stray.file.path)
-    is_owed(attempt, stray.file, name.starts_with(label) and labels.likeness(attempt, name) > 0)
+    is_named = name.starts_with(label) and labels.likeness(attempt, name) > 0
+    is_owed(visit.book, attempt, stray.file, is_named)
   })
 }
 
-fn is_owed(attempt: Attempt, file: Seen, is_named: Bool) -> Bool {
-  was_seen =
-    attempt.marked.any(marked => marked.digest == file.digest) or attempt.comments.has(file.digest)
+fn is_owed(book: Ledger, attempt: Attempt, file: Seen, is_named: Bool) -> Bool {
+  was_seen = attempt.marked.any(marked => marked.digest == file.digest)
+    or attempt.comments.has(file.digest)
+    or book.suspects.any(each => each.digest == file.digest and each.homes.has(attempt.id()))
   was_sent = attempt.returned.any(sent => sent.digest == file.digest)
   (is_named or (was_seen and not was_sent)) and marks.is_unsent(attempt, file)
 }

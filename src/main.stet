@@ -47,6 +47,7 @@ type Command =
   // say which assignment some files are for
   | place(class: cli.File, assignment: Text, files: Files)
   | ignore(class: cli.File, files: Files)    // say that some files aren't homework
+  | release(class: cli.File, files: Files)   // say that some held files have the right labels
   | watch(class: cli.File, watching.Delays)  // collect and return until it's stopped
   | confirm(class: cli.File, pupil: Text)    // say whose a renamed or replaced folder is
 
@@ -118,6 +119,10 @@ fn run(command: Command, edit report: Report) {
     :ignore(folder, files) => {
       var visit = Visit.begin(folder.path(), edit report)
       placing.ignore(edit visit, below_class(folder, files), edit report)
+    }
+    :release(folder, files) => {
+      var visit = Visit.begin(folder.path(), edit report)
+      returning.release(edit visit, below_class(folder, files), edit report)
     }
     :watch(folder, delays) => {
       _ = sockets.until_signal(

@@ -212,7 +212,13 @@ test "a pasted page stays held after the copy that it came from has changed" wit
 
     expect not homework("return c").contains("returned")
 
-    write_file("c/marking/Essay/Bob #1 - essay.txt", "Bob, 8")
+    // Either copy could be the pasted one, so it takes a change and the teacher's word.
+    his = "marking/Essay/Bob #1 - essay.txt"
+    expect run_command("release c '{his}'").exit_code == 1
+    write_file("c/{his}", "Bob, 8")
+    expect not homework("return c").contains("returned")
+    expect run_command("release c '{his}' marking/Essay/nothing").exit_code == 1
+    expect homework("release c 'c/{his}'") == "released {his}\n"
     _ = homework("return c")
     expect files_in("pupils")
       == ["Ann/essay.txt: Ann", "Bob/essay (attempt 1, marked).txt: Bob, 8", "Bob/essay.txt: Bob"]
@@ -256,6 +262,22 @@ test "a held page stays held if the teacher overlooks the report and marks it" w
 
     move(his, hers)
     expect homework("return c").contains("returned pupils/Ann/essay (attempt 1, marked).txt")
+  })
+}
+
+test "marks on a held page still wait for its own attempt once they've been pasted" with scenarios {
+  in_class(() => {
+    for path in ["Ann/droby", "Ann/essay", "Bob/essay"] { write_file("c/pupils/{path}/1", path) }
+    _ = homework("collect c")
+    move("c/marking/Дроби/Ann #1 - 1", "c/marking/Essay/Bob #1 - 1")
+    for pupil in ["Bob", "Ann"] {
+      _ = homework("list c")
+      write_file("c/marking/Essay/{pupil} #1 - 1", "Ann/droby, 7")
+    }
+
+    expect not homework("return c").contains("returned")
+    expect rows_in(homework("list c")).has("Дроби: Ann being marked #1 marks not returned yet")
+    expect anns_row() == "Ann unmarked #1 unmarked, has files held back"
   })
 }
 

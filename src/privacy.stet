@@ -5,6 +5,7 @@ import ./ledger { Attempt, Digest, Ledger }
 import ./names
 import ./owners { Owners }
 import ./survey { Seen }
+import ./suspects
 
 // A file in this assignment's marking folder that may go to this pupil. Only `clear` makes one, and
 // feedback can't be sent without it.
@@ -17,29 +18,41 @@ pub type Cleared {
 pub type Doubt =
   | may_be_for(pupil: Text)  // who may be the same pupil, at another attempt
   | named_for(assignment: Text)
+  | was_held(pupil: Text)  // it may have been theirs, and has been changed since
 
 pub type Verdict = cleared(Cleared) | doubted(Doubt)
 
 // A file that wasn't cleared for the attempt at this position in the ledger.
 pub data Held { at: Int, file: Seen, doubt: Doubt }
 
+pub fn Held.path(self, book: Ledger) -> Text {
+  "marking/{book.attempts[@at].assignment}/{@file.path}"
+}
+
+const way_out = "Move it back, or change it and use `homework release`"
+
 pub fn Held.description(self, book: Ledger) -> Text {
   attempt = book.attempts[@at]
   reason = match @doubt {
     :may_be_for(pupil) if pupil == attempt.pupil => {
-      "may be for another of {pupil}'s attempts, so it isn't sent from here unless you change it"
+      "may be for another of {pupil}'s attempts, so it isn't sent from here. {way_out}"
     }
-    :may_be_for(other) =>
-      "may be {other}'s, so it isn't sent to {attempt.pupil} unless you change it"
+    :may_be_for(other) => "may be {other}'s, so it isn't sent to {attempt.pupil}. {way_out}"
+    :was_held(pupil) => {
+      whose = if pupil == attempt.pupil { "for another attempt" } else { "{pupil}'s" }
+      "has changed, but still may be {whose}. If it's in the right place, use `homework release`"
+    }
     :named_for(title) => "is named after a page of {title}, so move it there or rename it"
   }
 
-  "marking/{attempt.assignment}/{@file.path} {reason}"
+  "{@path(book)} {reason}"
 }
 
 // A doubt about the bytes has to outlast what caused it. One about the name ends with the name.
 pub fn Held.record(self, edit book: Ledger) {
-  if @doubt is :may_be_for(other) { book.hold(@at, @file.digest, other) }
+  :may_be_for(other) = @doubt else return
+  book.hold(@at, @file.digest, other)
+  suspects.add(edit book, book.attempts[@at], @file, other)
 }
 
 pub fn clear(book: Ledger, known: Owners, attempt: Attempt, file: Seen) -> Verdict {
@@ -81,8 +94,17 @@ pub fn clear(book: Ledger, known: Owners, attempt: Attempt, file: Seen) -> Verdi
     }
   }
 
+  // A file that's on record as held isn't cleared, whatever its bytes are now.
+  claim if result is :cleared(_) {
+    book.suspects.all(each => each.assignment != attempt.assignment or each.path != file.path)
+  }
+
   if other_owner(book, known, attempt, file) is some(other) { return :doubted(:may_be_for(other)) }
   if named_assignment(book, attempt, file) is some(title) { return :doubted(:named_for(title)) }
+  if book.suspect_at(attempt.assignment, file.path) is some(suspect) {
+    return :doubted(:was_held(suspect.pupil))
+  }
+
   :cleared(Cleared { pupil: attempt.pupil, assignment: attempt.assignment, file })
 }
 

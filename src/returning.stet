@@ -1,4 +1,5 @@
 // Carries the teacher's files back to the pupils.
+import error
 import ./labels
 import ./ledger { Attempt, Feedback, Page }
 import ./marks
@@ -47,6 +48,25 @@ pub fn return_marked(edit visit: Visit, only: Text?, settle: Duration, edit repo
   }
 
   visit.save()
+}
+
+// Takes the teacher's word that some held files are under the right labels, now that they've been
+// changed. Each of `paths` begins with marking/.
+pub fn release(edit visit: Visit, paths: [Text], edit report: Report) {
+  for path in paths {
+    held = visit.held.first_where(each => each.path(visit.book) == path)
+      else fail error.other("there's no held file at {path}")
+    if held.doubt is not :was_held(_) { fail error.other("{path} can't be released as it is") }
+
+    attempt = visit.book.attempts[held.at]
+    answers = labels.page_answered(attempt, held.file.path)?.digest
+    visit.book.release(attempt.assignment, held.file.path)
+    visit.book.note_feedback(held.at, answers, held.file.digest)
+  }
+
+  visit.save()
+  report.keep_only(:failed)
+  for path in paths { report.add(:done, "released {path}") }
 }
 
 fn ready_to_send(

@@ -32,7 +32,12 @@ pub type Slip =
 data Marks { home: Spot, is_pasted: Bool = false }
 
 // `written` is by the marks' text, and `last_given` has the text that each copy's pupil got last.
-pub type Desk { written: Map<Text, Marks> = Map(), last_given: Map<Text, Text> = Map() }
+// `meddled` has each path that a slip has touched.
+pub type Desk {
+  written: Map<Text, Marks> = Map(),
+  last_given: Map<Text, Text> = Map(),
+  meddled: Set<Text> = Set(),
+}
 
 fn Work.folder(self) -> Text { "{@pupil}/{@title}/try {@number}" }
 
@@ -65,11 +70,7 @@ pub fn Desk.play(edit self, slip: Slip) {
     :mark(work, is_comment) => {
       home = Spot { work, kind: if is_comment { :comments } else { :page } }
       text = "{work.name}|marks {@written.size}"
-      write_file(home.path(), text)
-      @written[text] = Marks { home }
-
-      // This disk has no times of birth, so a run has to see the marks before they're moved.
-      @expect_true_list()
+      @write(home.path(), text, home)
     }
     :rename(which, to) => @misplace(which, to, is_paste: false)
     :paste(which, to) => @misplace(which, to, is_paste: true)
@@ -94,9 +95,21 @@ fn Desk.mark_further(edit self, which: u8) {
 
   // A run has to see the slip first, as it does the marks.
   @expect_true_list()
-  further = "{work.name}|marks {@written.size}"
-  write_file(path, further)
-  @written[further] = Marks { home }
+  @write(path, "{work.name}|marks {@written.size}", home)
+}
+
+fn Desk.write(edit self, path: Str, text: Str, home: Spot) {
+  write_file(path, text)
+  @written[text] = Marks { home }
+
+  // This disk has no times of birth, so a run has to see the marks before they're moved.
+  list = homework("list c")
+
+  // The program can't tell right marks from the wrong file that they've replaced.
+  if path == home.path() and @meddled.has(path) and list.contains("{path[2..]} has changed") {
+    _ = homework("release c '{path}'")
+  }
+
   @expect_true_list()
 }
 
@@ -112,6 +125,8 @@ fn Desk.misplace(edit self, which: u8, to: Spot, is_paste: Bool) {
     if is_paste { marks.is_pasted = true }
   }
 
+  @meddled.add(from)
+  @meddled.add(to.path())
   if is_paste { write_file(to.path(), text) } else { move(from, to.path()) }
 }
 
@@ -151,6 +166,7 @@ pub fn Desk.tidy_up(edit self) {
   @give_back()
   on_desk = texts_in("marking")
   for (path, _) in on_desk { remove_file(path) }
+  _ = homework("list c")
   var latest = Map<Text, Text>()
   for text, marks in @written { latest[marks.home.path()] = text }
   for path, text in latest {

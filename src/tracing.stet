@@ -7,6 +7,7 @@ import ./names
 import ./owners { Owner, Owners }
 import ./privacy { Doubt, Held }
 import ./survey { Seen, Survey }
+import ./suspects
 
 // Feedback that's no longer under the label of the attempt at `from` in the ledger.
 data Departure { from: Int, digest: Digest, answers: Digest? = none }
@@ -17,21 +18,24 @@ pub fn update(edit book: Ledger, found: Survey) -> List<Held> {
   hold_arrivals(edit book, found, departures)
   for each in departures { book.note_feedback(each.from, each.answers, each.digest) }
 
+  suspects.follow(edit book, found)
   known = Owners.new(book, found)
   held = doubtful_files(book, found, known)
-  for each in held { each.record(edit book) }
   for at in 0..book.attempts.size {
     note_feedback(edit book, at, found, known, held)
     note_sheets(edit book, at, found, held)
   }
 
   // A comment that's held somewhere else, or has no label, is still owed to the attempt it left.
-  if departures.is_empty() { return held }
-  adrift = held.map(it => it.file.digest) + marks.strays(book, found).map(it => it.file.digest)
-  for each in departures {
-    if adrift.has(each.digest) { book.note_feedback(each.from, each.answers, each.digest) }
+  if not departures.is_empty() {
+    adrift = held.map(it => it.file.digest) + marks.strays(book, found).map(it => it.file.digest)
+    for each in departures {
+      if adrift.has(each.digest) { book.note_feedback(each.from, each.answers, each.digest) }
+    }
   }
 
+  // This comes last, since it looks up where each held file's bytes have been.
+  for each in held { each.record(edit book) }
   held
 }
 
@@ -117,11 +121,15 @@ fn note_feedback(edit book: Ledger, at: Int, found: Survey, known: Owners, held:
     page = labels.page_answered(attempt, file.path)?.digest
     is_its_own = match doubt_about(at, file, held) {
       none => true
-      some(:named_for(_)) => false
+      some(:named_for(_) | :was_held(_)) => false
 
       // Bytes stay with the attempt that had them first, so that they can be moved back. If they
-      // appeared in two copies at once, they could be either's.
-      some(:may_be_for(_)) => page is not none and is_new_twin(known.of(file.digest))
+      // appeared in two copies at once, they could be either's, unless we know where they're from.
+      some(:may_be_for(_)) => {
+        page is not none
+          and is_new_twin(known.of(file.digest))
+          and book.suspect_at(attempt.assignment, file.path) is none
+      }
     }
 
     if is_its_own { book.note_feedback(at, page, file.digest) }
@@ -132,7 +140,7 @@ fn is_new_twin(versions: [Owner]) -> Bool {
   versions.size > 1 and versions.all(each => each.is_new)
 }
 
-// A held file is left out, so that the teacher can release it by changing it.
+// A held file is left out, since it isn't known to be this attempt's.
 fn note_sheets(edit book: Ledger, at: Int, found: Survey, held: [Held]) {
   attempt = book.attempts[at]
   var sheets = marks.files_of(attempt, found).filter_map(file => {

@@ -17,12 +17,18 @@ fn held_after(runs: [List<Seen>]) -> List<Text> {
   held.map(one => one.file.path)
 }
 
-test "a comment that's moved to another pupil is held until it's changed or moved back" {
+test "a comment that's moved to another pupil is held until it's moved back" {
   (hers, his) =
     (seen(anns_comments, "See me"), seen(each(bobs_comments, "Bob #1 - a.jpg"), "See me"))
   expect held_after([[hers], [his], [his]]) == [his.path]
   expect held_after([[hers], [his], [seen("Eve #1.txt", "See me")]]) == ["Eve #1.txt"]
-  expect held_after([[hers], [his], [each(hers, seen(his.path, "Good"))]]).is_empty()
+  expect held_after([[hers], [his], [hers]]).is_empty()
+
+  // Some editors empty a file before they write it.
+  (emptied, changed) = (Seen { ..his, digest: "", is_empty: true }, seen(his.path, "See me, Ann"))
+  expect held_after([[hers], [his], [each(his, emptied)], [changed]]) == [his.path]
+  expect held_after([[hers], [his], [changed], [Seen { ..changed, path: hers.path }]]).is_empty()
+  expect held_after([[hers], [his], [], [changed]]).is_empty()
 }
 
 test "the same comment can be given to many, even after one of them is reworded" {
@@ -49,5 +55,8 @@ test "a file is followed by its identity, even if no run saw its marks" {
   expect held_after([[hers], [moved], [moved]]) == [moved.path]
   expect held_after([[hers], [moved], [Seen { ..moved, path: "Eve #1.jpg" }]]) == ["Eve #1.jpg"]
   expect held_after([[hers], [moved], [Seen { ..moved, path: hers.path }]]).is_empty()
-  expect held_after([[hers], [moved], [Seen { ..moved, digest: "Bob, 8" }]]).is_empty()
+
+  path = each(moved.path, "Eve #1.jpg")
+  expect held_after([[hers], [moved], [Seen { ..moved, path, digest: "8" }]]) == [path]
+  expect held_after([[hers], [moved], [Seen { ..hers, digest: "8" }]]).is_empty()
 }
