@@ -366,6 +366,19 @@ test "a folder that takes over a pupil's name gets nothing of theirs" with scena
   })
 }
 
+test "a new pupil can't be confirmed under the name that another's folder had" with scenarios {
+  in_class(() => {
+    hand_in_and_mark()
+    move("c/pupils/Ann", "c/pupils/Ann K")
+    write_file("c/pupils/Ann/.keep", "")
+    _ = homework("confirm c 'Ann K'")
+    outcome = run_command("confirm c Ann")
+    _ = homework("return c")
+    expect files_in("pupils/Ann").is_empty()
+    expect outcome.exit_code == 1 and outcome.stderr.contains("pupils/Ann K/.homework of Ann")
+  })
+}
+
 test "a replaced folder gets its feedback once the teacher confirms it" with scenarios {
   in_class(() => {
     hand_in_and_mark()
