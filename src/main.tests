@@ -8,6 +8,7 @@ import server/scenarios {
 }
 import ./classroom { files_in, homework, move, open_class, rows_in }
 import ./model { Event, Model }
+import ./renames { Change, Roll }
 import ./slips { Desk, Slip }
 
 fn in_class(story: fn()) {
@@ -829,5 +830,17 @@ test "no slip of the teacher's sends a file to the wrong pupil or attempt" (stor
     var desk = Desk.new()
     for slip in story { desk.play(slip) }
     desk.tidy_up()
+  })
+}
+
+test "however the folders are renamed and confirmed, no child gets another's work" (
+  changes: [Change; 30],
+) with scenarios {
+  set_time_limit(300s)
+  in_class(() => {
+    for pupil in ["Ann", "Bob"] { move("c/pupils/{pupil}", "c/{pupil}") }
+    var roll = Roll.new()
+    opening: List<Change> = [:hand_in(:ann), :give_back, :mark]
+    for change in opening + copy changes[..] { roll.play(change) }
   })
 }

@@ -1,0 +1,42 @@
+// A teacher who renames the pupils' folders, makes new ones and confirms whatever is asked. Each
+// folder stays shared with one child, and every text begins with that child's number.
+import server/scenarios { run_command, wait, write_file }
+import ./classroom { files_in, homework, move }
+
+pub table Name | folder: Str {
+  ann          | "Ann"
+  ann_k        | "Ann K"
+  bob          | "Bob"
+}
+
+pub type Change = hand_in(Name) | rename(from: Name, to: Name) | confirm(Name) | mark | give_back
+
+// `children` has the child behind each folder.
+pub type Roll { children: Map<Name, Int> = Map(), changes: Int = 0 }
+
+pub fn Roll.new() -> Roll { Roll {} }
+
+pub fn Roll.play(edit self, change: Change) {
+  @changes += 1
+  match change {
+    :hand_in(name) => {
+      child = @children.get_or_insert(name, @changes)
+      write_file("c/pupils/{name.folder}/essay.txt", "{child}|{@changes}")
+    }
+    :rename(from, to) => if not @children.has(to) and @children.swap_remove(from) is some(child) {
+      move("c/pupils/{from.folder}", "c/pupils/{to.folder}")
+      @children[to] = child
+    }
+    :confirm(name) => _ = run_command("confirm c '{name.folder}'")
+    :mark => for file in files_in("marking") {
+      (path, some(text)) = file.cut_text(": ") else panic("no text")
+      write_file("c/marking/{path}", "{text}+")
+    }
+    :give_back => _ = homework("return c")
+  }
+
+  wait(5s)
+  for name, child in @children {
+    expect files_in("pupils/{name.folder}").all(file => file.contains(": {child}|"))
+  }
+}
