@@ -81,3 +81,5 @@
 - A pupil is a folder's name. The folder can be a mount, but not a link. It gets a hidden, empty file
   with that name, and without that it's left out of everything until the teacher confirms it.
 - A folder that's confirmed under a new name is a new pupil, whose work is collected afresh.
+- A name can't be confirmed while another folder has its hidden file. Nor can a name that has
+  attempts, for a folder that has another name's. Removing that file says they're the same pupil.

@@ -191,14 +191,10 @@ fn Class.give(self, source: io.File, digest: Digest, pupil: Str, path: Str) -> B
 // given that name. It never says whose a folder is by itself, since the pupil could forge it.
 const tag_prefix = ".homework of "
 
-fn tag_name(pupil: Str) -> Text { names.fitted("{tag_prefix}{pupil}", "") }
+pub fn tag_name(pupil: Str) -> Text { names.fitted("{tag_prefix}{pupil}", "") }
 
-pub type Tag = own | others | untagged
-
-pub fn Class.read_tag(self, pupil: Str) -> Tag {
-  found = @top.list_names("pupils/{pupil}")
-  if found.has(tag_name(pupil)) { return :own }
-  if found.any(name => name.starts_with(tag_prefix)) { :others } else { :untagged }
+pub fn Class.read_tags(self, pupil: Str) -> List<Text> {
+  @top.list_names("pupils/{pupil}").filter(name => name.starts_with(tag_prefix))
 }
 
 pub fn Class.tag_folder(self, pupil: Str) {

@@ -8,6 +8,7 @@ import sockets
 import tasks
 import ./class { Class }
 import ./collecting
+import ./folders
 import ./listing
 import ./names
 import ./placing
@@ -132,7 +133,7 @@ fn run(command: Command, edit report: Report) {
       )
     }
     :confirm(folder, pupil) => {
-      Class.open(folder.path()).tag_folder(names.file_name(pupil.trim_suffix("/")))
+      folders.confirm(Class.open(folder.path()), names.file_name(pupil.trim_suffix("/")))
     }
   }
 }

@@ -2,6 +2,7 @@
 import error
 import ./assignments { Assignment }
 import ./class { Class }
+import ./folders
 import ./ledger { Ledger }
 import ./marks { Stray }
 import ./privacy { Held }
@@ -23,11 +24,8 @@ pub fn Visit.begin(path: Path, edit report: Report) -> Visit {
   listed = opened.read_assignments()
   saved = opened.read_ledger()
   var found = survey.look_at(opened, edit report)
-  for pupil in found.pupils.keys() {
-    if not is_own_folder(opened, saved, pupil, edit report) {
-      found.pupils.retain((name, _) => name != pupil)
-    }
-  }
+  known = known_pupils(opened, saved, found.pupils.keys(), edit report)
+  found.pupils.retain((pupil, _) => known.has(pupil))
 
   var book = saved
   held = tracing.update(edit book, found)
@@ -52,16 +50,23 @@ pub fn Visit.hold(edit self, take doubted: Held, edit report: Report) -> Bool {
 }
 
 // A folder that's been renamed or replaced is left out of everything until the teacher confirms it.
-fn is_own_folder(opened: Class, book: Ledger, pupil: Str, edit report: Report) -> Bool {
-  tag = opened.read_tag(pupil) catch e {
-    report.add_failure(e)
-    return false
+fn known_pupils(opened: Class, book: Ledger, pupils: [Text], edit report: Report) -> Set<Text> {
+  var tags = Map<Text, List<Text>>(), known = Set<Text>()
+  for pupil in pupils {
+    tags[pupil] = opened.read_tags(pupil) catch e {
+      report.add_failure(e)
+      continue
+    }
   }
 
-  if tag is :own or (tag is :untagged and not book.knows(pupil)) { return true }
-  advice = "If it's really {pupil}'s, say so with `homework confirm`"
-  report.add(:left_alone, "pupils/{pupil} has been renamed or replaced. {advice}")
-  false
+  for pupil, _ in tags {
+    match folders.doubt(tags, book, pupil) {
+      some(reason) => report.add(:left_alone, reason)
+      none => known.add(pupil)
+    }
+  }
+
+  known
 }
 
 pub fn Visit.is_listed(self, title: Str) -> Bool { @listed.any(each => each.title == title) }
