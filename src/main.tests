@@ -146,6 +146,28 @@ test "marks follow a page that has moved, and bring back one that was overwritte
   })
 }
 
+// Ann and Bob share a phone, and his photo has gone into her folder.
+test "a page that isn't the pupil's own isn't put back in their folder" with scenarios {
+  in_class(() => {
+    write_file("c/pupils/Ann/droby/0.jpg", "his")
+    hand_in_and_mark()
+    if each(true, false) {
+      _ = homework("ignore c pupils/Ann/droby/0.jpg")
+      remove_file("c/pupils/Ann/droby/0.jpg")
+    } else {
+      move("c/pupils/Ann/droby/0.jpg", "c/pupils/Bob/{each("droby", "IMG")}.jpg")
+    }
+
+    _ = homework("return c")
+    expect files_in("pupils/Ann/droby") == [
+      "1 (attempt 1, comments).txt: Молодець",
+      "1.jpg: one",
+      "2 (attempt 1, marked).jpg: two, marked",
+      "2.jpg: two",
+    ]
+  })
+}
+
 test "a pupil's corrections to a marked file are kept, and are a new attempt" with scenarios {
   in_class(() => {
     hand_in_and_mark()
