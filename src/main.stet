@@ -38,6 +38,7 @@ claim before io.Folder.save(_, path) { path is ".homework/ledger.json" | ".homew
 // A copy only reaches a pupil as one of their own pages, or as feedback that's been cleared for
 // them.
 claim never uses class.Class.give except [class.Class.give_original, class.Class.give_feedback]
+claim never uses class.Class.give_original except [returning.find_or_restore]
 
 // Collects homework from pupils' folders, and returns it once it's marked.
 type Command =

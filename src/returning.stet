@@ -1,5 +1,6 @@
 // Carries the teacher's files back to the pupils.
 import error
+import ./class
 import ./labels
 import ./ledger { Attempt, Feedback, Page }
 import ./marks
@@ -126,6 +127,13 @@ fn send(edit visit: Visit, parcel: Parcel, edit report: Report) {
 // Returns where the page is now in its pupil's folder, after putting it back if it's nowhere.
 fn find_or_restore(visit: Visit, attempt: Attempt, page: Page, edit report: Report) -> Text {
   proved require attempt.pages.has(page)
+
+  // A page that the teacher has withdrawn, or that may be another pupil's, is never put back.
+  claim before class.Class.give_original(_, _, given, _) {
+    not given.is_withdrawn and every other in visit.book.attempts {
+      other.pupil == attempt.pupil or other.pages.all(each => each.digest != given.digest)
+    }
+  }
 
   files = visit.found.pupils.get(attempt.pupil) else panic("a parcel's pupil has a folder")
   same = files.filter(file => file.digest == page.digest)
