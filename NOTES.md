@@ -57,7 +57,10 @@
 - Nothing of an attempt goes back while one of its files is open for writing, or has the lock file
   of LibreOffice, Vim, Kate or Emacs beside it.
 - A copy that's marked again goes back as "marked 2", and so on, as does a change back to an
-  earlier version. Moving it within its marking folder sends nothing. Comments go beside the first page.
+  earlier version. Moving it within its marking folder sends nothing. Comments go beside the first page
+  that still counts.
+- A page that's gone from the pupil's folder is put back with the feedback, unless the teacher has
+  ignored it or placed it elsewhere, or another pupil has the same bytes.
 - A returned file that the pupil changes is new work.
 - A file with the bytes of another attempt's page or marked copy, in any version that a run has seen,
   is held until it's moved back. So is a file that was moved here from another attempt. If two

@@ -2,7 +2,7 @@
 import error
 import ./class
 import ./labels
-import ./ledger { Attempt, Feedback, Page }
+import ./ledger { Attempt, Digest, Feedback, Page }
 import ./marks
 import ./names
 import ./owners { Owners }
@@ -98,9 +98,11 @@ fn ready_to_send(
 
 fn send(edit visit: Visit, parcel: Parcel, edit report: Report) {
   attempt = visit.book.attempts[parcel.at]
-  var pages = List<Page>()
+  var paths = Map<Digest, Text>(), first: Text? = none
   for page in attempt.pages {
-    pages.push(Page { ..page, path: find_or_restore(visit, attempt, page, edit report) })
+    path = find_or_restore(visit, attempt, page, edit report)
+    paths[page.digest] = path else page.path
+    if first is none and not page.is_withdrawn { first = path }
   }
 
   for pass in parcel.files {
@@ -110,9 +112,14 @@ fn send(edit visit: Visit, parcel: Parcel, edit report: Report) {
     so_far = visit.book.attempts[parcel.at]
     if not marks.is_unsent(so_far, file) { continue }
 
-    // A comment goes beside the first page.
+    // A comment goes beside the first page that still counts, if there is one.
     answers = labels.page_answered(attempt, file.path)?.digest
-    beside = pages[pages.find_where(page => page.digest == answers) else 0].path
+    beside = if answers is some(page) {
+      paths[page]
+    } else {
+      first else paths[attempt.pages[0].digest]
+    }
+
     note = if answers is none { note_in_name(attempt, file) } else { "marked" }
     path = give_under_free_name(so_far, beside, note, names.extension(file.path), path => {
       visit.class.give_feedback(pass, path)
@@ -125,7 +132,8 @@ fn send(edit visit: Visit, parcel: Parcel, edit report: Report) {
 }
 
 // Returns where the page is now in its pupil's folder, after putting it back if it's nowhere.
-fn find_or_restore(visit: Visit, attempt: Attempt, page: Page, edit report: Report) -> Text {
+// Returns none if it has to stay out.
+fn find_or_restore(visit: Visit, attempt: Attempt, page: Page, edit report: Report) -> Text? {
   proved require attempt.pages.has(page)
 
   // A page that the teacher has withdrawn, or that may be another pupil's, is never put back.
@@ -143,6 +151,7 @@ fn find_or_restore(visit: Visit, attempt: Attempt, page: Page, edit report: Repo
 
   // The survey leaves out a file that it couldn't read, which doesn't mean that it's gone.
   if visit.class.pupil_has(attempt.pupil, page.path, page.digest) { return page.path }
+  if page.is_withdrawn or may_be_anothers(visit, attempt.pupil, page.digest) { return none }
 
   restored = give_under_free_name(
     attempt,
@@ -154,6 +163,14 @@ fn find_or_restore(visit: Visit, attempt: Attempt, page: Page, edit report: Repo
 
   report.add(:done, "put back pupils/{attempt.pupil}/{restored}")
   restored
+}
+
+// Whether anyone else has handed in these bytes, or has them in their folder.
+fn may_be_anothers(visit: Visit, pupil: Str, digest: Digest) -> Bool {
+  visit.book.attempts.any(it => it.pupil != pupil and it.pages.any(page => page.digest == digest))
+    or visit.found.pupils.any((other, files) => {
+      other != pupil and files.any(file => file.digest == digest)
+    })
 }
 
 // Returns "voice" for "Олена #2 voice.ogg".
