@@ -402,6 +402,19 @@ test "a new pupil can't be confirmed under the name that another's folder had" w
   })
 }
 
+test "a pupil's folder that's dragged into another's isn't collected as theirs" with scenarios {
+  in_class(() => {
+    hand_in_and_mark()
+    move("c/pupils/Ann", "c/pupils/Bob/Ann")
+    output = homework("collect c")
+    expect not files_in("marking").any(file => file.contains("Bob"))
+    expect output == "left alone: pupils/Bob/Ann seems to be another pupil's folder\n"
+
+    move("c/pupils/Bob/Ann", "c/pupils/Ann")
+    expect homework("return c").count("returned pupils/Ann/") == 2
+  })
+}
+
 test "a replaced folder gets its feedback once the teacher confirms it" with scenarios {
   in_class(() => {
     hand_in_and_mark()
