@@ -86,3 +86,4 @@
 - A folder that's confirmed under a new name is a new pupil, whose work is collected afresh.
 - A name can't be confirmed while another folder has its hidden file. Nor can a name that has
   attempts, for a folder that has another name's. Removing that file says they're the same pupil.
+- A subfolder that has another pupil's hidden file is reported, and its files count as unread.

@@ -193,8 +193,10 @@ const tag_prefix = ".homework of "
 
 pub fn tag_name(pupil: Str) -> Text { names.fitted("{tag_prefix}{pupil}", "") }
 
+pub fn is_tag(name: Str) -> Bool { name.starts_with(tag_prefix) }
+
 pub fn Class.read_tags(self, pupil: Str) -> List<Text> {
-  @top.list_names("pupils/{pupil}").filter(name => name.starts_with(tag_prefix))
+  @top.list_names("pupils/{pupil}").filter(is_tag)
 }
 
 pub fn Class.tag_folder(self, pupil: Str) {

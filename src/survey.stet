@@ -100,10 +100,21 @@ fn Surveyor.scan(edit self, top: io.Folder, root: Str, edit report: Report) -> L
 
   hidden = Set.of(entries.map(entry => entry.name).filter(path => names.is_hidden(path)))
   is_marking = root.starts_with("marking/")
+  foreign = if root.strip_prefix("pupils/") is some(pupil) {
+    others_folders(pupil, hidden)
+  } else {
+    []
+  }
+
+  for below in foreign {
+    @incomplete.add(root)
+    report.add(:left_alone, "{root}/{below} seems to be another pupil's folder")
+  }
 
   var files = List<Seen>()
   for entry in entries {
     if entry.stat.kind is :folder or names.is_scratch(entry.name) { continue }
+    if foreign.any(below => entry.name.starts_with("{below}/")) { continue }
     found = @look(folder, root, entry) catch e {
       @incomplete.add(root)
       if e.reason is not :missing { report.add_failure(e) }
@@ -127,6 +138,20 @@ fn Surveyor.scan(edit self, top: io.Folder, root: Str, edit report: Report) -> L
   }
 
   files
+}
+
+// Returns the subfolders of a pupil's folder that have somebody else's tag among the `hidden`
+// files.
+fn others_folders(pupil: Str, hidden: Set<Text>) -> List<Text> {
+  var folders = List<Text>()
+  for path in hidden {
+    (below, name) = (names.folder_of(path), names.file_name(path))
+    if not below.is_empty() and class.is_tag(name) and name != class.tag_name(pupil) {
+      folders.push_unique(below)
+    }
+  }
+
+  folders
 }
 
 // Returns none unless it's a regular file with one name. A second name could be in anyone's folder.
