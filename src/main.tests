@@ -559,6 +559,17 @@ test "a file that was misnamed stops counting, until it's placed back" with scen
   })
 }
 
+test "ignoring a spare copy doesn't make the work itself missing" with scenarios {
+  in_class(() => {
+    spare = each("droby.jpg", "IMG_1.jpg")
+    for name in ["essay.jpg", spare] { write_file("c/pupils/Ann/{name}", "summer") }
+    _ = homework("collect c")
+    _ = homework("ignore c pupils/Ann/{spare}")
+    expect rows_in(homework("list c")).filter(row => row.contains("Ann"))
+      == ["Дроби: Ann missing", "Essay: Ann unmarked #1 unmarked"]
+  })
+}
+
 test "a mistyped name places nothing" with scenarios {
   in_class(() => {
     write_file("c/pupils/Ann/1.jpg", "one")
