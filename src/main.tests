@@ -7,6 +7,7 @@ import server/scenarios {
   write_file,
 }
 import ./classroom { files_in, homework, move, open_class, rows_in }
+import ./duplicates { Deed }
 import ./model { Event, Model }
 import ./renames { Change, Roll }
 import ./slips { Desk, Slip }
@@ -889,4 +890,10 @@ test "however the folders are renamed and confirmed, no child gets another's wor
     opening: List<Change> = [:hand_in(:ann), :give_back, :mark]
     for change in opening + copy changes[..] { roll.play(change) }
   })
+}
+
+test "a decision about one copy of a file doesn't make another missing" (deeds: [Deed; 20])
+    with scenarios {
+  set_time_limit(300s)
+  in_class(() => duplicates.expect_none_missing(deeds))
 }

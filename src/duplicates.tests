@@ -1,0 +1,49 @@
+// A pupil who has one photo, and uploads it again and again under different names.
+import server/scenarios { read_file, remove_file, wait, write_file }
+import ./classroom { homework, rows_in }
+
+pub table Upload | path: Str       | title: Str? {
+  essay          | "essay.jpg"     | "Essay"
+  old_essay      | "old/essay.jpg" | "Essay"
+  sums           | "droby.jpg"     | "Дроби"
+  nameless       | "IMG.jpg"       | none
+}
+
+pub type Deed =
+  | upload(Upload)
+  | delete(Upload)
+  | ignore(Upload)
+  | place(Upload, in_essay: Bool)
+  | collect
+
+// Work is never missing while a file has its name, unless the teacher has overruled that very file.
+pub fn expect_none_missing(deeds: [Deed]) {
+  var overruled = Set<Upload>()
+  for deed in deeds {
+    match deed {
+      :upload(file) => write_file(file.full_path(), "the photo")
+      :delete(file) => remove_file(file.full_path())
+      :ignore(file) => decide("ignore c", file, edit overruled)
+      :place(file, in_essay) => {
+        decide("place c {if in_essay { "Essay" } else { "Дроби" }}", file, edit overruled)
+      }
+      :collect => _ = homework("collect c")
+    }
+
+    wait(5s)
+    rows = rows_in(homework("list c"))
+    for file in Upload.all {
+      title = file.title else continue
+      if overruled.has(file) or read_file(file.full_path()) is none { continue }
+      expect not rows.any(row => row.starts_with("{title}: Ann missing"))
+    }
+  }
+}
+
+fn Upload.full_path(self) -> Text { "c/pupils/Ann/{@path}" }
+
+fn decide(command: Str, file: Upload, edit overruled: Set<Upload>) {
+  if read_file(file.full_path()) is none { return }
+  _ = homework("{command} {file.full_path()}")
+  overruled.add(file)
+}
