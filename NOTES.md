@@ -39,7 +39,9 @@
 - Bytes that a pupil has already handed in for an assignment aren't a new attempt, under any name.
 - Placing a file that was collected elsewhere, or ignoring it, takes it off that assignment's list.
   Its old copy stays. A folder stands for the files in it that have to be placed.
-- A placement is for that file as it is. A new version of it is matched afresh.
+- A placement is for that file as it is. A new version of it is matched afresh, and a second file
+  with its bytes still counts where it was collected. One that's named for an assignment which those
+  bytes were taken off is listed to be placed.
 - An assignment is its title. Under a new title, the work that fits it is collected again. One that's
   taken out of assignments.txt stays in the list while it has work to mark or return.
 

@@ -1,7 +1,7 @@
 // Sorts the files in the pupils' folders into new work, work that's been seen before, and files
 // that the teacher has to place.
 import ./assignments { Assignment, Clues }
-import ./ledger { Decision, Digest, Ledger }
+import ./ledger { Decision, Digest, Ledger, Page }
 import ./names
 import ./survey { Seen, Survey }
 
@@ -12,7 +12,7 @@ pub data Unplaced { pupil: Text, file: Seen, could_be: List<Text> }
 pub data Intake { arrivals: List<Arrival> = [], unplaced: List<Unplaced> = [] }
 
 // Where the same bytes have been before, in the same pupil's folder. Feedback has no path.
-data Sighting { assignment: Text, path: Text }
+data Sighting { assignment: Text, path: Text, is_withdrawn: Bool = false }
 
 type Verdict = nothing_new | collect(assignment: Text) | ask(could_be: List<Text>)
 
@@ -52,7 +52,8 @@ fn history_of(pupil: Str, book: Ledger) -> Map<Digest, List<Sighting>> {
   for attempt in book.attempts {
     if attempt.pupil != pupil { continue }
     for page in attempt.pages {
-      sighting = Sighting { assignment: attempt.assignment, path: page.path }
+      Page { path, is_withdrawn, .. } = page
+      sighting = Sighting { assignment: attempt.assignment, path, is_withdrawn }
       history.get_or_insert(page.digest, []).push(sighting)
     }
 
@@ -78,14 +79,19 @@ fn judge(path: Str, earlier: [Sighting], listed: [Assignment]) -> Verdict {
   if names.is_returned(path) and not earlier.is_empty() { return :nothing_new }
 
   // A file stays where it was collected, even if its name would fit an assignment that came later.
-  if earlier.any(was => was.path == path and listed.any(each => each.title == was.assignment)) {
+  counted = earlier.filter(was => not was.is_withdrawn)
+  if counted.any(was => was.path == path and listed.any(each => each.title == was.assignment)) {
     return :nothing_new
   }
 
   match match_path(path, listed) {
-    :sure(title) => if has_it(title, earlier) { :nothing_new } else { :collect(title) }
+    :sure(title) if has_it(title, counted) => :nothing_new
+
+    // The teacher took these bytes off the assignment, but that was about another file.
+    :sure(title) if has_it(title, earlier) => :ask([title])
+    :sure(title) => :collect(title)
     :unsure(titles) => {
-      is_known = not earlier.is_empty() and titles.all(title => has_it(title, earlier))
+      is_known = not earlier.is_empty() and titles.all(title => has_it(title, counted))
       if is_known { :nothing_new } else { :ask(titles) }
     }
   }

@@ -121,12 +121,18 @@ pub fn Ledger.announce(edit self, at: Int, digest: Digest) {
 
 pub fn Ledger.knows(self, pupil: Str) -> Bool { @attempts.any(attempt => attempt.pupil == pupil) }
 
-// Withdraws the file from every assignment but this one.
-pub fn Ledger.decide(edit self, take decision: Decision, assignment: Text?) {
+// Makes the file count for this assignment, and withdraws it from the others, where it was
+// collected under one of `paths`.
+pub fn Ledger.decide(edit self, take decision: Decision, paths: [Text], assignment: Text?) {
   for edit attempt in @attempts {
     if attempt.pupil != decision.pupil { continue }
     for edit page in attempt.pages {
-      if page.digest == decision.digest { page.is_withdrawn = assignment != attempt.assignment }
+      if page.digest != decision.digest { continue }
+      if assignment == attempt.assignment {
+        page.is_withdrawn = false
+      } else if paths.has(page.path) {
+        page.is_withdrawn = true
+      }
     }
   }
 

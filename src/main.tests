@@ -571,6 +571,22 @@ test "ignoring a spare copy doesn't make the work itself missing" with scenarios
   })
 }
 
+test "a decision follows a file that was moved after it was collected" with scenarios {
+  in_class(() => {
+    write_file("c/pupils/Ann/essay.jpg", "sums")
+    _ = homework("collect c")
+    move("c/pupils/Ann/essay.jpg", "c/pupils/Ann/old.jpg")
+    for (command, standing) in [
+      ("place c дроби", "missing"),
+      ("place c essay", "unmarked"),
+      ("ignore c", "missing"),
+    ] {
+      _ = homework("{command} pupils/Ann/old.jpg")
+      expect anns_row().starts_with("Ann {standing}")
+    }
+  })
+}
+
 test "a mistyped name places nothing" with scenarios {
   in_class(() => {
     write_file("c/pupils/Ann/1.jpg", "one")

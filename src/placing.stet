@@ -49,16 +49,32 @@ fn Chosen.decision(self) -> Decision {
   Decision { pupil: @pupil, path: @file.path, digest: @file.digest }
 }
 
+// Returns the paths that this very file was collected under, since it may have been moved. The same
+// bytes in a second file may be work for something else.
+fn Chosen.collected_as(self, visit: Visit) -> List<Text> {
+  paths = visit.book.attempts
+    .filter(attempt => attempt.pupil == @pupil)
+    .flat_map(
+      attempt => attempt.pages.filter(it => it.digest == @file.digest and not it.is_withdrawn)
+    )
+    .map(page => page.path)
+  if paths.has(@file.path) { return [@file.path] }
+
+  files = visit.found.pupils[@pupil]
+  paths.filter(path => not files.any(file => file.path == path and file.digest == @file.digest))
+}
+
 pub fn place(edit visit: Visit, title: Str, paths: [Text], edit report: Report) {
   chosen = choose(visit, paths)
   for each in chosen {
+    collected_as = each.collected_as(visit)
     if not each.is_in(visit, title) {
       arrival = Arrival { pupil: each.pupil, assignment: title, file: each.file }
       collecting.take_in(edit visit, arrival, edit report)
     }
 
     // A file that couldn't be read is still for the teacher to place.
-    if each.is_in(visit, title) { visit.book.decide(each.decision(), "{title}") }
+    if each.is_in(visit, title) { visit.book.decide(each.decision(), collected_as, "{title}") }
   }
 
   visit.save()
@@ -67,7 +83,10 @@ pub fn place(edit visit: Visit, title: Str, paths: [Text], edit report: Report) 
 
 pub fn ignore(edit visit: Visit, paths: [Text], edit report: Report) {
   chosen = choose(visit, paths)
-  for each in chosen { visit.book.decide(each.decision(), none) }
+  for each in chosen {
+    visit.book.decide(each.decision(), each.collected_as(visit), none)
+  }
+
   visit.save()
   for each in chosen {
     report.add(:done, "ignored pupils/{each.pupil}/{each.file.path}")
