@@ -103,6 +103,11 @@ test "a higher number after a space may be another assignment" {
   expect matched("homework 6 5") == :sure("Homework 6")
 }
 
+test "a second assignment isn't overlooked after an underscore or a common word" {
+  name = each("homework_5_6", "homework 5 или 6", "homework 5 плюс 6", "homework 5 і номер 6")
+  expect matched(name) == :unsure(["Homework 5", "Homework 6"])
+}
+
 test "a mistake in the list names its line" {
   expect parse(each("a\n1/2", "a\n..")) fails BadLine { number: 2, mistake: :bad_title }
   expect parse(each("= a", "a = b, ?")) fails BadLine { number: 1, mistake: :empty_name }
