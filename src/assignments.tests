@@ -78,8 +78,17 @@ fn expect_meant(numbers: fn(Str) -> Text, meant: [Int]) {
     list = [7, 8, 9, 10, 11, 13].map(number => series.title("{number}")).join("\n")
     for chapter in [series.chapter, ""] {
       name = series.title(numbers(chapter))
-      for path in [name, "{name} Олена", "січень/{name}/IMG_7", "{name}-2027-01-13"] {
-        expect (path, candidates(list, path)) == (path, meant.map(it => series.title("{it}")))
+      for typed in [
+        name,
+        "{name} Олена",
+        "січень/{name}/IMG_7",
+        "{name}-2027-01-13",
+        "{name} 2027_01_13",
+      ] {
+        // Many programs put underscores for the spaces in a name.
+        for path in [typed, typed.replace(" ", "_")] {
+          expect (path, candidates(list, path)) == (path, meant.map(it => series.title("{it}")))
+        }
       }
     }
   }
@@ -93,14 +102,35 @@ test "however a range is written, it could be just the assignments that it cover
 }
 
 test "however a list is written, it could be just the assignments that it has" {
-  also = each(",", ", №", "; ", "+", " & ", ",_", " і ", " й ", ", та ", " чи ", " or ", " und ")
+  also = each(
+    ",",
+    ", №",
+    "; ",
+    "+",
+    " & ",
+    ",_",
+    " і ",
+    " й ",
+    ", та ",
+    " чи ",
+    " or ",
+    " und ",
+    " или ",
+    " плюс ",
+    " а також ",
+    " і номер ",
+    ", nr ",
+    ", No. ",
+    " e ",
+    " en ",
+  )
   expect_meant(chapter => "8{also}{chapter}11", [8, 11])
   expect_meant(chapter => "13{also}{chapter}7{also}{chapter}10", [7, 10, 13])
 }
 
 test "a higher number after a space may be another assignment" {
   expect matched(each("homework 5 6", "homework №5 №6")) == :unsure(["Homework 5", "Homework 6"])
-  expect matched("homework 6 5") == :sure("Homework 6")
+  expect matched(each("homework 6 5", "homework_6_5")) == :sure("Homework 6")
 }
 
 test "a second assignment isn't overlooked after an underscore or a common word" {

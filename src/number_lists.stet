@@ -47,14 +47,15 @@ spec fn is_at_most(a: Word, b: Word) -> Bool {
   a.text.size < b.text.size or (a.text.size == b.text.size and a.text <= b.text)
 }
 
-// Whether the words begin with this number, or with a pair such as "5, 6" or "5-7" that has it.
-// It's for the claims, so it mustn't call the code below.
+// Whether the words begin with this number, or with a pair that has it, such as "5, 6", "5-7" or
+// "5_6". It's for the claims, so it mustn't call the code below.
 pub spec fn plainly_include(all: [Word], number: Word) -> Bool {
   if all is [only, ..] and only.is_number and only.text == number.text { return true }
   [first, second, ..] = all else return false
   is_in_list = second.gap == "," and number.text == second.text
   is_in_range = second.gap == "-" and is_at_most(first, number) and is_at_most(number, second)
-  first.is_number and second.is_number and (is_in_list or is_in_range)
+  is_next = second.gap is "" | "_" and number.text == second.text and not is_at_most(second, first)
+  first.is_number and second.is_number and (is_in_list or is_in_range or is_next)
 }
 
 // Whether the run may stand for this item, such as 6 or 5.2, perhaps among others.
