@@ -3,8 +3,9 @@
 ## Open questions
 - **Should a longer name win?** With the assignments "Fractions" and "Decimal fractions", the file
   `decimal fractions.jpg` fits both. It's listed for the teacher, since the spec forbids a guess.
-- **Is the 6 of `дз 5_6` a page or an assignment?** It's taken for a page, as in `дз 5 (6)`, and so
-  is a lower number after a dash or a space, as in `дз 6-2`.
+- **Is the 6 of `дз 5 (6)` or `дз 5.6` a page or an assignment?** It's taken for a page. So is a lower
+  number after a dash or a space, as in `дз 6-2`, and one after a word that isn't known to join
+  numbers, as in `дз 5 стор 6`.
 - **How far apart can the pages of one attempt be?** The spec doesn't say. An hour is used.
 - **Which language should the program speak?** Names can be in any language, but its own words,
   such as "marked" in a returned file's name, are in English, as the spec is.
@@ -32,7 +33,7 @@
 - A number has to be exact, and next to its word. A name that's only numbers has to begin a file's
   or a folder's name.
 - A list or a range could be any assignment in it, so it's listed if there's a second: `дз 5, 6`,
-  `дз 5 6`, `дз 5-7`, `дз 5 по 7`, `5-7 вправа`, `вправа 2.1-3`. A date with its year isn't a range.
+  `дз 5 6`, `дз_5_6`, `дз 5-7`, `дз 5 по 7`, `5-7 вправа`, `вправа 2.1-3`. A date with its year isn't a range.
 - A file that fits no assignment is listed too, even if it came with one that does.
 - Hidden files, backups and unfinished downloads are passed over. Empty files, links and files with
   a second hard link are reported and left alone.

@@ -19,7 +19,7 @@ test "a loose name finds its assignment" {
 }
 
 test "a number belongs to the word before it" {
-  expect matched(each("homework05", "homework 5 page 6", "homework 5_6", "homework 5 (6)"))
+  expect matched(each("homework05", "homework 5 page 6", "homework 5_2", "homework 5 (6)"))
     == :sure("Homework 5")
   expect matched("homework 6-5") == :sure("Homework 6")
   expect matched(each("homework", "homework 55", "homework 3 page 5", "IMG_2027_12_01"))

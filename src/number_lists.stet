@@ -3,15 +3,17 @@
 import ./words { Word }
 
 // How a number is joined to the one before it. With `part`, as in "5.1" or "5 (2)", the two are one
-// item.
-type Joint = part | space | list | range
+// item. An underscore may stand for a dot or for a space.
+type Joint = part | underscore | space | list | range
 
 // These are spelled as `words.split` spells them, so "i" is also "і" and "й", and "ci" is "чи".
 table joint_of_word(text: Str) -> Joint? {
   "i" or "ta" or "abo" or "ci" or "and" or "or" => :list
   "und" or "oder" or "et" or "a" or "oraz" or "lub" => :list
+  "ili" or "e" or "en" or "plus" or "plius" or "takoz" => :list
+  "nomer" or "number" or "nr" or "no" or "n" => :list
   "po" or "do" or "to" or "bis" or "az" or "throuhh" => :range
-  else => none
+  else                                       => none
 }
 
 fn joint_of_gap(gap: Str) -> Joint {
@@ -20,7 +22,8 @@ fn joint_of_gap(gap: Str) -> Joint {
   }
 
   if [",", ";", "+", "&"].any(sign => gap.contains(sign)) { return :list }
-  if gap is "" | "№" | "#" { :space } else { :part }
+  if gap == "_" { return :underscore }
+  if gap is "" | "№" | "#" | "_№" | "_#" { :space } else { :part }
 }
 
 // A run is a stretch of numbers and of words that join them. Its first number begins a list.
@@ -77,7 +80,7 @@ fn brings_in(run: [Word], at: Int, wanted: [Word]) -> Bool {
     and every offset in 0..wanted.size { run[at + offset].text == wanted[offset].text }
   match joint_at(run, at) {
     :part => false
-    :space => is_higher and is_named
+    :space | :underscore => is_higher and is_named
     :list => is_named or is_between(last_in_full(so_far), wanted, last_in_full(so_far))
     :range => {
       (is_higher and is_named)
@@ -87,7 +90,9 @@ fn brings_in(run: [Word], at: Int, wanted: [Word]) -> Bool {
   }
 }
 
-fn continues_item(run: [Word], at: Int) -> Bool { run[at].is_number and joint_at(run, at) is :part }
+fn continues_item(run: [Word], at: Int) -> Bool {
+  run[at].is_number and joint_at(run, at) is :part | :underscore
+}
 
 fn end_of_item(run: [Word], start: Int) -> Int {
   require 0 <= start < run.size
@@ -158,7 +163,7 @@ pub fn without_dates(all: [Word]) -> List<Word> {
 fn is_date(three: [Word]) -> Bool {
   [first, middle, last] = three else return false
   three.all(word => word.is_number)
-    and middle.gap is "-" | "."
+    and middle.gap is "-" | "." | "_"
     and last.gap == middle.gap
     and (first.text.size, middle.text.size, last.text.size) is (4, 1..=2, 1..=2) | (1..=2, 1..=2, 4)
 }
