@@ -60,6 +60,10 @@ test "a date or a range of pages isn't a range of assignments" {
   expect matched("homework 5 {ending}") == :sure("Homework 5")
 }
 
+test "the day of a date isn't an assignment's number" {
+  expect matched("homework 05.01.2027") == :unsure([])
+}
+
 // How a teacher may number a series of assignments. A pupil may leave out a repeated `chapter`.
 table Series | before: Str        | chapter: Str | after: Str {
   word_first | "дз "              | ""           | ""
