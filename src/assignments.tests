@@ -132,6 +132,18 @@ test "however a list is written, it could be just the assignments that it has" {
   expect_meant(chapter => "13{also}{chapter}7{also}{chapter}10", [7, 10, 13])
 }
 
+test "a date in place of the number names no assignment, unless it's in the title" {
+  date = each("08.09.2027", "8-9-2027", "2027-09-08", "2027_09_08", "2027.9.8", "20270908")
+  for series in Series.all {
+    list = [8, 9, 2027].map(number => series.title("{number}")).join("\n")
+    expect match_file(parse(list), Clues.new(series.title(date))) is :unsure(_)
+    expect match_file(parse(series.title(date)), Clues.new(series.title(date))) is :sure(_)
+  }
+
+  expect match_file(parse("дз 8.09"), Clues.new("дз 08.09.2027")) == :sure("дз 8.09")
+  expect match_file(parse("09-08 дз"), Clues.new("2027-09-08 дз")) == :sure("09-08 дз")
+}
+
 test "a higher number after a space may be another assignment" {
   expect matched(each("homework 5 6", "homework №5 №6")) == :unsure(["Homework 5", "Homework 6"])
   expect matched(each("homework 6 5", "homework_6_5")) == :sure("Homework 6")
