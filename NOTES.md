@@ -33,7 +33,8 @@
 - A number has to be exact, and next to its word. A name that's only numbers has to begin a file's
   or a folder's name.
 - A list or a range could be any assignment in it, so it's listed if there's a second: `дз 5, 6`,
-  `дз 5 6`, `дз_5_6`, `дз 5-7`, `дз 5 по 7`, `5-7 вправа`, `вправа 2.1-3`. A date with its year isn't a range.
+  `дз 5 6`, `дз_5_6`, `дз 5-7`, `дз 5 по 7`, `5-7 вправа`, `вправа 2.1-3`.
+- A date with a year of four digits is neither a range nor an assignment's number.
 - A file that fits no assignment is listed too, even if it came with one that does.
 - Hidden files, backups and unfinished downloads are passed over. Empty files, links and files with
   a second hard link are reported and left alone.

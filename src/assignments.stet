@@ -102,7 +102,8 @@ pub fn Clues.new(path: Str) -> Clues {
 // Numbers with no word have to begin the part, or every date and page number would count.
 fn has_phrase(part: [Word], phrase: [Word]) -> Bool {
   for start in 0..=part.size - phrase.size {
-    if every at in 0..phrase.size { phrase[at].is_like(part[start + at]) } { return true }
+    is_there = every at in 0..phrase.size { phrase[at].is_like(part[start + at]) }
+    if is_there and not number_lists.clips_date(part, start, start + phrase.size) { return true }
     if are_numbers(phrase) { break }
   }
 

@@ -160,6 +160,14 @@ pub fn without_dates(all: [Word]) -> List<Word> {
   kept
 }
 
+// Whether `start..end` has just one number of a date, as "дз 7" does in "дз 7.1.2027".
+pub fn clips_date(all: [Word], start: Int, end: Int) -> Bool {
+  require 0 <= start <= end <= all.size
+
+  start < end
+    and (is_date(all[end - 1..].first_items(3)) or is_date(all[..start + 1].last_items(3)))
+}
+
 fn is_date(three: [Word]) -> Bool {
   [first, middle, last] = three else return false
   three.all(word => word.is_number)
