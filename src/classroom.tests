@@ -1,4 +1,5 @@
 // Helpers for tests that run the real main on a simulated machine, whose class is in the folder c.
+import file_details
 import io
 import server/scenarios { main_host, read_file, run_command, write_file }
 
@@ -51,5 +52,13 @@ pub fn move(from: Str, to: Str) {
   main_host().run_function(() => {
     io.make_folders(folder) catch e { panic("can't make the folder: {e}") }
     io.rename(old_path, new_path) catch e { panic("can't rename: {e}") }
+  })
+}
+
+pub fn set_mode(file: Str, mode: Int) {
+  top: Path = "."
+  path = top.inside(file) else panic("a bad path")
+  main_host().run_function(() => {
+    file_details.chmod(path, mode) catch e { panic("can't chmod: {e}") }
   })
 }

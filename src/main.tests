@@ -1,12 +1,11 @@
 // These tests run the real main on a simulated machine. test/ has those that need a real one.
-import file_details
 import io
 import sim
 import server/scenarios {
   check_concurrent, main_host, power_loss, read_file, remove_file, run_command, start_command, wait,
   write_file,
 }
-import ./classroom { files_in, homework, move, open_class, rows_in }
+import ./classroom { files_in, homework, move, open_class, rows_in, set_mode }
 import ./duplicates { Deed }
 import ./model { Event, Model }
 import ./renames { Change, Roll }
@@ -62,6 +61,28 @@ test "a new attempt goes beside the copy that's being marked" with scenarios {
     _ = homework("collect c")
     expect files_in("marking/Essay")
       == ["Ann #1 - essay.txt: first, marked", "Ann #2 - essay.txt: again"]
+  })
+}
+
+test "a late page doesn't join an attempt whose marks are out of sight" with scenarios {
+  in_class(() => {
+    write_file("c/pupils/Ann/essay/1.jpg", "one")
+    _ = homework("collect c")
+    marked = "c/marking/Essay/Ann #1 - 1.jpg"
+    write_file(marked, "one, marked")
+    is_moved = each(true, false)
+    if is_moved {
+      _ = homework("list c")
+      move(marked, "c/elsewhere/1.jpg")
+    } else {
+      set_mode(marked, 0)
+    }
+
+    write_file("c/pupils/Ann/essay/2.jpg", "two")
+    _ = run_command("collect c")
+    if is_moved { move("c/elsewhere/1.jpg", marked) } else { set_mode(marked, 0o644) }
+    _ = homework("return c")
+    expect anns_row() == "Ann resubmitted #1 returned, #2 unmarked"
   })
 }
 
@@ -504,10 +525,7 @@ test "the list is shown even if the disk is full" with scenarios {
 test "work that can't be read isn't called missing" with scenarios {
   in_class(() => {
     write_file("c/pupils/Ann/essay.txt", "first")
-    main_host().run_function(() => {
-      file_details.chmod("c/pupils/Ann/essay.txt", 0) catch e { panic("can't chmod: {e}") }
-    })
-
+    set_mode("c/pupils/Ann/essay.txt", 0)
     outcome = run_command("list c essay")
     expect outcome.exit_code == 1
     expect rows_in(outcome.stdout)
