@@ -48,6 +48,11 @@ pub fn add(edit book: Ledger, pupil: Str, assignment: Str, take page: Page, fold
     if was.pupil != pupil or marks.is_started(was, folder) { book.attempts[at] == was }
   }
 
+  // Nor does one with marks on record, wherever its files are now.
+  claim every at, was in old book.attempts {
+    if was.marked.size + was.comments.size + was.returned.size > 0 { book.attempts[at] == was }
+  }
+
   var last_number = 0
   if book.newest(pupil, assignment) is some(at) {
     if may_join(book.attempts[at], page, folder) { return book.add_page(at, page) }
