@@ -51,6 +51,7 @@
 - A file joins the pupil's newest attempt if it was made within an hour of one of its pages, no page
   there has its name, and the teacher hasn't opened or marked that attempt. Otherwise it starts a
   new one, which has only the new files. Documents are grouped as photographs are.
+- While a file in a marking folder can't be read, no page joins an attempt that's already there.
 - A file that's open for writing is left for later. `collect` and `return` wait three seconds for
   one that has only just changed.
 - If the copy of a pupil's newest attempt is deleted before it's marked, it's made again.

@@ -44,7 +44,9 @@ pub fn take_in(edit visit: Visit, arrival: Arrival, edit report: Report) {
     arrived: file.arrived,
   }
 
-  grouping.add(edit visit.book, pupil, assignment, page, visit.found.marking_files(assignment))
+  folder = visit.found.marking_files(assignment)
+  is_all_read = not visit.found.incomplete.has("marking/{assignment}")
+  grouping.add(edit visit.book, pupil, assignment, page, folder, is_all_read)
 }
 
 pub fn make_copies(edit visit: Visit, edit report: Report) {

@@ -7,7 +7,10 @@ fn page(path: Str, minute: Int) -> Page {
 // Adds Ann's pages, and returns each attempt's number and pages.
 fn grouped(pages: [Page], folder: [Seen] = []) -> Text {
   var book = Ledger.new()
-  for each_page in pages { add(edit book, "Ann", "Essay", each_page, folder) }
+  for each_page in pages {
+    add(edit book, "Ann", "Essay", each_page, folder, is_all_read: true)
+  }
+
   book.attempts.map(one => "#{one.number} {one.pages.map(it => it.path).join(" ")}").join(", ")
 }
 
@@ -31,7 +34,7 @@ test "long names that differ only in the part that's cut don't share a copy" {
 
 test "nothing joins an attempt that the teacher has opened, changed or commented on" {
   var book = Ledger.new()
-  add(edit book, "Ann", "Essay", page("a", 0), [])
+  add(edit book, "Ann", "Essay", page("a", 0), [], is_all_read: true)
   (file, attempts) = each(
     (seen("Ann #1 - a", "a at 0"), 1),
     (seen("Ann #11 - a", "marked"), 1),
@@ -39,7 +42,7 @@ test "nothing joins an attempt that the teacher has opened, changed or commented
     (seen("Ann #1 - a", "marked"), 2),
     (seen("done/Ann #1 comments.txt", "good"), 2),
   )
-  add(edit book, "Ann", "Essay", page("b", 1), [file])
+  add(edit book, "Ann", "Essay", page("b", 1), [file], is_all_read: true)
   expect book.attempts.size == attempts
 }
 
