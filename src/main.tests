@@ -218,6 +218,23 @@ test "marks that are filed away and brought back aren't sent again" with scenari
   })
 }
 
+test "a change back to earlier marks is sent, even if the file has been filed away" with scenarios {
+  in_class(() => {
+    write_file("c/pupils/Ann/essay.txt", "summer")
+    _ = homework("collect c")
+    (on_top, filed) =
+      ("c/marking/Essay/Ann #1 comments.txt", "c/marking/Essay/done/Ann #1 comments.txt")
+    for grade in ["9", "4"] {
+      write_file(on_top, grade)
+      _ = homework("return c")
+    }
+
+    move(on_top, filed)
+    write_file(filed, "9")
+    expect homework("return c") == "returned pupils/Ann/essay (attempt 1, comments 3).txt\n"
+  })
+}
+
 test "marks go back once under a free name, even if there are two copies of them" with scenarios {
   in_class(() => {
     hand_in_and_mark()
