@@ -948,3 +948,38 @@ test "a decision about one copy of a file doesn't make another missing" (deeds: 
   set_time_limit(300s)
   in_class(() => duplicates.expect_none_missing(deeds))
 }
+
+type Grade = Int where 1 <= it <= 3
+type Touch = grade(Grade) | file_or_unfile | give_back
+
+test "a pupil gets each change of their grade once, wherever its file is" (touches: [Touch; 24])
+    with scenarios {
+  set_time_limit(300s)
+  in_class(() => {
+    write_file("c/pupils/Ann/essay.txt", "summer")
+    _ = homework("collect c")
+    var here = "c/marking/Essay/Ann #1 comments.txt"
+    var there = "c/marking/Essay/done/Ann #1 comments.txt"
+    var written = "", last_sent = ""
+    for touch in touches {
+      match touch {
+        :grade(grade) => {
+          written = "{grade}"
+          write_file(here, written)
+        }
+        :file_or_unfile => {
+          move(here, there)
+          swap(edit here, edit there)
+        }
+        :give_back => {
+          before = files_in("pupils")
+          _ = homework("return c")
+          sent = files_in("pupils").filter(file => not before.has(file))
+          expect sent.size == if written == last_sent { 0 } else { 1 }
+          expect sent.all(file => file.ends_with(": {written}"))
+          last_sent = written
+        }
+      }
+    }
+  })
+}
