@@ -21,6 +21,7 @@ pub data Feedback {
   digest: Digest,
   answers: Digest?,  // the page that it's a marked copy of, or none for a comment
   sent: Moment,
+  replaces: Digest? = none,  // the version of this file that was sent before, from any subfolder
 }
 
 // A version of the teacher's copy of a page, whether or not it was returned.

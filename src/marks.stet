@@ -1,6 +1,6 @@
 // Finds what the teacher has done in a marking folder.
 import ./labels
-import ./ledger { Attempt, Ledger }
+import ./ledger { Attempt, Digest, Ledger }
 import ./names
 import ./survey { Seen, Survey }
 
@@ -36,12 +36,23 @@ pub fn is_unsent(attempt: Attempt, file: Seen) -> Bool {
   }
 
   if not is_feedback(attempt, file) { return false }
-  latest = attempt.returned.find_last_where(sent => sent.source == file.path)
-  if latest is some(at) and attempt.returned[at].digest == file.digest { return false }
-
   answers = labels.page_answered(attempt, file.path)?.digest
-  since = attempt.returned[latest else 0..]
-  not since.any(sent => sent.digest == file.digest and sent.answers == answers)
+  at = attempt.returned.find_last_where(sent => {
+    sent.digest == file.digest and (sent.source == file.path or sent.answers == answers)
+  }) else return true
+
+  attempt.returned[at + 1..].any(
+    later => later.source == file.path or later.replaces == file.digest
+  )
+}
+
+// Returns the last version that was sent under this file's name and is no longer among the
+// attempt's `files`.
+pub fn version_replaced(attempt: Attempt, file: Seen, files: [Seen]) -> Digest? {
+  attempt.returned.last_where(sent => {
+    names.file_name(sent.source) == names.file_name(file.path)
+      and not files.any(each => each.digest == sent.digest)
+  })?.digest
 }
 
 pub fn files_of(attempt: Attempt, found: Survey) -> List<Seen> {

@@ -105,6 +105,7 @@ fn send(edit visit: Visit, parcel: Parcel, edit report: Report) {
     if first is none and not page.is_withdrawn { first = path }
   }
 
+  files = marks.files_of(attempt, visit.found)
   for pass in parcel.files {
     file = pass.file
 
@@ -126,7 +127,15 @@ fn send(edit visit: Visit, parcel: Parcel, edit report: Report) {
     })
 
     report.add(:done, "returned pupils/{attempt.pupil}/{path}")
-    feedback = Feedback { source: file.path, path, digest: file.digest, answers, sent: Clock.now() }
+    feedback = Feedback {
+      source: file.path,
+      path,
+      digest: file.digest,
+      answers,
+      sent: Clock.now(),
+      replaces: marks.version_replaced(so_far, file, files),
+    }
+
     visit.book.note_returned(parcel.at, feedback)
   }
 }
