@@ -37,6 +37,8 @@ echo half >&3
 "$PROGRAM" collect class > out 3>&-
 expect_text 'waiting: pupils/Олена/droby.jpg is still arriving'
 expect_text 'left alone: pupils/Тарас/essay.txt is a link'
+"$PROGRAM" place class Дроби pupils/Олена/droby.jpg > out 3>&-
+expect_text 'waiting: pupils/Олена/droby.jpg is still arriving'
 [ "$(ls class/marking/Essay | grep -c Тарас)" = 0 ] || fail "a link was followed"
 echo whole >&3
 exec 3>&-
