@@ -29,6 +29,8 @@ pub fn collect(edit visit: Visit, settle: Duration, edit report: Report) {
 
 // Keeps the original and adds it to an attempt. The caller has to save the ledger.
 pub fn take_in(edit visit: Visit, arrival: Arrival, edit report: Report) {
+  proved require not arrival.file.is_open
+
   Arrival { pupil, assignment, file } = arrival
   {
     if not visit.book.knows(pupil) { visit.class.tag_folder(pupil) }
