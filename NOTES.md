@@ -52,8 +52,8 @@
   there has its name, and the teacher hasn't opened or marked that attempt. Otherwise it starts a
   new one, which has only the new files. Documents are grouped as photographs are.
 - While a file in a marking folder can't be read, no page joins an attempt that's already there.
-- A file that's open for writing is left for later. `collect` and `return` wait three seconds for
-  one that has only just changed.
+- A file that's open for writing is left for later. `collect`, `return` and `place` wait three
+  seconds for one that has only just changed. `place` does nothing until all its files are complete.
 - If the copy of a pupil's newest attempt is deleted before it's marked, it's made again.
 - An attempt's number is skipped if some other file in the marking folder already has that label.
 

@@ -100,6 +100,12 @@ fn list(folder: Path, assignment: Text?, edit report: Report) {
   listing.add_rows(visit, visit.chosen(assignment), edit report)
 }
 
+fn place(folder: Path, assignment: Str, files: [Text], edit report: Report) {
+  visit_patiently(folder, edit report, (edit visit, edit notes) => {
+    placing.place(edit visit, visit.title_of(assignment), files, settle, edit notes)
+  })
+}
+
 // A file may be named as the list shows it, or with the class's folder first, as a shell completes
 // it.
 fn below_class(folder: cli.File, files: [Text]) -> List<Text> {
@@ -114,9 +120,7 @@ fn run(command: Command, edit report: Report) {
     :give_back(folder, assignment) => give_back(folder.path(), assignment, edit report)
     :list(folder, assignment) => list(folder.path(), assignment, edit report)
     :place(folder, assignment, files) => {
-      var visit = Visit.begin(folder.path(), edit report)
-      title = visit.title_of(assignment)
-      placing.place(edit visit, title, below_class(folder, files), edit report)
+      place(folder.path(), assignment, below_class(folder, files), edit report)
     }
     :ignore(folder, files) => {
       var visit = Visit.begin(folder.path(), edit report)

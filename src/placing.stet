@@ -64,8 +64,14 @@ fn Chosen.collected_as(self, visit: Visit) -> List<Text> {
   paths.filter(path => not files.any(file => file.path == path and file.digest == @file.digest))
 }
 
-pub fn place(edit visit: Visit, title: Str, paths: [Text], edit report: Report) {
+// Places none of the files if one has changed in the last `settle`, so it can just be run again.
+pub fn place(edit visit: Visit, title: Str, paths: [Text], settle: Duration, edit report: Report) {
   chosen = choose(visit, paths)
+  if chosen.first_where(each => not each.file.is_settled(settle)) is some(busy) {
+    path = "pupils/{busy.pupil}/{busy.file.path}"
+    return report.add(:waiting, "{path} is still arriving, so nothing was placed")
+  }
+
   for each in chosen {
     collected_as = each.collected_as(visit)
     if not each.is_in(visit, title) {
