@@ -190,6 +190,20 @@ test "a page that isn't the pupil's own isn't put back in their folder" with sce
   })
 }
 
+test "pages that the pupil calls an attempt keep their own names when they're returned"
+    with scenarios {
+  in_class(() => {
+    for page in [1, 2] {
+      write_file("c/pupils/Ann/essay (attempt 1) page {page}.jpg", "{page}")
+    }
+
+    _ = homework("collect c")
+    write_file("c/marking/Essay/Ann #1 - essay (attempt 1) page 2.jpg", "2, marked")
+    expect homework("return c")
+      == "returned pupils/Ann/essay (attempt 1) page 2 (attempt 1, marked).jpg\n"
+  })
+}
+
 test "a pupil's corrections to a marked file are kept, and are a new attempt" with scenarios {
   in_class(() => {
     hand_in_and_mark()
