@@ -16,3 +16,19 @@ test "a returned file is named after its page, and its name always fits" {
   long = returned_path("{"я".repeat(125)}.jpg", 1, "marked", ".jpg")
   expect long.size <= 255 and long.ends_with("я (attempt 1, marked).jpg")
 }
+
+test "a returned file keeps all that the pupil put in its page's name" {
+  start = each(
+    "essay",
+    "essay (attempt 2)",
+    "essay (attempt two, neat)",
+    "essay (attempt 1, marked) fixed",
+  )
+  stem = "{start}{each("", " page 1", " (1)")}"
+  returned = returned_path("{stem}.jpg", 1, each("marked", "voice (2)"), ".jpg")
+  expect returned.starts_with("{stem} (attempt 1, ") and is_returned(returned)
+
+  // Only the program's own part is replaced when it comes round again.
+  expect returned_path(returned, 2, "marked", ".jpg") == "{stem} (attempt 2, marked).jpg"
+  expect is_returned("{stem}.jpg") == start.contains("marked")
+}
