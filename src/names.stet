@@ -46,11 +46,28 @@ pub fn fitted(start: Str, ending: Str) -> Text {
 
 const returned_tag = " (attempt "
 
-pub fn is_returned(path: Str) -> Bool { file_name(path).contains(returned_tag) }
+// Returns where the last tag such as " (attempt 2, " begins. A pupil may write "(attempt 2)" too.
+fn find_tag(name: Str) -> Int? {
+  for at in reverse 0..name.size {
+    rest = name.bytes[at..].strip_prefix(returned_tag) else continue
+    (number, some(_)) = rest.cut_bytes(", ") else continue
+    if number.to_u64() is not none { return at }
+  }
+
+  none
+}
+
+pub fn is_returned(path: Str) -> Bool { find_tag(file_name(path)) is not none }
+
+// Takes off the tag of an earlier return, unless the pupil has added to the name after it.
+fn without_tag(stem: Str) -> Str {
+  at = find_tag(stem) else return stem
+  if stem.ends_with(")") and not stem[at..].contains(") ") { stem[..at] } else { stem }
+}
 
 // Returns a path such as "дроби/1 (attempt 2, marked).pdf", which sorts next to the page at
 // `beside`.
 pub fn returned_path(beside: Str, attempt: Int, note: Str, ending: Str) -> Text {
-  (stem, _) = without_extension(file_name(beside)).cut_text(returned_tag)
+  stem = without_tag(without_extension(file_name(beside)))
   "{folder_prefix(beside)}{fitted(stem, "{returned_tag}{attempt}, {note}){ending}")}"
 }
