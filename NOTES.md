@@ -1,11 +1,24 @@
 # Notes
 
 ## Open questions
+- **Should the teacher approve marks before they go?** They go without asking, so "Save as" onto
+  another pupil's label sends one pupil's page to the other. README.md lists such slips. The
+  alternative is to show each file and its pupil first, which would end `watch`'s returns.
+- **Should marks on a page that turns out to be someone else's be sent?** They are, even if the page
+  has been ignored or another pupil has it too, since two pupils may hand in the same thing. So the
+  teacher has to delete the marked copy of a sibling's page that came from the wrong folder.
+- **Can one file count for two assignments?** Placing it in the second takes it off the first, which
+  then says "missing". Likewise `дз 5-6` stays with дз 5 if дз 6 is only listed afterwards, and a
+  placed file doesn't follow its assignment to a new title.
+- **Is going back to an earlier version a new attempt?** It isn't, so the teacher's newest attempt is
+  then one that the pupil has taken back.
+- **Should a pupil's folder have limits?** It has none. A huge file is copied twice, and folders that
+  are nested 3,000 deep make every run take a minute and a half.
 - **Should a longer name win?** With the assignments "Fractions" and "Decimal fractions", the file
   `decimal fractions.jpg` fits both. It's listed for the teacher, since the spec forbids a guess.
 - **Is the 6 of `дз 5 (6)` or `дз 5.6` a page or an assignment?** It's taken for a page. So is a lower
   number after a dash or a space, as in `дз 6-2`, and one after a word that isn't known to join
-  numbers, as in `дз 5 стор 6`.
+  numbers, as in `дз 5 стор 6`. A date with a short year or none, as in `дз 05.01`, is read as дз 5.
 - **How far apart can the pages of one attempt be?** The spec doesn't say. An hour is used.
 - **Which language should the program speak?** Names can be in any language, but its own words,
   such as "marked" in a returned file's name, are in English, as the spec is.
@@ -62,10 +75,11 @@
 - Nothing of an attempt goes back while one of its files is open for writing, or has the lock file
   of LibreOffice, Vim, Kate or Emacs beside it.
 - A copy that's marked again goes back as "marked 2", and so on, as does a change back to an
-  earlier version. Moving it within its marking folder sends nothing. Comments go beside the first page
-  that still counts.
+  earlier version. Moving it within its marking folder sends nothing. Comments go beside the first
+  page that still counts.
 - A page that's gone from the pupil's folder is put back with the feedback, unless the teacher has
   ignored it or placed it elsewhere, or another pupil has the same bytes.
+  If a file or a link has taken its folder's place, the feedback waits, and that's reported.
 - A returned file that the pupil changes is new work.
 - A file with the bytes of another attempt's page or marked copy, in any version that a run has seen,
   is held until it's moved back. So is a file that was moved here from another attempt. If two
