@@ -1,29 +1,12 @@
 # Notes
 
 ## Open questions
-- **Should the teacher approve marks before they go?** They go without asking, so "Save as" onto
-  another pupil's label sends one pupil's page to the other. README.md lists such slips. The
-  alternative is to show each file and its pupil first, which would end `watch`'s returns.
 - **Should marks on a page that turns out to be someone else's be sent?** They are, even if the page
   has been ignored or another pupil has it too, since two pupils may hand in the same thing. So the
   teacher has to delete the marked copy of a sibling's page that came from the wrong folder.
 - **Can one file count for two assignments?** Placing it in the second takes it off the first, which
-  then says "missing". Likewise `дз 5-6` stays with дз 5 if дз 6 is only listed afterwards, and a
-  placed file doesn't follow its assignment to a new title.
-- **Is going back to an earlier version a new attempt?** It isn't, so the teacher's newest attempt is
-  then one that the pupil has taken back.
-- **Should a pupil's folder have limits?** It has none. A huge file is copied twice, and folders that
-  are nested 3,000 deep make every run take a minute and a half.
-- **Should a longer name win?** With the assignments "Fractions" and "Decimal fractions", the file
-  `decimal fractions.jpg` fits both. It's listed for the teacher, since the spec forbids a guess.
-- **Is the 6 of `дз 5 (6)` or `дз 5.6` a page or an assignment?** It's taken for a page. So is a lower
-  number after a dash or a space, as in `дз 6-2`, and one after a word that isn't known to join
-  numbers, as in `дз 5 стор 6`. A date with a short year or none, as in `дз 05.01`, is read as дз 5.
-- **How far apart can the pages of one attempt be?** The spec doesn't say. An hour is used.
-- **Which language should the program speak?** Names can be in any language, but its own words,
-  such as "marked" in a returned file's name, are in English, as the spec is.
-- **Should an attempt that replaces one page include the others?** It has only the new files, and
-  the earlier attempt is beside it in the marking folder.
+  then says "missing". Likewise `дз 5-6` stays with дз 5 if дз 6 is only listed afterwards.
+- **Is `дз 05.01` a date?** With a short year or none, it's read as дз 5.
 
 ## Rules that must always hold
 1. One pupil's work or feedback never reaches another's folder.
@@ -43,22 +26,28 @@
   of one of the other names, in any order. What's in the file doesn't count.
 - Case, accents and the alphabet don't matter. A word of five letters may have one slip, and one of
   ten may have two.
+- A longer name doesn't win. With "Fractions" and "Decimal fractions", `decimal fractions.jpg` is
+  listed.
 - A number has to be exact, and next to its word. A name that's only numbers has to begin a file's
   or a folder's name.
 - A list or a range could be any assignment in it, so it's listed if there's a second: `дз 5, 6`,
   `дз 5 6`, `дз_5_6`, `дз 5-7`, `дз 5 по 7`, `5-7 вправа`, `вправа 2.1-3`.
+- The 6 of `дз 5 (6)` or `дз 5.6` is a page. So is a lower number after a dash or a space, as in
+  `дз 6-2`, and one after a word that isn't known to join numbers, as in `дз 5 стор 6`.
 - A date with a year of four digits is neither a range nor an assignment's number.
 - A file that fits no assignment is listed too, even if it came with one that does.
 - Hidden files, backups and unfinished downloads are passed over. Empty files, links and files with
   a second hard link are reported and left alone.
 - Bytes that a pupil has already handed in for an assignment aren't a new attempt, under any name.
+  So going back to an earlier version isn't one.
 - Placing a file that was collected elsewhere, or ignoring it, takes it off that assignment's list.
   Its old copy stays. A folder stands for the files in it that have to be placed.
 - A placement is for that file as it is. A new version of it is matched afresh, and a second file
   with its bytes still counts where it was collected. One that's named for an assignment which those
   bytes were taken off is listed to be placed.
-- An assignment is its title. Under a new title, the work that fits it is collected again. One that's
-  taken out of assignments.txt stays in the list while it has work to mark or return.
+- An assignment is its title. Under a new title, the work that fits it is collected again, and
+  placements don't follow. One that's taken out of assignments.txt stays in the list while it has
+  work to mark or return.
 
 ### Attempts
 - A file joins the pupil's newest attempt if it was made within an hour of one of its pages, no page
@@ -71,6 +60,8 @@
 - An attempt's number is skipped if some other file in the marking folder already has that label.
 
 ### Returning
+- Marks go without the teacher's approval.
+- The program's own words, such as "marked" in a returned file's name, are in English.
 - Subfolders of a marking folder count as part of it.
 - Nothing of an attempt goes back while one of its files is open for writing, or has the lock file
   of LibreOffice, Vim, Kate or Emacs beside it.
@@ -106,3 +97,5 @@
 - A name can't be confirmed while another folder has its hidden file. Nor can a name that has
   attempts, for a folder that has another name's. Removing that file says they're the same pupil.
 - A subfolder that has another pupil's hidden file is reported, and its files count as unread.
+- A pupil's folder has no limits. A huge file is copied twice, and folders that are nested 3,000 deep
+  make every run take a minute and a half.
