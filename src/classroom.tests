@@ -62,3 +62,10 @@ pub fn set_mode(file: Str, mode: Int) {
     file_details.chmod(path, mode) catch e { panic("can't chmod: {e}") }
   })
 }
+
+// Returns a pupil's standing in one assignment, such as "being marked".
+pub fn standing_of(pupil: Str, title: Str) -> Text {
+  list = homework("list c '{title}'")
+  row = list.lines().filter_map(line => line.strip_prefix("  {pupil} ")).first() else "none"
+  row.trim().cut_text("  ").0
+}

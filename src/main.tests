@@ -5,7 +5,7 @@ import server/scenarios {
   check_concurrent, main_host, power_loss, read_file, remove_file, run_command, start_command, wait,
   write_file,
 }
-import ./classroom { files_in, homework, move, open_class, rows_in, set_mode }
+import ./classroom { files_in, homework, move, open_class, rows_in, set_mode, standing_of }
 import ./duplicates { Deed }
 import ./model { Event, Model }
 import ./renames { Change, Roll }
@@ -14,6 +14,14 @@ import ./slips { Desk, Slip }
 fn in_class(story: fn()) {
   scenarios.run(main, autostart: false, () => {
     open_class()
+    story()
+  })
+}
+
+// The same class, with assignments that have numbers.
+fn in_numbered_class(story: fn()) {
+  in_class(() => {
+    write_file("c/assignments.txt", "дз 5\nдз 6\n")
     story()
   })
 }
@@ -187,6 +195,87 @@ test "a page that isn't the pupil's own isn't put back in their folder" with sce
       "2 (attempt 1, marked).jpg: two, marked",
       "2.jpg: two",
     ]
+  })
+}
+
+const anns_copy = "marking/дз 5/Ann #1 - дз 5.jpg"
+const anns_comments = "marking/дз 5/Ann #1 comments.txt"
+
+// Ann has one photo, which the teacher marks and comments on.
+fn mark_anns_photo() {
+  write_file("c/pupils/Ann/дз 5.jpg", "photo")
+  _ = homework("collect c")
+  write_file("c/{anns_copy}", "photo, 7")
+  write_file("c/{anns_comments}", "See me")
+}
+
+const copy_of_b = "marking/дз 5/Ann #1 - дз 5 b.jpg"
+
+// Ann has the pages a and b. The teacher marks both, writes a comment and ignores b.
+fn mark_two_and_ignore_one() {
+  for page in ["a", "b"] { write_file("c/pupils/Ann/дз 5 {page}.jpg", page) }
+  _ = homework("collect c")
+  for page in ["a", "b"] {
+    write_file("c/marking/дз 5/Ann #1 - дз 5 {page}.jpg", "{page}, 7")
+  }
+
+  write_file("c/{anns_comments}", "See me")
+  _ = homework("ignore c 'pupils/Ann/дз 5 b.jpg'")
+}
+
+test "marks on an ignored page are held, and the rest of its attempt goes back" with scenarios {
+  in_numbered_class(() => {
+    mark_two_and_ignore_one()
+    why = "is held, since you've ignored pupils/Ann/дз 5 b.jpg"
+    expect homework("return c") == """
+      returned pupils/Ann/дз 5 a (attempt 1, marked).jpg
+      returned pupils/Ann/дз 5 a (attempt 1, comments).txt
+      left alone: {copy_of_b} {why}. Delete this file, or use `homework place` on that page
+
+      """
+    expect standing_of("Ann", "дз 5") == "being marked"
+
+    remove_file("c/{copy_of_b}")
+    expect homework("return c") == "" and read_file("c/{copy_of_b}") is none
+    expect standing_of("Ann", "дз 5") == "returned"
+  })
+}
+
+test "all feedback on an ignored attempt is held until its page is placed" with scenarios {
+  in_numbered_class(() => {
+    mark_anns_photo()
+    for command in ["ignore c 'pupils/Ann/дз 5.jpg'", "return c"] {
+      expect homework(command).count("is held, since you've ignored") == 2
+    }
+
+    for (file, change) in [(anns_copy, "photo, 8"), (anns_comments, "Good")] {
+      expect run_command("release c '{file}'").exit_code == 1
+      write_file("c/{file}", change)
+      expect run_command("release c '{file}'").exit_code == 1
+    }
+
+    _ = homework("return c")
+    expect files_in("pupils") == ["Ann/дз 5.jpg: photo"]
+
+    expect not homework("place c 'дз {each(5, 6)}' 'pupils/Ann/дз 5.jpg'").contains("held")
+    for _ in 0..2 { _ = homework("return c") }
+    expect files_in("pupils") == [
+      "Ann/дз 5 (attempt 1, comments).txt: Good",
+      "Ann/дз 5 (attempt 1, marked).jpg: photo, 8",
+      "Ann/дз 5.jpg: photo",
+    ]
+  })
+}
+
+test "marks on a page that's placed elsewhere go back, unless it's then ignored" with scenarios {
+  in_numbered_class(() => {
+    mark_anns_photo()
+    path = each("c/pupils/Ann/дз 5.jpg", "c/pupils/Ann/moved.jpg")
+    move("c/pupils/Ann/дз 5.jpg", path)
+    _ = homework("place c 'дз 6' '{path}'")
+    is_ignored = each(false, true)
+    if is_ignored { _ = homework("ignore c '{path}'") }
+    expect homework("return c").count("returned") == if is_ignored { 0 } else { 2 }
   })
 }
 
