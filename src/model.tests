@@ -195,12 +195,17 @@ fn Model.may_join(self, at: Int, work: Work) -> Bool {
 
 fn Model.is_open(self, at: Int) -> Bool { @sheets.any(it => it.attempt == at and it.is_open) }
 
+fn Model.is_held(self, sheet: Sheet) -> Bool {
+  pages = @attempts[sheet.attempt].pages.filter(it => sheet.page is none or sheet.page == it.text)
+  sheet.unsent is not none and not pages.any(page => @counts_for.has(page.text))
+}
+
 fn Model.give_back(edit self, only: Topic?) {
   for at, sheet in copy @sheets {
     text = sheet.unsent else continue
     attempt = @attempts[sheet.attempt]
     if only is some(topic) and topic != attempt.topic { continue }
-    if @unconfirmed.has(attempt.pupil) or @is_open(sheet.attempt) { continue }
+    if @unconfirmed.has(attempt.pupil) or @is_open(sheet.attempt) or @is_held(sheet) { continue }
     @deliveries.push(Delivery { sheet, text, sent: @now })
     @sheets[at].unsent = none
   }
@@ -247,6 +252,10 @@ fn Model.row(self, pupil: Pupil, topic: Topic) -> Text? {
   if uncollected is not none { details.push("new work not collected yet") }
   if has_doubtful or (has_nothing and new.any(work => work.upload is :nameless)) {
     details.push("has files to place")
+  }
+
+  if @sheets.any(sheet => attempts.has(sheet.attempt) and @is_held(sheet)) {
+    details.push("has files held back")
   }
 
   "{"{topic.title}: {pupil.folder} {standing} {details.join(", ")}".trim()}"

@@ -1,7 +1,7 @@
 // Catches the teacher's slips that would send one pupil's file to another, or beside the wrong
 // attempt, such as a page that was pasted or saved under the wrong label.
 import ./labels
-import ./ledger { Attempt, Digest, Ledger }
+import ./ledger { Attempt, Digest, Ledger, Page }
 import ./names
 import ./owners { Owners }
 import ./survey { Seen }
@@ -55,6 +55,18 @@ pub fn Held.record(self, edit book: Ledger) {
   suspects.add(edit book, book.attempts[@at], @file, other)
 }
 
+// Whether the file is the teacher's copy of this page, by its name or by the ledger.
+spec fn is_copy_of(attempt: Attempt, page: Page, file: Seen) -> Bool {
+  labels.page_answered(attempt, file.path) == page
+    or owners.is_on_record(attempt, page.digest, file.digest)
+}
+
+spec fn counts_nowhere(book: Ledger, pupil: Str, page: Page) -> Bool {
+  page.is_withdrawn and every attempt in book.attempts {
+    attempt.pupil != pupil or attempt.pages.all(it => it.digest != page.digest or it.is_withdrawn)
+  }
+}
+
 pub fn clear(book: Ledger, known: Owners, attempt: Attempt, file: Seen) -> Verdict {
   proved require known.covers(book)
   proved require names.file_name(file.path).starts_with(labels.label_of(attempt))
@@ -97,6 +109,14 @@ pub fn clear(book: Ledger, known: Owners, attempt: Attempt, file: Seen) -> Verdi
   // A file that's on record as held isn't cleared, whatever its bytes are now.
   claim if result is :cleared(_) {
     book.suspects.all(each => each.assignment != attempt.assignment or each.path != file.path)
+  }
+
+  // Marks on an ignored page aren't cleared, and nor is anything for an attempt with no other page.
+  claim every page in attempt.pages {
+    if result is :cleared(_) and counts_nowhere(book, attempt.pupil, page) {
+      not is_copy_of(attempt, page, file)
+        and any other in attempt.pages { not counts_nowhere(book, attempt.pupil, other) }
+    }
   }
 
   if other_owner(book, known, attempt, file) is some(other) { return :doubted(:may_be_for(other)) }
