@@ -1,9 +1,6 @@
 # Notes
 
 ## Open questions
-- **Should marks on a page that turns out to be someone else's be sent?** They are, even if the page
-  has been ignored or another pupil has it too, since two pupils may hand in the same thing. So the
-  teacher has to delete the marked copy of a sibling's page that came from the wrong folder.
 - **Can one file count for two assignments?** Placing it in the second takes it off the first, which
   then says "missing". Likewise `дз 5-6` stays with дз 5 if дз 6 is only listed afterwards.
 - **Is `дз 05.01` a date?** With a short year or none, it's read as дз 5.
@@ -18,6 +15,8 @@
 5. No work and no feedback is lost or delivered twice, even if the power fails halfway.
 6. The list tells the truth: it never calls work missing that was handed in under the assignment's
    name, or returned while some of my marks are still waiting.
+7. A page that I've ignored never goes back to that pupil, marked or unmarked, unless I place it
+   again.
 
 ## Other rules
 
@@ -44,7 +43,7 @@
   Its old copy stays. A folder stands for the files in it that have to be placed.
 - A placement is for that file as it is. A new version of it is matched afresh, and a second file
   with its bytes still counts where it was collected. One that's named for an assignment which those
-  bytes were taken off is listed to be placed.
+  bytes were taken off, or for any if they've been ignored and count nowhere, is listed to be placed.
 - An assignment is its title. Under a new title, the work that fits it is collected again, and
   placements don't follow. One that's taken out of assignments.txt stays in the list while it has
   work to mark or return.
@@ -79,6 +78,10 @@
   it gone. It can't be released unchanged. The file that a paste came from only needs the change.
 - A file that's named more like a page of the pupil's other assignment than like any here is held
   until it's moved or renamed.
+- Marks on an ignored page are held. If every page of an attempt is ignored, so is all feedback under
+  its label. Placing the page in any assignment ends this hold, and `release` doesn't. Marks on a
+  page that was only placed elsewhere go back.
+- Each report of a held file says why, and what to do. Deleting the file ends it.
 - Every command but `init` and `confirm` records what it sees in the marking folders, even `list`.
   Apart from `release`, they report all that's held.
 

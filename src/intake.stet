@@ -87,8 +87,9 @@ fn judge(path: Str, earlier: [Sighting], listed: [Assignment]) -> Verdict {
   match match_path(path, listed) {
     :sure(title) if has_it(title, counted) => :nothing_new
 
-    // The teacher took these bytes off the assignment, but that was about another file.
+    // The teacher took these bytes off this assignment, or off all, but under another name.
     :sure(title) if has_it(title, earlier) => :ask([title])
+    :sure(title) if counted.is_empty() and not earlier.is_empty() => :ask([title])
     :sure(title) => :collect(title)
     :unsure(titles) => {
       is_known = not earlier.is_empty() and titles.all(title => has_it(title, counted))

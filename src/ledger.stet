@@ -12,6 +12,7 @@ pub data Page {
   arrived: Moment,             // by ours
   is_copied: Bool = false,     // it has been in the marking folder
   is_withdrawn: Bool = false,  // the teacher has said that it isn't for this assignment
+  is_ignored: Bool = false,    // or for any other. Ask `Ledger.is_ignored`
 }
 
 // A file of the teacher's that has been returned.
@@ -36,17 +37,27 @@ pub data Attempt {
   number: Int,  // counts this pupil's attempts at this assignment
   pages: List<Page>,
   returned: List<Feedback> = [],
-  announced: List<Digest> = [],     // all the feedback that may have reached the pupil
-  held: Map<Digest, Text> = Map(),  // feedback that was held back, and whose it may be
-  marked: List<Marked> = [],        // every marked copy that a run has seen
-  comments: List<Digest> = [],      // the other feedback that the last run found unsent
-  sheets: List<Sheet> = [],         // its files as the last run left them
+  announced: List<Digest> = [],         // all the feedback that may have reached the pupil
+  held: Map<Digest, Text> = Map(),      // feedback that was held back, and whose it may be
+  marked: List<Marked> = [],            // every marked copy that a run has seen
+  comments: List<Digest> = [],          // the other feedback that the last run found unsent
+  sheets: List<Sheet> = [],             // its files as the last run left them
+  withheld: Map<Text, Digest> = Map(),  // the page that each file was held for, by its path
 }
 
 pub data AttemptId { pupil: Text, assignment: Text, number: Int }
 
 pub fn Attempt.id(self) -> AttemptId {
   AttemptId { pupil: @pupil, assignment: @assignment, number: @number }
+}
+
+pub fn Attempt.counts(self, digest: Digest) -> Bool {
+  @pages.any(page => page.digest == digest and not page.is_withdrawn)
+}
+
+// Returns the page that the last run took this file for a copy of.
+pub fn Attempt.page_of_sheet(self, identity: Text?) -> Digest? {
+  @sheets.first_where(sheet => sheet.identity == identity)?.answers
 }
 
 // A file in a marking folder that was held back, as the last run left it.
@@ -122,6 +133,17 @@ pub fn Ledger.announce(edit self, at: Int, digest: Digest) {
 
 pub fn Ledger.knows(self, pupil: Str) -> Bool { @attempts.any(attempt => attempt.pupil == pupil) }
 
+// Returns every page that was collected from a pupil.
+pub fn Ledger.pages_of(self, pupil: Str) -> List<Page> {
+  @attempts.flat_map(attempt => if attempt.pupil == pupil { attempt.pages } else { [] })
+}
+
+// An older ledger only says that a page was withdrawn. It was ignored if it counts nowhere else.
+pub fn Ledger.is_ignored(self, pupil: Str, page: Page) -> Bool {
+  if page.is_ignored { return true }
+  page.is_withdrawn and not @attempts.any(it => it.pupil == pupil and it.counts(page.digest))
+}
+
 // Makes the file count for this assignment, and withdraws it from the others, where it was
 // collected under one of `paths`.
 pub fn Ledger.decide(edit self, take decision: Decision, paths: [Text], assignment: Text?) {
@@ -131,8 +153,10 @@ pub fn Ledger.decide(edit self, take decision: Decision, paths: [Text], assignme
       if page.digest != decision.digest { continue }
       if assignment == attempt.assignment {
         page.is_withdrawn = false
+        page.is_ignored = false
       } else if paths.has(page.path) {
         page.is_withdrawn = true
+        page.is_ignored = assignment is none
       }
     }
   }
@@ -156,6 +180,15 @@ pub fn Ledger.set_sheets(edit self, at: Int, take sheets: List<Sheet>) {
 
 pub fn Ledger.hold(edit self, at: Int, digest: Digest, other_pupil: Str) {
   @attempts[at].held[digest] = other_pupil
+}
+
+pub fn Ledger.withhold(edit self, at: Int, path: Str, page: Digest) {
+  @attempts[at].withheld[path] = page
+}
+
+// Forgets the withheld files that aren't among `paths`.
+pub fn Ledger.keep_withheld(edit self, at: Int, paths: [Text]) {
+  @attempts[at].withheld.retain((path, _) => paths.has(path))
 }
 
 pub fn Ledger.suspect_at(self, assignment: Str, path: Str) -> read Suspect? {

@@ -241,6 +241,31 @@ test "marks on an ignored page are held, and the rest of its attempt goes back" 
   })
 }
 
+test "an ignored page stays held when its marked copy is renamed and changed" with scenarios {
+  in_numbered_class(() => {
+    mark_two_and_ignore_one()
+    var path = "c/{copy_of_b}"
+    for grade, name in [each("Ann #1 more.jpg", "Ann #1 - дз 5 a.jpg"), "done/Ann #1.jpg"] {
+      move(path, "c/marking/дз 5/{name}")
+      path = "c/marking/дз 5/{name}"
+      _ = homework("return c")
+      write_file(path, "b, {grade}")
+      expect run_command("release c '{path}'").exit_code == 1
+      _ = homework("return c")
+    }
+
+    expect not files_in("pupils").any(file => file.contains(": b, "))
+  })
+}
+
+test "an ignored page that's renamed for another assignment has to be placed" with scenarios {
+  in_numbered_class(() => {
+    mark_two_and_ignore_one()
+    move("c/pupils/Ann/дз 5 b.jpg", "c/pupils/Ann/дз 6.jpg")
+    expect homework("collect c").starts_with("to place: pupils/Ann/дз 6.jpg (could be дз 6)")
+  })
+}
+
 test "all feedback on an ignored attempt is held until its page is placed" with scenarios {
   in_numbered_class(() => {
     mark_anns_photo()

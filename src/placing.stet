@@ -6,6 +6,7 @@ import ./ledger { Decision }
 import ./report { Report }
 import ./survey { Seen }
 import ./visit { Visit }
+import ./whereabouts
 
 data Chosen { pupil: Text, file: Seen }
 
@@ -49,19 +50,8 @@ fn Chosen.decision(self) -> Decision {
   Decision { pupil: @pupil, path: @file.path, digest: @file.digest }
 }
 
-// Returns the paths that this very file was collected under, since it may have been moved. The same
-// bytes in a second file may be work for something else.
 fn Chosen.collected_as(self, visit: Visit) -> List<Text> {
-  paths = visit.book.attempts
-    .filter(attempt => attempt.pupil == @pupil)
-    .flat_map(
-      attempt => attempt.pages.filter(it => it.digest == @file.digest and not it.is_withdrawn)
-    )
-    .map(page => page.path)
-  if paths.has(@file.path) { return [@file.path] }
-
-  files = visit.found.pupils[@pupil]
-  paths.filter(path => not files.any(file => file.path == path and file.digest == @file.digest))
+  whereabouts.collected_as(visit.book, @pupil, @file, visit.found.pupil_files(@pupil))
 }
 
 // Places none of the files if one has changed in the last `settle`, so it can just be run again.
@@ -83,6 +73,7 @@ pub fn place(edit visit: Visit, title: Str, paths: [Text], settle: Duration, edi
     if each.is_in(visit, title) { visit.book.decide(each.decision(), collected_as, "{title}") }
   }
 
+  visit.update_holds(edit report)
   visit.save()
   collecting.make_copies(edit visit, edit report)
 }
@@ -93,6 +84,7 @@ pub fn ignore(edit visit: Visit, paths: [Text], edit report: Report) {
     visit.book.decide(each.decision(), each.collected_as(visit), none)
   }
 
+  visit.update_holds(edit report)
   visit.save()
   for each in chosen {
     report.add(:done, "ignored pupils/{each.pupil}/{each.file.path}")

@@ -4,8 +4,9 @@ import ./labels
 import ./ledger { Attempt, Digest, Ledger, Page }
 import ./names
 import ./owners { Owners }
-import ./survey { Seen }
+import ./survey { Seen, Survey }
 import ./suspects
+import ./withholding { Withheld }
 
 // A file in this assignment's marking folder that may go to this pupil. Only `clear` makes one, and
 // feedback can't be sent without it.
@@ -19,6 +20,7 @@ pub type Doubt =
   | may_be_for(pupil: Text)  // who may be the same pupil, at another attempt
   | named_for(assignment: Text)
   | was_held(pupil: Text)  // it may have been theirs, and has been changed since
+  | withheld(Withheld)
 
 pub type Verdict = cleared(Cleared) | doubted(Doubt)
 
@@ -31,7 +33,7 @@ pub fn Held.path(self, book: Ledger) -> Text {
 
 const way_out = "Move it back, or change it and use `homework release`"
 
-pub fn Held.description(self, book: Ledger) -> Text {
+pub fn Held.description(self, book: Ledger, found: Survey) -> Text {
   attempt = book.attempts[@at]
   reason = match @doubt {
     :may_be_for(pupil) if pupil == attempt.pupil => {
@@ -43,6 +45,7 @@ pub fn Held.description(self, book: Ledger) -> Text {
       "has changed, but still may be {whose}. If it's in the right place, use `homework release`"
     }
     :named_for(title) => "is named after a page of {title}, so move it there or rename it"
+    :withheld(why) => why.description(found, attempt.pupil)
   }
 
   "{@path(book)} {reason}"
@@ -50,6 +53,7 @@ pub fn Held.description(self, book: Ledger) -> Text {
 
 // A doubt about the bytes has to outlast what caused it. One about the name ends with the name.
 pub fn Held.record(self, edit book: Ledger) {
+  if @doubt is :withheld(why) and why.is_copy { book.withhold(@at, @file.path, why.page.digest) }
   :may_be_for(other) = @doubt else return
   book.hold(@at, @file.digest, other)
   suspects.add(edit book, book.attempts[@at], @file, other)
@@ -61,10 +65,11 @@ spec fn is_copy_of(attempt: Attempt, page: Page, file: Seen) -> Bool {
     or owners.is_on_record(attempt, page.digest, file.digest)
 }
 
-spec fn counts_nowhere(book: Ledger, pupil: Str, page: Page) -> Bool {
-  page.is_withdrawn and every attempt in book.attempts {
-    attempt.pupil != pupil or attempt.pages.all(it => it.digest != page.digest or it.is_withdrawn)
-  }
+spec fn was_ignored(book: Ledger, pupil: Str, page: Page) -> Bool {
+  page.is_ignored
+    or (page.is_withdrawn and every attempt in book.attempts {
+      attempt.pupil != pupil or attempt.pages.all(it => it.digest != page.digest or it.is_withdrawn)
+    })
 }
 
 pub fn clear(book: Ledger, known: Owners, attempt: Attempt, file: Seen) -> Verdict {
@@ -113,9 +118,9 @@ pub fn clear(book: Ledger, known: Owners, attempt: Attempt, file: Seen) -> Verdi
 
   // Marks on an ignored page aren't cleared, and nor is anything for an attempt with no other page.
   claim every page in attempt.pages {
-    if result is :cleared(_) and counts_nowhere(book, attempt.pupil, page) {
+    if result is :cleared(_) and was_ignored(book, attempt.pupil, page) {
       not is_copy_of(attempt, page, file)
-        and any other in attempt.pages { not counts_nowhere(book, attempt.pupil, other) }
+        and any other in attempt.pages { not was_ignored(book, attempt.pupil, other) }
     }
   }
 
@@ -125,6 +130,7 @@ pub fn clear(book: Ledger, known: Owners, attempt: Attempt, file: Seen) -> Verdi
     return :doubted(:was_held(suspect.pupil))
   }
 
+  if withholding.judge(book, known, attempt, file) is some(why) { return :doubted(:withheld(why)) }
   :cleared(Cleared { pupil: attempt.pupil, assignment: attempt.assignment, file })
 }
 

@@ -9,6 +9,7 @@ pub table Kind | prefix: Str {
   to_place     | "to place: "
   waiting      | "waiting: "
   left_alone   | "left alone: "
+  held         | "left alone: "
   failed       | "failed: "
 }
 
@@ -29,6 +30,8 @@ pub fn Report.add_failure(edit self, take failure: io.Error) {
 pub fn Report.has(self, kind: Kind) -> Bool { @notes.any(note => note.kind == kind) }
 
 pub fn Report.keep_only(edit self, kind: Kind) { @notes.retain(note => note.kind == kind) }
+
+pub fn Report.remove(edit self, kind: Kind) { @notes.retain(note => note.kind != kind) }
 
 // Pupils choose their files' names, which mustn't be able to control the teacher's terminal.
 pub fn Note.line(self) -> Text { "{@kind.prefix}{printf.replace_control_chars(@text)}" }

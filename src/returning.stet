@@ -10,6 +10,7 @@ import ./privacy { Cleared, Held }
 import ./report { Report }
 import ./survey { Seen }
 import ./visit { Visit }
+import ./whereabouts
 
 // The files to send for the attempt at this position in the ledger.
 data Parcel { at: Int, files: List<Cleared> }
@@ -105,6 +106,9 @@ fn send(edit visit: Visit, parcel: Parcel, edit report: Report) {
     if first is none and not page.is_withdrawn { first = path }
   }
 
+  // A comment goes beside the first page that still counts, or else one that isn't ignored.
+  fallback = attempt.pages.first_where(page => not visit.book.is_ignored(attempt.pupil, page))
+    else panic("nothing is cleared if every page is ignored")
   files = marks.files_of(attempt, visit.found)
   for pass in parcel.files {
     file = pass.file
@@ -113,14 +117,8 @@ fn send(edit visit: Visit, parcel: Parcel, edit report: Report) {
     so_far = visit.book.attempts[parcel.at]
     if not marks.is_unsent(so_far, file) { continue }
 
-    // A comment goes beside the first page that still counts, if there is one.
     answers = labels.page_answered(attempt, file.path)?.digest
-    beside = if answers is some(page) {
-      paths[page]
-    } else {
-      first else paths[attempt.pages[0].digest]
-    }
-
+    beside = if answers is some(page) { paths[page] } else { first else paths[fallback.digest] }
     note = if answers is none { note_in_name(attempt, file) } else { "marked" }
     path = give_under_free_name(so_far, beside, note, names.extension(file.path), path => {
       visit.class.give_feedback(pass, path)
@@ -153,10 +151,7 @@ fn find_or_restore(visit: Visit, attempt: Attempt, page: Page, edit report: Repo
   }
 
   files = visit.found.pupils.get(attempt.pupil) else panic("a parcel's pupil has a folder")
-  same = files.filter(file => file.digest == page.digest)
-  if (same.first_where(file => file.path == page.path) else same.first()) is some(file) {
-    return file.path
-  }
+  if whereabouts.path_now(page, files) is some(path) { return path }
 
   // The survey leaves out a file that it couldn't read, which doesn't mean that it's gone.
   if visit.class.pupil_has(attempt.pupil, page.path, page.digest) { return page.path }

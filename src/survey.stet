@@ -36,6 +36,10 @@ pub fn Survey.has_all_marks(self) -> Bool {
   not @incomplete.any(root => root.starts_with("marking/"))
 }
 
+pub fn Survey.pupil_files(self, pupil: Str) -> [Seen] {
+  if @pupils.get(pupil) is some(files) { files } else { [] }
+}
+
 pub fn Survey.marking_files(self, assignment: Str) -> [Seen] {
   if @marking.get(assignment) is some(files) { files } else { [] }
 }

@@ -118,9 +118,15 @@ fn note_feedback(edit book: Ledger, at: Int, found: Survey, known: Owners, held:
   // A file that wasn't read may be one of these, under another label.
   if found.has_all_marks() { book.forget_comments(at) }
   for file in marks.unsent(attempt, found) {
-    page = labels.page_answered(attempt, file.path)?.digest
-    is_its_own = match doubt_about(at, file, held) {
-      none => true
+    doubt = doubt_about(at, file, held)
+    page = if doubt is some(:withheld(why)) and why.is_copy {
+      why.page.digest
+    } else {
+      labels.page_answered(attempt, file.path)?.digest
+    }
+
+    is_its_own = match doubt {
+      none | some(:withheld(_)) => true
       some(:named_for(_) | :was_held(_)) => false
 
       // Bytes stay with the attempt that had them first, so that they can be moved back. If they
@@ -140,15 +146,20 @@ fn is_new_twin(versions: [Owner]) -> Bool {
   versions.size > 1 and versions.all(each => each.is_new)
 }
 
-// A held file is left out, since it isn't known to be this attempt's.
+// A file that's held for its label is left out, since it isn't known to be this attempt's.
 fn note_sheets(edit book: Ledger, at: Int, found: Survey, held: [Held]) {
   attempt = book.attempts[at]
-  var sheets = marks.files_of(attempt, found).filter_map(file => {
-    if doubt_about(at, file, held) is not none { return none }
-    Sheet { identity: try file.identity, answers: labels.page_answered(attempt, file.path)?.digest }
+  files = marks.files_of(attempt, found)
+  var sheets = files.filter_map(file => {
+    if doubt_about(at, file, held) is not (none | some(:withheld(_))) { return none }
+    answers =
+      attempt.page_of_sheet(file.identity) else labels.page_answered(attempt, file.path)?.digest
+    Sheet { identity: try file.identity, answers }
   })
 
-  if not found.has_all_marks() {
+  if found.has_all_marks() {
+    book.keep_withheld(at, files.map(file => file.path))
+  } else {
     for sheet in attempt.sheets {
       if not held.any(each => each.file.identity == sheet.identity) { sheets.push_unique(sheet) }
     }

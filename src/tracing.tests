@@ -60,3 +60,19 @@ test "a file is followed by its identity, even if no run saw its marks" {
   expect held_after([[hers], [moved], [Seen { ..moved, path, digest: "8" }]]) == [path]
   expect held_after([[hers], [moved], [Seen { ..hers, digest: "8" }]]).is_empty()
 }
+
+test "an ignored page is known by its identity, even if its copy was renamed and marked first" {
+  var book = Ledger.new()
+  book.start_attempt("Ann", "Essay", 1, page_of("a.jpg", "hers"))
+  book.add_page(0, page_of("b.jpg", "his"))
+  for (name, digest) in [("Ann #1 - b.jpg", "his"), ("Ann #1 p.jpg", "7"), ("Ann #1 q.jpg", "8")] {
+    is_ignored = digest == "8"
+    if is_ignored {
+      book.decide(ledger.Decision { pupil: "Ann", path: "b.jpg", digest: "his" }, ["b.jpg"], none)
+    }
+
+    folder: List<Seen> = [Seen { ..seen(name, digest), identity: "b" }]
+    held = update(edit book, Survey { pupils: Map(), marking: Map.of_pairs([("Essay", folder)]) })
+    expect held.is_empty() != is_ignored
+  }
+}

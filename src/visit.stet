@@ -27,16 +27,23 @@ pub fn Visit.begin(path: Path, edit report: Report) -> Visit {
   known = known_pupils(opened, saved, found.pupils.keys(), edit report)
   found.pupils.retain((pupil, _) => known.has(pupil))
 
-  var book = saved
-  held = tracing.update(edit book, found)
-  for each in held { report.add(:left_alone, each.description(book)) }
+  strays = marks.strays(saved, found)
+  var visit = Visit { class: opened, listed, book: saved, found, held: [], strays }
+  visit.update_holds(edit report)
 
   // The list is still worth showing if the disk is full.
-  if book != saved {
-    opened.save_ledger(book) catch e { report.add_failure(e) }
+  if visit.book != saved {
+    visit.save() catch e { report.add_failure(e) }
   }
 
-  Visit { class: opened, listed, book, found, held, strays: marks.strays(book, found) }
+  visit
+}
+
+// Works out what's held, and reports that in place of what was. The caller has to save the ledger.
+pub fn Visit.update_holds(edit self, edit report: Report) {
+  @held = tracing.update(edit @book, @found)
+  report.remove(:held)
+  for each in @held { report.add(:held, each.description(@book, @found)) }
 }
 
 // Holds a file that work collected in this turn has put in doubt. Returns false if it was already
@@ -44,7 +51,7 @@ pub fn Visit.begin(path: Path, edit report: Report) -> Visit {
 pub fn Visit.hold(edit self, take doubted: Held, edit report: Report) -> Bool {
   if @held.any(each => each.at == doubted.at and each.file == doubted.file) { return false }
   doubted.record(edit @book)
-  report.add(:left_alone, doubted.description(@book))
+  report.add(:held, doubted.description(@book, @found))
   @held.push(doubted)
   true
 }

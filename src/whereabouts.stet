@@ -1,0 +1,21 @@
+// Where the pages that were collected are now. `files` is always what their pupil's folder has.
+import ./ledger { Ledger, Page }
+import ./survey { Seen }
+
+// Returns the page's path, which is another if it has been moved, or none if it's gone.
+pub fn path_now(page: Page, files: [Seen]) -> Text? {
+  same = files.filter(file => file.digest == page.digest)
+  (same.first_where(file => file.path == page.path) else same.first())?.path
+}
+
+// Returns the paths that this very file was collected under, since it may have been moved. The same
+// bytes in a second file may be work for something else.
+pub fn collected_as(book: Ledger, pupil: Str, file: Seen, files: [Seen]) -> List<Text> {
+  pages = book.pages_of(pupil).filter(page => page.digest == file.digest)
+  counted = pages.filter(page => not page.is_withdrawn).map(page => page.path)
+  pages.filter_map(page => {
+    is_second_file =
+      path_now(page, files) == page.path or (counted.has(file.path) and counted.has(page.path))
+    if page.path == file.path or not is_second_file { page.path } else { none }
+  })
+}
