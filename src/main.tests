@@ -304,6 +304,51 @@ test "marks on a page that's placed elsewhere go back, unless it's then ignored"
   })
 }
 
+// Ann's marked photo was Bob's, and he moves it to his own folder.
+fn bob_takes_his_photo() {
+  mark_anns_photo()
+  move("c/pupils/Ann/дз 5.jpg", "c/pupils/Bob/дз 5.jpg")
+  output = homework("return c")
+  expect files_in("pupils") == ["Bob/дз 5.jpg: photo"]
+
+  why = "is held, since pupils/Ann/дз 5.jpg is gone and Bob has handed it in"
+  advice = "If it's Ann's work, use `homework release`. Otherwise delete this file"
+  expect output == """
+    collected marking/дз 5/Bob #1 - дз 5.jpg
+    left alone: {anns_copy} {why}. {advice}
+    left alone: {anns_comments} {why}. {advice}
+
+    """
+}
+
+test "feedback on a page that has moved to another pupil is held until it's released"
+    with scenarios {
+  in_numbered_class(() => {
+    bob_takes_his_photo()
+    for (file, name) in [(anns_copy, "marked).jpg"), (anns_comments, "comments).txt")] {
+      _ = homework("release c '{file}'")
+      sent = homework("return c").lines().filter(line => line.starts_with("returned")).join("\n")
+      expect sent == "returned pupils/Ann/дз 5 (attempt 1, {name}"
+    }
+
+    write_file("c/{anns_copy}", "photo, 8")
+    expect homework("return c") == "returned pupils/Ann/дз 5 (attempt 1, marked 2).jpg\n"
+    expect files_in("pupils/Bob") == ["дз 5.jpg: photo"]
+  })
+}
+
+test "two pupils who hand in the same bytes, and keep them, get their own marks" with scenarios {
+  in_numbered_class(() => {
+    for pupil in ["Ann", "Bob"] { write_file("c/pupils/{pupil}/дз 5.jpg", "4") }
+    _ = homework("collect c")
+    for pupil in ["Ann", "Bob"] { write_file("c/marking/дз 5/{pupil} #1 - дз 5.jpg", pupil) }
+    expect not homework("return c").contains("held")
+    for pupil in ["Ann", "Bob"] {
+      expect read_file("c/pupils/{pupil}/дз 5 (attempt 1, marked).jpg") == pupil
+    }
+  })
+}
+
 test "pages that the pupil calls an attempt keep their own names when they're returned"
     with scenarios {
   in_class(() => {
