@@ -9,6 +9,7 @@ import ./classroom { files_in, homework, move, open_class, rows_in, set_mode, st
 import ./duplicates { Deed }
 import ./model { Event, Model }
 import ./renames { Change, Roll }
+import ./siblings { Turn }
 import ./slips { Desk, Slip }
 
 fn in_class(story: fn()) {
@@ -1120,6 +1121,12 @@ test "a decision about one copy of a file doesn't make another missing" (deeds: 
     with scenarios {
   set_time_limit(300s)
   in_class(() => duplicates.expect_none_missing(deeds))
+}
+
+test "wherever a sibling's photos go, just the right marks are held" (turns: [Turn; 24])
+    with scenarios {
+  set_time_limit(300s)
+  in_class(() => siblings.expect_right_holds(turns))
 }
 
 type Grade = Int where 1 <= it <= 3
