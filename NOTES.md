@@ -74,13 +74,16 @@
 - A file with the bytes of another attempt's page or marked copy, in any version that a run has seen,
   is held until it's moved back. So is a file that was moved here from another attempt. If two
   attempts' copies are the same, both are held, unless they answer the same page.
-- A held file stays held when it's changed or replaced, until the teacher releases it or a run finds
+- Such a file stays held when it's changed or replaced, until the teacher releases it or a run finds
   it gone. It can't be released unchanged. The file that a paste came from only needs the change.
 - A file that's named more like a page of the pupil's other assignment than like any here is held
   until it's moved or renamed.
 - Marks on an ignored page are held. If every page of an attempt is ignored, so is all feedback under
   its label. Placing the page in any assignment ends this hold, and `release` doesn't. Marks on a
   page that was only placed elsewhere go back.
+- The same hold applies to a page that's gone from its pupil's folder, if another pupil has handed in
+  its bytes, even if theirs is ignored or isn't collected yet. `release` ends it for the file of that
+  name, with no change needed, and later changes go too. `place` doesn't end it.
 - Each report of a held file says why, and what to do. Deleting the file ends it.
 - Every command but `init` and `confirm` records what it sees in the marking folders, even `list`.
   Apart from `release`, they report all that's held.

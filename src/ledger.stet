@@ -37,12 +37,13 @@ pub data Attempt {
   number: Int,  // counts this pupil's attempts at this assignment
   pages: List<Page>,
   returned: List<Feedback> = [],
-  announced: List<Digest> = [],         // all the feedback that may have reached the pupil
-  held: Map<Digest, Text> = Map(),      // feedback that was held back, and whose it may be
-  marked: List<Marked> = [],            // every marked copy that a run has seen
-  comments: List<Digest> = [],          // the other feedback that the last run found unsent
-  sheets: List<Sheet> = [],             // its files as the last run left them
+  announced: List<Digest> = [],  // all the feedback that may have reached the pupil
+  held: Map<Digest, Text> = Map(),  // feedback that was held back, and whose it may be
+  marked: List<Marked> = [],  // every marked copy that a run has seen
+  comments: List<Digest> = [],  // the other feedback that the last run found unsent
+  sheets: List<Sheet> = [],  // its files as the last run left them
   withheld: Map<Text, Digest> = Map(),  // the page that each file was held for, by its path
+  released: List<Text> = [],  // the names of files that may go though their page has moved
 }
 
 pub data AttemptId { pupil: Text, assignment: Text, number: Int }
@@ -189,6 +190,10 @@ pub fn Ledger.withhold(edit self, at: Int, path: Str, page: Digest) {
 // Forgets the withheld files that aren't among `paths`.
 pub fn Ledger.keep_withheld(edit self, at: Int, paths: [Text]) {
   @attempts[at].withheld.retain((path, _) => paths.has(path))
+}
+
+pub fn Ledger.release_withheld(edit self, at: Int, name: Str) {
+  @attempts[at].released.push_unique(name)
 }
 
 pub fn Ledger.suspect_at(self, assignment: Str, path: Str) -> read Suspect? {

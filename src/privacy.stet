@@ -72,7 +72,20 @@ spec fn was_ignored(book: Ledger, pupil: Str, page: Page) -> Bool {
     })
 }
 
-pub fn clear(book: Ledger, known: Owners, attempt: Attempt, file: Seen) -> Verdict {
+spec fn has_moved(book: Ledger, found: Survey, pupil: Str, page: Page) -> Bool {
+  own = found.pupils.get(pupil) else return false
+  is_collected = any other in book.attempts {
+    other.pupil != pupil and other.pages.any(it => it.digest == page.digest)
+  }
+
+  is_found = any other, files in found.pupils {
+    other != pupil and files.any(it => it.digest == page.digest)
+  }
+
+  own.all(it => it.digest != page.digest) and (is_collected or is_found)
+}
+
+pub fn clear(book: Ledger, found: Survey, known: Owners, attempt: Attempt, file: Seen) -> Verdict {
   proved require known.covers(book)
   proved require names.file_name(file.path).starts_with(labels.label_of(attempt))
 
@@ -124,13 +137,28 @@ pub fn clear(book: Ledger, known: Owners, attempt: Attempt, file: Seen) -> Verdi
     }
   }
 
+  // The same goes for a page that has moved to another pupil, unless the file has been released.
+  claim every page in attempt.pages {
+    if result is :cleared(_)
+        and has_moved(book, found, attempt.pupil, page)
+        and not attempt.released.has(names.file_name(file.path)) {
+      not is_copy_of(attempt, page, file) and any other in attempt.pages {
+        not was_ignored(book, attempt.pupil, other)
+          and not has_moved(book, found, attempt.pupil, other)
+      }
+    }
+  }
+
   if other_owner(book, known, attempt, file) is some(other) { return :doubted(:may_be_for(other)) }
   if named_assignment(book, attempt, file) is some(title) { return :doubted(:named_for(title)) }
   if book.suspect_at(attempt.assignment, file.path) is some(suspect) {
     return :doubted(:was_held(suspect.pupil))
   }
 
-  if withholding.judge(book, known, attempt, file) is some(why) { return :doubted(:withheld(why)) }
+  if withholding.judge(book, found, known, attempt, file) is some(why) {
+    return :doubted(:withheld(why))
+  }
+
   :cleared(Cleared { pupil: attempt.pupil, assignment: attempt.assignment, file })
 }
 

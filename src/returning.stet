@@ -25,7 +25,7 @@ pub fn return_marked(edit visit: Visit, only: Text?, settle: Duration, edit repo
 
     var files = List<Cleared>()
     for file in ready_to_send(visit, attempt, settle, edit report) {
-      match privacy.clear(visit.book, known, attempt, file) {
+      match privacy.clear(visit.book, visit.found, known, attempt, file) {
         :cleared(pass) => files.push(pass)
         :doubted(doubt) => {
           if visit.hold(Held { at, file, doubt }, edit report) { has_new_holds = true }
@@ -52,18 +52,25 @@ pub fn return_marked(edit visit: Visit, only: Text?, settle: Duration, edit repo
   visit.save()
 }
 
-// Takes the teacher's word that some held files are under the right labels, now that they've been
-// changed. Each of `paths` begins with marking/.
+// Takes the teacher's word that some held files are for the pupils whose labels they have. Each of
+// `paths` begins with marking/.
 pub fn release(edit visit: Visit, paths: [Text], edit report: Report) {
   for path in paths {
     held = visit.held.first_where(each => each.path(visit.book) == path)
       else fail error.other("there's no held file at {path}")
-    if held.doubt is not :was_held(_) { fail error.other("{path} can't be released as it is") }
-
-    attempt = visit.book.attempts[held.at]
-    answers = labels.page_answered(attempt, held.file.path)?.digest
-    visit.book.release(attempt.assignment, held.file.path)
-    visit.book.note_feedback(held.at, answers, held.file.digest)
+    match held.doubt {
+      :was_held(_) => {
+        attempt = visit.book.attempts[held.at]
+        answers = labels.page_answered(attempt, held.file.path)?.digest
+        visit.book.release(attempt.assignment, held.file.path)
+        visit.book.note_feedback(held.at, answers, held.file.digest)
+      }
+      :withheld(why) if why.reason is :moved_to(_) => {
+        visit.book.release_withheld(held.at, names.file_name(held.file.path))
+      }
+      :withheld(_) => fail error.other("{path} can't be released while its page is ignored")
+      :may_be_for(_) | :named_for(_) => fail error.other("{path} can't be released as it is")
+    }
   }
 
   visit.save()
@@ -155,7 +162,8 @@ fn find_or_restore(visit: Visit, attempt: Attempt, page: Page, edit report: Repo
 
   // The survey leaves out a file that it couldn't read, which doesn't mean that it's gone.
   if visit.class.pupil_has(attempt.pupil, page.path, page.digest) { return page.path }
-  if page.is_withdrawn or may_be_anothers(visit, attempt.pupil, page.digest) { return none }
+  other = whereabouts.other_pupil(visit.book, visit.found, attempt.pupil, page.digest)
+  if page.is_withdrawn or other is not none { return none }
 
   restored = give_under_free_name(
     attempt,
@@ -167,14 +175,6 @@ fn find_or_restore(visit: Visit, attempt: Attempt, page: Page, edit report: Repo
 
   report.add(:done, "put back pupils/{attempt.pupil}/{restored}")
   restored
-}
-
-// Whether anyone else has handed in these bytes, or has them in their folder.
-fn may_be_anothers(visit: Visit, pupil: Str, digest: Digest) -> Bool {
-  visit.book.attempts.any(it => it.pupil != pupil and it.pages.any(page => page.digest == digest))
-    or visit.found.pupils.any((other, files) => {
-      other != pupil and files.any(file => file.digest == digest)
-    })
 }
 
 // Returns "voice" for "Олена #2 voice.ogg".

@@ -103,7 +103,7 @@ fn doubtful_files(book: Ledger, found: Survey, known: Owners) -> List<Held> {
   var held = List<Held>()
   for at, attempt in book.attempts {
     for file in marks.unsent(attempt, found) {
-      if privacy.clear(book, known, attempt, file) is :doubted(doubt) {
+      if privacy.clear(book, found, known, attempt, file) is :doubted(doubt) {
         held.push(Held { at, file, doubt })
       }
     }

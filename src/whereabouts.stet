@@ -1,11 +1,33 @@
 // Where the pages that were collected are now. `files` is always what their pupil's folder has.
-import ./ledger { Ledger, Page }
-import ./survey { Seen }
+import ./ledger { Digest, Ledger, Page }
+import ./survey { Seen, Survey }
 
 // Returns the page's path, which is another if it has been moved, or none if it's gone.
 pub fn path_now(page: Page, files: [Seen]) -> Text? {
   same = files.filter(file => file.digest == page.digest)
   (same.first_where(file => file.path == page.path) else same.first())?.path
+}
+
+// Returns another pupil who has handed in these bytes, whether or not they've been collected.
+pub fn other_pupil(book: Ledger, found: Survey, pupil: Str, digest: Digest) -> Text? {
+  for other in book.attempts {
+    if other.pupil != pupil and other.pages.any(page => page.digest == digest) {
+      return other.pupil
+    }
+  }
+
+  for other, files in found.pupils {
+    if other != pupil and files.any(file => file.digest == digest) { return other }
+  }
+
+  none
+}
+
+// Returns the pupil that a page may have been moved to, if it's gone from its own pupil's folder.
+pub fn moved_to(book: Ledger, found: Survey, pupil: Str, page: Page) -> Text? {
+  files = try found.pupils.get(pupil)
+  if files.any(file => file.digest == page.digest) { return none }
+  other_pupil(book, found, pupil, page.digest)
 }
 
 // Returns the paths that this very file was collected under, since it may have been moved. The same

@@ -2,23 +2,49 @@
 // file has the right label, so the doubt is about the page.
 import ./labels
 import ./ledger { Attempt, Digest, Ledger, Page }
+import ./names
 import ./owners { Owners }
 import ./survey { Seen, Survey }
 import ./whereabouts
 
+pub type Reason = ignored | moved_to(pupil: Text)
+
 pub data Withheld {
+  reason: Reason,
   page: Page,
   is_copy: Bool,  // the file is that page with marks, and not just under the same label
 }
 
-pub fn judge(book: Ledger, known: Owners, attempt: Attempt, file: Seen) -> Withheld? {
+// A file is held for a page that it's a copy of, or if every page of its attempt is in doubt. An
+// ignored page is looked for first, since `release` mustn't end that hold.
+pub fn judge(
+  book: Ledger,
+  found: Survey,
+  known: Owners,
+  attempt: Attempt,
+  file: Seen,
+) -> Withheld? {
   copied = pages_copied(known, attempt, file)
   if copied.first_where(page => book.is_ignored(attempt.pupil, page)) is some(page) {
-    return Withheld { page, is_copy: true }
+    return Withheld { reason: :ignored, page, is_copy: true }
   }
 
-  if not attempt.pages.all(page => book.is_ignored(attempt.pupil, page)) { return none }
-  Withheld { page: try attempt.pages.first(), is_copy: false }
+  kept = attempt.pages.filter(page => not book.is_ignored(attempt.pupil, page))
+  first = kept.first()
+    else return Withheld { reason: :ignored, page: try attempt.pages.first(), is_copy: false }
+
+  if attempt.released.has(names.file_name(file.path)) { return none }
+  for page in copied {
+    other = whereabouts.moved_to(book, found, attempt.pupil, page) else continue
+    return Withheld { reason: :moved_to(other), page, is_copy: true }
+  }
+
+  if kept.any(page => whereabouts.moved_to(book, found, attempt.pupil, page) is none) {
+    return none
+  }
+
+  other = try whereabouts.moved_to(book, found, attempt.pupil, first)
+  Withheld { reason: :moved_to(other), page: first, is_copy: false }
 }
 
 // Returns the pages that the file may be a copy of. Its name isn't all that counts, since the
@@ -37,6 +63,16 @@ fn pages_copied(known: Owners, attempt: Attempt, file: Seen) -> List<Page> {
 
 pub fn Withheld.description(self, found: Survey, pupil: Str) -> Text {
   path = whereabouts.path_now(@page, found.pupil_files(pupil)) else @page.path
-  advice = "Delete this file, or use `homework place` on that page"
-  "is held, since you've ignored pupils/{pupil}/{path}. {advice}"
+  (why, advice) = match @reason {
+    :ignored => (
+      "you've ignored pupils/{pupil}/{path}",
+      "Delete this file, or use `homework place` on that page",
+    )
+    :moved_to(other) => (
+      "pupils/{pupil}/{path} is gone and {other} has handed it in",
+      "If it's {pupil}'s work, use `homework release`. Otherwise delete this file",
+    )
+  }
+
+  "is held, since {why}. {advice}"
 }
