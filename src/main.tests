@@ -338,6 +338,20 @@ test "feedback on a page that has moved to another pupil is held until it's rele
   })
 }
 
+test "a page that has left its folder is ignored or placed by its old path" with scenarios {
+  in_numbered_class(() => {
+    bob_takes_his_photo()
+    _ = homework("ignore c 'pupils/Ann/дз 5.jpg'")
+    for file in [anns_copy, anns_comments] { remove_file("c/{file}") }
+    expect homework("return c") == ""
+    expect standing_of("Ann", "дз 5") == "missing" and standing_of("Bob", "дз 5") == "unmarked"
+
+    expect homework("place c 'дз 6' 'pupils/Ann/дз 5.jpg'")
+      == "collected marking/дз 6/Ann #1 - дз 5.jpg\n"
+    expect files_in("marking/дз 6") == ["Ann #1 - дз 5.jpg: photo"]
+  })
+}
+
 test "two pupils who hand in the same bytes, and keep them, get their own marks" with scenarios {
   in_numbered_class(() => {
     for pupil in ["Ann", "Bob"] { write_file("c/pupils/{pupil}/дз 5.jpg", "4") }
