@@ -66,11 +66,11 @@ fn Family.play(edit self, turn: Turn, number: Int) {
         @handed_in_by_bob.add(photo)
       }
     }
-    :ignore(photo) => if photo.is_with_ann() {
+    :ignore(photo) => {
       _ = homework("ignore c {photo.path("Ann")}")
       @ignored.add(photo)
     }
-    :place(photo, in_essay) => if photo.is_with_ann() {
+    :place(photo, in_essay) => {
       _ = homework("place c {if in_essay { "Essay" } else { "Дроби" }} {photo.path("Ann")}")
       @ignored.retain(other => other != photo)
     }
