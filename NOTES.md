@@ -1,6 +1,9 @@
 # Notes
 
 ## Open questions
+- **How should a page be named once a newer file has its path?** If Тарас takes his `дз 5.jpg` out
+  of Олена's folder and she adds her own, the path means hers. His marked page is held, and can be
+  deleted or released, but it can't be ignored or placed.
 - **Can one file count for two assignments?** Placing it in the second takes it off the first, which
   then says "missing". Likewise `дз 5-6` stays with дз 5 if дз 6 is only listed afterwards.
 - **Is `дз 05.01` a date?** With a short year or none, it's read as дз 5.
@@ -41,6 +44,8 @@
   So going back to an earlier version isn't one.
 - Placing a file that was collected elsewhere, or ignoring it, takes it off that assignment's list.
   Its old copy stays. A folder stands for the files in it that have to be placed.
+- `place` and `ignore` take a collected page by its old path, once it has left the folder. A path
+  stands for the last file that had it.
 - A placement is for that file as it is. A new version of it is matched afresh, and a second file
   with its bytes still counts where it was collected. One that's named for an assignment which those
   bytes were taken off, or for any if they've been ignored and count nowhere, is listed to be placed.

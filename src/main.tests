@@ -314,6 +314,7 @@ fn bob_takes_his_photo() {
 
   why = "is held, since pupils/Ann/дз 5.jpg is gone and Bob has handed it in"
   advice = "If it's Ann's work, use `homework release`. Otherwise delete this file"
+    + ", and use `homework ignore` on that page"
   expect output == """
     collected marking/дз 5/Bob #1 - дз 5.jpg
     left alone: {anns_copy} {why}. {advice}
@@ -349,6 +350,23 @@ test "a page that has left its folder is ignored or placed by its old path" with
     expect homework("place c 'дз 6' 'pupils/Ann/дз 5.jpg'")
       == "collected marking/дз 6/Ann #1 - дз 5.jpg\n"
     expect files_in("marking/дз 6") == ["Ann #1 - дз 5.jpg: photo"]
+  })
+}
+
+test "an old path stands for the last file that had it" with scenarios {
+  in_numbered_class(() => {
+    bob_takes_his_photo()
+    path = "c/pupils/Ann/дз 5.jpg"
+    write_file(path, "her own")
+    output = homework("return c")
+    expect output.count("since an earlier pupils/Ann/") == 2 and not output.contains("ignore")
+
+    set_mode(path, 0)
+    expect run_command("ignore c '{path}'").stderr.contains("there's no pupil's work")
+    remove_file(path)
+    _ = homework("ignore c '{path}'")
+    expect rows_in(homework("list c"))
+      .has("дз 5: Ann being marked #1 marks not returned yet, has files held back")
   })
 }
 

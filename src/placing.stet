@@ -16,12 +16,9 @@ fn choose(visit: Visit, paths: [Text]) -> List<Chosen> {
   var chosen = List<Chosen>()
   for path in paths {
     before = chosen.size
-    for pupil, files in visit.found.pupils {
-      for file in files {
-        if "pupils/{pupil}/{file.path}" == path and not file.is_empty {
-          chosen.push(Chosen { pupil, file })
-        }
-      }
+    for pupil, _ in visit.found.pupils {
+      below = path.strip_prefix("pupils/{pupil}/") else continue
+      if work_at(visit, pupil, below) is some(file) { chosen.push(Chosen { pupil, file }) }
     }
 
     for each in unplaced {
@@ -36,6 +33,19 @@ fn choose(visit: Visit, paths: [Text]) -> List<Chosen> {
   }
 
   chosen.sorted_by(each => each.file.modified)
+}
+
+// Returns the file at this path in a pupil's folder, or the page that has left it.
+fn work_at(visit: Visit, pupil: Str, path: Str) -> Seen? {
+  files = visit.found.pupil_files(pupil)
+  if files.first_where(file => file.path == path and not file.is_empty) is some(file) {
+    return file
+  }
+
+  page = try whereabouts.departed(visit.book, pupil, files).first_where(each => each.path == path)
+
+  // The survey leaves out a file that it couldn't read, which may be a newer version.
+  if visit.class.top.stat("pupils/{pupil}/{path}") is none { page } else { none }
 }
 
 fn Chosen.is_in(self, visit: Visit, title: Str) -> Bool {

@@ -45,7 +45,7 @@ pub fn Held.description(self, book: Ledger, found: Survey) -> Text {
       "has changed, but still may be {whose}. If it's in the right place, use `homework release`"
     }
     :named_for(title) => "is named after a page of {title}, so move it there or rename it"
-    :withheld(why) => why.description(found, attempt.pupil)
+    :withheld(why) => why.description(book, found, attempt.pupil)
   }
 
   "{@path(book)} {reason}"

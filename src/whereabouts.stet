@@ -8,6 +8,20 @@ pub fn path_now(page: Page, files: [Seen]) -> Text? {
   (same.first_where(file => file.path == page.path) else same.first())?.path
 }
 
+// Returns the last page that was collected from each path that has no file now. It can stand in for
+// that file, since its original is kept.
+pub fn departed(book: Ledger, pupil: Str, files: [Seen]) -> List<Seen> {
+  taken = Set.of(files.map(file => file.path))
+  var latest = Map<Text, Seen>()
+  for page in book.pages_of(pupil).sorted_by(each => each.arrived) {
+    Page { path, digest, modified, arrived, .. } = page
+    if taken.has(path) { continue }
+    latest[path] = Seen { path, digest, modified, arrived, still_for: forever }
+  }
+
+  latest.values()
+}
+
 // Returns another pupil who has handed in these bytes, whether or not they've been collected.
 pub fn other_pupil(book: Ledger, found: Survey, pupil: Str, digest: Digest) -> Text? {
   for other in book.attempts {

@@ -61,18 +61,24 @@ fn pages_copied(known: Owners, attempt: Attempt, file: Seen) -> List<Page> {
   })
 }
 
-pub fn Withheld.description(self, found: Survey, pupil: Str) -> Text {
-  path = whereabouts.path_now(@page, found.pupil_files(pupil)) else @page.path
-  (why, advice) = match @reason {
-    :ignored => (
-      "you've ignored pupils/{pupil}/{path}",
-      "Delete this file, or use `homework place` on that page",
-    )
+pub fn Withheld.description(self, book: Ledger, found: Survey, pupil: Str) -> Text {
+  path = path_to_type(book, pupil, @page, found.pupil_files(pupil))
+  page = "{if path is none { "an earlier " } else { "" }}pupils/{pupil}/{path else @page.path}"
+  (why, advice, further) = match @reason {
+    :ignored =>
+      ("you've ignored {page}", "Delete this file", ", or use `homework place` on that page")
     :moved_to(other) => (
-      "pupils/{pupil}/{path} is gone and {other} has handed it in",
+      "{page} is gone and {other} has handed it in",
       "If it's {pupil}'s work, use `homework release`. Otherwise delete this file",
+      ", and use `homework ignore` on that page",
     )
   }
 
-  "is held, since {why}. {advice}"
+  "is held, since {why}. {advice}{if path is none { "" } else { further }}"
+}
+
+// Returns how to name the page to `place` or `ignore`, or none if a newer file has taken its path.
+fn path_to_type(book: Ledger, pupil: Str, page: Page, files: [Seen]) -> Text? {
+  whereabouts.path_now(page, files)
+    else whereabouts.path_now(page, whereabouts.departed(book, pupil, files))
 }
