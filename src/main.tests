@@ -828,6 +828,47 @@ test "a decision follows a file that was moved after it was collected" with scen
   })
 }
 
+fn standings_of(pupil: Str) -> Text { "{standing_of(pupil, "дз 5")}, {standing_of(pupil, "дз 6")}" }
+
+const double_page = "'pupils/Ann/дз 5-6.jpg'"
+
+fn place_in_both() {
+  write_file("c/pupils/Ann/дз 5-6.jpg", "both")
+  _ = homework("place c 'дз 5' {double_page}")
+  _ = homework("place c 'дз 6' {double_page} --also")
+}
+
+test "a file counts for two assignments, until it's placed in one or ignored" with scenarios {
+  in_numbered_class(() => {
+    place_in_both()
+    expect standings_of("Ann") == "unmarked, unmarked"
+    expect files_in("marking")
+      == ["дз 5/Ann #1 - дз 5-6.jpg: both", "дз 6/Ann #1 - дз 5-6.jpg: both"]
+
+    (command, standings) = each(
+      ("place c 'дз 5' --also", "unmarked, unmarked"),
+      ("place c 'дз 6'", "missing, unmarked"),
+      ("ignore c", "missing, missing"),
+    )
+    _ = homework("{command} {double_page}")
+    expect standings_of("Ann") == standings
+  })
+}
+
+test "a file is taken off all its assignments, though it was renamed between them" with scenarios {
+  in_numbered_class(() => {
+    mark_anns_photo()
+    move("c/pupils/Ann/дз 5.jpg", "c/pupils/Ann/дз 6.jpg")
+    _ = homework(each("place c 'дз 6' 'pupils/Ann/дз 6.jpg' --also", "collect c"))
+    expect standings_of("Ann") == "being marked, unmarked"
+
+    _ = homework("ignore c 'pupils/Ann/дз {each(5, 6)}.jpg'")
+    for file in [anns_copy, anns_comments] { remove_file("c/{file}") }
+    remove_file("c/pupils/Ann/дз 6.jpg")
+    expect standings_of("Ann") == "missing, missing"
+  })
+}
+
 test "a mistyped name places nothing" with scenarios {
   in_class(() => {
     write_file("c/pupils/Ann/1.jpg", "one")
