@@ -1,6 +1,6 @@
 // A pupil who has one photo, and uploads it again and again under different names.
 import server/scenarios { read_file, remove_file, wait, write_file }
-import ./classroom { homework, rows_in }
+import ./classroom { homework, rows_in, standing_of }
 
 pub table Upload | path: Str       | title: Str? {
   essay          | "essay.jpg"     | "Essay"
@@ -14,6 +14,7 @@ pub type Deed =
   | delete(Upload)
   | ignore(Upload)
   | place(Upload, in_essay: Bool)
+  | place_also(Upload, in_essay: Bool)
   | collect
 
 // Work is never missing while a file has its name, unless the teacher has overruled that very file.
@@ -27,6 +28,7 @@ pub fn expect_none_missing(deeds: [Deed]) {
       :place(file, in_essay) => {
         decide("place c {if in_essay { "Essay" } else { "Дроби" }}", file, edit overruled)
       }
+      :place_also(file, in_essay) => place_also(file, if in_essay { "Essay" } else { "Дроби" })
       :collect => _ = homework("collect c")
     }
 
@@ -46,4 +48,12 @@ fn decide(command: Str, file: Upload, edit overruled: Set<Upload>) {
   if read_file(file.full_path()) is none { return }
   _ = homework("{command} {file.full_path()}")
   overruled.add(file)
+}
+
+// This overrules nothing.
+fn place_also(file: Upload, title: Str) {
+  if read_file(file.full_path()) is none { return }
+  handed_in = ["Essay", "Дроби"].filter(each => standing_of("Ann", each) != "missing")
+  _ = homework("place c {title} {file.full_path()} --also")
+  expect (handed_in + [title]).all(each => standing_of("Ann", each) != "missing")
 }

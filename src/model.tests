@@ -1,7 +1,7 @@
 // A plain model of a class, written from NOTES.md. It only knows what people have done, and shares
 // no code with the program.
 import server/scenarios { remove_file, run_command, wait, write_file }
-import ./classroom { files_in, homework, move, rows_in }
+import ./classroom { files_in, homework, move, rows_in, standing_of }
 
 pub table Pupil | folder: Str {
   ann           | "Ann"
@@ -35,6 +35,7 @@ pub type Event =
   | hand_in(Pupil, Upload)
   | delete(work: u8)
   | place(work: u8, Topic)
+  | place_also(work: u8, Topic)
   | ignore(work: u8)
   | mark(sheet: u8)
   | open_or_close(sheet: u8)
@@ -68,7 +69,7 @@ pub type Model {
   attempts: List<Attempt> = [],
   sheets: List<Sheet> = [],
   deliveries: List<Delivery> = [],
-  counts_for: Map<Text, Topic> = Map(),  // by the text of each page that isn't ignored
+  counts_for: Map<Text, List<Topic>> = Map(),  // by the text of each page that isn't ignored
   unconfirmed: Set<Pupil> = Set(),
 }
 
@@ -97,6 +98,7 @@ pub fn Model.play(edit self, event: Event) {
       remove_file("c/{@works.remove(at).path()}")
     }
     :place(which, topic) => if pick(which, @works.size) is some(at) { @decide(at, topic) }
+    :place_also(which, topic) => if pick(which, @works.size) is some(at) { @place_also(at, topic) }
     :ignore(which) => if pick(which, @works.size) is some(at) { @decide(at, none) }
     :mark(which) => if pick(which, @sheets.size) is some(at) {
       write_file("{@folder_of(@sheets[at])}/{@sheets[at].name}", "marks at {@now}")
@@ -153,6 +155,21 @@ fn Model.decide(edit self, at: Int, topic: Topic?) {
   if topic is some(chosen) { @take_in(work, chosen) }
 }
 
+fn Model.place_also(edit self, at: Int, topic: Topic) {
+  work = @works[at]
+  if @unconfirmed.has(work.pupil) { return }
+  handed_in = Topic.all.filter(it => standing_of(work.pupil.folder, it.title) != "missing")
+  _ = homework("place c {topic.title} '{work.path()}' --also")
+  expect handed_in.all(it => standing_of(work.pupil.folder, it.title) != "missing")
+
+  @take_in(work, topic)
+  if work.upload.could_be().all(it => @counts(work, it)) { @works[at].is_new = false }
+}
+
+fn Model.counts(self, work: Work, topic: Topic) -> Bool {
+  @counts_for.get(work.text) is some(topics) and topics.has(topic)
+}
+
 fn Model.collect(edit self) {
   for at, work in copy @works {
     if work.is_new and not @unconfirmed.has(work.pupil) and work.upload.could_be() is [topic] {
@@ -169,7 +186,7 @@ fn Model.attempts_by(self, pupil: Pupil, topic: Topic) -> List<Int> {
 }
 
 fn Model.take_in(edit self, work: Work, topic: Topic) {
-  @counts_for[work.text] = topic
+  @counts_for.get_or_insert(work.text, []).push(topic)
   earlier = @attempts_by(work.pupil, topic)
   if earlier.any(at => @attempts[at].pages.any(page => page.text == work.text)) { return }
 
@@ -223,7 +240,7 @@ fn Model.stage(self, at: Int) -> Text {
 fn Model.row(self, pupil: Pupil, topic: Topic) -> Text? {
   attempts = @attempts_by(pupil, topic)
   shown = attempts.filter(at => {
-    @stage(at) == waiting or @attempts[at].pages.any(page => @counts_for.get(page.text) == topic)
+    @stage(at) == waiting or @attempts[at].pages.any(page => @counts(page, topic))
   })
 
   new = @works.filter(work => work.pupil == pupil and work.is_new and not @unconfirmed.has(pupil))
