@@ -4,8 +4,7 @@
 - **How should a page be named once a newer file has its path?** If Тарас takes his `дз 5.jpg` out
   of Олена's folder and she adds her own, the path means hers. His marked page is held, and can be
   deleted or released, but it can't be ignored or placed.
-- **Can one file count for two assignments?** Placing it in the second takes it off the first, which
-  then says "missing". Likewise `дз 5-6` stays with дз 5 if дз 6 is only listed afterwards.
+- **Should `дз 5-6` be listed if дз 6 is only added afterwards?** It stays with дз 5 alone.
 - **Is `дз 05.01` a date?** With a short year or none, it's read as дз 5.
 
 ## Rules that must always hold
@@ -20,6 +19,7 @@
    name, or returned while some of my marks are still waiting.
 7. A page that I've ignored never goes back to that pupil, marked or unmarked, unless I place it
    again.
+8. Placing a file with `--also` never makes any work missing.
 
 ## Other rules
 
@@ -44,6 +44,11 @@
   So going back to an earlier version isn't one.
 - Placing a file that was collected elsewhere, or ignoring it, takes it off that assignment's list.
   Its old copy stays. A folder stands for the files in it that have to be placed.
+- `place --also` takes a file off nothing, and each assignment has its own copy, attempt and row. A
+  file that was waiting to be collected for another assignment still is. One that was listed stays so
+  until it counts for all that it could be, or gets a plain `place` or `ignore`.
+- Plain `place` means this assignment alone, and `ignore` takes a file off all of them. That includes
+  those that it was collected for before it was renamed.
 - `place` and `ignore` take a collected page by its old path, once it has left the folder. A path
   stands for the last file that had it.
 - A placement is for that file as it is. A new version of it is matched afresh, and a second file

@@ -10,6 +10,7 @@ import ./names
 import ./report { Report }
 import ./survey { Seen }
 import ./visit { Visit }
+import ./whereabouts
 
 // Leaves for later any file that has changed in the last `settle`.
 pub fn collect(edit visit: Visit, settle: Duration, edit report: Report) {
@@ -31,7 +32,7 @@ pub fn collect(edit visit: Visit, settle: Duration, edit report: Report) {
 pub fn take_in(edit visit: Visit, arrival: Arrival, edit report: Report) {
   proved require not arrival.file.is_open
 
-  Arrival { pupil, assignment, file } = arrival
+  Arrival { pupil, assignment, file, is_placed } = arrival
   {
     if not visit.book.knows(pupil) { visit.class.tag_folder(pupil) }
     visit.class.keep_original(pupil, file.path, file.digest)
@@ -39,11 +40,14 @@ pub fn take_in(edit visit: Visit, arrival: Arrival, edit report: Report) {
     return report.add_failure(e)
   }
 
+  paths = whereabouts.collected_as(visit.book, pupil, file, visit.found.pupil_files(pupil))
   page = Page {
     path: file.path,
     digest: file.digest,
     modified: file.modified,
     arrived: file.arrived,
+    is_placed,
+    moved_from: paths.filter(path => path != file.path),
   }
 
   folder = visit.found.marking_files(assignment)

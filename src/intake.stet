@@ -5,14 +5,14 @@ import ./ledger { Decision, Digest, Ledger, Page }
 import ./names
 import ./survey { Seen, Survey }
 
-pub data Arrival { pupil: Text, assignment: Text, file: Seen }
+pub data Arrival { pupil: Text, assignment: Text, file: Seen, is_placed: Bool = false }
 pub data Unplaced { pupil: Text, file: Seen, could_be: List<Text> }
 
 // The arrivals are in the order that each pupil made them.
 pub data Intake { arrivals: List<Arrival> = [], unplaced: List<Unplaced> = [] }
 
 // Where the same bytes have been before, in the same pupil's folder. Feedback has no path.
-data Sighting { assignment: Text, path: Text, is_withdrawn: Bool = false }
+data Sighting { assignment: Text, path: Text, is_withdrawn: Bool = false, is_placed: Bool = false }
 
 type Verdict = nothing_new | collect(assignment: Text) | ask(could_be: List<Text>)
 
@@ -52,8 +52,8 @@ fn history_of(pupil: Str, book: Ledger) -> Map<Digest, List<Sighting>> {
   for attempt in book.attempts {
     if attempt.pupil != pupil { continue }
     for page in attempt.pages {
-      Page { path, is_withdrawn, .. } = page
-      sighting = Sighting { assignment: attempt.assignment, path, is_withdrawn }
+      Page { path, is_withdrawn, is_placed, .. } = page
+      sighting = Sighting { assignment: attempt.assignment, path, is_withdrawn, is_placed }
       history.get_or_insert(page.digest, []).push(sighting)
     }
 
@@ -75,15 +75,17 @@ fn judge(path: Str, earlier: [Sighting], listed: [Assignment]) -> Verdict {
   // Bytes that the pupil has never had before are either collected or listed.
   claim if earlier.is_empty() { result is not :nothing_new }
 
+  // `place --also` doesn't overrule a file's name, so the next two rules leave out what it did.
+  unaided = earlier.filter(was => not (was.is_placed and was.path == path))
+
   // A returned file only becomes work once the pupil has changed it.
-  if names.is_returned(path) and not earlier.is_empty() { return :nothing_new }
+  if names.is_returned(path) and not unaided.is_empty() { return :nothing_new }
 
   // A file stays where it was collected, even if its name would fit an assignment that came later.
-  counted = earlier.filter(was => not was.is_withdrawn)
-  if counted.any(was => was.path == path and listed.any(each => each.title == was.assignment)) {
-    return :nothing_new
-  }
+  homes = unaided.filter(was => was.path == path and not was.is_withdrawn)
+  if listed.any(each => has_it(each.title, homes)) { return :nothing_new }
 
+  counted = earlier.filter(was => not was.is_withdrawn)
   match match_path(path, listed) {
     :sure(title) if has_it(title, counted) => :nothing_new
 
@@ -100,6 +102,15 @@ fn judge(path: Str, earlier: [Sighting], listed: [Assignment]) -> Verdict {
 
 fn has_it(assignment: Str, earlier: [Sighting]) -> Bool {
   earlier.any(was => was.assignment == assignment)
+}
+
+// Returns the assignments that a file is waiting to be collected or placed for.
+pub fn Intake.awaited_by(self, pupil: Str, file: Seen) -> List<Text> {
+  if @arrivals.first_where(it => it.pupil == pupil and it.file == file) is some(arrival) {
+    return [arrival.assignment]
+  }
+
+  @unplaced.first_where(it => it.pupil == pupil and it.file == file)?.could_be else []
 }
 
 pub fn Unplaced.description(self) -> Text {

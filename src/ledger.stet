@@ -8,11 +8,13 @@ pub type Digest = Text
 pub data Page {
   path: Text,  // where it was found in the pupil's folder
   digest: Digest,
-  modified: Moment,            // by the pupil's clock
-  arrived: Moment,             // by ours
-  is_copied: Bool = false,     // it has been in the marking folder
-  is_withdrawn: Bool = false,  // the teacher has said that it isn't for this assignment
-  is_ignored: Bool = false,    // or for any other. Ask `Ledger.is_ignored`
+  modified: Moment,             // by the pupil's clock
+  arrived: Moment,              // by ours
+  is_copied: Bool = false,      // it has been in the marking folder
+  is_withdrawn: Bool = false,   // the teacher has said that it isn't for this assignment
+  is_ignored: Bool = false,     // or for any other. Ask `Ledger.is_ignored`
+  is_placed: Bool = false,      // it was taken in on the teacher's word, and not by its name
+  moved_from: List<Text> = [],  // the paths that the same file had been collected under before
 }
 
 // A file of the teacher's that has been returned.
@@ -164,6 +166,28 @@ pub fn Ledger.decide(edit self, take decision: Decision, paths: [Text], assignme
 
   @decisions.add(decision)
 }
+
+// Makes the file count for one more assignment. Where it was ignored under one of `paths`, it's now
+// only placed elsewhere.
+pub fn Ledger.count_also(edit self, file: Decision, paths: [Text], assignment: Str) {
+  // Every page that counted still does.
+  claim every at, was in old @attempts {
+    every place, page in was.pages {
+      page.is_withdrawn or not @attempts[at].pages[place].is_withdrawn
+    }
+  }
+
+  for edit attempt in @attempts {
+    if attempt.pupil != file.pupil { continue }
+    for edit page in attempt.pages {
+      if page.digest != file.digest { continue }
+      if assignment == attempt.assignment { page.is_withdrawn = false }
+      if assignment == attempt.assignment or paths.has(page.path) { page.is_ignored = false }
+    }
+  }
+}
+
+pub fn Ledger.settle(edit self, take decision: Decision) { @decisions.add(decision) }
 
 // `answers` is the page that it's a marked copy of, or none for a comment.
 pub fn Ledger.note_feedback(edit self, at: Int, answers: Digest?, digest: Digest) {

@@ -47,7 +47,7 @@ type Command =
   | give_back(class: cli.File, assignment: Text?)  // collect, and then return what's been marked
   | list(class: cli.File, assignment: Text?)       // show where each pupil stands
   // say which assignment some files are for
-  | place(class: cli.File, assignment: Text, files: Files)
+  | place(class: cli.File, assignment: Text, files: Files, placing.Options)
   | ignore(class: cli.File, files: Files)    // say that some files aren't homework
   | release(class: cli.File, files: Files)   // say that some held files have the right labels
   | watch(class: cli.File, watching.Delays)  // collect and return until it's stopped
@@ -100,9 +100,15 @@ fn list(folder: Path, assignment: Text?, edit report: Report) {
   listing.add_rows(visit, visit.chosen(assignment), edit report)
 }
 
-fn place(folder: Path, assignment: Str, files: [Text], edit report: Report) {
+fn place(
+  folder: Path,
+  assignment: Str,
+  files: [Text],
+  options: placing.Options,
+  edit report: Report,
+) {
   visit_patiently(folder, edit report, (edit visit, edit notes) => {
-    placing.place(edit visit, visit.title_of(assignment), files, settle, edit notes)
+    placing.place(edit visit, visit.title_of(assignment), files, options, settle, edit notes)
   })
 }
 
@@ -119,8 +125,8 @@ fn run(command: Command, edit report: Report) {
     :collect(folder) => collect(folder.path(), edit report)
     :give_back(folder, assignment) => give_back(folder.path(), assignment, edit report)
     :list(folder, assignment) => list(folder.path(), assignment, edit report)
-    :place(folder, assignment, files) => {
-      place(folder.path(), assignment, below_class(folder, files), edit report)
+    :place(folder, assignment, files, options) => {
+      place(folder.path(), assignment, below_class(folder, files), options, edit report)
     }
     :ignore(folder, files) => {
       var visit = Visit.begin(folder.path(), edit report)

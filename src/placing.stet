@@ -1,18 +1,24 @@
 // The teacher's own say about which assignment a file is for, which overrules its name.
+import cli
 import error
 import ./collecting
-import ./intake { Arrival }
+import ./intake { Arrival, Intake }
 import ./ledger { Decision }
 import ./report { Report }
 import ./survey { Seen }
 import ./visit { Visit }
 import ./whereabouts
 
+pub data Options {
+  also: Bool,  // don't take the files off any other assignment
+}
+
+pub Options is cli.Cli
+
 data Chosen { pupil: Text, file: Seen }
 
 // Each of `paths` begins with pupils/. A folder stands for the files in it that have to be placed.
-fn choose(visit: Visit, paths: [Text]) -> List<Chosen> {
-  unplaced = intake.sort_out(visit.found, visit.listed, visit.book).unplaced
+fn choose(visit: Visit, sorted: Intake, paths: [Text]) -> List<Chosen> {
   var chosen = List<Chosen>()
   for path in paths {
     before = chosen.size
@@ -21,7 +27,7 @@ fn choose(visit: Visit, paths: [Text]) -> List<Chosen> {
       if work_at(visit, pupil, below) is some(file) { chosen.push(Chosen { pupil, file }) }
     }
 
-    for each in unplaced {
+    for each in sorted.unplaced {
       if "pupils/{each.pupil}/{each.file.path}".starts_with("{path}/") {
         chosen.push(Chosen { pupil: each.pupil, file: each.file })
       }
@@ -38,14 +44,17 @@ fn choose(visit: Visit, paths: [Text]) -> List<Chosen> {
 // Returns the file at this path in a pupil's folder, or the page that has left it.
 fn work_at(visit: Visit, pupil: Str, path: Str) -> Seen? {
   files = visit.found.pupil_files(pupil)
-  if files.first_where(file => file.path == path and not file.is_empty) is some(file) {
-    return file
-  }
-
-  page = try whereabouts.departed(visit.book, pupil, files).first_where(each => each.path == path)
+  if files.first_where(it => it.path == path and not it.is_empty) is some(file) { return file }
+  page = try whereabouts.departed(visit.book, pupil, files).first_where(it => it.path == path)
 
   // The survey leaves out a file that it couldn't read, which may be a newer version.
-  if visit.class.top.stat("pupils/{pupil}/{path}") is none { page } else { none }
+  if visit.class.top.stat("pupils/{pupil}/{path}") is not none { return none }
+
+  moved = files.first_where(it => {
+    it.digest == page.digest and whereabouts.collected_as(visit.book, pupil, it, files).has(path)
+  })
+
+  moved else page
 }
 
 fn Chosen.is_in(self, visit: Visit, title: Str) -> Bool {
@@ -64,9 +73,27 @@ fn Chosen.collected_as(self, visit: Visit) -> List<Text> {
   whereabouts.collected_as(visit.book, @pupil, @file, visit.found.pupil_files(@pupil))
 }
 
+// A file's name has to go on mattering while another assignment is waiting for it, or that one
+// would be missing.
+fn Chosen.is_settled_by_also(self, visit: Visit, sorted: Intake) -> Bool {
+  sorted.awaited_by(@pupil, @file).all(title => {
+    visit.book.attempts.any(
+      it => it.pupil == @pupil and it.assignment == title and it.counts(@file.digest)
+    )
+  })
+}
+
 // Places none of the files if one has changed in the last `settle`, so it can just be run again.
-pub fn place(edit visit: Visit, title: Str, paths: [Text], settle: Duration, edit report: Report) {
-  chosen = choose(visit, paths)
+pub fn place(
+  edit visit: Visit,
+  title: Str,
+  paths: [Text],
+  options: Options,
+  settle: Duration,
+  edit report: Report,
+) {
+  sorted = intake.sort_out(visit.found, visit.listed, visit.book)
+  chosen = choose(visit, sorted, paths)
   if chosen.first_where(each => not each.file.is_settled(settle)) is some(busy) {
     path = "pupils/{busy.pupil}/{busy.file.path}"
     return report.add(:waiting, "{path} is still arriving, so nothing was placed")
@@ -75,12 +102,18 @@ pub fn place(edit visit: Visit, title: Str, paths: [Text], settle: Duration, edi
   for each in chosen {
     collected_as = each.collected_as(visit)
     if not each.is_in(visit, title) {
-      arrival = Arrival { pupil: each.pupil, assignment: title, file: each.file }
+      arrival = Arrival { pupil: each.pupil, assignment: title, file: each.file, is_placed: true }
       collecting.take_in(edit visit, arrival, edit report)
     }
 
     // A file that couldn't be read is still for the teacher to place.
-    if each.is_in(visit, title) { visit.book.decide(each.decision(), collected_as, "{title}") }
+    if not each.is_in(visit, title) { continue }
+    if options.also {
+      visit.book.count_also(each.decision(), collected_as, title)
+      if each.is_settled_by_also(visit, sorted) { visit.book.settle(each.decision()) }
+    } else {
+      visit.book.decide(each.decision(), collected_as, "{title}")
+    }
   }
 
   visit.update_holds(edit report)
@@ -89,7 +122,8 @@ pub fn place(edit visit: Visit, title: Str, paths: [Text], settle: Duration, edi
 }
 
 pub fn ignore(edit visit: Visit, paths: [Text], edit report: Report) {
-  chosen = choose(visit, paths)
+  sorted = intake.sort_out(visit.found, visit.listed, visit.book)
+  chosen = choose(visit, sorted, paths)
   for each in chosen {
     visit.book.decide(each.decision(), each.collected_as(visit), none)
   }

@@ -49,9 +49,17 @@ pub fn moved_to(book: Ledger, found: Survey, pupil: Str, page: Page) -> Text? {
 pub fn collected_as(book: Ledger, pupil: Str, file: Seen, files: [Seen]) -> List<Text> {
   pages = book.pages_of(pupil).filter(page => page.digest == file.digest)
   counted = pages.filter(page => not page.is_withdrawn).map(page => page.path)
+  earlier = pages.filter(page => page.path == file.path).flat_map(page => page.moved_from)
   pages.filter_map(page => {
-    is_second_file =
-      path_now(page, files) == page.path or (counted.has(file.path) and counted.has(page.path))
-    if page.path == file.path or not is_second_file { page.path } else { none }
+    if page.path == file.path { return page.path }
+    if path_now(page, files) == page.path { return none }
+
+    // Two paths that both count were two files, unless one was gone when the other was collected.
+    was_moved = earlier.has(page.path) or page.moved_from.has(file.path)
+    if counted.has(file.path) and counted.has(page.path) and not was_moved {
+      none
+    } else {
+      page.path
+    }
   })
 }
