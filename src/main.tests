@@ -855,6 +855,27 @@ test "a file counts for two assignments, until it's placed in one or ignored" wi
   })
 }
 
+test "feedback on a page that counts for two assignments names its own" with scenarios {
+  in_numbered_class(() => {
+    place_in_both()
+    for number in [5, 6] {
+      write_file("c/marking/дз {number}/Ann #1 - дз 5-6.jpg", "{number}")
+    }
+
+    expect homework("return c 'дз 6'")
+      == "returned pupils/Ann/дз 5-6 (attempt 1, marked, дз 6).jpg\n"
+    expect standings_of("Ann") == "being marked, returned"
+    expect homework("return c") == "returned pupils/Ann/дз 5-6 (attempt 1, marked, дз 5).jpg\n"
+    expect standings_of("Ann") == "returned, returned" and homework("return c") == ""
+
+    write_file("c/marking/дз 5/Ann #1 - дз 5-6.jpg", "5, again")
+    expect homework("return c") == "returned pupils/Ann/дз 5-6 (attempt 1, marked 2, дз 5).jpg\n"
+    changed = "pupils/Ann/дз 5-6 (attempt 1, marked, дз 6).jpg"
+    write_file("c/{changed}", "corrected")
+    expect homework("return c") == "to place: {changed} (could be дз 5 or дз 6)\n"
+  })
+}
+
 test "a file is taken off all its assignments, though it was renamed between them" with scenarios {
   in_numbered_class(() => {
     mark_anns_photo()
