@@ -876,6 +876,44 @@ test "feedback on a page that counts for two assignments names its own" with sce
   })
 }
 
+test "however a page came to count twice, its feedback can be told apart" with scenarios {
+  in_numbered_class(() => {
+    write_file("c/pupils/Ann/дз 5.jpg", "photo")
+    if each(false, true) { _ = homework("collect c") }
+    _ = homework("place c 'дз 6' 'pupils/Ann/дз 5.jpg' --also")
+    _ = homework("collect c")
+    fate = each("pupils/Ann/дз 5.jpg", "pupils/Ann/old.jpg", "bin/old.jpg")
+    move("c/pupils/Ann/дз 5.jpg", "c/{fate}")
+
+    is_same = each(false, true)
+    for number in [5, 6] {
+      for name in ["- дз 5.jpg", "comments.txt", "voice.ogg"] {
+        text = "{name}|{if is_same { 0 } else { number }}"
+        write_file("c/marking/дз {number}/Ann #1 {name}", text)
+      }
+    }
+
+    expect homework("return c").count("put back") == if fate == "bin/old.jpg" { 1 } else { 0 }
+    expect homework("return c") == ""
+    given = files_in("pupils/Ann")
+    for number in [5, 6] {
+      for note in ["marked", "comments", "voice"] {
+        file = given.first_where(it => it.contains("(attempt 1, {note}, дз {number})")) else "lost"
+        expect file.ends_with("|{if is_same { 0 } else { number }}")
+      }
+    }
+  })
+}
+
+test "feedback names no assignment for a second copy of a file, or a new title" with scenarios {
+  in_numbered_class(() => {
+    mark_anns_photo()
+    (path, text) = each(("pupils/Ann/дз 6.jpg", "photo"), ("assignments.txt", "Дроби = дз 5"))
+    write_file("c/{path}", text)
+    expect homework("return c").contains("returned pupils/Ann/дз 5 (attempt 1, marked).jpg")
+  })
+}
+
 test "a file is taken off all its assignments, though it was renamed between them" with scenarios {
   in_numbered_class(() => {
     mark_anns_photo()
