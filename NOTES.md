@@ -77,6 +77,9 @@
 - A copy that's marked again goes back as "marked 2", and so on, as does a change back to an
   earlier version. Moving it within its marking folder sends nothing. Comments go beside the first
   page that still counts.
+- Feedback for an attempt with a page that counts for several assignments names its own, as in
+  `дз 5-6 (attempt 1, marked, дз 6).jpg` and then `marked 2, дз 6`. Two files with the same bytes are
+  two pages while both are there. A title is shortened if the name wouldn't fit.
 - A page that's gone from the pupil's folder is put back with the feedback, unless the teacher has
   ignored it or placed it elsewhere, or another pupil has the same bytes.
   If a file or a link has taken its folder's place, the feedback waits, and that's reported.

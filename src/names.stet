@@ -39,9 +39,11 @@ pub fn editor_locks(path: Str) -> List<Text> {
   locks.map(lock => "{folder_prefix(path)}{lock}")
 }
 
-// Shortens `start` so that the whole name fits in the 255 bytes that Linux allows.
+const longest_name = 255  // in bytes, on Linux
+
+// Shortens `start` so that the whole name fits.
 pub fn fitted(start: Str, ending: Str) -> Text {
-  "{start.first_bytes(max(255 - ending.size, 0))}{ending}"
+  "{start.first_bytes(max(longest_name - ending.size, 0))}{ending}"
 }
 
 const returned_tag = " (attempt "
@@ -66,8 +68,21 @@ fn without_tag(stem: Str) -> Str {
 }
 
 // Returns a path such as "дроби/1 (attempt 2, marked).pdf", which sorts next to the page at
-// `beside`.
-pub fn returned_path(beside: Str, attempt: Int, note: Str, ending: Str) -> Text {
+// `beside`. Any `title` comes after the note.
+pub fn returned_path(
+  beside: Str,
+  attempt: Int,
+  note: Str,
+  ending: Str,
+  title: Text? = none,
+) -> Text {
   stem = without_tag(without_extension(file_name(beside)))
-  "{folder_prefix(beside)}{fitted(stem, "{returned_tag}{attempt}, {note}){ending}")}"
+  var tag = "{returned_tag}{attempt}, {note}"
+  if title is some(whole) {
+    // A title can be as long as a whole name, so it may have to be shortened as well as the stem.
+    room = longest_name - "{stem}{tag}, ){ending}".size
+    tag.add(", {whole.first_bytes(max(room, 100))}")
+  }
+
+  "{folder_prefix(beside)}{fitted(stem, "{tag}){ending}")}"
 }

@@ -32,3 +32,12 @@ test "a returned file keeps all that the pupil put in its page's name" {
   expect returned_path(returned, 2, "marked", ".jpg") == "{stem} (attempt 2, marked).jpg"
   expect is_returned("{stem}.jpg") == start.contains("marked")
 }
+
+test "a name with a title fits too, and has all of the title if there's room" {
+  (title, note) = ("ю".repeat(each(3, 90, 127)), each("marked", "{"n".repeat(100)} 12"))
+  stem = "я".repeat(each(1, 125))
+  whole = "{stem} (attempt 1, {note}, {title}).jpg"
+  name = returned_path("{stem}.jpg", 1, note, ".jpg", title)
+  expect name.size <= 255 and name.contains("я (attempt 1, {note}, ююю")
+  expect whole.size > 255 or name == whole
+}

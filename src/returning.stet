@@ -106,11 +106,23 @@ fn ready_to_send(
 
 fn send(edit visit: Visit, parcel: Parcel, edit report: Report) {
   attempt = visit.book.attempts[parcel.at]
+  title: Text? = if attempt.pages.any(page => counts_twice(visit, attempt.pupil, page)) {
+    attempt.assignment
+  } else {
+    none
+  }
+
   var paths = Map<Digest, Text>(), first: Text? = none
   for page in attempt.pages {
     path = find_or_restore(visit, attempt, page, edit report)
     paths[page.digest] = path else page.path
     if first is none and not page.is_withdrawn { first = path }
+
+    // The page's other assignment may be returned in this run too, and mustn't put it back again.
+    edit folder = visit.found.pupils[attempt.pupil]
+    if path is some(now) and not folder.any(file => file.path == now) {
+      folder.push(whereabouts.as_file(page, now))
+    }
   }
 
   // A comment goes beside the first page that still counts, or else one that isn't ignored.
@@ -127,7 +139,7 @@ fn send(edit visit: Visit, parcel: Parcel, edit report: Report) {
     answers = labels.page_answered(attempt, file.path)?.digest
     beside = if answers is some(page) { paths[page] } else { first else paths[fallback.digest] }
     note = if answers is none { note_in_name(attempt, file) } else { "marked" }
-    path = give_under_free_name(so_far, beside, note, names.extension(file.path), path => {
+    path = give_under_free_name(so_far, beside, note, names.extension(file.path), title, path => {
       visit.class.give_feedback(pass, path)
     })
 
@@ -143,6 +155,24 @@ fn send(edit visit: Visit, parcel: Parcel, edit report: Report) {
 
     visit.book.note_returned(parcel.at, feedback)
   }
+}
+
+// Whether the page's file counts for several assignments, whose feedback would all go beside it.
+// Work that was only collected again under a new title doesn't.
+fn counts_twice(visit: Visit, pupil: Str, page: Page) -> Bool {
+  files = visit.found.pupil_files(pupil)
+  var titles = List<Text>(), is_placed = false
+  for attempt in visit.book.attempts {
+    if attempt.pupil != pupil { continue }
+    for other in attempt.pages {
+      if other.digest != page.digest or other.is_withdrawn { continue }
+      if whereabouts.path_now(other, files) != whereabouts.path_now(page, files) { continue }
+      titles.push(attempt.assignment)
+      if other.is_placed { is_placed = true }
+    }
+  }
+
+  titles.count(title => is_placed or visit.is_listed(title)) > 1
 }
 
 // Returns where the page is now in its pupil's folder, after putting it back if it's nowhere.
@@ -170,6 +200,7 @@ fn find_or_restore(visit: Visit, attempt: Attempt, page: Page, edit report: Repo
     page.path,
     "as handed in",
     names.extension(page.path),
+    none,
     path => visit.class.give_original(attempt, page, path),
   )
 
@@ -193,12 +224,13 @@ fn give_under_free_name<E>(
   beside: Str,
   note: Str,
   ending: Str,
+  title: Text?,
   give: fn(Str) -> Bool fails E,
 ) -> Text {
   var version = 1
   loop {
     numbered = if version == 1 { "{note}" } else { "{note} {version}" }
-    path = names.returned_path(beside, attempt.number, numbered, ending)
+    path = names.returned_path(beside, attempt.number, numbered, ending, title)
     if not attempt.returned.any(sent => sent.path == path) and give(path) { return path }
     version += 1
   }

@@ -8,15 +8,18 @@ pub fn path_now(page: Page, files: [Seen]) -> Text? {
   (same.first_where(file => file.path == page.path) else same.first())?.path
 }
 
+pub fn as_file(page: Page, path: Str) -> Seen {
+  Page { digest, modified, arrived, .. } = page
+  Seen { path, digest, modified, arrived, still_for: forever }
+}
+
 // Returns the last page that was collected from each path that has no file now. It can stand in for
 // that file, since its original is kept.
 pub fn departed(book: Ledger, pupil: Str, files: [Seen]) -> List<Seen> {
   taken = Set.of(files.map(file => file.path))
   var latest = Map<Text, Seen>()
   for page in book.pages_of(pupil).sorted_by(each => each.arrived) {
-    Page { path, digest, modified, arrived, .. } = page
-    if taken.has(path) { continue }
-    latest[path] = Seen { path, digest, modified, arrived, still_for: forever }
+    if not taken.has(page.path) { latest[page.path] = as_file(page, page.path) }
   }
 
   latest.values()
