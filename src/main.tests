@@ -928,6 +928,43 @@ test "a file is taken off all its assignments, though it was renamed between the
   })
 }
 
+test "a collected file is listed when an assignment in its range is added" with scenarios {
+  in_class(() => {
+    write_file("c/assignments.txt", "дз 5")
+    for pupil in ["Ann", "Bob"] { write_file("c/pupils/{pupil}/дз 5-6.jpg", pupil) }
+    _ = homework("collect c")
+    if each(false, true) { remove_file("c/pupils/Ann/дз 5-6.jpg") }
+    write_file("c/assignments.txt", "дз 5\nдз 6")
+    for pupil in ["Ann", "Bob"] {
+      expect homework("collect c").contains("pupils/{pupil}/дз 5-6.jpg (could be дз 5 or дз 6)")
+      expect standings_of(pupil) == "unmarked, to place"
+    }
+
+    _ = homework("place c 'дз 6' {double_page} --also")
+    _ = homework("place c 'дз 5' 'pupils/Bob/дз 5-6.jpg'")
+    expect homework("list c") == """
+      дз 5
+        Ann  unmarked  #1 unmarked
+        Bob  unmarked  #1 unmarked
+      дз 6
+        Ann  unmarked  #1 unmarked
+        Bob  missing
+
+      """
+  })
+}
+
+test "any decision settles a file that was listed for later assignments" with scenarios {
+  in_class(() => {
+    write_file("c/assignments.txt", "дз 5")
+    write_file("c/pupils/Ann/дз 5-7.jpg", "all three")
+    _ = homework("collect c")
+    write_file("c/assignments.txt", "дз 5\nдз 6\nдз 7")
+    _ = homework("{each("place c 'дз 6' --also", "place c 'дз 6'", "ignore c")} pupils/Ann")
+    expect homework("collect c") == ""
+  })
+}
+
 test "a mistyped name places nothing" with scenarios {
   in_class(() => {
     write_file("c/pupils/Ann/1.jpg", "one")
