@@ -29,6 +29,36 @@ test "a later assignment doesn't take a file that's been collected" {
   expect sorted_out(each("Essay\nEssay 2", "Poem"), [("essay 2.jpg", "old")]) == ""
 }
 
+// Ann's file was collected for the list's first assignment. Returns what it's listed as now.
+fn listed_later(list: Str, path: Str) -> List<Text> {
+  var book = Ledger.new()
+  listed = assignments.parse(list)
+  book.start_attempt("Ann", listed[0].title, 1, page_of(path, "old"))
+  found = Survey { pupils: Map.of_pairs([("Ann", [seen(path, "old")])]), marking: Map() }
+  sorted = sort_out(found, listed, book)
+  expect sorted.arrivals.is_empty()
+  sorted.unplaced.flat_map(one => one.could_be)
+}
+
+test "a list or a range is listed the same, whether the file or its assignments came first" {
+  (before, after) = each(("дз ", ""), ("", " вправа"), ("", ""), ("Exercise 40.", ""))
+  joint = each("-", " – ", " по ", ", ", "+", " і ", " ", "_", "{after}, {before}")
+  name = "{before}5{joint}{each(6, 7, 9)}{after}"
+  path = each("{name}.jpg", "{name}/IMG.jpg", "{name} (attempt 1, marked).jpg")
+  list = [5, 6, 7].map(number => "{before}{number}{after}").join("\n")
+  expected: List<Text> = match match_path(path, assignments.parse(list)) {
+    :sure(_) => []
+    :unsure(titles) => if titles.size > 1 { titles } else { [] }
+  }
+
+  expect listed_later(list, path) == expected
+}
+
+test "a collected file isn't listed for a page, a longer name or another of its words" {
+  path = each("дз 5 (6).jpg", "дз 5.6.jpg", "дз 5 дроби.jpg", "дз 5 2027-01-06.jpg")
+  expect listed_later("дз 5\nдз 6\nдз 5.6\nДроби\nдз", path).is_empty()
+}
+
 test "work is collected again if its assignment gets a new title" {
   expect sorted_out("Summer = essay", [("essay 2.jpg", "old")]) == "essay 2.jpg to Summer"
 }
