@@ -132,9 +132,11 @@ fn may_have_phrase_at(part: [Word], at: Int, phrase: [Word]) -> Bool {
     and number_lists.may_mean(number_lists.leading_run(part[at + 1..]), phrase[word + 1..])
 }
 
-fn Assignment.fits(self, clues: Clues) -> Bool {
-  @names.any(name => name.phrases.all(phrase => clues.plain.any(part => has_phrase(part, phrase))))
+fn Name.fits(self, clues: Clues) -> Bool {
+  @phrases.all(phrase => clues.plain.any(part => has_phrase(part, phrase)))
 }
+
+fn Assignment.fits(self, clues: Clues) -> Bool { @names.any(name => name.fits(clues)) }
 
 fn Assignment.could_fit(self, clues: Clues) -> Bool {
   claim if @fits(clues) { result }
@@ -143,6 +145,18 @@ fn Assignment.could_fit(self, clues: Clues) -> Bool {
   @fits(clues) or @names.any(name => {
     name.phrases.all(phrase => clues.without_dates.any(part => may_have_phrase(part, phrase)))
   })
+}
+
+// Whether a file that's named for `first` has this assignment in a list or a range, as "дз 5-7" and
+// "дз 5, дз 6" have "дз 6".
+pub fn Assignment.is_listed_with(self, first: Assignment, clues: Clues) -> Bool {
+  if not @fits(clues) { return @could_fit(clues) }
+  @names.any(name => name.fits(clues) and first.names.any(other => other.series() == name.series()))
+}
+
+// Returns the name with a blank for each number, so it's the same for "дз 5" and "дз 6".
+fn Name.series(self) -> List<Text> {
+  @phrases.flat_map(phrase => phrase.map(word => "{if word.is_number { "" } else { word.text }}"))
 }
 
 // What anyone would read in a name, said without the code that does the matching: the phrase's very

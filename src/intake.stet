@@ -4,6 +4,7 @@ import ./assignments { Assignment, Clues }
 import ./ledger { Decision, Digest, Ledger, Page }
 import ./names
 import ./survey { Seen, Survey }
+import ./whereabouts
 
 pub data Arrival { pupil: Text, assignment: Text, file: Seen, is_placed: Bool = false }
 pub data Unplaced { pupil: Text, file: Seen, could_be: List<Text> }
@@ -42,6 +43,15 @@ pub fn sort_out(found: Survey, listed: [Assignment], book: Ledger) -> Intake {
         }
       }
     }
+
+    // A page that's gone from the folder is still work that was handed in.
+    for file in whereabouts.departed(book, pupil, files) {
+      if files.any(each => each.digest == file.digest) { continue }
+      if book.decisions.has(Decision { pupil, path: file.path, digest: file.digest }) { continue }
+      if judge_collected(file.path, history[file.digest], listed) is some(:ask(could_be)) {
+        intake.unplaced.push(Unplaced { pupil, file, could_be })
+      }
+    }
   }
 
   intake
@@ -65,8 +75,10 @@ fn history_of(pupil: Str, book: Ledger) -> Map<Digest, List<Sighting>> {
   history
 }
 
+fn clues_in(path: Str) -> Clues { Clues.new(names.without_extension(path)) }
+
 fn match_path(path: Str, listed: [Assignment]) -> assignments.Match {
-  assignments.match_file(listed, Clues.new(names.without_extension(path)))
+  assignments.match_file(listed, clues_in(path))
 }
 
 fn judge(path: Str, earlier: [Sighting], listed: [Assignment]) -> Verdict {
@@ -75,15 +87,13 @@ fn judge(path: Str, earlier: [Sighting], listed: [Assignment]) -> Verdict {
   // Bytes that the pupil has never had before are either collected or listed.
   claim if earlier.is_empty() { result is not :nothing_new }
 
-  // `place --also` doesn't overrule a file's name, so the next two rules leave out what it did.
-  unaided = earlier.filter(was => not (was.is_placed and was.path == path))
+  if judge_collected(path, earlier, listed) is some(verdict) { return verdict }
 
-  // A returned file only becomes work once the pupil has changed it.
-  if names.is_returned(path) and not unaided.is_empty() { return :nothing_new }
-
-  // A file stays where it was collected, even if its name would fit an assignment that came later.
-  homes = unaided.filter(was => was.path == path and not was.is_withdrawn)
-  if listed.any(each => has_it(each.title, homes)) { return :nothing_new }
+  // A returned file only becomes work once the pupil has changed it. It stays work when it's
+  // placed.
+  if names.is_returned(path) and earlier.any(was => not was.is_placed or was.path != path) {
+    return :nothing_new
+  }
 
   counted = earlier.filter(was => not was.is_withdrawn)
   match match_path(path, listed) {
@@ -98,6 +108,21 @@ fn judge(path: Str, earlier: [Sighting], listed: [Assignment]) -> Verdict {
       if is_known { :nothing_new } else { :ask(titles) }
     }
   }
+}
+
+// A file stays where its name had it collected, even if it would fit an assignment that came later.
+// The teacher is asked if its list or range has that one. Returns none for any other file.
+fn judge_collected(path: Str, earlier: [Sighting], listed: [Assignment]) -> Verdict? {
+  home = try listed.first_where(each => earlier.has(Sighting { assignment: each.title, path }))
+  counted = earlier.filter(was => not was.is_withdrawn)
+  clues = clues_in(path)
+  is_in_doubt =
+    listed.any(each => not has_it(each.title, counted) and each.is_listed_with(home, clues))
+  if is_in_doubt and assignments.match_file(listed, clues) is :unsure(titles) {
+    return :ask(titles)
+  }
+
+  :nothing_new
 }
 
 fn has_it(assignment: Str, earlier: [Sighting]) -> Bool {

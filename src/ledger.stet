@@ -54,8 +54,9 @@ pub fn Attempt.id(self) -> AttemptId {
   AttemptId { pupil: @pupil, assignment: @assignment, number: @number }
 }
 
-pub fn Attempt.counts(self, digest: Digest) -> Bool {
-  @pages.any(page => page.digest == digest and not page.is_withdrawn)
+// Returns the page that has these bytes, unless it's withdrawn.
+pub fn Attempt.counted(self, digest: Digest) -> read Page? {
+  @pages.first_where(page => page.digest == digest and not page.is_withdrawn)
 }
 
 // Returns the page that the last run took this file for a copy of.
@@ -144,7 +145,7 @@ pub fn Ledger.pages_of(self, pupil: Str) -> List<Page> {
 // An older ledger only says that a page was withdrawn. It was ignored if it counts nowhere else.
 pub fn Ledger.is_ignored(self, pupil: Str, page: Page) -> Bool {
   if page.is_ignored { return true }
-  page.is_withdrawn and not @attempts.any(it => it.pupil == pupil and it.counts(page.digest))
+  page.is_withdrawn and @attempts.all(it => it.pupil != pupil or it.counted(page.digest) is none)
 }
 
 // Makes the file count for this assignment, and withdraws it from the others, where it was

@@ -74,13 +74,17 @@ fn Chosen.collected_as(self, visit: Visit) -> List<Text> {
 }
 
 // A file's name has to go on mattering while another assignment is waiting for it, or that one
-// would be missing.
+// would be missing. But any decision settles a file that its name has already had collected.
 fn Chosen.is_settled_by_also(self, visit: Visit, sorted: Intake) -> Bool {
-  sorted.awaited_by(@pupil, @file).all(title => {
-    visit.book.attempts.any(
-      it => it.pupil == @pupil and it.assignment == title and it.counts(@file.digest)
-    )
-  })
+  var awaited = sorted.awaited_by(@pupil, @file)
+  for attempt in visit.book.attempts {
+    if attempt.pupil != @pupil or not visit.is_listed(attempt.assignment) { continue }
+    page = attempt.counted(@file.digest) else continue
+    if page.path == @file.path and not page.is_placed { return true }
+    awaited.retain(title => title != attempt.assignment)
+  }
+
+  awaited.is_empty()
 }
 
 // Places none of the files if one has changed in the last `settle`, so it can just be run again.

@@ -164,12 +164,10 @@ fn counts_twice(visit: Visit, pupil: Str, page: Page) -> Bool {
   var titles = List<Text>(), is_placed = false
   for attempt in visit.book.attempts {
     if attempt.pupil != pupil { continue }
-    for other in attempt.pages {
-      if other.digest != page.digest or other.is_withdrawn { continue }
-      if whereabouts.path_now(other, files) != whereabouts.path_now(page, files) { continue }
-      titles.push(attempt.assignment)
-      if other.is_placed { is_placed = true }
-    }
+    other = attempt.counted(page.digest) else continue
+    if whereabouts.path_now(other, files) != whereabouts.path_now(page, files) { continue }
+    titles.push(attempt.assignment)
+    if other.is_placed { is_placed = true }
   }
 
   titles.count(title => is_placed or visit.is_listed(title)) > 1
