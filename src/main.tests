@@ -61,6 +61,37 @@ test "work is copied once, into its assignment's folder" with scenarios {
   })
 }
 
+test "a date with a short year or none isn't an assignment's number" with scenarios {
+  in_class(() => {
+    write_file("c/assignments.txt", "дз 1\nдз 5\nдз 6")
+    dates = ["05.01", "5.01", "05.01.27", "6.12"]
+    numbers = ["5 06.01", "5.1", "5.6", "5.13"]
+    for name in dates { write_file("c/pupils/Ann/дз {name}.jpg", name) }
+    for name in numbers { write_file("c/pupils/Ann/дз {name}.jpg", name) }
+
+    output = homework("collect c")
+    for name in dates {
+      expect output.contains("Ann/дз {name}.jpg (fits no assignment)")
+    }
+
+    for name in numbers {
+      expect output.contains("collected marking/дз 5/Ann #1 - дз {name}.jpg")
+    }
+  })
+}
+
+test "a number that an assignment's name has isn't a date" with scenarios {
+  in_class(() => {
+    write_file("c/assignments.txt", "Вправа 12.10\nВправа 12.11")
+    for name in ["12.10", "12.10-11"] { write_file("c/pupils/Ann/вправа {name}.jpg", name) }
+    expect homework("collect c") == """
+      collected marking/Вправа 12.10/Ann #1 - вправа 12.10.jpg
+      to place: pupils/Ann/вправа 12.10-11.jpg (could be Вправа 12.10 or Вправа 12.11)
+
+      """
+  })
+}
+
 test "a new attempt goes beside the copy that's being marked" with scenarios {
   in_class(() => {
     write_file("c/pupils/Ann/essay.txt", "first")
