@@ -8,7 +8,8 @@ const sample = """
   12.01
   """
 
-fn matched(path: Str) -> Match { match_file(parse(sample), Clues.new(path)) }
+fn matched_in(list: Str, path: Str) -> Match { match_file(parse(list), Clues.new(path)) }
+fn matched(path: Str) -> Match { matched_in(sample, path) }
 
 test "a loose name finds its assignment" {
   expect matched(each("дроби", "Olena_DROBY-2", "дз з дробів", "ulamki", "Fractoins/IMG_0042"))
@@ -31,7 +32,7 @@ test "a file that could belong to two assignments is matched to neither" {
     == :unsure(["Дроби", "Homework 5"])
   expect matched(each("homework 5,6", "homework 5-6", "homework 5 та 6", "homework 6 & 5"))
     == :unsure(["Homework 5", "Homework 6"])
-  expect match_file(parse("Fractions\nDecimal fractions"), Clues.new("decimal fractions"))
+  expect matched_in("Fractions\nDecimal fractions", "decimal fractions")
     == :unsure(["Fractions", "Decimal fractions"])
 }
 
@@ -40,14 +41,14 @@ test "a doubtful reading is never enough by itself" {
 }
 
 fn candidates(list: Str, path: Str) -> List<Text> {
-  match match_file(parse(list), Clues.new(path)) {
+  match matched_in(list, path) {
     :sure(title) => [title]
     :unsure(titles) => titles
   }
 }
 
 test "a range could be any assignment inside it" {
-  expect match_file(parse("дз 5\nдз 6"), Clues.new(each("дз 5-7", "дз 5-99999999999999999999")))
+  expect matched_in("дз 5\nдз 6", each("дз 5-7", "дз 5-99999999999999999999"))
     == :unsure(["дз 5", "дз 6"])
   expect matched("homework 1-9") == :unsure(["Homework 5", "Homework 6"])
   expect matched("homework 6-8") == :sure("Homework 6")
@@ -136,12 +137,62 @@ test "a date in place of the number names no assignment, unless it's in the titl
   date = each("08.09.2027", "8-9-2027", "2027-09-08", "2027_09_08", "2027.9.8", "20270908")
   for series in Series.all {
     list = [8, 9, 2027].map(number => series.title("{number}")).join("\n")
-    expect match_file(parse(list), Clues.new(series.title(date))) is :unsure(_)
-    expect match_file(parse(series.title(date)), Clues.new(series.title(date))) is :sure(_)
+    expect matched_in(list, series.title(date)) is :unsure(_)
+    expect matched_in(series.title(date), series.title(date)) is :sure(_)
   }
 
-  expect match_file(parse("дз 8.09"), Clues.new("дз 08.09.2027")) == :sure("дз 8.09")
-  expect match_file(parse("09-08 дз"), Clues.new("2027-09-08 дз")) == :sure("09-08 дз")
+  expect matched_in("дз 8.09", "дз 08.09.2027") == :sure("дз 8.09")
+  expect matched_in("09-08 дз", "2027-09-08 дз") == :sure("09-08 дз")
+}
+
+test "just a day, a dot and a month of two digits are a date" {
+  for day in 0..=32 {
+    for month in 0..=13 {
+      for name in ["{day}.{month.zero_pad(2)}", "{day.zero_pad(2)}.{month.zero_pad(2)}.27"] {
+        is_date = 1 <= day <= 31 and 1 <= month <= 12
+        expect (name, matched_in("дз {day}", "дз {name}") is :unsure(_)) == (name, is_date)
+      }
+    }
+  }
+
+  expect matched("homework 5{each(".1", ".001", ". 10", "-01", "_01", ".2.10")}")
+    == :sure("Homework 5")
+}
+
+test "wherever a short date is, it's read as it would be with its year in full" {
+  (date, year) = (each("08.09", "9.10", "31.01"), each("", ".27"))
+  for series in Series.all {
+    list = [1, 8, 9, 10, 27].map(number => series.title("{number}")).join("\n")
+    names: List<Text> = [
+      "{series.before}DATE{series.after}",
+      "{series.before}DATE-DATE{series.after}",
+      "DATE/{series.title("8")}",
+      "DATE {series.title("8")}",
+      "{series.title("8")} DATE",
+      "{series.title("8")}-DATE",
+      "{series.title("8")}_DATE (2)",
+      "{series.title("8-9")}, DATE",
+    ]
+
+    for name in names {
+      in_full = matched_in(list, name.replace("DATE", "{date}.2027"))
+      expect (name, matched_in(list, name.replace("DATE", "{date}{year}"))) == (name, in_full)
+    }
+  }
+}
+
+test "a number is only spared if some name has that very number" {
+  expect matched_in("дз 5\nДроби = вправа {each("5.01", "05.01")}", "дз 05.01") == :sure("дз 5")
+  expect matched_in("дз 5\nВправа {each("5.1", "5-01", "5.02", "5.01.2027")}", "дз 05.01")
+    == :unsure([])
+}
+
+test "a range of exercises keeps an end that looks like a date" {
+  list = "ex 2.8\nex 2.9\nex 2.11\nex 3.1"
+  expect candidates(list, "ex 2.8-2.10") == ["ex 2.8", "ex 2.9"]
+  expect candidates(list, "ex 2.9-3.10") == ["ex 2.9", "ex 2.11", "ex 3.1"]
+  expect candidates(list, "ex 2.10-3.1") == ["ex 2.11", "ex 3.1"]
+  expect matched_in(list, "ex 2.8 - 05.01") == :sure("ex 2.8")
 }
 
 test "a higher number after a space may be another assignment" {

@@ -59,6 +59,10 @@ test "a collected file isn't listed for a page, a longer name or another of its 
   expect listed_later("дз 5\nдз 6\nдз 5.6\nДроби\nдз", path).is_empty()
 }
 
+test "a file that was collected by the day of its date stays where it is" {
+  expect listed_later("дз 5\nдз 1\nдз 6", each("дз 05.01.jpg", "дз 05.06.27.jpg")).is_empty()
+}
+
 test "work is collected again if its assignment gets a new title" {
   expect sorted_out("Summer = essay", [("essay 2.jpg", "old")]) == "essay 2.jpg to Summer"
 }
