@@ -8,7 +8,6 @@
   as дз 5, and then дз 6 and дз 7 are added. Placing it in дз 6 with `--also` settles it, as any
   `place` has to. So дз 7 goes from "to place" to "missing" until it's placed there too, which is the
   one exception to rule 8.
-- **Is `дз 05.01` a date?** With a short year or none, it's read as дз 5.
 
 ## Rules that must always hold
 1. One pupil's work or feedback never reaches another's folder.
@@ -40,6 +39,11 @@
 - The 6 of `дз 5 (6)` or `дз 5.6` is a page. So is a lower number after a dash or a space, as in
   `дз 6-2`, and one after a word that isn't known to join numbers, as in `дз 5 стор 6`.
 - A date with a year of four digits is neither a range nor an assignment's number.
+- Nor is a day from 1 to 31, a dot and a month from 01 to 12, with or without a dot and a year of two
+  digits, unless some assignment's name has that number. A name with 5.1 doesn't have 5.01. The day
+  has to begin the number, so 2.1.10 has no date.
+- Rule 3 outranks that in a range of exercises. If a name has 2.8, any 2.NN may end one, so
+  `вправа 2.8-2.10` could be Вправа 2.9 too.
 - A file that fits no assignment is listed too, even if it came with one that does.
 - Hidden files, backups and unfinished downloads are passed over. Empty files, links and files with
   a second hard link are reported and left alone.

@@ -1,10 +1,12 @@
 // The teacher's list of assignments, and which of them a loosely named file belongs to.
 import unicode
 import ./number_lists
+import ./short_dates
 import ./words { Word }
 
-// `title` names the marking folder. `names` are the title and what else pupils may call it.
-pub type Assignment { pub readonly title: Text, names: List<Name> }
+// `title` names the marking folder. `names` are the title and what else pupils may call it, and
+// `dotted` has the numbers in them such as 12.10.
+pub type Assignment { pub readonly title: Text, names: List<Name>, dotted: List<Text> }
 
 // A file has to have each phrase of a name, in any order. A phrase is a word with the numbers that
 // go with it, so that "homework 3 page 5" doesn't have the name "Homework 5".
@@ -49,7 +51,7 @@ fn parse_line(line: Str) -> Assignment {
     if not other.is_blank() { names.append(names_from(other)) }
   }
 
-  Assignment { title, names }
+  Assignment { title, names, dotted: short_dates.dotted_numbers(line) }
 }
 
 // Returns the name as it's written, and with its words run together, as in "mysummer".
@@ -91,12 +93,29 @@ pub fn find(listed: [Assignment], title: Str) -> Text? {
 }
 
 // The words of each of a file's folders, and of its own name.
-pub type Clues { plain: List<List<Word>>, without_dates: List<List<Word>> }
+pub type Clues {
+  plain: List<List<Word>>,
+  without_dates: List<List<Word>>,
+  with_exercises: List<List<Word>>,  // the same, but it keeps 2.10 if some name has 2.8
+}
 
 // `path` is below the pupil's folder, and has no extension.
-pub fn Clues.new(path: Str) -> Clues {
-  plain = path.split('/').map(part => words.split(part))
-  Clues { plain, without_dates: plain.map(part => number_lists.without_dates(part)) }
+pub fn Clues.new(path: Str, listed: [Assignment]) -> Clues {
+  plain = words_of(path, number => listed.any(each => each.dotted.has(number)))
+  generous = words_of(path, number => listed.any(each => each.has_chapter_of(number)))
+  Clues {
+    plain,
+    without_dates: plain.map(part => number_lists.without_dates(part)),
+    with_exercises: generous.map(part => number_lists.without_dates(part)),
+  }
+}
+
+fn words_of(path: Str, is_number: fn(Str) -> Bool) -> List<List<Word>> {
+  short_dates.with_full_years(path, is_number).split('/').map(part => words.split(part))
+}
+
+fn Assignment.has_chapter_of(self, number: Str) -> Bool {
+  @dotted.any(own => own.cut('.').0 == number.cut('.').0)
 }
 
 // Numbers with no word have to begin the part, or every date and page number would count.
@@ -142,9 +161,14 @@ fn Assignment.could_fit(self, clues: Clues) -> Bool {
   claim if @fits(clues) { result }
   claim if is_plainly_named(self, clues) { result }
 
-  @fits(clues) or @names.any(name => {
-    name.phrases.all(phrase => clues.without_dates.any(part => may_have_phrase(part, phrase)))
-  })
+  @fits(clues) or @names.any(name => name.phrases.all(phrase => clues.may_have(phrase)))
+}
+
+// The 2.10 of "вправа 2.8-2.10" is a date if no name has it, but the file may still be for 2.9.
+fn Clues.may_have(self, phrase: [Word]) -> Bool {
+  @without_dates.any(part => may_have_phrase(part, phrase))
+    or (phrase.count(word => word.is_number) > 1
+      and @with_exercises.any(part => may_have_phrase(part, phrase)))
 }
 
 // Whether a file that's named for `first` has this assignment in a list or a range, as "дз 5-7" and

@@ -8,7 +8,11 @@ const sample = """
   12.01
   """
 
-fn matched_in(list: Str, path: Str) -> Match { match_file(parse(list), Clues.new(path)) }
+fn matched_in(list: Str, path: Str) -> Match {
+  listed = parse(list)
+  match_file(listed, Clues.new(path, listed))
+}
+
 fn matched(path: Str) -> Match { matched_in(sample, path) }
 
 test "a loose name finds its assignment" {
@@ -213,5 +217,5 @@ test "a mistake in the list names its line" {
 
 test "a file that's named exactly as its assignment fits it" (title: Text) {
   listed = parse(title.replace("=", " ")) catch _ { return }
-  expect listed.all(each => each.fits(Clues.new(each.title)))
+  expect listed.all(each => each.fits(Clues.new(each.title, listed)))
 }

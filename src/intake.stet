@@ -75,10 +75,12 @@ fn history_of(pupil: Str, book: Ledger) -> Map<Digest, List<Sighting>> {
   history
 }
 
-fn clues_in(path: Str) -> Clues { Clues.new(names.without_extension(path)) }
+fn clues_in(path: Str, listed: [Assignment]) -> Clues {
+  Clues.new(names.without_extension(path), listed)
+}
 
 fn match_path(path: Str, listed: [Assignment]) -> assignments.Match {
-  assignments.match_file(listed, clues_in(path))
+  assignments.match_file(listed, clues_in(path, listed))
 }
 
 fn judge(path: Str, earlier: [Sighting], listed: [Assignment]) -> Verdict {
@@ -115,7 +117,7 @@ fn judge(path: Str, earlier: [Sighting], listed: [Assignment]) -> Verdict {
 fn judge_collected(path: Str, earlier: [Sighting], listed: [Assignment]) -> Verdict? {
   home = try listed.first_where(each => earlier.has(Sighting { assignment: each.title, path }))
   counted = earlier.filter(was => not was.is_withdrawn)
-  clues = clues_in(path)
+  clues = clues_in(path, listed)
   is_in_doubt =
     listed.any(each => not has_it(each.title, counted) and each.is_listed_with(home, clues))
   if is_in_doubt and assignments.match_file(listed, clues) is :unsure(titles) {

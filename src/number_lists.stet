@@ -168,6 +168,10 @@ pub fn clips_date(all: [Word], start: Int, end: Int) -> Bool {
     and (is_date(all[end - 1..].first_items(3)) or is_date(all[..start + 1].last_items(3)))
 }
 
+pub fn overlaps_date(all: [Word], start: Int, end: Int) -> Bool {
+  any at in 0..all.size { start - 3 < at < end and is_date(all[at..].first_items(3)) }
+}
+
 fn is_date(three: [Word]) -> Bool {
   [first, middle, last] = three else return false
   three.all(word => word.is_number)
