@@ -1,7 +1,7 @@
 // Catches the teacher's slips that would send one pupil's file to another, or beside the wrong
 // attempt, such as a page that was pasted or saved under the wrong label.
 import ./labels
-import ./ledger { Attempt, Digest, Ledger, Page }
+import ./ledger { Attempt, Digest, Ledger }
 import ./names
 import ./owners { Owners }
 import ./survey { Seen, Survey }
@@ -59,32 +59,6 @@ pub fn Held.record(self, edit book: Ledger) {
   suspects.add(edit book, book.attempts[@at], @file, other)
 }
 
-// Whether the file is the teacher's copy of this page, by its name or by the ledger.
-spec fn is_copy_of(attempt: Attempt, page: Page, file: Seen) -> Bool {
-  labels.page_answered(attempt, file.path) == page
-    or owners.is_on_record(attempt, page.digest, file.digest)
-}
-
-spec fn was_ignored(book: Ledger, pupil: Str, page: Page) -> Bool {
-  page.is_ignored
-    or (page.is_withdrawn and every attempt in book.attempts {
-      attempt.pupil != pupil or attempt.pages.all(it => it.digest != page.digest or it.is_withdrawn)
-    })
-}
-
-spec fn has_moved(book: Ledger, found: Survey, pupil: Str, page: Page) -> Bool {
-  own = found.pupils.get(pupil) else return false
-  is_collected = any other in book.attempts {
-    other.pupil != pupil and other.pages.any(it => it.digest == page.digest)
-  }
-
-  is_found = any other, files in found.pupils {
-    other != pupil and files.any(it => it.digest == page.digest)
-  }
-
-  own.all(it => it.digest != page.digest) and (is_collected or is_found)
-}
-
 pub fn clear(book: Ledger, found: Survey, known: Owners, attempt: Attempt, file: Seen) -> Verdict {
   proved require known.covers(book)
   proved require names.file_name(file.path).starts_with(labels.label_of(attempt))
@@ -129,25 +103,8 @@ pub fn clear(book: Ledger, found: Survey, known: Owners, attempt: Attempt, file:
     book.suspects.all(each => each.assignment != attempt.assignment or each.path != file.path)
   }
 
-  // Marks on an ignored page aren't cleared, and nor is anything for an attempt with no other page.
-  claim every page in attempt.pages {
-    if result is :cleared(_) and was_ignored(book, attempt.pupil, page) {
-      not is_copy_of(attempt, page, file)
-        and any other in attempt.pages { not was_ignored(book, attempt.pupil, other) }
-    }
-  }
-
-  // The same goes for a page that has moved to another pupil, unless the file has been released.
-  claim every page in attempt.pages {
-    if result is :cleared(_)
-        and has_moved(book, found, attempt.pupil, page)
-        and not attempt.released.has(names.file_name(file.path)) {
-      not is_copy_of(attempt, page, file) and any other in attempt.pages {
-        not was_ignored(book, attempt.pupil, other)
-          and not has_moved(book, found, attempt.pupil, other)
-      }
-    }
-  }
+  // Nor is feedback on a page that's ignored, or has moved to another pupil.
+  claim if result is :cleared(_) { withholding.may_go(book, found, attempt, file) }
 
   if other_owner(book, known, attempt, file) is some(other) { return :doubted(:may_be_for(other)) }
   if named_assignment(book, attempt, file) is some(title) { return :doubted(:named_for(title)) }

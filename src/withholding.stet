@@ -15,6 +15,49 @@ pub data Withheld {
   is_copy: Bool,  // the file is that page with marks, and not just under the same label
 }
 
+// Whether the file is the teacher's copy of this page, by its name or by the ledger.
+spec fn is_copy_of(book: Ledger, attempt: Attempt, page: Page, file: Seen) -> Bool {
+  labels.page_answered(attempt, file.path) == page
+    or any other in book.attempts { owners.is_on_record(other, page.digest, file.digest) }
+}
+
+spec fn was_ignored(book: Ledger, pupil: Str, page: Page) -> Bool {
+  page.is_ignored
+    or (page.is_withdrawn and every attempt in book.attempts {
+      attempt.pupil != pupil or attempt.pages.all(it => it.digest != page.digest or it.is_withdrawn)
+    })
+}
+
+spec fn has_moved(book: Ledger, found: Survey, pupil: Str, page: Page) -> Bool {
+  own = found.pupils.get(pupil) else return false
+  is_collected = any other in book.attempts {
+    other.pupil != pupil and other.pages.any(it => it.digest == page.digest)
+  }
+
+  is_found = any other, files in found.pupils {
+    other != pupil and files.any(it => it.digest == page.digest)
+  }
+
+  own.all(it => it.digest != page.digest) and (is_collected or is_found)
+}
+
+// Releasing a file only makes up for a page that has moved.
+spec fn is_barred(book: Ledger, found: Survey, attempt: Attempt, page: Page, file: Seen) -> Bool {
+  was_ignored(book, attempt.pupil, page)
+    or (has_moved(book, found, attempt.pupil, page)
+      and not attempt.released.has(names.file_name(file.path)))
+}
+
+// The file isn't a copy of a barred page, and its attempt has a page that isn't barred.
+pub spec fn may_go(book: Ledger, found: Survey, attempt: Attempt, file: Seen) -> Bool {
+  every page in attempt.pages {
+    if is_barred(book, found, attempt, page, file) {
+      not is_copy_of(book, attempt, page, file)
+        and any other in attempt.pages { not is_barred(book, found, attempt, other, file) }
+    }
+  }
+}
+
 // A file is held for a page that it's a copy of, or if every page of its attempt is in doubt. An
 // ignored page is looked for first, since `release` mustn't end that hold.
 pub fn judge(
@@ -24,7 +67,28 @@ pub fn judge(
   attempt: Attempt,
   file: Seen,
 ) -> Withheld? {
+  proved require known.covers(book)
+  claim if result is none { may_go(book, found, attempt, file) }
+
+  // Nothing is held unless one of the attempt's pages is barred.
+  claim if result is not none {
+    any page in attempt.pages { is_barred(book, found, attempt, page, file) }
+  }
+
   copied = pages_copied(known, attempt, file)
+  prove every page in attempt.pages {
+    if is_copy_of(book, attempt, page, file) { copied.has(page) }
+  }
+
+  prove every page in attempt.pages {
+    was_ignored(book, attempt.pupil, page) == book.is_ignored(attempt.pupil, page)
+  }
+
+  prove every page in attempt.pages {
+    has_moved(book, found, attempt.pupil, page)
+      == (whereabouts.moved_to(book, found, attempt.pupil, page) is not none)
+  }
+
   if copied.first_where(page => book.is_ignored(attempt.pupil, page)) is some(page) {
     return Withheld { reason: :ignored, page, is_copy: true }
   }
@@ -50,6 +114,14 @@ pub fn judge(
 // Returns the pages that the file may be a copy of. Its name isn't all that counts, since the
 // teacher may have changed that.
 fn pages_copied(known: Owners, attempt: Attempt, file: Seen) -> List<Page> {
+  claim every page in result { attempt.pages.has(page) }
+  claim every page in attempt.pages {
+    if labels.page_answered(attempt, file.path) == page
+        or known.of(file.digest).any(owner => owner.page == page.digest) {
+      result.has(page)
+    }
+  }
+
   clues: List<Digest?> = [
     labels.page_answered(attempt, file.path)?.digest,
     attempt.page_of_sheet(file.identity),
