@@ -324,6 +324,19 @@ test "all feedback on an ignored attempt is held until its page is placed" with 
   })
 }
 
+test "a page that was placed again through a second copy is ignored with that copy" with scenarios {
+  in_numbered_class(() => {
+    mark_anns_photo()
+    write_file("c/pupils/Ann/IMG.jpg", "photo")
+    _ = homework("ignore c 'pupils/Ann/дз 5.jpg'")
+    for command in ["place c 'дз 5' {each("", "--also")}", "ignore c"] {
+      _ = homework("{command} pupils/Ann/IMG.jpg")
+    }
+
+    expect not homework("return c").contains("returned")
+  })
+}
+
 test "marks on a page that's placed elsewhere go back, unless it's then ignored" with scenarios {
   in_numbered_class(() => {
     mark_anns_photo()
