@@ -131,15 +131,6 @@ fn has_it(assignment: Str, earlier: [Sighting]) -> Bool {
   earlier.any(was => was.assignment == assignment)
 }
 
-// Returns the assignments that a file is waiting to be collected or placed for.
-pub fn Intake.awaited_by(self, pupil: Str, file: Seen) -> List<Text> {
-  if @arrivals.first_where(it => it.pupil == pupil and it.file == file) is some(arrival) {
-    return [arrival.assignment]
-  }
-
-  @unplaced.first_where(it => it.pupil == pupil and it.file == file)?.could_be else []
-}
-
 pub fn Unplaced.description(self) -> Text {
   guess = if @could_be.is_empty() {
     "fits no assignment"

@@ -899,6 +899,23 @@ test "a file counts for two assignments, until it's placed in one or ignored" wi
   })
 }
 
+test "a spare copy that's placed with --also still counts by its name" with scenarios {
+  in_numbered_class(() => {
+    for name in ["дз 5 a", "дз 5 b"] { write_file("c/pupils/Ann/{name}.jpg", "photo") }
+    _ = homework("place c 'дз 6' 'pupils/Ann/дз 5 b.jpg' --also")
+    remove_file("c/pupils/Ann/дз 5 a.jpg")
+    expect standings_of("Ann") == "unmarked, unmarked"
+
+    for (name, number) in [("IMG", 5), ("дз 5", 6)] {
+      write_file("c/pupils/Bob/{name}.jpg", "his")
+      _ = homework("place c 'дз {number}' 'pupils/Bob/{name}.jpg' --also")
+    }
+
+    _ = homework("ignore c pupils/Bob/IMG.jpg")
+    expect standings_of("Bob") == "to place, unmarked"
+  })
+}
+
 test "feedback on a page that counts for two assignments names its own" with scenarios {
   in_numbered_class(() => {
     place_in_both()

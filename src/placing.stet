@@ -2,7 +2,7 @@
 import cli
 import error
 import ./collecting
-import ./intake { Arrival, Intake }
+import ./intake { Arrival }
 import ./ledger { Decision }
 import ./report { Report }
 import ./survey { Seen }
@@ -15,21 +15,24 @@ pub data Options {
 
 pub Options is cli.Cli
 
-data Chosen { pupil: Text, file: Seen }
+data Chosen { pupil: Text, file: Seen, was_listed: Bool }
 
 // Each of `paths` begins with pupils/. A folder stands for the files in it that have to be placed.
-fn choose(visit: Visit, sorted: Intake, paths: [Text]) -> List<Chosen> {
+fn choose(visit: Visit, paths: [Text]) -> List<Chosen> {
+  unplaced = intake.sort_out(visit.found, visit.listed, visit.book).unplaced
   var chosen = List<Chosen>()
   for path in paths {
     before = chosen.size
     for pupil, _ in visit.found.pupils {
       below = path.strip_prefix("pupils/{pupil}/") else continue
-      if work_at(visit, pupil, below) is some(file) { chosen.push(Chosen { pupil, file }) }
+      file = work_at(visit, pupil, below) else continue
+      was_listed = unplaced.any(each => each.pupil == pupil and each.file == file)
+      chosen.push(Chosen { pupil, file, was_listed })
     }
 
-    for each in sorted.unplaced {
+    for each in unplaced {
       if "pupils/{each.pupil}/{each.file.path}".starts_with("{path}/") {
-        chosen.push(Chosen { pupil: each.pupil, file: each.file })
+        chosen.push(Chosen { pupil: each.pupil, file: each.file, was_listed: true })
       }
     }
 
@@ -73,18 +76,15 @@ fn Chosen.collected_as(self, visit: Visit) -> List<Text> {
   whereabouts.collected_as(visit.book, @pupil, @file, visit.found.pupil_files(@pupil))
 }
 
-// A file's name has to go on mattering while another assignment is waiting for it, or that one
-// would be missing. But any decision settles a file that its name has already had collected.
-fn Chosen.is_settled_by_also(self, visit: Visit, sorted: Intake) -> Bool {
-  var awaited = sorted.awaited_by(@pupil, @file)
-  for attempt in visit.book.attempts {
-    if attempt.pupil != @pupil or not visit.is_listed(attempt.assignment) { continue }
-    page = attempt.counted(@file.digest) else continue
-    if page.path == @file.path and not page.is_placed { return true }
-    awaited.retain(title => title != attempt.assignment)
-  }
-
-  awaited.is_empty()
+// Whether it was collected by its name, and then listed for an assignment that came later.
+fn Chosen.was_listed_later(self, visit: Visit) -> Bool {
+  @was_listed and visit.book.attempts.any(attempt => {
+    attempt.pupil == @pupil
+      and visit.is_listed(attempt.assignment)
+      and attempt.counted(@file.digest) is some(page)
+      and page.path == @file.path
+      and not page.is_placed
+  })
 }
 
 // Places none of the files if one has changed in the last `settle`, so it can just be run again.
@@ -96,8 +96,7 @@ pub fn place(
   settle: Duration,
   edit report: Report,
 ) {
-  sorted = intake.sort_out(visit.found, visit.listed, visit.book)
-  chosen = choose(visit, sorted, paths)
+  chosen = choose(visit, paths)
   if chosen.first_where(each => not each.file.is_settled(settle)) is some(busy) {
     path = "pupils/{busy.pupil}/{busy.file.path}"
     return report.add(:waiting, "{path} is still arriving, so nothing was placed")
@@ -114,7 +113,9 @@ pub fn place(
     if not each.is_in(visit, title) { continue }
     if options.also {
       visit.book.count_also(each.decision(), collected_as, title)
-      if each.is_settled_by_also(visit, sorted) { visit.book.settle(each.decision()) }
+
+      // Any other file keeps what its name says too, or that assignment would be missing.
+      if each.was_listed_later(visit) { visit.book.settle(each.decision()) }
     } else {
       visit.book.decide(each.decision(), collected_as, "{title}")
     }
@@ -126,8 +127,7 @@ pub fn place(
 }
 
 pub fn ignore(edit visit: Visit, paths: [Text], edit report: Report) {
-  sorted = intake.sort_out(visit.found, visit.listed, visit.book)
-  chosen = choose(visit, sorted, paths)
+  chosen = choose(visit, paths)
   for each in chosen {
     visit.book.decide(each.decision(), each.collected_as(visit), none)
   }
