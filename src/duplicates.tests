@@ -42,6 +42,27 @@ pub fn expect_none_missing(deeds: [Deed]) {
   }
 }
 
+// Nothing counts once the teacher has ignored the copies that `deeds` didn't leave ignored.
+pub fn expect_all_can_be_ignored(deeds: [Deed]) {
+  var present = Set<Upload>(), ignored = Set<Upload>()
+  for deed in deeds {
+    match deed {
+      :upload(file) => _ = present.add(file)
+      :delete(file) => present.retain(other => other != file)
+      :ignore(file) => if present.has(file) { ignored.add(file) }
+      :place(file, _) | :place_also(file, _) => ignored.retain(other => other != file)
+      :collect => {}
+    }
+  }
+
+  for file in Upload.all { write_file(file.full_path(), "the photo") }
+  for file in Upload.all {
+    if not ignored.has(file) { _ = homework("ignore c {file.full_path()}") }
+  }
+
+  expect ["Essay", "Дроби"].all(title => standing_of("Ann", title) == "missing")
+}
+
 fn Upload.full_path(self) -> Text { "c/pupils/Ann/{@path}" }
 
 fn decide(command: Str, file: Upload, edit overruled: Set<Upload>) {

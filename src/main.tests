@@ -6,7 +6,7 @@ import server/scenarios {
   write_file,
 }
 import ./classroom { files_in, homework, move, open_class, rows_in, set_mode, standing_of }
-import ./duplicates { Deed }
+import ./duplicates { Deed, Upload }
 import ./model { Event, Model }
 import ./renames { Change, Roll }
 import ./siblings { Turn }
@@ -1350,7 +1350,24 @@ test "however the folders are renamed and confirmed, no child gets another's wor
 test "a decision about one copy of a file doesn't make another missing" (deeds: [Deed; 20])
     with scenarios {
   set_time_limit(300s)
-  in_class(() => duplicates.expect_none_missing(deeds))
+  in_class(() => {
+    duplicates.expect_none_missing(deeds)
+    duplicates.expect_all_can_be_ignored(deeds)
+  })
+}
+
+test "whatever was decided about two copies, ignoring all of them takes the work off"
+    with scenarios {
+  set_time_limit(300s)
+  in_class(() => {
+    (first, second) = (each(Upload.all), each(Upload.all))
+    before = each(Deed.ignore(first), Deed.place(first, false), Deed.place(first, true))
+    in_essay = each(false, true)
+    after = each(Deed.place(second, in_essay), Deed.place_also(second, in_essay))
+    deeds: List<Deed> = [:upload(first), :collect, :upload(second), before, after]
+    duplicates.expect_none_missing(deeds)
+    duplicates.expect_all_can_be_ignored(deeds)
+  })
 }
 
 test "wherever a sibling's photos go, just the right marks are held" (turns: [Turn; 24])
