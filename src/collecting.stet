@@ -46,7 +46,7 @@ pub fn take_in(edit visit: Visit, arrival: Arrival, edit report: Report) {
     digest: file.digest,
     modified: file.modified,
     arrived: file.arrived,
-    is_placed,
+    placed_as: if is_placed { file.path } else { none },
     moved_from: paths.filter(path => path != file.path),
   }
 

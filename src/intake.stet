@@ -62,7 +62,7 @@ fn history_of(pupil: Str, book: Ledger) -> Map<Digest, List<Sighting>> {
   for attempt in book.attempts {
     if attempt.pupil != pupil { continue }
     for page in attempt.pages {
-      Page { path, is_withdrawn, is_placed, .. } = page
+      (path, is_withdrawn, is_placed) = (page.source(), page.is_withdrawn, page.is_placed())
       sighting = Sighting { assignment: attempt.assignment, path, is_withdrawn, is_placed }
       history.get_or_insert(page.digest, []).push(sighting)
     }

@@ -13,8 +13,24 @@ pub data Page {
   is_copied: Bool = false,      // it has been in the marking folder
   is_withdrawn: Bool = false,   // the teacher has said that it isn't for this assignment
   is_ignored: Bool = false,     // or for any other. Ask `Ledger.is_ignored`
-  is_placed: Bool = false,      // it was taken in on the teacher's word, and not by its name
+  placed_as: Text? = none,      // the file that the teacher placed here, unless it came by its name
   moved_from: List<Text> = [],  // the paths that the same file had been collected under before
+}
+
+// Returns the path of the file that the page stands for, which may be a second one with its bytes.
+pub fn Page.source(self) -> Text { @placed_as else @path }
+
+pub fn Page.is_placed(self) -> Bool { @placed_as is not none }
+
+// A withdrawn page comes to stand for the file that's `placed`, which has had these `paths`.
+fn Page.count_again(edit self, placed: Str, paths: [Text]) {
+  if @is_withdrawn and @source() != placed {
+    if paths.has(@source()) { @moved_from.push_unique(@source()) }
+    @placed_as = "{placed}"
+  }
+
+  @is_withdrawn = false
+  @is_ignored = false
 }
 
 // A file of the teacher's that has been returned.
@@ -137,9 +153,9 @@ pub fn Ledger.announce(edit self, at: Int, digest: Digest) {
 
 pub fn Ledger.knows(self, pupil: Str) -> Bool { @attempts.any(attempt => attempt.pupil == pupil) }
 
-// Returns every page that was collected from a pupil.
-pub fn Ledger.pages_of(self, pupil: Str) -> List<Page> {
-  @attempts.flat_map(attempt => if attempt.pupil == pupil { attempt.pages } else { [] })
+// Returns those of a pupil's pages that are wanted, from every assignment.
+pub fn Ledger.pages_of(self, pupil: Str, is_wanted: fn(Page) -> Bool) -> List<Page> {
+  @attempts.flat_map(it => if it.pupil == pupil { it.pages.filter(is_wanted) } else { [] })
 }
 
 // An older ledger only says that a page was withdrawn. It was ignored if it counts nowhere else.
@@ -156,9 +172,8 @@ pub fn Ledger.decide(edit self, take decision: Decision, paths: [Text], assignme
     for edit page in attempt.pages {
       if page.digest != decision.digest { continue }
       if assignment == attempt.assignment {
-        page.is_withdrawn = false
-        page.is_ignored = false
-      } else if paths.has(page.path) {
+        page.count_again(decision.path, paths)
+      } else if paths.has(page.source()) {
         page.is_withdrawn = true
         page.is_ignored = assignment is none
       }
@@ -182,8 +197,11 @@ pub fn Ledger.count_also(edit self, file: Decision, paths: [Text], assignment: S
     if attempt.pupil != file.pupil { continue }
     for edit page in attempt.pages {
       if page.digest != file.digest { continue }
-      if assignment == attempt.assignment { page.is_withdrawn = false }
-      if assignment == attempt.assignment or paths.has(page.path) { page.is_ignored = false }
+      if assignment == attempt.assignment {
+        page.count_again(file.path, paths)
+      } else if paths.has(page.source()) {
+        page.is_ignored = false
+      }
     }
   }
 }

@@ -83,7 +83,7 @@ fn Chosen.was_listed_later(self, visit: Visit) -> Bool {
       and visit.is_listed(attempt.assignment)
       and attempt.counted(@file.digest) is some(page)
       and page.path == @file.path
-      and not page.is_placed
+      and not page.is_placed()
   })
 }
 

@@ -167,7 +167,7 @@ fn counts_twice(visit: Visit, pupil: Str, page: Page) -> Bool {
     other = attempt.counted(page.digest) else continue
     if whereabouts.path_now(other, files) != whereabouts.path_now(page, files) { continue }
     titles.push(attempt.assignment)
-    if other.is_placed { is_placed = true }
+    if other.is_placed() { is_placed = true }
   }
 
   titles.count(title => is_placed or visit.is_listed(title)) > 1

@@ -18,10 +18,8 @@ pub fn as_file(page: Page, path: Str) -> Seen {
 pub fn departed(book: Ledger, pupil: Str, files: [Seen]) -> List<Seen> {
   taken = Set.of(files.map(file => file.path))
   var latest = Map<Text, Seen>()
-  for page in book.pages_of(pupil).sorted_by(each => each.arrived) {
-    if not taken.has(page.path) { latest[page.path] = as_file(page, page.path) }
-  }
-
+  pages = book.pages_of(pupil, page => not taken.has(page.path))
+  for page in pages.sorted_by(each => each.arrived) { latest[page.path] = as_file(page, page.path) }
   latest.values()
 }
 
@@ -50,19 +48,16 @@ pub fn moved_to(book: Ledger, found: Survey, pupil: Str, page: Page) -> Text? {
 // Returns the paths that this very file was collected under, since it may have been moved. The same
 // bytes in a second file may be work for something else.
 pub fn collected_as(book: Ledger, pupil: Str, file: Seen, files: [Seen]) -> List<Text> {
-  pages = book.pages_of(pupil).filter(page => page.digest == file.digest)
-  counted = pages.filter(page => not page.is_withdrawn).map(page => page.path)
-  earlier = pages.filter(page => page.path == file.path).flat_map(page => page.moved_from)
-  pages.filter_map(page => {
-    if page.path == file.path { return page.path }
-    if path_now(page, files) == page.path { return none }
-
+  pages = book.pages_of(pupil, page => page.digest == file.digest)
+  counted = pages.filter(page => not page.is_withdrawn).map(page => page.source())
+  earlier = pages.filter(page => page.source() == file.path).flat_map(page => page.moved_from)
+  paths = earlier + pages.filter_map(page => {
     // Two paths that both count were two files, unless one was gone when the other was collected.
-    was_moved = earlier.has(page.path) or page.moved_from.has(file.path)
-    if counted.has(file.path) and counted.has(page.path) and not was_moved {
-      none
-    } else {
-      page.path
-    }
+    is_second =
+      counted.has(file.path) and counted.has(page.source()) and not page.moved_from.has(file.path)
+    if is_second { none } else { page.source() }
   })
+
+  gone = paths.filter(path => not files.any(it => it.path == path and it.digest == file.digest))
+  gone + [file.path]
 }
