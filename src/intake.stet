@@ -116,6 +116,8 @@ fn judge(path: Str, earlier: [Sighting], listed: [Assignment]) -> Verdict {
 // The teacher is asked if its list or range has that one. Returns none for any other file.
 fn judge_collected(path: Str, earlier: [Sighting], listed: [Assignment]) -> Verdict? {
   home = try listed.first_where(each => earlier.has(Sighting { assignment: each.title, path }))
+  if not has_two_numbers(path) { return :nothing_new }
+
   counted = earlier.filter(was => not was.is_withdrawn)
   clues = clues_in(path, listed)
   is_in_doubt =
@@ -125,6 +127,12 @@ fn judge_collected(path: Str, earlier: [Sighting], listed: [Assignment]) -> Verd
   }
 
   :nothing_new
+}
+
+// A list needs two numbers in one name, so most collected files needn't be matched on every run.
+fn has_two_numbers(path: Str) -> Bool {
+  path.split('/')
+    .any(name => name.bytes.chunks_by(c => c.is_digit()).count(run => run[0].is_digit()) > 1)
 }
 
 fn has_it(assignment: Str, earlier: [Sighting]) -> Bool {
