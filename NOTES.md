@@ -104,6 +104,8 @@
 - Marks on an ignored page are held. If every page of an attempt is ignored, so is all feedback under
   its label. Placing the page in any assignment ends this hold, and `release` doesn't. Marks on a
   page that was only placed elsewhere go back.
+- A page that an older build took off an assignment counts as ignored, unless its bytes count for
+  another of that pupil's.
 - The same hold applies to a page that's gone from its pupil's folder, if another pupil has handed in
   its bytes, even if theirs is ignored or isn't collected yet. `release` ends it for the file of that
   name, with no change needed, and later changes go too. `place` doesn't end it.

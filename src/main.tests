@@ -349,6 +349,19 @@ test "marks on a page that's placed elsewhere go back, unless it's then ignored"
   })
 }
 
+test "a ledger that only says withdrawn still tells an ignored page from a placed one"
+    with scenarios {
+  in_numbered_class(() => {
+    mark_anns_photo()
+    (command, sent) = each(("ignore c", 0), ("place c 'дз 6'", 2))
+    _ = homework("{command} 'pupils/Ann/дз 5.jpg'")
+    saved = read_file("c/.homework/ledger.json") else panic("no ledger")
+    expect saved.contains(`,"is_ignored":true`) == (sent == 0)
+    write_file("c/.homework/ledger.json", saved.replace(`,"is_ignored":true`, ""))
+    expect homework("return c").count("returned") == sent
+  })
+}
+
 // Ann's marked photo was Bob's, and he moves it to his own folder.
 fn bob_takes_his_photo() {
   mark_anns_photo()
