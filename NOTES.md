@@ -4,10 +4,10 @@
 - **How should a page be named once a newer file has its path?** If Тарас takes his `дз 5.jpg` out
   of Олена's folder and she adds her own, the path means hers. His marked page is held, and can be
   deleted or released, but it can't be ignored or placed.
-- **Should `--also` settle a file that's listed for two later assignments?** Say `дз 5-7` was collected
-  as дз 5, and then дз 6 and дз 7 are added. Placing it in дз 6 with `--also` settles it, as any
-  `place` has to. So дз 7 goes from "to place" to "missing" until it's placed there too, which is the
-  one exception to rule 8.
+- **Should `--also` settle a file that's listed for two later assignments?** Say `дз 5-7` was
+  collected as дз 5, and then дз 6 and дз 7 are added. Placing it in дз 6 with `--also` settles it,
+  as any `place` has to. So дз 7 goes from "to place" to "missing" until it's placed there too,
+  which is the one exception to rule 8.
 
 ## Rules that must always hold
 1. One pupil's work or feedback never reaches another's folder.
@@ -50,8 +50,9 @@
 - Bytes that a pupil has already handed in for an assignment aren't a new attempt, under any name.
   So going back to an earlier version isn't one.
 - A file that was collected by its name is listed if an assignment in its list or range is added
-  later, as with `дз 5-6` or `дз 5, дз 6`, even if it has left the folder. It still counts where it was
-  collected, and any `place` or `ignore` settles it. Other words in its name don't get it listed.
+  later, as with `дз 5-6` or `дз 5, дз 6`, even if it has left the folder. It still counts where it
+  was collected, and any `place` or `ignore` settles it. Other words in its name don't get it
+  listed.
 - Placing a file that was collected elsewhere, or ignoring it, takes it off that assignment's list.
   Its old copy stays. A folder stands for the files in it that have to be placed.
 - `place --also` takes a file off nothing, and each assignment has its own copy, attempt and row. A
