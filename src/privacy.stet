@@ -107,6 +107,12 @@ pub fn clear(book: Ledger, found: Survey, known: Owners, attempt: Attempt, file:
   claim if result is :cleared(_) { withholding.may_go(book, found, attempt, file) }
 
   if other_owner(book, known, attempt, file) is some(other) { return :doubted(:may_be_for(other)) }
+
+  // Without this step, the first claim takes a long search.
+  prove every other in book.attempts {
+    other.pupil == attempt.pupil or not owners.is_on_record(other, file.digest, file.digest)
+  }
+
   if named_assignment(book, attempt, file) is some(title) { return :doubted(:named_for(title)) }
   if book.suspect_at(attempt.assignment, file.path) is some(suspect) {
     return :doubted(:was_held(suspect.pupil))
