@@ -1,13 +1,12 @@
 # Notes
 
 ## Open questions
-- **How should a page be named once a newer file has its path?** If Тарас takes his `дз 5.jpg` out
-  of Олена's folder and she adds her own, the path means hers. His marked page is held, and can be
-  deleted or released, but it can't be ignored or placed.
-- **Should `--also` settle a file that's listed for two later assignments?** Say `дз 5-7` was
-  collected as дз 5, and then дз 6 and дз 7 are added. Placing it in дз 6 with `--also` settles it,
-  as any `place` has to. So дз 7 goes from "to place" to "missing" until it's placed there too,
-  which is the one exception to rule 8.
+- **Should a worksheet be refused for the bytes of work that isn't collected yet, or of a comment?**
+  The ticket only names collected pages and marked copies, but rules 1 and 10 cover these too, so
+  they're refused. A file that reached a pupil's folder after the worksheet was made, and is no older,
+  is taken for a copy that you handed out yourself. So is one that you've ignored.
+- **Should a pupil who joins later get the class's due time?** Due times are each pupil's own, and a
+  run without `--due` changes none, so the newcomer has none until a run gives it.
 
 ## Rules that must always hold
 1. One pupil's work or feedback never reaches another's folder.
@@ -22,10 +21,44 @@
 7. A page that I've ignored never goes back to that pupil, marked or unmarked, unless I place it
    again.
 8. Placing a file with `--also` never makes any work missing.
+9. An untouched worksheet never counts as handed in.
+10. Setting homework overwrites nothing, and never gives one pupil another's work.
+11. Work that was in time, and still counts, is never called late or overdue, whatever is handed in
+    afterwards.
 
 ## Other rules
 
+### Setting
+- A hand-in folder has exactly the title, and is one only for a pupil that the assignment was set for,
+  while it's in assignments.txt.
+- A run gives only the worksheets that it names. A pupil never gets the same bytes twice for one
+  assignment, and a file that already has the worksheet's name and bytes counts as their copy.
+- If a run is cut short, the next takes a copy for given if its name is taken or the pupil has its
+  bytes, and otherwise gives it.
+- A worksheet is refused if it's empty, unreadable, inside pupils/, marking/ or .homework, or has the
+  bytes of anyone's work or feedback, even an ignored page's. So is one with a second hard link, while
+  some file in the class wasn't read. Then nothing is set.
+- An assignment isn't set for a pupil until a run has served them in full, but their due time is kept
+  for then. A folder that's unreadable or unconfirmed can't be served.
+
+### Due times
+- A time is in the machine's zone, and is shown in the zone that it has now. A date alone means 23:59,
+  and all of the minute is in time. A time that the clocks skip is bad, and one that they repeat means
+  the later.
+- A file's time is the earlier of its modification time and its arrival. Once a pupil has been set
+  homework, their bytes keep the earliest time that any run has seen for them, so copying, renaming or
+  touching a file doesn't make it late.
+- A "missing" row ends with `due TIME`, and then with `overdue since TIME`. A row ends with `late` if
+  it has pages that count, collected or waiting, and none was in time.
+- Neither `late` nor `overdue` is said while some of the pupil's files weren't read, or while a file
+  that was in time is waiting to be placed, and could be this work or fits nothing.
+
 ### Matching
+- A file in a hand-in folder, at any depth, is for that assignment, even if the title could be another
+  or the file was once collected for another. It's listed if the rest of its path could be another
+  assignment, or completes a name of another's that the title alone doesn't have.
+- A file with any worksheet's bytes is never collected, listed or placed. Any other file at a path
+  where a worksheet was given is work for that assignment, even if it's named like a backup.
 - A file fits an assignment if its name and its folders' names have all the words of the title, or
   of one of the other names, in any order. What's in the file doesn't count.
 - Case, accents and the alphabet don't matter. A word of five letters may have one slip, and one of
@@ -51,8 +84,8 @@
   So going back to an earlier version isn't one.
 - A file that was collected by its name is listed if an assignment in its list or range is added
   later, as with `дз 5-6` or `дз 5, дз 6`, even if it has left the folder. It still counts where it
-  was collected, and any `place` or `ignore` settles it. Other words in its name don't get it
-  listed.
+  was collected, and stays listed until it counts for all that it could be, or gets a plain `place`
+  or `ignore`. Other words in its name don't get it listed.
 - Placing a file that was collected elsewhere, or ignoring it, takes it off that assignment's list.
   Its old copy stays. A folder stands for the files in it that have to be placed.
 - `place --also` takes a file off nothing, and each assignment has its own copy, attempt and row. A
@@ -66,8 +99,8 @@
   with its bytes still counts where it was collected. One that's named for an assignment which those
   bytes were taken off, or for any if they've been ignored and count nowhere, is listed to be placed.
 - An assignment is its title. Under a new title, the work that fits it is collected again, and
-  placements don't follow. One that's taken out of assignments.txt stays in the list while it has
-  work to mark or return.
+  placements and due times don't follow. One that's taken out of assignments.txt stays in the list
+  while it has work to mark or return.
 
 ### Attempts
 - A file joins the pupil's newest attempt if it was made within an hour of one of its pages, no page
@@ -119,6 +152,8 @@
   if that's known. A held file doesn't count as marks where it lies, but that row isn't "returned".
 - A row says "unknown" in place of "missing" if a file in the pupil's folder can't be read or has a
   second hard link, and in place of "returned" if that's so in the marking folder.
+- Once an assignment has been set for anyone, the others' rows say "not set" in place of "missing",
+  unless they say "unknown".
 - "Resubmitted" lasts until the teacher starts on the newer attempt. An attempt that arrives after
   the feedback went back is just "unmarked".
 
