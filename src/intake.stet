@@ -113,16 +113,17 @@ fn judge(path: Str, earlier: [Sighting], listed: [Assignment]) -> Verdict {
 }
 
 // A file stays where its name had it collected, even if it would fit an assignment that came later.
-// The teacher is asked if its list or range has that one. Returns none for any other file.
+// If its list or range has that one, the teacher is asked until it counts for all that it could be.
+// Returns none for any other file.
 fn judge_collected(path: Str, earlier: [Sighting], listed: [Assignment]) -> Verdict? {
   home = try listed.first_where(each => earlier.has(Sighting { assignment: each.title, path }))
   if not has_two_numbers(path) { return :nothing_new }
 
   counted = earlier.filter(was => not was.is_withdrawn)
   clues = clues_in(path, listed)
-  is_in_doubt =
-    listed.any(each => not has_it(each.title, counted) and each.is_listed_with(home, clues))
-  if is_in_doubt and assignments.match_file(listed, clues) is :unsure(titles) {
+  if listed.any(each => each.title != home.title and each.is_listed_with(home, clues))
+      and assignments.match_file(listed, clues) is :unsure(titles)
+      and not titles.all(title => has_it(title, counted)) {
     return :ask(titles)
   }
 

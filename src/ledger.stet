@@ -206,8 +206,6 @@ pub fn Ledger.count_also(edit self, file: Decision, paths: [Text], assignment: S
   }
 }
 
-pub fn Ledger.settle(edit self, take decision: Decision) { @decisions.add(decision) }
-
 // `answers` is the page that it's a marked copy of, or none for a comment.
 pub fn Ledger.note_feedback(edit self, at: Int, answers: Digest?, digest: Digest) {
   match answers {

@@ -1028,14 +1028,35 @@ test "a collected file is listed when an assignment in its range is added" with 
   })
 }
 
-test "any decision settles a file that was listed for later assignments" with scenarios {
+test "a plain decision settles a file that was listed for later assignments" with scenarios {
   in_class(() => {
     write_file("c/assignments.txt", "дз 5")
     write_file("c/pupils/Ann/дз 5-7.jpg", "all three")
     _ = homework("collect c")
     write_file("c/assignments.txt", "дз 5\nдз 6\nдз 7")
-    _ = homework("{each("place c 'дз 6' --also", "place c 'дз 6'", "ignore c")} pupils/Ann")
+    _ = homework("{each("place c 'дз 6'", "ignore c")} pupils/Ann")
     expect homework("collect c") == ""
+  })
+}
+
+test "with --also, a file stays listed until it counts for all its later assignments"
+    with scenarios {
+  in_class(() => {
+    (name, last) = each(("дз 5-7", "дз 7"), ("дз 5-6 дроби", "Дроби"))
+    path = "pupils/Ann/{name}.jpg"
+    write_file("c/assignments.txt", "дз 5")
+    write_file("c/{path}", "all three")
+    _ = homework("collect c")
+    if each(false, true) { remove_file("c/{path}") }
+    write_file("c/assignments.txt", "дз 5\nдз 6\n{last}")
+
+    _ = homework("place c 'дз 6' '{path}' --also")
+    expect homework("collect c") == "to place: {path} (could be дз 5 or дз 6 or {last})\n"
+    expect standings_of("Ann") == "unmarked, unmarked" and standing_of("Ann", last) == "to place"
+
+    _ = homework("place c '{last}' '{path}' --also")
+    expect homework("collect c") == ""
+    expect standings_of("Ann") == "unmarked, unmarked" and standing_of("Ann", last) == "unmarked"
   })
 }
 

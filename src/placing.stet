@@ -15,7 +15,7 @@ pub data Options {
 
 pub Options is cli.Cli
 
-data Chosen { pupil: Text, file: Seen, was_listed: Bool }
+data Chosen { pupil: Text, file: Seen }
 
 // Each of `paths` begins with pupils/. A folder stands for the files in it that have to be placed.
 fn choose(visit: Visit, paths: [Text]) -> List<Chosen> {
@@ -26,13 +26,12 @@ fn choose(visit: Visit, paths: [Text]) -> List<Chosen> {
     for pupil, _ in visit.found.pupils {
       below = path.strip_prefix("pupils/{pupil}/") else continue
       file = work_at(visit, pupil, below) else continue
-      was_listed = unplaced.any(each => each.pupil == pupil and each.file == file)
-      chosen.push(Chosen { pupil, file, was_listed })
+      chosen.push(Chosen { pupil, file })
     }
 
     for each in unplaced {
       if "pupils/{each.pupil}/{each.file.path}".starts_with("{path}/") {
-        chosen.push(Chosen { pupil: each.pupil, file: each.file, was_listed: true })
+        chosen.push(Chosen { pupil: each.pupil, file: each.file })
       }
     }
 
@@ -76,17 +75,6 @@ fn Chosen.collected_as(self, visit: Visit) -> List<Text> {
   whereabouts.collected_as(visit.book, @pupil, @file, visit.found.pupil_files(@pupil))
 }
 
-// Whether it was collected by its name, and then listed for an assignment that came later.
-fn Chosen.was_listed_later(self, visit: Visit) -> Bool {
-  @was_listed and visit.book.attempts.any(attempt => {
-    attempt.pupil == @pupil
-      and visit.is_listed(attempt.assignment)
-      and attempt.counted(@file.digest) is some(page)
-      and page.path == @file.path
-      and not page.is_placed()
-  })
-}
-
 // Places none of the files if one has changed in the last `settle`, so it can just be run again.
 pub fn place(
   edit visit: Visit,
@@ -112,10 +100,8 @@ pub fn place(
     // A file that couldn't be read is still for the teacher to place.
     if not each.is_in(visit, title) { continue }
     if options.also {
+      // The file keeps what its name says too, or that assignment would be missing.
       visit.book.count_also(each.decision(), collected_as, title)
-
-      // Any other file keeps what its name says too, or that assignment would be missing.
-      if each.was_listed_later(visit) { visit.book.settle(each.decision()) }
     } else {
       visit.book.decide(each.decision(), collected_as, "{title}")
     }
