@@ -2,6 +2,7 @@
 //
 //     assignments.txt        the teacher's list
 //     pupils/PUPIL/          shared with that pupil
+//       ASSIGNMENT/          their hand-in folder, once it's been set
 //     marking/ASSIGNMENT/    the teacher's copies
 //     .homework/             the program's own files
 //
@@ -151,6 +152,14 @@ pub fn Class.copy_for_marking(self, digest: Digest, assignment: Str, name: Str) 
 pub fn Class.pupil_has(self, pupil: Str, path: Str, digest: Digest) -> Bool {
   file = "pupils/{pupil}/{path}"
   @top.stat(file)?.kind == :file and digest_of(@top.open(file)) == digest
+}
+
+// Returns false if it was there already.
+pub fn Class.make_hand_in_folder(self, pupil: Str, assignment: Str) -> Bool {
+  home = @top.subfolder("pupils/{pupil}")
+  is_new = not home.exists(assignment)
+  home.make_folders(assignment)
+  is_new
 }
 
 // Puts one of an attempt's pages back in its pupil's folder. Returns false if `path` is taken.

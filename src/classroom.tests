@@ -69,3 +69,17 @@ pub fn standing_of(pupil: Str, title: Str) -> Text {
   row = list.lines().filter_map(line => line.strip_prefix("  {pupil} ")).first() else "none"
   row.trim().cut_text("  ").0
 }
+
+pub fn is_folder(folder: Str) -> Bool { main_host().edit_disk(disk => disk.is_folder(folder)) }
+
+// Returns a pupil's whole row for one assignment, such as "unmarked #1 unmarked".
+pub fn row_of(pupil: Str, title: Str) -> Text {
+  rows = rows_in(run_command("list c '{title}'").stdout)
+  rows.filter_map(row => row.strip_prefix("{title}: {pupil} ")).first() else "none"
+}
+
+pub fn make_link(target: Path, at: Path) {
+  main_host().run_function(() => {
+    file_details.make_symlink(target, at) catch e { panic("can't link: {e}") }
+  })
+}

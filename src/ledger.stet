@@ -1,4 +1,5 @@
-// What the program remembers between runs: each attempt that it has collected and returned.
+// What the program remembers between runs: what it has set, and each attempt that it has collected
+// and returned.
 import json { Json }
 
 // The SHA-256 of a file, in hex. Files are told apart by this, since names and times change.
@@ -97,11 +98,20 @@ fn Suspect.is_at(self, assignment: Str, path: Str) -> Bool {
 // A file that the teacher has placed or ignored, so that its name no longer matters.
 pub data Decision { pupil: Text, path: Text, digest: Digest }
 
+// What `assign` has done about one assignment for one pupil.
+pub data Task {
+  is_set: Bool = false,  // some run has served the pupil in full
+}
+
+// One pupil's tasks, by the assignment's title.
+pub type Tasks = Map<Text, Task>
+
 // The attempts are in the order that they were collected.
 pub type Ledger {
   pub readonly attempts: List<Attempt> = [],
   pub readonly decisions: Set<Decision> = Set(),
   pub readonly suspects: List<Suspect> = [],
+  pub readonly tasks: Map<Text, Tasks> = Map(),  // by pupil
 }
   // Feedback needs a page to go beside. A ledger that's read without one counts as damaged.
   claim every attempt in @attempts { attempt.pages.size > 0 }
@@ -251,3 +261,20 @@ pub fn Ledger.release(edit self, assignment: Str, path: Str) {
 }
 
 pub fn Ledger.forget_suspects(edit self) { @suspects.clear() }
+
+pub fn Ledger.task(self, pupil: Str, assignment: Str) -> read Task? {
+  (try @tasks.get(pupil)).get(assignment)
+}
+
+pub fn Ledger.is_set(self, pupil: Str, assignment: Str) -> Bool {
+  @task(pupil, assignment)?.is_set == true
+}
+
+// Whether the assignment has been set, but only for other pupils.
+pub fn Ledger.is_left_out(self, pupil: Str, assignment: Str) -> Bool {
+  not @is_set(pupil, assignment) and @tasks.any((other, _) => @is_set(other, assignment))
+}
+
+pub fn Ledger.note_set(edit self, pupil: Str, assignment: Str) {
+  @tasks.get_or_insert(pupil, Map()).get_or_insert(assignment, Task {}).is_set = true
+}

@@ -33,7 +33,8 @@ pub fn add_rows(visit: Visit, only: Text?, edit report: Report) {
       // A pupil who has left, or an assignment that's over, only shows while there's work to do.
       is_current = visit.is_listed(title) and visit.found.pupils.has(pupil)
       if is_current or row.standing is not (:missing | :to_place | :returned | :unknown) {
-        cells.push(["  {pupil}", row.standing.words, row.details.join(", ")])
+        shown = with_task(row, visit, pupil, title)
+        cells.push(["  {pupil}", shown.standing.words, shown.details.join(", ")])
       }
     }
 
@@ -41,6 +42,12 @@ pub fn add_rows(visit: Visit, only: Text?, edit report: Report) {
     report.add(:row, title)
     for line in unicode.format_table(cells, []).lines() { report.add(:row, line.trim_end()) }
   }
+}
+
+// Adds what depends on how the assignment was set.
+fn with_task(take row: Row, visit: Visit, pupil: Str, title: Str) -> Row {
+  if row.standing is :missing and visit.book.is_left_out(pupil, title) { row.standing = :not_set }
+  row
 }
 
 // Whether a file under the attempt's label has bytes that were neither handed in nor sent back.

@@ -14,6 +14,7 @@ import ./names
 import ./placing
 import ./report { Report }
 import ./returning
+import ./setting
 import ./visit { Visit }
 import ./watching
 
@@ -42,7 +43,9 @@ claim never uses class.Class.give_original except [returning.find_or_restore]
 
 // Collects homework from pupils' folders, and returns it once it's marked.
 type Command =
-  | init(class: cli.File)                          // make a folder for a class
+  | init(class: cli.File)  // make a folder for a class
+  // set homework, with a hand-in folder and any worksheets
+  | assign(class: cli.File, assignment: Text, setting.Options)
   | collect(class: cli.File)                       // copy new work into the marking folders
   | give_back(class: cli.File, assignment: Text?)  // collect, and then return what's been marked
   | list(class: cli.File, assignment: Text?)       // show where each pupil stands
@@ -122,6 +125,10 @@ fn below_class(folder: cli.File, files: [Text]) -> List<Text> {
 fn run(command: Command, edit report: Report) {
   match command {
     :init(folder) => init(folder.path())
+    :assign(folder, assignment, options) => {
+      var visit = Visit.begin(folder.path(), edit report)
+      setting.assign(edit visit, visit.title_of(assignment), options, edit report)
+    }
     :collect(folder) => collect(folder.path(), edit report)
     :give_back(folder, assignment) => give_back(folder.path(), assignment, edit report)
     :list(folder, assignment) => list(folder.path(), assignment, edit report)

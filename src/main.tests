@@ -5,7 +5,10 @@ import server/scenarios {
   check_concurrent, main_host, power_loss, read_file, remove_file, run_command, start_command, wait,
   write_file,
 }
-import ./classroom { files_in, homework, move, open_class, rows_in, set_mode, standing_of }
+import ./classroom {
+  files_in, homework, is_folder, make_link, move, open_class, row_of, rows_in, set_mode,
+  standing_of,
+}
 import ./duplicates { Deed, Upload }
 import ./model { Event, Model }
 import ./renames { Change, Roll }
@@ -1066,6 +1069,75 @@ test "a mistyped name places nothing" with scenarios {
     arguments = each("Poem pupils/Ann/1.jpg", "Essay pupils/Ann/1.jpg pupils/Bob/../Ann/1.jpg")
     expect run_command("place c {arguments}").exit_code == 1
     expect files_in("marking").is_empty()
+  })
+}
+
+const decimals = "Десяткові дроби"
+
+// A class in which one title has the other in it. The teacher has a worksheet outside the class.
+fn in_maths_class(story: fn()) {
+  scenarios.run(main, autostart: false, () => {
+    _ = homework("init c")
+    write_file("c/assignments.txt", "Дроби = дз 5\n{decimals} = дз 6\n")
+    for pupil in ["Олена", "Тарас"] { write_file("c/pupils/{pupil}/.keep", "") }
+    write_file("sheet.txt", "blank")
+    story()
+  })
+}
+
+test "homework is set for everyone, or just for those who are named" with scenarios {
+  in_maths_class(() => {
+    expect homework("assign c дроби --to Олена --to c/pupils/Олена/")
+      == "made pupils/Олена/Дроби/\n"
+    expect rows_in(homework("list c")) == [
+      "Дроби: Олена missing",
+      "Дроби: Тарас not set",
+      "{decimals}: Олена missing",
+      "{decimals}: Тарас missing",
+    ]
+
+    expect homework("assign c Дроби") == "made pupils/Тарас/Дроби/\n"
+    expect is_folder("c/pupils/Тарас/Дроби") and row_of("Тарас", "Дроби") == "missing"
+  })
+}
+
+test "work is collected from a pupil that it wasn't set for" with scenarios {
+  in_maths_class(() => {
+    _ = homework("assign c Дроби --to Олена")
+    write_file("c/pupils/Тарас/дз 5.jpg", "his")
+    _ = homework("collect c")
+    expect row_of("Тарас", "Дроби") == "unmarked #1 unmarked"
+  })
+}
+
+fn expect_nothing_set(arguments: Str, exit_code: Int) {
+  before = files_in("pupils")
+  expect run_command("assign c {arguments}").exit_code == exit_code
+  expect files_in("pupils") == before and not run_command("list c").stdout.contains("not set")
+  for title in ["Дроби", decimals] {
+    expect not ["Олена", "Тарас"].any(pupil => is_folder("c/pupils/{pupil}/{title}"))
+  }
+}
+
+test "nothing is set if the assignment or a pupil is unknown" with scenarios {
+  in_maths_class(() => {
+    expect_nothing_set(each("Вірш", "Дроби --to Олена --to Нікого", "Дроби --to .."), 1)
+  })
+}
+
+test "a pupil who can't be served doesn't hold up the others" with scenarios {
+  in_maths_class(() => {
+    match each("link", "file", "unreadable", "unconfirmed") {
+      "link" => make_link("../Олена", "c/pupils/Тарас/Дроби")
+      "file" => write_file("c/pupils/Тарас/Дроби", "")
+      "unreadable" => set_mode("c/pupils/Тарас", 0)
+      else => write_file("c/pupils/Тарас/.homework of Марко", "")
+    }
+
+    outcome = run_command("assign c Дроби --to Тарас --to Олена")
+    expect outcome.exit_code == 1 and outcome.stdout.starts_with("made pupils/Олена/Дроби/\n")
+    expect outcome.stdout.lines().any(line => line.starts_with("failed") and line.contains("Тарас"))
+    expect row_of("Олена", "Дроби") == "missing" and row_of("Тарас", "Дроби") is "not set" | "none"
   })
 }
 

@@ -9,6 +9,7 @@ pub table Stage | words: Str {
 
 pub table Standing | words: Str {
   missing          | "missing"
+  not_set          | "not set"
   to_place         | "to place"
   unmarked         | "unmarked"
   being_marked     | "being marked"

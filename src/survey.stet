@@ -25,7 +25,7 @@ pub data Seen {
 pub fn Seen.is_settled(self, settle: Duration) -> Bool { not @is_open and @still_for >= settle }
 
 // The files of each pupil, and the files in each assignment's marking folder. The folders in
-// `incomplete`, such as "pupils/Олена", have other files too, which weren't read.
+// `incomplete`, such as "pupils/Олена", have files that weren't read, or were left out altogether.
 pub data Survey {
   pupils: Map<Text, List<Seen>>,
   marking: Map<Text, List<Seen>>,
@@ -64,6 +64,7 @@ pub fn look_at(opened: Class, edit report: Report) -> Survey {
 
   for pupil in folders_in(opened.top, "pupils", edit report) {
     survey.pupils[pupil] = surveyor.scan(opened.top, "pupils/{pupil}", edit report) catch e {
+      surveyor.incomplete.add("pupils/{pupil}")
       report.add_failure(e)
       continue
     }

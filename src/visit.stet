@@ -25,6 +25,10 @@ pub fn Visit.begin(path: Path, edit report: Report) -> Visit {
   saved = opened.read_ledger()
   var found = survey.look_at(opened, edit report)
   known = known_pupils(opened, saved, found.pupils.keys(), edit report)
+  for pupil in found.pupils.keys() {
+    if not known.has(pupil) { found.incomplete.add("pupils/{pupil}") }
+  }
+
   found.pupils.retain((pupil, _) => known.has(pupil))
 
   strays = marks.strays(saved, found)
