@@ -161,7 +161,11 @@ fn Assignment.could_fit(self, clues: Clues) -> Bool {
   claim if @fits(clues) { result }
   claim if is_plainly_named(self, clues) { result }
 
-  @fits(clues) or @names.any(name => name.phrases.all(phrase => clues.may_have(phrase)))
+  @names.any(name => name.could_fit(clues))
+}
+
+fn Name.could_fit(self, clues: Clues) -> Bool {
+  @fits(clues) or @phrases.all(phrase => clues.may_have(phrase))
 }
 
 // The 2.10 of "вправа 2.8-2.10" is a date if no name has it, but the file may still be for 2.9.
@@ -235,5 +239,20 @@ pub fn match_file(listed: [Assignment], clues: Clues) -> Match {
 
   candidates = listed.filter(each => each.could_fit(clues))
   if candidates is [only] and only.fits(clues) { return :sure(only.title) }
+  :unsure(candidates.map(each => each.title))
+}
+
+// Matches a file in the hand-in folder for `title`, by the `rest` of its path with no extension.
+// The teacher chose the folder's name, so that alone raises no doubt.
+pub fn match_handed_in(listed: [Assignment], title: Str, rest: Str) -> Match {
+  (folder, below) = (Clues.new(title, listed), Clues.new(rest, listed))
+  whole = Clues.new("{title}/{rest}", listed)
+  candidates = listed.filter(each => {
+    each.title == title
+      or each.could_fit(below)
+      or each.names.any(name => name.could_fit(whole) and not name.could_fit(folder))
+  })
+
+  if candidates is [only] and only.title == title { return :sure(only.title) }
   :unsure(candidates.map(each => each.title))
 }

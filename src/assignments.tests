@@ -219,3 +219,23 @@ test "a file that's named exactly as its assignment fits it" (title: Text) {
   listed = parse(title.replace("=", " ")) catch _ { return }
   expect listed.all(each => each.fits(Clues.new(each.title, listed)))
 }
+
+const overlapping = "Дроби = дз 5, дроби усно\nДесяткові дроби = дз 6\nВірш = дз 7"
+
+test "a hand-in folder's title raises no doubt by itself" {
+  rest = each("IMG_1", "фото/IMG_2", "дз 6", "десяткові", "дз 6 05.01", "дз 6 (5)")
+  expect match_handed_in(parse(overlapping), "Десяткові дроби", rest) == :sure("Десяткові дроби")
+}
+
+test "the rest of a path in a hand-in folder may name another assignment, or complete a name" {
+  (title, rest) = each(
+    ("Десяткові дроби", "дз 5"),
+    ("Десяткові дроби", "дроби/1"),
+    ("Десяткові дроби", "усно"),
+    ("Дроби", "десяткові"),
+    ("Дроби", "дз 5-6"),
+  )
+  expect match_handed_in(parse(overlapping), title, rest) == :unsure(["Дроби", "Десяткові дроби"])
+  expect match_handed_in(parse(overlapping), "Десяткові дроби", "вірш")
+    == :unsure(["Десяткові дроби", "Вірш"])
+}

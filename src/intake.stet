@@ -1,7 +1,7 @@
 // Sorts the files in the pupils' folders into new work, work that's been seen before, and files
 // that the teacher has to place.
 import ./assignments { Assignment, Clues }
-import ./ledger { Decision, Digest, Ledger, Page }
+import ./ledger { Decision, Digest, Ledger, Page, Tasks }
 import ./names
 import ./survey { Seen, Survey }
 import ./whereabouts
@@ -22,19 +22,20 @@ pub fn sort_out(found: Survey, listed: [Assignment], book: Ledger) -> Intake {
   claim every arrival in result.arrivals {
     found.pupils.get(arrival.pupil) is some(files)
       and files.has(arrival.file)
-      and match_path(arrival.file.path, listed) is :sure(title)
+      and match_path(arrival.file.path, listed, book.tasks_of(arrival.pupil)) is :sure(title)
       and title == arrival.assignment
   }
 
   var intake = Intake {}
   for pupil, files in found.pupils {
+    tasks = book.tasks_of(pupil)
     var history = history_of(pupil, book)
     for file in files.sorted_by(each => each.modified) {
       // A sync program may make an empty file first, and fill it later.
       if file.is_empty { continue }
       if book.decisions.has(Decision { pupil, path: file.path, digest: file.digest }) { continue }
       edit earlier = history.get_or_insert(file.digest, [])
-      match judge(file.path, earlier, listed) {
+      match judge(file.path, earlier, listed, tasks) {
         :nothing_new => {}
         :ask(could_be) => intake.unplaced.push(Unplaced { pupil, file, could_be })
         :collect(assignment) => {
@@ -48,7 +49,7 @@ pub fn sort_out(found: Survey, listed: [Assignment], book: Ledger) -> Intake {
     for file in whereabouts.departed(book, pupil, files) {
       if files.any(each => each.digest == file.digest) { continue }
       if book.decisions.has(Decision { pupil, path: file.path, digest: file.digest }) { continue }
-      if judge_collected(file.path, history[file.digest], listed) is some(:ask(could_be)) {
+      if judge_collected(file.path, history[file.digest], listed, tasks) is some(:ask(could_be)) {
         intake.unplaced.push(Unplaced { pupil, file, could_be })
       }
     }
@@ -79,17 +80,28 @@ fn clues_in(path: Str, listed: [Assignment]) -> Clues {
   Clues.new(names.without_extension(path), listed)
 }
 
-fn match_path(path: Str, listed: [Assignment]) -> assignments.Match {
+// Returns the title of the hand-in folder that the path is in, and the rest of the path.
+fn hand_in_folder(path: Str, listed: [Assignment], tasks: Tasks) -> (Str, Str)? {
+  (top, some(rest)) = path.cut('/') else return none
+  is_set = tasks.get(top)?.is_set == true and listed.any(each => each.title == top)
+  if is_set { (top, rest) } else { none }
+}
+
+fn match_path(path: Str, listed: [Assignment], tasks: Tasks) -> assignments.Match {
+  if hand_in_folder(path, listed, tasks) is some((title, rest)) {
+    return assignments.match_handed_in(listed, title, names.without_extension(rest))
+  }
+
   assignments.match_file(listed, clues_in(path, listed))
 }
 
-fn judge(path: Str, earlier: [Sighting], listed: [Assignment]) -> Verdict {
-  claim if result is :collect(title) { match_path(path, listed) == :sure(title) }
+fn judge(path: Str, earlier: [Sighting], listed: [Assignment], tasks: Tasks) -> Verdict {
+  claim if result is :collect(title) { match_path(path, listed, tasks) == :sure(title) }
 
   // Bytes that the pupil has never had before are either collected or listed.
   claim if earlier.is_empty() { result is not :nothing_new }
 
-  if judge_collected(path, earlier, listed) is some(verdict) { return verdict }
+  if judge_collected(path, earlier, listed, tasks) is some(verdict) { return verdict }
 
   // A returned file only becomes work once the pupil has changed it. It stays work when it's
   // placed.
@@ -98,7 +110,7 @@ fn judge(path: Str, earlier: [Sighting], listed: [Assignment]) -> Verdict {
   }
 
   counted = earlier.filter(was => not was.is_withdrawn)
-  match match_path(path, listed) {
+  match match_path(path, listed, tasks) {
     :sure(title) if has_it(title, counted) => :nothing_new
 
     // The teacher took these bytes off this assignment, or off all, but under another name.
@@ -114,15 +126,20 @@ fn judge(path: Str, earlier: [Sighting], listed: [Assignment]) -> Verdict {
 
 // A file stays where its name had it collected, even if it would fit an assignment that came later.
 // If its list or range has that one, the teacher is asked until it counts for all that it could be.
-// Returns none for any other file.
-fn judge_collected(path: Str, earlier: [Sighting], listed: [Assignment]) -> Verdict? {
-  home = try listed.first_where(each => earlier.has(Sighting { assignment: each.title, path }))
+// Returns none for any other file, or if its folder has become another assignment's hand-in folder.
+fn judge_collected(path: Str, earlier: [Sighting], listed: [Assignment], tasks: Tasks) -> Verdict? {
+  folder = hand_in_folder(path, listed, tasks)?.0
+  home = try listed.first_where(each => {
+    earlier.has(Sighting { assignment: each.title, path })
+      and (folder is none or folder == each.title)
+  })
+
   if not has_two_numbers(path) { return :nothing_new }
 
   counted = earlier.filter(was => not was.is_withdrawn)
   clues = clues_in(path, listed)
   if listed.any(each => each.title != home.title and each.is_listed_with(home, clues))
-      and assignments.match_file(listed, clues) is :unsure(titles)
+      and match_path(path, listed, tasks) is :unsure(titles)
       and not titles.all(title => has_it(title, counted)) {
     return :ask(titles)
   }

@@ -46,7 +46,7 @@ test "a list or a range is listed the same, whether the file or its assignments 
   name = "{before}5{joint}{each(6, 7, 9)}{after}"
   path = each("{name}.jpg", "{name}/IMG.jpg", "{name} (attempt 1, marked).jpg")
   list = [5, 6, 7].map(number => "{before}{number}{after}").join("\n")
-  expected: List<Text> = match match_path(path, assignments.parse(list)) {
+  expected: List<Text> = match match_path(path, assignments.parse(list), Map()) {
     :sure(_) => []
     :unsure(titles) => if titles.size > 1 { titles } else { [] }
   }

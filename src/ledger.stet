@@ -262,6 +262,8 @@ pub fn Ledger.release(edit self, assignment: Str, path: Str) {
 
 pub fn Ledger.forget_suspects(edit self) { @suspects.clear() }
 
+pub fn Ledger.tasks_of(self, pupil: Str) -> Tasks { @tasks.get(pupil) else Map() }
+
 pub fn Ledger.task(self, pupil: Str, assignment: Str) -> read Task? {
   (try @tasks.get(pupil)).get(assignment)
 }
