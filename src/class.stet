@@ -20,6 +20,7 @@ import ./assignments { Assignment }
 import ./ledger { Attempt, Digest, Ledger, Page }
 import ./names
 import ./privacy { Cleared }
+import ./worksheets { Worksheet }
 
 const assignments_file = "assignments.txt"
 const own_folder = ".homework"
@@ -159,6 +160,9 @@ pub fn Class.make_hand_in_folder(self, pupil: Str, assignment: Str) -> Bool {
   home = @top.subfolder("pupils/{pupil}")
   is_new = not home.exists(assignment)
   home.make_folders(assignment)
+
+  // A run that was cut short may have left a worksheet there, which this one will take for given.
+  if not is_new { home.sync(assignment) }
   is_new
 }
 
@@ -178,6 +182,13 @@ pub fn Class.give_feedback(self, pass: Cleared, path: Str) -> Bool {
 
   source = @top.open("marking/{pass.assignment}/{pass.file.path}")
   @give(source, pass.file.digest, pass.pupil, path)
+}
+
+// Returns false if `path` is taken.
+pub fn Class.give_worksheet(self, sheet: Worksheet, pupil: Str, path: Str) -> Bool {
+  claim before Class.give(_, _, digest) { digest == sheet.digest }
+
+  @give(file_details.open_regular_file(sheet.source), sheet.digest, pupil, path)
 }
 
 fn Class.give(self, source: io.File, digest: Digest, pupil: Str, path: Str) -> Bool {

@@ -33,6 +33,7 @@ pub fn sort_out(found: Survey, listed: [Assignment], book: Ledger) -> Intake {
     for file in files.sorted_by(each => each.modified) {
       // A sync program may make an empty file first, and fill it later.
       if file.is_empty { continue }
+      if book.worksheets.has(file.digest) { continue }
       if book.decisions.has(Decision { pupil, path: file.path, digest: file.digest }) { continue }
       edit earlier = history.get_or_insert(file.digest, [])
       match judge(file.path, earlier, listed, tasks) {
@@ -83,12 +84,18 @@ fn clues_in(path: Str, listed: [Assignment]) -> Clues {
 // Returns the title of the hand-in folder that the path is in, and the rest of the path.
 fn hand_in_folder(path: Str, listed: [Assignment], tasks: Tasks) -> (Str, Str)? {
   (top, some(rest)) = path.cut('/') else return none
-  is_set = tasks.get(top)?.is_set == true and listed.any(each => each.title == top)
-  if is_set { (top, rest) } else { none }
+  task = try tasks.get(top)
+  if (task.is_set or task.gave_at(path)) and listed.any(each => each.title == top) {
+    (top, rest)
+  } else {
+    none
+  }
 }
 
 fn match_path(path: Str, listed: [Assignment], tasks: Tasks) -> assignments.Match {
   if hand_in_folder(path, listed, tasks) is some((title, rest)) {
+    // The teacher chose a worksheet's name too.
+    if tasks[title].gave_at(path) { return :sure(title) }
     return assignments.match_handed_in(listed, title, names.without_extension(rest))
   }
 

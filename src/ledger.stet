@@ -98,10 +98,16 @@ fn Suspect.is_at(self, assignment: Str, path: Str) -> Bool {
 // A file that the teacher has placed or ignored, so that its name no longer matters.
 pub data Decision { pupil: Text, path: Text, digest: Digest }
 
+// A pupil's copy of a worksheet. It's recorded first, and `is_made` once it's known to exist.
+pub data Handout { path: Text, digest: Digest, is_made: Bool = false }
+
 // What `assign` has done about one assignment for one pupil.
 pub data Task {
   is_set: Bool = false,  // some run has served the pupil in full
+  handouts: List<Handout> = [],
 }
+
+pub fn Task.gave_at(self, path: Str) -> Bool { @handouts.any(handout => handout.path == path) }
 
 // One pupil's tasks, by the assignment's title.
 pub type Tasks = Map<Text, Task>
@@ -112,6 +118,7 @@ pub type Ledger {
   pub readonly decisions: Set<Decision> = Set(),
   pub readonly suspects: List<Suspect> = [],
   pub readonly tasks: Map<Text, Tasks> = Map(),  // by pupil
+  pub readonly worksheets: Set<Digest> = Set(),
 }
   // Feedback needs a page to go beside. A ledger that's read without one counts as damaged.
   claim every attempt in @attempts { attempt.pages.size > 0 }
@@ -277,6 +284,8 @@ pub fn Ledger.is_left_out(self, pupil: Str, assignment: Str) -> Bool {
   not @is_set(pupil, assignment) and @tasks.any((other, _) => @is_set(other, assignment))
 }
 
-pub fn Ledger.note_set(edit self, pupil: Str, assignment: Str) {
-  @tasks.get_or_insert(pupil, Map()).get_or_insert(assignment, Task {}).is_set = true
+pub fn Ledger.set_task(edit self, pupil: Str, assignment: Str, take task: Task) {
+  @tasks.get_or_insert(pupil, Map())[assignment] = task
 }
+
+pub fn Ledger.add_worksheet(edit self, digest: Digest) { @worksheets.add(digest) }

@@ -17,6 +17,7 @@ import ./returning
 import ./setting
 import ./visit { Visit }
 import ./watching
+import ./worksheets
 
 // Nothing that a person wrote is ever overwritten or removed. The program can only make folders,
 // make files under names that are free, and replace its own two records.
@@ -36,16 +37,21 @@ claim never uses files except [
 claim before file_changes.SaveBatch.stage(_, _, _, options) { options.overwrite is :nothing }
 claim before io.Folder.save(_, path) { path is ".homework/ledger.json" | ".homework/digests.json" }
 
-// A copy only reaches a pupil as one of their own pages, or as feedback that's been cleared for
-// them.
-claim never uses class.Class.give except [class.Class.give_original, class.Class.give_feedback]
+// A copy only reaches a pupil as one of their own pages, as feedback that's been cleared for them,
+// or as a worksheet that's been checked.
+claim never uses class.Class.give except [
+  class.Class.give_original,
+  class.Class.give_feedback,
+  class.Class.give_worksheet,
+]
+
 claim never uses class.Class.give_original except [returning.find_or_restore]
 
 // Collects homework from pupils' folders, and returns it once it's marked.
 type Command =
   | init(class: cli.File)  // make a folder for a class
   // set homework, with a hand-in folder and any worksheets
-  | assign(class: cli.File, assignment: Text, setting.Options)
+  | assign(class: cli.File, assignment: Text, files: List<cli.File>, setting.Options)
   | collect(class: cli.File)                       // copy new work into the marking folders
   | give_back(class: cli.File, assignment: Text?)  // collect, and then return what's been marked
   | list(class: cli.File, assignment: Text?)       // show where each pupil stands
@@ -80,6 +86,19 @@ fn visit_patiently<E>(
 fn init(folder: Path) {
   class.create(folder)
   Console.print("List the assignments in assignments.txt, and give each pupil a folder in pupils/.")
+}
+
+fn assign(
+  folder: Path,
+  assignment: Str,
+  files: [cli.File],
+  options: setting.Options,
+  edit report: Report,
+) {
+  var visit = Visit.begin(folder, edit report)
+  title = visit.title_of(assignment)
+  sheets = worksheets.check_all(visit, folder, files)
+  setting.assign(edit visit, title, sheets, options, edit report)
 }
 
 fn collect(folder: Path, edit report: Report) {
@@ -125,9 +144,8 @@ fn below_class(folder: cli.File, files: [Text]) -> List<Text> {
 fn run(command: Command, edit report: Report) {
   match command {
     :init(folder) => init(folder.path())
-    :assign(folder, assignment, options) => {
-      var visit = Visit.begin(folder.path(), edit report)
-      setting.assign(edit visit, visit.title_of(assignment), options, edit report)
+    :assign(folder, assignment, files, options) => {
+      assign(folder.path(), assignment, files, options, edit report)
     }
     :collect(folder) => collect(folder.path(), edit report)
     :give_back(folder, assignment) => give_back(folder.path(), assignment, edit report)

@@ -1181,6 +1181,176 @@ test "a collected file in a hand-in folder is listed for its own range, but not 
   })
 }
 
+const her_sheet = "c/pupils/Олена/Дроби/sheet.txt"
+
+test "a worksheet is only work once it's been changed" with scenarios {
+  in_maths_class(() => {
+    expect homework("assign c Дроби sheet.txt") == """
+      made pupils/Олена/Дроби/
+      made pupils/Тарас/Дроби/
+      gave pupils/Олена/Дроби/sheet.txt
+      gave pupils/Тарас/Дроби/sheet.txt
+
+      """
+    expect files_in("pupils") == ["Олена/Дроби/sheet.txt: blank", "Тарас/Дроби/sheet.txt: blank"]
+    expect homework("collect c") == ""
+    expect row_of(each("Олена", "Тарас"), "Дроби") == "missing"
+
+    write_file(her_sheet, "her answers")
+    move("c/pupils/Тарас/Дроби/sheet.txt", "c/pupils/Тарас/дз 6.txt")
+    expect homework("collect c") == "collected marking/Дроби/Олена #1 - sheet.txt\n"
+    expect run_command("place c Дроби 'pupils/Тарас/дз 6.txt' {each("", "--also")}").exit_code == 1
+    expect row_of("Тарас", "Дроби") == "missing" and row_of("Тарас", decimals) == "missing"
+
+    write_file("c/marking/Дроби/Олена #1 - sheet.txt", "her answers, 7")
+    expect homework("return c") == "returned pupils/Олена/Дроби/sheet (attempt 1, marked).txt\n"
+  })
+}
+
+test "setting it again gives each pupil only the worksheets that they haven't had" with scenarios {
+  in_maths_class(() => {
+    _ = homework("assign c Дроби sheet.txt")
+    write_file(her_sheet, "her answers")
+    move("c/pupils/Тарас/Дроби", "bin/Дроби")
+    write_file("c/pupils/Марко/.keep", "")
+    expect row_of("Марко", "Дроби") == "not set" and row_of("Марко", decimals) == "missing"
+
+    _ = homework("assign c Дроби sheet.txt")
+    expect files_in("pupils")
+      == ["Марко/Дроби/sheet.txt: blank", "Олена/Дроби/sheet.txt: her answers"]
+    expect is_folder("c/pupils/Тарас/Дроби") and row_of("Марко", "Дроби") == "missing"
+
+    write_file("sheet.txt", "corrected")
+    _ = homework("assign c Дроби sheet.txt")
+    expect files_in("pupils") == [
+      "Марко/Дроби/sheet (2).txt: corrected",
+      "Марко/Дроби/sheet.txt: blank",
+      "Олена/Дроби/sheet (2).txt: corrected",
+      "Олена/Дроби/sheet.txt: her answers",
+      "Тарас/Дроби/sheet.txt: corrected",
+    ]
+    expect homework("collect c") == "collected marking/Дроби/Олена #1 - sheet.txt\n"
+  })
+}
+
+test "worksheets with one name get free names, and those with the same bytes go once"
+    with scenarios {
+  in_maths_class(() => {
+    write_file("b/sheet.txt", "second")
+    write_file("twin.txt", "blank")
+    write_file("c/pupils/Олена/Дроби/.keep", "")
+    make_link("nowhere", "c/pupils/Олена/Дроби/sheet.txt")
+    write_file("c/pupils/Олена/Дроби/sheet (3).txt", "her own")
+    expect homework("assign c Дроби sheet.txt b/sheet.txt twin.txt").count("gave") == 4
+    expect files_in("pupils") == [
+      "Олена/Дроби/sheet (2).txt: blank",
+      "Олена/Дроби/sheet (3).txt: her own",
+      "Олена/Дроби/sheet (4).txt: second",
+      "Тарас/Дроби/sheet (2).txt: second",
+      "Тарас/Дроби/sheet.txt: blank",
+    ]
+  })
+}
+
+test "a hand-in folder takes any file that doesn't name another assignment" with scenarios {
+  in_maths_class(() => {
+    write_file("{decimals}.txt", "blank")
+    _ = homework("assign c Дроби")
+    _ = homework("assign c '{decimals}' '{decimals}.txt'")
+    hers = ["{decimals}.txt", "IMG_1.jpg", "фото/IMG_2.jpg", "дз 6.jpg"]
+    for path in hers { write_file("c/pupils/Олена/{decimals}/{path}", path) }
+    his = ["{decimals}/дз 5.jpg", "{decimals}/дроби.jpg", "Дроби/десяткові.jpg", "Дроби/дз 5-6.jpg"]
+    for path in his { write_file("c/pupils/Тарас/{path}", path) }
+
+    output = homework("collect c")
+    expect output.count("collected") == 4 and output.count("marking/{decimals}/Олена #1 - ") == 4
+    for path in his {
+      expect output.contains("to place: pupils/Тарас/{path} (could be Дроби or {decimals})")
+    }
+  })
+}
+
+test "a worksheet can't be empty, unreadable, in the class, a page or a marked copy"
+    with scenarios {
+  in_maths_class(() => {
+    write_file("c/pupils/Олена/дз 5.jpg", "hers")
+    _ = homework("collect c")
+    write_file("c/marking/Дроби/Олена #1 - дз 5.jpg", "hers, 7")
+    write_file("c/marking/Дроби/key.txt", "the key")
+    for (name, text) in [("page", "hers"), ("marked", "hers, 7"), ("empty", ""), ("locked", "?")] {
+      write_file(name, text)
+    }
+
+    set_mode("locked", 0)
+    make_link("c/pupils/Олена/дз 5.jpg", "link")
+    make_link("c/marking/Дроби", "shortcut")
+    refused = each(
+      "c/pupils/Олена/дз 5.jpg",
+      "c/marking/Дроби/Олена #1 - дз 5.jpg",
+      "page",
+      "marked",
+      "link",
+      "shortcut/key.txt",
+      "c/pupils/../.homework/ledger.json",
+      "empty",
+      "locked",
+      "nothing",
+      "c",
+    )
+    expect_nothing_set("'{decimals}' sheet.txt '{refused}'", 1)
+  })
+}
+
+test "a worksheet doesn't go through a link that has the hand-in folder's name" with scenarios {
+  in_maths_class(() => {
+    make_link("../Олена", "c/pupils/Тарас/Дроби")
+    outcome = run_command("assign c Дроби sheet.txt")
+    expect outcome.exit_code == 1 and outcome.stdout.contains("failed: c/pupils/Тарас/Дроби")
+    expect files_in("pupils") == ["Олена/Дроби/sheet.txt: blank"]
+
+    move("c/pupils/Тарас/Дроби", "bin/link")
+    expect homework("assign c Дроби sheet.txt")
+      == "made pupils/Тарас/Дроби/\ngave pupils/Тарас/Дроби/sheet.txt\n"
+  })
+}
+
+test "a pupil's own file isn't taken for a worksheet that couldn't be given" with scenarios {
+  in_maths_class(() => {
+    _ = homework("assign c Дроби")
+    set_mode("c/pupils/Олена/Дроби", 0o555)
+    expect run_command("assign c Дроби sheet.txt").exit_code == 1
+    set_mode("c/pupils/Олена/Дроби", 0o755)
+    write_file(her_sheet, "her own")
+    expect homework("assign c Дроби sheet.txt") == "gave pupils/Олена/Дроби/sheet (2).txt\n"
+  })
+}
+
+test "whatever fails, each pupil gets a worksheet once, and it isn't collected" with scenarios {
+  set_time_limit(300s)
+  in_maths_class(() => {
+    main_host().run_function(() => io.sync_tree(".") catch e { panic("can't sync: {e}") })
+    _ = simulate(() => run_command("assign c Дроби sheet.txt"))
+    expect homework("collect c") == ""
+
+    hers = if read_file(her_sheet) is none { "blank" } else { "her answers" }
+    if hers != "blank" { write_file(her_sheet, hers) }
+    _ = homework("assign c Дроби sheet.txt")
+    expect files_in("pupils") == ["Олена/Дроби/sheet.txt: {hers}", "Тарас/Дроби/sheet.txt: blank"]
+    power_loss()
+    expect read_file("c/pupils/Тарас/Дроби/sheet.txt") == "blank"
+      and row_of("Тарас", "Дроби") == "missing"
+  })
+}
+
+test "setting homework during another command acts as if one ran after the other" with scenarios {
+  set_time_limit(300s)
+  in_maths_class(() => {
+    let_settle()
+    second = each("collect c", "assign c Дроби sheet.txt --to Тарас")
+    check_concurrent("assign c Дроби sheet.txt", second, reads: ["list c"])
+  })
+}
+
 test "watch collects new work, and returns marks once the teacher has paused" with scenarios {
   in_class(() => {
     watcher = start_command("watch c")

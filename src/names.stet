@@ -46,6 +46,15 @@ pub fn fitted(start: Str, ending: Str) -> Text {
   "{start.first_bytes(max(longest_name - ending.size, 0))}{ending}"
 }
 
+// Returns "sheet (2).txt" for version 2 of "sheet.txt".
+pub fn numbered(name: Str, version: Int) -> Text {
+  if version == 1 {
+    name
+  } else {
+    fitted(without_extension(name), " ({version}){extension(name)}")
+  }
+}
+
 const returned_tag = " (attempt "
 
 // Returns where the last tag such as " (attempt 2, " begins. A pupil may write "(attempt 2)" too.

@@ -85,6 +85,11 @@ pub fn place(
   edit report: Report,
 ) {
   chosen = choose(visit, paths)
+  if chosen.first_where(each => visit.book.worksheets.has(each.file.digest)) is some(blank) {
+    path = "pupils/{blank.pupil}/{blank.file.path}"
+    fail error.other("{path} is an untouched worksheet, so nothing was placed")
+  }
+
   if chosen.first_where(each => not each.file.is_settled(settle)) is some(busy) {
     path = "pupils/{busy.pupil}/{busy.file.path}"
     return report.add(:waiting, "{path} is still arriving, so nothing was placed")

@@ -1,9 +1,14 @@
-// Sets homework: gives each pupil a folder to hand it in by.
+// Sets homework: gives each pupil a hand-in folder, with copies of the worksheets. It saves the
+// ledger before it makes a copy, so that a run that's cut short leaves none that passes for work.
 import cli
 import error
+import io
+import ./ledger { Handout, Task }
 import ./names
 import ./report { Report }
+import ./survey { Seen }
 import ./visit { Visit }
+import ./worksheets { Worksheet }
 
 pub data Options {
   to: List<Text>,  // set it only for this pupil
@@ -11,9 +16,33 @@ pub data Options {
 
 pub Options is cli.Cli { to as "--to PUPIL" }
 
-pub fn assign(edit visit: Visit, title: Str, options: Options, edit report: Report) {
+pub fn assign(
+  edit visit: Visit,
+  title: Str,
+  sheets: [Worksheet],
+  options: Options,
+  edit report: Report,
+) {
+  var ready = List<Text>()
   for pupil in choose(visit, options.to, edit report) {
-    serve(edit visit, pupil, title, edit report) catch e { report.add_failure(e) }
+    var task = visit.book.task(pupil, title) else Task {}
+    {
+      prepare(visit, pupil, title, sheets, edit task, edit report)
+      ready.push(pupil)
+    } catch e {
+      report.add_failure(e)
+    }
+
+    visit.book.set_task(pupil, title, task)
+  }
+
+  for sheet in sheets { visit.book.add_worksheet(sheet.digest) }
+  visit.save()
+
+  for pupil in ready {
+    var task: Task = visit.book.task(pupil, title) else panic("it was just recorded")
+    hand_out(visit, pupil, sheets, edit task, edit report) catch e { report.add_failure(e) }
+    visit.book.set_task(pupil, title, task)
   }
 
   visit.save()
@@ -37,10 +66,75 @@ fn choose(visit: Visit, named: [Text], edit report: Report) -> List<Text> {
   chosen
 }
 
-fn serve(edit visit: Visit, pupil: Str, title: Str, edit report: Report) {
+// Makes the hand-in folder, and chooses a path for each worksheet that the pupil hasn't had.
+fn prepare(
+  visit: Visit,
+  pupil: Str,
+  title: Str,
+  sheets: [Worksheet],
+  edit task: Task,
+  edit report: Report,
+) {
   if visit.class.make_hand_in_folder(pupil, title) {
     report.add(:done, "made pupils/{pupil}/{title}/")
   }
 
-  visit.book.note_set(pupil, title)
+  // If a run was cut short, the pupil may already have written in a copy that it made, or moved it.
+  (home, files) = (visit.class.top.subfolder("pupils/{pupil}"), visit.found.pupil_files(pupil))
+  for edit handout in task.handouts {
+    if handout.is_made { continue }
+    handout.is_made = home.exists(handout.path) or files.any(file => file.digest == handout.digest)
+  }
+
+  task.handouts.retain(handout => handout.is_made)
+
+  var had = Set.of(task.handouts.map(handout => handout.digest)), planned = List<Handout>()
+  for sheet in sheets {
+    if not had.add(sheet.digest) { continue }
+    planned.push(choose_path(home, files, title, sheet, planned))
+  }
+
+  task.handouts.append(planned)
+}
+
+// Tries "sheet.txt", "sheet (2).txt" and so on. A file with the worksheet's bytes will do as the
+// copy.
+fn choose_path(
+  home: io.Folder,
+  files: [Seen],
+  title: Str,
+  sheet: Worksheet,
+  planned: [Handout],
+) -> Handout {
+  var version = 1
+  loop {
+    path = "{title}/{names.numbered(sheet.name, version)}"
+    is_made = files.any(file => file.path == path and file.digest == sheet.digest)
+    if is_made or not (planned.any(other => other.path == path) or home.exists(path)) {
+      return Handout { path, digest: sheet.digest, is_made }
+    }
+
+    version += 1
+  }
+}
+
+// Makes the copies that `prepare` chose paths for.
+fn hand_out(visit: Visit, pupil: Str, sheets: [Worksheet], edit task: Task, edit report: Report) {
+  planned = task.handouts.filter(handout => not handout.is_made)
+  task.handouts.retain(handout => handout.is_made)
+  for Handout { path, digest, .. } in planned {
+    sheet = sheets.first_where(each => each.digest == digest) else panic("it was just planned")
+    is_made = visit.class.give_worksheet(sheet, pupil, path) catch e {
+      // The copy may be there all the same. If that can't be told, the next run will look.
+      may_be_made = visit.class.pupil_has(pupil, path, digest) catch _ { true }
+      if may_be_made { task.handouts.push(Handout { path, digest }) }
+      fail e
+    }
+
+    if not is_made { fail visit.class.top.error("pupils/{pupil}/{path}", :exists) }
+    task.handouts.push(Handout { path, digest, is_made })
+    report.add(:done, "gave pupils/{pupil}/{path}")
+  }
+
+  task.is_set = true
 }
