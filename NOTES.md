@@ -3,8 +3,8 @@
 ## Open questions
 - **Should a worksheet be refused for the bytes of work that isn't collected yet, or of a comment?**
   The ticket only names collected pages and marked copies, but rules 1 and 10 cover these too, so
-  they're refused. A file that reached a pupil's folder after the worksheet was made, and is no older,
-  is taken for a copy that you handed out yourself. So is one that you've ignored.
+  they're refused. A pupil's file whose time is later than the worksheet's last change is taken for a
+  copy that you handed out yourself. So is one that you've ignored, if it was never collected.
 - **Should a pupil who joins later get the class's due time?** Due times are each pupil's own, and a
   run without `--due` changes none, so the newcomer has none until a run gives it.
 

@@ -1,4 +1,5 @@
 // These tests run the real main on a simulated machine. test/ has those that need a real one.
+import file_details
 import io
 import sim
 import server/scenarios {
@@ -1298,6 +1299,58 @@ test "a worksheet can't be empty, unreadable, in the class, a page or a marked c
       "c",
     )
     expect_nothing_set("'{decimals}' sheet.txt '{refused}'", 1)
+  })
+}
+
+test "a worksheet can't be a copy of work that isn't collected yet, unless that's ignored"
+    with scenarios {
+  in_maths_class(() => {
+    path = "pupils/Олена/{each("дз 5", "IMG")}.jpg"
+    write_file("c/{path}", "hers")
+    wait(each(0s, 1m))
+    write_file("model.jpg", "hers")
+    wait(1m)
+    move("c/{path}", "c/{path}.jpg")
+    expect_nothing_set("Дроби model.jpg", 1)
+
+    _ = homework("ignore c '{path}.jpg'")
+    expect homework("assign c Дроби model.jpg").count("gave") == 2
+  })
+}
+
+test "a worksheet can't be a pupil's comments, whether or not they've been sent" with scenarios {
+  in_maths_class(() => {
+    write_file("c/pupils/Олена/дз 5.jpg", "hers")
+    _ = homework("collect c")
+    for path in ["c/marking/Дроби/Олена #1 comments.txt", "note.txt"] { write_file(path, "See me") }
+    if each(false, true) {
+      _ = homework("return c")
+      remove_file("c/marking/Дроби/Олена #1 comments.txt")
+      remove_file("c/pupils/Олена/дз 5 (attempt 1, comments).txt")
+    }
+
+    expect_nothing_set("Дроби note.txt", 1)
+  })
+}
+
+test "a worksheet can't be a hard link to a pupil's file" with scenarios {
+  in_maths_class(() => {
+    write_file("c/pupils/Олена/IMG.jpg", "hers")
+    main_host().run_function(() => {
+      file_details.make_hard_link("c/pupils/Олена/IMG.jpg", "link") catch e { panic("{e}") }
+    })
+
+    expect_nothing_set("Дроби link", 1)
+  })
+}
+
+test "a worksheet that was first copied by hand can be set, and isn't given twice" with scenarios {
+  in_maths_class(() => {
+    wait(1m)
+    for path in [her_sheet, "c/pupils/Тарас/IMG.txt"] { write_file(path, "blank") }
+    expect homework("assign c Дроби sheet.txt")
+      == "made pupils/Тарас/Дроби/\ngave pupils/Тарас/Дроби/sheet.txt\n"
+    expect homework("collect c") == ""
   })
 }
 

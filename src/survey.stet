@@ -24,6 +24,9 @@ pub data Seen {
 // A file that's open or has only just changed may be half written.
 pub fn Seen.is_settled(self, settle: Duration) -> Bool { not @is_open and @still_for >= settle }
 
+// A slow sync makes a file arrive late, and a fast clock makes it seem to be modified late.
+pub fn Seen.time(self) -> Moment { min(@modified, @arrived) }
+
 // The files of each pupil, and the files in each assignment's marking folder. The folders in
 // `incomplete`, such as "pupils/Олена", have files that weren't read, or were left out altogether.
 pub data Survey {

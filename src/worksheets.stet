@@ -5,7 +5,8 @@ import file_details
 import io
 import system
 import ./class
-import ./ledger { Digest }
+import ./ledger { Decision, Digest }
+import ./marks
 import ./names
 import ./owners { Owners }
 import ./visit { Visit }
@@ -20,10 +21,10 @@ pub type Worksheet {
 // Fails if any of the files can't be a worksheet for the class at `top`.
 pub fn check_all(visit: Visit, top: Path, files: [cli.File]) -> List<Worksheet> {
   known = Owners.new(visit.book, visit.found)
-  files.map(file => check(known, top, file))
+  files.map(file => check(visit, known, top, file))
 }
 
-fn check(known: Owners, top: Path, typed: cli.File) -> Worksheet {
+fn check(visit: Visit, known: Owners, top: Path, typed: cli.File) -> Worksheet {
   source = typed.path()
   for folder in ["pupils", "marking", ".homework"] {
     if io.is_within(source, "{top}/{folder}") { fail refusal(typed, "it's inside {folder}/") }
@@ -31,12 +32,51 @@ fn check(known: Owners, top: Path, typed: cli.File) -> Worksheet {
 
   file = file_details.open_regular_file(source)
   digest = class.digest_of(file)
-  if file.size() == 0 { fail refusal(typed, "it's empty") }
+  details = file_details.metadata_of(file)
+  if details.size == 0 { fail refusal(typed, "it's empty") }
   if known.of(digest).first() is some(owner) {
     fail refusal(typed, "it's a page of {owner.pupil}'s, or a marked copy of one")
   }
 
+  // Bytes that were checked before are in the pupils' folders by now.
+  if not visit.book.worksheets.has(digest) {
+    if feedback_for(visit, digest) is some(pupil) {
+      fail refusal(typed, "it's feedback for {pupil}")
+    }
+
+    if uncollected(visit, digest, details.changed.moment()) is some(path) {
+      fail refusal(typed, "it may be a copy of {path}. If that isn't work, use `homework ignore`")
+    }
+
+    // The survey doesn't read a file that has two names.
+    if details.links > 1 and not visit.found.incomplete.is_empty() {
+      fail refusal(typed, "it has a second hard link, which may be in the class")
+    }
+  }
+
   Worksheet { source, name: names.file_name(typed.text()), digest }
+}
+
+// Returns the pupil that these bytes were sent to, or are under the label of.
+fn feedback_for(visit: Visit, digest: Digest) -> Text? {
+  visit.book.attempts.first_where(attempt => {
+    attempt.announced.has(digest)
+      or marks.files_of(attempt, visit.found).any(file => file.digest == digest)
+  })?.pupil
+}
+
+// Returns the path of a pupil's file that the teacher's may have been copied from. One that was
+// made after the teacher's last `changed` is a copy that was handed out by hand.
+fn uncollected(visit: Visit, digest: Digest, changed: Moment) -> Text? {
+  for pupil, files in visit.found.pupils {
+    for file in files {
+      if file.digest != digest or file.time() > changed { continue }
+      if visit.book.decisions.has(Decision { pupil, path: file.path, digest }) { continue }
+      return "pupils/{pupil}/{file.path}"
+    }
+  }
+
+  none
 }
 
 fn refusal(typed: cli.File, why: Str) -> error.Error {
