@@ -1271,6 +1271,23 @@ test "a hand-in folder takes any file that doesn't name another assignment" with
   })
 }
 
+test "a changed worksheet is collected and returned, whatever its name" with scenarios {
+  in_maths_class(() => {
+    name = each("дз 5-6.txt", "x (attempt 1, marked).txt", "shop.bak", ".profile", "notes~")
+    write_file(name, "blank")
+    _ = homework("assign c Дроби '{name}'")
+    write_file("c/pupils/Олена/Дроби/{name}", "her answers")
+    expect homework("collect c") == "collected marking/Дроби/Олена #1 - {name}\n"
+
+    write_file("c/marking/Дроби/Олена #1 - {name}", "her answers, 7")
+    [returned] = homework("return c").lines() else panic("one file should go back")
+    expect homework("return c") == "" and row_of("Олена", "Дроби") == "returned #1 returned"
+
+    write_file("c/{returned.trim_prefix("returned ")}", "corrected")
+    expect homework("collect c") != ""
+  })
+}
+
 test "a worksheet can't be empty, unreadable, in the class, a page or a marked copy"
     with scenarios {
   in_maths_class(() => {

@@ -57,13 +57,19 @@ Digests is Json
 // On the coarsest disks, a file can change twice in this time and keep its stamp.
 const clock_tick = 2s
 
-type Surveyor { earlier: Digests, current: Digests = Digests {}, incomplete: Set<Text> = Set() }
+type Surveyor {
+  earlier: Digests,
+  wanted: Set<Text>,
+  current: Digests = Digests {},
+  incomplete: Set<Text> = Set(),
+}
 
-pub fn look_at(opened: Class, edit report: Report) -> Survey {
+// The `wanted` paths are looked at even if they're named like an editor's own files.
+pub fn look_at(opened: Class, take wanted: Set<Text>, edit report: Report) -> Survey {
   // These can all be worked out again, so a damaged file is as good as none.
   saved = opened.read_digests()
   earlier = json.decode<Digests>(saved) catch _ { Digests {} }
-  var surveyor = Surveyor { earlier }, survey = Survey { pupils: Map(), marking: Map() }
+  var surveyor = Surveyor { earlier, wanted }, survey = Survey { pupils: Map(), marking: Map() }
 
   for pupil in folders_in(opened.top, "pupils", edit report) {
     survey.pupils[pupil] = surveyor.scan(opened.top, "pupils/{pupil}", edit report) catch e {
@@ -121,7 +127,8 @@ fn Surveyor.scan(edit self, top: io.Folder, root: Str, edit report: Report) -> L
 
   var files = List<Seen>()
   for entry in entries {
-    if entry.stat.kind is :folder or names.is_scratch(entry.name) { continue }
+    if entry.stat.kind is :folder { continue }
+    if names.is_scratch(entry.name) and not @wanted.has("{root}/{entry.name}") { continue }
     if foreign.any(below => entry.name.starts_with("{below}/")) { continue }
     found = @look(folder, root, entry) catch e {
       @incomplete.add(root)

@@ -5,7 +5,7 @@ with Fs, Disk, FileInfo, FileControl = FakeDisk.new()
 
 fn surveyed(edit report: Report) -> Survey {
   class.create("c")
-  look_at(Class.open("c"), edit report)
+  look_at(Class.open("c"), Set(), edit report)
 }
 
 test "only a pupil's own ordinary files are seen" {

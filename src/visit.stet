@@ -9,6 +9,7 @@ import ./privacy { Held }
 import ./report { Report }
 import ./survey { Survey }
 import ./tracing
+import ./worksheets
 
 pub data Visit {
   class: Class,
@@ -23,7 +24,7 @@ pub fn Visit.begin(path: Path, edit report: Report) -> Visit {
   opened = Class.open(path)
   listed = opened.read_assignments()
   saved = opened.read_ledger()
-  var found = survey.look_at(opened, edit report)
+  var found = survey.look_at(opened, worksheets.oddly_named(saved), edit report)
   known = known_pupils(opened, saved, found.pupils.keys(), edit report)
   for pupil in found.pupils.keys() {
     if not known.has(pupil) { found.incomplete.add("pupils/{pupil}") }

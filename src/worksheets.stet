@@ -1,11 +1,12 @@
-// Checks a file that the teacher wants to give out, since everyone will get its bytes.
+// The files that the teacher gives out. Each is checked first, since everyone will get its bytes.
 import cli
 import error
 import file_details
 import io
 import system
 import ./class
-import ./ledger { Decision, Digest }
+import ./labels
+import ./ledger { Decision, Digest, Ledger }
 import ./marks
 import ./names
 import ./owners { Owners }
@@ -81,4 +82,27 @@ fn uncollected(visit: Visit, digest: Digest, changed: Moment) -> Text? {
 
 fn refusal(typed: cli.File, why: Str) -> error.Error {
   error.other(system.unquoted_line("{typed.text()} can't be a worksheet, since {why}"))
+}
+
+// A worksheet such as "shop.bak" would be passed over for its name. Returns the paths of such
+// worksheets, and of the copies and feedback that are named after them.
+pub fn oddly_named(book: Ledger) -> Set<Text> {
+  var paths = Set<Text>()
+  for pupil, tasks in book.tasks {
+    for _, task in tasks {
+      for handout in task.handouts {
+        if names.is_scratch(handout.path) { paths.add("pupils/{pupil}/{handout.path}") }
+      }
+    }
+  }
+
+  for attempt in book.attempts {
+    for page in attempt.pages {
+      if not names.is_scratch(page.path) { continue }
+      paths.add("marking/{attempt.assignment}/{labels.copy_name(attempt, page)}")
+      for sent in attempt.returned { paths.add("pupils/{attempt.pupil}/{sent.path}") }
+    }
+  }
+
+  paths
 }
