@@ -44,7 +44,7 @@
 ### Due times
 - A time is in the machine's zone, and is shown in the zone that it has now. A date alone means 23:59,
   and all of the minute is in time. A time that the clocks skip is bad, and one that they repeat means
-  the later.
+  the later. One that's outside the years 0 to 9999 in UTC is bad too.
 - A file's time is the earlier of its modification time and its arrival. Once a pupil has been set
   homework, their bytes keep the earliest time that any run has seen for them, so copying, renaming or
   touching a file doesn't make it late.

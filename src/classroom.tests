@@ -1,6 +1,8 @@
 // Helpers for tests that run the real main on a simulated machine, whose class is in the folder c.
 import file_details
 import io
+import system { FileTime }
+import time
 import server/scenarios { main_host, read_file, run_command, write_file }
 
 // Sets up a class with two assignments, and two pupils who have handed in nothing.
@@ -81,5 +83,21 @@ pub fn row_of(pupil: Str, title: Str) -> Text {
 pub fn make_link(target: Path, at: Path) {
   main_host().run_function(() => {
     file_details.make_symlink(target, at) catch e { panic("can't link: {e}") }
+  })
+}
+
+// Writes a file that arrives now, but has a time in UTC from elsewhere, as "2027-01-05 18:00:00".
+pub fn write_dated(file: Str, text: Str, date: Str) {
+  write_file(file, text)
+  set_time(file, time.parse("{date.replace(" ", "T")}Z") else panic("a bad time"))
+}
+
+pub fn set_time(file: Str, moment: Moment) {
+  top: Path = "."
+  path = top.inside(file) else panic("a bad path")
+  main_host().run_function(() => {
+    file_details.set_times(path, FileTime.of(moment), FileTime.of(moment)) catch e {
+      panic("can't set the time: {e}")
+    }
   })
 }

@@ -21,6 +21,8 @@ pub data Page {
 // Returns the path of the file that the page stands for, which may be a second one with its bytes.
 pub fn Page.source(self) -> Text { @placed_as else @path }
 
+pub fn Page.time(self) -> Moment { min(@modified, @arrived) }
+
 pub fn Page.is_placed(self) -> Bool { @placed_as is not none }
 
 // A withdrawn page comes to stand for the file that's `placed`, which has had these `paths`.
@@ -105,6 +107,7 @@ pub data Handout { path: Text, digest: Digest, is_made: Bool = false }
 pub data Task {
   is_set: Bool = false,  // some run has served the pupil in full
   handouts: List<Handout> = [],
+  due: Moment? = none,
 }
 
 pub fn Task.gave_at(self, path: Str) -> Bool { @handouts.any(handout => handout.path == path) }
@@ -282,6 +285,16 @@ pub fn Ledger.is_set(self, pupil: Str, assignment: Str) -> Bool {
 // Whether the assignment has been set, but only for other pupils.
 pub fn Ledger.is_left_out(self, pupil: Str, assignment: Str) -> Bool {
   not @is_set(pupil, assignment) and @tasks.any((other, _) => @is_set(other, assignment))
+}
+
+// A due time only counts once the pupil has been served.
+pub fn Ledger.due(self, pupil: Str, assignment: Str) -> Moment? {
+  task = try @task(pupil, assignment)
+  if task.is_set { task.due } else { none }
+}
+
+pub fn Ledger.has_due_times(self) -> Bool {
+  @tasks.any((_, tasks) => tasks.any((_, task) => task.due is not none))
 }
 
 pub fn Ledger.set_task(edit self, pupil: Str, assignment: Str, take task: Task) {

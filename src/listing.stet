@@ -1,7 +1,10 @@
 // The teacher's list: a row for each pupil under each assignment.
 import unicode
+import zone { Zone }
+import ./due_times
 import ./intake { Intake }
 import ./labels
+import ./lateness
 import ./ledger { Attempt, Ledger }
 import ./marks
 import ./names
@@ -24,6 +27,7 @@ pub fn add_rows(visit: Visit, only: Text?, edit report: Report) {
     pupils.add(attempt.pupil)
   }
 
+  here = if visit.book.has_due_times() { due_times.local_zone() } else { Zone.new_utc() }
   for title in titles {
     if only is some(wanted) and title != wanted { continue }
     var cells = List<List<Text>>()
@@ -33,7 +37,7 @@ pub fn add_rows(visit: Visit, only: Text?, edit report: Report) {
       // A pupil who has left, or an assignment that's over, only shows while there's work to do.
       is_current = visit.is_listed(title) and visit.found.pupils.has(pupil)
       if is_current or row.standing is not (:missing | :to_place | :returned | :unknown) {
-        shown = with_task(row, visit, pupil, title)
+        shown = with_task(row, visit, sorted, pupil, title, here)
         cells.push(["  {pupil}", shown.standing.words, shown.details.join(", ")])
       }
     }
@@ -45,8 +49,18 @@ pub fn add_rows(visit: Visit, only: Text?, edit report: Report) {
 }
 
 // Adds what depends on how the assignment was set.
-fn with_task(take row: Row, visit: Visit, pupil: Str, title: Str) -> Row {
-  if row.standing is :missing and visit.book.is_left_out(pupil, title) { row.standing = :not_set }
+fn with_task(
+  take row: Row,
+  visit: Visit,
+  sorted: Intake,
+  pupil: Str,
+  title: Str,
+  here: Zone,
+) -> Row {
+  is_missing = row.standing is :missing
+  if is_missing and visit.book.is_left_out(pupil, title) { row.standing = :not_set }
+  remark = lateness.remark(visit.book, visit.found, sorted, pupil, title, is_missing, Clock.now())
+  if remark is some(said) { row.details.push(said.words(here)) }
   row
 }
 

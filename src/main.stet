@@ -8,6 +8,7 @@ import sockets
 import tasks
 import ./class { Class }
 import ./collecting
+import ./due_times
 import ./folders
 import ./listing
 import ./names
@@ -95,10 +96,11 @@ fn assign(
   options: setting.Options,
   edit report: Report,
 ) {
+  due = due_times.change_from(options.due)
   var visit = Visit.begin(folder, edit report)
   title = visit.title_of(assignment)
   sheets = worksheets.check_all(visit, folder, files)
-  setting.assign(edit visit, title, sheets, options, edit report)
+  setting.assign(edit visit, title, sheets, options.to, due, edit report)
 }
 
 fn collect(folder: Path, edit report: Report) {
@@ -178,6 +180,7 @@ fn main() -> u8 {
   command = cli.read<Command>("homework") catch e { return cli.report(e) }
   var report = Report.new()
   run(command, edit report) catch e {
+    if e is due_times.BadTime(bad) { return cli.report(cli.invalid("homework", bad.message)) }
     report.print()
     return io.report(1, "homework: {e}")
   }

@@ -3,6 +3,7 @@
 import cli
 import error
 import io
+import ./due_times
 import ./ledger { Handout, Task }
 import ./names
 import ./report { Report }
@@ -11,26 +12,31 @@ import ./visit { Visit }
 import ./worksheets { Worksheet }
 
 pub data Options {
+  due: Text?,      // when it's due, as in '2027-01-15 18:00' or 2027-01-15, or none
   to: List<Text>,  // set it only for this pupil
 }
 
-pub Options is cli.Cli { to as "--to PUPIL" }
+pub Options is cli.Cli { due as "--due TIME", to as "--to PUPIL" }
 
 pub fn assign(
   edit visit: Visit,
   title: Str,
   sheets: [Worksheet],
-  options: Options,
+  named: [Text],
+  due: due_times.Change,
   edit report: Report,
 ) {
   var ready = List<Text>()
-  for pupil in choose(visit, options.to, edit report) {
+  for pupil in choose(visit, named, edit report) {
     var task = visit.book.task(pupil, title) else Task {}
-    {
-      prepare(visit, pupil, title, sheets, edit task, edit report)
-      ready.push(pupil)
-    } catch e {
-      report.add_failure(e)
+    if due is :replace(time) { task.due = time }
+    if visit.found.pupils.has(pupil) {
+      {
+        prepare(visit, pupil, title, sheets, edit task, edit report)
+        ready.push(pupil)
+      } catch e {
+        report.add_failure(e)
+      }
     }
 
     visit.book.set_task(pupil, title, task)
@@ -48,18 +54,21 @@ pub fn assign(
   visit.save()
 }
 
-// Returns the pupils that are `named`, or all of them if none is.
-fn choose(visit: Visit, named: [Text], edit report: Report) -> List<Text> {
-  if named.is_empty() { return visit.found.pupils.keys() }
-  var chosen = List<Text>()
+// Returns the pupils that are `named`, or all of them if none is. That includes those whose folders
+// are left out for now, since an extension has to reach them too.
+fn choose(visit: Visit, named: [Text], edit report: Report) -> Set<Text> {
+  var all = Set.of(visit.found.pupils.keys())
+  for root in visit.found.incomplete {
+    if root.strip_prefix("pupils/") is some(pupil) { all.add(pupil) }
+  }
+
+  if named.is_empty() { return all }
+  var chosen = Set<Text>()
   for typed in named {
     pupil = names.file_name(typed.trim_suffix("/"))
-    if visit.found.pupils.has(pupil) {
-      chosen.push_unique(pupil)
-    } else if visit.found.incomplete.has("pupils/{pupil}") {
-      report.add(:failed, "pupils/{pupil} is unreadable or unconfirmed, so nothing was set there")
-    } else {
-      fail error.other("there's no pupil called {typed}")
+    if not all.has(pupil) { fail error.other("there's no pupil called {typed}") }
+    if chosen.add(pupil) and not visit.found.pupils.has(pupil) {
+      report.add(:failed, "pupils/{pupil} is unreadable or unconfirmed, so nothing was put there")
     }
   }
 

@@ -1,0 +1,53 @@
+// What a row of the list says about time.
+import zone { Zone }
+import ./due_times
+import ./intake { Intake }
+import ./ledger { Ledger }
+import ./survey { Survey }
+
+pub type Remark = due(Moment) | overdue(Moment) | late
+
+pub fn Remark.words(self, here: Zone) -> Text {
+  match self {
+    :due(due) => "due {due_times.show(due, here)}"
+    :overdue(due) => "overdue since {due_times.show(due, here)}"
+    :late => "late"
+  }
+}
+
+// `is_missing` says that the row is "missing".
+pub fn remark(
+  book: Ledger,
+  found: Survey,
+  sorted: Intake,
+  pupil: Str,
+  title: Str,
+  is_missing: Bool,
+  now: Moment,
+) -> Remark? {
+  due = try book.due(pupil, title)
+  if is_missing and due_times.is_in_time(now, due) { return :due(due) }
+
+  may_be_in_time = found.incomplete.has("pupils/{pupil}") or sorted.unplaced.any(each => {
+    each.pupil == pupil
+      and (each.could_be.is_empty() or each.could_be.has(title))
+      and due_times.is_in_time(each.file.time(), due)
+  })
+
+  if may_be_in_time { return none }
+  if is_missing { return :overdue(due) }
+
+  times = times_of_work(book, sorted, pupil, title)
+  if times.is_empty() or times.any(time => due_times.is_in_time(time, due)) { none } else { :late }
+}
+
+// Returns the time of each page that counts, whether it's collected or waiting to be.
+fn times_of_work(book: Ledger, sorted: Intake, pupil: Str, title: Str) -> List<Moment> {
+  collected = book.attempts.flat_map(attempt => {
+    if attempt.pupil != pupil or attempt.assignment != title { return [] }
+    attempt.pages.filter(page => not page.is_withdrawn).map(page => page.time())
+  })
+
+  waiting = sorted.arrivals.filter(each => each.pupil == pupil and each.assignment == title)
+  collected + waiting.map(each => each.file.time())
+}
