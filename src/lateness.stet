@@ -15,6 +15,17 @@ pub fn Remark.words(self, here: Zone) -> Text {
   }
 }
 
+// Of two files with the same bytes, only one is collected or listed, and it may be the later. So
+// every visit records the earliest time of the bytes, for the pupils who have been set homework.
+pub fn note_times(edit book: Ledger, found: Survey) {
+  for pupil in book.tasks.keys() {
+    for page in book.pages_of(pupil, _ => true) { book.note_time(pupil, page.digest, page.time()) }
+    for file in found.pupil_files(pupil) {
+      if not file.is_empty and not file.is_open { book.note_time(pupil, file.digest, file.time()) }
+    }
+  }
+}
+
 // `is_missing` says that the row is "missing".
 pub fn remark(
   book: Ledger,
@@ -31,7 +42,7 @@ pub fn remark(
   may_be_in_time = found.incomplete.has("pupils/{pupil}") or sorted.unplaced.any(each => {
     each.pupil == pupil
       and (each.could_be.is_empty() or each.could_be.has(title))
-      and due_times.is_in_time(each.file.time(), due)
+      and due_times.is_in_time(book.time_of(pupil, each.file.digest, each.file.time()), due)
   })
 
   if may_be_in_time { return none }
@@ -45,9 +56,11 @@ pub fn remark(
 fn times_of_work(book: Ledger, sorted: Intake, pupil: Str, title: Str) -> List<Moment> {
   collected = book.attempts.flat_map(attempt => {
     if attempt.pupil != pupil or attempt.assignment != title { return [] }
-    attempt.pages.filter(page => not page.is_withdrawn).map(page => page.time())
+    attempt.pages
+      .filter(page => not page.is_withdrawn)
+      .map(page => book.time_of(pupil, page.digest, page.time()))
   })
 
   waiting = sorted.arrivals.filter(each => each.pupil == pupil and each.assignment == title)
-  collected + waiting.map(each => each.file.time())
+  collected + waiting.map(each => book.time_of(pupil, each.file.digest, each.file.time()))
 }

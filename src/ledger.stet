@@ -122,6 +122,7 @@ pub type Ledger {
   pub readonly suspects: List<Suspect> = [],
   pub readonly tasks: Map<Text, Tasks> = Map(),  // by pupil
   pub readonly worksheets: Set<Digest> = Set(),
+  pub readonly earliest: Map<Text, Map<Digest, Moment>> = Map(),  // of each pupil's bytes
 }
   // Feedback needs a page to go beside. A ledger that's read without one counts as damaged.
   claim every attempt in @attempts { attempt.pages.size > 0 }
@@ -302,3 +303,14 @@ pub fn Ledger.set_task(edit self, pupil: Str, assignment: Str, take task: Task) 
 }
 
 pub fn Ledger.add_worksheet(edit self, digest: Digest) { @worksheets.add(digest) }
+
+// Returns the time of a pupil's file, or an earlier one that its bytes have had.
+pub fn Ledger.time_of(self, pupil: Str, digest: Digest, own: Moment) -> Moment {
+  times = @earliest.get(pupil) else return own
+  min(times.get(digest) else own, own)
+}
+
+pub fn Ledger.note_time(edit self, pupil: Str, digest: Digest, time: Moment) {
+  edit known = @earliest.get_or_insert(pupil, Map()).get_or_insert(digest, time)
+  known = min(known, time)
+}

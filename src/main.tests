@@ -1500,6 +1500,37 @@ test "a file that arrives in time isn't late for its own clock" with scenarios {
   })
 }
 
+test "work that was in time stays so when a later copy of it is the one that's collected"
+    with scenarios {
+  in_maths_class(() => {
+    _ = homework(set_as_past)
+    original = "c/pupils/Олена/{each("IMG", "дз 5-6", "дз 5")}.jpg"
+    if each(false, true) {
+      write_file("c/pupils/Олена/Дроби/IMG.jpg", "photo")
+      _ = homework("collect c")
+      expect row_of("Олена", "Дроби") == "unmarked #1 unmarked, late"
+    }
+
+    write_dated(original, "photo", "2027-01-05 17:00:00")
+    write_file("c/pupils/Олена/Дроби/IMG.jpg", "photo")
+    _ = homework("collect c")
+    remove_file(original)
+    expect row_of("Олена", "Дроби") == "unmarked #1 unmarked"
+  })
+}
+
+test "a file that arrived in time stays so when it's moved into the hand-in folder" with scenarios {
+  in_maths_class(() => {
+    _ = homework("assign c Дроби --due 2027-03-01")
+    write_dated("c/pupils/Олена/IMG.jpg", "hers", "2099-01-01 00:00:00")
+    _ = homework("list c")
+    wait(24h)
+    move("c/pupils/Олена/IMG.jpg", "c/pupils/Олена/Дроби/IMG.jpg")
+    _ = homework("collect c")
+    expect row_of("Олена", "Дроби") == "unmarked #1 unmarked"
+  })
+}
+
 test "a due time waits for a pupil who can't be served" with scenarios {
   in_maths_class(() => {
     obstacle = "c/pupils/Тарас/{each("Дроби", ".homework of Марко")}"
