@@ -1852,6 +1852,19 @@ test "each row of the list says what has happened" (events: [Event; 30]) with sc
   })
 }
 
+test "each row says what has happened, after a due time has passed" (events: [Event; 20])
+    with scenarios {
+  set_time_limit(300s)
+  in_class(() => {
+    var expected = Model.new()
+    opening: List<Event> = [:assign(:sums, none, :soon), :assign(:essay, :ann, :soon)]
+    for event in opening + copy events[..6] + [:go_away] + copy events[6..] {
+      expected.play(event)
+      expected.expect_true_list()
+    }
+  })
+}
+
 test "no slip of the teacher's sends a file to the wrong pupil or attempt" (story: [Slip; 24])
     with scenarios {
   set_time_limit(300s)

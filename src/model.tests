@@ -1,6 +1,7 @@
 // A plain model of a class, written from NOTES.md. It only knows what people have done, and shares
 // no code with the program.
-import server/scenarios { remove_file, run_command, wait, write_file }
+import zone
+import server/scenarios { main_host, read_file, remove_file, run_command, wait, write_file }
 import ./classroom { files_in, homework, move, rows_in, standing_of }
 
 pub table Pupil | folder: Str {
@@ -19,16 +20,19 @@ pub table Upload | folder: Str | file: Str {
   sums_page      | "droby/"    | "1.jpg"
   both           | ""          | "essay fractions.jpg"
   nameless       | ""          | "IMG.jpg"
+  worksheet      | "Дроби/"    | "essay.odt"
 }
 
 fn Upload.could_be(self) -> List<Topic> {
   match self {
     :essay | :essay_page => [:essay]
     :sums_page => [:sums]
-    :both => [:sums, :essay]
+    :both | :worksheet => [:sums, :essay]
     :nameless => []
   }
 }
+
+pub type Due = unsaid | removed | just_past | soon
 
 // A `work` picks one of the pupils' files, and a `sheet` one of the teacher's.
 pub type Event =
@@ -45,9 +49,18 @@ pub type Event =
   | replace_folder(Pupil)
   | confirm(Pupil)
   | go_away
+  | assign(Topic, only: Pupil?, Due)
+  | copy_blank(Pupil)
 
 // A pupil's file. No two have the same text.
-data Work { pupil: Pupil, upload: Upload, text: Text, made: Duration, is_new: Bool = true }
+data Work {
+  pupil: Pupil,
+  upload: Upload,
+  could_be: List<Topic>,
+  text: Text,
+  made: Duration,
+  is_new: Bool = true,
+}
 
 data Attempt { pupil: Pupil, topic: Topic, number: Int, pages: List<Work> = [] }
 
@@ -71,6 +84,9 @@ pub type Model {
   deliveries: List<Delivery> = [],
   counts_for: Map<Text, List<Topic>> = Map(),  // by the text of each page that isn't ignored
   unconfirmed: Set<Pupil> = Set(),
+  set_for: Set<(Pupil, Topic)> = Set(),
+  due: Map<(Pupil, Topic), (Duration, Text)> = Map(),
+  given_own_name: Set<Pupil> = Set(),  // their worksheet didn't have to be called "essay (2).odt"
 }
 
 pub fn Model.new() -> Model { Model {} }
@@ -89,7 +105,9 @@ fn Model.folder_of(self, sheet: Sheet) -> Text {
 pub fn Model.play(edit self, event: Event) {
   match event {
     :hand_in(pupil, upload) => {
-      work = Work { pupil, upload, text: "work at {@now}", made: @now }
+      is_worksheet = upload is :worksheet and @given_own_name.has(pupil)
+      could_be: List<Topic> = if is_worksheet { [:sums] } else { upload.could_be() }
+      work = Work { pupil, upload, could_be, text: "work at {@now}", made: @now }
       write_file("c/{work.path()}", work.text)
       @works.retain(other => other.path() != work.path())
       @works.push(work)
@@ -133,6 +151,10 @@ pub fn Model.play(edit self, event: Event) {
       @unconfirmed.retain(other => other != pupil)
     }
     :go_away => @pass(2h)
+    :assign(topic, only, due) => @assign(topic, only, due)
+    :copy_blank(pupil) => if @set_for.any(((_, topic)) => topic is :sums) {
+      write_file("c/pupils/{pupil.folder}/essay 2.odt", "blank")
+    }
   }
 
   @pass(5s)
@@ -141,6 +163,31 @@ pub fn Model.play(edit self, event: Event) {
 fn Model.pass(edit self, time: Duration) {
   wait(time)
   @now += time
+}
+
+// Only Дроби has a worksheet. A story's due times only pass while the teacher is away.
+fn Model.assign(edit self, topic: Topic, only: Pupil?, due: Due) {
+  offset = if due is :soon { 30m } else { 0s - 30m }
+  time = zone.format("%Y-%m-%d %H:%M", main_host().run_function(() => Clock.now()) + offset)
+  var command = "assign c {topic.title} {if topic is :sums { "essay.odt" } else { "" }}"
+  if only is some(pupil) { command.add(" --to {pupil.folder}") }
+  if due is not :unsaid {
+    command.add(" --due '{if due is :removed { "none" } else { time }}'")
+  }
+
+  for pupil in Pupil.all {
+    if only is some(named) and named != pupil { continue }
+    if due is :removed { _ = @due.swap_remove((pupil, topic)) }
+    if due is :soon | :just_past { @due[(pupil, topic)] = (@now + offset, time) }
+    if @unconfirmed.has(pupil) or not @set_for.add((pupil, topic)) { continue }
+    if topic is :sums and read_file("c/pupils/{pupil.folder}/Дроби/essay.odt") is none {
+      @given_own_name.add(pupil)
+    }
+  }
+
+  write_file("essay.odt", "blank")
+  is_served = not @unconfirmed.any(pupil => only == pupil)
+  expect run_command(command).exit_code == if is_served { 0 } else { 1 }
 }
 
 fn Model.decide(edit self, at: Int, topic: Topic?) {
@@ -163,7 +210,7 @@ fn Model.place_also(edit self, at: Int, topic: Topic) {
   expect handed_in.all(it => standing_of(work.pupil.folder, it.title) != "missing")
 
   @take_in(work, topic)
-  if work.upload.could_be().all(it => @counts(work, it)) { @works[at].is_new = false }
+  if work.could_be.all(it => @counts(work, it)) { @works[at].is_new = false }
 }
 
 fn Model.counts(self, work: Work, topic: Topic) -> Bool {
@@ -172,7 +219,7 @@ fn Model.counts(self, work: Work, topic: Topic) -> Bool {
 
 fn Model.collect(edit self) {
   for at, work in copy @works {
-    if work.is_new and not @unconfirmed.has(work.pupil) and work.upload.could_be() is [topic] {
+    if work.is_new and not @unconfirmed.has(work.pupil) and work.could_be is [topic] {
       @works[at].is_new = false
       @take_in(work, topic)
     }
@@ -244,8 +291,8 @@ fn Model.row(self, pupil: Pupil, topic: Topic) -> Text? {
   })
 
   new = @works.filter(work => work.pupil == pupil and work.is_new and not @unconfirmed.has(pupil))
-  uncollected = new.last_where(work => work.upload.could_be() == [topic])
-  has_doubtful = new.any(work => work.upload is :both)
+  uncollected = new.last_where(work => work.could_be == [topic])
+  has_doubtful = new.any(work => work.could_be.size == 2)
   has_nothing = shown.is_empty() and uncollected is none
   is_marking = shown.any(at => @stage(at) == waiting)
 
@@ -275,7 +322,26 @@ fn Model.row(self, pupil: Pupil, topic: Topic) -> Text? {
     details.push("has files held back")
   }
 
-  "{"{topic.title}: {pupil.folder} {standing} {details.join(", ")}".trim()}"
+  if @remark(pupil, topic, standing) is some(remark) { details.push(remark) }
+  is_left_out = not @set_for.has((pupil, topic)) and @set_for.any(((_, set)) => set == topic)
+  word = if standing == "missing" and is_left_out { "not set" } else { standing }
+  "{"{topic.title}: {pupil.folder} {word} {details.join(", ")}".trim()}"
+}
+
+fn Model.remark(self, pupil: Pupil, topic: Topic, standing: Str) -> Text? {
+  if not @set_for.has((pupil, topic)) or @unconfirmed.has(pupil) { return none }
+  (due, time) = try @due.get((pupil, topic))
+  if standing == "missing" and @now < due { return "due {time}" }
+
+  new = @works.filter(work => work.pupil == pupil and work.is_new)
+  if new.any(work => work.made < due and (work.could_be.is_empty() or work.could_be.has(topic))) {
+    return none
+  }
+
+  if standing == "missing" { return "overdue since {time}" }
+  collected = @attempts_by(pupil, topic).flat_map(at => @attempts[at].pages)
+  pages = collected.filter(page => @counts(page, topic)) + new.filter(it => it.could_be == [topic])
+  if not pages.is_empty() and pages.all(page => page.made > due) { "late" } else { none }
 }
 
 // Each row of the list, and each file to place, is as the model says.
@@ -285,7 +351,7 @@ pub fn Model.expect_true_list(self) {
   expect rows_in(output).sorted() == rows.sorted()
 
   unplaced = @works.filter(work => {
-    work.is_new and work.upload.could_be().size != 1 and not @unconfirmed.has(work.pupil)
+    work.is_new and work.could_be.size != 1 and not @unconfirmed.has(work.pupil)
   })
 
   expect output.count("to place: ") == unplaced.size
