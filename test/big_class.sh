@@ -23,3 +23,17 @@ for file in class/marking/*/*; do echo good >> "$file"; done
 
 "$PROGRAM" list class > out
 [ "$(grep -c 'returned  #1 returned$' out)" = 300 ]
+
+# The next term's is all set, with a worksheet and a due time that's past.
+for number in $(seq 11 20); do
+  echo "Вправа $number" >> class/assignments.txt
+  echo "questions $number" > sheet.txt
+  "$PROGRAM" assign class "Вправа $number" sheet.txt --due 2020-01-05 > out
+  [ "$(grep -c '^gave' out)" = 30 ]
+done
+for file in class/pupils/*/'Вправа 11/sheet.txt'; do echo "$file" >> "$file"; done
+
+"$PROGRAM" collect class > out
+[ "$(grep -c '^collected' out)" = 30 ]
+"$PROGRAM" list class > out
+[ "$(grep -c 'late$' out) $(grep -c 'overdue since 2020-01-05 23:59$' out)" = '30 270' ]
