@@ -242,14 +242,33 @@ pub fn match_file(listed: [Assignment], clues: Clues) -> Match {
   :unsure(candidates.map(each => each.title))
 }
 
-// Matches a file in the hand-in folder for `title`, by the `rest` of its path with no extension.
-// The teacher chose the folder's name, so that alone raises no doubt.
-pub fn match_handed_in(listed: [Assignment], title: Str, rest: Str) -> Match {
-  (folder, below) = (Clues.new(title, listed), Clues.new(rest, listed))
-  whole = Clues.new("{title}/{rest}", listed)
+// Matches a file in the hand-in folder for `title`. It has the clues of the `whole` path, of the
+// `folder` alone and of the `rest`. The teacher chose the folder's name, so that raises no doubt.
+pub fn match_handed_in(
+  listed: [Assignment],
+  title: Str,
+  whole: Clues,
+  folder: Clues,
+  rest: Clues,
+) -> Match {
+  // It only goes to the folder's assignment, and only if no other is in the rest of its path, or is
+  // completed by that.
+  claim if result is :sure(chosen) {
+    chosen == title and every other in listed {
+      other.title == title
+        or not (other.could_fit(rest)
+          or other.names.any(name => name.could_fit(whole) and not name.could_fit(folder)))
+    }
+  }
+
+  // The folder's assignment is never passed over.
+  claim if result is :unsure(titles) and listed.any(each => each.title == title) {
+    titles.has(title)
+  }
+
   candidates = listed.filter(each => {
     each.title == title
-      or each.could_fit(below)
+      or each.could_fit(rest)
       or each.names.any(name => name.could_fit(whole) and not name.could_fit(folder))
   })
 

@@ -222,9 +222,15 @@ test "a file that's named exactly as its assignment fits it" (title: Text) {
 
 const overlapping = "Дроби = дз 5, дроби усно\nДесяткові дроби = дз 6\nВірш = дз 7"
 
+fn handed_in(title: Str, rest: Str) -> Match {
+  listed = parse(overlapping)
+  (whole, folder) = (Clues.new("{title}/{rest}", listed), Clues.new(title, listed))
+  match_handed_in(listed, title, whole, folder, Clues.new(rest, listed))
+}
+
 test "a hand-in folder's title raises no doubt by itself" {
   rest = each("IMG_1", "фото/IMG_2", "дз 6", "десяткові", "дз 6 05.01", "дз 6 (5)")
-  expect match_handed_in(parse(overlapping), "Десяткові дроби", rest) == :sure("Десяткові дроби")
+  expect handed_in("Десяткові дроби", rest) == :sure("Десяткові дроби")
 }
 
 test "the rest of a path in a hand-in folder may name another assignment, or complete a name" {
@@ -235,7 +241,6 @@ test "the rest of a path in a hand-in folder may name another assignment, or com
     ("Дроби", "десяткові"),
     ("Дроби", "дз 5-6"),
   )
-  expect match_handed_in(parse(overlapping), title, rest) == :unsure(["Дроби", "Десяткові дроби"])
-  expect match_handed_in(parse(overlapping), "Десяткові дроби", "вірш")
-    == :unsure(["Десяткові дроби", "Вірш"])
+  expect handed_in(title, rest) == :unsure(["Дроби", "Десяткові дроби"])
+  expect handed_in("Десяткові дроби", "вірш") == :unsure(["Десяткові дроби", "Вірш"])
 }

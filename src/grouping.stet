@@ -52,6 +52,8 @@ pub fn add(
   folder: [Seen],
   is_all_read: Bool,
 ) {
+  proved require not book.worksheets.has(page.digest)
+
   // The page ends up in an attempt of this pupil's, at this assignment.
   claim any attempt in book.attempts {
     attempt.pupil == pupil and attempt.assignment == assignment and attempt.pages.has(old page)

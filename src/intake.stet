@@ -26,6 +26,9 @@ pub fn sort_out(found: Survey, listed: [Assignment], book: Ledger) -> Intake {
       and title == arrival.assignment
   }
 
+  // An untouched worksheet isn't even waiting to be collected.
+  claim every arrival in result.arrivals { not book.worksheets.has(arrival.file.digest) }
+
   var intake = Intake {}
   for pupil, files in found.pupils {
     tasks = book.tasks_of(pupil)
@@ -96,7 +99,8 @@ fn match_path(path: Str, listed: [Assignment], tasks: Tasks) -> assignments.Matc
   if hand_in_folder(path, listed, tasks) is some((title, rest)) {
     // The teacher chose a worksheet's name too.
     if tasks[title].gave_at(path) { return :sure(title) }
-    return assignments.match_handed_in(listed, title, names.without_extension(rest))
+    (whole, folder) = (clues_in(path, listed), Clues.new(title, listed))
+    return assignments.match_handed_in(listed, title, whole, folder, clues_in(rest, listed))
   }
 
   assignments.match_file(listed, clues_in(path, listed))

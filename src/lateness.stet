@@ -27,6 +27,11 @@ pub fn note_times(edit book: Ledger, found: Survey) {
   }
 }
 
+// Whether both of a file's times are past the whole of the due minute.
+spec fn is_after(modified: Moment, arrived: Moment, due: Moment) -> Bool {
+  modified - due >= 60s and arrived - due >= 60s
+}
+
 // `is_missing` says that the row is "missing".
 pub fn remark(
   book: Ledger,
@@ -37,6 +42,41 @@ pub fn remark(
   is_missing: Bool,
   now: Moment,
 ) -> Remark? {
+  // Nobody is late or overdue while work that may have been in time is unread or has to be placed.
+  claim if result is some(:late | :overdue(_)) {
+    book.due(pupil, title) is some(limit)
+      and not found.incomplete.has("pupils/{pupil}")
+      and every each in sorted.unplaced {
+        if each.pupil == pupil and (each.could_be.is_empty() or each.could_be.has(title)) {
+          is_after(each.file.modified, each.file.arrived, limit)
+        }
+      }
+  }
+
+  // One page that was in time and still counts is enough, whatever else has been handed in.
+  claim if result is some(:late) and book.due(pupil, title) is some(limit) {
+    every attempt in book.attempts {
+      if attempt.pupil == pupil and attempt.assignment == title {
+        every page in attempt.pages {
+          page.is_withdrawn or is_after(page.modified, page.arrived, limit)
+        }
+      }
+    }
+  }
+
+  claim if result is some(:late) and book.due(pupil, title) is some(limit) {
+    every each in sorted.arrivals {
+      if each.pupil == pupil and each.assignment == title {
+        is_after(each.file.modified, each.file.arrived, limit)
+      }
+    }
+  }
+
+  // Only missing work is overdue, and not until the minute is over.
+  claim if result is some(:overdue(since)) {
+    is_missing and book.due(pupil, title) == since and is_after(now, now, since)
+  }
+
   due = try book.due(pupil, title)
   if is_missing and due_times.is_in_time(now, due) { return :due(due) }
 

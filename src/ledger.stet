@@ -127,6 +127,11 @@ pub type Ledger {
   // Feedback needs a page to go beside. A ledger that's read without one counts as damaged.
   claim every attempt in @attempts { attempt.pages.size > 0 }
 
+  // An untouched worksheet is never a page, and no page is ever given out as a worksheet.
+  claim every attempt in @attempts {
+    every page in attempt.pages { not @worksheets.has(page.digest) }
+  }
+
   // No attempt is ever forgotten or given to another pupil, and none loses a page, or its record
   // of what was marked, returned or held back.
   claim every method {
@@ -155,10 +160,16 @@ pub fn Ledger.newest(self, pupil: Str, assignment: Str) -> Int? {
 }
 
 pub fn Ledger.start_attempt(edit self, pupil: Str, assignment: Str, number: Int, take page: Page) {
+  proved require not @worksheets.has(page.digest)
+
   @attempts.push(Attempt { pupil, assignment, number, pages: [page] })
 }
 
-pub fn Ledger.add_page(edit self, at: Int, take page: Page) { @attempts[at].pages.push(page) }
+pub fn Ledger.add_page(edit self, at: Int, take page: Page) {
+  proved require not @worksheets.has(page.digest)
+
+  @attempts[at].pages.push(page)
+}
 
 pub fn Ledger.note_copied(edit self, at: Int) {
   for edit page in @attempts[at].pages { page.is_copied = true }
@@ -302,7 +313,17 @@ pub fn Ledger.set_task(edit self, pupil: Str, assignment: Str, take task: Task) 
   @tasks.get_or_insert(pupil, Map())[assignment] = task
 }
 
-pub fn Ledger.add_worksheet(edit self, digest: Digest) { @worksheets.add(digest) }
+pub spec fn Ledger.has_page(self, digest: Digest) -> Bool {
+  any attempt in @attempts {
+    any page in attempt.pages { page.digest == digest }
+  }
+}
+
+pub fn Ledger.add_worksheet(edit self, digest: Digest) {
+  proved require not @has_page(digest)
+
+  @worksheets.add(digest)
+}
 
 // Returns the time of a pupil's file, or an earlier one that its bytes have had.
 pub fn Ledger.time_of(self, pupil: Str, digest: Digest, own: Moment) -> Moment {

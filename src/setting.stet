@@ -26,6 +26,8 @@ pub fn assign(
   due: due_times.Change,
   edit report: Report,
 ) {
+  proved require every sheet in sheets { not visit.book.has_page(sheet.digest) }
+
   var ready = List<Text>()
   for pupil in choose(visit, named, edit report) {
     var task = visit.book.task(pupil, title) else Task {}

@@ -21,11 +21,30 @@ pub type Worksheet {
 
 // Fails if any of the files can't be a worksheet for the class at `top`.
 pub fn check_all(visit: Visit, top: Path, files: [cli.File]) -> List<Worksheet> {
+  // Nobody's page is given out, even if it's ignored, and nor is a marked copy that's on record.
+  claim if succeeds {
+    every sheet in result { not visit.book.has_page(sheet.digest) }
+  }
+
+  claim if succeeds {
+    every sheet in result { is_nobodys(visit.book, sheet.digest) }
+  }
+
   known = Owners.new(visit.book, visit.found)
   files.map(file => check(visit, known, top, file))
 }
 
+spec fn is_nobodys(book: Ledger, digest: Digest) -> Bool {
+  every attempt in book.attempts {
+    every page: Digest { not owners.is_on_record(attempt, page, digest) }
+  }
+}
+
 fn check(visit: Visit, known: Owners, top: Path, typed: cli.File) -> Worksheet {
+  proved require known.covers(visit.book)
+  claim if succeeds { is_nobodys(visit.book, result.digest) }
+  claim if succeeds { not visit.book.has_page(result.digest) }
+
   source = typed.path()
   for folder in ["pupils", "marking", ".homework"] {
     if io.is_within(source, "{top}/{folder}") { fail refusal(typed, "it's inside {folder}/") }
