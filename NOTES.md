@@ -39,7 +39,8 @@
   bytes of anyone's work or feedback, even an ignored page's. So is one with a second hard link, while
   some file in the class wasn't read. Then nothing is set.
 - An assignment isn't set for a pupil until a run has served them in full, but their due time is kept
-  for then. A folder that's unreadable or unconfirmed can't be served.
+  for then. A folder that's unreadable or unconfirmed can't be served. An unconfirmed one only makes
+  the run exit 1 if `--to` names it.
 
 ### Due times
 - A time is in the machine's zone, and is shown in the zone that it has now. A date alone means 23:59,
@@ -78,7 +79,7 @@
 - Rule 3 outranks that in a range of exercises. If a name has 2.8, any 2.NN may end one, so
   `вправа 2.8-2.10` could be Вправа 2.9 too.
 - A file that fits no assignment is listed too, even if it came with one that does.
-- Hidden files, backups and unfinished downloads are passed over. Empty files, links and files with
+- Other hidden files, backups and unfinished downloads are passed over. Empty files, links and files with
   a second hard link are reported and left alone.
 - Bytes that a pupil has already handed in for an assignment aren't a new attempt, under any name.
   So going back to an earlier version isn't one.
@@ -161,6 +162,8 @@
 - A pupil is a folder's name. The folder can be a mount, but not a link. It gets a hidden, empty file
   with that name, and without that it's left out of everything until the teacher confirms it.
 - A folder that's confirmed under a new name is a new pupil, whose work is collected afresh.
+- The hidden file comes with a pupil's first collected work. Until then, what was set for a name goes
+  with that name, and a renamed folder needs `assign` again.
 - A name can't be confirmed while another folder has its hidden file. Nor can a name that has
   attempts, for a folder that has another name's. Removing that file says they're the same pupil.
 - A subfolder that has another pupil's hidden file is reported, and its files count as unread.
