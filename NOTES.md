@@ -79,8 +79,8 @@
 - Rule 3 outranks that in a range of exercises. If a name has 2.8, any 2.NN may end one, so
   `вправа 2.8-2.10` could be Вправа 2.9 too.
 - A file that fits no assignment is listed too, even if it came with one that does.
-- Other hidden files, backups and unfinished downloads are passed over. Empty files, links and files with
-  a second hard link are reported and left alone.
+- Other hidden files, backups and unfinished downloads are passed over. Empty files, links and files
+  with a second hard link are reported and left alone.
 - Bytes that a pupil has already handed in for an assignment aren't a new attempt, under any name.
   So going back to an earlier version isn't one.
 - A file that was collected by its name is listed if an assignment in its list or range is added
