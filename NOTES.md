@@ -1,12 +1,12 @@
 # Notes
 
 ## Open questions
-- **Should a worksheet be refused for the bytes of work that isn't collected yet, or of a comment?**
-  The ticket only names collected pages and marked copies, but rules 1 and 10 cover these too, so
-  they're refused. A pupil's file whose time is later than the worksheet's last change is taken for a
-  copy that you handed out yourself. So is one that you've ignored, if it was never collected.
-- **Should a pupil who joins later get the class's due time?** Due times are each pupil's own, and a
-  run without `--due` changes none, so the newcomer has none until a run gives it.
+- **Is a note that a pupil has written in still a note?** The ticket says that an old note goes and
+  is never work, but rules 2 and 6 protect what a pupil wrote. So once its bytes have changed it's the
+  pupil's file: it's never removed, and it's work like any other file there.
+- **Should an unconfirmed folder's note make `assign` exit 1?** Such a folder only did if `--to` named
+  it. Now it also does if the assignment was already set for that pupil and their note needs changing,
+  since they'd otherwise go by the wrong time.
 
 ## Rules that must always hold
 1. One pupil's work or feedback never reaches another's folder.
@@ -25,6 +25,8 @@
 10. Setting homework overwrites nothing, and never gives one pupil another's work.
 11. Work that was in time, and still counts, is never called late or overdue, whatever is handed in
     afterwards.
+12. A note of a due time never makes work count as handed in.
+13. A note that a pupil is given has their own due time, the one that the list goes by.
 
 ## Other rules
 
@@ -36,11 +38,13 @@
 - If a run is cut short, the next takes a copy for given if its name is taken or the pupil has its
   bytes, and otherwise gives it.
 - A worksheet is refused if it's empty, unreadable, inside pupils/, marking/ or .homework, or has the
-  bytes of anyone's work or feedback, even an ignored page's. So is one with a second hard link, while
-  some file in the class wasn't read. Then nothing is set.
+  bytes of a note or of anyone's work or feedback, even an ignored page's. So is one with a second hard
+  link, while some file in the class wasn't read. Then nothing is set.
+- A pupil's uncollected file with a worksheet's bytes is taken for a copy that the teacher handed out,
+  if it's ignored or its time is later than the worksheet's last change.
 - An assignment isn't set for a pupil until a run has served them in full, but their due time is kept
   for then. A folder that's unreadable or unconfirmed can't be served. An unconfirmed one only makes
-  the run exit 1 if `--to` names it.
+  the run exit 1 if `--to` names it, or its note needs changing.
 
 ### Due times
 - A time is in the machine's zone, and is shown in the zone that it has now. A date alone means 23:59,
@@ -53,6 +57,17 @@
   it has pages that count, collected or waiting, and none was in time.
 - Neither `late` nor `overdue` is said while some of the pupil's files weren't read, or while a file
   that was in time is waiting to be placed, and could be this work or fits nothing.
+
+### Notes of due times
+- A note is known by its bytes, in any pupil's folder and for good. A page that was collected before
+  any note had its bytes still counts, and doesn't stop that note from being given.
+- A pupil gets no note until the assignment is set for them. It's set even if the note then fails.
+- Only a pupil's latest note is removed, and only from the path where it was given. So an older one
+  that they put back stays, as does one in a pupil's folder that has been renamed.
+- A file that already has the note's name and bytes counts as the note. If anything else has the name,
+  the note is numbered, as in `due 2027-01-15 18.00 UTC+0200 (2).txt`.
+- The new note isn't given until the old one has gone. One that's open for writing can't be removed.
+- A run that's cut short may leave the old note with `(being removed)` in its name, until the next.
 
 ### Matching
 - A file in a hand-in folder, at any depth, is for that assignment, even if the title could be another
