@@ -17,6 +17,7 @@ import json
 import sha256 { Sha256 }
 import unix { FileInfo }
 import ./assignments { Assignment }
+import ./due_notes { DueNote }
 import ./ledger { Attempt, Digest, Ledger, Page }
 import ./names
 import ./privacy { Cleared }
@@ -103,6 +104,8 @@ pub fn digest_of(file: io.File) -> Digest {
   codec.hex(hash.digest())
 }
 
+pub fn digest_of_text(text: Str) -> Digest { codec.hex(sha256.sha256(text)) }
+
 // An inode's number is soon reused, so it only identifies a file together with its time of birth.
 // Returns none on a disk that doesn't keep that.
 pub fn identity_of(file: io.File, inode: Int) -> Text? {
@@ -161,7 +164,7 @@ pub fn Class.make_hand_in_folder(self, pupil: Str, assignment: Str) -> Bool {
   is_new = not home.exists(assignment)
   home.make_folders(assignment)
 
-  // A run that was cut short may have left a worksheet there, which this one will take for given.
+  // A run that was cut short may have left a file there, which this one will take for given.
   if not is_new { home.sync(assignment) }
   is_new
 }
@@ -205,6 +208,10 @@ fn Class.give(self, source: io.File, digest: Digest, pupil: Str, path: Str) -> B
   if not below.is_empty() { home.make_folders(below) }
   home.with_parent(path, (folder, name) => add_copy(source, digest, folder, name))
   true
+}
+
+pub fn Class.give_note(self, note: DueNote, path: Str) {
+  @top.save_new("pupils/{note.pupil}/{path}", note.text)
 }
 
 // A pupil's folder gets an empty file with their name, so that we notice if another folder is later

@@ -101,3 +101,15 @@ pub fn set_time(file: Str, moment: Moment) {
     }
   })
 }
+
+pub fn time_of(file: Str) -> Moment {
+  top: Path = "."
+  path = top.inside(file) else panic("a bad path")
+  main_host().run_function(() => {
+    details = file_details.metadata(path, follow: false) catch e {
+      panic("can't read the time: {e}")
+    }
+
+    (details else panic("no such file")).modified.moment()
+  })
+}

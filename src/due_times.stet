@@ -38,4 +38,9 @@ pub fn parse(typed: Str, here: Zone) -> Moment {
 
 pub fn show(due: Moment, here: Zone) -> Text { here.format("%Y-%m-%d %H:%M", due) }
 
+// For pupils, who may be in other zones.
+pub fn show_with_offset(due: Moment, here: Zone) -> Text {
+  "{show(due, here)} UTC{here.format("%z", due)}"
+}
+
 pub fn is_in_time(moment: Moment, due: Moment) -> Bool { moment - due < 1m }

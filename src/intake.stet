@@ -36,7 +36,7 @@ pub fn sort_out(found: Survey, listed: [Assignment], book: Ledger) -> Intake {
     for file in files.sorted_by(each => each.modified) {
       // A sync program may make an empty file first, and fill it later.
       if file.is_empty { continue }
-      if book.worksheets.has(file.digest) { continue }
+      if book.worksheets.has(file.digest) or book.due_notes.has(file.digest) { continue }
       if book.decisions.has(Decision { pupil, path: file.path, digest: file.digest }) { continue }
       edit earlier = history.get_or_insert(file.digest, [])
       match judge(file.path, earlier, listed, tasks) {

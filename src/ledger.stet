@@ -103,11 +103,15 @@ pub data Decision { pupil: Text, path: Text, digest: Digest }
 // A pupil's copy of a worksheet. It's recorded first, and `is_made` once it's known to exist.
 pub data Handout { path: Text, digest: Digest, is_made: Bool = false }
 
+// A note of a due time, and its path in the pupil's folder. It's recorded before it's made.
+pub data Posted { path: Text, digest: Digest }
+
 // What `assign` has done about one assignment for one pupil.
 pub data Task {
   is_set: Bool = false,  // some run has served the pupil in full
   handouts: List<Handout> = [],
   due: Moment? = none,
+  note: Posted? = none,
 }
 
 pub fn Task.gave_at(self, path: Str) -> Bool { @handouts.any(handout => handout.path == path) }
@@ -123,6 +127,7 @@ pub type Ledger {
   pub readonly tasks: Map<Text, Tasks> = Map(),  // by pupil
   pub readonly worksheets: Set<Digest> = Set(),
   pub readonly earliest: Map<Text, Map<Digest, Moment>> = Map(),  // of each pupil's bytes
+  pub readonly due_notes: Set<Digest> = Set(),  // every note that anyone may have been given
 }
   // Feedback needs a page to go beside. A ledger that's read without one counts as damaged.
   claim every attempt in @attempts { attempt.pages.size > 0 }
@@ -310,6 +315,7 @@ pub fn Ledger.has_due_times(self) -> Bool {
 }
 
 pub fn Ledger.set_task(edit self, pupil: Str, assignment: Str, take task: Task) {
+  if task.note is some(note) { @due_notes.add(note.digest) }
   @tasks.get_or_insert(pupil, Map())[assignment] = task
 }
 

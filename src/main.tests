@@ -8,7 +8,7 @@ import server/scenarios {
 }
 import ./classroom {
   files_in, homework, is_folder, make_link, move, open_class, row_of, rows_in, set_mode,
-  standing_of, write_dated,
+  standing_of, time_of, write_dated,
 }
 import ./duplicates { Deed, Upload }
 import ./model { Event, Model }
@@ -1446,8 +1446,13 @@ test "the list says who's late or overdue, until they get an extension" with sce
     hers = "unmarked #1 unmarked, #2 unmarked"
     expect row_of("Олена", "Дроби") == hers
 
-    for options in ["--to Тарас --to Марко --due 2099-01-01", ""] {
-      expect homework("assign c Дроби {options}") == ""
+    extended = """
+      gave pupils/Тарас/Дроби/due 2099-01-01 23.59 UTC+0000.txt
+      gave pupils/Марко/Дроби/due 2099-01-01 23.59 UTC+0000.txt
+
+      """
+    for (options, output) in [("--to Тарас --to Марко --due 2099-01-01", extended), ("", "")] {
+      expect homework("assign c Дроби {options}") == output
       expect fractions_rows() == [hers, "unmarked #1 unmarked", "missing due 2099-01-01 23:59"]
     }
 
@@ -1559,6 +1564,106 @@ test "the furthest due times are saved exactly, or else refused" with scenarios 
     expect run_command("{overflows} assign c Дроби --due '{due}'").exit_code == 2
     _ = homework("{fits} assign c Дроби --due '{due}'")
     expect homework("{fits} list c").count(due) == 2
+  })
+}
+
+const kyiv = "TZ=EET-2EEST,M3.5.0/3,M10.5.0/4"
+const set_again = "{kyiv} assign c Дроби"
+const set_it = "{set_again} --due '2099-01-15 18:00'"
+const first_note = "Дроби/due 2099-01-15 18.00 UTC+0200.txt"
+const first_line = "Дроби is due 2099-01-15 18:00 UTC+0200\n"
+
+// The class that notes of due times are tried in.
+fn in_kyiv_class(story: fn()) {
+  in_maths_class(() => {
+    write_file("c/assignments.txt", "Дроби = дз 5\nТвір = дз 6\n")
+    story()
+  })
+}
+
+fn paths_of(pupil: Str) -> List<Text> {
+  files_in("pupils/{pupil}").map(file => "{file.cut_text(": ").0}")
+}
+
+test "each pupil with a due time gets a note of it, once, and it isn't work" with scenarios {
+  in_kyiv_class(() => {
+    expect homework(set_it) == """
+      made pupils/Олена/Дроби/
+      made pupils/Тарас/Дроби/
+      gave pupils/Олена/{first_note}
+      gave pupils/Тарас/{first_note}
+
+      """
+    pupil = each("Олена", "Тарас")
+    expect homework("collect c") == ""
+    expect rows_in(homework("{kyiv} list c")).has("Дроби: {pupil} missing due 2099-01-15 18:00")
+
+    given = time_of("c/pupils/{pupil}/{first_note}")
+    wait(1m)
+    expect homework(set_it) == "" and time_of("c/pupils/{pupil}/{first_note}") == given
+    _ = homework("{kyiv} assign c Твір")
+    expect files_in("pupils/{pupil}") == ["{first_note}: {first_line}"]
+  })
+}
+
+test "only assign makes a missing note again, and a newcomer gets none" with scenarios {
+  in_kyiv_class(() => {
+    _ = homework(set_it)
+    remove_file("c/pupils/Олена/{first_note}")
+    write_file("c/pupils/Марко/.keep", "")
+    for command in ["collect", "return", "list"] { _ = homework("{kyiv} {command} c") }
+    expect files_in("pupils") == ["Тарас/{first_note}: {first_line}"]
+
+    expect homework(set_again) == "made pupils/Марко/Дроби/\ngave pupils/Олена/{first_note}\n"
+    expect paths_of("Олена") == [first_note] and paths_of("Марко").is_empty()
+  })
+}
+
+test "a note isn't work in anyone's folder or under any name" with scenarios {
+  in_kyiv_class(() => {
+    _ = homework("{set_it} --to Олена")
+    before = homework("list c")
+    path = "pupils/{each("Олена", "Тарас")}/{each("дз 6.txt", "IMG.txt", "Дроби/copy.txt")}"
+    write_file("c/{path}", first_line)
+    refused = run_command("place c Твір '{path}' {each("", "--also")}")
+    expect refused.exit_code == 1 and refused.stderr.contains("is a note of a due time")
+    expect homework("collect c") == "" and homework("list c") == before
+  })
+}
+
+test "a note that's been written in is work, and the next gets a free name" with scenarios {
+  in_kyiv_class(() => {
+    _ = homework(set_it)
+    write_file("c/pupils/Олена/{first_note}", "{first_line}5/6")
+    expect homework(set_again) == "gave pupils/Олена/Дроби/due 2099-01-15 18.00 UTC+0200 (2).txt\n"
+    expect homework(set_again) == ""
+    _ = homework("collect c")
+    expect files_in("marking")
+      == ["Дроби/Олена #1 - due 2099-01-15 18.00 UTC+0200.txt: {first_line}5/6"]
+  })
+}
+
+test "a page that happens to have a note's bytes makes nobody else's work count" with scenarios {
+  in_kyiv_class(() => {
+    write_file("c/pupils/Олена/дз 5.txt", first_line)
+    _ = homework("collect c")
+    expect homework(set_it).count("gave") == 2 and homework("collect c") == ""
+    expect rows_in(homework("{kyiv} list c Дроби"))
+      == ["Дроби: Олена unmarked #1 unmarked", "Дроби: Тарас missing due 2099-01-15 18:00"]
+  })
+}
+
+test "a due time counts even if its note can't be made, and the next run makes it" with scenarios {
+  in_kyiv_class(() => {
+    write_file("c/pupils/Олена/Дроби/.keep", "")
+    set_mode("c/pupils/Олена/Дроби", 0o555)
+    outcome = run_command(set_it)
+    expect outcome.exit_code == 1 and outcome.stdout.contains("failed: c/pupils/Олена/Дроби")
+    expect files_in("pupils") == ["Тарас/{first_note}: {first_line}"]
+    expect homework("{kyiv} list c").count("due 2099-01-15 18:00") == 2
+
+    set_mode("c/pupils/Олена/Дроби", 0o755)
+    expect homework(set_again) == "gave pupils/Олена/{first_note}\n"
   })
 }
 

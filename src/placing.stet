@@ -90,6 +90,11 @@ pub fn place(
     fail error.other("{path} is an untouched worksheet, so nothing was placed")
   }
 
+  if chosen.first_where(each => visit.book.due_notes.has(each.file.digest)) is some(note) {
+    path = "pupils/{note.pupil}/{note.file.path}"
+    fail error.other("{path} is a note of a due time, so nothing was placed")
+  }
+
   if chosen.first_where(each => not each.file.is_settled(settle)) is some(busy) {
     path = "pupils/{busy.pupil}/{busy.file.path}"
     return report.add(:waiting, "{path} is still arriving, so nothing was placed")

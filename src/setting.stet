@@ -3,6 +3,7 @@
 import cli
 import error
 import io
+import ./due_notes
 import ./due_times
 import ./ledger { Handout, Task }
 import ./names
@@ -54,6 +55,9 @@ pub fn assign(
   }
 
   visit.save()
+
+  // This comes last, since the list only goes by a due time once its pupil has been served.
+  due_notes.update(edit visit, title, ready, edit report)
 }
 
 // Returns the pupils that are `named`, or all of them if none is. That includes those whose folders

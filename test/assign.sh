@@ -39,11 +39,13 @@ rm "$olena/IMG.jpg" "$taras/planted"
 ln -s ../Олена "$taras/Дроби"
 expect_exit 1 assign class Дроби "$PWD/desk/sheet.txt" --due '2020-01-05 18:00'
 expect_text 'pupils/Тарас/Дроби'
-[ "$(cd "$olena" && find . -type f)" = ./Дроби/sheet.txt ] || fail "a link was followed"
+[ "$(cd "$olena" && find . -type f | sort)" = './Дроби/due 2020-01-05 18.00 UTC+0200.txt
+./Дроби/sheet.txt' ] || fail "a link was followed"
 rm "$taras/Дроби"
 ln -s sheet.txt desk/link.txt
 expect_exit 0 assign class Дроби desk/link.txt
-[ "$(grep -c '^gave' out)" = 1 ] || fail "only Тарас needed the worksheet"
+[ "$(grep '^gave' out)" = 'gave pupils/Тарас/Дроби/link.txt
+gave pupils/Тарас/Дроби/due 2020-01-05 18.00 UTC+0200.txt' ] || fail "only Тарас needed anything"
 
 echo hers > "$olena/Дроби/IMG.jpg"
 touch -d '2020-01-05 18:00:59' "$olena/Дроби/IMG.jpg"

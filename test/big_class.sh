@@ -29,7 +29,7 @@ for number in $(seq 11 20); do
   echo "Вправа $number" >> class/assignments.txt
   echo "questions $number" > sheet.txt
   "$PROGRAM" assign class "Вправа $number" sheet.txt --due 2020-01-05 > out
-  [ "$(grep -c '^gave' out)" = 30 ]
+  [ "$(grep -c '^gave' out) $(grep -c '^gave.*/sheet.txt$' out)" = '60 30' ]
 done
 for file in class/pupils/*/'Вправа 11/sheet.txt'; do echo "$file" >> "$file"; done
 

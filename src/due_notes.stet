@@ -1,0 +1,73 @@
+// Tells each pupil their due time, by a note in their hand-in folder. A note is on record before
+// it's made, so that a run that's cut short leaves none that passes for work.
+import zone { Zone }
+import ./class
+import ./due_times
+import ./ledger { Digest, Ledger, Posted, Task }
+import ./names
+import ./report { Report }
+import ./visit { Visit }
+
+// Only `note_for` makes one, and a note can't be given without it.
+pub type DueNote {
+  pub readonly pupil: Text,
+  pub readonly name: Text,
+  pub readonly text: Text,
+  pub readonly digest: Digest,
+}
+
+fn note_for(book: Ledger, pupil: Str, title: Str, here: Zone) -> DueNote? {
+  time = due_times.show_with_offset(try book.due(pupil, title), here)
+  text = "{title} is due {time}\n"
+  name = "due {time.replace(":", ".")}.txt"
+  DueNote { pupil, name, text, digest: class.digest_of_text(text) }
+}
+
+// A note that has to be made at this path in its pupil's folder.
+data Owed { note: DueNote, path: Text }
+
+// Brings these pupils' notes up to date. Their due times have to have been saved.
+pub fn update(edit visit: Visit, title: Str, pupils: [Text], edit report: Report) {
+  has_times = pupils.any(pupil => visit.book.due(pupil, title) is not none)
+  here = if has_times { due_times.local_zone() } else { Zone.new_utc() }
+
+  var owed = List<Owed>(), has_news = false
+  for pupil in pupils {
+    wanted = note_for(visit.book, pupil, title, here)
+    var task: Task = visit.book.task(pupil, title) else panic("assign has recorded it")
+    {
+      if prepare(visit, pupil, title, wanted, edit task) is some(new) { owed.push(new) }
+    } catch e {
+      report.add_failure(e)
+    }
+
+    if visit.book.task(pupil, title) != task { has_news = true }
+    visit.book.set_task(pupil, title, task)
+  }
+
+  if has_news { visit.save() }
+  for each in owed { give(visit, each, edit report) }
+}
+
+// Records in the task which note the pupil should have. Returns it if it has to be made.
+fn prepare(visit: Visit, pupil: Str, title: Str, wanted: DueNote?, edit task: Task) -> Owed? {
+  if task.note is some(Posted { path, digest }) {
+    if digest == wanted?.digest and visit.class.pupil_has(pupil, path, digest) { return none }
+  }
+
+  note = try wanted
+  var path = "{title}/{note.name}", version = 1
+  is_there = visit.class.pupil_has(pupil, path, note.digest)
+  while not is_there and visit.class.top.exists("pupils/{pupil}/{path}") {
+    version += 1
+    path = "{title}/{names.numbered(note.name, version)}"
+  }
+
+  task.note = Posted { path, digest: note.digest }
+  if is_there { none } else { Owed { note, path } }
+}
+
+fn give(visit: Visit, owed: Owed, edit report: Report) {
+  visit.class.give_note(owed.note, owed.path) catch e { return report.add_failure(e) }
+  report.add(:done, "gave pupils/{owed.note.pupil}/{owed.path}")
+}
