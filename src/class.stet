@@ -18,7 +18,7 @@ import sha256 { Sha256 }
 import unix { FileInfo }
 import ./assignments { Assignment }
 import ./due_notes { DueNote }
-import ./ledger { Attempt, Digest, Ledger, Page }
+import ./ledger { Attempt, Digest, Ledger, Page, Posted }
 import ./names
 import ./privacy { Cleared }
 import ./worksheets { Worksheet }
@@ -154,8 +154,11 @@ pub fn Class.copy_for_marking(self, digest: Digest, assignment: Str, name: Str) 
 }
 
 pub fn Class.pupil_has(self, pupil: Str, path: Str, digest: Digest) -> Bool {
-  file = "pupils/{pupil}/{path}"
-  @top.stat(file)?.kind == :file and digest_of(@top.open(file)) == digest
+  has_bytes(@top, "pupils/{pupil}/{path}", digest)
+}
+
+fn has_bytes(top: io.Folder, path: Str, digest: Digest) -> Bool {
+  top.stat(path)?.kind == :file and digest_of(top.open(path)) == digest
 }
 
 // Returns false if it was there already.
@@ -212,6 +215,28 @@ fn Class.give(self, source: io.File, digest: Digest, pupil: Str, path: Str) -> B
 
 pub fn Class.give_note(self, note: DueNote, path: Str) {
   @top.save_new("pupils/{note.pupil}/{path}", note.text)
+}
+
+// Returns false if the pupil has moved, deleted or changed it.
+pub fn Class.remove_note(self, pupil: Str, note: Posted) -> Bool {
+  path = "pupils/{pupil}/{note.path}"
+  aside = names.being_removed(path)
+  was_cut_short = remove_untouched(@top, aside, note.digest)
+  if not has_bytes(@top, path, note.digest) { return was_cut_short }
+  if @top.is_open_for_writing(path) == true { fail @top.error(path, :busy) }
+
+  // Checking and removing are two steps, and the pupil's own version could arrive between them. So
+  // both are done under a name that nobody writes to.
+  @top.rename_new(path, aside, durable: false)
+  if remove_untouched(@top, aside, note.digest) { return true }
+  @top.rename_new(aside, path)
+  fail @top.error(path, :busy)
+}
+
+fn remove_untouched(top: io.Folder, path: Str, digest: Digest) -> Bool {
+  if top.is_open_for_writing(path) == true or not has_bytes(top, path, digest) { return false }
+  top.remove(path)
+  true
 }
 
 // A pupil's folder gets an empty file with their name, so that we notice if another folder is later

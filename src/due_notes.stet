@@ -36,7 +36,9 @@ pub fn update(edit visit: Visit, title: Str, pupils: [Text], edit report: Report
     wanted = note_for(visit.book, pupil, title, here)
     var task: Task = visit.book.task(pupil, title) else panic("assign has recorded it")
     {
-      if prepare(visit, pupil, title, wanted, edit task) is some(new) { owed.push(new) }
+      if prepare(visit, pupil, title, wanted, edit task, edit report) is some(new) {
+        owed.push(new)
+      }
     } catch e {
       report.add_failure(e)
     }
@@ -49,10 +51,26 @@ pub fn update(edit visit: Visit, title: Str, pupils: [Text], edit report: Report
   for each in owed { give(visit, each, edit report) }
 }
 
-// Records in the task which note the pupil should have. Returns it if it has to be made.
-fn prepare(visit: Visit, pupil: Str, title: Str, wanted: DueNote?, edit task: Task) -> Owed? {
-  if task.note is some(Posted { path, digest }) {
-    if digest == wanted?.digest and visit.class.pupil_has(pupil, path, digest) { return none }
+// Removes the pupil's note unless it's the one that's wanted, and records that in its place.
+// Returns the new note if it has to be made.
+fn prepare(
+  visit: Visit,
+  pupil: Str,
+  title: Str,
+  wanted: DueNote?,
+  edit task: Task,
+  edit report: Report,
+) -> Owed? {
+  if task.note is some(had) {
+    if had.digest == wanted?.digest and visit.class.pupil_has(pupil, had.path, had.digest) {
+      return none
+    }
+
+    if visit.class.remove_note(pupil, had) {
+      report.add(:done, "removed pupils/{pupil}/{had.path}")
+    }
+
+    task.note = none
   }
 
   note = try wanted

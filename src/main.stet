@@ -21,7 +21,7 @@ import ./watching
 import ./worksheets
 
 // Nothing that a person wrote is ever overwritten or removed. The program can only make folders,
-// make files under names that are free, and replace its own two records.
+// make files under names that are free, replace its own two records, and remove its own notes.
 claim never uses files except [
   files.read,
   io.Folder.open_to_edit,
@@ -33,6 +33,7 @@ claim never uses files except [
   io.Folder.save,
   file_changes.save_many,
   file_changes.SaveBatch.stage,
+  class.Class.remove_note,
 ]
 
 claim before file_changes.SaveBatch.stage(_, _, _, options) { options.overwrite is :nothing }

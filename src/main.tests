@@ -1447,6 +1447,8 @@ test "the list says who's late or overdue, until they get an extension" with sce
     expect row_of("Олена", "Дроби") == hers
 
     extended = """
+      removed pupils/Тарас/Дроби/due 2027-01-05 18.00 UTC+0000.txt
+      removed pupils/Марко/Дроби/due 2027-01-05 18.00 UTC+0000.txt
       gave pupils/Тарас/Дроби/due 2099-01-01 23.59 UTC+0000.txt
       gave pupils/Марко/Дроби/due 2099-01-01 23.59 UTC+0000.txt
 
@@ -1664,6 +1666,158 @@ test "a due time counts even if its note can't be made, and the next run makes i
 
     set_mode("c/pupils/Олена/Дроби", 0o755)
     expect homework(set_again) == "gave pupils/Олена/{first_note}\n"
+  })
+}
+
+const put_off = "{set_again} --due 2099-01-16"
+const second_note = "Дроби/due 2099-01-16 23.59 UTC+0200.txt"
+
+test "an extension replaces just that pupil's note, with the offset of its own day" with scenarios {
+  in_kyiv_class(() => {
+    _ = homework(set_it)
+    (first, summer) = ("Тарас/{first_note}", "Тарас/Дроби/due 2099-07-01 23.59 UTC+0300.txt")
+    expect homework("{set_again} --to Тарас --due 2099-07-01")
+      == "removed pupils/{first}\ngave pupils/{summer}\n"
+    expect files_in("pupils")
+      == ["Олена/{first_note}: {first_line}", "{summer}: Дроби is due 2099-07-01 23:59 UTC+0300\n"]
+
+    expect homework(set_it) == "removed pupils/{summer}\ngave pupils/{first}\n"
+    expect paths_of("Тарас") == [first_note]
+  })
+}
+
+test "removing a due time removes its notes, and nothing else" with scenarios {
+  in_kyiv_class(() => {
+    _ = homework("{set_it} sheet.txt")
+    _ = homework("{kyiv} assign c Твір --due 2099-01-20")
+    expect homework("{set_again} --due none")
+      == "removed pupils/Олена/{first_note}\nremoved pupils/Тарас/{first_note}\n"
+    expect paths_of(each("Олена", "Тарас"))
+      == ["Дроби/sheet.txt", "Твір/due 2099-01-20 23.59 UTC+0200.txt"]
+  })
+}
+
+test "an old note that a pupil has moved or copied stays, and isn't work" with scenarios {
+  in_kyiv_class(() => {
+    _ = homework(set_it)
+    move("c/pupils/Олена/{first_note}", "c/pupils/Олена/дз 6.txt")
+    write_file("c/pupils/Тарас/Дроби/copy.txt", first_line)
+    expect homework(put_off) == """
+      removed pupils/Тарас/{first_note}
+      gave pupils/Олена/{second_note}
+      gave pupils/Тарас/{second_note}
+
+      """
+    expect paths_of("Олена") == [second_note, "дз 6.txt"]
+    expect paths_of("Тарас") == ["Дроби/copy.txt", second_note]
+
+    move("c/pupils/Тарас/Дроби/copy.txt", "c/pupils/Тарас/{first_note}")
+    expect homework(set_again) == "" and homework("collect c") == ""
+    expect homework("list c").count("missing") == 4
+    expect run_command("place c Твір 'pupils/Олена/дз 6.txt'").exit_code == 1
+  })
+}
+
+test "a time that's past gets a note too, which follows the machine's zone" with scenarios {
+  in_kyiv_class(() => {
+    pupil = each("Олена", "Тарас")
+    _ = homework("{kyiv} {set_as_past}")
+    expect paths_of(pupil) == ["Дроби/due 2027-01-05 18.00 UTC+0200.txt"]
+    expect homework("{kyiv} list c").count("overdue since 2027-01-05 18:00") == 2
+    _ = homework("TZ=EST5EDT,M3.2.0,M11.1.0 assign c Дроби")
+    expect paths_of(pupil) == ["Дроби/due 2027-01-05 11.00 UTC-0500.txt"]
+  })
+}
+
+test "a due time changes for a pupil whose hand-in folder has become a file" with scenarios {
+  in_kyiv_class(() => {
+    _ = homework(set_it)
+    move("c/pupils/Тарас/Дроби", "bin/Дроби")
+    write_file("c/pupils/Тарас/Дроби", "")
+    outcome = run_command(put_off)
+    expect outcome.exit_code == 1 and outcome.stdout.contains("failed: c/pupils/Тарас/Дроби")
+    expect paths_of("Олена") == [second_note]
+    expect homework("{kyiv} list c").count("due 2099-01-16 23:59") == 2
+
+    remove_file("c/pupils/Тарас/Дроби")
+    expect homework(set_again) == "made pupils/Тарас/Дроби/\ngave pupils/Тарас/{second_note}\n"
+  })
+}
+
+test "a note that can't be removed gets no second beside it, until a run can" with scenarios {
+  in_kyiv_class(() => {
+    _ = homework(set_it)
+    (locked, mode) = each(("Дроби", 0o555), (first_note, 0))
+    set_mode("c/pupils/Олена/{locked}", mode)
+    outcome = run_command(put_off)
+    expect outcome.exit_code == 1 and outcome.stdout.contains("failed: c/pupils/Олена/Дроби")
+    expect paths_of("Олена") == [first_note] and paths_of("Тарас") == [second_note]
+
+    set_mode("c/pupils/Олена/{locked}", 0o755)
+    expect homework(set_again)
+      == "removed pupils/Олена/{first_note}\ngave pupils/Олена/{second_note}\n"
+  })
+}
+
+test "a link doesn't lead the removal to another pupil's note" with scenarios {
+  in_kyiv_class(() => {
+    _ = homework(set_it)
+    move("c/pupils/Тарас/Дроби", "bin/Дроби")
+    make_link("../Олена/Дроби", "c/pupils/Тарас/Дроби")
+    expect run_command("{put_off} --to Тарас").exit_code == 1
+    expect paths_of("Олена") == [first_note]
+  })
+}
+
+test "a pupil can write in their note at any point in a run, and lose nothing" with scenarios {
+  set_time_limit(300s)
+  in_kyiv_class(() => {
+    _ = homework(set_it)
+    operation = each(1..=most_operations)
+    (_, edits) = sim.pause_at_file_operation(
+      operation,
+      1m,
+      () => run_command("{put_off} --to Олена"),
+      _ => write_file("c/pupils/Олена/{first_note}", "her answers"),
+    )
+
+    if operation == most_operations { expect edits is none }
+    if edits is none { return }
+    _ = homework(set_again)
+    expect paths_of("Олена") == [first_note, second_note]
+    expect read_file("c/pupils/Олена/{first_note}") == "her answers"
+  })
+}
+
+test "whatever fails, a new note has the list's time, and the next run leaves just one"
+    with scenarios {
+  set_time_limit(300s)
+  in_kyiv_class(() => {
+    _ = homework("{set_it} --to Олена")
+    let_settle()
+    _ = simulate(() => run_command(put_off))
+    expect homework("collect c") == ""
+    rows = rows_in(homework("{kyiv} list c"))
+    for pupil in ["Олена", "Тарас"] {
+      if paths_of(pupil).has(second_note) {
+        expect paths_of(pupil).size == 1 and rows.has("Дроби: {pupil} missing due 2099-01-16 23:59")
+      }
+    }
+
+    (command, note) = each((put_off, second_note), (set_it, first_note))
+    _ = homework(command)
+    power_loss()
+    expect paths_of("Олена") == [note] and paths_of("Тарас") == [note]
+  })
+}
+
+test "changing a due time during another command acts as if one ran after the other"
+    with scenarios {
+  set_time_limit(300s)
+  in_kyiv_class(() => {
+    _ = homework(set_it)
+    let_settle()
+    check_concurrent(put_off, each("collect c", "assign c Дроби --due none"), reads: ["list c"])
   })
 }
 

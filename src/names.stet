@@ -55,6 +55,10 @@ pub fn numbered(name: Str, version: Int) -> Text {
   }
 }
 
+pub fn being_removed(path: Str) -> Text {
+  "{without_extension(path)} (being removed){extension(path)}"
+}
+
 const returned_tag = " (attempt "
 
 // Returns where the last tag such as " (attempt 2, " begins. A pupil may write "(attempt 2)" too.
