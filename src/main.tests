@@ -1821,6 +1821,16 @@ test "changing a due time during another command acts as if one ran after the ot
   })
 }
 
+test "one pupil's note can't be given to the others as a worksheet" with scenarios {
+  in_kyiv_class(() => {
+    _ = homework("{set_it} --to Олена")
+    wait(1m)
+    write_file("note.txt", first_line)
+    expect run_command("{put_off} note.txt").exit_code == 1
+    expect files_in("pupils") == ["Олена/{first_note}: {first_line}"]
+  })
+}
+
 test "watch collects new work, and returns marks once the teacher has paused" with scenarios {
   in_class(() => {
     watcher = start_command("watch c")

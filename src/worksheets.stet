@@ -58,6 +58,9 @@ fn check(visit: Visit, known: Owners, top: Path, typed: cli.File) -> Worksheet {
     fail refusal(typed, "it's a page of {owner.pupil}'s, or a marked copy of one")
   }
 
+  // Others would get a time that may not be theirs.
+  if visit.book.due_notes.has(digest) { fail refusal(typed, "it's a note of a due time") }
+
   // Bytes that were checked before are in the pupils' folders by now.
   if not visit.book.worksheets.has(digest) {
     if feedback_for(visit, digest) is some(pupil) {
