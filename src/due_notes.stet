@@ -35,6 +35,17 @@ pub fn update(edit visit: Visit, title: Str, pupils: [Text], edit report: Report
   for pupil in pupils {
     wanted = note_for(visit.book, pupil, title, here)
     var task: Task = visit.book.task(pupil, title) else panic("assign has recorded it")
+    if not visit.found.pupils.has(pupil) {
+      if task.note?.digest != wanted?.digest {
+        report.add(
+          :failed,
+          "pupils/{pupil} is unreadable or unconfirmed, so its note is out of date",
+        )
+      }
+
+      continue
+    }
+
     {
       if prepare(visit, pupil, title, wanted, edit task, edit report) is some(new) {
         owed.push(new)

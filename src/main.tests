@@ -1831,6 +1831,31 @@ test "one pupil's note can't be given to the others as a worksheet" with scenari
   })
 }
 
+test "a folder that's left out keeps its note, and the run fails if that's out of date"
+    with scenarios {
+  in_kyiv_class(() => {
+    _ = homework(set_it)
+    write_file("c/pupils/Тарас/.homework of Марко", "")
+    _ = homework(set_it)
+    outcome = run_command("{set_again} --due {each("2099-01-16", "none")}")
+    expect outcome.exit_code == 1 and outcome.stdout.contains("failed: pupils/Тарас")
+    expect paths_of("Тарас") == [first_note] and not paths_of("Олена").has(first_note)
+
+    _ = homework("confirm c Тарас")
+    _ = homework(set_again)
+    expect paths_of("Тарас") == paths_of("Олена")
+  })
+}
+
+test "an unknown zone holds up the notes, but not the worksheets" with scenarios {
+  in_kyiv_class(() => {
+    _ = homework(set_it)
+    expect run_command("TZ=No/Where assign c Дроби sheet.txt").exit_code == 1
+    expect paths_of("Олена") == [first_note, "Дроби/sheet.txt"]
+    expect homework("TZ=No/Where assign c Дроби --due none").count("removed") == 2
+  })
+}
+
 test "watch collects new work, and returns marks once the teacher has paused" with scenarios {
   in_class(() => {
     watcher = start_command("watch c")
@@ -2116,6 +2141,7 @@ test "each row of the list says what has happened" (events: [Event; 30]) with sc
     for event in opening + copy events[..] {
       expected.play(event)
       expected.expect_true_list()
+      expected.expect_notes()
       expected.expect_deliveries()
     }
   })
@@ -2130,6 +2156,7 @@ test "each row says what has happened, after a due time has passed" (events: [Ev
     for event in opening + copy events[..6] + [:go_away] + copy events[6..] {
       expected.play(event)
       expected.expect_true_list()
+      expected.expect_notes()
     }
   })
 }

@@ -51,6 +51,7 @@ pub type Event =
   | go_away
   | assign(Topic, only: Pupil?, Due)
   | copy_blank(Pupil)
+  | move_note(Pupil, Topic)
 
 // A pupil's file. No two have the same text.
 data Work {
@@ -86,6 +87,8 @@ pub type Model {
   unconfirmed: Set<Pupil> = Set(),
   set_for: Set<(Pupil, Topic)> = Set(),
   due: Map<(Pupil, Topic), (Duration, Text)> = Map(),
+  told: Map<(Pupil, Topic), Text> = Map(),  // the time in each pupil's latest note
+  moved_notes: Set<(Pupil, Topic)> = Set(),
   given_own_name: Set<Pupil> = Set(),  // their worksheet didn't have to be called "essay (2).odt"
 }
 
@@ -96,6 +99,10 @@ fn pick(which: u8, size: Int) -> Int? {
 }
 
 fn Work.path(self) -> Text { "pupils/{@pupil.folder}/{@upload.folder}{@upload.file}" }
+
+fn note_path(pupil: Pupil, topic: Topic, time: Str) -> Text {
+  "{pupil.folder}/{topic.title}/due {time.replace(":", ".")} UTC+0000.txt"
+}
 
 fn Model.folder_of(self, sheet: Sheet) -> Text {
   "c/marking/{@attempts[sheet.attempt].topic.title}{if sheet.is_filed { "/done" } else { "" }}"
@@ -155,6 +162,11 @@ pub fn Model.play(edit self, event: Event) {
     :copy_blank(pupil) => if @set_for.any(((_, topic)) => topic is :sums) {
       write_file("c/pupils/{pupil.folder}/essay 2.odt", "blank")
     }
+    :move_note(pupil, topic) => if @told.get((pupil, topic)) is some(time) {
+      if @moved_notes.add((pupil, topic)) {
+        move("c/pupils/{note_path(pupil, topic, time)}", "c/pupils/{pupil.folder}/essay 3.txt")
+      }
+    }
   }
 
   @pass(5s)
@@ -186,8 +198,24 @@ fn Model.assign(edit self, topic: Topic, only: Pupil?, due: Due) {
   }
 
   write_file("essay.odt", "blank")
-  is_served = not @unconfirmed.any(pupil => only == pupil)
+  var is_served = not @unconfirmed.any(pupil => only == pupil)
+  for pupil in Pupil.all {
+    if (only is none or only == pupil) and not @tell(pupil, topic) { is_served = false }
+  }
+
   expect run_command(command).exit_code == if is_served { 0 } else { 1 }
+}
+
+// Returns false if the pupil's note is left out of date.
+fn Model.tell(edit self, pupil: Pupil, topic: Topic) -> Bool {
+  if not @set_for.has((pupil, topic)) { return true }
+  time = @due.get((pupil, topic))?.1
+  if @unconfirmed.has(pupil) { return @told.get((pupil, topic)) == time }
+
+  _ = @moved_notes.swap_remove((pupil, topic))
+  _ = @told.swap_remove((pupil, topic))
+  if time is some(new) { @told[(pupil, topic)] = new }
+  true
 }
 
 fn Model.decide(edit self, at: Int, topic: Topic?) {
@@ -356,6 +384,16 @@ pub fn Model.expect_true_list(self) {
 
   expect output.count("to place: ") == unplaced.size
   expect unplaced.all(work => output.contains("to place: {work.path()} ("))
+}
+
+// The pupils have just their latest notes, apart from those that they've moved.
+pub fn Model.expect_notes(self) {
+  notes = @told.filter_map(((pupil, topic), time) => {
+    if @moved_notes.has((pupil, topic)) { return none }
+    "{note_path(pupil, topic, time)}: {topic.title} is due {time} UTC+0000\n"
+  })
+
+  expect files_in("pupils").filter(file => file.contains("/due ")) == notes.sorted()
 }
 
 // The pupils have just the marks that were sent, once each, and under the right attempt's number.

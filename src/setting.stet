@@ -29,7 +29,7 @@ pub fn assign(
 ) {
   proved require every sheet in sheets { not visit.book.has_page(sheet.digest) }
 
-  var ready = List<Text>()
+  var ready = List<Text>(), left_out = List<Text>()
   for pupil in choose(visit, named, edit report) {
     var task = visit.book.task(pupil, title) else Task {}
     if due is :replace(time) { task.due = time }
@@ -40,6 +40,8 @@ pub fn assign(
       } catch e {
         report.add_failure(e)
       }
+    } else {
+      left_out.push(pupil)
     }
 
     visit.book.set_task(pupil, title, task)
@@ -57,7 +59,7 @@ pub fn assign(
   visit.save()
 
   // This comes last, since the list only goes by a due time once its pupil has been served.
-  due_notes.update(edit visit, title, ready, edit report)
+  due_notes.update(edit visit, title, ready + left_out, edit report)
 }
 
 // Returns the pupils that are `named`, or all of them if none is. That includes those whose folders
