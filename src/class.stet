@@ -214,11 +214,17 @@ fn Class.give(self, source: io.File, digest: Digest, pupil: Str, path: Str) -> B
 }
 
 pub fn Class.give_note(self, note: DueNote, path: Str) {
+  claim before io.Folder.save_new(_, file, bytes) {
+    file == "pupils/{note.pupil}/{path}" and bytes == note.text.bytes
+  }
+
   @top.save_new("pupils/{note.pupil}/{path}", note.text)
 }
 
 // Returns false if the pupil has moved, deleted or changed it.
 pub fn Class.remove_note(self, pupil: Str, note: Posted) -> Bool {
+  claim before io.Folder.remove(_, gone) { last has_bytes(_, gone, note.digest) returned true }
+
   path = "pupils/{pupil}/{note.path}"
   aside = names.being_removed(path)
   was_cut_short = remove_untouched(@top, aside, note.digest)

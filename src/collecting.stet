@@ -32,6 +32,7 @@ pub fn collect(edit visit: Visit, settle: Duration, edit report: Report) {
 pub fn take_in(edit visit: Visit, arrival: Arrival, edit report: Report) {
   proved require not arrival.file.is_open
   proved require not visit.book.worksheets.has(arrival.file.digest)
+  proved require not visit.book.due_notes.has(arrival.file.digest)
 
   Arrival { pupil, assignment, file, is_placed } = arrival
   {

@@ -15,8 +15,18 @@ pub type DueNote {
   pub readonly text: Text,
   pub readonly digest: Digest,
 }
+  claim @digest == class.digest_of_text(@text)
+
+// Whether the note has the time that the list goes by, for the pupil who gets it.
+spec fn DueNote.is_true(self, book: Ledger, title: Str, here: Zone) -> Bool {
+  book.due(@pupil, title) is some(due)
+    and @text == "{title} is due {due_times.show_with_offset(due, here)}\n"
+}
 
 fn note_for(book: Ledger, pupil: Str, title: Str, here: Zone) -> DueNote? {
+  claim (result is none) == (book.due(pupil, title) is none)
+  claim if result is some(note) { note.pupil == pupil and note.is_true(book, title, here) }
+
   time = due_times.show_with_offset(try book.due(pupil, title), here)
   text = "{title} is due {time}\n"
   name = "due {time.replace(":", ".")}.txt"
@@ -33,6 +43,9 @@ pub fn update(edit visit: Visit, title: Str, pupils: [Text], edit report: Report
 
   var owed = List<Owed>(), has_news = false
   for pupil in pupils {
+    invariant every each in owed { each.note.is_true(visit.book, title, here) }
+    invariant every each in owed { visit.book.due_notes.has(each.note.digest) }
+
     wanted = note_for(visit.book, pupil, title, here)
     var task: Task = visit.book.task(pupil, title) else panic("assign has recorded it")
     if not visit.found.pupils.has(pupil) {
@@ -59,7 +72,7 @@ pub fn update(edit visit: Visit, title: Str, pupils: [Text], edit report: Report
   }
 
   if has_news { visit.save() }
-  for each in owed { give(visit, each, edit report) }
+  for each in owed { give(visit, title, here, each, edit report) }
 }
 
 // Removes the pupil's note unless it's the one that's wanted, and records that in its place.
@@ -72,6 +85,11 @@ fn prepare(
   edit task: Task,
   edit report: Report,
 ) -> Owed? {
+  proved require visit.book.task(pupil, title) == task
+  claim before class.Class.remove_note(_, owner, gone) {
+    visit.book.task(owner, title)?.note == gone
+  }
+
   if task.note is some(had) {
     if had.digest == wanted?.digest and visit.class.pupil_has(pupil, had.path, had.digest) {
       return none
@@ -96,7 +114,10 @@ fn prepare(
   if is_there { none } else { Owed { note, path } }
 }
 
-fn give(visit: Visit, owed: Owed, edit report: Report) {
+fn give(visit: Visit, title: Str, here: Zone, owed: Owed, edit report: Report) {
+  proved require owed.note.is_true(visit.book, title, here)
+  proved require visit.book.due_notes.has(owed.note.digest)
+
   visit.class.give_note(owed.note, owed.path) catch e { return report.add_failure(e) }
   report.add(:done, "gave pupils/{owed.note.pupil}/{owed.path}")
 }

@@ -26,8 +26,9 @@ pub fn sort_out(found: Survey, listed: [Assignment], book: Ledger) -> Intake {
       and title == arrival.assignment
   }
 
-  // An untouched worksheet isn't even waiting to be collected.
+  // An untouched worksheet isn't even waiting to be collected, and nor is a note.
   claim every arrival in result.arrivals { not book.worksheets.has(arrival.file.digest) }
+  claim every arrival in result.arrivals { not book.due_notes.has(arrival.file.digest) }
 
   var intake = Intake {}
   for pupil, files in found.pupils {

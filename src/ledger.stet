@@ -144,6 +144,11 @@ pub type Ledger {
       and every at, was in old @attempts { keeps(was, @attempts[at]) }
   }
 
+  // A note stays on record once it's out of date, since a pupil may have kept a copy.
+  claim every method {
+    every digest in old @due_notes { @due_notes.has(digest) }
+  }
+
 spec fn keeps(was: Attempt, now: Attempt) -> Bool {
   now.pupil == was.pupil
     and now.assignment == was.assignment
@@ -165,13 +170,13 @@ pub fn Ledger.newest(self, pupil: Str, assignment: Str) -> Int? {
 }
 
 pub fn Ledger.start_attempt(edit self, pupil: Str, assignment: Str, number: Int, take page: Page) {
-  proved require not @worksheets.has(page.digest)
+  proved require not @worksheets.has(page.digest) and not @due_notes.has(page.digest)
 
   @attempts.push(Attempt { pupil, assignment, number, pages: [page] })
 }
 
 pub fn Ledger.add_page(edit self, at: Int, take page: Page) {
-  proved require not @worksheets.has(page.digest)
+  proved require not @worksheets.has(page.digest) and not @due_notes.has(page.digest)
 
   @attempts[at].pages.push(page)
 }

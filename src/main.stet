@@ -19,6 +19,7 @@ import ./setting
 import ./visit { Visit }
 import ./watching
 import ./worksheets
+import ./due_notes
 
 // Nothing that a person wrote is ever overwritten or removed. The program can only make folders,
 // make files under names that are free, replace its own two records, and remove its own notes.
@@ -31,13 +32,18 @@ claim never uses files except [
   io.Folder.make_folders,
   io.Folder.save_new,
   io.Folder.save,
+  io.Folder.rename_new,
+  io.Folder.remove,
   file_changes.save_many,
   file_changes.SaveBatch.stage,
-  class.Class.remove_note,
 ]
 
 claim before file_changes.SaveBatch.stage(_, _, _, options) { options.overwrite is :nothing }
 claim before io.Folder.save(_, path) { path is ".homework/ledger.json" | ".homework/digests.json" }
+claim never uses io.Folder.rename_new except [class.Class.remove_note]
+claim never uses io.Folder.remove except [class.Class.remove_note]
+claim never uses class.Class.remove_note except [due_notes.prepare]
+claim never uses class.Class.give_note except [due_notes.give]
 
 // A copy only reaches a pupil as one of their own pages, as feedback that's been cleared for them,
 // or as a worksheet that's been checked.

@@ -30,6 +30,10 @@ pub fn check_all(visit: Visit, top: Path, files: [cli.File]) -> List<Worksheet> 
     every sheet in result { is_nobodys(visit.book, sheet.digest) }
   }
 
+  claim if succeeds {
+    every sheet in result { not visit.book.due_notes.has(sheet.digest) }
+  }
+
   known = Owners.new(visit.book, visit.found)
   files.map(file => check(visit, known, top, file))
 }
@@ -44,6 +48,7 @@ fn check(visit: Visit, known: Owners, top: Path, typed: cli.File) -> Worksheet {
   proved require known.covers(visit.book)
   claim if succeeds { is_nobodys(visit.book, result.digest) }
   claim if succeeds { not visit.book.has_page(result.digest) }
+  claim if succeeds { not visit.book.due_notes.has(result.digest) }
 
   source = typed.path()
   for folder in ["pupils", "marking", ".homework"] {
