@@ -68,6 +68,7 @@
   the note is numbered, as in `due 2027-01-15 18.00 UTC+0200 (2).txt`.
 - The new note isn't given until the old one has gone. One that's open for writing can't be removed.
 - A run that's cut short may leave the old note with `(being removed)` in its name, until the next.
+- If the machine's zone is unknown and some note needs it, the run changes no note and exits 1.
 
 ### Matching
 - A file in a hand-in folder, at any depth, is for that assignment, even if the title could be another
