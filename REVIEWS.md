@@ -80,3 +80,107 @@ The list can mislead:
 - **A file that's open for writing can only be noticed on a local disk, and if you own it or are root.**
   That's from the library's manual, and I didn't try it. With a sync service that has its own account, a
   stalled upload would pass for complete.
+
+## 2027-01-08, a second review, at e2a7fa1
+
+I looked where the first didn't: lists in names, edits to assignments.txt, changing marks, undoing a
+`place` or an `ignore`, and `watch`. These went as they should, in the built program:
+
+- 150 pairs of `collect` or `return` at once, killed at random, with new attempts handed in during
+  marking. In the end, each pupil had exactly their own files, once each.
+- `watch` under `nohup`, and while a file was rewritten 74,000 times. It collected just the last version.
+- files dated 1902 and 2400, and assignments.txt in CP1251 or UTF-16, which is refused
+- 3,000 pages in one attempt: 8 s to collect. 18,000 marked files moved into `marking/done`: 12 s to list.
+
+### Bugs
+
+Each starts from the same new class as above, unless it gives other lines for assignments.txt. The
+numbers go on from the first review's.
+
+**5. A file that names two assignments is guessed, and the second is called missing.**
+- Input: the lines `Вправа 2.3` and `Вправа 2.4`. Олена hands in `вправа 2.3 2.4.jpg`. Run `collect`.
+- Right: it's listed, by rules 3 and 6, as `дз 5 6` and `вправа 2.3, 2.4` are.
+- Seen: it's collected for 2.3, and her row for 2.4 is "missing", with no warning. `вправа_2.3_2.4` and
+  `вправа №2.3 №2.4` are guessed too. So, with both assignments listed, are `вправа 2.5 3.1`, `дз 5б, 6`,
+  and `тест 15.01.2027, 22.01.2027` for the lines `Тест 15.01` and `Тест 22.01`.
+
+**6. Work stays missing after assignments.txt is corrected.**
+- Input: the lines `Дроби = дз 6` and `Твір = дз 5`, by mistake. Олена hands in `дз 5.jpg`. Run `collect`,
+  swap the two numbers, and run `collect` and `list`.
+- Right: it now fits only Дроби, so it's collected for that, or at least listed, by rule 6.
+- Seen: `collect` prints nothing. Дроби is "missing", and Твір is "unmarked".
+
+**7. A placed file is dropped without a word when its assignment gets a new title.**
+- Input: Олена hands in `дз 5-6.jpg`. Place it in Дроби. Change that line to `Звичайні дроби = дз 5`, and
+  run `collect` and `list`.
+- Right: "placements … don't follow", so it's listed to be placed again, by rules 3 and 6.
+- Seen: it's neither collected nor listed, and Звичайні дроби is "missing". It only shows under the old
+  title. The same goes for `Дроби/IMG_1.jpg`, collected from the old hand-in folder.
+
+**8. Taking one assignment off the list makes its work count for another.**
+- Input: the lines `Дроби` and `Десяткові дроби`. Assign the second. Олена hands in
+  `Десяткові дроби/IMG_1.jpg`. Run `collect`, delete the second line, and run `collect` and `list`.
+- Right: Дроби stays "missing", since she has handed in nothing new.
+- Seen: `collected marking/Дроби/Олена #1 - IMG_1.jpg`, and Дроби is "unmarked". It happens after the
+  page has been marked and returned too.
+
+**9. A page that's placed back gets no copy to mark, and the row says "returned".**
+- Input: Олена hands in `дроби 1.jpg` and `дроби 2.jpg`. Run `collect`, ignore the second, and delete its
+  copy. Mark the first, and run `return`. Then place `pupils/Олена/дроби 2.jpg` in Дроби.
+- Right: it counts again, so it gets a copy in the marking folder, by rule 5.
+- Seen: `place` prints nothing and exits 0. Neither it nor `collect` makes a copy. The row is
+  `returned  #1 returned`, so the page is never marked.
+
+**10. Adding to one pupil's grade holds back everyone else who then gets that grade.**
+- Input: both hand in their own `дроби.jpg`. Run `collect`, write `12` in Олена's comments, and run
+  `list`. Add "Молодець!" to hers, write `12` in Тарас's, and run `return` and `list`.
+- Right: both go back, and both rows are "returned". No file was moved or copied.
+- Seen: his `may be Олена's`, and `can't be released as it is`, so he can't be given just `12`. Hers goes
+  back, but her row says `marks not returned yet`. While his is held, so is each new `12`, even in Твір.
+
+**11. The latest grade can arrive under a lower number than an older one.**
+- Input: Олена hands in `дроби/1.jpg`. Run `collect`. Return the comment `10`, and then `8`. She renames
+  her folder `дроби здано`. Change the comment back to `10`, and run `return`.
+- Right: she gets "comments 3", since "a change back to an earlier version" takes the next number.
+- Seen: `returned … 1 (attempt 1, comments).txt`, which she already had. She gets no new file, and her
+  highest, "comments 2", still says 8.
+
+**12. A title that's too long makes every later `collect` and `return` fail, even once it's mended.**
+- Input: a title of over 255 bytes, such as an essay's topic of 130 Ukrainian letters, with `= твір`.
+  Олена hands in `твір.txt`. Run `collect`, which fails. Shorten the line to `Твір`, and run it again.
+- Right: it exits 0, since nothing is wrong any more.
+- Seen: it collects the file, but says `failed: marking/` and the old title, and exits 1. So does each
+  later run, even after the file is placed or ignored.
+
+**13. Renaming a returned copy sends it again.**
+- Input: collect, mark and return Олена's `дроби.jpg`. Rename the copy `Олена #1 done - дроби.jpg`, and
+  run `return`.
+- Right: nothing is sent, by rule 5 and "Moving it within its marking folder sends nothing".
+- Seen: she gets the same bytes again, as `дроби (attempt 1, done - дроби).jpg`.
+
+### For the owner to decide
+
+README.md or NOTES.md allows each of these, but they could hurt. I saw them all.
+
+One pupil's work can reach another:
+- **Renaming and confirming a pupil's folder forgets what you ignored.** A sibling's ignored page was
+  collected again, and marks on it went back. Your own returned marks and comments are collected as work too.
+- **A file that's waiting to be placed has no protection.** Тарас's `IMG_1.jpg`, copied by hand under
+  Олена's label, went to her.
+
+The list can mislead:
+- **Anything under a label passes for marks.** A newline in comments.txt, or a photo viewer's `.jpg.xmp`
+  file, is sent, and makes an unmarked attempt "returned".
+- **A row is "returned" while an older attempt's page is unmarked,** as when page 2 was photographed two
+  hours after page 1. Once the assignment is taken out of assignments.txt, that row is gone.
+- **A right answer is "missing" if it has the bytes of an answer key** that was given to another pupil as
+  a worksheet. It isn't listed, and `place` refuses it.
+- **Some names are guessed.** `дз 6 січня` and `дз 06-01` are collected as дз 6, and `5 і 6.jpg` in the
+  hand-in folder `дз 5` leaves дз 6 missing and overdue.
+- **A project folder becomes many attempts.** One `main.py` with its Python `venv` made 146.
+
+Marks can wait for good:
+- **`watch` never mentions a lock file that a crashed editor left,** and doesn't return that attempt.
+  `return` does report it.
+- **A second Олена mustn't be called `Олена #2`.** If the first already has two attempts, the second's marks
+  for that assignment are held, and `release` refuses them.
