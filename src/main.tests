@@ -1856,6 +1856,61 @@ test "an unknown zone holds up the notes, but not the worksheets" with scenarios
   })
 }
 
+// Runs `return`, and gives what it printed and the files that the pupils gained.
+fn return_all() -> (Text, List<Text>) {
+  before = files_in("pupils")
+  output = homework("return c")
+  (output, files_in("pupils").filter(file => not before.has(file)))
+}
+
+test "a sibling's page isn't sent under a name that's like the pupil's own page" with scenarios {
+  in_kyiv_class(() => {
+    write_file("c/pupils/Олена/дроби.jpg", "hers")
+    wait(1s)
+    write_file("c/pupils/Олена/дроби.pdf", "his")
+    _ = homework("collect c")
+    if each(true, false) { _ = homework("ignore c pupils/Олена/дроби.pdf") }
+    move("c/pupils/Олена/дроби.pdf", "c/pupils/Тарас/дроби.pdf")
+
+    annotated = "marking/Дроби/Олена #1 - дроби-annotated.pdf"
+    write_file("c/{annotated}", "his, 7")
+    write_file("c/marking/Дроби/Олена #1 - дроби.jpg", "hers, 9")
+    write_file("c/marking/Дроби/Олена #1 comments.txt", "Good")
+    (output, gained) = return_all()
+    expect gained == [
+      "Олена/дроби (attempt 1, comments).txt: Good",
+      "Олена/дроби (attempt 1, marked).jpg: hers, 9",
+    ]
+    expect output.contains("{annotated} is held")
+      and standing_of("Олена", "Дроби") == "being marked"
+
+    remove_file("c/{annotated}")
+    expect homework("return c") == "" and standing_of("Олена", "Дроби") == "returned"
+  })
+}
+
+test "a new file waits to be released, just in an attempt with an ignored page" with scenarios {
+  in_kyiv_class(() => {
+    for pupil in ["Олена", "Тарас"] {
+      for page in [1, 2] {
+        write_file("c/pupils/{pupil}/дроби {page}.jpg", "{pupil} {page}")
+      }
+    }
+
+    _ = homework("collect c")
+    _ = homework("ignore c 'pupils/Олена/дроби 2.jpg'")
+    for pupil in ["Олена", "Тарас"] { write_file("c/marking/Дроби/{pupil} #1 notes.jpg", pupil) }
+    hers = "marking/Дроби/Олена #1 notes.jpg"
+    (output, gained) = return_all()
+    expect gained == ["Тарас/дроби 1 (attempt 1, notes).jpg: Тарас"]
+    expect output.contains("{hers} is held")
+
+    _ = homework("release c '{hers}'")
+    expect return_all().1 == ["Олена/дроби 1 (attempt 1, notes).jpg: Олена"]
+    expect homework("return c") == ""
+  })
+}
+
 test "watch collects new work, and returns marks once the teacher has paused" with scenarios {
   in_class(() => {
     watcher = start_command("watch c")
