@@ -52,6 +52,10 @@ pub data Marked { page: Digest, digest: Digest }
 // A file in a marking folder, by the `identity` that it keeps when it's changed or renamed.
 pub data Sheet { identity: Text, answers: Digest? }
 
+// The teacher's word that the file of this name may go, though this page was ignored, or else had
+// moved to another pupil.
+pub data Waiver { name: Text, page: Digest, is_ignored: Bool }
+
 pub data Attempt {
   pupil: Text,
   assignment: Text,
@@ -65,6 +69,7 @@ pub data Attempt {
   sheets: List<Sheet> = [],  // its files as the last run left them
   withheld: Map<Text, Digest> = Map(),  // the page that each file was held for, by its path
   released: List<Text> = [],  // the names of files that may go though their page has moved
+  waivers: List<Waiver> = [],
 }
 
 pub data AttemptId { pupil: Text, assignment: Text, number: Int }

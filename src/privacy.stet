@@ -106,6 +106,9 @@ pub fn clear(book: Ledger, found: Survey, known: Owners, attempt: Attempt, file:
   // Nor is feedback on a page that's ignored, or has moved to another pupil.
   claim if result is :cleared(_) { withholding.may_go(book, found, attempt, file) }
 
+  // Where there's such a page, nothing is cleared on a guess about which page it shows.
+  claim if result is :cleared(_) { withholding.is_no_guess(book, found, attempt, file) }
+
   if other_owner(book, known, attempt, file) is some(other) { return :doubted(:may_be_for(other)) }
 
   // Without this step, the first claim takes a long search.

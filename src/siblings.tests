@@ -5,58 +5,71 @@ import ./classroom { files_in, homework }
 pub type Photo = a | b
 pub type Holder = ann | bob | nobody
 
-// The teacher's files are each a photo's copy, or with none, the comments.
+// The teacher's files. The last two are saved by hand, and could show either photo.
+pub table Sheet | ending: Str         | photo: Photo? | is_collected: Bool {
+  copy_of_a     | "- a.jpg"           | Photo.a       | true
+  copy_of_b     | "- b.jpg"           | Photo.b       | true
+  comments      | "comments.txt"      | none          | true
+  like_a        | "- a-annotated.pdf" | Photo.a       | false
+  notes         | "notes.jpg"         | none          | false
+}
+
 pub type Turn =
-  | mark(Photo?)
-  | release(Photo?)
+  | mark(Sheet)
+  | release(Sheet)
   | move(Photo, to: Holder)
   | ignore(Photo)
   | place(Photo, in_essay: Bool)
 
-// `unsent` has what the teacher wrote last, by the path of the file.
+// `unsent` has what the teacher wrote last. `waived` has each sheet that was released, with the
+// photos that were in doubt then, and whether they were ignored.
 type Family {
   ignored: Set<Photo> = Set(),
   handed_in_by_bob: Set<Photo> = Set(),
-  released: Set<Text> = Set(),
-  unsent: Map<Text, Text> = Map(),
+  released: Set<Sheet> = Set(),
+  waived: Set<(Sheet, Photo, Bool)> = Set(),
+  unsent: Map<Sheet, Text> = Map(),
 }
 
 fn Photo.path(self, pupil: Str) -> Text { "c/pupils/{pupil}/essay/{@name}.jpg" }
 
 fn Photo.is_with_ann(self) -> Bool { read_file(@path("Ann")) is not none }
 
-fn sheet_of(photo: Photo?) -> Text {
-  "marking/Essay/Ann #1 {if photo is some(it) { "- {it.name}.jpg" } else { "comments.txt" }}"
+fn Sheet.path(self) -> Text { "marking/Essay/Ann #1 {@ending}" }
+
+fn Sheet.photos(self) -> List<Photo> { Photo.all.filter(it => @photo is none or @photo == it) }
+
+fn Family.is_ignored(self, sheet: Sheet) -> Bool { sheet.photos().all(it => @ignored.has(it)) }
+
+fn Family.doubts(self, sheet: Sheet, photo: Photo) -> Bool {
+  has_moved = @handed_in_by_bob.has(photo) and not photo.is_with_ann()
+  @ignored.has(photo) or (has_moved and not @released.has(sheet))
 }
 
-fn photos_behind(sheet: Photo?) -> List<Photo> {
-  Photo.all.filter(photo => sheet is none or sheet == photo)
-}
+fn Family.is_not_anns(self, sheet: Sheet) -> Bool { sheet.photos().all(it => @doubts(sheet, it)) }
 
-fn Family.is_ignored(self, sheet: Photo?) -> Bool {
-  photos_behind(sheet).all(photo => @ignored.has(photo))
-}
-
-fn Family.is_held(self, sheet: Photo?) -> Bool {
-  is_not_anns = photos_behind(sheet).all(photo => {
-    @ignored.has(photo) or (@handed_in_by_bob.has(photo) and not photo.is_with_ann())
+fn Family.is_held(self, sheet: Sheet) -> Bool {
+  is_guess = not sheet.is_collected and Photo.all.any(photo => {
+    @doubts(sheet, photo) and not @waived.has((sheet, photo, @ignored.has(photo)))
   })
 
-  @unsent.has(sheet_of(sheet))
-    and (@is_ignored(sheet) or (is_not_anns and not @released.has(sheet_of(sheet))))
+  @unsent.has(sheet) and (@is_not_anns(sheet) or is_guess)
 }
 
 fn Family.play(edit self, turn: Turn, number: Int) {
   match turn {
     :mark(sheet) => {
-      write_file("c/{sheet_of(sheet)}", "marks {number}")
-      @unsent[sheet_of(sheet)] = "marks {number}"
+      write_file("c/{sheet.path()}", "marks {number}")
+      @unsent[sheet] = "marks {number}"
     }
     :release(sheet) => {
       is_allowed = @is_held(sheet) and not @is_ignored(sheet)
-      expect run_command("release c '{sheet_of(sheet)}'").exit_code
-        == if is_allowed { 0 } else { 1 }
-      if is_allowed { @released.add(sheet_of(sheet)) }
+      expect run_command("release c '{sheet.path()}'").exit_code == if is_allowed { 0 } else { 1 }
+      if not is_allowed { return }
+      if @is_not_anns(sheet) { @released.add(sheet) }
+      for photo in Photo.all {
+        if @doubts(sheet, photo) { @waived.add((sheet, photo, @ignored.has(photo))) }
+      }
     }
     :move(photo, to) => {
       for pupil in ["Ann", "Bob"] { remove_file(photo.path(pupil)) }
@@ -83,17 +96,16 @@ pub fn expect_right_holds(turns: [Turn]) {
   _ = homework("collect c")
 
   var family = Family {}
-  sheets: List<Photo?> = [Photo.a, Photo.b, none]
   for number, turn in turns {
     family.play(turn, number)
     wait(5s)
     output = homework("return c")
-    for sheet in sheets {
+    for sheet in Sheet.all {
       is_held = family.is_held(sheet)
-      expect output.contains("{sheet_of(sheet)} is held") == is_held
-      text = family.unsent.get(sheet_of(sheet)) else continue
+      expect output.contains("{sheet.path()} is held") == is_held
+      text = family.unsent.get(sheet) else continue
       expect files_in("pupils/Ann").any(file => file.ends_with(": {text}")) != is_held
-      if not is_held { _ = family.unsent.swap_remove(sheet_of(sheet)) }
+      if not is_held { _ = family.unsent.swap_remove(sheet) }
     }
 
     expect not files_in("pupils/Bob").any(file => file.contains(": marks"))

@@ -58,6 +58,21 @@ pub spec fn may_go(book: Ledger, found: Survey, attempt: Attempt, file: Seen) ->
   }
 }
 
+// Either the program gave the file its name, as the comments or as the copy of a page that isn't
+// barred, or the teacher has released it in spite of each page that is.
+pub spec fn is_no_guess(book: Ledger, found: Survey, attempt: Attempt, file: Seen) -> Bool {
+  name = names.file_name(file.path)
+  is_own_copy = any page in attempt.pages {
+    name == labels.copy_name(attempt, page) and not is_barred(book, found, attempt, page, file)
+  }
+
+  name == labels.comments_name(attempt) or is_own_copy or every page in attempt.pages {
+    if is_barred(book, found, attempt, page, file) {
+      attempt.waivers.any(waiver => waiver.name == name and waiver.page == page.digest)
+    }
+  }
+}
+
 // A file is held for a page that it's a copy of, or if every page of its attempt is in doubt. An
 // ignored page is looked for first, since `release` mustn't end that hold.
 pub fn judge(
@@ -69,6 +84,7 @@ pub fn judge(
 ) -> Withheld? {
   proved require known.covers(book)
   claim if result is none { may_go(book, found, attempt, file) }
+  claim if result is none { is_no_guess(book, found, attempt, file) }
 
   // Nothing is held unless one of the attempt's pages is barred.
   claim if result is not none {
