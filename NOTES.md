@@ -27,6 +27,7 @@
     afterwards.
 12. A note of a due time never makes work count as handed in.
 13. A note that a pupil is given has their own due time, the one that the list goes by.
+14. Where an attempt has an ignored page, no file goes back on a guess about which page it shows.
 
 ## Other rules
 
@@ -160,6 +161,11 @@
 - The same hold applies to a page that's gone from its pupil's folder, if another pupil has handed in
   its bytes, even if theirs is ignored or isn't collected yet. `release` ends it for the file of that
   name, with no change needed, and later changes go too. `place` doesn't end it.
+- In an attempt with a page that's ignored or has moved like that, only the comments file and the
+  other pages' copies go back, under the very names that they were collected with. Any other unsent
+  file under its label is held until it's released, with no change needed.
+- That release is for the file of that name, and later changes go too. It ends if a run finds the file
+  gone, or if a page is then ignored, or another moves.
 - Each report of a held file says why, and what to do. Deleting the file ends it.
 - Every command but `init` and `confirm` records what it sees in the marking folders, even `list`.
   Apart from `release`, they report all that's held.

@@ -21,6 +21,11 @@ pub fn copy_name(attempt: Attempt, page: Page) -> Text {
 
 pub fn comments_name(attempt: Attempt) -> Text { "{label_of(attempt)} comments.txt" }
 
+// Whether the program gave this name to one of the attempt's files.
+pub fn is_collected_name(attempt: Attempt, name: Str) -> Bool {
+  name == comments_name(attempt) or attempt.pages.any(page => copy_name(attempt, page) == name)
+}
+
 // Returns the page that a file is a marked copy of. The teacher may have saved it in another
 // format, or added to its name, as in "Олена #2 - дроби-annotated.pdf".
 pub fn page_answered(attempt: Attempt, path: Str) -> Page? {

@@ -1,6 +1,7 @@
 // What the program remembers between runs: what it has set, and each attempt that it has collected
 // and returned.
 import json { Json }
+import ./names
 
 // The SHA-256 of a file, in hex. Files are told apart by this, since names and times change.
 pub type Digest = Text
@@ -275,9 +276,14 @@ pub fn Ledger.withhold(edit self, at: Int, path: Str, page: Digest) {
   @attempts[at].withheld[path] = page
 }
 
-// Forgets the withheld files that aren't among `paths`.
+// Forgets the withheld and waived files that aren't among `paths`.
 pub fn Ledger.keep_withheld(edit self, at: Int, paths: [Text]) {
   @attempts[at].withheld.retain((path, _) => paths.has(path))
+  @attempts[at].waivers.retain(waiver => paths.any(path => names.file_name(path) == waiver.name))
+}
+
+pub fn Ledger.add_waiver(edit self, at: Int, take waiver: Waiver) {
+  @attempts[at].waivers.push_unique(waiver)
 }
 
 pub fn Ledger.release_withheld(edit self, at: Int, name: Str) {

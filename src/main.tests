@@ -1911,6 +1911,29 @@ test "a new file waits to be released, just in an attempt with an ignored page" 
   })
 }
 
+test "a release is for that file, and for the pages that were in doubt then" with scenarios {
+  in_kyiv_class(() => {
+    for page in [1, 2, 3] { write_file("c/pupils/Олена/дроби {page}.jpg", "{page}") }
+    _ = homework("collect c")
+    _ = homework("ignore c 'pupils/Олена/дроби 2.jpg'")
+    notes = "c/marking/Дроби/Олена #1 notes.jpg"
+    write_file(notes, "first")
+    _ = homework("release c '{notes}'")
+    write_file(notes, "changed")
+    expect return_all().1 == ["Олена/дроби 1 (attempt 1, notes).jpg: changed"]
+
+    if each(true, false) {
+      remove_file(notes)
+    } else {
+      _ = homework("ignore c 'pupils/Олена/дроби 3.jpg'")
+    }
+
+    _ = homework("list c")
+    write_file(notes, "another")
+    expect return_all().1.is_empty()
+  })
+}
+
 test "watch collects new work, and returns marks once the teacher has paused" with scenarios {
   in_class(() => {
     watcher = start_command("watch c")

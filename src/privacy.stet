@@ -53,7 +53,10 @@ pub fn Held.description(self, book: Ledger, found: Survey) -> Text {
 
 // A doubt about the bytes has to outlast what caused it. One about the name ends with the name.
 pub fn Held.record(self, edit book: Ledger) {
-  if @doubt is :withheld(why) and why.is_copy { book.withhold(@at, @file.path, why.page.digest) }
+  if @doubt is :withheld(why) and why.tie is :shows {
+    book.withhold(@at, @file.path, why.page.digest)
+  }
+
   :may_be_for(other) = @doubt else return
   book.hold(@at, @file.digest, other)
   suspects.add(edit book, book.attempts[@at], @file, other)

@@ -11,6 +11,7 @@ import ./report { Report }
 import ./survey { Seen }
 import ./visit { Visit }
 import ./whereabouts
+import ./withholding
 
 // The files to send for the attempt at this position in the ledger.
 data Parcel { at: Int, files: List<Cleared> }
@@ -58,6 +59,7 @@ pub fn release(edit visit: Visit, paths: [Text], edit report: Report) {
   for path in paths {
     held = visit.held.first_where(each => each.path(visit.book) == path)
       else fail error.other("there's no held file at {path}")
+    name = names.file_name(held.file.path)
     match held.doubt {
       :was_held(_) => {
         attempt = visit.book.attempts[held.at]
@@ -65,12 +67,13 @@ pub fn release(edit visit: Visit, paths: [Text], edit report: Report) {
         visit.book.release(attempt.assignment, held.file.path)
         visit.book.note_feedback(held.at, answers, held.file.digest)
       }
-      :withheld(why) if why.reason is :moved_to(_) => {
-        visit.book.release_withheld(held.at, names.file_name(held.file.path))
-      }
+      :withheld(why) if why.tie is :may_show => {}
+      :withheld(why) if why.reason is :moved_to(_) => visit.book.release_withheld(held.at, name)
       :withheld(_) => fail error.other("{path} can't be released while its page is ignored")
       :may_be_for(_) | :named_for(_) => fail error.other("{path} can't be released as it is")
     }
+
+    withholding.waive(edit visit.book, visit.found, held.at, name)
   }
 
   visit.save()

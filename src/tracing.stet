@@ -119,7 +119,7 @@ fn note_feedback(edit book: Ledger, at: Int, found: Survey, known: Owners, held:
   if found.has_all_marks() { book.forget_comments(at) }
   for file in marks.unsent(attempt, found) {
     doubt = doubt_about(at, file, held)
-    page = if doubt is some(:withheld(why)) and why.is_copy {
+    page = if doubt is some(:withheld(why)) and why.tie is :shows {
       why.page.digest
     } else {
       labels.page_answered(attempt, file.path)?.digest

@@ -1,7 +1,7 @@
 // Keeps back feedback on a page that may not be its pupil's work, such as a sibling's photo. The
 // file has the right label, so the doubt is about the page.
 import ./labels
-import ./ledger { Attempt, Digest, Ledger, Page }
+import ./ledger { Attempt, Digest, Ledger, Page, Waiver }
 import ./names
 import ./owners { Owners }
 import ./survey { Seen, Survey }
@@ -9,11 +9,13 @@ import ./whereabouts
 
 pub type Reason = ignored | moved_to(pupil: Text)
 
-pub data Withheld {
-  reason: Reason,
-  page: Page,
-  is_copy: Bool,  // the file is that page with marks, and not just under the same label
-}
+// What the file has to do with the page.
+pub type Tie =
+  | shows       // it's that page with marks
+  | only_label  // its attempt has no page that's any better
+  | may_show    // the teacher named it, so it could show any page
+
+pub data Withheld { reason: Reason, page: Page, tie: Tie }
 
 // Whether the file is the teacher's copy of this page, by its name or by the ledger.
 spec fn is_copy_of(book: Ledger, attempt: Attempt, page: Page, file: Seen) -> Bool {
@@ -73,8 +75,6 @@ pub spec fn is_no_guess(book: Ledger, found: Survey, attempt: Attempt, file: See
   }
 }
 
-// A file is held for a page that it's a copy of, or if every page of its attempt is in doubt. An
-// ignored page is looked for first, since `release` mustn't end that hold.
 pub fn judge(
   book: Ledger,
   found: Survey,
@@ -87,6 +87,55 @@ pub fn judge(
   claim if result is none { is_no_guess(book, found, attempt, file) }
 
   // Nothing is held unless one of the attempt's pages is barred.
+  claim if result is not none {
+    any page in attempt.pages { is_barred(book, found, attempt, page, file) }
+  }
+
+  if judge_pages(book, found, known, attempt, file) is some(why) { return why }
+  name = names.file_name(file.path)
+  if labels.is_collected_name(attempt, name) { return none }
+  for page in attempt.pages {
+    reason = doubt_about(book, found, attempt, page, name) else continue
+    if not attempt.waivers.has(waiver(name, page, reason)) {
+      return Withheld { reason, page, tie: :may_show }
+    }
+  }
+
+  none
+}
+
+// Returns why the page stands in the way of the file with this name, if it does.
+fn doubt_about(book: Ledger, found: Survey, attempt: Attempt, page: Page, name: Str) -> Reason? {
+  if book.is_ignored(attempt.pupil, page) { return :ignored }
+  if attempt.released.has(name) { return none }
+  :moved_to(try whereabouts.moved_to(book, found, attempt.pupil, page))
+}
+
+fn waiver(name: Str, page: Page, reason: Reason) -> Waiver {
+  Waiver { name, page: page.digest, is_ignored: reason is :ignored }
+}
+
+// Lets the file of this name go, in spite of the pages that are now in doubt in the attempt at
+// `at`.
+pub fn waive(edit book: Ledger, found: Survey, at: Int, name: Str) {
+  attempt = book.attempts[at]
+  for page in attempt.pages {
+    reason = doubt_about(book, found, attempt, page, name) else continue
+    book.add_waiver(at, waiver(name, page, reason))
+  }
+}
+
+// A file is held for a page that it's a copy of, or if every page of its attempt is in doubt. An
+// ignored page is looked for first, since `release` mustn't end that hold.
+fn judge_pages(
+  book: Ledger,
+  found: Survey,
+  known: Owners,
+  attempt: Attempt,
+  file: Seen,
+) -> Withheld? {
+  proved require known.covers(book)
+  claim if result is none { may_go(book, found, attempt, file) }
   claim if result is not none {
     any page in attempt.pages { is_barred(book, found, attempt, page, file) }
   }
@@ -106,17 +155,17 @@ pub fn judge(
   }
 
   if copied.first_where(page => book.is_ignored(attempt.pupil, page)) is some(page) {
-    return Withheld { reason: :ignored, page, is_copy: true }
+    return Withheld { reason: :ignored, page, tie: :shows }
   }
 
   kept = attempt.pages.filter(page => not book.is_ignored(attempt.pupil, page))
   first = kept.first()
-    else return Withheld { reason: :ignored, page: try attempt.pages.first(), is_copy: false }
+    else return Withheld { reason: :ignored, page: try attempt.pages.first(), tie: :only_label }
 
   if attempt.released.has(names.file_name(file.path)) { return none }
   for page in copied {
     other = whereabouts.moved_to(book, found, attempt.pupil, page) else continue
-    return Withheld { reason: :moved_to(other), page, is_copy: true }
+    return Withheld { reason: :moved_to(other), page, tie: :shows }
   }
 
   if kept.any(page => whereabouts.moved_to(book, found, attempt.pupil, page) is none) {
@@ -124,7 +173,7 @@ pub fn judge(
   }
 
   other = try whereabouts.moved_to(book, found, attempt.pupil, first)
-  Withheld { reason: :moved_to(other), page: first, is_copy: false }
+  Withheld { reason: :moved_to(other), page: first, tie: :only_label }
 }
 
 // Returns the pages that the file may be a copy of. Its name isn't all that counts, since the
@@ -160,6 +209,11 @@ pub fn Withheld.description(self, book: Ledger, found: Survey, pupil: Str) -> Te
       "If it's {pupil}'s work, use `homework release`. Otherwise delete this file",
       ", and use `homework ignore` on that page",
     )
+  }
+
+  if @tie is :may_show {
+    way_out = "If it's for {pupil}, use `homework release`. Otherwise delete this file"
+    return "is held, since {why}, and this file may show that page. {way_out}"
   }
 
   "is held, since {why}. {advice}{if path is none { "" } else { further }}"
