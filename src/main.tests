@@ -96,6 +96,57 @@ test "a number that an assignment's name has isn't a date" with scenarios {
   })
 }
 
+const exercises =
+  "Вправа 2.3\nВправа 2.4\nВправа 2.5\nВправа 3.1\nдз 5\nдз 6\nТест 15.01\nТест 22.01"
+
+test "a second dotted number or date makes a list, and a letter doesn't end one" with scenarios {
+  in_class(() => {
+    write_file("c/assignments.txt", exercises)
+    lists = [
+      ("вправа 2.3 2.4", "Вправа 2.3 or Вправа 2.4"),
+      ("вправа_2.3_2.4", "Вправа 2.3 or Вправа 2.4"),
+      ("вправа №2.3 №2.4", "Вправа 2.3 or Вправа 2.4"),
+      ("вправа 2.4 2.3", "Вправа 2.3 or Вправа 2.4"),
+      ("вправа 2.5 3.1", "Вправа 2.5 or Вправа 3.1"),
+      ("дз 5б, 6", "дз 5 or дз 6"),
+      ("тест 15.01.2027, 22.01.2027", "Тест 15.01 or Тест 22.01"),
+    ]
+    singles = [
+      ("вправа 2.3 2", "Вправа 2.3"),
+      ("вправа 2.3 15.01.2027", "Вправа 2.3"),
+      ("дз 5б", "дз 5"),
+      ("дз 5 (6)", "дз 5"),
+      ("дз 5.6", "дз 5"),
+      ("дз 5 стор 6", "дз 5"),
+      ("дз 6-2", "дз 6"),
+      ("тест 15.01.2027", "Тест 15.01"),
+    ]
+    for (name, _) in lists { write_file("c/pupils/Ann/{name}.jpg", name) }
+    for (name, _) in singles { write_file("c/pupils/Bob/{name}.jpg", name) }
+
+    output = homework("collect c")
+    for (name, titles) in lists { expect output.contains("Ann/{name}.jpg (could be {titles})") }
+    for (name, title) in singles {
+      expect output.contains("marking/{title}/Bob #1 - {name}.jpg")
+    }
+
+    expect output.count("collected") == singles.size
+    expect rows_in(homework("list c")).count(row => row.contains("Ann to place")) == 8
+  })
+}
+
+test "a list of dotted numbers that's already collected still counts, and is listed"
+    with scenarios {
+  in_class(() => {
+    write_file("c/assignments.txt", "Вправа 2.3")
+    write_file("c/pupils/Ann/вправа 2.3 2.4.jpg", "both")
+    _ = homework("collect c")
+    write_file("c/assignments.txt", exercises)
+    expect standing_of("Ann", "Вправа 2.3") == "unmarked"
+    expect standing_of("Ann", "Вправа 2.4") == "to place"
+  })
+}
+
 test "a new attempt goes beside the copy that's being marked" with scenarios {
   in_class(() => {
     write_file("c/pupils/Ann/essay.txt", "first")
