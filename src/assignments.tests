@@ -209,6 +209,59 @@ test "a second assignment isn't overlooked after an underscore or a common word"
   expect matched(name) == :unsure(["Homework 5", "Homework 6"])
 }
 
+// Two numbers that a teacher may give to assignments, and how a pupil may write each of them.
+table Pair      | first: Str   | second: Str  | typed_first: Str | typed_second: Str {
+  one_chapter   | "2.3"        | "2.4"        | "2.3"            | "2.4"
+  two_chapters  | "2.5"        | "3.1"        | "2.5"            | "3.1"
+  like_a_date   | "2.9"        | "2.10"       | "2.9"            | "2.10"
+  three_deep    | "1.2.3"      | "1.2.4"      | "1.2.3"          | "1.2.4"
+  days          | "15.01"      | "22.01"      | "15.01"          | "22.01"
+  short_years   | "15.01"      | "22.01"      | "15.01.27"       | "22.01.27"
+  full_years    | "15.01"      | "22.01"      | "15.01.2027"     | "22.01.2027"
+  one_year      | "15.01"      | "22.01"      | "15.01"          | "22.01.2027"
+  dashes        | "15.01"      | "22.01"      | "15-01-2027"     | "22-01-2027"
+  no_zeros      | "15.1"       | "22.1"       | "15.01.2027"     | "22.01.2027"
+  years_in_both | "15.01.2027" | "22.01.2027" | "15.01.2027"     | "22.01.2027"
+  years_first   | "2027-01-15" | "2027-01-22" | "2027-01-15"     | "2027-01-22"
+}
+
+test "whatever is between two dotted numbers or dates, the file could be either" {
+  between = each(" ", "_", ", ", " №", "-", " (", ". ", "+", " і ", "б ", "б, ", " (2) ", " стор ")
+  for pair in Pair.all {
+    for (before, after) in [("Тест ", ""), ("", " тест"), ("", "")] {
+      titles = [pair.first, pair.second].map(number => "{before}{number}{after}")
+      for (a, b) in [(pair.typed_first, pair.typed_second), (pair.typed_second, pair.typed_first)] {
+        name = "{before}{a}{between}{b}{after}"
+        expect (name, matched_in(titles.join("\n"), name)) == (name, :unsure(titles))
+      }
+    }
+  }
+}
+
+test "a letter after a number takes nothing from a list or a range" {
+  letter = each("б", "а", "b", "Б", "є", "ж", "с", "а,б")
+  for joint in [", ", " ", "_", "+", " і ", " №"] {
+    expect_meant(chapter => "8{letter}{joint}{chapter}11", [8, 11])
+  }
+
+  expect_meant(chapter => "8{letter}-{chapter}10{letter}", [8, 9, 10])
+  expect_meant(chapter => "7, {chapter}8{letter}, {chapter}13", [7, 8, 13])
+}
+
+test "a letter that stands apart doesn't end a list either, unless a page follows it" {
+  both: List<Text> = ["Homework 5", "Homework 6"]
+  expect matched("homework 5{each(" б, ", " (б), ", "(b) і ", " b - ", "_b,_")}6") == :unsure(both)
+  expect matched("homework 5{each(" с ", " с. ", " p", "_v", "-p-", " ч ")}6")
+    == :sure("Homework 5")
+  expect matched(each("homework 5б (6)", "homework 5б.6", "homework 5б стор 6"))
+    == :sure("Homework 5")
+}
+
+test "pages and other dates after a dotted number make no list" {
+  ending = each("2", "1-2", "(2)", "1.2.4", "03.01", "03.01.27", "03.01.2027", "2027-03-01", "7.7")
+  expect matched_in("ex 2.3\nex 2.4\nex 3.1\nTest 7.7", "ex 2.3 {ending}") == :sure("ex 2.3")
+}
+
 test "a mistake in the list names its line" {
   expect parse(each("a\n1/2", "a\n..")) fails BadLine { number: 2, mistake: :bad_title }
   expect parse(each("= a", "a = b, ?")) fails BadLine { number: 1, mistake: :empty_name }
