@@ -89,7 +89,12 @@
   `дз 5 6`, `дз_5_6`, `дз 5-7`, `дз 5 по 7`, `5-7 вправа`, `вправа 2.1-3`.
 - The 6 of `дз 5 (6)` or `дз 5.6` is a page. So is a lower number after a dash or a space, as in
   `дз 6-2`, and one after a word that isn't known to join numbers, as in `дз 5 стор 6`.
-- A date with a year of four digits is neither a range nor an assignment's number.
+- A second dotted number or date is never a page. If it's another assignment's number it makes a list,
+  in either order and whatever is between them: `вправа 2.4 2.3`, `тест 15.01.2027, 22.01.2027`. The one
+  date in `вправа 2.3 03.01.2027` isn't the number 3.1.
+- A letter after a number doesn't end a list or a range: `дз 5б, 6`, `дз 5б 6`, `дз 5 (б), 6`. One that
+  stands alone between two numbers may mean "page", so `дз 5 с 6` is дз 5.
+- A date with a year of four digits isn't a range, and its day isn't an assignment's number.
 - Nor is a day from 1 to 31, a dot and a month from 01 to 12, with or without a dot and a year of two
   digits, unless some assignment's name has that number. A name with 5.1 doesn't have 5.01. The day
   has to begin the number, so 2.1.10 has no date.

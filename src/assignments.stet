@@ -95,7 +95,7 @@ pub fn find(listed: [Assignment], title: Str) -> Text? {
 // The words of each of a file's folders, and of its own name.
 pub type Clues {
   plain: List<List<Word>>,
-  without_dates: List<List<Word>>,
+  without_dates: List<List<Word>>,   // a part with "5б" is there twice, once with just "5"
   with_exercises: List<List<Word>>,  // the same, but it keeps 2.10 if some name has 2.8
 }
 
@@ -105,9 +105,16 @@ pub fn Clues.new(path: Str, listed: [Assignment]) -> Clues {
   generous = words_of(path, number => listed.any(each => each.has_chapter_of(number)))
   Clues {
     plain,
-    without_dates: plain.map(part => number_lists.without_dates(part)),
-    with_exercises: generous.map(part => number_lists.without_dates(part)),
+    without_dates: plain.flat_map(part => readings_of(part)),
+    with_exercises: generous.flat_map(part => readings_of(part)),
   }
+}
+
+// The letter of "6а 5" may be the word "and", so both readings count.
+fn readings_of(part: [Word]) -> List<List<Word>> {
+  whole = number_lists.without_dates(part)
+  bare = number_lists.without_letters(whole)
+  if bare.size == whole.size { [whole] } else { [whole, bare] }
 }
 
 fn words_of(path: Str, is_number: fn(Str) -> Bool) -> List<List<Word>> {
@@ -151,6 +158,29 @@ fn may_have_phrase_at(part: [Word], at: Int, phrase: [Word]) -> Bool {
     and number_lists.may_mean(number_lists.leading_run(part[at + 1..]), phrase[word + 1..])
 }
 
+// The same, if the phrase's numbers may be a later dotted number or date. So "тест 22.01
+// 15.01.2027" may have "тест 15.01". The part still has its dates.
+fn may_have_dotted(part: [Word], phrase: [Word]) -> Bool {
+  word = phrase.find_where(each => not each.is_number)
+    else return side_may_mean(part, number_lists.leading_run(part), phrase)
+
+  any at in 0..part.size {
+    phrase[word].is_like(part[at])
+      and side_may_mean(part[..at], number_lists.trailing_run(part[..at]), phrase[..word])
+      and side_may_mean(
+        part[at + 1..],
+        number_lists.leading_run(part[at + 1..]),
+        phrase[word + 1..],
+      )
+  }
+}
+
+// `side` has all the words on one side of a phrase's word, and `run` has the numbers next to it.
+fn side_may_mean(side: [Word], run: [Word], wanted: [Word]) -> Bool {
+  number_lists.may_mean(number_lists.without_dates(run), wanted)
+    or (run.any(word => word.is_number) and number_lists.has_dotted(side, wanted))
+}
+
 fn Name.fits(self, clues: Clues) -> Bool {
   @phrases.all(phrase => clues.plain.any(part => has_phrase(part, phrase)))
 }
@@ -172,7 +202,8 @@ fn Name.could_fit(self, clues: Clues) -> Bool {
 fn Clues.may_have(self, phrase: [Word]) -> Bool {
   @without_dates.any(part => may_have_phrase(part, phrase))
     or (phrase.count(word => word.is_number) > 1
-      and @with_exercises.any(part => may_have_phrase(part, phrase)))
+      and (@with_exercises.any(part => may_have_phrase(part, phrase))
+        or @plain.any(part => may_have_dotted(part, phrase))))
 }
 
 // Whether a file that's named for `first` has this assignment in a list or a range, as "дз 5-7" and

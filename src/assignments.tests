@@ -240,8 +240,17 @@ test "whatever is between two dotted numbers or dates, the file could be either"
 
 test "a letter after a number takes nothing from a list or a range" {
   letter = each("б", "а", "b", "Б", "є", "ж", "с", "а,б")
-  for joint in [", ", " ", "_", "+", " і ", " №"] {
+  for joint in [", ", "+", " і "] {
     expect_meant(chapter => "8{letter}{joint}{chapter}11", [8, 11])
+  }
+
+  // The chapter is always repeated here, since the 11 of "30.8 11" is a page.
+  for joint in [" ", "_", " №"] {
+    for series in Series.all {
+      titles = ["8", "11"].map(number => series.title(number))
+      name = series.title("8{letter}{joint}{series.chapter}11")
+      expect (name, candidates(titles.join("\n"), name)) == (name, titles)
+    }
   }
 
   expect_meant(chapter => "8{letter}-{chapter}10{letter}", [8, 9, 10])

@@ -148,6 +148,74 @@ fn is_between(low: [Word], wanted: [Word], high: [Word]) -> Bool {
   low.size >= wanted.size and is_in_order(low, wanted) and is_in_order(wanted, high)
 }
 
+// Leaves out the letters that belong to numbers, as in "5б, 6" and "5 (б), 6".
+pub fn without_letters(all: [Word]) -> List<Word> {
+  var kept = List<Word>()
+  for at, word in all {
+    is_letter = not word.is_number and word.width == 1
+    if not (is_letter and kept.last()?.is_number == true and belongs_to_number(all, at)) {
+      kept.push(word)
+    }
+  }
+
+  kept
+}
+
+// A letter that stands apart may be short for "page", as in "5 с 6", unless the list plainly goes
+// on.
+fn belongs_to_number(all: [Word], at: Int) -> Bool {
+  letter = all[at]
+  if not letter.is_spaced and letter.gap == if all[at - 1].is_number { "" } else { "," } {
+    return true
+  }
+
+  next = all.get(at + 1) else return false
+  match joint_of_gap(next.gap) {
+    :list => true
+    :range => next.gap != letter.gap
+    else => joint_of_word(next.text) is not none
+  }
+}
+
+// Whether the words have a dotted number or a date that's `wanted`. Neither is ever a page, so it
+// doesn't matter what's before it.
+pub fn has_dotted(all: [Word], wanted: [Word]) -> Bool {
+  if wanted.size < 2 { return false }
+  items = dotted_items(all)
+  is_list_of_dates = items.count(item => is_date(item)) > 1
+  items.any(item => {
+    if not is_date(item) { return is_same(item.first_items(wanted.size), wanted) }
+    if is_list_of_dates and is_same(item.last_items(wanted.size), wanted) { return true }
+
+    // One date beside an exercise just says when it was done, so 03.01.2027 isn't 3.1.
+    is_same(item.first_items(wanted.size), wanted)
+      and (is_list_of_dates or item[1].width <= wanted[1].width)
+  })
+}
+
+fn dotted_items(all: [Word]) -> List<[Word]> {
+  var items = List<[Word]>(), start = 0
+  while start < all.size {
+    var end = start + 1
+    if is_date(all[start..].first_items(3)) {
+      end = start + 3
+    } else if all[start].is_number {
+      while all.get(end) is some(Word { is_number: true, gap: ".", is_spaced: false, .. }) {
+        end += 1
+      }
+    }
+
+    if end > start + 1 { items.push(all[start..end]) }
+    start = end
+  }
+
+  items
+}
+
+fn is_same(a: [Word], b: [Word]) -> Bool {
+  a.size == b.size and every at in 0..a.size { a[at].text == b[at].text }
+}
+
 // Leaves out dates such as 2027-01-07, 7-1-2027 and 20270107, which would pass for wide ranges.
 pub fn without_dates(all: [Word]) -> List<Word> {
   var kept = List<Word>()

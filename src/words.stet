@@ -3,8 +3,13 @@
 import text_search
 import unicode
 
-// `gap` is the punctuation before the word. A number's `text` has no leading zeros.
-pub data Word { text: Text, is_number: Bool = false, gap: Text = "" }
+pub data Word {
+  text: Text,  // a number's has no leading zeros
+  is_number: Bool = false,
+  gap: Text = "",           // the punctuation before it
+  is_spaced: Bool = false,  // there's a space before or after the gap
+  width: Int,               // how many letters or digits were typed
+}
 
 type Kind = upper | lower | digit | other
 
@@ -106,15 +111,18 @@ pub fn split(name: Str) -> List<Word> {
     }
   }
 
-  var words = List<Word>(), gap = ""
-  for (kind, text) in runs {
-    match kind {
-      :other => {}
-      :digit => words.push(Word { text: without_leading_zeros(text), is_number: true, gap })
-      :upper | :lower => words.push(Word { text: spell(text), gap })
+  var words = List<Word>(), between = ""
+  for (kind, typed) in runs {
+    if kind is :other {
+      between = typed
+      continue
     }
 
-    gap = if kind is :other { text.trim() } else { "" }
+    (is_number, gap) = (kind is :digit, between.trim())
+    text: Text = if is_number { without_leading_zeros(typed) } else { spell(typed) }
+    is_spaced = gap.size < between.size
+    words.push(Word { text, is_number, gap, is_spaced, width: typed.char_count() })
+    between = ""
   }
 
   words
