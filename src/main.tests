@@ -1985,6 +1985,40 @@ test "a release is for that file, and for the pages that were in doubt then" wit
   })
 }
 
+test "work under a returned file's name counts in another assignment's hand-in folder"
+    with scenarios {
+  in_kyiv_class(() => {
+    for arguments in ["Дроби", "Твір --due 2027-01-07"] { _ = homework("assign c {arguments}") }
+    (hers, his) = ("c/pupils/Олена", "c/pupils/Тарас")
+    write_dated("{hers}/Дроби/IMG_1.jpg", "her essay", "2027-01-06 12:00:00")
+    write_file("{his}/Дроби/зошит.txt", "sums")
+    _ = homework("collect c")
+    remove_file("{hers}/Дроби/IMG_1.jpg")
+    write_file("c/marking/Дроби/Олена #1 comments.txt", "Wrong folder")
+    write_file("c/marking/Дроби/Тарас #1 - зошит.txt", "sums, 7")
+    _ = homework("return c")
+    expect homework("collect c") == ""
+
+    for name in ["IMG_1 (attempt 1, as handed in).jpg", "IMG_1 (attempt 1, comments).txt"] {
+      move("{hers}/Дроби/{name}", "{hers}/Твір/{name}")
+    }
+
+    for title in ["Дроби", "Твір"] {
+      write_file("{his}/{title}/зошит (attempt 1, marked).txt", "sums, 7, essay")
+    }
+
+    expect homework("collect c") == """
+      collected marking/Твір/Олена #1 - IMG_1 (attempt 1, as handed in).jpg
+      collected marking/Дроби/Тарас #2 - зошит (attempt 1, marked).txt
+      collected marking/Твір/Тарас #1 - зошит (attempt 1, marked).txt
+
+      """
+    expect row_of("Олена", "Твір") == "unmarked #1 unmarked"
+    expect row_of("Тарас", "Твір") == "unmarked #1 unmarked, late"
+    expect homework("collect c") == ""
+  })
+}
+
 test "watch collects new work, and returns marks once the teacher has paused" with scenarios {
   in_class(() => {
     watcher = start_command("watch c")
