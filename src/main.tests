@@ -13,6 +13,7 @@ import ./classroom {
 import ./duplicates { Deed, Upload }
 import ./model { Event, Model }
 import ./renames { Change, Roll }
+import ./reuse { Move }
 import ./siblings { Turn }
 import ./slips { Desk, Slip }
 
@@ -2373,6 +2374,12 @@ test "wherever a sibling's photos go, just the right marks are held" (turns: [Tu
     with scenarios {
   set_time_limit(300s)
   in_class(() => siblings.expect_right_holds(turns))
+}
+
+test "whatever a pupil does with what came back, just her own work counts" (steps: [Move; 8])
+    with scenarios {
+  set_time_limit(300s)
+  in_class(() => reuse.expect_just_her_work_counts(steps))
 }
 
 type Grade = Int where 1 <= it <= 3
