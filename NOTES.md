@@ -1,12 +1,9 @@
 # Notes
 
 ## Open questions
-- **Is a note that a pupil has written in still a note?** The ticket says that an old note goes and
-  is never work, but rules 2 and 6 protect what a pupil wrote. So once its bytes have changed it's the
-  pupil's file: it's never removed, and it's work like any other file there.
-- **Should an unconfirmed folder's note make `assign` exit 1?** Such a folder only did if `--to` named
-  it. Now it also does if the assignment was already set for that pupil and their note needs changing,
-  since they'd otherwise go by the wrong time.
+- **Is a file with the very text of a returned comment work, under a name of the pupil's own?** Unchanged
+  comments aren't work anywhere, but a pupil's own answer may be just `12` too, and rule 6 says that it
+  isn't missing. So if it's for another assignment, it's listed to be placed.
 
 ## Rules that must always hold
 1. One pupil's work or feedback never reaches another's folder.
@@ -28,6 +25,7 @@
 12. A note of a due time never makes work count as handed in.
 13. A note that a pupil is given has their own due time, the one that the list goes by.
 14. Where an attempt has an ignored page, no file goes back on a guess about which page it shows.
+15. A pupil's work in a hand-in folder is never called missing, even under a returned file's name.
 
 ## Other rules
 
@@ -62,6 +60,7 @@
 ### Notes of due times
 - A note is known by its bytes, in any pupil's folder and for good. A page that was collected before
   any note had its bytes still counts, and doesn't stop that note from being given.
+- A note that a pupil has written in is their work, and is never removed.
 - A pupil gets no note until the assignment is set for them. It's set even if the note then fails.
 - Only a pupil's latest note is removed, and only from the path where it was given. So an older one
   that they put back stays, as does one in a pupil's folder that has been renamed.
@@ -150,7 +149,9 @@
 - A page that's gone from the pupil's folder is put back with the feedback, unless the teacher has
   ignored it or placed it elsewhere, or another pupil has the same bytes.
   If a file or a link has taken its folder's place, the feedback waits, and that's reported.
-- A returned file that the pupil changes is new work.
+- A returned file that the pupil changes is new work. In another assignment's hand-in folder, it's work
+  for that one too, and so is a page that was put back, unless that's just where it was put.
+- Unchanged marks and comments are never collected unless they're placed, wherever they're moved.
 - A file with the bytes of another attempt's page or marked copy, in any version that a run has seen,
   is held until it's moved back. So is a file that was moved here from another attempt. If two
   attempts' copies are the same, both are held, unless they answer the same page.

@@ -12,8 +12,17 @@ pub data Unplaced { pupil: Text, file: Seen, could_be: List<Text> }
 // The arrivals are in the order that each pupil made them.
 pub data Intake { arrivals: List<Arrival> = [], unplaced: List<Unplaced> = [] }
 
+type Content = work | marks | comment
+
 // Where the same bytes have been before, in the same pupil's folder. Feedback has no path.
-data Sighting { assignment: Text, path: Text, is_withdrawn: Bool = false, is_placed: Bool = false }
+data Sighting {
+  assignment: Text,
+  content: Content = :work,
+  path: Text = "",
+  first_path: Text = "",  // where it would be put back, even if another file was placed for it
+  is_withdrawn: Bool = false,
+  is_placed: Bool = false,
+}
 
 type Verdict = nothing_new | collect(assignment: Text) | ask(could_be: List<Text>)
 
@@ -68,13 +77,23 @@ fn history_of(pupil: Str, book: Ledger) -> Map<Digest, List<Sighting>> {
   for attempt in book.attempts {
     if attempt.pupil != pupil { continue }
     for page in attempt.pages {
-      (path, is_withdrawn, is_placed) = (page.source(), page.is_withdrawn, page.is_placed())
-      sighting = Sighting { assignment: attempt.assignment, path, is_withdrawn, is_placed }
-      history.get_or_insert(page.digest, []).push(sighting)
+      history.get_or_insert(page.digest, []).push(Sighting {
+        assignment: attempt.assignment,
+        path: page.source(),
+        first_path: page.path,
+        is_withdrawn: page.is_withdrawn,
+        is_placed: page.is_placed(),
+      })
     }
 
     for digest in attempt.announced {
-      history.get_or_insert(digest, []).push(Sighting { assignment: attempt.assignment, path: "" })
+      content: Content = if attempt.marked.any(it => it.digest == digest) {
+        :marks
+      } else {
+        :comment
+      }
+
+      history.get_or_insert(digest, []).push(Sighting { assignment: attempt.assignment, content })
     }
   }
 
@@ -115,15 +134,22 @@ fn judge(path: Str, earlier: [Sighting], listed: [Assignment], tasks: Tasks) -> 
 
   if judge_collected(path, earlier, listed, tasks) is some(verdict) { return verdict }
 
-  // A returned file only becomes work once the pupil has changed it. It stays work when it's
-  // placed.
+  // A returned file only becomes work once the pupil has changed it, or has handed it in for
+  // something else. It stays work when it's placed.
+  counted = earlier.filter(was => not was.is_withdrawn)
   if names.is_returned(path) and earlier.any(was => not was.is_placed or was.path != path) {
-    return :nothing_new
+    (folder, _) = hand_in_folder(path, listed, tasks) else return :nothing_new
+    if has_it(folder, counted) or earlier.any(was => is_as_given(path, was)) { return :nothing_new }
   }
 
-  counted = earlier.filter(was => not was.is_withdrawn)
+  is_teachers = not earlier.is_empty() and earlier.all(was => was.content is not :work)
+  if is_teachers and earlier.any(was => was.content is :marks) { return :nothing_new }
+
   match match_path(path, listed, tasks) {
     :sure(title) if has_it(title, counted) => :nothing_new
+
+    // A renamed comment can't be told from an answer of the pupil's own, if both just say "12".
+    :sure(title) if is_teachers => :ask([title])
 
     // The teacher took these bytes off this assignment, or off all, but under another name.
     :sure(title) if has_it(title, earlier) => :ask([title])
@@ -136,14 +162,21 @@ fn judge(path: Str, earlier: [Sighting], listed: [Assignment], tasks: Tasks) -> 
   }
 }
 
+// Whether a file with a returned file's name is only what the pupil was given. A page may have been
+// put back in any folder, since it goes where it was found.
+fn is_as_given(path: Str, was: Sighting) -> Bool {
+  was.content is not :work or names.is_put_back(path, was.first_path)
+}
+
 // A file stays where its name had it collected, even if it would fit an assignment that came later.
 // If its list or range has that one, the teacher is asked until it counts for all that it could be.
 // Returns none for any other file, or if its folder has become another assignment's hand-in folder.
 fn judge_collected(path: Str, earlier: [Sighting], listed: [Assignment], tasks: Tasks) -> Verdict? {
   folder = hand_in_folder(path, listed, tasks)?.0
   home = try listed.first_where(each => {
-    earlier.has(Sighting { assignment: each.title, path })
-      and (folder is none or folder == each.title)
+    (folder is none or folder == each.title) and earlier.any(was => {
+      was.assignment == each.title and was.path == path and not (was.is_withdrawn or was.is_placed)
+    })
   })
 
   if not has_two_numbers(path) { return :nothing_new }

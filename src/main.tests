@@ -2020,6 +2020,39 @@ test "work under a returned file's name counts in another assignment's hand-in f
   })
 }
 
+test "a page isn't work for the hand-in folder that it's only been put back in" with scenarios {
+  in_kyiv_class(() => {
+    _ = homework("assign c Дроби")
+    path = "pupils/Олена/Дроби/{each("IMG", "я".repeat(125))}.jpg"
+    write_file("c/{path}", "her essay")
+    if each(false, true) { _ = homework("collect c") }
+    _ = homework("place c Твір '{path}'")
+    remove_file("c/{path}")
+    write_file("c/marking/Твір/Олена #1 comments.txt", "Good")
+    expect homework("return c").contains("put back pupils/Олена/Дроби/")
+    expect homework("collect c") == "" and row_of("Олена", "Дроби") == "missing"
+  })
+}
+
+test "renamed marks aren't work, and a file with a comment's very text is listed" with scenarios {
+  in_kyiv_class(() => {
+    _ = homework("assign c Твір")
+    write_file("c/pupils/Олена/дроби.jpg", "sums")
+    _ = homework("collect c")
+    write_file("c/marking/Дроби/Олена #1 - дроби.jpg", "sums, 7")
+    write_file("c/marking/Дроби/Олена #1 comments.txt", "12")
+    _ = homework("return c")
+
+    write_file("c/pupils/Олена/{each("Твір/1", "твір")}.jpg", "sums, 7")
+    expect homework("collect c") == "" and row_of("Олена", "Твір") == "missing"
+
+    answer = "pupils/Олена/Твір/answer.txt"
+    write_file("c/{answer}", "12")
+    expect homework("collect c") == "to place: {answer} (could be Твір)\n"
+    expect homework("place c Твір '{answer}'") == "collected marking/Твір/Олена #1 - answer.txt\n"
+  })
+}
+
 test "watch collects new work, and returns marks once the teacher has paused" with scenarios {
   in_class(() => {
     watcher = start_command("watch c")

@@ -74,6 +74,19 @@ fn find_tag(name: Str) -> Int? {
 
 pub fn is_returned(path: Str) -> Bool { find_tag(file_name(path)) is not none }
 
+pub const put_back_note = "as handed in"
+
+// Whether `path` is a name that the page at `page` could have been put back under.
+pub fn is_put_back(path: Str, page: Str) -> Bool {
+  stem = without_extension(file_name(path))
+  at = find_tag(stem) else return false
+  path != page
+    and folder_prefix(path) == folder_prefix(page)
+    and file_name(page).starts_with(stem[..at])
+    and stem[at..].contains(", {put_back_note}")
+    and stem.ends_with(")")
+}
+
 // Takes off the tag of an earlier return, unless the pupil has added to the name after it.
 fn without_tag(stem: Str) -> Str {
   at = find_tag(stem) else return stem

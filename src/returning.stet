@@ -199,7 +199,7 @@ fn find_or_restore(visit: Visit, attempt: Attempt, page: Page, edit report: Repo
   restored = give_under_free_name(
     attempt,
     page.path,
-    "as handed in",
+    names.put_back_note,
     names.extension(page.path),
     none,
     path => visit.class.give_original(attempt, page, path),
