@@ -2053,6 +2053,58 @@ test "renamed marks aren't work, and a file with a comment's very text is listed
   })
 }
 
+const her_comments = "c/marking/Дроби/Олена #1 comments.txt"
+const his_comments = "c/marking/Дроби/Тарас #1 comments.txt"
+
+// Each pupil hands in Дроби, and Тарас his essay too. A run sees this in Олена's comments.
+fn grade_her(grade: Str) {
+  for path in ["Олена/дроби", "Тарас/дроби", "Тарас/твір"] {
+    write_file("c/pupils/{path}.jpg", path)
+  }
+
+  _ = homework("collect c")
+  write_file(her_comments, grade)
+  _ = homework("list c")
+}
+
+test "adding to one pupil's grade doesn't hold another's" with scenarios {
+  in_kyiv_class(() => {
+    grade_her("12\n")
+    added = each("12\nМолодець!\n", "12. Молодець!", "Молодець! 12", "\u{feff}12\r\nМолодець!")
+    write_file(her_comments, added)
+    write_file(his_comments, "12\n")
+    (output, gained) = return_all()
+    expect gained == [
+      "Олена/дроби (attempt 1, comments).txt: {added}",
+      "Тарас/дроби (attempt 1, comments).txt: 12\n",
+    ]
+    expect not output.contains("left alone")
+    expect ["Олена", "Тарас"].all(pupil => row_of(pupil, "Дроби") == "returned #1 returned")
+  })
+}
+
+test "a grade that another pupil had is released as it is, and holds no more" with scenarios {
+  in_kyiv_class(() => {
+    grade_her("12")
+    write_file(her_comments, "11")
+    write_file(his_comments, "12")
+    (output, gained) = return_all()
+    expect gained == ["Олена/дроби (attempt 1, comments).txt: 11"]
+    expect output.contains("Тарас #1 comments.txt may be Олена's")
+
+    _ = homework("release c '{his_comments}'")
+    expect output.contains("use `homework release` on it as it is")
+    expect row_of("Олена", "Дроби") == "returned #1 returned"
+    write_file("c/marking/Твір/Тарас #1 comments.txt", "12")
+    expect homework("return c") == """
+      returned pupils/Тарас/дроби (attempt 1, comments).txt
+      returned pupils/Тарас/твір (attempt 1, comments).txt
+
+      """
+    expect homework("list c").count("returned  #1 returned\n") == 3
+  })
+}
+
 test "watch collects new work, and returns marks once the teacher has paused" with scenarios {
   in_class(() => {
     watcher = start_command("watch c")
