@@ -11,6 +11,7 @@ import ./classroom {
   standing_of, time_of, write_dated,
 }
 import ./duplicates { Deed, Upload }
+import ./grades { Sitting }
 import ./model { Event, Model }
 import ./renames { Change, Roll }
 import ./reuse { Move }
@@ -2465,6 +2466,12 @@ test "whatever a pupil does with what came back, just her own work counts" (step
     with scenarios {
   set_time_limit(300s)
   in_class(() => reuse.expect_just_her_work_counts(steps))
+}
+
+test "however grades are changed, each pupil can be given any of them" (sittings: [Sitting; 8])
+    with scenarios {
+  set_time_limit(300s)
+  in_class(() => grades.expect_grades_arrive(sittings))
 }
 
 type Grade = Int where 1 <= it <= 3
