@@ -157,6 +157,11 @@
   attempts' copies are the same, both are held, unless they answer the same page.
 - Such a file stays held when it's changed or replaced, until the teacher releases it or a run finds
   it gone. It can't be released unchanged. The file that a paste came from only needs the change.
+- An unsent comment hasn't moved while one of its attempt's comment files still contains its text, apart
+  from line endings and spaces at its ends. If it's replaced or cleared, that text may be held under
+  another label.
+- A comment that's held only for that can be released unchanged. That frees every comment with its text,
+  and the attempt that it came from no longer waits for it.
 - A file that's named more like a page of the pupil's other assignment than like any here is held
   until it's moved or renamed.
 - Marks on an ignored page are held. If every page of an attempt is ignored, so is all feedback under

@@ -21,6 +21,7 @@ import ./due_notes { DueNote }
 import ./ledger { Attempt, Digest, Ledger, Page, Posted }
 import ./names
 import ./privacy { Cleared }
+import ./survey { Seen }
 import ./worksheets { Worksheet }
 
 const assignments_file = "assignments.txt"
@@ -151,6 +152,24 @@ pub fn Class.sync_marking(self, assignment: Str) { @top.sync("marking/{assignmen
 pub fn Class.copy_for_marking(self, digest: Digest, assignment: Str, name: Str) {
   original = @top.open("{originals_folder}/{digest}")
   add_copy(original, digest, @top.subfolder("marking/{assignment}"), name)
+}
+
+type NotText {}
+
+// Returns none if it isn't text, so that a recording isn't read whole. It fails with `changed` if
+// the file no longer has the bytes that were seen.
+pub fn Class.read_comment(self, assignment: Str, seen: Seen) -> List<u8>? {
+  file = @top.open("marking/{assignment}/{seen.path}")
+  var text = List<u8>()
+  file.read_with(chunk => {
+    if chunk.has(0) { fail NotText {} }
+    text.extend(chunk)
+  }) catch NotText(_) {
+    return none
+  }
+
+  if codec.hex(sha256.sha256(text)) != seen.digest { fail file.error(:changed) }
+  text
 }
 
 pub fn Class.pupil_has(self, pupil: Str, path: Str, digest: Digest) -> Bool {

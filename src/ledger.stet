@@ -144,10 +144,19 @@ pub type Ledger {
   }
 
   // No attempt is ever forgotten or given to another pupil, and none loses a page, or its record
-  // of what was marked, returned or held back.
+  // of what was marked or returned.
   claim every method {
     @attempts.size >= old @attempts.size
       and every at, was in old @attempts { keeps(was, @attempts[at]) }
+  }
+
+  // A page or a marked copy that was held back stays so. Only a comment can be released as it is.
+  claim every method {
+    @attempts.size >= old @attempts.size and every at, was in old @attempts {
+      every digest, _ in was.held {
+        @attempts[at].held.has(digest) or not is_work(old @attempts, digest)
+      }
+    }
   }
 
   // A note stays on record once it's out of date, since a pupil may have kept a copy.
@@ -163,7 +172,15 @@ spec fn keeps(was: Attempt, now: Attempt) -> Bool {
     and every at, page in was.pages { now.pages[at].digest == page.digest }
     and every marked in was.marked { now.marked.has(marked) }
     and every sent in was.returned { now.returned.has(sent) }
-    and every digest, _ in was.held { now.held.has(digest) }
+}
+
+// Whether these bytes are on record as a page, or as a marked copy of one.
+fn is_work(attempts: [Attempt], digest: Digest) -> Bool {
+  attempts.any(attempt => {
+    attempt.pages.any(page => page.digest == digest)
+      or attempt.marked.any(marked => marked.digest == digest)
+      or attempt.returned.any(sent => sent.answers is not none and sent.digest == digest)
+  })
 }
 
 pub Ledger is Json { is_saved = true }
@@ -270,6 +287,18 @@ pub fn Ledger.set_sheets(edit self, at: Int, take sheets: List<Sheet>) {
 
 pub fn Ledger.hold(edit self, at: Int, digest: Digest, other_pupil: Str) {
   @attempts[at].held[digest] = other_pupil
+}
+
+// Forgets whose a comment was, so that it's neither held nor owed anywhere.
+pub fn Ledger.release_comment(edit self, digest: Digest) {
+  require not is_work(@attempts, digest)
+
+  for edit attempt in @attempts {
+    _ = attempt.held.swap_remove(digest)
+    attempt.comments.retain(each => each != digest)
+  }
+
+  @suspects.retain(each => each.digest != digest)
 }
 
 pub fn Ledger.withhold(edit self, at: Int, path: Str, page: Digest) {

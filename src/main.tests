@@ -2106,6 +2106,22 @@ test "a grade that another pupil had is released as it is, and holds no more" wi
   })
 }
 
+test "a comment isn't released as it is while it's held for something else too" with scenarios {
+  in_kyiv_class(() => {
+    grade_her("12")
+    write_file(her_comments, "")
+    write_file(his_comments, "12")
+    if each(true, false) {
+      _ = homework("ignore c pupils/Тарас/дроби.jpg")
+    } else {
+      write_file("c/marking/Дроби/Олена #1 - дроби.jpg", "12")
+    }
+
+    expect not homework("list c").contains("as it is")
+    expect run_command("release c '{his_comments}'").exit_code == 1
+  })
+}
+
 test "watch collects new work, and returns marks once the teacher has paused" with scenarios {
   in_class(() => {
     watcher = start_command("watch c")

@@ -17,7 +17,8 @@ pub type Cleared {
 }
 
 pub type Doubt =
-  | may_be_for(pupil: Text)  // who may be the same pupil, at another attempt
+  | may_be_for(pupil: Text)          // who may be the same pupil, at another attempt
+  | may_be_comment_for(pupil: Text)  // the same, but it's only a comment, which many may get
   | named_for(assignment: Text)
   | was_held(pupil: Text)  // it may have been theirs, and has been changed since
   | withheld(Withheld)
@@ -31,15 +32,13 @@ pub fn Held.path(self, book: Ledger) -> Text {
   "marking/{book.attempts[@at].assignment}/{@file.path}"
 }
 
-const way_out = "Move it back, or change it and use `homework release`"
-
 pub fn Held.description(self, book: Ledger, found: Survey) -> Text {
   attempt = book.attempts[@at]
   reason = match @doubt {
-    :may_be_for(pupil) if pupil == attempt.pupil => {
-      "may be for another of {pupil}'s attempts, so it isn't sent from here. {way_out}"
+    :may_be_for(other) => "{misplaced(attempt, other)}, or change it and use `homework release`"
+    :may_be_comment_for(other) => {
+      "{misplaced(attempt, other)}, or use `homework release` on it as it is"
     }
-    :may_be_for(other) => "may be {other}'s, so it isn't sent to {attempt.pupil}. {way_out}"
     :was_held(pupil) => {
       whose = if pupil == attempt.pupil { "for another attempt" } else { "{pupil}'s" }
       "has changed, but still may be {whose}. If it's in the right place, use `homework release`"
@@ -51,13 +50,21 @@ pub fn Held.description(self, book: Ledger, found: Survey) -> Text {
   "{@path(book)} {reason}"
 }
 
+fn misplaced(attempt: Attempt, other: Str) -> Text {
+  if other == attempt.pupil {
+    "may be for another of {other}'s attempts, so it isn't sent from here. Move it back"
+  } else {
+    "may be {other}'s, so it isn't sent to {attempt.pupil}. Move it back"
+  }
+}
+
 // A doubt about the bytes has to outlast what caused it. One about the name ends with the name.
 pub fn Held.record(self, edit book: Ledger) {
   if @doubt is :withheld(why) and why.tie is :shows {
     book.withhold(@at, @file.path, why.page.digest)
   }
 
-  :may_be_for(other) = @doubt else return
+  if @doubt is not (:may_be_for(other) | :may_be_comment_for(other)) { return }
   book.hold(@at, @file.digest, other)
   suspects.add(edit book, book.attempts[@at], @file, other)
 }
@@ -112,7 +119,18 @@ pub fn clear(book: Ledger, found: Survey, known: Owners, attempt: Attempt, file:
   // Where there's such a page, nothing is cleared on a guess about which page it shows.
   claim if result is :cleared(_) { withholding.is_no_guess(book, found, attempt, file) }
 
-  if other_owner(book, known, attempt, file) is some(other) { return :doubted(:may_be_for(other)) }
+  // A page or a marked copy that's on record never passes for a comment, which is easier to
+  // release.
+  claim if result is :doubted(:may_be_comment_for(_)) {
+    every other in book.attempts {
+      every page: Digest { not owners.is_on_record(other, page, file.digest) }
+    }
+  }
+
+  if other_owner(book, known, attempt, file) is some(other) {
+    is_comment = is_just_a_comment(book, found, known, attempt, file)
+    return :doubted(if is_comment { :may_be_comment_for(other) } else { :may_be_for(other) })
+  }
 
   // Without this step, the first claim takes a long search.
   prove every other in book.attempts {
@@ -140,6 +158,28 @@ fn other_owner(book: Ledger, known: Owners, attempt: Attempt, file: Seen) -> Tex
     if is_others_page or not has_page(attempt, owner.page) { return owner.pupil }
   }
 
+  second_label(book, attempt, file)
+}
+
+// Whether it's a comment that nothing but its text stands in the way of, once it's released.
+fn is_just_a_comment(
+  book: Ledger,
+  found: Survey,
+  known: Owners,
+  attempt: Attempt,
+  file: Seen,
+) -> Bool {
+  proved require known.covers(book)
+
+  known.of(file.digest).is_empty()
+    and labels.page_answered(attempt, file.path) is none
+    and second_label(book, attempt, file) is none
+    and named_assignment(book, attempt, file) is none
+    and withholding.judge(book, found, known, attempt, file)?.tie is none | some(:may_show)
+}
+
+// Returns another pupil whose label the file has too.
+fn second_label(book: Ledger, attempt: Attempt, file: Seen) -> Text? {
   book.attempts.first_where(other => {
     other.assignment == attempt.assignment
       and other.pupil != attempt.pupil

@@ -67,6 +67,7 @@ pub fn release(edit visit: Visit, paths: [Text], edit report: Report) {
         visit.book.release(attempt.assignment, held.file.path)
         visit.book.note_feedback(held.at, answers, held.file.digest)
       }
+      :may_be_comment_for(_) => visit.book.release_comment(held.file.digest)
       :withheld(why) if why.tie is :may_show => {}
       :withheld(why) if why.reason is :moved_to(_) => visit.book.release_withheld(held.at, name)
       :withheld(_) => fail error.other("{path} can't be released while its page is ignored")
@@ -76,6 +77,7 @@ pub fn release(edit visit: Visit, paths: [Text], edit report: Report) {
     withholding.waive(edit visit.book, visit.found, held.at, name)
   }
 
+  visit.update_holds(edit report)
   visit.save()
   report.keep_only(:failed)
   for path in paths { report.add(:done, "released {path}") }

@@ -12,9 +12,20 @@ import ./suspects
 // Feedback that's no longer under the label of the attempt at `from` in the ledger.
 data Departure { from: Int, digest: Digest, answers: Digest? = none }
 
-// Records whose the teacher's files are, and returns those that are held back.
-pub fn update(edit book: Ledger, found: Survey) -> List<Held> {
-  departures = departed_sheets(book, found) + departed_comments(book, found)
+// Records whose the teacher's files are, and returns those that are held back. `text_of` reads a
+// file in an assignment's marking folder, if it's text.
+pub fn update<E>(
+  edit book: Ledger,
+  found: Survey,
+  text_of: fn(Str, Seen) -> List<u8>? fails E,
+) -> List<Held> {
+  var departures = departed_sheets(book, found)
+  for each in departed_comments(book, found) {
+    if not was_added_to(book.attempts[each.from], each.digest, found, text_of) {
+      departures.push(each)
+    }
+  }
+
   hold_arrivals(edit book, found, departures)
   for each in departures { book.note_feedback(each.from, each.answers, each.digest) }
 
@@ -77,6 +88,37 @@ fn departed_comments(book: Ledger, found: Survey) -> List<Departure> {
   departures
 }
 
+// Whether one of the attempt's comments still has the text that had this digest. The ledger doesn't
+// keep that text, but it only matters if some other file has it now.
+fn was_added_to<E>(
+  attempt: Attempt,
+  digest: Digest,
+  found: Survey,
+  text_of: fn(Str, Seen) -> List<u8>? fails E,
+) -> Bool {
+  for title, folder in found.marking {
+    twin = folder.first_where(file => file.digest == digest) else continue
+    earlier = plain(text_of(title, twin) else return false)
+    for file in marks.files_of(attempt, found) {
+      is_comment =
+        marks.is_feedback(attempt, file) and labels.page_answered(attempt, file.path) is none
+      if not is_comment { continue }
+      if text_of(attempt.assignment, file) is some(now) and plain(now).contains(earlier) {
+        return true
+      }
+    }
+
+    break
+  }
+
+  false
+}
+
+// Leaves out what an editor may add or change by itself.
+fn plain(text: [u8]) -> List<u8> {
+  (text.strip_prefix("\u{feff}") else text).trim().replace("\r", "")
+}
+
 fn hold_arrivals(edit book: Ledger, found: Survey, departures: [Departure]) {
   if departures.is_empty() { return }
   for at in 0..book.attempts.size {
@@ -127,7 +169,7 @@ fn note_feedback(edit book: Ledger, at: Int, found: Survey, known: Owners, held:
 
     is_its_own = match doubt {
       none | some(:withheld(_)) => true
-      some(:named_for(_) | :was_held(_)) => false
+      some(:may_be_comment_for(_) | :named_for(_) | :was_held(_)) => false
 
       // Bytes stay with the attempt that had them first, so that they can be moved back. If they
       // appeared in two copies at once, they could be either's, unless we know where they're from.

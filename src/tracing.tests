@@ -3,6 +3,11 @@ import ./samples { page_of, seen }
 const anns_comments = "Ann #1 comments.txt"
 const bobs_comments = "Bob #1 comments.txt"
 
+fn look_at(edit book: Ledger, folder: List<Seen>) -> List<Held> {
+  found = Survey { pupils: Map(), marking: Map.of_pairs([("Essay", folder)]) }
+  update(edit book, found, (_, file) => copy file.digest.bytes)
+}
+
 // Each of `runs` is what one run finds in the marking folder. Returns what the last holds back.
 fn held_after(runs: [List<Seen>]) -> List<Text> {
   var book = Ledger.new(), held = List<Held>()
@@ -10,9 +15,7 @@ fn held_after(runs: [List<Seen>]) -> List<Text> {
     book.start_attempt(pupil, "Essay", 1, page_of("a.jpg", pupil))
   }
 
-  for folder in runs {
-    held = update(edit book, Survey { pupils: Map(), marking: Map.of_pairs([("Essay", folder)]) })
-  }
+  for folder in runs { held = look_at(edit book, folder) }
 
   held.map(one => one.file.path)
 }
@@ -36,6 +39,12 @@ test "the same comment can be given to many, even after one of them is reworded"
   reworded = seen(anns_comments, "Very good")
   expect held_after([[hers], [hers, his], [reworded, his]]).is_empty()
   expect held_after([[hers], [reworded], [reworded, his]]).is_empty()
+}
+
+test "a comment has moved unless it's still in a comment, and a page's text doesn't count" {
+  (hers, his) = (seen(anns_comments, "12"), seen(bobs_comments, "12"))
+  expect held_after([[hers], [seen(anns_comments, "12, good"), his], [his]]).is_empty()
+  expect held_after([[hers], [seen("Ann #1 - a.jpg", "7 + 5 = 12"), his]]) == [bobs_comments]
 }
 
 test "an old version of a marked copy is still its pupil's" {
@@ -72,7 +81,7 @@ test "an ignored page is known by its identity, even if its copy was renamed and
     }
 
     folder: List<Seen> = [Seen { ..seen(name, digest), identity: "b" }]
-    held = update(edit book, Survey { pupils: Map(), marking: Map.of_pairs([("Essay", folder)]) })
+    held = look_at(edit book, folder)
     expect held.is_empty() != is_ignored
   }
 }

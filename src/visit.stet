@@ -48,7 +48,7 @@ pub fn Visit.begin(path: Path, edit report: Report) -> Visit {
 
 // Works out what's held, and reports that in place of what was. The caller has to save the ledger.
 pub fn Visit.update_holds(edit self, edit report: Report) {
-  @held = tracing.update(edit @book, @found)
+  @held = tracing.update(edit @book, @found, (title, file) => @class.read_comment(title, file))
   report.remove(:held)
   for each in @held { report.add(:held, each.description(@book, @found)) }
 }
