@@ -2122,6 +2122,34 @@ test "a comment isn't released as it is while it's held for something else too" 
   })
 }
 
+test "two assignments' feedback is kept apart when their pages have had one name" with scenarios {
+  in_kyiv_class(() => {
+    for title in ["Дроби", "Твір"] {
+      write_file("c/pupils/Олена/image.jpg", title)
+      _ = homework("place c {title} pupils/Олена/image.jpg")
+      write_file("c/marking/{title}/Олена #1 - image.jpg", "{title}, marked")
+      write_file("c/marking/{title}/Олена #1 comments.txt", "12")
+    }
+
+    write_file("c/pupils/Тарас/droby.jpg", "his")
+    _ = homework("collect c")
+    write_file("c/marking/Дроби/Тарас #1 - droby.jpg", "his, 2")
+    _ = homework("place c Твір pupils/Тарас/droby.jpg")
+    write_file("c/marking/Твір/Тарас #1 - droby.jpg", "his, 9")
+
+    expect return_all().1 == [
+      "Олена/image (attempt 1, as handed in, Дроби).jpg: Дроби",
+      "Олена/image (attempt 1, comments, Дроби).txt: 12",
+      "Олена/image (attempt 1, comments, Твір).txt: 12",
+      "Олена/image (attempt 1, marked, Дроби).jpg: Дроби, marked",
+      "Олена/image (attempt 1, marked, Твір).jpg: Твір, marked",
+      "Тарас/droby (attempt 1, marked, Дроби).jpg: his, 2",
+      "Тарас/droby (attempt 1, marked, Твір).jpg: his, 9",
+    ]
+    expect homework("return c") == ""
+  })
+}
+
 test "watch collects new work, and returns marks once the teacher has paused" with scenarios {
   in_class(() => {
     watcher = start_command("watch c")
