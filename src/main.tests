@@ -13,6 +13,7 @@ import ./classroom {
 import ./duplicates { Deed, Upload }
 import ./grades { Sitting }
 import ./model { Event, Model }
+import ./same_names { Act }
 import ./renames { Change, Roll }
 import ./reuse { Move }
 import ./siblings { Turn }
@@ -2516,6 +2517,15 @@ test "however grades are changed, each pupil can be given any of them" (sittings
     with scenarios {
   set_time_limit(300s)
   in_class(() => grades.expect_grades_arrive(sittings))
+}
+
+test "feedback for two assignments never shares a file, or a run of numbers" (acts: [Act; 16])
+    with scenarios {
+  set_time_limit(300s)
+  in_class(() => {
+    ending: List<Act> = [:mark_and_return(:sums), :mark_and_return(:essay)]
+    same_names.expect_feedback_apart(copy acts[..] + ending)
+  })
 }
 
 type Grade = Int where 1 <= it <= 3
