@@ -26,6 +26,7 @@
 13. A note that a pupil is given has their own due time, the one that the list goes by.
 14. Where an attempt has an ignored page, no file goes back on a guess about which page it shows.
 15. A pupil's work in a hand-in folder is never called missing, even under a returned file's name.
+16. Feedback for two assignments never shares a file, or a run of numbers.
 
 ## Other rules
 
@@ -143,9 +144,14 @@
 - A copy that's marked again goes back as "marked 2", and so on, as does a change back to an
   earlier version. Moving it within its marking folder sends nothing. Comments go beside the first
   page that still counts.
-- Feedback for an attempt with a page that counts for several assignments names its own, as in
-  `дз 5-6 (attempt 1, marked, дз 6).jpg` and then `marked 2, дз 6`. Two files with the same bytes are
-  two pages while both are there. A title is shortened if the name wouldn't fit.
+- An attempt's feedback names its assignment if another of the pupil's has had a page with the same
+  folder and name as one of its own, as in `дз 5-6 (attempt 1, marked, дз 6).jpg` and then
+  `marked 2, дз 6`. The extension and any `(attempt 1, …)` don't count, and a page has the name that it
+  was found under and the one that it has now. An old title is another assignment.
+- Two files with the same bytes are two pages while both are there. A title is shortened if the name
+  wouldn't fit.
+- What has already gone back keeps its name. Numbers start again once a name has a title.
+- A page that's put back names its assignment in the same way, unless the other has that very page.
 - A page that's gone from the pupil's folder is put back with the feedback, unless the teacher has
   ignored it or placed it elsewhere, or another pupil has the same bytes.
   If a file or a link has taken its folder's place, the feedback waits, and that's reported.

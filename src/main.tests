@@ -372,11 +372,12 @@ test "all feedback on an ignored attempt is held until its page is placed" with 
     _ = homework("return c")
     expect files_in("pupils") == ["Ann/дз 5.jpg: photo"]
 
-    expect not homework("place c 'дз {each(5, 6)}' 'pupils/Ann/дз 5.jpg'").contains("held")
+    (number, title) = each((5, ""), (6, ", дз 5"))
+    expect not homework("place c 'дз {number}' 'pupils/Ann/дз 5.jpg'").contains("held")
     for _ in 0..2 { _ = homework("return c") }
     expect files_in("pupils") == [
-      "Ann/дз 5 (attempt 1, comments).txt: Good",
-      "Ann/дз 5 (attempt 1, marked).jpg: photo, 8",
+      "Ann/дз 5 (attempt 1, comments{title}).txt: Good",
+      "Ann/дз 5 (attempt 1, marked{title}).jpg: photo, 8",
       "Ann/дз 5.jpg: photo",
     ]
   })
@@ -722,7 +723,7 @@ test "marks can follow their page to the assignment that it's placed in" with sc
     write_file("c/marking/Essay/Ann #1 - essay.jpg", "sums, 7")
     _ = homework("place c дроби pupils/Ann/essay.jpg")
     move("c/marking/Essay/Ann #1 - essay.jpg", "c/marking/Дроби/Ann #1 - essay.jpg")
-    expect homework("return c") == "returned pupils/Ann/essay (attempt 1, marked).jpg\n"
+    expect homework("return c") == "returned pupils/Ann/essay (attempt 1, marked, Дроби).jpg\n"
   })
 }
 
@@ -1037,12 +1038,14 @@ test "however a page came to count twice, its feedback can be told apart" with s
   })
 }
 
-test "feedback names no assignment for a second copy of a file, or a new title" with scenarios {
+test "feedback names its assignment after a new title, but not for a second copy of a file"
+    with scenarios {
   in_numbered_class(() => {
     mark_anns_photo()
-    (path, text) = each(("pupils/Ann/дз 6.jpg", "photo"), ("assignments.txt", "Дроби = дз 5"))
+    (path, text, title) =
+      each(("pupils/Ann/дз 6.jpg", "photo", ""), ("assignments.txt", "Дроби = дз 5", ", дз 5"))
     write_file("c/{path}", text)
-    expect homework("return c").contains("returned pupils/Ann/дз 5 (attempt 1, marked).jpg")
+    expect homework("return c").contains("returned pupils/Ann/дз 5 (attempt 1, marked{title}).jpg")
   })
 }
 
@@ -2148,6 +2151,41 @@ test "two assignments' feedback is kept apart when their pages have had one name
       "Тарас/droby (attempt 1, marked, Твір).jpg: his, 9",
     ]
     expect homework("return c") == ""
+  })
+}
+
+test "what has gone back keeps its name when its page's name is used again" with scenarios {
+  in_kyiv_class(() => {
+    title = each("Твір", "Твір (есе) про літо")
+    write_file("c/assignments.txt", "Дроби\n{title}")
+    write_file("c/pupils/Олена/image.jpg", "sums")
+    _ = homework("place c Дроби pupils/Олена/image.jpg")
+    write_file(her_comments, "12")
+    expect return_all().1 == ["Олена/image (attempt 1, comments).txt: 12"]
+
+    write_file("c/pupils/Олена/image.pdf", "essay")
+    _ = homework("place c '{title}' pupils/Олена/image.pdf")
+    remove_file("c/pupils/Олена/image.pdf")
+    write_file("c/marking/{title}/Олена #1 comments.txt", "12")
+    expect return_all().1 == [
+      "Олена/image (attempt 1, as handed in, {title}).pdf: essay",
+      "Олена/image (attempt 1, comments, {title}).txt: 12",
+    ]
+    expect homework("return c") == ""
+  })
+}
+
+test "one file that was placed in both assignments is put back with no title" with scenarios {
+  in_kyiv_class(() => {
+    write_file("c/pupils/Олена/дроби.jpg", "hers")
+    _ = homework("collect c")
+    _ = homework("place c Твір pupils/Олена/дроби.jpg {each("", "--also")}")
+    remove_file("c/pupils/Олена/дроби.jpg")
+    write_file("c/marking/Твір/Олена #1 comments.txt", "12")
+    expect return_all().1 == [
+      "Олена/дроби (attempt 1, as handed in).jpg: hers",
+      "Олена/дроби (attempt 1, comments, Твір).txt: 12",
+    ]
   })
 }
 

@@ -93,6 +93,13 @@ fn without_tag(stem: Str) -> Str {
   if stem.ends_with(")") and not stem[at..].contains(") ") { stem[..at] } else { stem }
 }
 
+// Returns the part of a path that its returned files keep: all but its extension and any tag.
+pub fn stem_of(path: Str) -> Str {
+  path[..folder_prefix(path).size + without_tag(without_extension(file_name(path))).size]
+}
+
+pub fn has_stem(path: Str, stem: Str) -> Bool { path.starts_with(stem) and stem_of(path) == stem }
+
 // Returns a path such as "дроби/1 (attempt 2, marked).pdf", which sorts next to the page at
 // `beside`. Any `title` comes after the note.
 pub fn returned_path(

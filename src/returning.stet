@@ -2,9 +2,10 @@
 import error
 import ./class
 import ./labels
-import ./ledger { Attempt, Digest, Feedback, Page }
+import ./ledger { Attempt, Digest, Feedback, Ledger, Page }
 import ./marks
 import ./names
+import ./namesakes
 import ./owners { Owners }
 import ./privacy { Cleared, Held }
 import ./report { Report }
@@ -111,17 +112,20 @@ fn ready_to_send(
 
 fn send(edit visit: Visit, parcel: Parcel, edit report: Report) {
   attempt = visit.book.attempts[parcel.at]
-  title: Text? = if attempt.pages.any(page => counts_twice(visit, attempt.pupil, page)) {
-    attempt.assignment
-  } else {
-    none
-  }
+  has_namesake = namesakes.has_namesake(visit.book, attempt, visit.found.pupil_files(attempt.pupil))
 
   var paths = Map<Digest, Text>(), first: Text? = none
   for page in attempt.pages {
     path = find_or_restore(visit, attempt, page, edit report)
-    paths[page.digest] = path else page.path
-    if first is none and not page.is_withdrawn { first = path }
+
+    // The title in a put-back name could have brackets of its own, which would hide the tag.
+    paths[page.digest] = if path is some(now) and not names.is_put_back(now, page.path) {
+      now
+    } else {
+      page.path
+    }
+
+    if first is none and path is not none and not page.is_withdrawn { first = paths[page.digest] }
 
     // The page's other assignment may be returned in this run too, and mustn't put it back again.
     edit folder = visit.found.pupils[attempt.pupil]
@@ -144,7 +148,10 @@ fn send(edit visit: Visit, parcel: Parcel, edit report: Report) {
     answers = labels.page_answered(attempt, file.path)?.digest
     beside = if answers is some(page) { paths[page] } else { first else paths[fallback.digest] }
     note = if answers is none { note_in_name(attempt, file) } else { "marked" }
-    path = give_under_free_name(so_far, beside, note, names.extension(file.path), title, path => {
+    ending = names.extension(file.path)
+    plain = names.returned_path(beside, attempt.number, note, ending)
+    is_titled = has_namesake or namesakes.is_used_elsewhere(visit.book, attempt, plain)
+    path = give_under_free_name(visit.book, attempt, beside, note, ending, is_titled, path => {
       visit.class.give_feedback(pass, path)
     })
 
@@ -160,22 +167,6 @@ fn send(edit visit: Visit, parcel: Parcel, edit report: Report) {
 
     visit.book.note_returned(parcel.at, feedback)
   }
-}
-
-// Whether the page's file counts for several assignments, whose feedback would all go beside it.
-// Work that was only collected again under a new title doesn't.
-fn counts_twice(visit: Visit, pupil: Str, page: Page) -> Bool {
-  files = visit.found.pupil_files(pupil)
-  var titles = List<Text>(), is_placed = false
-  for attempt in visit.book.attempts {
-    if attempt.pupil != pupil { continue }
-    other = attempt.counted(page.digest) else continue
-    if whereabouts.path_now(other, files) != whereabouts.path_now(page, files) { continue }
-    titles.push(attempt.assignment)
-    if other.is_placed() { is_placed = true }
-  }
-
-  titles.count(title => is_placed or visit.is_listed(title)) > 1
 }
 
 // Returns where the page is now in its pupil's folder, after putting it back if it's nowhere.
@@ -199,11 +190,12 @@ fn find_or_restore(visit: Visit, attempt: Attempt, page: Page, edit report: Repo
   if page.is_withdrawn or other is not none { return none }
 
   restored = give_under_free_name(
+    visit.book,
     attempt,
     page.path,
     names.put_back_note,
     names.extension(page.path),
-    none,
+    namesakes.is_ambiguous(visit.book, attempt, page, files),
     path => visit.class.give_original(attempt, page, path),
   )
 
@@ -223,18 +215,31 @@ const separators = ascii_set(" -_.,")
 // Tries "marked", "marked 2" and so on, until `give` returns true. A name that's been used is never
 // used again, so the highest number is always the latest.
 fn give_under_free_name<E>(
+  book: Ledger,
   attempt: Attempt,
   beside: Str,
   note: Str,
   ending: Str,
-  title: Text?,
+  is_titled: Bool,
   give: fn(Str) -> Bool fails E,
 ) -> Text {
+  // A name is never used if it's on record for any of the pupil's feedback.
+  claim if succeeds {
+    every other in book.attempts {
+      other.pupil != attempt.pupil or other.returned.all(sent => sent.path != result)
+    }
+  }
+
+  title: Text? = if is_titled { attempt.assignment } else { none }
   var version = 1
   loop {
     numbered = if version == 1 { "{note}" } else { "{note} {version}" }
     path = names.returned_path(beside, attempt.number, numbered, ending, title)
-    if not attempt.returned.any(sent => sent.path == path) and give(path) { return path }
+    is_used = book.attempts.any(other => {
+      other.pupil == attempt.pupil and other.returned.any(sent => sent.path == path)
+    })
+
+    if not is_used and give(path) { return path }
     version += 1
   }
 }
