@@ -1816,6 +1816,30 @@ test "a note that can't be removed gets no second beside it, until a run can" wi
   })
 }
 
+test "an old note with a second hard link is only reported as removed" with scenarios {
+  in_kyiv_class(() => {
+    _ = homework(set_it)
+    main_host().run_function(() => {
+      file_details.make_hard_link(
+        "c/pupils/Олена/Дроби/due 2099-01-15 18.00 UTC+0200.txt",
+        "link",
+      ) catch e {
+        panic("{e}")
+      }
+    })
+
+    expect homework(put_off) == """
+      removed pupils/Олена/{first_note}
+      removed pupils/Тарас/{first_note}
+      gave pupils/Олена/{second_note}
+      gave pupils/Тарас/{second_note}
+
+      """
+    expect paths_of("Олена") == [second_note] and paths_of("Тарас") == [second_note]
+    expect read_file("link") == first_line
+  })
+}
+
 test "a link doesn't lead the removal to another pupil's note" with scenarios {
   in_kyiv_class(() => {
     _ = homework(set_it)
