@@ -86,6 +86,14 @@ pub fn make_link(target: Path, at: Path) {
   })
 }
 
+pub fn make_hard_link(file: Str, at: Str) {
+  top: Path = "."
+  (some(path), some(link)) = (top.inside(file), top.inside(at)) else panic("a bad path")
+  main_host().run_function(() => {
+    file_details.make_hard_link(path, link) catch e { panic("can't link: {e}") }
+  })
+}
+
 // Writes a file that arrives now, but has a time in UTC from elsewhere, as "2027-01-05 18:00:00".
 pub fn write_dated(file: Str, text: Str, date: Str) {
   write_file(file, text)

@@ -1,5 +1,4 @@
 // These tests run the real main on a simulated machine. test/ has those that need a real one.
-import file_details
 import io
 import sim
 import server/scenarios {
@@ -7,8 +6,8 @@ import server/scenarios {
   write_file,
 }
 import ./classroom {
-  files_in, homework, is_folder, make_link, move, open_class, row_of, rows_in, set_mode,
-  standing_of, time_of, write_dated,
+  files_in, homework, is_folder, make_hard_link, make_link, move, open_class, row_of, rows_in,
+  set_mode, standing_of, time_of, write_dated,
 }
 import ./duplicates { Deed, Upload }
 import ./grades { Sitting }
@@ -1410,10 +1409,7 @@ test "a worksheet can't be a pupil's comments, whether or not they've been sent"
 test "a worksheet can't be a hard link to a pupil's file" with scenarios {
   in_maths_class(() => {
     write_file("c/pupils/Олена/IMG.jpg", "hers")
-    main_host().run_function(() => {
-      file_details.make_hard_link("c/pupils/Олена/IMG.jpg", "link") catch e { panic("{e}") }
-    })
-
+    make_hard_link("c/pupils/Олена/IMG.jpg", "link")
     expect_nothing_set("Дроби link", 1)
   })
 }
@@ -1819,15 +1815,7 @@ test "a note that can't be removed gets no second beside it, until a run can" wi
 test "an old note with a second hard link is only reported as removed" with scenarios {
   in_kyiv_class(() => {
     _ = homework(set_it)
-    main_host().run_function(() => {
-      file_details.make_hard_link(
-        "c/pupils/Олена/Дроби/due 2099-01-15 18.00 UTC+0200.txt",
-        "link",
-      ) catch e {
-        panic("{e}")
-      }
-    })
-
+    make_hard_link("c/pupils/Олена/{first_note}", "link")
     expect homework(put_off) == """
       removed pupils/Олена/{first_note}
       removed pupils/Тарас/{first_note}
@@ -1837,6 +1825,30 @@ test "an old note with a second hard link is only reported as removed" with scen
       """
     expect paths_of("Олена") == [second_note] and paths_of("Тарас") == [second_note]
     expect read_file("link") == first_line
+  })
+}
+
+test "assign calls a linked file left alone just if it's still there" with scenarios {
+  in_kyiv_class(() => {
+    _ = homework(set_it)
+    remove_file("c/pupils/Олена/{first_note}")
+    paths: List<Text> = [
+      first_note,
+      "Дроби/due 2099-01-15 18.00 UTC+0200 (being removed).txt",
+      "Дроби/copy.txt",
+    ]
+    var linked = List<Text>()
+    for at, path in paths {
+      text = each(none, some(first_line), some("her answers")) else continue
+      write_file("c/pupils/Олена/{path}", text)
+      make_hard_link("c/pupils/Олена/{path}", "link {at}")
+      linked.push(path)
+    }
+
+    output = run_command("{set_again} {each("", "--due 2099-01-16", "--due none")}").stdout
+    for path in linked {
+      expect output.contains("left alone: pupils/Олена/{path} ") == paths_of("Олена").has(path)
+    }
   })
 }
 
