@@ -64,7 +64,8 @@
 - A note that a pupil has written in is their work, and is never removed.
 - A pupil gets no note until the assignment is set for them. It's set even if the note then fails.
 - Only a pupil's latest note is removed, and only from the path where it was given. So an older one
-  that they put back stays, as does one in a pupil's folder that has been renamed.
+  that they put back stays, as does one in a pupil's folder that has been renamed. A second hard link
+  to a note doesn't stop its removal, and stays as it is.
 - A file that already has the note's name and bytes counts as the note. If anything else has the name,
   the note is numbered, as in `due 2027-01-15 18.00 UTC+0200 (2).txt`.
 - The new note isn't given until the old one has gone. One that's open for writing can't be removed.

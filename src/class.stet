@@ -240,20 +240,21 @@ pub fn Class.give_note(self, note: DueNote, path: Str) {
   @top.save_new("pupils/{note.pupil}/{path}", note.text)
 }
 
-// Returns false if the pupil has moved, deleted or changed it.
-pub fn Class.remove_note(self, pupil: Str, note: Posted) -> Bool {
+// Returns the paths that it was removed from, which are none if the pupil has moved, deleted or
+// changed it.
+pub fn Class.remove_note(self, pupil: Str, note: Posted) -> List<Text> {
   claim before io.Folder.remove(_, gone) { last has_bytes(_, gone, note.digest) returned true }
 
   path = "pupils/{pupil}/{note.path}"
   aside = names.being_removed(path)
-  was_cut_short = remove_untouched(@top, aside, note.digest)
-  if not has_bytes(@top, path, note.digest) { return was_cut_short }
+  left_over: List<Text> = if remove_untouched(@top, aside, note.digest) { [aside] } else { [] }
+  if not has_bytes(@top, path, note.digest) { return left_over }
   if @top.is_open_for_writing(path) == true { fail @top.error(path, :busy) }
 
   // Checking and removing are two steps, and the pupil's own version could arrive between them. So
   // both are done under a name that nobody writes to.
   @top.rename_new(path, aside, durable: false)
-  if remove_untouched(@top, aside, note.digest) { return true }
+  if remove_untouched(@top, aside, note.digest) { return left_over + [path] }
   @top.rename_new(aside, path)
   fail @top.error(path, :busy)
 }

@@ -6,6 +6,7 @@ import ./due_times
 import ./ledger { Digest, Ledger, Posted, Task }
 import ./names
 import ./report { Report }
+import ./survey
 import ./visit { Visit }
 
 // Only `note_for` makes one, and a note can't be given without it.
@@ -95,10 +96,11 @@ fn prepare(
       return none
     }
 
-    if visit.class.remove_note(pupil, had) {
-      report.add(:done, "removed pupils/{pupil}/{had.path}")
-    }
+    removed = visit.class.remove_note(pupil, had)
+    if not removed.is_empty() { report.add(:done, "removed pupils/{pupil}/{had.path}") }
 
+    // The survey passes over a file with a second hard link, and has said so.
+    for path in removed { report.take_back(:left_alone, survey.not_ordinary(path)) }
     task.note = none
   }
 

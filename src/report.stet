@@ -33,6 +33,10 @@ pub fn Report.keep_only(edit self, kind: Kind) { @notes.retain(note => note.kind
 
 pub fn Report.remove(edit self, kind: Kind) { @notes.retain(note => note.kind != kind) }
 
+pub fn Report.take_back(edit self, kind: Kind, text: Str) {
+  @notes.retain(note => note.kind != kind or note.text != text)
+}
+
 // Pupils choose their files' names, which mustn't be able to control the teacher's terminal.
 pub fn Note.line(self) -> Text { "{@kind.prefix}{printf.replace_control_chars(@text)}" }
 

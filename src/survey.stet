@@ -138,7 +138,7 @@ fn Surveyor.scan(edit self, top: io.Folder, root: Str, edit report: Report) -> L
 
     var file = found else {
       if entry.stat.kind is :file { @incomplete.add(root) }
-      report.add(:left_alone, "{root}/{entry.name} is a link, or isn't an ordinary file")
+      report.add(:left_alone, not_ordinary("{root}/{entry.name}"))
       continue
     }
 
@@ -154,6 +154,8 @@ fn Surveyor.scan(edit self, top: io.Folder, root: Str, edit report: Report) -> L
 
   files
 }
+
+pub fn not_ordinary(path: Str) -> Text { "{path} is a link, or isn't an ordinary file" }
 
 // Returns the subfolders of a pupil's folder that have somebody else's tag among the `hidden`
 // files.
