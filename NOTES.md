@@ -91,7 +91,7 @@
 - The 6 of `дз 5 (6)` or `дз 5.6` is a page. So is a lower number after a dash or a space, as in
   `дз 6-2`, and one after a word that isn't known to join numbers, as in `дз 5 стор 6`.
 - A second dotted number or date is never a page. If it's another assignment's number it makes a list,
-  in either order and whatever is between them: `вправа 2.4 2.3`, `тест 15.01.2027, 22.01.2027`. The one
+  in either order and whatever is between them: `вправа 2.4 2.3`, `тест 15.01.2027, 22.01.2027`. But the
   date in `вправа 2.3 03.01.2027` isn't the number 3.1.
 - A letter after a number doesn't end a list or a range: `дз 5б, 6`, `дз 5б 6`, `дз 5 (б), 6`. One that
   stands alone between two numbers may mean "page", so `дз 5 с 6` is дз 5.

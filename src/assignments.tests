@@ -271,6 +271,10 @@ test "pages and other dates after a dotted number make no list" {
   expect matched_in("ex 2.3\nex 2.4\nex 3.1\nTest 7.7", "ex 2.3 {ending}") == :sure("ex 2.3")
 }
 
+test "two dates after an exercise make no list either" {
+  expect matched_in("ex 2.3\nex 3.1", "ex 2.3 03.01.2027, 22.01.2027") == :sure("ex 2.3")
+}
+
 test "a mistake in the list names its line" {
   expect parse(each("a\n1/2", "a\n..")) fails BadLine { number: 2, mistake: :bad_title }
   expect parse(each("= a", "a = b, ?")) fails BadLine { number: 1, mistake: :empty_name }

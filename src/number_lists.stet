@@ -182,12 +182,12 @@ fn belongs_to_number(all: [Word], at: Int) -> Bool {
 pub fn has_dotted(all: [Word], wanted: [Word]) -> Bool {
   if wanted.size < 2 { return false }
   items = dotted_items(all)
-  is_list_of_dates = items.count(item => is_date(item)) > 1
+  is_list_of_dates = items.size > 1 and items.all(item => is_date(item))
   items.any(item => {
     if not is_date(item) { return is_same(item.first_items(wanted.size), wanted) }
     if is_list_of_dates and is_same(item.last_items(wanted.size), wanted) { return true }
 
-    // One date beside an exercise just says when it was done, so 03.01.2027 isn't 3.1.
+    // A date beside an exercise just says when it was done, so 03.01.2027 isn't 3.1.
     is_same(item.first_items(wanted.size), wanted)
       and (is_list_of_dates or item[1].width <= wanted[1].width)
   })
