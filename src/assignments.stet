@@ -161,6 +161,9 @@ fn may_have_phrase_at(part: [Word], at: Int, phrase: [Word]) -> Bool {
 // The same, if the phrase's numbers may be a later dotted number or date. So "тест 22.01
 // 15.01.2027" may have "тест 15.01". The part still has its dates.
 fn may_have_dotted(part: [Word], phrase: [Word]) -> Bool {
+  // It takes a first number and a dotted one, which most names don't have.
+  if part.count(each => each.is_number) < 3 { return false }
+
   word = phrase.find_where(each => not each.is_number)
     else return side_may_mean(part, number_lists.leading_run(part), phrase)
 
