@@ -1,9 +1,11 @@
 # Notes
 
 ## Open questions
-- **Is a file with the very text of a returned comment work, under a name of the pupil's own?** Unchanged
-  comments aren't work anywhere, but a pupil's own answer may be just `12` too, and rule 6 says that it
-  isn't missing. So if it's for another assignment, it's listed to be placed.
+- **Is a file with the very text of a returned comment work, under a name of the pupil's own?**
+  Unchanged comments aren't work anywhere, but a pupil's own answer may be just `12` too, and rule 6
+  says that it isn't missing. So if it's for another assignment, it's listed to be placed.
+- **Should a changed file need releasing again, in an attempt with an ignored page?** It doesn't: a
+  release is for the file of that name, as it is for a page that has moved.
 
 ## Rules that must always hold
 1. One pupil's work or feedback never reaches another's folder.
@@ -64,8 +66,8 @@
 - A note that a pupil has written in is their work, and is never removed.
 - A pupil gets no note until the assignment is set for them. It's set even if the note then fails.
 - Only a pupil's latest note is removed, and only from the path where it was given. So an older one
-  that they put back stays, as does one in a pupil's folder that has been renamed. A second hard link
-  to a note doesn't stop its removal, and stays as it is.
+  that they put back stays, as does one in a pupil's folder that has been renamed. A second hard link to
+  a note doesn't stop its removal, and stays as it is.
 - A file that already has the note's name and bytes counts as the note. If anything else has the name,
   the note is numbered, as in `due 2027-01-15 18.00 UTC+0200 (2).txt`.
 - The new note isn't given until the old one has gone. One that's open for writing can't be removed.
@@ -179,9 +181,9 @@
 - The same hold applies to a page that's gone from its pupil's folder, if another pupil has handed in
   its bytes, even if theirs is ignored or isn't collected yet. `release` ends it for the file of that
   name, with no change needed, and later changes go too. `place` doesn't end it.
-- In an attempt with a page that's ignored or has moved like that, only the comments file and the
-  other pages' copies go back, under the very names that they were collected with. Any other unsent
-  file under its label is held until it's released, with no change needed.
+- In an attempt with a page that's ignored or has moved like that, only the comments file and the other
+  pages' copies go back, under the very names that they were collected with. Any other unsent file under
+  its label is held until it's released, with no change needed.
 - That release is for the file of that name, and later changes go too. It ends if a run finds the file
   gone, or if a page is then ignored, or another moves.
 - Each report of a held file says why, and what to do. Deleting the file ends it.

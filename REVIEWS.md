@@ -1,5 +1,8 @@
 # Reviews
 
+Bugs 1, 2, 4, 5 and 10 have since been fixed, and an ignored page that's saved under a new name is now
+held. The rest are open.
+
 ## 2027-01-08, at d63da88
 
 I read the code, and ran the built program on a real disk. These went as they should:
