@@ -1,34 +1,22 @@
 # Notes
 
-## Open questions
-- **Is a file with the very text of a returned comment work, under a name of the pupil's own?**
-  Unchanged comments aren't work anywhere, but a pupil's own answer may be just `12` too, and rule 6
-  says that it isn't missing. So if it's for another assignment, it's listed to be placed.
-- **Should a changed file need releasing again, in an attempt with an ignored page?** It doesn't: a
-  release is for the file of that name, as it is for a page that has moved.
-
 ## Rules that must always hold
-1. One pupil's work or feedback never reaches another's folder.
-2. Nothing that I or a pupil wrote is overwritten or removed. Above all, a new attempt never
-   overwrites a copy that I've started marking.
-3. A file that could belong to two assignments is listed for me to place, and never guessed.
+1. One pupil's work or feedback never reaches another's folder, even as a worksheet.
+2. No command overwrites or removes anything that the teacher or a pupil wrote. Above all, a new
+   attempt never overwrites a copy that the teacher has started marking.
+3. A file that could belong to two assignments is listed for the teacher to place, and never guessed.
 4. A marked file goes back beside the exact attempt that it answers, even if the pupil has since
-   changed, moved or removed that.
+   changed, moved or removed that. Feedback for two assignments never shares a file, or a run of numbers.
 5. No work and no feedback is lost or delivered twice, even if the power fails halfway.
-6. The list tells the truth: it never calls work missing that was handed in under the assignment's
-   name, or returned while some of my marks are still waiting.
-7. A page that I've ignored never goes back to that pupil, marked or unmarked, unless I place it
-   again.
-8. Placing a file with `--also` never makes any work missing.
-9. An untouched worksheet never counts as handed in.
-10. Setting homework overwrites nothing, and never gives one pupil another's work.
-11. Work that was in time, and still counts, is never called late or overdue, whatever is handed in
-    afterwards.
-12. A note of a due time never makes work count as handed in.
-13. A note that a pupil is given has their own due time, the one that the list goes by.
-14. Where an attempt has an ignored page, no file goes back on a guess about which page it shows.
-15. A pupil's work in a hand-in folder is never called missing, even under a returned file's name.
-16. Feedback for two assignments never shares a file, or a run of numbers.
+6. The list tells the truth. It never calls work missing that was handed in under the assignment's
+   name, or in its hand-in folder, even under a returned file's name. Placing a file with `--also` never
+   makes any work missing. Work is never called returned while some of its marks are still waiting.
+7. An ignored page never goes back to that pupil, marked or unmarked, unless the teacher places it
+   again. Nor does any file of its attempt go back on a guess about which page it shows.
+8. An untouched worksheet or note of a due time never counts as handed in.
+9. Work that was in time, and still counts, is never called late or overdue, whatever is handed in
+   afterwards.
+10. A note that a pupil is given has their own due time, the one that the list goes by.
 
 ## Other rules
 
@@ -161,6 +149,8 @@
 - A returned file that the pupil changes is new work. In another assignment's hand-in folder, it's work
   for that one too, and so is a page that was put back, unless that's just where it was put.
 - Unchanged marks and comments are never collected unless they're placed, wherever they're moved.
+- A pupil's own answer may be just `12`, as a comment may. So a file with a returned comment's very text,
+  under a name of the pupil's own, is listed to be placed if it's for another assignment.
 - A file with the bytes of another attempt's page or marked copy, in any version that a run has seen,
   is held until it's moved back. So is a file that was moved here from another attempt. If two
   attempts' copies are the same, both are held, unless they answer the same page.
