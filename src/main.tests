@@ -67,6 +67,20 @@ test "work is copied once, into its assignment's folder" with scenarios {
   })
 }
 
+test "assignments.txt may have a byte order mark, CR LF and comments" with scenarios {
+  in_kyiv_class(() => {
+    write_file("c/assignments.txt", "\u{feff}Дроби = дз 5\r\n\r\n# Вірш\r\nТвір\r\n")
+    write_file("c/pupils/Олена/дз 5.jpg", "hers")
+    write_file("c/pupils/Тарас/твір.jpg", "his")
+    _ = homework("collect c")
+    expect files_in("marking")
+      == ["Дроби/Олена #1 - дз 5.jpg: hers", "Твір/Тарас #1 - твір.jpg: his"]
+
+    outcome = run_command("list c Вірш")
+    expect outcome.exit_code == 1 and outcome.stderr.contains(`assignments.txt doesn't have "Вірш"`)
+  })
+}
+
 test "a date with a short year or none isn't an assignment's number" with scenarios {
   in_class(() => {
     write_file("c/assignments.txt", "дз 1\nдз 5\nдз 6")
@@ -137,6 +151,22 @@ test "a second dotted number or date makes a list, and a letter doesn't end one"
   })
 }
 
+test "a list needs its dots and its word, and a letter between spaces ends it" with scenarios {
+  in_kyiv_class(() => {
+    write_file("c/assignments.txt", "Вправа 2.3\nВправа 2.4\nдз 5\nдз 6")
+    _ = homework("assign c 'дз 5'")
+    for name in ["вправа 2_3 2_4", "дз 5 б 6"] { write_file("c/pupils/Олена/{name}.jpg", name) }
+    for name in ["5 і 6", "дз 5 і 6"] { write_file("c/pupils/Тарас/дз 5/{name}.jpg", name) }
+    expect homework("collect c") == """
+      collected marking/Вправа 2.3/Олена #1 - вправа 2_3 2_4.jpg
+      collected marking/дз 5/Олена #1 - дз 5 б 6.jpg
+      collected marking/дз 5/Тарас #1 - 5 і 6.jpg
+      to place: pupils/Тарас/дз 5/дз 5 і 6.jpg (could be дз 5 or дз 6)
+
+      """
+  })
+}
+
 test "a list of dotted numbers that's already collected still counts, and is listed"
     with scenarios {
   in_class(() => {
@@ -158,6 +188,27 @@ test "a new attempt goes beside the copy that's being marked" with scenarios {
     _ = homework("collect c")
     expect files_in("marking/Essay")
       == ["Ann #1 - essay.txt: first, marked", "Ann #2 - essay.txt: again"]
+  })
+}
+
+test "going back to an earlier version isn't a new attempt" with scenarios {
+  in_kyiv_class(() => {
+    work = "c/pupils/Олена/дроби.txt"
+    for version in ["first", "second"] {
+      write_file(work, version)
+      _ = homework("collect c")
+    }
+
+    write_file(work, "first")
+    expect homework("collect c") == ""
+    expect row_of("Олена", "Дроби") == "unmarked #1 unmarked, #2 unmarked"
+
+    write_file("c/marking/Дроби/Олена #2 - дроби.txt", "second, 7")
+    expect return_all().1 == [
+      "Олена/дроби (attempt 2, as handed in).txt: second",
+      "Олена/дроби (attempt 2, marked).txt: second, 7",
+    ]
+    expect read_file(work) == "first"
   })
 }
 
@@ -575,6 +626,31 @@ test "nothing of an attempt goes back while the teacher has a file open" with sc
   })
 }
 
+test "any editor's lock keeps back just its own attempt, until it's gone" with scenarios {
+  in_kyiv_class(() => {
+    for pupil in ["Олена", "Тарас"] { write_file("c/pupils/{pupil}/дроби.txt", pupil) }
+    _ = homework("collect c")
+    write_file(her_comments, "Good")
+    write_file(his_comments, "See me")
+
+    name = "Олена #1 - дроби.txt"
+    lock = each(".{name}.swp", ".{name}.kate-swp", ".#{name}")
+    if lock.starts_with(".#") {
+      make_link("nowhere", "c/marking/Дроби/{lock}")
+    } else {
+      write_file("c/marking/Дроби/{lock}", "teacher")
+    }
+
+    expect homework("return c") == """
+      returned pupils/Тарас/дроби (attempt 1, comments).txt
+      waiting: marking/Дроби/{name} is still being edited
+
+      """
+    move("c/marking/Дроби/{lock}", "bin/lock")
+    expect homework("return c") == "returned pupils/Олена/дроби (attempt 1, comments).txt\n"
+  })
+}
+
 test "a page that's saved under the wrong pupil's label isn't sent" with scenarios {
   in_class(() => {
     write_file("c/pupils/Bob/fractions.jpg", "his")
@@ -783,6 +859,22 @@ test "a replaced folder gets its feedback once the teacher confirms it" with sce
     expect run_command("confirm c Eve").exit_code == 1
     _ = homework("confirm c c/pupils/Ann/")
     expect homework("return c").count("returned") == 2
+  })
+}
+
+test "feedback waits while its pupil's folder is out of the class" with scenarios {
+  in_kyiv_class(() => {
+    write_file("c/pupils/Олена/дроби.jpg", "hers")
+    _ = homework("collect c")
+    write_file("c/marking/Дроби/Олена #1 - дроби.jpg", "hers, 7")
+    move("c/pupils/Олена", "away/Олена")
+    expect homework("return c")
+      == "left alone: marking/Дроби/Олена #1 has no pupil's folder to go to\n"
+    expect not is_folder("c/pupils/Олена")
+    expect standing_of("Олена", "Дроби") == "being marked" and row_of("Олена", "Твір") == "none"
+
+    move("away/Олена", "c/pupils/Олена")
+    expect homework("return c") == "returned pupils/Олена/дроби (attempt 1, marked).jpg\n"
   })
 }
 
@@ -2024,6 +2116,51 @@ test "a release is for that file, and for the pages that were in doubt then" wit
     _ = homework("list c")
     write_file(notes, "another")
     expect return_all().1.is_empty()
+  })
+}
+
+const third_copy = "c/marking/Дроби/Олена #1 - дроби 3.jpg"
+const her_notes = "c/marking/Дроби/Олена #1 notes.jpg"
+
+// Олена's second page is ignored, and her third has moved to Тарас. Of the teacher's four files,
+// the third page's copy and the notes are released.
+fn release_two_of_four() {
+  for page in [1, 2, 3] {
+    write_file("c/pupils/Олена/дроби {page}.jpg", "{page}")
+    wait(1m)
+  }
+
+  _ = homework("collect c")
+  _ = homework("ignore c 'pupils/Олена/дроби 2.jpg'")
+  move("c/pupils/Олена/дроби 3.jpg", "c/pupils/Тарас/дроби 3.jpg")
+  for name in ["- дроби 2.jpg", "- дроби 3.jpg", "notes.jpg", "voice.ogg"] {
+    write_file("c/marking/Дроби/Олена #1 {name}", "marks in {name}")
+  }
+
+  _ = homework("release c '{third_copy}' '{her_notes}'")
+}
+
+// What `release_two_of_four` left, in a build that saved an attempt's `released` and `waivers`.
+const ledger_with_waivers: [u8] = embed "ledger_with_waivers.json"
+
+test "a moved page's release outlasts its file, and another file's doesn't" with scenarios {
+  in_kyiv_class(() => {
+    release_two_of_four()
+    if each(false, true) { write_file("c/.homework/ledger.json", ledger_with_waivers) }
+    (output, gained) = return_all()
+    expect gained == [
+      "Олена/дроби 1 (attempt 1, notes).jpg: marks in notes.jpg",
+      "Олена/дроби 3 (attempt 1, marked).jpg: marks in - дроби 3.jpg",
+    ]
+    expect output.contains("#1 - дроби 2.jpg is held") and output.contains("#1 voice.ogg is held")
+
+    for path in [third_copy, her_notes] { remove_file(path) }
+    _ = homework("list c")
+    write_file(third_copy, "new marks")
+    write_file(her_notes, "new notes")
+    (next_output, next_gained) = return_all()
+    expect next_gained == ["Олена/дроби 3 (attempt 1, marked 2).jpg: new marks"]
+    expect next_output.contains("#1 notes.jpg is held")
   })
 }
 
