@@ -1,7 +1,6 @@
 // What the program remembers between runs: what it has set, and each attempt that it has collected
 // and returned.
 import json { Json }
-import ./names
 
 // The SHA-256 of a file, in hex. Files are told apart by this, since names and times change.
 pub type Digest = Text
@@ -305,10 +304,12 @@ pub fn Ledger.withhold(edit self, at: Int, path: Str, page: Digest) {
   @attempts[at].withheld[path] = page
 }
 
-// Forgets the withheld and waived files that aren't among `paths`.
-pub fn Ledger.keep_withheld(edit self, at: Int, paths: [Text]) {
-  @attempts[at].withheld.retain((path, _) => paths.has(path))
-  @attempts[at].waivers.retain(waiver => paths.any(path => names.file_name(path) == waiver.name))
+pub fn Ledger.keep_withheld(edit self, at: Int, is_kept: fn(Str) -> Bool) {
+  @attempts[at].withheld.retain((path, _) => is_kept(path))
+}
+
+pub fn Ledger.keep_waivers(edit self, at: Int, is_kept: fn(Waiver) -> Bool) {
+  @attempts[at].waivers.retain(is_kept)
 }
 
 pub fn Ledger.add_waiver(edit self, at: Int, take waiver: Waiver) {
@@ -323,12 +324,12 @@ pub fn Ledger.suspect_at(self, assignment: Str, path: Str) -> read Suspect? {
   @suspects.first_where(each => each.is_at(assignment, path))
 }
 
-pub fn Ledger.suspect(edit self, take suspect: Suspect) {
-  @release(suspect.assignment, suspect.path)
+pub fn Ledger.add_suspect(edit self, take suspect: Suspect) {
+  @forget_suspect(suspect.assignment, suspect.path)
   @suspects.push(suspect)
 }
 
-pub fn Ledger.release(edit self, assignment: Str, path: Str) {
+pub fn Ledger.forget_suspect(edit self, assignment: Str, path: Str) {
   @suspects.retain(each => not each.is_at(assignment, path))
 }
 

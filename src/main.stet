@@ -13,6 +13,7 @@ import ./folders
 import ./listing
 import ./names
 import ./placing
+import ./releasing
 import ./report { Report }
 import ./returning
 import ./setting
@@ -168,7 +169,7 @@ fn run(command: Command, edit report: Report) {
     }
     :release(folder, files) => {
       var visit = Visit.begin(folder.path(), edit report)
-      returning.release(edit visit, below_class(folder, files), edit report)
+      releasing.release(edit visit, below_class(folder, files), edit report)
     }
     :watch(folder, delays) => {
       _ = sockets.until_signal(

@@ -1,12 +1,12 @@
 // Catches the teacher's slips that would send one pupil's file to another, or beside the wrong
 // attempt, such as a page that was pasted or saved under the wrong label.
+import ./holds { Hold }
 import ./labels
 import ./ledger { Attempt, Digest, Ledger }
 import ./names
 import ./owners { Owners }
 import ./survey { Seen, Survey }
-import ./suspects
-import ./withholding { Withheld }
+import ./withholding
 
 // A file in this assignment's marking folder that may go to this pupil. Only `clear` makes one, and
 // feedback can't be sent without it.
@@ -16,58 +16,7 @@ pub type Cleared {
   pub readonly file: Seen,
 }
 
-pub type Doubt =
-  | may_be_for(pupil: Text)          // who may be the same pupil, at another attempt
-  | may_be_comment_for(pupil: Text)  // the same, but it's only a comment, which many may get
-  | named_for(assignment: Text)
-  | was_held(pupil: Text)  // it may have been theirs, and has been changed since
-  | withheld(Withheld)
-
-pub type Verdict = cleared(Cleared) | doubted(Doubt)
-
-// A file that wasn't cleared for the attempt at this position in the ledger.
-pub data Held { at: Int, file: Seen, doubt: Doubt }
-
-pub fn Held.path(self, book: Ledger) -> Text {
-  "marking/{book.attempts[@at].assignment}/{@file.path}"
-}
-
-pub fn Held.description(self, book: Ledger, found: Survey) -> Text {
-  attempt = book.attempts[@at]
-  reason = match @doubt {
-    :may_be_for(other) => "{misplaced(attempt, other)}, or change it and use `homework release`"
-    :may_be_comment_for(other) => {
-      "{misplaced(attempt, other)}, or use `homework release` on it as it is"
-    }
-    :was_held(pupil) => {
-      whose = if pupil == attempt.pupil { "for another attempt" } else { "{pupil}'s" }
-      "has changed, but still may be {whose}. If it's in the right place, use `homework release`"
-    }
-    :named_for(title) => "is named after a page of {title}, so move it there or rename it"
-    :withheld(why) => why.description(book, found, attempt.pupil)
-  }
-
-  "{@path(book)} {reason}"
-}
-
-fn misplaced(attempt: Attempt, other: Str) -> Text {
-  if other == attempt.pupil {
-    "may be for another of {other}'s attempts, so it isn't sent from here. Move it back"
-  } else {
-    "may be {other}'s, so it isn't sent to {attempt.pupil}. Move it back"
-  }
-}
-
-// A doubt about the bytes has to outlast what caused it. One about the name ends with the name.
-pub fn Held.record(self, edit book: Ledger) {
-  if @doubt is :withheld(why) and why.tie is :shows {
-    book.withhold(@at, @file.path, why.page.digest)
-  }
-
-  if @doubt is not (:may_be_for(other) | :may_be_comment_for(other)) { return }
-  book.hold(@at, @file.digest, other)
-  suspects.add(edit book, book.attempts[@at], @file, other)
-}
+pub type Verdict = cleared(Cleared) | held(Hold)
 
 pub fn clear(book: Ledger, found: Survey, known: Owners, attempt: Attempt, file: Seen) -> Verdict {
   proved require known.covers(book)
@@ -121,7 +70,7 @@ pub fn clear(book: Ledger, found: Survey, known: Owners, attempt: Attempt, file:
 
   // A page or a marked copy that's on record never passes for a comment, which is easier to
   // release.
-  claim if result is :doubted(:may_be_comment_for(_)) {
+  claim if result is :held(:moved_comment(_)) {
     every other in book.attempts {
       every page: Digest { not owners.is_on_record(other, page, file.digest) }
     }
@@ -129,7 +78,7 @@ pub fn clear(book: Ledger, found: Survey, known: Owners, attempt: Attempt, file:
 
   if other_owner(book, known, attempt, file) is some(other) {
     is_comment = is_just_a_comment(book, found, known, attempt, file)
-    return :doubted(if is_comment { :may_be_comment_for(other) } else { :may_be_for(other) })
+    return :held(if is_comment { :moved_comment(other) } else { :misplaced(other) })
   }
 
   // Without this step, the first claim takes a long search.
@@ -137,15 +86,12 @@ pub fn clear(book: Ledger, found: Survey, known: Owners, attempt: Attempt, file:
     other.pupil == attempt.pupil or not owners.is_on_record(other, file.digest, file.digest)
   }
 
-  if named_assignment(book, attempt, file) is some(title) { return :doubted(:named_for(title)) }
+  if named_assignment(book, attempt, file) is some(title) { return :held(:named_for(title)) }
   if book.suspect_at(attempt.assignment, file.path) is some(suspect) {
-    return :doubted(:was_held(suspect.pupil))
+    return :held(:was_misplaced(suspect.pupil))
   }
 
-  if withholding.judge(book, found, known, attempt, file) is some(why) {
-    return :doubted(:withheld(why))
-  }
-
+  if withholding.judge(book, found, known, attempt, file) is some(hold) { return :held(hold) }
   :cleared(Cleared { pupil: attempt.pupil, assignment: attempt.assignment, file })
 }
 
@@ -175,7 +121,7 @@ fn is_just_a_comment(
     and labels.page_answered(attempt, file.path) is none
     and second_label(book, attempt, file) is none
     and named_assignment(book, attempt, file) is none
-    and withholding.judge(book, found, known, attempt, file)?.tie is none | some(:may_show)
+    and withholding.judge(book, found, known, attempt, file) is none | some(:may_show(_))
 }
 
 // Returns another pupil whose label the file has too.

@@ -1,18 +1,17 @@
 // Carries the teacher's files back to the pupils.
-import error
 import ./class
+import ./holds { Held }
 import ./labels
 import ./ledger { Attempt, Digest, Feedback, Ledger, Page }
 import ./marks
 import ./names
 import ./namesakes
 import ./owners { Owners }
-import ./privacy { Cleared, Held }
+import ./privacy { Cleared }
 import ./report { Report }
 import ./survey { Seen }
 import ./visit { Visit }
 import ./whereabouts
-import ./withholding
 
 // The files to send for the attempt at this position in the ledger.
 data Parcel { at: Int, files: List<Cleared> }
@@ -29,8 +28,8 @@ pub fn return_marked(edit visit: Visit, only: Text?, settle: Duration, edit repo
     for file in ready_to_send(visit, attempt, settle, edit report) {
       match privacy.clear(visit.book, visit.found, known, attempt, file) {
         :cleared(pass) => files.push(pass)
-        :doubted(doubt) => {
-          if visit.hold(Held { at, file, doubt }, edit report) { has_new_holds = true }
+        :held(hold) => {
+          if visit.hold(Held { at, file, hold }, edit report) { has_new_holds = true }
         }
       }
     }
@@ -52,36 +51,6 @@ pub fn return_marked(edit visit: Visit, only: Text?, settle: Duration, edit repo
   }
 
   visit.save()
-}
-
-// Takes the teacher's word that some held files are for the pupils whose labels they have. Each of
-// `paths` begins with marking/.
-pub fn release(edit visit: Visit, paths: [Text], edit report: Report) {
-  for path in paths {
-    held = visit.held.first_where(each => each.path(visit.book) == path)
-      else fail error.other("there's no held file at {path}")
-    name = names.file_name(held.file.path)
-    match held.doubt {
-      :was_held(_) => {
-        attempt = visit.book.attempts[held.at]
-        answers = labels.page_answered(attempt, held.file.path)?.digest
-        visit.book.release(attempt.assignment, held.file.path)
-        visit.book.note_feedback(held.at, answers, held.file.digest)
-      }
-      :may_be_comment_for(_) => visit.book.release_comment(held.file.digest)
-      :withheld(why) if why.tie is :may_show => {}
-      :withheld(why) if why.reason is :moved_to(_) => visit.book.release_withheld(held.at, name)
-      :withheld(_) => fail error.other("{path} can't be released while its page is ignored")
-      :may_be_for(_) | :named_for(_) => fail error.other("{path} can't be released as it is")
-    }
-
-    withholding.waive(edit visit.book, visit.found, held.at, name)
-  }
-
-  visit.update_holds(edit report)
-  visit.save()
-  report.keep_only(:failed)
-  for path in paths { report.add(:done, "released {path}") }
 }
 
 fn ready_to_send(

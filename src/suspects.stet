@@ -29,7 +29,7 @@ pub fn add(edit book: Ledger, attempt: Attempt, file: Seen, pupil: Str) {
     for home in was.homes { homes.push_unique(home) }
   }
 
-  book.suspect(Suspect {
+  book.add_suspect(Suspect {
     assignment: attempt.assignment,
     path: file.path,
     digest: file.digest,
@@ -62,7 +62,7 @@ pub fn follow(edit book: Ledger, found: Survey) {
 
   // One that wasn't found may only have been unreadable.
   if found.has_all_marks() { book.forget_suspects() }
-  for suspect in followed { book.suspect(suspect) }
+  for suspect in followed { book.add_suspect(suspect) }
 }
 
 // Returns the suspect that this file is, or is a copy of. It has the label of `attempt`, or none.

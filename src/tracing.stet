@@ -1,11 +1,12 @@
 // Follows the teacher's files from one run to the next, since a file that has been renamed no
 // longer says whose it was. Every visit to a class does this first.
+import ./holds { Held, Hold }
 import ./labels
 import ./ledger { Attempt, Digest, Ledger, Sheet }
 import ./marks
 import ./names
 import ./owners { Owner, Owners }
-import ./privacy { Doubt, Held }
+import ./privacy
 import ./survey { Seen, Survey }
 import ./suspects
 
@@ -31,7 +32,7 @@ pub fn update<E>(
 
   suspects.follow(edit book, found)
   known = Owners.new(book, found)
-  held = doubtful_files(book, found, known)
+  held = held_files(book, found, known)
   for at in 0..book.attempts.size {
     note_feedback(edit book, at, found, known, held)
     note_sheets(edit book, at, found, held)
@@ -139,14 +140,14 @@ fn is_same_work(a: Attempt, b: Attempt) -> Bool {
   a.pupil == b.pupil and a.pages.any(page => b.pages.any(other => other.digest == page.digest))
 }
 
-fn doubtful_files(book: Ledger, found: Survey, known: Owners) -> List<Held> {
+fn held_files(book: Ledger, found: Survey, known: Owners) -> List<Held> {
   proved require known.covers(book)
 
   var held = List<Held>()
   for at, attempt in book.attempts {
     for file in marks.unsent(attempt, found) {
-      if privacy.clear(book, found, known, attempt, file) is :doubted(doubt) {
-        held.push(Held { at, file, doubt })
+      if privacy.clear(book, found, known, attempt, file) is :held(hold) {
+        held.push(Held { at, file, hold })
       }
     }
   }
@@ -160,20 +161,20 @@ fn note_feedback(edit book: Ledger, at: Int, found: Survey, known: Owners, held:
   // A file that wasn't read may be one of these, under another label.
   if found.has_all_marks() { book.forget_comments(at) }
   for file in marks.unsent(attempt, found) {
-    doubt = doubt_about(at, file, held)
-    page = if doubt is some(:withheld(why)) and why.tie is :shows {
-      why.page.digest
+    hold = hold_on(at, file, held)
+    page = if hold is some(:shows(doubt)) {
+      doubt.page.digest
     } else {
       labels.page_answered(attempt, file.path)?.digest
     }
 
-    is_its_own = match doubt {
-      none | some(:withheld(_)) => true
-      some(:may_be_comment_for(_) | :named_for(_) | :was_held(_)) => false
+    is_its_own = match hold {
+      none | some(:shows(_) | :all_in_doubt(_) | :may_show(_)) => true
+      some(:moved_comment(_) | :named_for(_) | :was_misplaced(_)) => false
 
       // Bytes stay with the attempt that had them first, so that they can be moved back. If they
       // appeared in two copies at once, they could be either's, unless we know where they're from.
-      some(:may_be_for(_)) => {
+      some(:misplaced(_)) => {
         page is not none
           and is_new_twin(known.of(file.digest))
           and book.suspect_at(attempt.assignment, file.path) is none
@@ -193,14 +194,14 @@ fn note_sheets(edit book: Ledger, at: Int, found: Survey, held: [Held]) {
   attempt = book.attempts[at]
   files = marks.files_of(attempt, found)
   var sheets = files.filter_map(file => {
-    if doubt_about(at, file, held) is not (none | some(:withheld(_))) { return none }
+    if hold_on(at, file, held) is some(hold) and not hold.is_about_page() { return none }
     answers =
       attempt.page_of_sheet(file.identity) else labels.page_answered(attempt, file.path)?.digest
     Sheet { identity: try file.identity, answers }
   })
 
   if found.has_all_marks() {
-    book.keep_withheld(at, files.map(file => file.path))
+    holds.forget_deleted(edit book, at, files)
   } else {
     for sheet in attempt.sheets {
       if not held.any(each => each.file.identity == sheet.identity) { sheets.push_unique(sheet) }
@@ -210,6 +211,6 @@ fn note_sheets(edit book: Ledger, at: Int, found: Survey, held: [Held]) {
   book.set_sheets(at, sheets)
 }
 
-fn doubt_about(at: Int, file: Seen, held: [Held]) -> Doubt? {
-  held.first_where(each => each.at == at and each.file == file)?.doubt
+fn hold_on(at: Int, file: Seen, held: [Held]) -> Hold? {
+  held.first_where(each => each.at == at and each.file == file)?.hold
 }

@@ -3,10 +3,10 @@ import error
 import ./assignments { Assignment }
 import ./class { Class }
 import ./folders
+import ./holds { Held }
 import ./lateness
 import ./ledger { Ledger }
 import ./marks { Stray }
-import ./privacy { Held }
 import ./report { Report }
 import ./survey { Survey }
 import ./tracing
@@ -55,11 +55,11 @@ pub fn Visit.update_holds(edit self, edit report: Report) {
 
 // Holds a file that work collected in this turn has put in doubt. Returns false if it was already
 // held. The caller has to save the ledger.
-pub fn Visit.hold(edit self, take doubted: Held, edit report: Report) -> Bool {
-  if @held.any(each => each.at == doubted.at and each.file == doubted.file) { return false }
-  doubted.record(edit @book)
-  report.add(:held, doubted.description(@book, @found))
-  @held.push(doubted)
+pub fn Visit.hold(edit self, take new: Held, edit report: Report) -> Bool {
+  if @held.any(each => each.at == new.at and each.file == new.file) { return false }
+  new.record(edit @book)
+  report.add(:held, new.description(@book, @found))
+  @held.push(new)
   true
 }
 

@@ -1,5 +1,5 @@
-// Keeps back feedback on a page that may not be its pupil's work, such as a sibling's photo. The
-// file has the right label, so the doubt is about the page.
+// Finds the holds that are about a page, which may not be its pupil's work but a sibling's.
+import ./holds { Hold }
 import ./labels
 import ./ledger { Attempt, Digest, Ledger, Page, Waiver }
 import ./names
@@ -9,13 +9,14 @@ import ./whereabouts
 
 pub type Reason = ignored | moved_to(pupil: Text)
 
-// What the file has to do with the page.
-pub type Tie =
-  | shows       // it's that page with marks
-  | only_label  // its attempt has no page that's any better
-  | may_show    // the teacher named it, so it could show any page
+// A page that may not be its pupil's work.
+pub data Doubt { page: Page, reason: Reason }
 
-pub data Withheld { reason: Reason, page: Page, tie: Tie }
+pub fn Doubt.is_ignored(self) -> Bool { @reason is :ignored }
+
+pub fn Doubt.waiver(self, name: Str) -> Waiver {
+  Waiver { name, page: @page.digest, is_ignored: @is_ignored() }
+}
 
 // Whether the file is the teacher's copy of this page, by its name or by the ledger.
 spec fn is_copy_of(book: Ledger, attempt: Attempt, page: Page, file: Seen) -> Bool {
@@ -75,13 +76,7 @@ pub spec fn is_no_guess(book: Ledger, found: Survey, attempt: Attempt, file: See
   }
 }
 
-pub fn judge(
-  book: Ledger,
-  found: Survey,
-  known: Owners,
-  attempt: Attempt,
-  file: Seen,
-) -> Withheld? {
+pub fn judge(book: Ledger, found: Survey, known: Owners, attempt: Attempt, file: Seen) -> Hold? {
   proved require known.covers(book)
   claim if result is none { may_go(book, found, attempt, file) }
   claim if result is none { is_no_guess(book, found, attempt, file) }
@@ -91,89 +86,41 @@ pub fn judge(
     any page in attempt.pages { is_barred(book, found, attempt, page, file) }
   }
 
-  if judge_pages(book, found, known, attempt, file) is some(why) { return why }
   name = names.file_name(file.path)
-  if labels.is_collected_name(attempt, name) { return none }
-  for page in attempt.pages {
-    reason = doubt_about(book, found, attempt, page, name) else continue
-    if not attempt.waivers.has(waiver(name, page, reason)) {
-      return Withheld { reason, page, tie: :may_show }
-    }
-  }
-
-  none
-}
-
-// Returns why the page stands in the way of the file with this name, if it does.
-fn doubt_about(book: Ledger, found: Survey, attempt: Attempt, page: Page, name: Str) -> Reason? {
-  if book.is_ignored(attempt.pupil, page) { return :ignored }
-  if attempt.released.has(name) { return none }
-  :moved_to(try whereabouts.moved_to(book, found, attempt.pupil, page))
-}
-
-fn waiver(name: Str, page: Page, reason: Reason) -> Waiver {
-  Waiver { name, page: page.digest, is_ignored: reason is :ignored }
-}
-
-// Lets the file of this name go, in spite of the pages that are now in doubt in the attempt at
-// `at`.
-pub fn waive(edit book: Ledger, found: Survey, at: Int, name: Str) {
-  attempt = book.attempts[at]
-  for page in attempt.pages {
-    reason = doubt_about(book, found, attempt, page, name) else continue
-    book.add_waiver(at, waiver(name, page, reason))
-  }
-}
-
-// A file is held for a page that it's a copy of, or if every page of its attempt is in doubt. An
-// ignored page is looked for first, since `release` mustn't end that hold.
-fn judge_pages(
-  book: Ledger,
-  found: Survey,
-  known: Owners,
-  attempt: Attempt,
-  file: Seen,
-) -> Withheld? {
-  proved require known.covers(book)
-  claim if result is none { may_go(book, found, attempt, file) }
-  claim if result is not none {
-    any page in attempt.pages { is_barred(book, found, attempt, page, file) }
-  }
-
   copied = pages_copied(known, attempt, file)
   prove every page in attempt.pages {
     if is_copy_of(book, attempt, page, file) { copied.has(page) }
   }
 
-  prove every page in attempt.pages {
-    was_ignored(book, attempt.pupil, page) == book.is_ignored(attempt.pupil, page)
+  // An ignored page comes first, since `release` mustn't end that hold.
+  shown = copied.filter_map(page => doubt_about(book, found, attempt, page, name))
+  if (shown.first_where(each => each.is_ignored()) else shown.first()) is some(doubt) {
+    return :shows(doubt)
   }
 
-  prove every page in attempt.pages {
-    has_moved(book, found, attempt.pupil, page)
-      == (whereabouts.moved_to(book, found, attempt.pupil, page) is not none)
+  if attempt.pages.all(page => doubt_about(book, found, attempt, page, name) is not none) {
+    // Here it comes last, since the file can be released if any page has only moved.
+    all = doubts(book, found, attempt, name)
+    return :all_in_doubt(all.first_where(each => not each.is_ignored()) else try all.first())
   }
 
-  if copied.first_where(page => book.is_ignored(attempt.pupil, page)) is some(page) {
-    return Withheld { reason: :ignored, page, tie: :shows }
+  if labels.is_collected_name(attempt, name) { return none }
+  for doubt in doubts(book, found, attempt, name) {
+    if not attempt.waivers.has(doubt.waiver(name)) { return :may_show(doubt) }
   }
 
-  kept = attempt.pages.filter(page => not book.is_ignored(attempt.pupil, page))
-  first = kept.first()
-    else return Withheld { reason: :ignored, page: try attempt.pages.first(), tie: :only_label }
+  none
+}
 
-  if attempt.released.has(names.file_name(file.path)) { return none }
-  for page in copied {
-    other = whereabouts.moved_to(book, found, attempt.pupil, page) else continue
-    return Withheld { reason: :moved_to(other), page, tie: :shows }
-  }
+// Returns the attempt's pages that stand in the way of the file with this name.
+pub fn doubts(book: Ledger, found: Survey, attempt: Attempt, name: Str) -> List<Doubt> {
+  attempt.pages.filter_map(page => doubt_about(book, found, attempt, page, name))
+}
 
-  if kept.any(page => whereabouts.moved_to(book, found, attempt.pupil, page) is none) {
-    return none
-  }
-
-  other = try whereabouts.moved_to(book, found, attempt.pupil, first)
-  Withheld { reason: :moved_to(other), page: first, tie: :only_label }
+fn doubt_about(book: Ledger, found: Survey, attempt: Attempt, page: Page, name: Str) -> Doubt? {
+  if book.is_ignored(attempt.pupil, page) { return Doubt { page, reason: :ignored } }
+  if attempt.released.has(name) { return none }
+  Doubt { page, reason: :moved_to(try whereabouts.moved_to(book, found, attempt.pupil, page)) }
 }
 
 // Returns the pages that the file may be a copy of. Its name isn't all that counts, since the
@@ -196,31 +143,4 @@ fn pages_copied(known: Owners, attempt: Attempt, file: Seen) -> List<Page> {
   attempt.pages.filter(page => {
     clues.has(page.digest) or known.of(file.digest).any(owner => owner.page == page.digest)
   })
-}
-
-pub fn Withheld.description(self, book: Ledger, found: Survey, pupil: Str) -> Text {
-  path = path_to_type(book, pupil, @page, found.pupil_files(pupil))
-  page = "{if path is none { "an earlier " } else { "" }}pupils/{pupil}/{path else @page.path}"
-  (why, advice, further) = match @reason {
-    :ignored =>
-      ("you've ignored {page}", "Delete this file", ", or use `homework place` on that page")
-    :moved_to(other) => (
-      "{page} is gone and {other} has handed it in",
-      "If it's {pupil}'s work, use `homework release`. Otherwise delete this file",
-      ", and use `homework ignore` on that page",
-    )
-  }
-
-  if @tie is :may_show {
-    way_out = "If it's for {pupil}, use `homework release`. Otherwise delete this file"
-    return "is held, since {why}, and this file may show that page. {way_out}"
-  }
-
-  "is held, since {why}. {advice}{if path is none { "" } else { further }}"
-}
-
-// Returns how to name the page to `place` or `ignore`, or none if a newer file has taken its path.
-fn path_to_type(book: Ledger, pupil: Str, page: Page, files: [Seen]) -> Text? {
-  whereabouts.path_now(page, files)
-    else whereabouts.path_now(page, whereabouts.departed(book, pupil, files))
 }
