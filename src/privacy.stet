@@ -76,26 +76,40 @@ pub fn clear(book: Ledger, found: Survey, known: Owners, attempt: Attempt, file:
     }
   }
 
-  if other_owner(book, known, attempt, file) is some(other) {
-    is_comment = is_just_a_comment(book, found, known, attempt, file)
-    return :held(if is_comment { :moved_comment(other) } else { :misplaced(other) })
-  }
+  if first_hold(book, found, known, attempt, file) is some(hold) { return :held(hold) }
 
   // Without this step, the first claim takes a long search.
   prove every other in book.attempts {
     other.pupil == attempt.pupil or not owners.is_on_record(other, file.digest, file.digest)
   }
 
-  if named_assignment(book, attempt, file) is some(title) { return :held(:named_for(title)) }
-  if book.suspect_at(attempt.assignment, file.path) is some(suspect) {
-    return :held(:was_misplaced(suspect.pupil))
-  }
-
-  if withholding.judge(book, found, known, attempt, file) is some(hold) { return :held(hold) }
   :cleared(Cleared { pupil: attempt.pupil, assignment: attempt.assignment, file })
 }
 
-fn other_owner(book: Ledger, known: Owners, attempt: Attempt, file: Seen) -> Text? {
+// Returns the hold that the teacher has to deal with first.
+fn first_hold(book: Ledger, found: Survey, known: Owners, attempt: Attempt, file: Seen) -> Hold? {
+  proved require known.covers(book)
+
+  owner = other_owner(known, attempt, file)
+  if owner is some(pupil) and not is_comment(known, attempt, file) { return :misplaced(pupil) }
+
+  var others = List<Hold>()
+  if second_label(book, attempt, file) is some(pupil) { others.push(:misplaced(pupil)) }
+  if named_assignment(book, attempt, file) is some(title) { others.push(:named_for(title)) }
+  if book.suspect_at(attempt.assignment, file.path) is some(suspect) {
+    others.push(:was_misplaced(suspect.pupil))
+  }
+
+  if withholding.judge(book, found, known, attempt, file) is some(hold) { others.push(hold) }
+
+  // A comment can only be released as it is if that would end its other holds too.
+  pupil = owner else return others.first()
+  is_releasable = others.all(hold => hold is :was_misplaced(_) | :may_show(_))
+  if is_releasable { :moved_comment(pupil) } else { :misplaced(pupil) }
+}
+
+// Returns whose the file may be by its bytes, if they may not be this attempt's.
+fn other_owner(known: Owners, attempt: Attempt, file: Seen) -> Text? {
   // A pasted page is still somebody else's after the copy that it came from has changed.
   if attempt.held.get(file.digest) is some(other) { return other }
 
@@ -104,24 +118,12 @@ fn other_owner(book: Ledger, known: Owners, attempt: Attempt, file: Seen) -> Tex
     if is_others_page or not has_page(attempt, owner.page) { return owner.pupil }
   }
 
-  second_label(book, attempt, file)
+  none
 }
 
-// Whether it's a comment that nothing but its text stands in the way of, once it's released.
-fn is_just_a_comment(
-  book: Ledger,
-  found: Survey,
-  known: Owners,
-  attempt: Attempt,
-  file: Seen,
-) -> Bool {
-  proved require known.covers(book)
-
-  known.of(file.digest).is_empty()
-    and labels.page_answered(attempt, file.path) is none
-    and second_label(book, attempt, file) is none
-    and named_assignment(book, attempt, file) is none
-    and withholding.judge(book, found, known, attempt, file) is none | some(:may_show(_))
+// Whether neither its bytes nor its name make the file a page or a copy of one.
+fn is_comment(known: Owners, attempt: Attempt, file: Seen) -> Bool {
+  known.of(file.digest).is_empty() and labels.page_answered(attempt, file.path) is none
 }
 
 // Returns another pupil whose label the file has too.

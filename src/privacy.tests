@@ -11,17 +11,19 @@ fn class_of(pupils: [(Str, Str)]) -> Ledger {
   book
 }
 
-// Asks about the first file, for the first pupil.
-fn doubt(book: Ledger, folder: List<Seen>) -> Text? {
+// Returns whose the first file may be, if it's held back from the first pupil.
+fn held_for(book: Ledger, folder: List<Seen>) -> Text? {
   found = Survey { pupils: Map(), marking: Map.of_pairs([("Essay", folder)]) }
-  other_owner(book, Owners.new(book, found), book.attempts[0], folder[0])
+  hold = try first_hold(book, found, Owners.new(book, found), book.attempts[0], folder[0])
+  :misplaced(pupil) = hold else panic("it's held for something else")
+  pupil
 }
 
 test "another pupil's page is held back, marked or not" {
   var book = class_of([("Ann", "hers"), ("Bob", "his")])
   name = each("Ann #1 - a.jpg", "Ann #1 extra.jpg")
-  expect doubt(book, [seen(name, "his")]) == "Bob"
-  expect doubt(book, [seen(name, "his, marked"), seen("Bob #1 - a.jpg", "his, marked")]) == "Bob"
+  expect held_for(book, [seen(name, "his")]) == "Bob"
+  expect held_for(book, [seen(name, "his, marked"), seen("Bob #1 - a.jpg", "his, marked")]) == "Bob"
 
   sent = Feedback {
     source: "",
@@ -32,27 +34,27 @@ test "another pupil's page is held back, marked or not" {
   }
 
   book.note_returned(1, sent)
-  expect doubt(book, [seen(name, "his, marked")]) == "Bob"
+  expect held_for(book, [seen(name, "his, marked")]) == "Bob"
 }
 
 test "a name that has two pupils' labels is held back" {
   book = class_of([("Ann", "hers"), ("Ann #1", "his")])
-  expect doubt(book, [seen("Ann #1 #1 - a.jpg", "his, marked")]) == "Ann #1"
+  expect held_for(book, [seen("Ann #1 #1 - a.jpg", "his, marked")]) == "Ann #1"
 }
 
 test "two pupils can get the same comment, or the same marks for the same work" {
   comments: List<Seen> = [seen("Ann #1 comments.txt", "Good"), seen("Bob #1 comments.txt", "Good")]
-  expect doubt(class_of([("Ann", "hers"), ("Bob", "his")]), comments) is none
+  expect held_for(class_of([("Ann", "hers"), ("Bob", "his")]), comments) is none
 
   copies: List<Seen> = [seen("Ann #1 - a.jpg", "4, right"), seen("Bob #1 - a.jpg", "4, right")]
-  expect doubt(class_of([("Ann", "4"), ("Bob", "4")]), copies) is none
+  expect held_for(class_of([("Ann", "4"), ("Bob", "4")]), copies) is none
 }
 
 test "a page of the same pupil's other attempt is held back, marked or not" {
   var book = class_of([("Ann", "first")])
   book.start_attempt("Ann", "Essay", 2, page_of("a.jpg", "second"))
-  expect doubt(book, [seen("Ann #1 - a.jpg", "second")]) == "Ann"
-  expect doubt(book, [seen("Ann #1 - a.jpg", "marks"), seen("Ann #2 - a.jpg", "marks")]) == "Ann"
+  expect held_for(book, [seen("Ann #1 - a.jpg", "second")]) == "Ann"
+  expect held_for(book, [seen("Ann #1 - a.jpg", "marks"), seen("Ann #2 - a.jpg", "marks")]) == "Ann"
 }
 
 test "a file is for the assignment whose page accounts for most of its name" {
