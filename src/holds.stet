@@ -4,7 +4,7 @@
 // or when the file is deleted. Only what this module puts in the ledger lasts longer than that.
 import error
 import ./labels
-import ./ledger { Attempt, Ledger }
+import ./ledger { Ledger, Release }
 import ./names
 import ./survey { Seen, Survey }
 import ./suspects
@@ -74,7 +74,7 @@ pub fn Held.release(self, edit book: Ledger, found: Survey) {
       fail error.other("{@path(book)} can't be released while its page is ignored")
     }
     :shows(_) | :all_in_doubt(_) => {
-      book.release_withheld(@at, names.file_name(@file.path))
+      book.add_release(@at, Release { name: names.file_name(@file.path), despite: :any_move })
       @waive_doubts(edit book, found)
     }
     :may_show(_) => @waive_doubts(edit book, found)
@@ -86,14 +86,17 @@ pub fn Held.release(self, edit book: Ledger, found: Survey) {
 fn Held.waive_doubts(self, edit book: Ledger, found: Survey) {
   name = names.file_name(@file.path)
   for doubt in withholding.doubts(book, found, book.attempts[@at], name) {
-    book.add_waiver(@at, doubt.waiver(name))
+    book.add_release(@at, doubt.release_for(name))
   }
 }
 
 // Forgets what only lasts as long as its file. `files` are all that the attempt at `at` has left.
 pub fn forget_deleted(edit book: Ledger, at: Int, files: [Seen]) {
   book.keep_withheld(at, path => files.any(file => file.path == path))
-  book.keep_waivers(at, waiver => files.any(file => names.file_name(file.path) == waiver.name))
+  book.keep_releases(at, release => match release.despite {
+    :any_move => true
+    :one_doubt(_, _) => files.any(file => names.file_name(file.path) == release.name)
+  })
 }
 
 // Says why the file is held, and what the teacher can do about it.

@@ -1,6 +1,7 @@
 // What the program remembers between runs: what it has set, and each attempt that it has collected
 // and returned.
 import json { Json }
+import ./old_ledgers { AttemptV1 }
 
 // The SHA-256 of a file, in hex. Files are told apart by this, since names and times change.
 pub type Digest = Text
@@ -52,9 +53,14 @@ pub data Marked { page: Digest, digest: Digest }
 // A file in a marking folder, by the `identity` that it keeps when it's changed or renamed.
 pub data Sheet { identity: Text, answers: Digest? }
 
-// The teacher's word that the file of this name may go, though this page was ignored, or else had
-// moved to another pupil.
-pub data Waiver { name: Text, page: Digest, is_ignored: Bool }
+// The teacher's word that the file of this name may go. holds.stet gives these, and ends them.
+pub data Release { name: Text, despite: Despite }
+
+pub type Despite =
+  // It's its pupil's work, whichever pages have moved to another pupil. This lasts for good.
+  | any_move
+  // It doesn't matter that this page is ignored, or else has moved. This ends with the file.
+  | one_doubt(page: Digest, is_ignored: Bool)
 
 pub data Attempt {
   pupil: Text,
@@ -62,14 +68,18 @@ pub data Attempt {
   number: Int,  // counts this pupil's attempts at this assignment
   pages: List<Page>,
   returned: List<Feedback> = [],
-  announced: List<Digest> = [],  // all the feedback that may have reached the pupil
-  held: Map<Digest, Text> = Map(),  // feedback that was held back, and whose it may be
-  marked: List<Marked> = [],  // every marked copy that a run has seen
-  comments: List<Digest> = [],  // the other feedback that the last run found unsent
-  sheets: List<Sheet> = [],  // its files as the last run left them
+  announced: List<Digest> = [],         // all the feedback that may have reached the pupil
+  held: Map<Digest, Text> = Map(),      // feedback that was held back, and whose it may be
+  marked: List<Marked> = [],            // every marked copy that a run has seen
+  comments: List<Digest> = [],          // the other feedback that the last run found unsent
+  sheets: List<Sheet> = [],             // its files as the last run left them
   withheld: Map<Text, Digest> = Map(),  // the page that each file was held for, by its path
-  released: List<Text> = [],  // the names of files that may go though their page has moved
-  waivers: List<Waiver> = [],
+  releases: List<Release> = [],
+}
+
+pub Attempt is Json {
+  version = 2
+  fn upgrade(take old: AttemptV1) -> Attempt { old_ledgers.upgraded(old) }
 }
 
 pub data AttemptId { pupil: Text, assignment: Text, number: Int }
@@ -308,16 +318,12 @@ pub fn Ledger.keep_withheld(edit self, at: Int, is_kept: fn(Str) -> Bool) {
   @attempts[at].withheld.retain((path, _) => is_kept(path))
 }
 
-pub fn Ledger.keep_waivers(edit self, at: Int, is_kept: fn(Waiver) -> Bool) {
-  @attempts[at].waivers.retain(is_kept)
+pub fn Ledger.add_release(edit self, at: Int, take release: Release) {
+  @attempts[at].releases.push_unique(release)
 }
 
-pub fn Ledger.add_waiver(edit self, at: Int, take waiver: Waiver) {
-  @attempts[at].waivers.push_unique(waiver)
-}
-
-pub fn Ledger.release_withheld(edit self, at: Int, name: Str) {
-  @attempts[at].released.push_unique(name)
+pub fn Ledger.keep_releases(edit self, at: Int, is_kept: fn(Release) -> Bool) {
+  @attempts[at].releases.retain(is_kept)
 }
 
 pub fn Ledger.suspect_at(self, assignment: Str, path: Str) -> read Suspect? {

@@ -1,7 +1,7 @@
 // Finds the holds that are about a page, which may not be its pupil's work but a sibling's.
 import ./holds { Hold }
 import ./labels
-import ./ledger { Attempt, Digest, Ledger, Page, Waiver }
+import ./ledger { Attempt, Digest, Ledger, Page, Release }
 import ./names
 import ./owners { Owners }
 import ./survey { Seen, Survey }
@@ -14,8 +14,9 @@ pub data Doubt { page: Page, reason: Reason }
 
 pub fn Doubt.is_ignored(self) -> Bool { @reason is :ignored }
 
-pub fn Doubt.waiver(self, name: Str) -> Waiver {
-  Waiver { name, page: @page.digest, is_ignored: @is_ignored() }
+// Returns the release that the file of this name needs, if it may show the page.
+pub fn Doubt.release_for(self, name: Str) -> Release {
+  Release { name, despite: :one_doubt(@page.digest, @is_ignored()) }
 }
 
 // Whether the file is the teacher's copy of this page, by its name or by the ledger.
@@ -47,8 +48,10 @@ spec fn has_moved(book: Ledger, found: Survey, pupil: Str, page: Page) -> Bool {
 // Releasing a file only makes up for a page that has moved.
 spec fn is_barred(book: Ledger, found: Survey, attempt: Attempt, page: Page, file: Seen) -> Bool {
   was_ignored(book, attempt.pupil, page)
-    or (has_moved(book, found, attempt.pupil, page)
-      and not attempt.released.has(names.file_name(file.path)))
+    or (has_moved(book, found, attempt.pupil, page) and not attempt.releases.has(Release {
+      name: names.file_name(file.path),
+      despite: :any_move,
+    }))
 }
 
 // The file isn't a copy of a barred page, and its attempt has a page that isn't barred.
@@ -71,7 +74,9 @@ pub spec fn is_no_guess(book: Ledger, found: Survey, attempt: Attempt, file: See
 
   name == labels.comments_name(attempt) or is_own_copy or every page in attempt.pages {
     if is_barred(book, found, attempt, page, file) {
-      attempt.waivers.any(waiver => waiver.name == name and waiver.page == page.digest)
+      any release in attempt.releases {
+        release.name == name and release.despite is :one_doubt(digest, _) and digest == page.digest
+      }
     }
   }
 }
@@ -106,7 +111,7 @@ pub fn judge(book: Ledger, found: Survey, known: Owners, attempt: Attempt, file:
 
   if labels.is_collected_name(attempt, name) { return none }
   for doubt in doubts(book, found, attempt, name) {
-    if not attempt.waivers.has(doubt.waiver(name)) { return :may_show(doubt) }
+    if not attempt.releases.has(doubt.release_for(name)) { return :may_show(doubt) }
   }
 
   none
@@ -119,7 +124,7 @@ pub fn doubts(book: Ledger, found: Survey, attempt: Attempt, name: Str) -> List<
 
 fn doubt_about(book: Ledger, found: Survey, attempt: Attempt, page: Page, name: Str) -> Doubt? {
   if book.is_ignored(attempt.pupil, page) { return Doubt { page, reason: :ignored } }
-  if attempt.released.has(name) { return none }
+  if attempt.releases.any(each => each.despite is :any_move and each.name == name) { return none }
   Doubt { page, reason: :moved_to(try whereabouts.moved_to(book, found, attempt.pupil, page)) }
 }
 
