@@ -84,8 +84,8 @@ pub fn Held.release(self, edit book: Ledger, found: Survey) {
 // Rules out `may_show` for the pages that are in doubt now. Every release does this, or the teacher
 // would have to release some files twice.
 fn Held.waive_doubts(self, edit book: Ledger, found: Survey) {
-  name = names.file_name(@file.path)
-  for doubt in withholding.doubts(book, found, book.attempts[@at], name) {
+  (attempt, name) = (book.attempts[@at], names.file_name(@file.path))
+  for doubt in withholding.doubts(book, found, attempt, attempt.pages, name) {
     book.add_release(@at, doubt.release_for(name))
   }
 }

@@ -89,6 +89,7 @@ pub fn clear(book: Ledger, found: Survey, known: Owners, attempt: Attempt, file:
 // Returns the hold that the teacher has to deal with first.
 fn first_hold(book: Ledger, found: Survey, known: Owners, attempt: Attempt, file: Seen) -> Hold? {
   proved require known.covers(book)
+  claim if result is some(:moved_comment(_)) { known.of(file.digest).is_empty() }
 
   owner = other_owner(known, attempt, file)
   if owner is some(pupil) and not is_comment(known, attempt, file) { return :misplaced(pupil) }

@@ -46,20 +46,19 @@ spec fn has_moved(book: Ledger, found: Survey, pupil: Str, page: Page) -> Bool {
 }
 
 // Releasing a file only makes up for a page that has moved.
-spec fn is_barred(book: Ledger, found: Survey, attempt: Attempt, page: Page, file: Seen) -> Bool {
+spec fn is_barred(book: Ledger, found: Survey, attempt: Attempt, page: Page, name: Str) -> Bool {
   was_ignored(book, attempt.pupil, page)
-    or (has_moved(book, found, attempt.pupil, page) and not attempt.releases.has(Release {
-      name: names.file_name(file.path),
-      despite: :any_move,
-    }))
+    or (has_moved(book, found, attempt.pupil, page)
+      and not attempt.releases.has(Release { name, despite: :any_move }))
 }
 
 // The file isn't a copy of a barred page, and its attempt has a page that isn't barred.
 pub spec fn may_go(book: Ledger, found: Survey, attempt: Attempt, file: Seen) -> Bool {
+  name = names.file_name(file.path)
   every page in attempt.pages {
-    if is_barred(book, found, attempt, page, file) {
+    if is_barred(book, found, attempt, page, name) {
       not is_copy_of(book, attempt, page, file)
-        and any other in attempt.pages { not is_barred(book, found, attempt, other, file) }
+        and any other in attempt.pages { not is_barred(book, found, attempt, other, name) }
     }
   }
 }
@@ -69,11 +68,11 @@ pub spec fn may_go(book: Ledger, found: Survey, attempt: Attempt, file: Seen) ->
 pub spec fn is_no_guess(book: Ledger, found: Survey, attempt: Attempt, file: Seen) -> Bool {
   name = names.file_name(file.path)
   is_own_copy = any page in attempt.pages {
-    name == labels.copy_name(attempt, page) and not is_barred(book, found, attempt, page, file)
+    name == labels.copy_name(attempt, page) and not is_barred(book, found, attempt, page, name)
   }
 
   name == labels.comments_name(attempt) or is_own_copy or every page in attempt.pages {
-    if is_barred(book, found, attempt, page, file) {
+    if is_barred(book, found, attempt, page, name) {
       any release in attempt.releases {
         release.name == name and release.despite is :one_doubt(digest, _) and digest == page.digest
       }
@@ -85,10 +84,13 @@ pub fn judge(book: Ledger, found: Survey, known: Owners, attempt: Attempt, file:
   proved require known.covers(book)
   claim if result is none { may_go(book, found, attempt, file) }
   claim if result is none { is_no_guess(book, found, attempt, file) }
+  claim if result is some(hold) { hold.is_about_page() }
 
   // Nothing is held unless one of the attempt's pages is barred.
   claim if result is not none {
-    any page in attempt.pages { is_barred(book, found, attempt, page, file) }
+    any page in attempt.pages {
+      is_barred(book, found, attempt, page, names.file_name(file.path))
+    }
   }
 
   name = names.file_name(file.path)
@@ -98,31 +100,52 @@ pub fn judge(book: Ledger, found: Survey, known: Owners, attempt: Attempt, file:
   }
 
   // An ignored page comes first, since `release` mustn't end that hold.
-  shown = copied.filter_map(page => doubt_about(book, found, attempt, page, name))
+  shown = doubts(book, found, attempt, copied, name)
   if (shown.first_where(each => each.is_ignored()) else shown.first()) is some(doubt) {
     return :shows(doubt)
   }
 
   if attempt.pages.all(page => doubt_about(book, found, attempt, page, name) is not none) {
     // Here it comes last, since the file can be released if any page has only moved.
-    all = doubts(book, found, attempt, name)
+    all = doubts(book, found, attempt, attempt.pages, name)
     return :all_in_doubt(all.first_where(each => not each.is_ignored()) else try all.first())
   }
 
   if labels.is_collected_name(attempt, name) { return none }
-  for doubt in doubts(book, found, attempt, name) {
+  for doubt in doubts(book, found, attempt, attempt.pages, name) {
     if not attempt.releases.has(doubt.release_for(name)) { return :may_show(doubt) }
   }
 
   none
 }
 
-// Returns the attempt's pages that stand in the way of the file with this name.
-pub fn doubts(book: Ledger, found: Survey, attempt: Attempt, name: Str) -> List<Doubt> {
-  attempt.pages.filter_map(page => doubt_about(book, found, attempt, page, name))
+// Returns those of the attempt's `pages` that stand in the way of the file with this name.
+pub fn doubts(
+  book: Ledger,
+  found: Survey,
+  attempt: Attempt,
+  pages: [Page],
+  name: Str,
+) -> List<Doubt> {
+  claim every doubt in result {
+    pages.has(doubt.page) and is_barred(book, found, attempt, doubt.page, name)
+  }
+
+  claim every page in pages {
+    if is_barred(book, found, attempt, page, name) { result.any(doubt => doubt.page == page) }
+  }
+
+  pages.filter_map(page => doubt_about(book, found, attempt, page, name))
 }
 
 fn doubt_about(book: Ledger, found: Survey, attempt: Attempt, page: Page, name: Str) -> Doubt? {
+  claim (result is not none) == is_barred(book, found, attempt, page, name)
+  claim if result is some(doubt) { doubt.page == page }
+
+  prove was_ignored(book, attempt.pupil, page) == book.is_ignored(attempt.pupil, page)
+  prove has_moved(book, found, attempt.pupil, page)
+    == (whereabouts.moved_to(book, found, attempt.pupil, page) is not none)
+
   if book.is_ignored(attempt.pupil, page) { return Doubt { page, reason: :ignored } }
   if attempt.releases.any(each => each.despite is :any_move and each.name == name) { return none }
   Doubt { page, reason: :moved_to(try whereabouts.moved_to(book, found, attempt.pupil, page)) }
