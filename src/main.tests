@@ -5,18 +5,20 @@ import server/scenarios {
   check_concurrent, main_host, power_loss, read_file, remove_file, run_command, start_command, wait,
   write_file,
 }
-import ./classroom {
+import ./scenarios/classroom {
   files_in, homework, is_folder, make_hard_link, make_link, move, open_class, row_of, rows_in,
   set_mode, standing_of, time_of, write_dated,
 }
-import ./duplicates { Deed, Upload }
-import ./grades { Sitting }
-import ./model { Event, Model }
-import ./same_names { Act }
-import ./renames { Change, Roll }
-import ./reuse { Move }
-import ./siblings { Turn }
-import ./slips { Desk, Slip }
+import ./scenarios/stories/duplicates { Deed, Upload }
+import ./scenarios/stories/grades { Sitting }
+import ./scenarios/stories/model { Event, Model }
+import ./scenarios/stories/same_names { Act }
+import ./scenarios/stories/renames { Change, Roll }
+import ./scenarios/stories/reuse { Move }
+import ./scenarios/stories/regrading { Touch }
+import ./scenarios/stories/routine { Story }
+import ./scenarios/stories/siblings { Turn }
+import ./scenarios/stories/slips { Desk, Slip }
 
 fn in_class(story: fn()) {
   scenarios.run(main, autostart: false, () => {
@@ -2536,106 +2538,9 @@ test "people can change their files at any point in a run, and lose nothing" wit
   })
 }
 
-table Pupil | folder: Str {
-  ann       | "Ann"
-  ann_k     | "Ann K"
-}
-
-table FileName | path: Str             | assignment: Str? {
-  essay        | "essay.txt"           | "Essay"
-  page         | "essay/1.jpg"         | "Essay"
-  sums         | "droby/1.jpg"         | "Дроби"
-  both         | "essay fractions.jpg" | none
-}
-
-type Step =
-  | hand_in(Pupil, FileName)
-  | delete(Pupil, FileName)
-  | mark(which: u8)
-  | collect
-  | give_back
-  | go_away
-
-type Story = List<Step> where it.size <= 16
-
-// What a story has to leave in the marking folders, by each text's assignment, and what the teacher
-// last wrote in each copy. A pupil's texts begin with their name and a bar, and no two are the
-// same.
-data Expected {
-  handed_in: Map<Text, Text> = Map(),
-  collected: Map<Text, Text> = Map(),
-  marked: Map<Text, Text> = Map(),
-}
-
-// The pupils have lost nothing, and each new marked file is in a folder with the text that it
-// marks.
-fn expect_only_marks_added(before: [Text], after: [Text]) {
-  expect before.all(file => after.has(file))
-  for file in after {
-    if before.has(file) { continue }
-    (path, some(text)) = file.cut_text(": ") else panic("no text")
-    page = text.cut('+').0
-    expect after.any(
-      other => other.ends_with(": {page}") and other.cut_last('/').0 == path.cut_last('/').0
-    )
-  }
-}
-
-fn play(step: Step, number: Int, edit expected: Expected) {
-  match step {
-    :hand_in(pupil, name) => {
-      path = "c/pupils/{pupil.folder}/{name.path}"
-      write_file(path, "{pupil.folder}|{name.name} {number}")
-      if name.assignment is some(title) { expected.handed_in[path] = title }
-    }
-    :delete(pupil, name) => remove_file("c/pupils/{pupil.folder}/{name.path}")
-    :mark(which) => {
-      copies = files_in("marking")
-      if copies.is_empty() { return }
-      (path, some(text)) = copies[Int(which) % copies.size].cut_text(": ") else panic("no text")
-      expected.marked[path] = "{text}+{number}"
-      write_file("c/marking/{path}", "{text}+{number}")
-    }
-    :collect | :give_back => {
-      for path, title in expected.handed_in {
-        if read_file(path) is some(text) { expected.collected[text] = title }
-      }
-
-      before = files_in("pupils")
-      _ = homework(if step is :collect { "collect c" } else { "return c" })
-      expect_only_marks_added(before, files_in("pupils"))
-    }
-    :go_away => wait(2h)
-  }
-}
-
 test "the rules hold whatever the pupils and the teacher do" (story: Story) with scenarios {
   set_time_limit(300s)
-  in_class(() => {
-    var expected = Expected {}
-    opening: List<Step> = [:hand_in(:ann, :essay), :hand_in(:ann_k, :essay), :collect]
-    for number, step in opening + story + [:give_back] { play(step, number, edit expected) }
-
-    // Each piece of work has one copy, under its assignment. So no doubtful file has one.
-    copies = files_in("marking")
-    expect copies.size == expected.collected.size
-    for text, title in expected.collected {
-      expect copies.any(file => file.starts_with("{title}/") and "{file}+".contains(": {text}+"))
-    }
-
-    for pupil in Pupil.all {
-      expect files_in("pupils/{pupil.folder}").all(file => file.contains(": {pupil.folder}|"))
-    }
-
-    // The marks are untouched, and the pupil has them once.
-    given = files_in("pupils")
-    for path, marks in expected.marked {
-      expect read_file("c/marking/{path}") == marks
-      expect given.count(file => file.ends_with(": {marks}")) == 1
-    }
-
-    expect not homework("list c").contains("not returned")
-  })
+  in_class(() => routine.expect_nothing_lost(story))
 }
 
 // An array, since a generated list is seldom long enough to reach a second attempt.
@@ -2739,37 +2644,8 @@ test "feedback for two assignments never shares a file, or a run of numbers" (ac
   })
 }
 
-type Grade = Int where 1 <= it <= 3
-type Touch = grade(Grade) | file_or_unfile | give_back
-
 test "a pupil gets each change of their grade once, wherever its file is" (touches: [Touch; 24])
     with scenarios {
   set_time_limit(300s)
-  in_class(() => {
-    write_file("c/pupils/Ann/essay.txt", "summer")
-    _ = homework("collect c")
-    var here = "c/marking/Essay/Ann #1 comments.txt"
-    var there = "c/marking/Essay/done/Ann #1 comments.txt"
-    var written = "", last_sent = ""
-    for touch in touches {
-      match touch {
-        :grade(grade) => {
-          written = "{grade}"
-          write_file(here, written)
-        }
-        :file_or_unfile => {
-          move(here, there)
-          swap(edit here, edit there)
-        }
-        :give_back => {
-          before = files_in("pupils")
-          _ = homework("return c")
-          sent = files_in("pupils").filter(file => not before.has(file))
-          expect sent.size == if written == last_sent { 0 } else { 1 }
-          expect sent.all(file => file.ends_with(": {written}"))
-          last_sent = written
-        }
-      }
-    }
-  })
+  in_class(() => regrading.expect_each_change_once(touches))
 }

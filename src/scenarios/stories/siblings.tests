@@ -1,6 +1,6 @@
 // Ann and Bob share a phone. One attempt of hers has two photos, and either may really be his.
 import server/scenarios { read_file, remove_file, run_command, wait, write_file }
-import ./classroom { files_in, homework }
+import ../classroom { files_in, homework }
 
 pub type Photo = a | b
 pub type Holder = ann | bob | nobody

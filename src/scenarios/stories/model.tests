@@ -2,7 +2,7 @@
 // no code with the program.
 import zone
 import server/scenarios { main_host, read_file, remove_file, run_command, wait, write_file }
-import ./classroom { files_in, homework, move, rows_in, standing_of }
+import ../classroom { files_in, homework, move, rows_in, standing_of }
 
 pub table Pupil | folder: Str {
   ann           | "Ann"

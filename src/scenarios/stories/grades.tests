@@ -1,6 +1,6 @@
 // A teacher who gives the same few grades to everyone, and never moves a file.
 import server/scenarios { read_file, wait, write_file }
-import ./classroom { files_in, homework, row_of }
+import ../classroom { files_in, homework, row_of }
 
 pub table Work | pupil: Str | title: Str {
   anns_sums    | "Ann"      | "Дроби"

@@ -1,7 +1,7 @@
 // A careless teacher, who renames, moves and copies the files in the marking folders. Every page is
 // called 1.jpg, so no name gives a slip away. Each text says which attempt it's really for.
 import server/scenarios { read_file, remove_file, wait, write_file }
-import ./classroom { files_in, homework, move, rows_in }
+import ../classroom { files_in, homework, move, rows_in }
 
 pub table Work      | pupil: Str | title: Str | number: Int {
   anns_sums         | "Ann"      | "Дроби"    | 1

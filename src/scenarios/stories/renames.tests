@@ -1,7 +1,7 @@
 // A teacher who renames and misplaces the pupils' folders, and confirms whatever is asked. Each
 // folder stays shared with one child, and every text begins with that child's number.
 import server/scenarios { read_file, run_command, wait, write_file }
-import ./classroom { files_in, homework, move }
+import ../classroom { files_in, homework, move }
 
 pub table Name | folder: Str {
   ann          | "Ann"

@@ -1,6 +1,6 @@
 // A pupil who has one photo, and uploads it again and again under different names.
 import server/scenarios { read_file, remove_file, wait, write_file }
-import ./classroom { homework, rows_in, standing_of }
+import ../classroom { homework, rows_in, standing_of }
 
 pub table Upload | path: Str       | title: Str? {
   essay          | "essay.jpg"     | "Essay"

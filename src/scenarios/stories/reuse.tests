@@ -1,7 +1,7 @@
 // Ann moves, copies, renames and writes in whatever is in her folder, including what came back. A
 // text is hers if she wrote the end of it.
 import server/scenarios { remove_file, wait, write_file }
-import ./classroom { files_in, homework, rows_in }
+import ../classroom { files_in, homework, rows_in }
 
 pub table Folder | title: Str {
   sums           | "Дроби"

@@ -1,7 +1,7 @@
 // Ann uses the same few names for all her work, and the teacher always gives 12. Each assignment is
 // returned by itself, so it's known which one each new file is for.
 import server/scenarios { read_file, remove_file, wait, write_file }
-import ./classroom { files_in, homework, move }
+import ../classroom { files_in, homework, move }
 
 pub table Topic | title: Str {
   sums          | "Дроби"
