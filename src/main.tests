@@ -232,7 +232,7 @@ test "a late page doesn't join an attempt whose marks are out of sight" with sce
     _ = run_command("collect c")
     if is_moved { move("c/elsewhere/1.jpg", marked) } else { set_mode(marked, 0o644) }
     _ = homework("return c")
-    expect anns_row() == "Ann resubmitted #1 returned, #2 unmarked"
+    expect row_of("Ann", "Essay") == "resubmitted #1 returned, #2 unmarked"
   })
 }
 
@@ -719,7 +719,7 @@ test "a held page stays held if the teacher overlooks the report and marks it" w
     write_file(his, "Ann, 7")
     expect homework("return c").contains("may be Ann's")
     expect files_in("pupils/Bob") == ["essay.txt: Bob"]
-    expect anns_row() == "Ann being marked #1 marks not returned yet"
+    expect row_of("Ann", "Essay") == "being marked #1 marks not returned yet"
 
     move(his, hers)
     expect homework("return c").contains("returned pupils/Ann/essay (attempt 1, marked).txt")
@@ -738,7 +738,7 @@ test "marks on a held page still wait for its own attempt once they've been past
 
     expect not homework("return c").contains("returned")
     expect rows_in(homework("list c")).has("Дроби: Ann being marked #1 marks not returned yet")
-    expect anns_row() == "Ann unmarked #1 unmarked, has files held back"
+    expect row_of("Ann", "Essay") == "unmarked #1 unmarked, has files held back"
   })
 }
 
@@ -762,7 +762,7 @@ test "a marked copy that's moved to another assignment is held until it's moved 
 
     move(wrong, right)
     expect homework("return c") == "returned pupils/Ann/droby (attempt 1, marked).jpg\n"
-    expect anns_row() == "Ann unmarked #1 unmarked"
+    expect row_of("Ann", "Essay") == "unmarked #1 unmarked"
   })
 }
 
@@ -789,7 +789,7 @@ test "work isn't called returned while a file of an earlier attempt is held" wit
       _ = homework("return c")
     }
 
-    expect anns_row() == "Ann being marked #1 unmarked, #2 returned, has files held back"
+    expect row_of("Ann", "Essay") == "being marked #1 unmarked, #2 returned, has files held back"
   })
 }
 
@@ -880,12 +880,6 @@ test "feedback waits while its pupil's folder is out of the class" with scenario
   })
 }
 
-// Returns Ann's row for the essay, with single spaces.
-fn anns_row() -> Text {
-  row = homework("list c essay").lines().first_where(line => line.starts_with("  Ann")) else "none"
-  row.words().list().join(" ")
-}
-
 test "the list has a row for each pupil and assignment" with scenarios {
   in_class(() => {
     hand_in_and_mark()
@@ -909,24 +903,25 @@ test "the list has a row for each pupil and assignment" with scenarios {
 
 test "the list follows work that's resubmitted while it's being marked" with scenarios {
   in_class(() => {
-    expect anns_row() == "Ann missing"
+    expect row_of("Ann", "Essay") == "missing"
     write_file("c/pupils/Ann/essay.txt", "first")
-    expect anns_row() == "Ann unmarked new work not collected yet"
+    expect row_of("Ann", "Essay") == "unmarked new work not collected yet"
     _ = homework("collect c")
-    expect anns_row() == "Ann unmarked #1 unmarked"
+    expect row_of("Ann", "Essay") == "unmarked #1 unmarked"
     write_file("c/marking/Essay/Ann #1 - essay.txt", "first, marked")
     write_file("c/pupils/Ann/essay.txt", "second")
-    expect anns_row() == "Ann resubmitted #1 marks not returned yet, new work not collected yet"
+    expect row_of("Ann", "Essay")
+      == "resubmitted #1 marks not returned yet, new work not collected yet"
     _ = homework("return c")
-    expect anns_row() == "Ann resubmitted #1 returned, #2 unmarked"
+    expect row_of("Ann", "Essay") == "resubmitted #1 returned, #2 unmarked"
     write_file("c/marking/Essay/Ann #2 comments.txt", "better")
     _ = homework("return c")
-    expect anns_row() == "Ann returned #1 returned, #2 returned"
+    expect row_of("Ann", "Essay") == "returned #1 returned, #2 returned"
 
     // A reply to the feedback didn't cross with it.
     write_file("c/pupils/Ann/essay.txt", "third")
     _ = homework("collect c")
-    expect anns_row() == "Ann unmarked #1 returned, #2 returned, #3 unmarked"
+    expect row_of("Ann", "Essay") == "unmarked #1 returned, #2 returned, #3 unmarked"
   })
 }
 
@@ -1002,11 +997,11 @@ test "a file that was misnamed stops counting, until it's placed back" with scen
     _ = homework("collect c")
     _ = homework("{each("place c дроби", "ignore c")} pupils/Ann/essay.jpg")
     remove_file("c/marking/Essay/Ann #1 - essay.jpg")
-    expect homework("collect c") == "" and anns_row() == "Ann missing"
+    expect homework("collect c") == "" and row_of("Ann", "Essay") == "missing"
 
     expect homework("place c essay pupils/Ann/essay.jpg")
       == "collected marking/Essay/Ann #1 - essay.jpg\n"
-    expect anns_row() == "Ann unmarked #1 unmarked"
+    expect row_of("Ann", "Essay") == "unmarked #1 unmarked"
   })
 }
 
@@ -1032,7 +1027,7 @@ test "a decision follows a file that was moved after it was collected" with scen
       ("ignore c", "missing"),
     ] {
       _ = homework("{command} pupils/Ann/old.jpg")
-      expect anns_row().starts_with("Ann {standing}")
+      expect row_of("Ann", "Essay").starts_with("{standing}")
     }
   })
 }
@@ -1288,7 +1283,8 @@ test "a pupil who can't be served doesn't hold up the others" with scenarios {
     outcome = run_command("assign c Дроби --to Тарас --to Олена")
     expect outcome.exit_code == 1 and outcome.stdout.starts_with("made pupils/Олена/Дроби/\n")
     expect outcome.stdout.lines().any(line => line.starts_with("failed") and line.contains("Тарас"))
-    expect row_of("Олена", "Дроби") == "missing" and row_of("Тарас", "Дроби") is "not set" | "none"
+    expect rows_in(run_command("list c Дроби").stdout) is ["Дроби: Олена missing"]
+      | ["Дроби: Олена missing", "Дроби: Тарас not set"]
   })
 }
 
@@ -1636,9 +1632,10 @@ test "nobody is late while some of their files can't be read" with scenarios {
       set_mode("c/pupils/{pupil}/locked.jpg", 0)
     }
 
-    expect row_of("Тарас", "Дроби") == "unknown some files weren't read"
+    expect rows_in(run_command("list c Дроби").stdout)
+      .has("Дроби: Тарас unknown some files weren't read")
     if each(false, true) { set_mode("c/pupils/Олена", 0) }
-    expect row_of("Олена", "Дроби") == "unmarked #1 unmarked"
+    expect rows_in(run_command("list c Дроби").stdout).has("Дроби: Олена unmarked #1 unmarked")
   })
 }
 
@@ -2370,9 +2367,9 @@ test "watch collects new work, and returns marks once the teacher has paused" wi
     write_file("c/pupils/Ann/essay.txt", "first")
     write_file("c/pupils/Bob/IMG_1.jpg", "what")
     wait(20s)
-    expect anns_row() == "Ann unmarked new work not collected yet"
+    expect row_of("Ann", "Essay") == "unmarked new work not collected yet"
     wait(1m)
-    expect anns_row() == "Ann unmarked #1 unmarked"
+    expect row_of("Ann", "Essay") == "unmarked #1 unmarked"
 
     for marks in ["half marked", "marked"] {
       write_file("c/marking/Essay/Ann #1 - essay.txt", marks)

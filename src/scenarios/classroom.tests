@@ -32,19 +32,42 @@ pub fn files_in(folder: Str) -> List<Text> {
   files.sorted()
 }
 
-// Returns the rows of a list with single spaces, each after its title, as in "Essay: Ann missing".
-pub fn rows_in(list: Str) -> List<Text> {
-  var rows = List<Text>(), title = ""
+// A row of the list. Its `details` are all that follows its standing, and may be empty.
+data Row { title: Text, pupil: Text, standing: Text, details: Text }
+
+fn Row.summary(self) -> Text { "{"{@standing} {@details}".trim()}" }
+
+fn parse_list(list: Str) -> List<Row> {
+  var rows = List<Row>(), title = ""
   for line in list.lines() {
-    if line.starts_with("  ") {
-      rows.push("{title}: {line.words().list().join(" ")}")
-    } else {
+    if not line.starts_with("  ") {
       title = line
+      continue
     }
+
+    (pupil, some(rest)) = line.trim().cut_text("  ") else panic("a row has no standing")
+    (standing, details) = rest.trim().cut_text("  ")
+    rows.push(Row { title, pupil, standing, details: (details else "").trim() })
   }
 
   rows
 }
+
+// Returns the rows that `list` printed, as in "Essay: Ann unmarked #1 unmarked".
+pub fn rows_in(list: Str) -> List<Text> {
+  parse_list(list).map(row => "{row.title}: {row.pupil} {row.summary()}")
+}
+
+fn find_row(pupil: Str, title: Str) -> Row? {
+  rows = parse_list(homework("list c '{title}'"))
+  rows.first_where(row => row.title == title and row.pupil == pupil)
+}
+
+// Returns a pupil's whole row for one assignment, such as "unmarked #1 unmarked", or "none".
+pub fn row_of(pupil: Str, title: Str) -> Text { find_row(pupil, title)?.summary() else "none" }
+
+// Returns just its standing, such as "being marked".
+pub fn standing_of(pupil: Str, title: Str) -> Text { find_row(pupil, title)?.standing else "none" }
 
 // Renames a file or a folder of the class, as `mv` does. It makes the new name's folder if need be.
 pub fn move(from: Str, to: Str) {
@@ -65,20 +88,7 @@ pub fn set_mode(file: Str, mode: Int) {
   })
 }
 
-// Returns a pupil's standing in one assignment, such as "being marked".
-pub fn standing_of(pupil: Str, title: Str) -> Text {
-  list = homework("list c '{title}'")
-  row = list.lines().filter_map(line => line.strip_prefix("  {pupil} ")).first() else "none"
-  row.trim().cut_text("  ").0
-}
-
 pub fn is_folder(folder: Str) -> Bool { main_host().edit_disk(disk => disk.is_folder(folder)) }
-
-// Returns a pupil's whole row for one assignment, such as "unmarked #1 unmarked".
-pub fn row_of(pupil: Str, title: Str) -> Text {
-  rows = rows_in(run_command("list c '{title}'").stdout)
-  rows.filter_map(row => row.strip_prefix("{title}: {pupil} ")).first() else "none"
-}
 
 pub fn make_link(target: Path, at: Path) {
   main_host().run_function(() => {
