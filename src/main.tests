@@ -6,8 +6,9 @@ import server/scenarios {
   write_file,
 }
 import ./scenarios/classroom {
-  files_in, homework, is_folder, make_hard_link, make_link, move, open_class, row_of, rows_in,
-  set_mode, standing_of, time_of, write_dated,
+  contents_of, files_in, gained_since, paths_in, spelled_out, texts_in, homework, is_folder,
+  make_hard_link, make_link, move, open_class, row_of, rows_in, set_mode, standing_of, time_of,
+  write_dated,
 }
 import ./scenarios/stories/duplicates { Deed, Upload }
 import ./scenarios/stories/grades { Sitting }
@@ -60,7 +61,7 @@ test "work is copied once, into its assignment's folder" with scenarios {
       {to_place}
       """
     expect homework("collect c") == to_place
-    expect files_in("marking") == [
+    expect contents_of("marking") == [
       "Essay/Bob #1 - my esay.odt: summer",
       "Дроби/Ann #1 - 1.jpg: one",
       "Дроби/Ann #1 - 2.jpg: two",
@@ -75,7 +76,7 @@ test "assignments.txt may have a byte order mark, CR LF and comments" with scena
     write_file("c/pupils/Олена/дз 5.jpg", "hers")
     write_file("c/pupils/Тарас/твір.jpg", "his")
     _ = homework("collect c")
-    expect files_in("marking")
+    expect contents_of("marking")
       == ["Дроби/Олена #1 - дз 5.jpg: hers", "Твір/Тарас #1 - твір.jpg: his"]
 
     outcome = run_command("list c Вірш")
@@ -188,7 +189,7 @@ test "a new attempt goes beside the copy that's being marked" with scenarios {
     write_file("c/marking/Essay/Ann #1 - essay.txt", "first, marked")
     write_file("c/pupils/Ann/essay.txt", "again")
     _ = homework("collect c")
-    expect files_in("marking/Essay")
+    expect contents_of("marking/Essay")
       == ["Ann #1 - essay.txt: first, marked", "Ann #2 - essay.txt: again"]
   })
 }
@@ -206,7 +207,7 @@ test "going back to an earlier version isn't a new attempt" with scenarios {
     expect row_of("Олена", "Дроби") == "unmarked #1 unmarked, #2 unmarked"
 
     write_file("c/marking/Дроби/Олена #2 - дроби.txt", "second, 7")
-    expect return_all().1 == [
+    expect return_all().gained == [
       "Олена/дроби (attempt 2, as handed in).txt: second",
       "Олена/дроби (attempt 2, marked).txt: second, 7",
     ]
@@ -246,7 +247,7 @@ test "a copy that's deleted comes back only if it's the newest and unmarked" wit
     for number in [1, 2] { remove_file("c/marking/Essay/Ann #{number} - essay.txt") }
     remove_file("c/pupils/Ann/essay.txt")
     _ = homework("collect c")
-    expect files_in("marking/Essay") == ["Ann #2 - essay.txt: again"]
+    expect contents_of("marking/Essay") == ["Ann #2 - essay.txt: again"]
   })
 }
 
@@ -291,7 +292,7 @@ test "marks and comments go back beside their pages, once" with scenarios {
       {stray}
       """
     expect homework("return c") == stray
-    expect files_in("pupils") == [
+    expect contents_of("pupils") == [
       "Ann/droby/1 (attempt 1, comments).txt: Молодець",
       "Ann/droby/1.jpg: one",
       "Ann/droby/2 (attempt 1, marked).jpg: two, marked",
@@ -308,7 +309,7 @@ test "marks follow a page that has moved, and bring back one that was overwritte
     write_file("c/pupils/Ann/droby/2.jpg", "two, redone")
     _ = homework("return c")
     expect homework("return c") == ""
-    expect files_in("pupils") == [
+    expect contents_of("pupils") == [
       "Ann/droby/2 (attempt 1, as handed in).jpg: two",
       "Ann/droby/2 (attempt 1, marked).jpg: two, marked",
       "Ann/droby/2.jpg: two, redone",
@@ -331,7 +332,7 @@ test "a page that isn't the pupil's own isn't put back in their folder" with sce
     }
 
     _ = homework("return c")
-    expect files_in("pupils/Ann/droby") == [
+    expect contents_of("pupils/Ann/droby") == [
       "1 (attempt 1, comments).txt: Молодець",
       "1.jpg: one",
       "2 (attempt 1, marked).jpg: two, marked",
@@ -396,7 +397,7 @@ test "an ignored page stays held when its marked copy is renamed and changed" wi
       _ = homework("return c")
     }
 
-    expect not files_in("pupils").any(file => file.contains(": b, "))
+    expect not texts_in("pupils").any(text => text.starts_with("b, "))
   })
 }
 
@@ -422,12 +423,12 @@ test "all feedback on an ignored attempt is held until its page is placed" with 
     }
 
     _ = homework("return c")
-    expect files_in("pupils") == ["Ann/дз 5.jpg: photo"]
+    expect contents_of("pupils") == ["Ann/дз 5.jpg: photo"]
 
     (number, title) = each((5, ""), (6, ", дз 5"))
     expect not homework("place c 'дз {number}' 'pupils/Ann/дз 5.jpg'").contains("held")
     for _ in 0..2 { _ = homework("return c") }
-    expect files_in("pupils") == [
+    expect contents_of("pupils") == [
       "Ann/дз 5 (attempt 1, comments{title}).txt: Good",
       "Ann/дз 5 (attempt 1, marked{title}).jpg: photo, 8",
       "Ann/дз 5.jpg: photo",
@@ -478,7 +479,7 @@ fn bob_takes_his_photo() {
   mark_anns_photo()
   move("c/pupils/Ann/дз 5.jpg", "c/pupils/Bob/дз 5.jpg")
   output = homework("return c")
-  expect files_in("pupils") == ["Bob/дз 5.jpg: photo"]
+  expect contents_of("pupils") == ["Bob/дз 5.jpg: photo"]
 
   why = "is held, since pupils/Ann/дз 5.jpg is gone and Bob has handed it in"
   advice = "If it's Ann's work, use `homework release`. Otherwise delete this file"
@@ -503,7 +504,7 @@ test "feedback on a page that has moved to another pupil is held until it's rele
 
     write_file("c/{anns_copy}", "photo, 8")
     expect homework("return c") == "returned pupils/Ann/дз 5 (attempt 1, marked 2).jpg\n"
-    expect files_in("pupils/Bob") == ["дз 5.jpg: photo"]
+    expect contents_of("pupils/Bob") == ["дз 5.jpg: photo"]
   })
 }
 
@@ -517,7 +518,7 @@ test "a page that has left its folder is ignored or placed by its old path" with
 
     expect homework("place c 'дз 6' 'pupils/Ann/дз 5.jpg'")
       == "collected marking/дз 6/Ann #1 - дз 5.jpg\n"
-    expect files_in("marking/дз 6") == ["Ann #1 - дз 5.jpg: photo"]
+    expect contents_of("marking/дз 6") == ["Ann #1 - дз 5.jpg: photo"]
   })
 }
 
@@ -615,7 +616,7 @@ test "marks go back once under a free name, even if there are two copies of them
     write_file("c/marking/Дроби/done/Ann #1 - 2.jpg", "two, marked")
     write_file("c/pupils/Ann/droby/2 (attempt 1, marked).jpg", "her own")
     _ = homework("return c")
-    expect files_in("pupils/Ann/droby").filter(file => file.contains("marked"))
+    expect contents_of("pupils/Ann/droby").filter(file => file.contains("marked"))
       == ["2 (attempt 1, marked 2).jpg: two, marked", "2 (attempt 1, marked).jpg: her own"]
   })
 }
@@ -659,7 +660,7 @@ test "a page that's saved under the wrong pupil's label isn't sent" with scenari
     hand_in_and_mark()
     write_file("c/marking/Дроби/Bob #1 more.jpg", each("one", "two, marked"))
     expect homework("return c").contains("Bob #1 more.jpg may be Ann's, so it isn't sent to Bob")
-    expect files_in("pupils/Bob") == ["fractions.jpg: his"]
+    expect contents_of("pupils/Bob") == ["fractions.jpg: his"]
   })
 }
 
@@ -681,7 +682,7 @@ test "a pasted page stays held after the copy that it came from has changed" wit
     expect run_command("release c '{his}' marking/Essay/nothing").exit_code == 1
     expect homework("release c 'c/{his}'") == "released {his}\n"
     _ = homework("return c")
-    expect files_in("pupils")
+    expect contents_of("pupils")
       == ["Ann/essay.txt: Ann", "Bob/essay (attempt 1, marked).txt: Bob, 8", "Bob/essay.txt: Bob"]
   })
 }
@@ -700,7 +701,7 @@ test "a marked page that's renamed for another pupil is held until it's moved ba
 
     move(hers, his)
     _ = homework("return c")
-    expect files_in("pupils") == [
+    expect contents_of("pupils") == [
       "Марія/droby.jpg: Марія",
       "Тарас/droby (attempt 1, marked).jpg: Тарас, 7",
       "Тарас/droby.jpg: Тарас",
@@ -718,7 +719,7 @@ test "a held page stays held if the teacher overlooks the report and marks it" w
     _ = homework("collect c")
     write_file(his, "Ann, 7")
     expect homework("return c").contains("may be Ann's")
-    expect files_in("pupils/Bob") == ["essay.txt: Bob"]
+    expect contents_of("pupils/Bob") == ["essay.txt: Bob"]
     expect row_of("Ann", "Essay") == "being marked #1 marks not returned yet"
 
     move(his, hers)
@@ -811,7 +812,7 @@ test "a page that's pasted before it's collected is held too" with scenarios {
     write_file("c/marking/Дроби/Ann #1 more.txt", "his")
     wait(5s)
     expect homework("return c").count("Ann #1 more.txt may be Bob's") == 1
-    expect not files_in("pupils/Ann").any(file => file.ends_with(": his"))
+    expect not texts_in("pupils/Ann").has("his")
   })
 }
 
@@ -823,7 +824,7 @@ test "a folder that takes over a pupil's name gets nothing of theirs" with scena
     output = homework("return c")
     expect output.contains("pupils/Ann has been renamed")
       and output.contains("pupils/Anna has been")
-    expect files_in("pupils") == ["Anna/droby/1.jpg: one", "Anna/droby/2.jpg: two"]
+    expect contents_of("pupils") == ["Anna/droby/1.jpg: one", "Anna/droby/2.jpg: two"]
   })
 }
 
@@ -845,7 +846,7 @@ test "a pupil's folder that's dragged into another's isn't collected as theirs" 
     hand_in_and_mark()
     move("c/pupils/Ann", "c/pupils/Bob/Ann")
     output = homework("collect c")
-    expect not files_in("marking").any(file => file.contains("Bob"))
+    expect not paths_in("marking").any(path => path.contains("Bob"))
     expect output == "left alone: pupils/Bob/Ann seems to be another pupil's folder\n"
 
     move("c/pupils/Bob/Ann", "c/pupils/Ann")
@@ -979,7 +980,7 @@ test "the teacher places a doubtful file, or a folder's worth of them" with scen
     _ = homework("place c essay 'c/pupils/Ann/essay fractions.jpg'")
     _ = homework("place c/ Essay pupils/Ann/")
     expect homework("collect c") == "collected marking/Дроби/Ann #1 - droby.jpg\n"
-    expect files_in("marking/Essay") == [
+    expect contents_of("marking/Essay") == [
       "Ann #1 - IMG_1.jpg: IMG_1",
       "Ann #1 - IMG_2.jpg: IMG_2",
       "Ann #1 - essay fractions.jpg: essay fractions",
@@ -1046,7 +1047,7 @@ test "a file counts for two assignments, until it's placed in one or ignored" wi
   in_numbered_class(() => {
     place_in_both()
     expect standings_of("Ann") == "unmarked, unmarked"
-    expect files_in("marking")
+    expect contents_of("marking")
       == ["дз 5/Ann #1 - дз 5-6.jpg: both", "дз 6/Ann #1 - дз 5-6.jpg: both"]
 
     (command, standings) = each(
@@ -1119,8 +1120,8 @@ test "however a page came to count twice, its feedback can be told apart" with s
     given = files_in("pupils/Ann")
     for number in [5, 6] {
       for note in ["marked", "comments", "voice"] {
-        file = given.first_where(it => it.contains("(attempt 1, {note}, дз {number})")) else "lost"
-        expect file.ends_with("|{if is_same { 0 } else { number }}")
+        file = given.first_where(it => it.path.contains("(attempt 1, {note}, дз {number})"))
+        expect file is some(found) and found.text.ends_with("|{if is_same { 0 } else { number }}")
       }
     }
   })
@@ -1339,7 +1340,7 @@ test "a worksheet is only work once it's been changed" with scenarios {
       gave pupils/Тарас/Дроби/sheet.txt
 
       """
-    expect files_in("pupils") == ["Олена/Дроби/sheet.txt: blank", "Тарас/Дроби/sheet.txt: blank"]
+    expect contents_of("pupils") == ["Олена/Дроби/sheet.txt: blank", "Тарас/Дроби/sheet.txt: blank"]
     expect homework("collect c") == ""
     expect row_of(each("Олена", "Тарас"), "Дроби") == "missing"
 
@@ -1363,13 +1364,13 @@ test "setting it again gives each pupil only the worksheets that they haven't ha
     expect row_of("Марко", "Дроби") == "not set" and row_of("Марко", decimals) == "missing"
 
     _ = homework("assign c Дроби sheet.txt")
-    expect files_in("pupils")
+    expect contents_of("pupils")
       == ["Марко/Дроби/sheet.txt: blank", "Олена/Дроби/sheet.txt: her answers"]
     expect is_folder("c/pupils/Тарас/Дроби") and row_of("Марко", "Дроби") == "missing"
 
     write_file("sheet.txt", "corrected")
     _ = homework("assign c Дроби sheet.txt")
-    expect files_in("pupils") == [
+    expect contents_of("pupils") == [
       "Марко/Дроби/sheet (2).txt: corrected",
       "Марко/Дроби/sheet.txt: blank",
       "Олена/Дроби/sheet (2).txt: corrected",
@@ -1389,7 +1390,7 @@ test "worksheets with one name get free names, and those with the same bytes go 
     make_link("nowhere", "c/pupils/Олена/Дроби/sheet.txt")
     write_file("c/pupils/Олена/Дроби/sheet (3).txt", "her own")
     expect homework("assign c Дроби sheet.txt b/sheet.txt twin.txt").count("gave") == 4
-    expect files_in("pupils") == [
+    expect contents_of("pupils") == [
       "Олена/Дроби/sheet (2).txt: blank",
       "Олена/Дроби/sheet (3).txt: her own",
       "Олена/Дроби/sheet (4).txt: second",
@@ -1519,7 +1520,7 @@ test "a worksheet doesn't go through a link that has the hand-in folder's name" 
     make_link("../Олена", "c/pupils/Тарас/Дроби")
     outcome = run_command("assign c Дроби sheet.txt")
     expect outcome.exit_code == 1 and outcome.stdout.contains("failed: c/pupils/Тарас/Дроби")
-    expect files_in("pupils") == ["Олена/Дроби/sheet.txt: blank"]
+    expect contents_of("pupils") == ["Олена/Дроби/sheet.txt: blank"]
 
     move("c/pupils/Тарас/Дроби", "bin/link")
     expect homework("assign c Дроби sheet.txt")
@@ -1548,7 +1549,8 @@ test "whatever fails, each pupil gets a worksheet once, and it isn't collected" 
     hers = if read_file(her_sheet) is none { "blank" } else { "her answers" }
     if hers != "blank" { write_file(her_sheet, hers) }
     _ = homework("assign c Дроби sheet.txt")
-    expect files_in("pupils") == ["Олена/Дроби/sheet.txt: {hers}", "Тарас/Дроби/sheet.txt: blank"]
+    expect contents_of("pupils")
+      == ["Олена/Дроби/sheet.txt: {hers}", "Тарас/Дроби/sheet.txt: blank"]
     power_loss()
     expect read_file("c/pupils/Тарас/Дроби/sheet.txt") == "blank"
       and row_of("Тарас", "Дроби") == "missing"
@@ -1727,9 +1729,7 @@ fn in_kyiv_class(story: fn()) {
   })
 }
 
-fn paths_of(pupil: Str) -> List<Text> {
-  files_in("pupils/{pupil}").map(file => "{file.cut_text(": ").0}")
-}
+fn paths_of(pupil: Str) -> List<Text> { paths_in("pupils/{pupil}") }
 
 test "each pupil with a due time gets a note of it, once, and it isn't work" with scenarios {
   in_kyiv_class(() => {
@@ -1748,7 +1748,7 @@ test "each pupil with a due time gets a note of it, once, and it isn't work" wit
     wait(1m)
     expect homework(set_it) == "" and time_of("c/pupils/{pupil}/{first_note}") == given
     _ = homework("{kyiv} assign c Твір")
-    expect files_in("pupils/{pupil}") == ["{first_note}: {first_line}"]
+    expect contents_of("pupils/{pupil}") == ["{first_note}: {first_line}"]
   })
 }
 
@@ -1758,7 +1758,7 @@ test "only assign makes a missing note again, and a newcomer gets none" with sce
     remove_file("c/pupils/Олена/{first_note}")
     write_file("c/pupils/Марко/.keep", "")
     for command in ["collect", "return", "list"] { _ = homework("{kyiv} {command} c") }
-    expect files_in("pupils") == ["Тарас/{first_note}: {first_line}"]
+    expect contents_of("pupils") == ["Тарас/{first_note}: {first_line}"]
 
     expect homework(set_again) == "made pupils/Марко/Дроби/\ngave pupils/Олена/{first_note}\n"
     expect paths_of("Олена") == [first_note] and paths_of("Марко").is_empty()
@@ -1784,7 +1784,7 @@ test "a note that's been written in is work, and the next gets a free name" with
     expect homework(set_again) == "gave pupils/Олена/Дроби/due 2099-01-15 18.00 UTC+0200 (2).txt\n"
     expect homework(set_again) == ""
     _ = homework("collect c")
-    expect files_in("marking")
+    expect contents_of("marking")
       == ["Дроби/Олена #1 - due 2099-01-15 18.00 UTC+0200.txt: {first_line}5/6"]
   })
 }
@@ -1805,7 +1805,7 @@ test "a due time counts even if its note can't be made, and the next run makes i
     set_mode("c/pupils/Олена/Дроби", 0o555)
     outcome = run_command(set_it)
     expect outcome.exit_code == 1 and outcome.stdout.contains("failed: c/pupils/Олена/Дроби")
-    expect files_in("pupils") == ["Тарас/{first_note}: {first_line}"]
+    expect contents_of("pupils") == ["Тарас/{first_note}: {first_line}"]
     expect homework("{kyiv} list c").count("due 2099-01-15 18:00") == 2
 
     set_mode("c/pupils/Олена/Дроби", 0o755)
@@ -1822,7 +1822,7 @@ test "an extension replaces just that pupil's note, with the offset of its own d
     (first, summer) = ("Тарас/{first_note}", "Тарас/Дроби/due 2099-07-01 23.59 UTC+0300.txt")
     expect homework("{set_again} --to Тарас --due 2099-07-01")
       == "removed pupils/{first}\ngave pupils/{summer}\n"
-    expect files_in("pupils")
+    expect contents_of("pupils")
       == ["Олена/{first_note}: {first_line}", "{summer}: Дроби is due 2099-07-01 23:59 UTC+0300\n"]
 
     expect homework(set_it) == "removed pupils/{summer}\ngave pupils/{first}\n"
@@ -2011,7 +2011,7 @@ test "one pupil's note can't be given to the others as a worksheet" with scenari
     wait(1m)
     write_file("note.txt", first_line)
     expect run_command("{put_off} note.txt").exit_code == 1
-    expect files_in("pupils") == ["Олена/{first_note}: {first_line}"]
+    expect contents_of("pupils") == ["Олена/{first_note}: {first_line}"]
   })
 }
 
@@ -2040,11 +2040,13 @@ test "an unknown zone holds up the notes, but not the worksheets" with scenarios
   })
 }
 
-// Runs `return`, and gives what it printed and the files that the pupils gained.
-fn return_all() -> (Text, List<Text>) {
+// What a `return` printed, and the files that the pupils gained.
+data Returned { output: Text, gained: List<Text> }
+
+fn return_all() -> Returned {
   before = files_in("pupils")
   output = homework("return c")
-  (output, files_in("pupils").filter(file => not before.has(file)))
+  Returned { output, gained: spelled_out(gained_since(before)) }
 }
 
 test "a sibling's page isn't sent under a name that's like the pupil's own page" with scenarios {
@@ -2060,7 +2062,7 @@ test "a sibling's page isn't sent under a name that's like the pupil's own page"
     write_file("c/{annotated}", "his, 7")
     write_file("c/marking/Дроби/Олена #1 - дроби.jpg", "hers, 9")
     write_file("c/marking/Дроби/Олена #1 comments.txt", "Good")
-    (output, gained) = return_all()
+    Returned { output, gained } = return_all()
     expect gained == [
       "Олена/дроби (attempt 1, comments).txt: Good",
       "Олена/дроби (attempt 1, marked).jpg: hers, 9",
@@ -2085,12 +2087,12 @@ test "a new file waits to be released, just in an attempt with an ignored page" 
     _ = homework("ignore c 'pupils/Олена/дроби 2.jpg'")
     for pupil in ["Олена", "Тарас"] { write_file("c/marking/Дроби/{pupil} #1 notes.jpg", pupil) }
     hers = "marking/Дроби/Олена #1 notes.jpg"
-    (output, gained) = return_all()
+    Returned { output, gained } = return_all()
     expect gained == ["Тарас/дроби 1 (attempt 1, notes).jpg: Тарас"]
     expect output.contains("{hers} is held")
 
     _ = homework("release c '{hers}'")
-    expect return_all().1 == ["Олена/дроби 1 (attempt 1, notes).jpg: Олена"]
+    expect return_all().gained == ["Олена/дроби 1 (attempt 1, notes).jpg: Олена"]
     expect homework("return c") == ""
   })
 }
@@ -2104,7 +2106,7 @@ test "a release is for that file, and for the pages that were in doubt then" wit
     write_file(notes, "first")
     _ = homework("release c '{notes}'")
     write_file(notes, "changed")
-    expect return_all().1 == ["Олена/дроби 1 (attempt 1, notes).jpg: changed"]
+    expect return_all().gained == ["Олена/дроби 1 (attempt 1, notes).jpg: changed"]
 
     if each(true, false) {
       remove_file(notes)
@@ -2114,7 +2116,7 @@ test "a release is for that file, and for the pages that were in doubt then" wit
 
     _ = homework("list c")
     write_file(notes, "another")
-    expect return_all().1.is_empty()
+    expect return_all().gained.is_empty()
   })
 }
 
@@ -2146,7 +2148,7 @@ test "a moved page's release outlasts its file, and another file's doesn't" with
   in_kyiv_class(() => {
     release_two_of_four()
     if each(false, true) { write_file("c/.homework/ledger.json", ledger_with_waivers) }
-    (output, gained) = return_all()
+    Returned { output, gained } = return_all()
     expect gained == [
       "Олена/дроби 1 (attempt 1, notes).jpg: marks in notes.jpg",
       "Олена/дроби 3 (attempt 1, marked).jpg: marks in - дроби 3.jpg",
@@ -2157,9 +2159,9 @@ test "a moved page's release outlasts its file, and another file's doesn't" with
     _ = homework("list c")
     write_file(third_copy, "new marks")
     write_file(her_notes, "new notes")
-    (next_output, next_gained) = return_all()
-    expect next_gained == ["Олена/дроби 3 (attempt 1, marked 2).jpg: new marks"]
-    expect next_output.contains("#1 notes.jpg is held")
+    next = return_all()
+    expect next.gained == ["Олена/дроби 3 (attempt 1, marked 2).jpg: new marks"]
+    expect next.output.contains("#1 notes.jpg is held")
   })
 }
 
@@ -2250,7 +2252,7 @@ test "adding to one pupil's grade doesn't hold another's" with scenarios {
     added = each("12\nМолодець!\n", "12. Молодець!", "Молодець! 12", "\u{feff}12\r\nМолодець!")
     write_file(her_comments, added)
     write_file(his_comments, "12\n")
-    (output, gained) = return_all()
+    Returned { output, gained } = return_all()
     expect gained == [
       "Олена/дроби (attempt 1, comments).txt: {added}",
       "Тарас/дроби (attempt 1, comments).txt: 12\n",
@@ -2265,7 +2267,7 @@ test "a grade that another pupil had is released as it is, and holds no more" wi
     grade_her("12")
     write_file(her_comments, "11")
     write_file(his_comments, "12")
-    (output, gained) = return_all()
+    Returned { output, gained } = return_all()
     expect gained == ["Олена/дроби (attempt 1, comments).txt: 11"]
     expect output.contains("Тарас #1 comments.txt may be Олена's")
 
@@ -2313,7 +2315,7 @@ test "two assignments' feedback is kept apart when their pages have had one name
     _ = homework("place c Твір pupils/Тарас/droby.jpg")
     write_file("c/marking/Твір/Тарас #1 - droby.jpg", "his, 9")
 
-    expect return_all().1 == [
+    expect return_all().gained == [
       "Олена/image (attempt 1, as handed in, Дроби).jpg: Дроби",
       "Олена/image (attempt 1, comments, Дроби).txt: 12",
       "Олена/image (attempt 1, comments, Твір).txt: 12",
@@ -2333,13 +2335,13 @@ test "what has gone back keeps its name when its page's name is used again" with
     write_file("c/pupils/Олена/image.jpg", "sums")
     _ = homework("place c Дроби pupils/Олена/image.jpg")
     write_file(her_comments, "12")
-    expect return_all().1 == ["Олена/image (attempt 1, comments).txt: 12"]
+    expect return_all().gained == ["Олена/image (attempt 1, comments).txt: 12"]
 
     write_file("c/pupils/Олена/image.pdf", "essay")
     _ = homework("place c '{title}' pupils/Олена/image.pdf")
     remove_file("c/pupils/Олена/image.pdf")
     write_file("c/marking/{title}/Олена #1 comments.txt", "12")
-    expect return_all().1 == [
+    expect return_all().gained == [
       "Олена/image (attempt 1, as handed in, {title}).pdf: essay",
       "Олена/image (attempt 1, comments, {title}).txt: 12",
     ]
@@ -2354,7 +2356,7 @@ test "one file that was placed in both assignments is put back with no title" wi
     _ = homework("place c Твір pupils/Олена/дроби.jpg {each("", "--also")}")
     remove_file("c/pupils/Олена/дроби.jpg")
     write_file("c/marking/Твір/Олена #1 comments.txt", "12")
-    expect return_all().1 == [
+    expect return_all().gained == [
       "Олена/дроби (attempt 1, as handed in).jpg: hers",
       "Олена/дроби (attempt 1, comments, Твір).txt: 12",
     ]
@@ -2374,7 +2376,7 @@ test "watch collects new work, and returns marks once the teacher has paused" wi
     for marks in ["half marked", "marked"] {
       write_file("c/marking/Essay/Ann #1 - essay.txt", marks)
       wait(9m)
-      expect files_in("pupils/Ann") == ["essay.txt: first"]
+      expect contents_of("pupils/Ann") == ["essay.txt: first"]
     }
 
     wait(2m)
@@ -2399,7 +2401,7 @@ test "watch outlasts a mistake in the list of assignments, and reports it once" 
     wait(5m)
     write_file("c/assignments.txt", "Essay")
     wait(5s)
-    expect files_in("marking") == ["Essay/Ann #1 - essay.txt: first"]
+    expect contents_of("marking") == ["Essay/Ann #1 - essay.txt: first"]
     expect watcher.stdout().count("line 1 of assignments.txt") == 1
     watcher.signal(:int)
     expect watcher.wait_for_exit(1s) == 0
@@ -2422,14 +2424,14 @@ fn let_settle() {
 }
 
 fn expect_busy_day_done() {
-  expect files_in("marking") == [
+  expect contents_of("marking") == [
     "Essay/Bob #1 - essay.txt: his",
     "Дроби/Ann #1 - 1.jpg: one",
     "Дроби/Ann #1 - 2.jpg: two, marked",
     "Дроби/Ann #1 comments.txt: Молодець",
     "Дроби/Ann #2 - 2.jpg: two, redone",
   ]
-  expect files_in("pupils") == [
+  expect contents_of("pupils") == [
     "Ann/droby/1 (attempt 1, comments).txt: Молодець",
     "Ann/droby/1.jpg: one",
     "Ann/droby/2 (attempt 1, as handed in).jpg: two",
@@ -2460,7 +2462,7 @@ test "whatever fails, a file is placed once" with scenarios {
     _ = simulate(() => run_command("place c essay pupils/Bob/IMG_1.jpg"))
     _ = homework("place c essay pupils/Bob/IMG_1.jpg")
     power_loss()
-    expect files_in("marking/Essay") == ["Bob #1 - IMG_1.jpg: his photo"]
+    expect contents_of("marking/Essay") == ["Bob #1 - IMG_1.jpg: his photo"]
     expect not homework("list c").contains("to place")
   })
 }
@@ -2478,7 +2480,7 @@ test "whatever fails, a file that's been moved to another pupil stays held" with
     let_settle()
     _ = simulate(() => run_command("return c"))
     _ = homework("return c")
-    expect files_in("pupils/Bob") == ["droby/2.jpg: his"]
+    expect contents_of("pupils/Bob") == ["droby/2.jpg: his"]
   })
 }
 
@@ -2528,10 +2530,10 @@ test "people can change their files at any point in a run, and lose nothing" wit
     if edits is none { return }
     _ = homework("return c")
     expect read_file("c/marking/Дроби/Ann #1 - 2.jpg") == "two, marked again"
-    expect files_in("pupils/Ann").count(file => file.ends_with(": two, marked again")) == 1
-    expect files_in("marking/Essay").count(file => file.ends_with(": his, redone")) == 1
-    expect files_in("pupils/Bob") == ["IMG_1.jpg: his photo", "essay.txt: his, redone"]
-    expect not files_in("marking").any(file => file.contains("#3"))
+    expect texts_in("pupils/Ann").count(text => text == "two, marked again") == 1
+    expect texts_in("marking/Essay").count(text => text == "his, redone") == 1
+    expect contents_of("pupils/Bob") == ["IMG_1.jpg: his photo", "essay.txt: his, redone"]
+    expect not paths_in("marking").any(path => path.contains("#3"))
   })
 }
 

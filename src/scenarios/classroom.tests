@@ -19,17 +19,33 @@ pub fn homework(arguments: Str) -> Text {
   outcome.stdout
 }
 
-// Returns each file below a folder that's neither hidden nor empty, as "path: contents", sorted.
-pub fn files_in(folder: Str) -> List<Text> {
+pub data File { path: Text, text: Text }
+
+// Returns the files below a folder of the class that are neither hidden nor empty, sorted by path.
+pub fn files_in(folder: Str) -> List<File> {
   paths = main_host().edit_disk(disk => disk.files.keys())
-  var files = List<Text>()
-  for path in paths {
+  var files = List<File>()
+  for path in paths.sorted() {
     below = path.strip_prefix("c/{folder}/") else continue
-    contents = read_file(path) else panic("{path} has no text")
-    if not "/{below}".contains("/.") and contents != "" { files.push("{below}: {contents}") }
+    text = read_file(path) else panic("{path} has no text")
+    if not "/{below}".contains("/.") and text != "" { files.push(File { path: below, text }) }
   }
 
-  files.sorted()
+  files
+}
+
+pub fn paths_in(folder: Str) -> List<Text> { files_in(folder).map(file => file.path) }
+
+pub fn texts_in(folder: Str) -> List<Text> { files_in(folder).map(file => file.text) }
+
+// Writes each file as "path: text", to be compared with a list that's written out.
+pub fn spelled_out(files: [File]) -> List<Text> { files.map(file => "{file.path}: {file.text}") }
+
+pub fn contents_of(folder: Str) -> List<Text> { spelled_out(files_in(folder)) }
+
+// Returns the pupils' files that weren't among those `before`.
+pub fn gained_since(before: [File]) -> List<File> {
+  files_in("pupils").filter(file => not before.has(file))
 }
 
 // A row of the list. Its `details` are all that follows its standing, and may be empty.
@@ -69,11 +85,14 @@ pub fn row_of(pupil: Str, title: Str) -> Text { find_row(pupil, title)?.summary(
 // Returns just its standing, such as "being marked".
 pub fn standing_of(pupil: Str, title: Str) -> Text { find_row(pupil, title)?.standing else "none" }
 
+fn path_of(file: Str) -> Path {
+  top: Path = "."
+  top.inside(file) else panic("{file} isn't a path")
+}
+
 // Renames a file or a folder of the class, as `mv` does. It makes the new name's folder if need be.
 pub fn move(from: Str, to: Str) {
-  top: Path = "."
-  (some(old_path), some(new_path)) = (top.inside(from), top.inside(to)) else panic("a bad path")
-  folder = top.inside(to.cut_last('/').0) else panic("a bad folder")
+  (old_path, new_path, folder) = (path_of(from), path_of(to), path_of(to.cut_last('/').0))
   main_host().run_function(() => {
     io.make_folders(folder) catch e { panic("can't make the folder: {e}") }
     io.rename(old_path, new_path) catch e { panic("can't rename: {e}") }
@@ -81,8 +100,7 @@ pub fn move(from: Str, to: Str) {
 }
 
 pub fn set_mode(file: Str, mode: Int) {
-  top: Path = "."
-  path = top.inside(file) else panic("a bad path")
+  path = path_of(file)
   main_host().run_function(() => {
     file_details.chmod(path, mode) catch e { panic("can't chmod: {e}") }
   })
@@ -97,8 +115,7 @@ pub fn make_link(target: Path, at: Path) {
 }
 
 pub fn make_hard_link(file: Str, at: Str) {
-  top: Path = "."
-  (some(path), some(link)) = (top.inside(file), top.inside(at)) else panic("a bad path")
+  (path, link) = (path_of(file), path_of(at))
   main_host().run_function(() => {
     file_details.make_hard_link(path, link) catch e { panic("can't link: {e}") }
   })
@@ -111,8 +128,7 @@ pub fn write_dated(file: Str, text: Str, date: Str) {
 }
 
 pub fn set_time(file: Str, moment: Moment) {
-  top: Path = "."
-  path = top.inside(file) else panic("a bad path")
+  path = path_of(file)
   main_host().run_function(() => {
     file_details.set_times(path, FileTime.of(moment), FileTime.of(moment)) catch e {
       panic("can't set the time: {e}")
@@ -121,8 +137,7 @@ pub fn set_time(file: Str, moment: Moment) {
 }
 
 pub fn time_of(file: Str) -> Moment {
-  top: Path = "."
-  path = top.inside(file) else panic("a bad path")
+  path = path_of(file)
   main_host().run_function(() => {
     details = file_details.metadata(path, follow: false) catch e {
       panic("can't read the time: {e}")

@@ -1,6 +1,6 @@
 // A teacher who gives the same few grades to everyone, and never moves a file.
 import server/scenarios { read_file, wait, write_file }
-import ../classroom { files_in, homework, row_of }
+import ../classroom { homework, row_of, texts_in }
 
 pub table Work | pupil: Str | title: Str {
   anns_sums    | "Ann"      | "Дроби"
@@ -22,9 +22,7 @@ fn Work.path(self) -> Text { "marking/{@title}/{@pupil} #1 comments.txt" }
 
 fn Work.comment(self) -> Text { read_file("c/{@path()}") else panic("no comments file") }
 
-fn Work.has_had(self, text: Str) -> Bool {
-  files_in("pupils/{@pupil}/{@title}").any(file => file.ends_with(": {text}"))
-}
+fn Work.has_had(self, text: Str) -> Bool { texts_in("pupils/{@pupil}/{@title}").has(text) }
 
 fn held_by(command: Str) -> List<Work> {
   wait(5s)

@@ -2,7 +2,7 @@
 // no code with the program.
 import zone
 import server/scenarios { main_host, read_file, remove_file, run_command, wait, write_file }
-import ../classroom { files_in, homework, move, rows_in, standing_of }
+import ../classroom { File, files_in, homework, move, rows_in, standing_of }
 
 pub table Pupil | folder: Str {
   ann           | "Ann"
@@ -390,21 +390,22 @@ pub fn Model.expect_true_list(self) {
 pub fn Model.expect_notes(self) {
   notes = @told.filter_map(((pupil, topic), time) => {
     if @moved_notes.has((pupil, topic)) { return none }
-    "{note_path(pupil, topic, time)}: {topic.title} is due {time} UTC+0000\n"
+    File { path: note_path(pupil, topic, time), text: "{topic.title} is due {time} UTC+0000\n" }
   })
 
-  expect files_in("pupils").filter(file => file.contains("/due ")) == notes.sorted()
+  given = files_in("pupils").filter(file => file.path.contains("/due "))
+  expect given == notes.sorted_by(note => note.path)
 }
 
 // The pupils have just the marks that were sent, once each, and under the right attempt's number.
 pub fn Model.expect_deliveries(self) {
-  given = files_in("pupils").filter(file => file.contains(": marks at "))
+  given = files_in("pupils").filter(file => file.text.starts_with("marks at "))
   expect given.size == @deliveries.size
   for delivery in @deliveries {
     attempt = @attempts[delivery.sheet.attempt]
     note = if delivery.sheet.page is none { "comments" } else { "marked" }
-    file = given.first_where(it => it.ends_with(": {delivery.text}")) else "lost"
-    expect file.starts_with("{attempt.pupil.folder}/")
-    expect file.contains("(attempt {attempt.number}, {note}")
+    path = given.first_where(it => it.text == delivery.text)?.path else "lost"
+    expect path.starts_with("{attempt.pupil.folder}/")
+    expect path.contains("(attempt {attempt.number}, {note}")
   }
 }

@@ -1,6 +1,6 @@
 // A teacher who keeps changing one grade, and moves its file into a subfolder and out again.
 import server/scenarios { write_file }
-import ../classroom { files_in, homework, move }
+import ../classroom { files_in, gained_since, homework, move }
 
 pub type Grade = Int where 1 <= it <= 3
 pub type Touch = grade(Grade) | file_or_unfile | give_back
@@ -25,9 +25,9 @@ pub fn expect_each_change_once(touches: [Touch]) {
       :give_back => {
         before = files_in("pupils")
         _ = homework("return c")
-        sent = files_in("pupils").filter(file => not before.has(file))
+        sent = gained_since(before)
         expect sent.size == if written == last_sent { 0 } else { 1 }
-        expect sent.all(file => file.ends_with(": {written}"))
+        expect sent.all(file => file.text == written)
         last_sent = written
       }
     }

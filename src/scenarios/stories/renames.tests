@@ -1,7 +1,7 @@
 // A teacher who renames and misplaces the pupils' folders, and confirms whatever is asked. Each
 // folder stays shared with one child, and every text begins with that child's number.
 import server/scenarios { read_file, run_command, wait, write_file }
-import ../classroom { files_in, homework, move }
+import ../classroom { files_in, homework, move, texts_in }
 
 pub table Name | folder: Str {
   ann          | "Ann"
@@ -42,15 +42,12 @@ pub fn Roll.play(edit self, change: Change) {
       move(astray, home)
     }
     :confirm(name) => _ = run_command("confirm c '{name.folder}'")
-    :mark => for file in files_in("marking") {
-      (path, some(text)) = file.cut_text(": ") else panic("no text")
-      write_file("c/marking/{path}", "{text}+")
-    }
+    :mark => for file in files_in("marking") { write_file("c/marking/{file.path}", "{file.text}+") }
     :give_back => _ = homework("return c")
   }
 
   wait(5s)
   for name, child in @children {
-    expect files_in("pupils/{name.folder}").all(file => file.contains(": {child}|"))
+    expect texts_in("pupils/{name.folder}").all(text => text.starts_with("{child}|"))
   }
 }

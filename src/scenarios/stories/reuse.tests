@@ -1,7 +1,7 @@
 // Ann moves, copies, renames and writes in whatever is in her folder, including what came back. A
 // text is hers if she wrote the end of it.
 import server/scenarios { remove_file, wait, write_file }
-import ../classroom { files_in, homework, rows_in }
+import ../classroom { File, files_in, homework, rows_in }
 
 pub table Folder | title: Str {
   sums           | "Дроби"
@@ -15,31 +15,24 @@ pub type Move =
   | delete(which: u8)
   | give_back
 
-fn texts_in(folder: Str) -> List<(Text, Text)> {
-  files_in(folder).map(file => {
-    (path, some(text)) = file.cut_text(": ") else panic("no text")
-    ("{path}", "{text}")
-  })
-}
-
-fn pick(which: u8) -> (Text, Text)? {
-  files = texts_in("pupils/Ann")
+fn pick(which: u8) -> File? {
+  files = files_in("pupils/Ann")
   if files.is_empty() { none } else { files[Int(which) % files.size] }
 }
 
 fn play(step: Move, number: Int) {
   match step {
-    :carry(which, to, is_renamed, is_copy) => if pick(which) is some((path, text)) {
+    :carry(which, to, is_renamed, is_copy) => if pick(which) is some(File { path, text }) {
       if not is_copy { remove_file("c/pupils/Ann/{path}") }
       name = if is_renamed { "IMG_{number}.jpg" } else { "{path.cut('/').1 else path}" }
       write_file("c/pupils/Ann/{to.title}/{name}", text)
     }
-    :write_in(which) => if pick(which) is some((path, text)) {
+    :write_in(which) => if pick(which) is some(File { path, text }) {
       write_file("c/pupils/Ann/{path}", "{text}, {number} by Ann")
     }
-    :delete(which) => if pick(which) is some((path, _)) { remove_file("c/pupils/Ann/{path}") }
+    :delete(which) => if pick(which) is some(file) { remove_file("c/pupils/Ann/{file.path}") }
     :give_back => {
-      for (path, text) in texts_in("marking") {
+      for File { path, text } in files_in("marking") {
         if text.ends_with("Ann") { write_file("c/marking/{path}", "{text}, marked for {path}") }
       }
 
@@ -61,12 +54,12 @@ pub fn expect_just_her_work_counts(steps: [Move]) {
 
   for number, step in steps {
     play(step, number)
-    before = texts_in("marking")
+    before = files_in("marking")
     _ = homework("collect c")
-    expect texts_in("marking").all(file => before.has(file) or file.1.ends_with("Ann"))
+    expect files_in("marking").all(file => before.has(file) or file.text.ends_with("Ann"))
 
     rows = rows_in(homework("list c"))
-    for (path, text) in texts_in("pupils/Ann") {
+    for File { path, text } in files_in("pupils/Ann") {
       if not text.ends_with("Ann") { continue }
       expect not rows.any(row => row.starts_with("{path.cut('/').0}: Ann missing"))
     }

@@ -1,6 +1,6 @@
 // Two pupils with similar names hand in and delete their work, which is marked and returned.
 import server/scenarios { read_file, remove_file, wait, write_file }
-import ../classroom { files_in, homework }
+import ../classroom { File, files_in, homework, texts_in }
 
 pub table Pupil | folder: Str {
   ann           | "Ann"
@@ -35,15 +35,12 @@ data Expected {
 
 // The pupils have lost nothing, and each new marked file is in a folder with the text that it
 // marks.
-fn expect_only_marks_added(before: [Text], after: [Text]) {
+fn expect_only_marks_added(before: [File], after: [File]) {
   expect before.all(file => after.has(file))
   for file in after {
     if before.has(file) { continue }
-    (path, some(text)) = file.cut_text(": ") else panic("no text")
-    page = text.cut('+').0
-    expect after.any(
-      other => other.ends_with(": {page}") and other.cut_last('/').0 == path.cut_last('/').0
-    )
+    (page, folder) = (file.text.cut('+').0, file.path.cut_last('/').0)
+    expect after.any(other => other.text == page and other.path.cut_last('/').0 == folder)
   }
 }
 
@@ -58,7 +55,7 @@ fn play(step: Step, number: Int, edit expected: Expected) {
     :mark(which) => {
       copies = files_in("marking")
       if copies.is_empty() { return }
-      (path, some(text)) = copies[Int(which) % copies.size].cut_text(": ") else panic("no text")
+      File { path, text } = copies[Int(which) % copies.size]
       expected.marked[path] = "{text}+{number}"
       write_file("c/marking/{path}", "{text}+{number}")
     }
@@ -85,18 +82,18 @@ pub fn expect_nothing_lost(story: Story) {
   copies = files_in("marking")
   expect copies.size == expected.collected.size
   for text, title in expected.collected {
-    expect copies.any(file => file.starts_with("{title}/") and "{file}+".contains(": {text}+"))
+    expect copies.any(file => file.path.starts_with("{title}/") and file.text.cut('+').0 == text)
   }
 
   for pupil in Pupil.all {
-    expect files_in("pupils/{pupil.folder}").all(file => file.contains(": {pupil.folder}|"))
+    expect texts_in("pupils/{pupil.folder}").all(text => text.starts_with("{pupil.folder}|"))
   }
 
   // The marks are untouched, and the pupil has them once.
   given = files_in("pupils")
   for path, marks in expected.marked {
     expect read_file("c/marking/{path}") == marks
-    expect given.count(file => file.ends_with(": {marks}")) == 1
+    expect given.count(file => file.text == marks) == 1
   }
 
   expect not homework("list c").contains("not returned")

@@ -1,7 +1,7 @@
 // Ann uses the same few names for all her work, and the teacher always gives 12. Each assignment is
 // returned by itself, so it's known which one each new file is for.
 import server/scenarios { read_file, remove_file, wait, write_file }
-import ../classroom { files_in, homework, move }
+import ../classroom { File, files_in, gained_since, homework, move }
 
 pub table Topic | title: Str {
   sums          | "Дроби"
@@ -39,8 +39,7 @@ fn without_version(path: Str) -> Text {
 // Marks each unmarked copy. Returns how many files that changed.
 fn mark(topic: Topic, number: Int) -> Int {
   var changed = 0
-  for file in files_in("marking/{topic.title}") {
-    (name, some(text)) = file.cut_text(": ") else panic("no text")
+  for File { path: name, text } in files_in("marking/{topic.title}") {
     if not text.starts_with("work") { continue }
     write_file("c/marking/{topic.title}/{name}", "marks {number} on {text}")
     comments = "c/marking/{topic.title}/{name.cut_text(" - ").0} comments.txt"
@@ -69,10 +68,10 @@ pub fn expect_feedback_apart(acts: [Act]) {
       :mark_and_return(topic) => {
         (changed, before) = (mark(topic, number), files_in("pupils"))
         _ = homework("return c {topic.title}")
-        gained = files_in("pupils").filter(it => not before.has(it) and not it.contains(": work"))
+        gained = gained_since(before).filter(file => not file.text.starts_with("work"))
         expect gained.size == changed
         for file in gained {
-          expect runs.get_or_insert(without_version(file.cut_text(": ").0), topic) == topic
+          expect runs.get_or_insert(without_version(file.path), topic) == topic
         }
       }
     }

@@ -1,6 +1,6 @@
 // Ann and Bob share a phone. One attempt of hers has two photos, and either may really be his.
 import server/scenarios { read_file, remove_file, run_command, wait, write_file }
-import ../classroom { files_in, homework }
+import ../classroom { homework, texts_in }
 
 pub type Photo = a | b
 pub type Holder = ann | bob | nobody
@@ -104,11 +104,11 @@ pub fn expect_right_holds(turns: [Turn]) {
       is_held = family.is_held(sheet)
       expect output.contains("{sheet.path()} is held") == is_held
       text = family.unsent.get(sheet) else continue
-      expect files_in("pupils/Ann").any(file => file.ends_with(": {text}")) != is_held
+      expect texts_in("pupils/Ann").has(text) != is_held
       if not is_held { _ = family.unsent.swap_remove(sheet) }
     }
 
-    expect not files_in("pupils/Bob").any(file => file.contains(": marks"))
+    expect not texts_in("pupils/Bob").any(text => text.starts_with("marks"))
 
     // Ann throws away any photo that's put back, so that it's only ever where a turn left it.
     for photo in Photo.all {

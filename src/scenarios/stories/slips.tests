@@ -1,7 +1,7 @@
 // A careless teacher, who renames, moves and copies the files in the marking folders. Every page is
 // called 1.jpg, so no name gives a slip away. Each text says which attempt it's really for.
 import server/scenarios { read_file, remove_file, wait, write_file }
-import ../classroom { files_in, homework, move, rows_in }
+import ../classroom { File, files_in, homework, move, rows_in, texts_in }
 
 pub table Work      | pupil: Str | title: Str | number: Int {
   anns_sums         | "Ann"      | "Дроби"    | 1
@@ -56,14 +56,12 @@ pub fn Desk.new() -> Desk {
   Desk {}
 }
 
-fn texts_in(folder: Str) -> List<(Text, Text)> {
-  files_in(folder).map(file => {
-    (path, some(text)) = file.cut_text(": ") else panic("no text")
-    ("c/{folder}/{path}", "{text}")
-  })
+// The same as `files_in`, with paths like a Spot's.
+fn files_at(folder: Str) -> List<File> {
+  files_in(folder).map(file => File { ..file, path: "c/{folder}/{file.path}" })
 }
 
-fn times_given(text: Str) -> Int { texts_in("pupils").count(file => file.1 == text) }
+fn times_given(text: Str) -> Int { texts_in("pupils").count(given => given == text) }
 
 pub fn Desk.play(edit self, slip: Slip) {
   match slip {
@@ -84,9 +82,9 @@ pub fn Desk.play(edit self, slip: Slip) {
 
 // The teacher doesn't read the reports, and adds to a file under whatever label it has.
 fn Desk.mark_further(edit self, which: u8) {
-  files = texts_in("marking").filter(file => not file.0.contains("/copy of "))
+  files = files_at("marking").filter(file => not file.path.contains("/copy of "))
   if files.is_empty() { return }
-  (path, text) = files[Int(which) % files.size]
+  File { path, text } = files[Int(which) % files.size]
   work = Work.from_name(text.cut('|').0) else panic("no such work")
   home = @written.get(text)?.home else Spot { work, kind: :page }
   if path != home.path() and path.contains("/{work.title}/") and path.contains(work.label()) {
@@ -114,8 +112,8 @@ fn Desk.write(edit self, path: Str, text: Str, home: Spot) {
 }
 
 fn Desk.misplace(edit self, which: u8, to: Spot, is_paste: Bool) {
-  files = texts_in("marking")
-  (from, text) = files[Int(which) % files.size]
+  files = files_at("marking")
+  File { path: from, text } = files[Int(which) % files.size]
   if from == to.path() { return }
   if edit @written.get(text) is some(marks) {
     // It's no slip to give a comment to a second pupil, or marks a second name in their own
@@ -133,12 +131,12 @@ fn Desk.misplace(edit self, which: u8, to: Spot, is_paste: Bool) {
 // All that's beside an attempt's page is for that attempt. Marks only come a second time if another
 // version has come in between.
 fn Desk.give_back(edit self) {
-  before = texts_in("pupils")
+  before = files_at("pupils")
   _ = homework("return c")
-  for (path, text) in texts_in("pupils") {
+  for File { path, text } in files_at("pupils") {
     work = Work.from_name(text.cut('|').0) else panic("no such work")
     expect path.starts_with("c/pupils/{work.folder()}/")
-    if before.has((path, text)) { continue }
+    if before.has(File { path, text }) { continue }
 
     home = @written[text].home.path()
     expect @last_given.get(home) != text
@@ -149,7 +147,7 @@ fn Desk.give_back(edit self) {
 // Marks are waiting for their own attempt, wherever they are, and nothing else is called returned.
 fn Desk.expect_true_list(self) {
   rows = rows_in(homework("list c"))
-  on_desk = texts_in("marking").map(file => file.1)
+  on_desk = texts_in("marking")
   for work in Work.all {
     row = rows.first_where(it => it.starts_with("{work.title}: {work.pupil} ")) else "none"
     texts = @written.keys().filter(text => @written[text].home.work == work)
@@ -164,13 +162,13 @@ fn Desk.expect_true_list(self) {
 // The teacher clears the desk, and puts the latest marks back. They all arrive.
 pub fn Desk.tidy_up(edit self) {
   @give_back()
-  on_desk = texts_in("marking")
-  for (path, _) in on_desk { remove_file(path) }
+  on_desk = files_at("marking")
+  for file in on_desk { remove_file(file.path) }
   _ = homework("list c")
   var latest = Map<Text, Text>()
   for text, marks in @written { latest[marks.home.path()] = text }
   for path, text in latest {
-    if not @written[text].is_pasted and on_desk.any(file => file.1 == text) {
+    if not @written[text].is_pasted and on_desk.any(file => file.text == text) {
       write_file(path, text)
     }
   }
