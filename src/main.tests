@@ -1,4 +1,5 @@
-// These tests run the real main on a simulated machine. test/ has those that need a real one.
+// Making and opening a class. Like those in scenarios/, which has a file for each other subject,
+// these tests run the real main on a simulated machine. test/ has those that need a real one.
 import io
 import sim
 import server/scenarios {
@@ -6,38 +7,30 @@ import server/scenarios {
   write_file,
 }
 import ./scenarios/classroom {
-  contents_of, files_in, gained_since, paths_in, spelled_out, texts_in, homework, is_folder,
-  make_hard_link, make_link, move, open_class, row_of, rows_in, set_mode, standing_of, time_of,
-  write_dated,
+  Returned, contents_of, files_in, homework, is_folder, let_settle, make_hard_link, make_link,
+  most_operations, move, paths_in, return_all, row_of, rows_in, set_mode, standing_of, texts_in,
+  time_of, write_dated,
+}
+import ./scenarios/fixtures {
+  anns_comments, anns_copy, decimals, double_page, expect_nothing_set, hand_in_and_mark,
+  her_comments, his_comments, in_class, in_maths_class, in_numbered_class, in_ukrainian_class,
+  mark_anns_photo, place_in_both, set_as_past, standings_of,
 }
 import ./scenarios/stories/duplicates { Deed, Upload }
 import ./scenarios/stories/grades { Sitting }
 import ./scenarios/stories/model { Event, Model }
-import ./scenarios/stories/same_names { Act }
+import ./scenarios/stories/regrading { Touch }
 import ./scenarios/stories/renames { Change, Roll }
 import ./scenarios/stories/reuse { Move }
-import ./scenarios/stories/regrading { Touch }
 import ./scenarios/stories/routine { Story }
+import ./scenarios/stories/same_names { Act }
 import ./scenarios/stories/siblings { Turn }
 import ./scenarios/stories/slips { Desk, Slip }
 
-fn in_class(story: fn()) {
-  scenarios.run(main, autostart: false, () => {
-    open_class()
-    story()
-  })
-}
-
-// The same class, with assignments that have numbers.
-fn in_numbered_class(story: fn()) {
-  in_class(() => {
-    write_file("c/assignments.txt", "дз 5\nдз 6\n")
-    story()
-  })
-}
+pub fn on_new_machine(scene: fn()) { scenarios.run(main, autostart: false, () => scene()) }
 
 test "init makes a class, and keeps a list that's already there" with scenarios {
-  scenarios.run(main, autostart: false, () => {
+  on_new_machine(() => {
     expect run_command("init c").exit_code == 0
     expect read_file("c/assignments.txt") is some(sample) and sample.starts_with("# One assignment")
 
@@ -71,7 +64,7 @@ test "work is copied once, into its assignment's folder" with scenarios {
 }
 
 test "assignments.txt may have a byte order mark, CR LF and comments" with scenarios {
-  in_kyiv_class(() => {
+  in_ukrainian_class(() => {
     write_file("c/assignments.txt", "\u{feff}Дроби = дз 5\r\n\r\n# Вірш\r\nТвір\r\n")
     write_file("c/pupils/Олена/дз 5.jpg", "hers")
     write_file("c/pupils/Тарас/твір.jpg", "his")
@@ -155,7 +148,7 @@ test "a second dotted number or date makes a list, and a letter doesn't end one"
 }
 
 test "a list needs its dots and its word, and a letter between spaces ends it" with scenarios {
-  in_kyiv_class(() => {
+  in_ukrainian_class(() => {
     write_file("c/assignments.txt", "Вправа 2.3\nВправа 2.4\nдз 5\nдз 6")
     _ = homework("assign c 'дз 5'")
     for name in ["вправа 2_3 2_4", "дз 5 б 6"] { write_file("c/pupils/Олена/{name}.jpg", name) }
@@ -195,7 +188,7 @@ test "a new attempt goes beside the copy that's being marked" with scenarios {
 }
 
 test "going back to an earlier version isn't a new attempt" with scenarios {
-  in_kyiv_class(() => {
+  in_ukrainian_class(() => {
     work = "c/pupils/Олена/дроби.txt"
     for version in ["first", "second"] {
       write_file(work, version)
@@ -271,15 +264,6 @@ test "nothing is done in a folder that isn't a sound class" with scenarios {
   })
 }
 
-// Ann hands in two pages, and the teacher marks the second and writes a comment.
-fn hand_in_and_mark() {
-  write_file("c/pupils/Ann/droby/1.jpg", "one")
-  write_file("c/pupils/Ann/droby/2.jpg", "two")
-  _ = homework("collect c")
-  write_file("c/marking/Дроби/Ann #1 - 2.jpg", "two, marked")
-  write_file("c/marking/Дроби/Ann #1 comments.txt", "Молодець")
-}
-
 test "marks and comments go back beside their pages, once" with scenarios {
   in_class(() => {
     hand_in_and_mark()
@@ -339,17 +323,6 @@ test "a page that isn't the pupil's own isn't put back in their folder" with sce
       "2.jpg: two",
     ]
   })
-}
-
-const anns_copy = "marking/дз 5/Ann #1 - дз 5.jpg"
-const anns_comments = "marking/дз 5/Ann #1 comments.txt"
-
-// Ann has one photo, which the teacher marks and comments on.
-fn mark_anns_photo() {
-  write_file("c/pupils/Ann/дз 5.jpg", "photo")
-  _ = homework("collect c")
-  write_file("c/{anns_copy}", "photo, 7")
-  write_file("c/{anns_comments}", "See me")
 }
 
 const copy_of_b = "marking/дз 5/Ann #1 - дз 5 b.jpg"
@@ -630,7 +603,7 @@ test "nothing of an attempt goes back while the teacher has a file open" with sc
 }
 
 test "any editor's lock keeps back just its own attempt, until it's gone" with scenarios {
-  in_kyiv_class(() => {
+  in_ukrainian_class(() => {
     for pupil in ["Олена", "Тарас"] { write_file("c/pupils/{pupil}/дроби.txt", pupil) }
     _ = homework("collect c")
     write_file(her_comments, "Good")
@@ -866,7 +839,7 @@ test "a replaced folder gets its feedback once the teacher confirms it" with sce
 }
 
 test "feedback waits while its pupil's folder is out of the class" with scenarios {
-  in_kyiv_class(() => {
+  in_ukrainian_class(() => {
     write_file("c/pupils/Олена/дроби.jpg", "hers")
     _ = homework("collect c")
     write_file("c/marking/Дроби/Олена #1 - дроби.jpg", "hers, 7")
@@ -1031,16 +1004,6 @@ test "a decision follows a file that was moved after it was collected" with scen
       expect row_of("Ann", "Essay").starts_with("{standing}")
     }
   })
-}
-
-fn standings_of(pupil: Str) -> Text { "{standing_of(pupil, "дз 5")}, {standing_of(pupil, "дз 6")}" }
-
-const double_page = "'pupils/Ann/дз 5-6.jpg'"
-
-fn place_in_both() {
-  write_file("c/pupils/Ann/дз 5-6.jpg", "both")
-  _ = homework("place c 'дз 5' {double_page}")
-  _ = homework("place c 'дз 6' {double_page} --also")
 }
 
 test "a file counts for two assignments, until it's placed in one or ignored" with scenarios {
@@ -1219,19 +1182,6 @@ test "a mistyped name places nothing" with scenarios {
   })
 }
 
-const decimals = "Десяткові дроби"
-
-// A class in which one title has the other in it. The teacher has a worksheet outside the class.
-fn in_maths_class(story: fn()) {
-  scenarios.run(main, autostart: false, () => {
-    _ = homework("init c")
-    write_file("c/assignments.txt", "Дроби = дз 5\n{decimals} = дз 6\n")
-    for pupil in ["Олена", "Тарас"] { write_file("c/pupils/{pupil}/.keep", "") }
-    write_file("sheet.txt", "blank")
-    story()
-  })
-}
-
 test "homework is set for everyone, or just for those who are named" with scenarios {
   in_maths_class(() => {
     expect homework("assign c дроби --to Олена --to c/pupils/Олена/")
@@ -1255,15 +1205,6 @@ test "work is collected from a pupil that it wasn't set for" with scenarios {
     _ = homework("collect c")
     expect row_of("Тарас", "Дроби") == "unmarked #1 unmarked"
   })
-}
-
-fn expect_nothing_set(arguments: Str, exit_code: Int) {
-  before = files_in("pupils")
-  expect run_command("assign c {arguments}").exit_code == exit_code
-  expect files_in("pupils") == before and not run_command("list c").stdout.contains("not set")
-  for title in ["Дроби", decimals] {
-    expect not ["Олена", "Тарас"].any(pupil => is_folder("c/pupils/{pupil}/{title}"))
-  }
 }
 
 test "nothing is set if the assignment or a pupil is unknown" with scenarios {
@@ -1566,9 +1507,6 @@ test "setting homework during another command acts as if one ran after the other
   })
 }
 
-// The simulated machine is in UTC, and starts on 1 March 2027.
-const set_as_past = "assign c Дроби --due '2027-01-05 18:00'"
-
 fn fractions_rows() -> List<Text> { ["Олена", "Тарас", "Марко"].map(it => row_of(it, "Дроби")) }
 
 test "the list says who's late or overdue, until they get an extension" with scenarios {
@@ -1721,18 +1659,10 @@ const set_it = "{set_again} --due '2099-01-15 18:00'"
 const first_note = "Дроби/due 2099-01-15 18.00 UTC+0200.txt"
 const first_line = "Дроби is due 2099-01-15 18:00 UTC+0200\n"
 
-// The class that notes of due times are tried in.
-fn in_kyiv_class(story: fn()) {
-  in_maths_class(() => {
-    write_file("c/assignments.txt", "Дроби = дз 5\nТвір = дз 6\n")
-    story()
-  })
-}
-
 fn paths_of(pupil: Str) -> List<Text> { paths_in("pupils/{pupil}") }
 
 test "each pupil with a due time gets a note of it, once, and it isn't work" with scenarios {
-  in_kyiv_class(() => {
+  in_ukrainian_class(() => {
     expect homework(set_it) == """
       made pupils/Олена/Дроби/
       made pupils/Тарас/Дроби/
@@ -1753,7 +1683,7 @@ test "each pupil with a due time gets a note of it, once, and it isn't work" wit
 }
 
 test "only assign makes a missing note again, and a newcomer gets none" with scenarios {
-  in_kyiv_class(() => {
+  in_ukrainian_class(() => {
     _ = homework(set_it)
     remove_file("c/pupils/Олена/{first_note}")
     write_file("c/pupils/Марко/.keep", "")
@@ -1766,7 +1696,7 @@ test "only assign makes a missing note again, and a newcomer gets none" with sce
 }
 
 test "a note isn't work in anyone's folder or under any name" with scenarios {
-  in_kyiv_class(() => {
+  in_ukrainian_class(() => {
     _ = homework("{set_it} --to Олена")
     before = homework("list c")
     path = "pupils/{each("Олена", "Тарас")}/{each("дз 6.txt", "IMG.txt", "Дроби/copy.txt")}"
@@ -1778,7 +1708,7 @@ test "a note isn't work in anyone's folder or under any name" with scenarios {
 }
 
 test "a note that's been written in is work, and the next gets a free name" with scenarios {
-  in_kyiv_class(() => {
+  in_ukrainian_class(() => {
     _ = homework(set_it)
     write_file("c/pupils/Олена/{first_note}", "{first_line}5/6")
     expect homework(set_again) == "gave pupils/Олена/Дроби/due 2099-01-15 18.00 UTC+0200 (2).txt\n"
@@ -1790,7 +1720,7 @@ test "a note that's been written in is work, and the next gets a free name" with
 }
 
 test "a page that happens to have a note's bytes makes nobody else's work count" with scenarios {
-  in_kyiv_class(() => {
+  in_ukrainian_class(() => {
     write_file("c/pupils/Олена/дз 5.txt", first_line)
     _ = homework("collect c")
     expect homework(set_it).count("gave") == 2 and homework("collect c") == ""
@@ -1800,7 +1730,7 @@ test "a page that happens to have a note's bytes makes nobody else's work count"
 }
 
 test "a due time counts even if its note can't be made, and the next run makes it" with scenarios {
-  in_kyiv_class(() => {
+  in_ukrainian_class(() => {
     write_file("c/pupils/Олена/Дроби/.keep", "")
     set_mode("c/pupils/Олена/Дроби", 0o555)
     outcome = run_command(set_it)
@@ -1817,7 +1747,7 @@ const put_off = "{set_again} --due 2099-01-16"
 const second_note = "Дроби/due 2099-01-16 23.59 UTC+0200.txt"
 
 test "an extension replaces just that pupil's note, with the offset of its own day" with scenarios {
-  in_kyiv_class(() => {
+  in_ukrainian_class(() => {
     _ = homework(set_it)
     (first, summer) = ("Тарас/{first_note}", "Тарас/Дроби/due 2099-07-01 23.59 UTC+0300.txt")
     expect homework("{set_again} --to Тарас --due 2099-07-01")
@@ -1831,7 +1761,7 @@ test "an extension replaces just that pupil's note, with the offset of its own d
 }
 
 test "removing a due time removes its notes, and nothing else" with scenarios {
-  in_kyiv_class(() => {
+  in_ukrainian_class(() => {
     _ = homework("{set_it} sheet.txt")
     _ = homework("{kyiv} assign c Твір --due 2099-01-20")
     expect homework("{set_again} --due none")
@@ -1842,7 +1772,7 @@ test "removing a due time removes its notes, and nothing else" with scenarios {
 }
 
 test "an old note that a pupil has moved or copied stays, and isn't work" with scenarios {
-  in_kyiv_class(() => {
+  in_ukrainian_class(() => {
     _ = homework(set_it)
     move("c/pupils/Олена/{first_note}", "c/pupils/Олена/дз 6.txt")
     write_file("c/pupils/Тарас/Дроби/copy.txt", first_line)
@@ -1863,7 +1793,7 @@ test "an old note that a pupil has moved or copied stays, and isn't work" with s
 }
 
 test "a time that's past gets a note too, which follows the machine's zone" with scenarios {
-  in_kyiv_class(() => {
+  in_ukrainian_class(() => {
     pupil = each("Олена", "Тарас")
     _ = homework("{kyiv} {set_as_past}")
     expect paths_of(pupil) == ["Дроби/due 2027-01-05 18.00 UTC+0200.txt"]
@@ -1874,7 +1804,7 @@ test "a time that's past gets a note too, which follows the machine's zone" with
 }
 
 test "a due time changes for a pupil whose hand-in folder has become a file" with scenarios {
-  in_kyiv_class(() => {
+  in_ukrainian_class(() => {
     _ = homework(set_it)
     move("c/pupils/Тарас/Дроби", "bin/Дроби")
     write_file("c/pupils/Тарас/Дроби", "")
@@ -1889,7 +1819,7 @@ test "a due time changes for a pupil whose hand-in folder has become a file" wit
 }
 
 test "a note that can't be removed gets no second beside it, until a run can" with scenarios {
-  in_kyiv_class(() => {
+  in_ukrainian_class(() => {
     _ = homework(set_it)
     (locked, mode) = each(("Дроби", 0o555), (first_note, 0))
     set_mode("c/pupils/Олена/{locked}", mode)
@@ -1904,7 +1834,7 @@ test "a note that can't be removed gets no second beside it, until a run can" wi
 }
 
 test "an old note with a second hard link is only reported as removed" with scenarios {
-  in_kyiv_class(() => {
+  in_ukrainian_class(() => {
     _ = homework(set_it)
     make_hard_link("c/pupils/Олена/{first_note}", "link")
     expect homework(put_off) == """
@@ -1920,7 +1850,7 @@ test "an old note with a second hard link is only reported as removed" with scen
 }
 
 test "assign calls a linked file left alone just if it's still there" with scenarios {
-  in_kyiv_class(() => {
+  in_ukrainian_class(() => {
     _ = homework(set_it)
     remove_file("c/pupils/Олена/{first_note}")
     paths: List<Text> = [
@@ -1944,7 +1874,7 @@ test "assign calls a linked file left alone just if it's still there" with scena
 }
 
 test "a link doesn't lead the removal to another pupil's note" with scenarios {
-  in_kyiv_class(() => {
+  in_ukrainian_class(() => {
     _ = homework(set_it)
     move("c/pupils/Тарас/Дроби", "bin/Дроби")
     make_link("../Олена/Дроби", "c/pupils/Тарас/Дроби")
@@ -1955,7 +1885,7 @@ test "a link doesn't lead the removal to another pupil's note" with scenarios {
 
 test "a pupil can write in their note at any point in a run, and lose nothing" with scenarios {
   set_time_limit(300s)
-  in_kyiv_class(() => {
+  in_ukrainian_class(() => {
     _ = homework(set_it)
     operation = each(1..=most_operations)
     (_, edits) = sim.pause_at_file_operation(
@@ -1976,7 +1906,7 @@ test "a pupil can write in their note at any point in a run, and lose nothing" w
 test "whatever fails, a new note has the list's time, and the next run leaves just one"
     with scenarios {
   set_time_limit(300s)
-  in_kyiv_class(() => {
+  in_ukrainian_class(() => {
     _ = homework("{set_it} --to Олена")
     let_settle()
     _ = simulate(() => run_command(put_off))
@@ -1998,7 +1928,7 @@ test "whatever fails, a new note has the list's time, and the next run leaves ju
 test "changing a due time during another command acts as if one ran after the other"
     with scenarios {
   set_time_limit(300s)
-  in_kyiv_class(() => {
+  in_ukrainian_class(() => {
     _ = homework(set_it)
     let_settle()
     check_concurrent(put_off, each("collect c", "assign c Дроби --due none"), reads: ["list c"])
@@ -2006,7 +1936,7 @@ test "changing a due time during another command acts as if one ran after the ot
 }
 
 test "one pupil's note can't be given to the others as a worksheet" with scenarios {
-  in_kyiv_class(() => {
+  in_ukrainian_class(() => {
     _ = homework("{set_it} --to Олена")
     wait(1m)
     write_file("note.txt", first_line)
@@ -2017,7 +1947,7 @@ test "one pupil's note can't be given to the others as a worksheet" with scenari
 
 test "a folder that's left out keeps its note, and the run fails if that's out of date"
     with scenarios {
-  in_kyiv_class(() => {
+  in_ukrainian_class(() => {
     _ = homework(set_it)
     write_file("c/pupils/Тарас/.homework of Марко", "")
     _ = homework(set_it)
@@ -2032,7 +1962,7 @@ test "a folder that's left out keeps its note, and the run fails if that's out o
 }
 
 test "an unknown zone holds up the notes, but not the worksheets" with scenarios {
-  in_kyiv_class(() => {
+  in_ukrainian_class(() => {
     _ = homework(set_it)
     expect run_command("TZ=No/Where assign c Дроби sheet.txt").exit_code == 1
     expect paths_of("Олена") == [first_note, "Дроби/sheet.txt"]
@@ -2040,17 +1970,8 @@ test "an unknown zone holds up the notes, but not the worksheets" with scenarios
   })
 }
 
-// What a `return` printed, and the files that the pupils gained.
-data Returned { output: Text, gained: List<Text> }
-
-fn return_all() -> Returned {
-  before = files_in("pupils")
-  output = homework("return c")
-  Returned { output, gained: spelled_out(gained_since(before)) }
-}
-
 test "a sibling's page isn't sent under a name that's like the pupil's own page" with scenarios {
-  in_kyiv_class(() => {
+  in_ukrainian_class(() => {
     write_file("c/pupils/Олена/дроби.jpg", "hers")
     wait(1s)
     write_file("c/pupils/Олена/дроби.pdf", "his")
@@ -2076,7 +1997,7 @@ test "a sibling's page isn't sent under a name that's like the pupil's own page"
 }
 
 test "a new file waits to be released, just in an attempt with an ignored page" with scenarios {
-  in_kyiv_class(() => {
+  in_ukrainian_class(() => {
     for pupil in ["Олена", "Тарас"] {
       for page in [1, 2] {
         write_file("c/pupils/{pupil}/дроби {page}.jpg", "{pupil} {page}")
@@ -2098,7 +2019,7 @@ test "a new file waits to be released, just in an attempt with an ignored page" 
 }
 
 test "a release is for that file, and for the pages that were in doubt then" with scenarios {
-  in_kyiv_class(() => {
+  in_ukrainian_class(() => {
     for page in [1, 2, 3] { write_file("c/pupils/Олена/дроби {page}.jpg", "{page}") }
     _ = homework("collect c")
     _ = homework("ignore c 'pupils/Олена/дроби 2.jpg'")
@@ -2145,7 +2066,7 @@ fn release_two_of_four() {
 const ledger_with_waivers: [u8] = embed "ledger_with_waivers.json"
 
 test "a moved page's release outlasts its file, and another file's doesn't" with scenarios {
-  in_kyiv_class(() => {
+  in_ukrainian_class(() => {
     release_two_of_four()
     if each(false, true) { write_file("c/.homework/ledger.json", ledger_with_waivers) }
     Returned { output, gained } = return_all()
@@ -2167,7 +2088,7 @@ test "a moved page's release outlasts its file, and another file's doesn't" with
 
 test "work under a returned file's name counts in another assignment's hand-in folder"
     with scenarios {
-  in_kyiv_class(() => {
+  in_ukrainian_class(() => {
     for arguments in ["Дроби", "Твір --due 2027-01-07"] { _ = homework("assign c {arguments}") }
     (hers, his) = ("c/pupils/Олена", "c/pupils/Тарас")
     write_dated("{hers}/Дроби/IMG_1.jpg", "her essay", "2027-01-06 12:00:00")
@@ -2200,7 +2121,7 @@ test "work under a returned file's name counts in another assignment's hand-in f
 }
 
 test "a page isn't work for the hand-in folder that it's only been put back in" with scenarios {
-  in_kyiv_class(() => {
+  in_ukrainian_class(() => {
     _ = homework("assign c Дроби")
     path = "pupils/Олена/Дроби/{each("IMG", "я".repeat(125))}.jpg"
     write_file("c/{path}", "her essay")
@@ -2214,7 +2135,7 @@ test "a page isn't work for the hand-in folder that it's only been put back in" 
 }
 
 test "renamed marks aren't work, and a file with a comment's very text is listed" with scenarios {
-  in_kyiv_class(() => {
+  in_ukrainian_class(() => {
     _ = homework("assign c Твір")
     write_file("c/pupils/Олена/дроби.jpg", "sums")
     _ = homework("collect c")
@@ -2232,9 +2153,6 @@ test "renamed marks aren't work, and a file with a comment's very text is listed
   })
 }
 
-const her_comments = "c/marking/Дроби/Олена #1 comments.txt"
-const his_comments = "c/marking/Дроби/Тарас #1 comments.txt"
-
 // Each pupil hands in Дроби, and Тарас his essay too. A run sees this in Олена's comments.
 fn grade_her(grade: Str) {
   for path in ["Олена/дроби", "Тарас/дроби", "Тарас/твір"] {
@@ -2247,7 +2165,7 @@ fn grade_her(grade: Str) {
 }
 
 test "adding to one pupil's grade doesn't hold another's" with scenarios {
-  in_kyiv_class(() => {
+  in_ukrainian_class(() => {
     grade_her("12\n")
     added = each("12\nМолодець!\n", "12. Молодець!", "Молодець! 12", "\u{feff}12\r\nМолодець!")
     write_file(her_comments, added)
@@ -2263,7 +2181,7 @@ test "adding to one pupil's grade doesn't hold another's" with scenarios {
 }
 
 test "a grade that another pupil had is released as it is, and holds no more" with scenarios {
-  in_kyiv_class(() => {
+  in_ukrainian_class(() => {
     grade_her("12")
     write_file(her_comments, "11")
     write_file(his_comments, "12")
@@ -2285,7 +2203,7 @@ test "a grade that another pupil had is released as it is, and holds no more" wi
 }
 
 test "a comment isn't released as it is while it's held for something else too" with scenarios {
-  in_kyiv_class(() => {
+  in_ukrainian_class(() => {
     grade_her("12")
     write_file(her_comments, "")
     write_file(his_comments, "12")
@@ -2301,7 +2219,7 @@ test "a comment isn't released as it is while it's held for something else too" 
 }
 
 test "two assignments' feedback is kept apart when their pages have had one name" with scenarios {
-  in_kyiv_class(() => {
+  in_ukrainian_class(() => {
     for title in ["Дроби", "Твір"] {
       write_file("c/pupils/Олена/image.jpg", title)
       _ = homework("place c {title} pupils/Олена/image.jpg")
@@ -2329,7 +2247,7 @@ test "two assignments' feedback is kept apart when their pages have had one name
 }
 
 test "what has gone back keeps its name when its page's name is used again" with scenarios {
-  in_kyiv_class(() => {
+  in_ukrainian_class(() => {
     title = each("Твір", "Твір (есе) про літо")
     write_file("c/assignments.txt", "Дроби\n{title}")
     write_file("c/pupils/Олена/image.jpg", "sums")
@@ -2350,7 +2268,7 @@ test "what has gone back keeps its name when its page's name is used again" with
 }
 
 test "one file that was placed in both assignments is put back with no title" with scenarios {
-  in_kyiv_class(() => {
+  in_ukrainian_class(() => {
     write_file("c/pupils/Олена/дроби.jpg", "hers")
     _ = homework("collect c")
     _ = homework("place c Твір pupils/Олена/дроби.jpg {each("", "--also")}")
@@ -2416,11 +2334,6 @@ fn busy_day() {
   write_file("c/pupils/Bob/essay.txt", "his")
   write_file("c/pupils/Bob/IMG_1.jpg", "his photo")
   let_settle()
-}
-
-fn let_settle() {
-  main_host().run_function(() => io.sync_tree("c") catch e { panic("can't sync: {e}") })
-  wait(5s)
 }
 
 fn expect_busy_day_done() {
@@ -2507,9 +2420,6 @@ test "two commands at once act as if one ran after the other" with scenarios {
     check_concurrent("return c", second, reads: ["list c"])
   })
 }
-
-// No run in the next test makes more file operations than this.
-const most_operations = 400
 
 test "people can change their files at any point in a run, and lose nothing" with scenarios {
   set_time_limit(300s)

@@ -3,14 +3,7 @@ import file_details
 import io
 import system { FileTime }
 import time
-import server/scenarios { main_host, read_file, run_command, write_file }
-
-// Sets up a class with two assignments, and two pupils who have handed in nothing.
-pub fn open_class() {
-  expect run_command("init c").exit_code == 0
-  write_file("c/assignments.txt", "Дроби = fractions\nEssay\n")
-  for pupil in ["Ann", "Bob"] { write_file("c/pupils/{pupil}/.keep", "") }
-}
+import server/scenarios { main_host, read_file, run_command, wait, write_file }
 
 // Runs a command that has to succeed, and returns what it printed.
 pub fn homework(arguments: Str) -> Text {
@@ -46,6 +39,15 @@ pub fn contents_of(folder: Str) -> List<Text> { spelled_out(files_in(folder)) }
 // Returns the pupils' files that weren't among those `before`.
 pub fn gained_since(before: [File]) -> List<File> {
   files_in("pupils").filter(file => not before.has(file))
+}
+
+// What a `return` printed, and the files that the pupils gained.
+pub data Returned { output: Text, gained: List<Text> }
+
+pub fn return_all() -> Returned {
+  before = files_in("pupils")
+  output = homework("return c")
+  Returned { output, gained: spelled_out(gained_since(before)) }
 }
 
 // A row of the list. Its `details` are all that follows its standing, and may be empty.
@@ -146,3 +148,13 @@ pub fn time_of(file: Str) -> Moment {
     (details else panic("no such file")).modified.moment()
   })
 }
+
+// Waits until the class's files count as complete, and would survive a power cut.
+pub fn let_settle() {
+  main_host().run_function(() => io.sync_tree("c") catch e { panic("can't sync: {e}") })
+  wait(5s)
+}
+
+// For a test that pauses a run at each of its file operations in turn. Each such test checks that
+// its run makes fewer than this.
+pub const most_operations = 400
