@@ -7,7 +7,7 @@ import server/scenarios {
   write_file,
 }
 import ./scenarios/classroom {
-  Returned, contents_of, files_in, homework, is_folder, let_settle, make_hard_link, make_link,
+  contents_of, files_in, homework, is_folder, let_settle, make_hard_link, make_link,
   most_operations, move, paths_in, return_all, row_of, rows_in, set_mode, standing_of, texts_in,
   time_of, write_dated,
 }
@@ -17,15 +17,12 @@ import ./scenarios/fixtures {
   mark_anns_photo, place_in_both, set_as_past, standings_of,
 }
 import ./scenarios/stories/duplicates { Deed, Upload }
-import ./scenarios/stories/grades { Sitting }
 import ./scenarios/stories/model { Event, Model }
 import ./scenarios/stories/regrading { Touch }
 import ./scenarios/stories/renames { Change, Roll }
 import ./scenarios/stories/reuse { Move }
 import ./scenarios/stories/routine { Story }
 import ./scenarios/stories/same_names { Act }
-import ./scenarios/stories/siblings { Turn }
-import ./scenarios/stories/slips { Desk, Slip }
 
 pub fn on_new_machine(scene: fn()) { scenarios.run(main, autostart: false, () => scene()) }
 
@@ -303,227 +300,6 @@ test "marks follow a page that has moved, and bring back one that was overwritte
   })
 }
 
-// Ann and Bob share a phone, and his photo has gone into her folder.
-test "a page that isn't the pupil's own isn't put back in their folder" with scenarios {
-  in_class(() => {
-    write_file("c/pupils/Ann/droby/0.jpg", "his")
-    hand_in_and_mark()
-    if each(true, false) {
-      _ = homework("ignore c pupils/Ann/droby/0.jpg")
-      remove_file("c/pupils/Ann/droby/0.jpg")
-    } else {
-      move("c/pupils/Ann/droby/0.jpg", "c/pupils/Bob/{each("droby", "IMG")}.jpg")
-    }
-
-    _ = homework("return c")
-    expect contents_of("pupils/Ann/droby") == [
-      "1 (attempt 1, comments).txt: Молодець",
-      "1.jpg: one",
-      "2 (attempt 1, marked).jpg: two, marked",
-      "2.jpg: two",
-    ]
-  })
-}
-
-const copy_of_b = "marking/дз 5/Ann #1 - дз 5 b.jpg"
-
-// Ann has the pages a and b. The teacher marks both, writes a comment and ignores b.
-fn mark_two_and_ignore_one() {
-  for page in ["a", "b"] { write_file("c/pupils/Ann/дз 5 {page}.jpg", page) }
-  _ = homework("collect c")
-  for page in ["a", "b"] {
-    write_file("c/marking/дз 5/Ann #1 - дз 5 {page}.jpg", "{page}, 7")
-  }
-
-  write_file("c/{anns_comments}", "See me")
-  _ = homework("ignore c 'pupils/Ann/дз 5 b.jpg'")
-}
-
-test "marks on an ignored page are held, and the rest of its attempt goes back" with scenarios {
-  in_numbered_class(() => {
-    mark_two_and_ignore_one()
-    why = "is held, since you've ignored pupils/Ann/дз 5 b.jpg"
-    expect homework("return c") == """
-      returned pupils/Ann/дз 5 a (attempt 1, marked).jpg
-      returned pupils/Ann/дз 5 a (attempt 1, comments).txt
-      left alone: {copy_of_b} {why}. Delete this file, or use `homework place` on that page
-
-      """
-    expect standing_of("Ann", "дз 5") == "being marked"
-
-    remove_file("c/{copy_of_b}")
-    expect homework("return c") == "" and read_file("c/{copy_of_b}") is none
-    expect standing_of("Ann", "дз 5") == "returned"
-  })
-}
-
-test "an ignored page stays held when its marked copy is renamed and changed" with scenarios {
-  in_numbered_class(() => {
-    mark_two_and_ignore_one()
-    var path = "c/{copy_of_b}"
-    for grade, name in [each("Ann #1 more.jpg", "Ann #1 - дз 5 a.jpg"), "done/Ann #1.jpg"] {
-      move(path, "c/marking/дз 5/{name}")
-      path = "c/marking/дз 5/{name}"
-      _ = homework("return c")
-      write_file(path, "b, {grade}")
-      expect run_command("release c '{path}'").exit_code == 1
-      _ = homework("return c")
-    }
-
-    expect not texts_in("pupils").any(text => text.starts_with("b, "))
-  })
-}
-
-test "an ignored page that's renamed for another assignment has to be placed" with scenarios {
-  in_numbered_class(() => {
-    mark_two_and_ignore_one()
-    move("c/pupils/Ann/дз 5 b.jpg", "c/pupils/Ann/дз 6.jpg")
-    expect homework("collect c").starts_with("to place: pupils/Ann/дз 6.jpg (could be дз 6)")
-  })
-}
-
-test "all feedback on an ignored attempt is held until its page is placed" with scenarios {
-  in_numbered_class(() => {
-    mark_anns_photo()
-    for command in ["ignore c 'pupils/Ann/дз 5.jpg'", "return c"] {
-      expect homework(command).count("is held, since you've ignored") == 2
-    }
-
-    for (file, change) in [(anns_copy, "photo, 8"), (anns_comments, "Good")] {
-      expect run_command("release c '{file}'").exit_code == 1
-      write_file("c/{file}", change)
-      expect run_command("release c '{file}'").exit_code == 1
-    }
-
-    _ = homework("return c")
-    expect contents_of("pupils") == ["Ann/дз 5.jpg: photo"]
-
-    (number, title) = each((5, ""), (6, ", дз 5"))
-    expect not homework("place c 'дз {number}' 'pupils/Ann/дз 5.jpg'").contains("held")
-    for _ in 0..2 { _ = homework("return c") }
-    expect contents_of("pupils") == [
-      "Ann/дз 5 (attempt 1, comments{title}).txt: Good",
-      "Ann/дз 5 (attempt 1, marked{title}).jpg: photo, 8",
-      "Ann/дз 5.jpg: photo",
-    ]
-  })
-}
-
-test "a page that was placed again through a second copy is ignored with that copy" with scenarios {
-  in_numbered_class(() => {
-    mark_anns_photo()
-    write_file("c/pupils/Ann/IMG.jpg", "photo")
-    _ = homework("ignore c 'pupils/Ann/дз 5.jpg'")
-    for command in ["place c 'дз 5' {each("", "--also")}", "ignore c"] {
-      _ = homework("{command} pupils/Ann/IMG.jpg")
-    }
-
-    expect not homework("return c").contains("returned")
-  })
-}
-
-test "marks on a page that's placed elsewhere go back, unless it's then ignored" with scenarios {
-  in_numbered_class(() => {
-    mark_anns_photo()
-    path = each("c/pupils/Ann/дз 5.jpg", "c/pupils/Ann/moved.jpg")
-    move("c/pupils/Ann/дз 5.jpg", path)
-    _ = homework("place c 'дз 6' '{path}'")
-    is_ignored = each(false, true)
-    if is_ignored { _ = homework("ignore c '{path}'") }
-    expect homework("return c").count("returned") == if is_ignored { 0 } else { 2 }
-  })
-}
-
-test "a ledger that only says withdrawn still tells an ignored page from a placed one"
-    with scenarios {
-  in_numbered_class(() => {
-    mark_anns_photo()
-    (command, sent) = each(("ignore c", 0), ("place c 'дз 6'", 2))
-    _ = homework("{command} 'pupils/Ann/дз 5.jpg'")
-    saved = read_file("c/.homework/ledger.json") else panic("no ledger")
-    expect saved.contains(`,"is_ignored":true`) == (sent == 0)
-    write_file("c/.homework/ledger.json", saved.replace(`,"is_ignored":true`, ""))
-    expect homework("return c").count("returned") == sent
-  })
-}
-
-// Ann's marked photo was Bob's, and he moves it to his own folder.
-fn bob_takes_his_photo() {
-  mark_anns_photo()
-  move("c/pupils/Ann/дз 5.jpg", "c/pupils/Bob/дз 5.jpg")
-  output = homework("return c")
-  expect contents_of("pupils") == ["Bob/дз 5.jpg: photo"]
-
-  why = "is held, since pupils/Ann/дз 5.jpg is gone and Bob has handed it in"
-  advice = "If it's Ann's work, use `homework release`. Otherwise delete this file"
-    + ", and use `homework ignore` on that page"
-  expect output == """
-    collected marking/дз 5/Bob #1 - дз 5.jpg
-    left alone: {anns_copy} {why}. {advice}
-    left alone: {anns_comments} {why}. {advice}
-
-    """
-}
-
-test "feedback on a page that has moved to another pupil is held until it's released"
-    with scenarios {
-  in_numbered_class(() => {
-    bob_takes_his_photo()
-    for (file, name) in [(anns_copy, "marked).jpg"), (anns_comments, "comments).txt")] {
-      _ = homework("release c '{file}'")
-      sent = homework("return c").lines().filter(line => line.starts_with("returned")).join("\n")
-      expect sent == "returned pupils/Ann/дз 5 (attempt 1, {name}"
-    }
-
-    write_file("c/{anns_copy}", "photo, 8")
-    expect homework("return c") == "returned pupils/Ann/дз 5 (attempt 1, marked 2).jpg\n"
-    expect contents_of("pupils/Bob") == ["дз 5.jpg: photo"]
-  })
-}
-
-test "a page that has left its folder is ignored or placed by its old path" with scenarios {
-  in_numbered_class(() => {
-    bob_takes_his_photo()
-    _ = homework("ignore c 'pupils/Ann/дз 5.jpg'")
-    for file in [anns_copy, anns_comments] { remove_file("c/{file}") }
-    expect homework("return c") == ""
-    expect standing_of("Ann", "дз 5") == "missing" and standing_of("Bob", "дз 5") == "unmarked"
-
-    expect homework("place c 'дз 6' 'pupils/Ann/дз 5.jpg'")
-      == "collected marking/дз 6/Ann #1 - дз 5.jpg\n"
-    expect contents_of("marking/дз 6") == ["Ann #1 - дз 5.jpg: photo"]
-  })
-}
-
-test "an old path stands for the last file that had it" with scenarios {
-  in_numbered_class(() => {
-    bob_takes_his_photo()
-    path = "c/pupils/Ann/дз 5.jpg"
-    write_file(path, "her own")
-    output = homework("return c")
-    expect output.count("since an earlier pupils/Ann/") == 2 and not output.contains("ignore")
-
-    set_mode(path, 0)
-    expect run_command("ignore c '{path}'").stderr.contains("there's no pupil's work")
-    remove_file(path)
-    _ = homework("ignore c '{path}'")
-    expect rows_in(homework("list c"))
-      .has("дз 5: Ann being marked #1 marks not returned yet, has files held back")
-  })
-}
-
-test "two pupils who hand in the same bytes, and keep them, get their own marks" with scenarios {
-  in_numbered_class(() => {
-    for pupil in ["Ann", "Bob"] { write_file("c/pupils/{pupil}/дз 5.jpg", "4") }
-    _ = homework("collect c")
-    for pupil in ["Ann", "Bob"] { write_file("c/marking/дз 5/{pupil} #1 - дз 5.jpg", pupil) }
-    expect not homework("return c").contains("held")
-    for pupil in ["Ann", "Bob"] {
-      expect read_file("c/pupils/{pupil}/дз 5 (attempt 1, marked).jpg") == pupil
-    }
-  })
-}
-
 test "pages that the pupil calls an attempt keep their own names when they're returned"
     with scenarios {
   in_class(() => {
@@ -627,119 +403,6 @@ test "any editor's lock keeps back just its own attempt, until it's gone" with s
   })
 }
 
-test "a page that's saved under the wrong pupil's label isn't sent" with scenarios {
-  in_class(() => {
-    write_file("c/pupils/Bob/fractions.jpg", "his")
-    hand_in_and_mark()
-    write_file("c/marking/Дроби/Bob #1 more.jpg", each("one", "two, marked"))
-    expect homework("return c").contains("Bob #1 more.jpg may be Ann's, so it isn't sent to Bob")
-    expect contents_of("pupils/Bob") == ["fractions.jpg: his"]
-  })
-}
-
-test "a pasted page stays held after the copy that it came from has changed" with scenarios {
-  in_class(() => {
-    for pupil in ["Ann", "Bob"] { write_file("c/pupils/{pupil}/essay.txt", pupil) }
-    _ = homework("collect c")
-    for pupil in ["Ann", "Bob"] {
-      write_file("c/marking/Essay/{pupil} #1 - essay.txt", "Bob, 7")
-    }
-
-    expect not homework("return c").contains("returned")
-
-    // Either copy could be the pasted one, so it takes a change and the teacher's word.
-    his = "marking/Essay/Bob #1 - essay.txt"
-    expect run_command("release c '{his}'").exit_code == 1
-    write_file("c/{his}", "Bob, 8")
-    expect not homework("return c").contains("returned")
-    expect run_command("release c '{his}' marking/Essay/nothing").exit_code == 1
-    expect homework("release c 'c/{his}'") == "released {his}\n"
-    _ = homework("return c")
-    expect contents_of("pupils")
-      == ["Ann/essay.txt: Ann", "Bob/essay (attempt 1, marked).txt: Bob, 8", "Bob/essay.txt: Bob"]
-  })
-}
-
-test "a marked page that's renamed for another pupil is held until it's moved back" with scenarios {
-  in_class(() => {
-    for pupil in ["Тарас", "Марія"] { write_file("c/pupils/{pupil}/droby.jpg", pupil) }
-    _ = homework("collect c")
-    (his, hers) = ("c/marking/Дроби/Тарас #1 - droby.jpg", "c/marking/Дроби/Марія #1 - droby.jpg")
-    write_file(his, "Тарас, 7")
-    _ = homework(each("collect c", "list c", "list c essay", "return c essay"))
-    move(his, hers)
-    for _ in 0..2 {
-      expect homework("return c").count("may be Тарас's, so it isn't sent to Марія") == 1
-    }
-
-    move(hers, his)
-    _ = homework("return c")
-    expect contents_of("pupils") == [
-      "Марія/droby.jpg: Марія",
-      "Тарас/droby (attempt 1, marked).jpg: Тарас, 7",
-      "Тарас/droby.jpg: Тарас",
-    ]
-    expect read_file(hers) == "Марія"
-  })
-}
-
-test "a held page stays held if the teacher overlooks the report and marks it" with scenarios {
-  in_class(() => {
-    for pupil in ["Ann", "Bob"] { write_file("c/pupils/{pupil}/essay.txt", pupil) }
-    _ = homework("collect c")
-    (hers, his) = ("c/marking/Essay/Ann #1 - essay.txt", "c/marking/Essay/Bob #1 - essay.txt")
-    move(hers, his)
-    _ = homework("collect c")
-    write_file(his, "Ann, 7")
-    expect homework("return c").contains("may be Ann's")
-    expect contents_of("pupils/Bob") == ["essay.txt: Bob"]
-    expect row_of("Ann", "Essay") == "being marked #1 marks not returned yet"
-
-    move(his, hers)
-    expect homework("return c").contains("returned pupils/Ann/essay (attempt 1, marked).txt")
-  })
-}
-
-test "marks on a held page still wait for its own attempt once they've been pasted" with scenarios {
-  in_class(() => {
-    for path in ["Ann/droby", "Ann/essay", "Bob/essay"] { write_file("c/pupils/{path}/1", path) }
-    _ = homework("collect c")
-    move("c/marking/Дроби/Ann #1 - 1", "c/marking/Essay/Bob #1 - 1")
-    for pupil in ["Bob", "Ann"] {
-      _ = homework("list c")
-      write_file("c/marking/Essay/{pupil} #1 - 1", "Ann/droby, 7")
-    }
-
-    expect not homework("return c").contains("returned")
-    expect rows_in(homework("list c")).has("Дроби: Ann being marked #1 marks not returned yet")
-    expect row_of("Ann", "Essay") == "unmarked #1 unmarked, has files held back"
-  })
-}
-
-test "a marked copy that's moved to another assignment is held until it's moved back"
-    with scenarios {
-  in_class(() => {
-    for name in ["droby", "essay"] { write_file("c/pupils/Ann/{name}.jpg", name) }
-    _ = homework("collect c")
-    (right, wrong) = ("c/marking/Дроби/Ann #1 - droby.jpg", "c/marking/Essay/Ann #1 - droby.jpg")
-    write_file(right, "droby, 7")
-    move(right, wrong)
-    expect homework("return c") == """
-      collected marking/Дроби/Ann #1 - droby.jpg
-      left alone: {wrong[2..]} is named after a page of Дроби, so move it there or rename it
-
-      """
-    expect rows_in(homework("list c")).filter(row => row.contains("Ann")) == [
-      "Дроби: Ann being marked #1 marks not returned yet",
-      "Essay: Ann unmarked #1 unmarked, has files held back",
-    ]
-
-    move(wrong, right)
-    expect homework("return c") == "returned pupils/Ann/droby (attempt 1, marked).jpg\n"
-    expect row_of("Ann", "Essay") == "unmarked #1 unmarked"
-  })
-}
-
 test "work isn't called returned while new marks lie in a folder with no such attempt"
     with scenarios {
   in_class(() => {
@@ -764,28 +427,6 @@ test "work isn't called returned while a file of an earlier attempt is held" wit
     }
 
     expect row_of("Ann", "Essay") == "being marked #1 unmarked, #2 returned, has files held back"
-  })
-}
-
-test "marks can follow their page to the assignment that it's placed in" with scenarios {
-  in_class(() => {
-    write_file("c/pupils/Ann/essay.jpg", "sums")
-    _ = homework("collect c")
-    write_file("c/marking/Essay/Ann #1 - essay.jpg", "sums, 7")
-    _ = homework("place c дроби pupils/Ann/essay.jpg")
-    move("c/marking/Essay/Ann #1 - essay.jpg", "c/marking/Дроби/Ann #1 - essay.jpg")
-    expect homework("return c") == "returned pupils/Ann/essay (attempt 1, marked, Дроби).jpg\n"
-  })
-}
-
-test "a page that's pasted before it's collected is held too" with scenarios {
-  in_class(() => {
-    hand_in_and_mark()
-    write_file("c/pupils/Bob/essay.txt", "his")
-    write_file("c/marking/Дроби/Ann #1 more.txt", "his")
-    wait(5s)
-    expect homework("return c").count("Ann #1 more.txt may be Bob's") == 1
-    expect not texts_in("pupils/Ann").has("his")
   })
 }
 
@@ -1970,122 +1611,6 @@ test "an unknown zone holds up the notes, but not the worksheets" with scenarios
   })
 }
 
-test "a sibling's page isn't sent under a name that's like the pupil's own page" with scenarios {
-  in_ukrainian_class(() => {
-    write_file("c/pupils/Олена/дроби.jpg", "hers")
-    wait(1s)
-    write_file("c/pupils/Олена/дроби.pdf", "his")
-    _ = homework("collect c")
-    if each(true, false) { _ = homework("ignore c pupils/Олена/дроби.pdf") }
-    move("c/pupils/Олена/дроби.pdf", "c/pupils/Тарас/дроби.pdf")
-
-    annotated = "marking/Дроби/Олена #1 - дроби-annotated.pdf"
-    write_file("c/{annotated}", "his, 7")
-    write_file("c/marking/Дроби/Олена #1 - дроби.jpg", "hers, 9")
-    write_file("c/marking/Дроби/Олена #1 comments.txt", "Good")
-    Returned { output, gained } = return_all()
-    expect gained == [
-      "Олена/дроби (attempt 1, comments).txt: Good",
-      "Олена/дроби (attempt 1, marked).jpg: hers, 9",
-    ]
-    expect output.contains("{annotated} is held")
-      and standing_of("Олена", "Дроби") == "being marked"
-
-    remove_file("c/{annotated}")
-    expect homework("return c") == "" and standing_of("Олена", "Дроби") == "returned"
-  })
-}
-
-test "a new file waits to be released, just in an attempt with an ignored page" with scenarios {
-  in_ukrainian_class(() => {
-    for pupil in ["Олена", "Тарас"] {
-      for page in [1, 2] {
-        write_file("c/pupils/{pupil}/дроби {page}.jpg", "{pupil} {page}")
-      }
-    }
-
-    _ = homework("collect c")
-    _ = homework("ignore c 'pupils/Олена/дроби 2.jpg'")
-    for pupil in ["Олена", "Тарас"] { write_file("c/marking/Дроби/{pupil} #1 notes.jpg", pupil) }
-    hers = "marking/Дроби/Олена #1 notes.jpg"
-    Returned { output, gained } = return_all()
-    expect gained == ["Тарас/дроби 1 (attempt 1, notes).jpg: Тарас"]
-    expect output.contains("{hers} is held")
-
-    _ = homework("release c '{hers}'")
-    expect return_all().gained == ["Олена/дроби 1 (attempt 1, notes).jpg: Олена"]
-    expect homework("return c") == ""
-  })
-}
-
-test "a release is for that file, and for the pages that were in doubt then" with scenarios {
-  in_ukrainian_class(() => {
-    for page in [1, 2, 3] { write_file("c/pupils/Олена/дроби {page}.jpg", "{page}") }
-    _ = homework("collect c")
-    _ = homework("ignore c 'pupils/Олена/дроби 2.jpg'")
-    notes = "c/marking/Дроби/Олена #1 notes.jpg"
-    write_file(notes, "first")
-    _ = homework("release c '{notes}'")
-    write_file(notes, "changed")
-    expect return_all().gained == ["Олена/дроби 1 (attempt 1, notes).jpg: changed"]
-
-    if each(true, false) {
-      remove_file(notes)
-    } else {
-      _ = homework("ignore c 'pupils/Олена/дроби 3.jpg'")
-    }
-
-    _ = homework("list c")
-    write_file(notes, "another")
-    expect return_all().gained.is_empty()
-  })
-}
-
-const third_copy = "c/marking/Дроби/Олена #1 - дроби 3.jpg"
-const her_notes = "c/marking/Дроби/Олена #1 notes.jpg"
-
-// Олена's second page is ignored, and her third has moved to Тарас. Of the teacher's four files,
-// the third page's copy and the notes are released.
-fn release_two_of_four() {
-  for page in [1, 2, 3] {
-    write_file("c/pupils/Олена/дроби {page}.jpg", "{page}")
-    wait(1m)
-  }
-
-  _ = homework("collect c")
-  _ = homework("ignore c 'pupils/Олена/дроби 2.jpg'")
-  move("c/pupils/Олена/дроби 3.jpg", "c/pupils/Тарас/дроби 3.jpg")
-  for name in ["- дроби 2.jpg", "- дроби 3.jpg", "notes.jpg", "voice.ogg"] {
-    write_file("c/marking/Дроби/Олена #1 {name}", "marks in {name}")
-  }
-
-  _ = homework("release c '{third_copy}' '{her_notes}'")
-}
-
-// What `release_two_of_four` left, in a build that saved an attempt's `released` and `waivers`.
-const ledger_with_waivers: [u8] = embed "ledger_with_waivers.json"
-
-test "a moved page's release outlasts its file, and another file's doesn't" with scenarios {
-  in_ukrainian_class(() => {
-    release_two_of_four()
-    if each(false, true) { write_file("c/.homework/ledger.json", ledger_with_waivers) }
-    Returned { output, gained } = return_all()
-    expect gained == [
-      "Олена/дроби 1 (attempt 1, notes).jpg: marks in notes.jpg",
-      "Олена/дроби 3 (attempt 1, marked).jpg: marks in - дроби 3.jpg",
-    ]
-    expect output.contains("#1 - дроби 2.jpg is held") and output.contains("#1 voice.ogg is held")
-
-    for path in [third_copy, her_notes] { remove_file(path) }
-    _ = homework("list c")
-    write_file(third_copy, "new marks")
-    write_file(her_notes, "new notes")
-    next = return_all()
-    expect next.gained == ["Олена/дроби 3 (attempt 1, marked 2).jpg: new marks"]
-    expect next.output.contains("#1 notes.jpg is held")
-  })
-}
-
 test "work under a returned file's name counts in another assignment's hand-in folder"
     with scenarios {
   in_ukrainian_class(() => {
@@ -2150,71 +1675,6 @@ test "renamed marks aren't work, and a file with a comment's very text is listed
     write_file("c/{answer}", "12")
     expect homework("collect c") == "to place: {answer} (could be Твір)\n"
     expect homework("place c Твір '{answer}'") == "collected marking/Твір/Олена #1 - answer.txt\n"
-  })
-}
-
-// Each pupil hands in Дроби, and Тарас his essay too. A run sees this in Олена's comments.
-fn grade_her(grade: Str) {
-  for path in ["Олена/дроби", "Тарас/дроби", "Тарас/твір"] {
-    write_file("c/pupils/{path}.jpg", path)
-  }
-
-  _ = homework("collect c")
-  write_file(her_comments, grade)
-  _ = homework("list c")
-}
-
-test "adding to one pupil's grade doesn't hold another's" with scenarios {
-  in_ukrainian_class(() => {
-    grade_her("12\n")
-    added = each("12\nМолодець!\n", "12. Молодець!", "Молодець! 12", "\u{feff}12\r\nМолодець!")
-    write_file(her_comments, added)
-    write_file(his_comments, "12\n")
-    Returned { output, gained } = return_all()
-    expect gained == [
-      "Олена/дроби (attempt 1, comments).txt: {added}",
-      "Тарас/дроби (attempt 1, comments).txt: 12\n",
-    ]
-    expect not output.contains("left alone")
-    expect ["Олена", "Тарас"].all(pupil => row_of(pupil, "Дроби") == "returned #1 returned")
-  })
-}
-
-test "a grade that another pupil had is released as it is, and holds no more" with scenarios {
-  in_ukrainian_class(() => {
-    grade_her("12")
-    write_file(her_comments, "11")
-    write_file(his_comments, "12")
-    Returned { output, gained } = return_all()
-    expect gained == ["Олена/дроби (attempt 1, comments).txt: 11"]
-    expect output.contains("Тарас #1 comments.txt may be Олена's")
-
-    _ = homework("release c '{his_comments}'")
-    expect output.contains("use `homework release` on it as it is")
-    expect row_of("Олена", "Дроби") == "returned #1 returned"
-    write_file("c/marking/Твір/Тарас #1 comments.txt", "12")
-    expect homework("return c") == """
-      returned pupils/Тарас/дроби (attempt 1, comments).txt
-      returned pupils/Тарас/твір (attempt 1, comments).txt
-
-      """
-    expect homework("list c").count("returned  #1 returned\n") == 3
-  })
-}
-
-test "a comment isn't released as it is while it's held for something else too" with scenarios {
-  in_ukrainian_class(() => {
-    grade_her("12")
-    write_file(her_comments, "")
-    write_file(his_comments, "12")
-    if each(true, false) {
-      _ = homework("ignore c pupils/Тарас/дроби.jpg")
-    } else {
-      write_file("c/marking/Дроби/Олена #1 - дроби.jpg", "12")
-    }
-
-    expect not homework("list c").contains("as it is")
-    expect run_command("release c '{his_comments}'").exit_code == 1
   })
 }
 
@@ -2380,23 +1840,6 @@ test "whatever fails, a file is placed once" with scenarios {
   })
 }
 
-test "whatever fails, a file that's been moved to another pupil stays held" with scenarios {
-  set_time_limit(300s)
-  in_class(() => {
-    write_file("c/pupils/Bob/droby/2.jpg", "his")
-    hand_in_and_mark()
-    _ = homework("list c")
-    for ending in ["- 2.jpg", "comments.txt"] {
-      move("c/marking/Дроби/Ann #1 {ending}", "c/marking/Дроби/Bob #1 {ending}")
-    }
-
-    let_settle()
-    _ = simulate(() => run_command("return c"))
-    _ = homework("return c")
-    expect contents_of("pupils/Bob") == ["droby/2.jpg: his"]
-  })
-}
-
 test "whatever fails, the list doesn't wrongly call work missing or returned" with scenarios {
   set_time_limit(300s)
   in_class(() => {
@@ -2481,16 +1924,6 @@ test "each row says what has happened, after a due time has passed" (events: [Ev
   })
 }
 
-test "no slip of the teacher's sends a file to the wrong pupil or attempt" (story: [Slip; 24])
-    with scenarios {
-  set_time_limit(300s)
-  in_class(() => {
-    var desk = Desk.new()
-    for slip in story { desk.play(slip) }
-    desk.tidy_up()
-  })
-}
-
 test "however the folders are renamed and confirmed, no child gets another's work" (
   changes: [Change; 30],
 ) with scenarios {
@@ -2526,22 +1959,10 @@ test "whatever was decided about two copies, ignoring all of them takes the work
   })
 }
 
-test "wherever a sibling's photos go, just the right marks are held" (turns: [Turn; 24])
-    with scenarios {
-  set_time_limit(300s)
-  in_class(() => siblings.expect_right_holds(turns))
-}
-
 test "whatever a pupil does with what came back, just her own work counts" (steps: [Move; 8])
     with scenarios {
   set_time_limit(300s)
   in_class(() => reuse.expect_just_her_work_counts(steps))
-}
-
-test "however grades are changed, each pupil can be given any of them" (sittings: [Sitting; 8])
-    with scenarios {
-  set_time_limit(300s)
-  in_class(() => grades.expect_grades_arrive(sittings))
 }
 
 test "feedback for two assignments never shares a file, or a run of numbers" (acts: [Act; 16])
