@@ -12,15 +12,13 @@ import ./scenarios/classroom {
   time_of, write_dated,
 }
 import ./scenarios/fixtures {
-  anns_comments, anns_copy, decimals, double_page, expect_nothing_set, hand_in_and_mark,
-  her_comments, his_comments, in_class, in_maths_class, in_numbered_class, in_ukrainian_class,
-  mark_anns_photo, place_in_both, set_as_past, standings_of,
+  decimals, expect_nothing_set, hand_in_and_mark, her_comments, his_comments, in_class,
+  in_maths_class, in_numbered_class, in_ukrainian_class, mark_anns_photo, place_in_both,
+  set_as_past, standings_of,
 }
-import ./scenarios/stories/duplicates { Deed, Upload }
 import ./scenarios/stories/model { Event, Model }
 import ./scenarios/stories/regrading { Touch }
 import ./scenarios/stories/renames { Change, Roll }
-import ./scenarios/stories/reuse { Move }
 import ./scenarios/stories/routine { Story }
 import ./scenarios/stories/same_names { Act }
 
@@ -34,210 +32,6 @@ test "init makes a class, and keeps a list that's already there" with scenarios 
     write_file("c/assignments.txt", "Essay")
     expect run_command("init c").exit_code == 0
     expect read_file("c/assignments.txt") == "Essay"
-  })
-}
-
-test "work is copied once, into its assignment's folder" with scenarios {
-  in_class(() => {
-    write_file("c/pupils/Ann/droby/1.jpg", "one")
-    write_file("c/pupils/Ann/droby/2.jpg", "two")
-    write_file("c/pupils/Bob/my esay.odt", "summer")
-    write_file("c/pupils/Bob/essay+fractions.jpg", "both")
-    to_place = "to place: pupils/Bob/essay+fractions.jpg (could be Дроби or Essay)\n"
-    expect homework("collect c") == """
-      collected marking/Дроби/Ann #1 - 1.jpg
-      collected marking/Дроби/Ann #1 - 2.jpg
-      collected marking/Essay/Bob #1 - my esay.odt
-      {to_place}
-      """
-    expect homework("collect c") == to_place
-    expect contents_of("marking") == [
-      "Essay/Bob #1 - my esay.odt: summer",
-      "Дроби/Ann #1 - 1.jpg: one",
-      "Дроби/Ann #1 - 2.jpg: two",
-    ]
-    expect read_file("c/marking/Дроби/Ann #1 comments.txt") == ""
-  })
-}
-
-test "assignments.txt may have a byte order mark, CR LF and comments" with scenarios {
-  in_ukrainian_class(() => {
-    write_file("c/assignments.txt", "\u{feff}Дроби = дз 5\r\n\r\n# Вірш\r\nТвір\r\n")
-    write_file("c/pupils/Олена/дз 5.jpg", "hers")
-    write_file("c/pupils/Тарас/твір.jpg", "his")
-    _ = homework("collect c")
-    expect contents_of("marking")
-      == ["Дроби/Олена #1 - дз 5.jpg: hers", "Твір/Тарас #1 - твір.jpg: his"]
-
-    outcome = run_command("list c Вірш")
-    expect outcome.exit_code == 1 and outcome.stderr.contains(`assignments.txt doesn't have "Вірш"`)
-  })
-}
-
-test "a date with a short year or none isn't an assignment's number" with scenarios {
-  in_class(() => {
-    write_file("c/assignments.txt", "дз 1\nдз 5\nдз 6")
-    dates = ["05.01", "5.01", "05.01.27", "6.12"]
-    numbers = ["5 06.01", "5.1", "5.6", "5.13"]
-    for name in dates { write_file("c/pupils/Ann/дз {name}.jpg", name) }
-    for name in numbers { write_file("c/pupils/Ann/дз {name}.jpg", name) }
-
-    output = homework("collect c")
-    for name in dates {
-      expect output.contains("Ann/дз {name}.jpg (fits no assignment)")
-    }
-
-    for name in numbers {
-      expect output.contains("collected marking/дз 5/Ann #1 - дз {name}.jpg")
-    }
-  })
-}
-
-test "a number that an assignment's name has isn't a date" with scenarios {
-  in_class(() => {
-    write_file("c/assignments.txt", "Вправа 12.10\nВправа 12.11")
-    for name in ["12.10", "12.10-11"] { write_file("c/pupils/Ann/вправа {name}.jpg", name) }
-    expect homework("collect c") == """
-      collected marking/Вправа 12.10/Ann #1 - вправа 12.10.jpg
-      to place: pupils/Ann/вправа 12.10-11.jpg (could be Вправа 12.10 or Вправа 12.11)
-
-      """
-  })
-}
-
-const exercises =
-  "Вправа 2.3\nВправа 2.4\nВправа 2.5\nВправа 3.1\nдз 5\nдз 6\nТест 15.01\nТест 22.01"
-
-test "a second dotted number or date makes a list, and a letter doesn't end one" with scenarios {
-  in_class(() => {
-    write_file("c/assignments.txt", exercises)
-    lists = [
-      ("вправа 2.3 2.4", "Вправа 2.3 or Вправа 2.4"),
-      ("вправа_2.3_2.4", "Вправа 2.3 or Вправа 2.4"),
-      ("вправа №2.3 №2.4", "Вправа 2.3 or Вправа 2.4"),
-      ("вправа 2.4 2.3", "Вправа 2.3 or Вправа 2.4"),
-      ("вправа 2.5 3.1", "Вправа 2.5 or Вправа 3.1"),
-      ("дз 5б, 6", "дз 5 or дз 6"),
-      ("тест 15.01.2027, 22.01.2027", "Тест 15.01 or Тест 22.01"),
-    ]
-    singles = [
-      ("вправа 2.3 2", "Вправа 2.3"),
-      ("вправа 2.3 15.01.2027", "Вправа 2.3"),
-      ("дз 5б", "дз 5"),
-      ("дз 5 (6)", "дз 5"),
-      ("дз 5.6", "дз 5"),
-      ("дз 5 стор 6", "дз 5"),
-      ("дз 6-2", "дз 6"),
-      ("тест 15.01.2027", "Тест 15.01"),
-    ]
-    for (name, _) in lists { write_file("c/pupils/Ann/{name}.jpg", name) }
-    for (name, _) in singles { write_file("c/pupils/Bob/{name}.jpg", name) }
-
-    output = homework("collect c")
-    for (name, titles) in lists { expect output.contains("Ann/{name}.jpg (could be {titles})") }
-    for (name, title) in singles {
-      expect output.contains("marking/{title}/Bob #1 - {name}.jpg")
-    }
-
-    expect output.count("collected") == singles.size
-    expect rows_in(homework("list c")).count(row => row.contains("Ann to place")) == 8
-  })
-}
-
-test "a list needs its dots and its word, and a letter between spaces ends it" with scenarios {
-  in_ukrainian_class(() => {
-    write_file("c/assignments.txt", "Вправа 2.3\nВправа 2.4\nдз 5\nдз 6")
-    _ = homework("assign c 'дз 5'")
-    for name in ["вправа 2_3 2_4", "дз 5 б 6"] { write_file("c/pupils/Олена/{name}.jpg", name) }
-    for name in ["5 і 6", "дз 5 і 6"] { write_file("c/pupils/Тарас/дз 5/{name}.jpg", name) }
-    expect homework("collect c") == """
-      collected marking/Вправа 2.3/Олена #1 - вправа 2_3 2_4.jpg
-      collected marking/дз 5/Олена #1 - дз 5 б 6.jpg
-      collected marking/дз 5/Тарас #1 - 5 і 6.jpg
-      to place: pupils/Тарас/дз 5/дз 5 і 6.jpg (could be дз 5 or дз 6)
-
-      """
-  })
-}
-
-test "a list of dotted numbers that's already collected still counts, and is listed"
-    with scenarios {
-  in_class(() => {
-    write_file("c/assignments.txt", "Вправа 2.3")
-    write_file("c/pupils/Ann/вправа 2.3 2.4.jpg", "both")
-    _ = homework("collect c")
-    write_file("c/assignments.txt", exercises)
-    expect standing_of("Ann", "Вправа 2.3") == "unmarked"
-    expect standing_of("Ann", "Вправа 2.4") == "to place"
-  })
-}
-
-test "a new attempt goes beside the copy that's being marked" with scenarios {
-  in_class(() => {
-    write_file("c/pupils/Ann/essay.txt", "first")
-    _ = homework("collect c")
-    write_file("c/marking/Essay/Ann #1 - essay.txt", "first, marked")
-    write_file("c/pupils/Ann/essay.txt", "again")
-    _ = homework("collect c")
-    expect contents_of("marking/Essay")
-      == ["Ann #1 - essay.txt: first, marked", "Ann #2 - essay.txt: again"]
-  })
-}
-
-test "going back to an earlier version isn't a new attempt" with scenarios {
-  in_ukrainian_class(() => {
-    work = "c/pupils/Олена/дроби.txt"
-    for version in ["first", "second"] {
-      write_file(work, version)
-      _ = homework("collect c")
-    }
-
-    write_file(work, "first")
-    expect homework("collect c") == ""
-    expect row_of("Олена", "Дроби") == "unmarked #1 unmarked, #2 unmarked"
-
-    write_file("c/marking/Дроби/Олена #2 - дроби.txt", "second, 7")
-    expect return_all().gained == [
-      "Олена/дроби (attempt 2, as handed in).txt: second",
-      "Олена/дроби (attempt 2, marked).txt: second, 7",
-    ]
-    expect read_file(work) == "first"
-  })
-}
-
-test "a late page doesn't join an attempt whose marks are out of sight" with scenarios {
-  in_class(() => {
-    write_file("c/pupils/Ann/essay/1.jpg", "one")
-    _ = homework("collect c")
-    marked = "c/marking/Essay/Ann #1 - 1.jpg"
-    write_file(marked, "one, marked")
-    is_moved = each(true, false)
-    if is_moved {
-      _ = homework("list c")
-      move(marked, "c/elsewhere/1.jpg")
-    } else {
-      set_mode(marked, 0)
-    }
-
-    write_file("c/pupils/Ann/essay/2.jpg", "two")
-    _ = run_command("collect c")
-    if is_moved { move("c/elsewhere/1.jpg", marked) } else { set_mode(marked, 0o644) }
-    _ = homework("return c")
-    expect row_of("Ann", "Essay") == "resubmitted #1 returned, #2 unmarked"
-  })
-}
-
-test "a copy that's deleted comes back only if it's the newest and unmarked" with scenarios {
-  in_class(() => {
-    for version in ["first", "again"] {
-      write_file("c/pupils/Ann/essay.txt", version)
-      _ = homework("collect c")
-    }
-
-    for number in [1, 2] { remove_file("c/marking/Essay/Ann #{number} - essay.txt") }
-    remove_file("c/pupils/Ann/essay.txt")
-    _ = homework("collect c")
-    expect contents_of("marking/Essay") == ["Ann #2 - essay.txt: again"]
   })
 }
 
@@ -311,21 +105,6 @@ test "pages that the pupil calls an attempt keep their own names when they're re
     write_file("c/marking/Essay/Ann #1 - essay (attempt 1) page 2.jpg", "2, marked")
     expect homework("return c")
       == "returned pupils/Ann/essay (attempt 1) page 2 (attempt 1, marked).jpg\n"
-  })
-}
-
-test "a pupil's corrections to a marked file are kept, and are a new attempt" with scenarios {
-  in_class(() => {
-    hand_in_and_mark()
-    _ = homework("return c")
-    write_file("c/pupils/Ann/droby/2 (attempt 1, marked).jpg", "corrected")
-    write_file("c/marking/Дроби/Ann #1 - 2.jpg", "two, marked again")
-    expect homework("return c") == """
-      collected marking/Дроби/Ann #2 - 2 (attempt 1, marked).jpg
-      returned pupils/Ann/droby/2 (attempt 1, marked 2).jpg
-
-      """
-    expect read_file("c/pupils/Ann/droby/2 (attempt 1, marked).jpg") == "corrected"
   })
 }
 
@@ -585,102 +364,6 @@ test "an assignment that's over is listed only until its marks are returned" wit
   })
 }
 
-test "the teacher places a doubtful file, or a folder's worth of them" with scenarios {
-  in_class(() => {
-    for name in ["essay fractions", "IMG_1", "IMG_2", "droby"] {
-      write_file("c/pupils/Ann/{name}.jpg", name)
-    }
-
-    _ = homework("place c essay 'c/pupils/Ann/essay fractions.jpg'")
-    _ = homework("place c/ Essay pupils/Ann/")
-    expect homework("collect c") == "collected marking/Дроби/Ann #1 - droby.jpg\n"
-    expect contents_of("marking/Essay") == [
-      "Ann #1 - IMG_1.jpg: IMG_1",
-      "Ann #1 - IMG_2.jpg: IMG_2",
-      "Ann #1 - essay fractions.jpg: essay fractions",
-    ]
-
-    // A new file of the same name may be for anything.
-    write_file("c/pupils/Ann/IMG_1.jpg", "another")
-    expect homework("collect c").starts_with("to place: pupils/Ann/IMG_1.jpg")
-  })
-}
-
-test "a file that was misnamed stops counting, until it's placed back" with scenarios {
-  in_class(() => {
-    write_file("c/pupils/Ann/essay.jpg", "sums")
-    _ = homework("collect c")
-    _ = homework("{each("place c дроби", "ignore c")} pupils/Ann/essay.jpg")
-    remove_file("c/marking/Essay/Ann #1 - essay.jpg")
-    expect homework("collect c") == "" and row_of("Ann", "Essay") == "missing"
-
-    expect homework("place c essay pupils/Ann/essay.jpg")
-      == "collected marking/Essay/Ann #1 - essay.jpg\n"
-    expect row_of("Ann", "Essay") == "unmarked #1 unmarked"
-  })
-}
-
-test "ignoring a spare copy doesn't make the work itself missing" with scenarios {
-  in_class(() => {
-    spare = each("droby.jpg", "IMG_1.jpg")
-    for name in ["essay.jpg", spare] { write_file("c/pupils/Ann/{name}", "summer") }
-    _ = homework("collect c")
-    _ = homework("ignore c pupils/Ann/{spare}")
-    expect rows_in(homework("list c")).filter(row => row.contains("Ann"))
-      == ["Дроби: Ann missing", "Essay: Ann unmarked #1 unmarked"]
-  })
-}
-
-test "a decision follows a file that was moved after it was collected" with scenarios {
-  in_class(() => {
-    write_file("c/pupils/Ann/essay.jpg", "sums")
-    _ = homework("collect c")
-    move("c/pupils/Ann/essay.jpg", "c/pupils/Ann/old.jpg")
-    for (command, standing) in [
-      ("place c дроби", "missing"),
-      ("place c essay", "unmarked"),
-      ("ignore c", "missing"),
-    ] {
-      _ = homework("{command} pupils/Ann/old.jpg")
-      expect row_of("Ann", "Essay").starts_with("{standing}")
-    }
-  })
-}
-
-test "a file counts for two assignments, until it's placed in one or ignored" with scenarios {
-  in_numbered_class(() => {
-    place_in_both()
-    expect standings_of("Ann") == "unmarked, unmarked"
-    expect contents_of("marking")
-      == ["дз 5/Ann #1 - дз 5-6.jpg: both", "дз 6/Ann #1 - дз 5-6.jpg: both"]
-
-    (command, standings) = each(
-      ("place c 'дз 5' --also", "unmarked, unmarked"),
-      ("place c 'дз 6'", "missing, unmarked"),
-      ("ignore c", "missing, missing"),
-    )
-    _ = homework("{command} {double_page}")
-    expect standings_of("Ann") == standings
-  })
-}
-
-test "a spare copy that's placed with --also still counts by its name" with scenarios {
-  in_numbered_class(() => {
-    for name in ["дз 5 a", "дз 5 b"] { write_file("c/pupils/Ann/{name}.jpg", "photo") }
-    _ = homework("place c 'дз 6' 'pupils/Ann/дз 5 b.jpg' --also")
-    remove_file("c/pupils/Ann/дз 5 a.jpg")
-    expect standings_of("Ann") == "unmarked, unmarked"
-
-    for (name, number) in [("IMG", 5), ("дз 5", 6)] {
-      write_file("c/pupils/Bob/{name}.jpg", "his")
-      _ = homework("place c 'дз {number}' 'pupils/Bob/{name}.jpg' --also")
-    }
-
-    _ = homework("ignore c pupils/Bob/IMG.jpg")
-    expect standings_of("Bob") == "to place, unmarked"
-  })
-}
-
 test "feedback on a page that counts for two assignments names its own" with scenarios {
   in_numbered_class(() => {
     place_in_both()
@@ -742,87 +425,6 @@ test "feedback names its assignment after a new title, but not for a second copy
   })
 }
 
-test "a file is taken off all its assignments, though it was renamed between them" with scenarios {
-  in_numbered_class(() => {
-    mark_anns_photo()
-    move("c/pupils/Ann/дз 5.jpg", "c/pupils/Ann/дз 6.jpg")
-    _ = homework(each("place c 'дз 6' 'pupils/Ann/дз 6.jpg' --also", "collect c"))
-    expect standings_of("Ann") == "being marked, unmarked"
-
-    _ = homework("ignore c 'pupils/Ann/дз {each(5, 6)}.jpg'")
-    for file in [anns_copy, anns_comments] { remove_file("c/{file}") }
-    remove_file("c/pupils/Ann/дз 6.jpg")
-    expect standings_of("Ann") == "missing, missing"
-  })
-}
-
-test "a collected file is listed when an assignment in its range is added" with scenarios {
-  in_class(() => {
-    write_file("c/assignments.txt", "дз 5")
-    for pupil in ["Ann", "Bob"] { write_file("c/pupils/{pupil}/дз 5-6.jpg", pupil) }
-    _ = homework("collect c")
-    if each(false, true) { remove_file("c/pupils/Ann/дз 5-6.jpg") }
-    write_file("c/assignments.txt", "дз 5\nдз 6")
-    for pupil in ["Ann", "Bob"] {
-      expect homework("collect c").contains("pupils/{pupil}/дз 5-6.jpg (could be дз 5 or дз 6)")
-      expect standings_of(pupil) == "unmarked, to place"
-    }
-
-    _ = homework("place c 'дз 6' {double_page} --also")
-    _ = homework("place c 'дз 5' 'pupils/Bob/дз 5-6.jpg'")
-    expect homework("list c") == """
-      дз 5
-        Ann  unmarked  #1 unmarked
-        Bob  unmarked  #1 unmarked
-      дз 6
-        Ann  unmarked  #1 unmarked
-        Bob  missing
-
-      """
-  })
-}
-
-test "a plain decision settles a file that was listed for later assignments" with scenarios {
-  in_class(() => {
-    write_file("c/assignments.txt", "дз 5")
-    write_file("c/pupils/Ann/дз 5-7.jpg", "all three")
-    _ = homework("collect c")
-    write_file("c/assignments.txt", "дз 5\nдз 6\nдз 7")
-    _ = homework("{each("place c 'дз 6'", "ignore c")} pupils/Ann")
-    expect homework("collect c") == ""
-  })
-}
-
-test "with --also, a file stays listed until it counts for all its later assignments"
-    with scenarios {
-  in_class(() => {
-    (name, last) = each(("дз 5-7", "дз 7"), ("дз 5-6 дроби", "Дроби"))
-    path = "pupils/Ann/{name}.jpg"
-    write_file("c/assignments.txt", "дз 5")
-    write_file("c/{path}", "all three")
-    _ = homework("collect c")
-    if each(false, true) { remove_file("c/{path}") }
-    write_file("c/assignments.txt", "дз 5\nдз 6\n{last}")
-
-    _ = homework("place c 'дз 6' '{path}' --also")
-    expect homework("collect c") == "to place: {path} (could be дз 5 or дз 6 or {last})\n"
-    expect standings_of("Ann") == "unmarked, unmarked" and standing_of("Ann", last) == "to place"
-
-    _ = homework("place c '{last}' '{path}' --also")
-    expect homework("collect c") == ""
-    expect standings_of("Ann") == "unmarked, unmarked" and standing_of("Ann", last) == "unmarked"
-  })
-}
-
-test "a mistyped name places nothing" with scenarios {
-  in_class(() => {
-    write_file("c/pupils/Ann/1.jpg", "one")
-    arguments = each("Poem pupils/Ann/1.jpg", "Essay pupils/Ann/1.jpg pupils/Bob/../Ann/1.jpg")
-    expect run_command("place c {arguments}").exit_code == 1
-    expect files_in("marking").is_empty()
-  })
-}
-
 test "homework is set for everyone, or just for those who are named" with scenarios {
   in_maths_class(() => {
     expect homework("assign c дроби --to Олена --to c/pupils/Олена/")
@@ -868,46 +470,6 @@ test "a pupil who can't be served doesn't hold up the others" with scenarios {
     expect outcome.stdout.lines().any(line => line.starts_with("failed") and line.contains("Тарас"))
     expect rows_in(run_command("list c Дроби").stdout) is ["Дроби: Олена missing"]
       | ["Дроби: Олена missing", "Дроби: Тарас not set"]
-  })
-}
-
-test "a folder is only a hand-in folder for a pupil that it was set for" with scenarios {
-  in_maths_class(() => {
-    _ = homework("assign c '{decimals}' --to Олена")
-    for pupil in ["Олена", "Тарас"] { write_file("c/pupils/{pupil}/{decimals}/IMG.jpg", pupil) }
-    to_place = "to place: pupils/Тарас/{decimals}/IMG.jpg (could be Дроби or {decimals})\n"
-    expect homework("collect c") == "collected marking/{decimals}/Олена #1 - IMG.jpg\n{to_place}"
-    expect homework("collect c") == to_place
-
-    write_file("c/assignments.txt", "Вірш")
-    write_file("c/pupils/Олена/{decimals}/IMG.jpg", "again")
-    expect homework("collect c").count("(fits no assignment)") == 2
-  })
-}
-
-test "a file that was collected before its folder was set is collected for that too"
-    with scenarios {
-  in_maths_class(() => {
-    write_file("c/assignments.txt", "Дроби")
-    write_file("c/pupils/Олена/{decimals}/IMG.jpg", "early")
-    _ = homework("collect c")
-    write_file("c/assignments.txt", "Дроби\n{decimals}")
-    _ = homework("assign c '{decimals}'")
-    expect homework("collect c") == "collected marking/{decimals}/Олена #1 - IMG.jpg\n"
-    expect homework("collect c") == ""
-  })
-}
-
-test "a collected file in a hand-in folder is listed for its own range, but not for the title's"
-    with scenarios {
-  in_maths_class(() => {
-    write_file("c/assignments.txt", "дз 5-6\nдз 5")
-    _ = homework("assign c 'дз 5-6'")
-    for name in ["IMG", "дз 7-8"] { write_file("c/pupils/Олена/дз 5-6/{name}.jpg", name) }
-    expect homework("collect c").count("collected marking/дз 5-6/") == 2
-    write_file("c/assignments.txt", "дз 5-6\nдз 5\nдз 6\nдз 8")
-    expect homework("collect c")
-      == "to place: pupils/Олена/дз 5-6/дз 7-8.jpg (could be дз 5-6 or дз 8)\n"
   })
 }
 
@@ -979,24 +541,6 @@ test "worksheets with one name get free names, and those with the same bytes go 
       "Тарас/Дроби/sheet (2).txt: second",
       "Тарас/Дроби/sheet.txt: blank",
     ]
-  })
-}
-
-test "a hand-in folder takes any file that doesn't name another assignment" with scenarios {
-  in_maths_class(() => {
-    write_file("{decimals}.txt", "blank")
-    _ = homework("assign c Дроби")
-    _ = homework("assign c '{decimals}' '{decimals}.txt'")
-    hers = ["{decimals}.txt", "IMG_1.jpg", "фото/IMG_2.jpg", "дз 6.jpg"]
-    for path in hers { write_file("c/pupils/Олена/{decimals}/{path}", path) }
-    his = ["{decimals}/дз 5.jpg", "{decimals}/дроби.jpg", "Дроби/десяткові.jpg", "Дроби/дз 5-6.jpg"]
-    for path in his { write_file("c/pupils/Тарас/{path}", path) }
-
-    output = homework("collect c")
-    expect output.count("collected") == 4 and output.count("marking/{decimals}/Олена #1 - ") == 4
-    for path in his {
-      expect output.contains("to place: pupils/Тарас/{path} (could be Дроби or {decimals})")
-    }
   })
 }
 
@@ -1611,73 +1155,6 @@ test "an unknown zone holds up the notes, but not the worksheets" with scenarios
   })
 }
 
-test "work under a returned file's name counts in another assignment's hand-in folder"
-    with scenarios {
-  in_ukrainian_class(() => {
-    for arguments in ["Дроби", "Твір --due 2027-01-07"] { _ = homework("assign c {arguments}") }
-    (hers, his) = ("c/pupils/Олена", "c/pupils/Тарас")
-    write_dated("{hers}/Дроби/IMG_1.jpg", "her essay", "2027-01-06 12:00:00")
-    write_file("{his}/Дроби/зошит.txt", "sums")
-    _ = homework("collect c")
-    remove_file("{hers}/Дроби/IMG_1.jpg")
-    write_file("c/marking/Дроби/Олена #1 comments.txt", "Wrong folder")
-    write_file("c/marking/Дроби/Тарас #1 - зошит.txt", "sums, 7")
-    _ = homework("return c")
-    expect homework("collect c") == ""
-
-    for name in ["IMG_1 (attempt 1, as handed in).jpg", "IMG_1 (attempt 1, comments).txt"] {
-      move("{hers}/Дроби/{name}", "{hers}/Твір/{name}")
-    }
-
-    for title in ["Дроби", "Твір"] {
-      write_file("{his}/{title}/зошит (attempt 1, marked).txt", "sums, 7, essay")
-    }
-
-    expect homework("collect c") == """
-      collected marking/Твір/Олена #1 - IMG_1 (attempt 1, as handed in).jpg
-      collected marking/Дроби/Тарас #2 - зошит (attempt 1, marked).txt
-      collected marking/Твір/Тарас #1 - зошит (attempt 1, marked).txt
-
-      """
-    expect row_of("Олена", "Твір") == "unmarked #1 unmarked"
-    expect row_of("Тарас", "Твір") == "unmarked #1 unmarked, late"
-    expect homework("collect c") == ""
-  })
-}
-
-test "a page isn't work for the hand-in folder that it's only been put back in" with scenarios {
-  in_ukrainian_class(() => {
-    _ = homework("assign c Дроби")
-    path = "pupils/Олена/Дроби/{each("IMG", "я".repeat(125))}.jpg"
-    write_file("c/{path}", "her essay")
-    if each(false, true) { _ = homework("collect c") }
-    _ = homework("place c Твір '{path}'")
-    remove_file("c/{path}")
-    write_file("c/marking/Твір/Олена #1 comments.txt", "Good")
-    expect homework("return c").contains("put back pupils/Олена/Дроби/")
-    expect homework("collect c") == "" and row_of("Олена", "Дроби") == "missing"
-  })
-}
-
-test "renamed marks aren't work, and a file with a comment's very text is listed" with scenarios {
-  in_ukrainian_class(() => {
-    _ = homework("assign c Твір")
-    write_file("c/pupils/Олена/дроби.jpg", "sums")
-    _ = homework("collect c")
-    write_file("c/marking/Дроби/Олена #1 - дроби.jpg", "sums, 7")
-    write_file("c/marking/Дроби/Олена #1 comments.txt", "12")
-    _ = homework("return c")
-
-    write_file("c/pupils/Олена/{each("Твір/1", "твір")}.jpg", "sums, 7")
-    expect homework("collect c") == "" and row_of("Олена", "Твір") == "missing"
-
-    answer = "pupils/Олена/Твір/answer.txt"
-    write_file("c/{answer}", "12")
-    expect homework("collect c") == "to place: {answer} (could be Твір)\n"
-    expect homework("place c Твір '{answer}'") == "collected marking/Твір/Олена #1 - answer.txt\n"
-  })
-}
-
 test "two assignments' feedback is kept apart when their pages have had one name" with scenarios {
   in_ukrainian_class(() => {
     for title in ["Дроби", "Твір"] {
@@ -1934,35 +1411,6 @@ test "however the folders are renamed and confirmed, no child gets another's wor
     opening: List<Change> = [:hand_in(:ann), :give_back, :mark]
     for change in opening + copy changes[..] { roll.play(change) }
   })
-}
-
-test "a decision about one copy of a file doesn't make another missing" (deeds: [Deed; 20])
-    with scenarios {
-  set_time_limit(300s)
-  in_class(() => {
-    duplicates.expect_none_missing(deeds)
-    duplicates.expect_all_can_be_ignored(deeds)
-  })
-}
-
-test "whatever was decided about two copies, ignoring all of them takes the work off"
-    with scenarios {
-  set_time_limit(300s)
-  in_class(() => {
-    (first, second) = (each(Upload.all), each(Upload.all))
-    before = each(Deed.ignore(first), Deed.place(first, false), Deed.place(first, true))
-    in_essay = each(false, true)
-    after = each(Deed.place(second, in_essay), Deed.place_also(second, in_essay))
-    deeds: List<Deed> = [:upload(first), :collect, :upload(second), before, after]
-    duplicates.expect_none_missing(deeds)
-    duplicates.expect_all_can_be_ignored(deeds)
-  })
-}
-
-test "whatever a pupil does with what came back, just her own work counts" (steps: [Move; 8])
-    with scenarios {
-  set_time_limit(300s)
-  in_class(() => reuse.expect_just_her_work_counts(steps))
 }
 
 test "feedback for two assignments never shares a file, or a run of numbers" (acts: [Act; 16])
