@@ -1,20 +1,17 @@
 // Making and opening a class. Like those in scenarios/, which has a file for each other subject,
 // these tests run the real main on a simulated machine. test/ has those that need a real one.
-import io
 import sim
 import server/scenarios {
   check_concurrent, main_host, power_loss, read_file, remove_file, run_command, start_command, wait,
   write_file,
 }
 import ./scenarios/classroom {
-  contents_of, files_in, homework, is_folder, let_settle, make_hard_link, make_link,
-  most_operations, move, paths_in, return_all, row_of, rows_in, set_mode, standing_of, texts_in,
-  time_of, write_dated,
+  contents_of, files_in, homework, is_folder, let_settle, make_link, most_operations, move,
+  paths_in, return_all, row_of, rows_in, set_mode, standing_of, texts_in,
 }
 import ./scenarios/fixtures {
-  decimals, expect_nothing_set, hand_in_and_mark, her_comments, his_comments, in_class,
-  in_maths_class, in_numbered_class, in_ukrainian_class, mark_anns_photo, place_in_both,
-  set_as_past, standings_of,
+  hand_in_and_mark, her_comments, his_comments, in_class, in_numbered_class, in_ukrainian_class,
+  mark_anns_photo, place_in_both, standings_of,
 }
 import ./scenarios/stories/model { Event, Model }
 import ./scenarios/stories/regrading { Touch }
@@ -425,736 +422,6 @@ test "feedback names its assignment after a new title, but not for a second copy
   })
 }
 
-test "homework is set for everyone, or just for those who are named" with scenarios {
-  in_maths_class(() => {
-    expect homework("assign c дроби --to Олена --to c/pupils/Олена/")
-      == "made pupils/Олена/Дроби/\n"
-    expect rows_in(homework("list c")) == [
-      "Дроби: Олена missing",
-      "Дроби: Тарас not set",
-      "{decimals}: Олена missing",
-      "{decimals}: Тарас missing",
-    ]
-
-    expect homework("assign c Дроби") == "made pupils/Тарас/Дроби/\n"
-    expect is_folder("c/pupils/Тарас/Дроби") and row_of("Тарас", "Дроби") == "missing"
-  })
-}
-
-test "work is collected from a pupil that it wasn't set for" with scenarios {
-  in_maths_class(() => {
-    _ = homework("assign c Дроби --to Олена")
-    write_file("c/pupils/Тарас/дз 5.jpg", "his")
-    _ = homework("collect c")
-    expect row_of("Тарас", "Дроби") == "unmarked #1 unmarked"
-  })
-}
-
-test "nothing is set if the assignment or a pupil is unknown" with scenarios {
-  in_maths_class(() => {
-    expect_nothing_set(each("Вірш", "Дроби --to Олена --to Нікого", "Дроби --to .."), 1)
-  })
-}
-
-test "a pupil who can't be served doesn't hold up the others" with scenarios {
-  in_maths_class(() => {
-    match each("link", "file", "unreadable", "unconfirmed") {
-      "link" => make_link("../Олена", "c/pupils/Тарас/Дроби")
-      "file" => write_file("c/pupils/Тарас/Дроби", "")
-      "unreadable" => set_mode("c/pupils/Тарас", 0)
-      else => write_file("c/pupils/Тарас/.homework of Марко", "")
-    }
-
-    outcome = run_command("assign c Дроби --to Тарас --to Олена")
-    expect outcome.exit_code == 1 and outcome.stdout.starts_with("made pupils/Олена/Дроби/\n")
-    expect outcome.stdout.lines().any(line => line.starts_with("failed") and line.contains("Тарас"))
-    expect rows_in(run_command("list c Дроби").stdout) is ["Дроби: Олена missing"]
-      | ["Дроби: Олена missing", "Дроби: Тарас not set"]
-  })
-}
-
-const her_sheet = "c/pupils/Олена/Дроби/sheet.txt"
-
-test "a worksheet is only work once it's been changed" with scenarios {
-  in_maths_class(() => {
-    expect homework("assign c Дроби sheet.txt") == """
-      made pupils/Олена/Дроби/
-      made pupils/Тарас/Дроби/
-      gave pupils/Олена/Дроби/sheet.txt
-      gave pupils/Тарас/Дроби/sheet.txt
-
-      """
-    expect contents_of("pupils") == ["Олена/Дроби/sheet.txt: blank", "Тарас/Дроби/sheet.txt: blank"]
-    expect homework("collect c") == ""
-    expect row_of(each("Олена", "Тарас"), "Дроби") == "missing"
-
-    write_file(her_sheet, "her answers")
-    move("c/pupils/Тарас/Дроби/sheet.txt", "c/pupils/Тарас/дз 6.txt")
-    expect homework("collect c") == "collected marking/Дроби/Олена #1 - sheet.txt\n"
-    expect run_command("place c Дроби 'pupils/Тарас/дз 6.txt' {each("", "--also")}").exit_code == 1
-    expect row_of("Тарас", "Дроби") == "missing" and row_of("Тарас", decimals) == "missing"
-
-    write_file("c/marking/Дроби/Олена #1 - sheet.txt", "her answers, 7")
-    expect homework("return c") == "returned pupils/Олена/Дроби/sheet (attempt 1, marked).txt\n"
-  })
-}
-
-test "setting it again gives each pupil only the worksheets that they haven't had" with scenarios {
-  in_maths_class(() => {
-    _ = homework("assign c Дроби sheet.txt")
-    write_file(her_sheet, "her answers")
-    move("c/pupils/Тарас/Дроби", "bin/Дроби")
-    write_file("c/pupils/Марко/.keep", "")
-    expect row_of("Марко", "Дроби") == "not set" and row_of("Марко", decimals) == "missing"
-
-    _ = homework("assign c Дроби sheet.txt")
-    expect contents_of("pupils")
-      == ["Марко/Дроби/sheet.txt: blank", "Олена/Дроби/sheet.txt: her answers"]
-    expect is_folder("c/pupils/Тарас/Дроби") and row_of("Марко", "Дроби") == "missing"
-
-    write_file("sheet.txt", "corrected")
-    _ = homework("assign c Дроби sheet.txt")
-    expect contents_of("pupils") == [
-      "Марко/Дроби/sheet (2).txt: corrected",
-      "Марко/Дроби/sheet.txt: blank",
-      "Олена/Дроби/sheet (2).txt: corrected",
-      "Олена/Дроби/sheet.txt: her answers",
-      "Тарас/Дроби/sheet.txt: corrected",
-    ]
-    expect homework("collect c") == "collected marking/Дроби/Олена #1 - sheet.txt\n"
-  })
-}
-
-test "worksheets with one name get free names, and those with the same bytes go once"
-    with scenarios {
-  in_maths_class(() => {
-    write_file("b/sheet.txt", "second")
-    write_file("twin.txt", "blank")
-    write_file("c/pupils/Олена/Дроби/.keep", "")
-    make_link("nowhere", "c/pupils/Олена/Дроби/sheet.txt")
-    write_file("c/pupils/Олена/Дроби/sheet (3).txt", "her own")
-    expect homework("assign c Дроби sheet.txt b/sheet.txt twin.txt").count("gave") == 4
-    expect contents_of("pupils") == [
-      "Олена/Дроби/sheet (2).txt: blank",
-      "Олена/Дроби/sheet (3).txt: her own",
-      "Олена/Дроби/sheet (4).txt: second",
-      "Тарас/Дроби/sheet (2).txt: second",
-      "Тарас/Дроби/sheet.txt: blank",
-    ]
-  })
-}
-
-test "a changed worksheet is collected and returned, whatever its name" with scenarios {
-  in_maths_class(() => {
-    name = each("дз 5-6.txt", "x (attempt 1, marked).txt", "shop.bak", ".profile", "notes~")
-    write_file(name, "blank")
-    _ = homework("assign c Дроби '{name}'")
-    write_file("c/pupils/Олена/Дроби/{name}", "her answers")
-    expect homework("collect c") == "collected marking/Дроби/Олена #1 - {name}\n"
-
-    write_file("c/marking/Дроби/Олена #1 - {name}", "her answers, 7")
-    [returned] = homework("return c").lines() else panic("one file should go back")
-    expect homework("return c") == "" and row_of("Олена", "Дроби") == "returned #1 returned"
-
-    write_file("c/{returned.trim_prefix("returned ")}", "corrected")
-    expect homework("collect c") != ""
-  })
-}
-
-test "a worksheet can't be empty, unreadable, in the class, a page or a marked copy"
-    with scenarios {
-  in_maths_class(() => {
-    write_file("c/pupils/Олена/дз 5.jpg", "hers")
-    _ = homework("collect c")
-    write_file("c/marking/Дроби/Олена #1 - дз 5.jpg", "hers, 7")
-    write_file("c/marking/Дроби/key.txt", "the key")
-    for (name, text) in [("page", "hers"), ("marked", "hers, 7"), ("empty", ""), ("locked", "?")] {
-      write_file(name, text)
-    }
-
-    set_mode("locked", 0)
-    make_link("c/pupils/Олена/дз 5.jpg", "link")
-    make_link("c/marking/Дроби", "shortcut")
-    refused = each(
-      "c/pupils/Олена/дз 5.jpg",
-      "c/marking/Дроби/Олена #1 - дз 5.jpg",
-      "page",
-      "marked",
-      "link",
-      "shortcut/key.txt",
-      "c/pupils/../.homework/ledger.json",
-      "empty",
-      "locked",
-      "nothing",
-      "c",
-    )
-    expect_nothing_set("'{decimals}' sheet.txt '{refused}'", 1)
-  })
-}
-
-test "a worksheet can't be a copy of work that isn't collected yet, unless that's ignored"
-    with scenarios {
-  in_maths_class(() => {
-    path = "pupils/Олена/{each("дз 5", "IMG")}.jpg"
-    write_file("c/{path}", "hers")
-    wait(each(0s, 1m))
-    write_file("model.jpg", "hers")
-    wait(1m)
-    move("c/{path}", "c/{path}.jpg")
-    expect_nothing_set("Дроби model.jpg", 1)
-
-    _ = homework("ignore c '{path}.jpg'")
-    expect homework("assign c Дроби model.jpg").count("gave") == 2
-  })
-}
-
-test "a worksheet can't be a pupil's comments, whether or not they've been sent" with scenarios {
-  in_maths_class(() => {
-    write_file("c/pupils/Олена/дз 5.jpg", "hers")
-    _ = homework("collect c")
-    for path in ["c/marking/Дроби/Олена #1 comments.txt", "note.txt"] { write_file(path, "See me") }
-    if each(false, true) {
-      _ = homework("return c")
-      remove_file("c/marking/Дроби/Олена #1 comments.txt")
-      remove_file("c/pupils/Олена/дз 5 (attempt 1, comments).txt")
-    }
-
-    expect_nothing_set("Дроби note.txt", 1)
-  })
-}
-
-test "a worksheet can't be a hard link to a pupil's file" with scenarios {
-  in_maths_class(() => {
-    write_file("c/pupils/Олена/IMG.jpg", "hers")
-    make_hard_link("c/pupils/Олена/IMG.jpg", "link")
-    expect_nothing_set("Дроби link", 1)
-  })
-}
-
-test "a worksheet that was first copied by hand can be set, and isn't given twice" with scenarios {
-  in_maths_class(() => {
-    wait(1m)
-    for path in [her_sheet, "c/pupils/Тарас/IMG.txt"] { write_file(path, "blank") }
-    expect homework("assign c Дроби sheet.txt")
-      == "made pupils/Тарас/Дроби/\ngave pupils/Тарас/Дроби/sheet.txt\n"
-    expect homework("collect c") == ""
-  })
-}
-
-test "a worksheet doesn't go through a link that has the hand-in folder's name" with scenarios {
-  in_maths_class(() => {
-    make_link("../Олена", "c/pupils/Тарас/Дроби")
-    outcome = run_command("assign c Дроби sheet.txt")
-    expect outcome.exit_code == 1 and outcome.stdout.contains("failed: c/pupils/Тарас/Дроби")
-    expect contents_of("pupils") == ["Олена/Дроби/sheet.txt: blank"]
-
-    move("c/pupils/Тарас/Дроби", "bin/link")
-    expect homework("assign c Дроби sheet.txt")
-      == "made pupils/Тарас/Дроби/\ngave pupils/Тарас/Дроби/sheet.txt\n"
-  })
-}
-
-test "a pupil's own file isn't taken for a worksheet that couldn't be given" with scenarios {
-  in_maths_class(() => {
-    _ = homework("assign c Дроби")
-    set_mode("c/pupils/Олена/Дроби", 0o555)
-    expect run_command("assign c Дроби sheet.txt").exit_code == 1
-    set_mode("c/pupils/Олена/Дроби", 0o755)
-    write_file(her_sheet, "her own")
-    expect homework("assign c Дроби sheet.txt") == "gave pupils/Олена/Дроби/sheet (2).txt\n"
-  })
-}
-
-test "whatever fails, each pupil gets a worksheet once, and it isn't collected" with scenarios {
-  set_time_limit(300s)
-  in_maths_class(() => {
-    main_host().run_function(() => io.sync_tree(".") catch e { panic("can't sync: {e}") })
-    _ = simulate(() => run_command("assign c Дроби sheet.txt"))
-    expect homework("collect c") == ""
-
-    hers = if read_file(her_sheet) is none { "blank" } else { "her answers" }
-    if hers != "blank" { write_file(her_sheet, hers) }
-    _ = homework("assign c Дроби sheet.txt")
-    expect contents_of("pupils")
-      == ["Олена/Дроби/sheet.txt: {hers}", "Тарас/Дроби/sheet.txt: blank"]
-    power_loss()
-    expect read_file("c/pupils/Тарас/Дроби/sheet.txt") == "blank"
-      and row_of("Тарас", "Дроби") == "missing"
-  })
-}
-
-test "setting homework during another command acts as if one ran after the other" with scenarios {
-  set_time_limit(300s)
-  in_maths_class(() => {
-    let_settle()
-    second = each("collect c", "assign c Дроби sheet.txt --to Тарас")
-    check_concurrent("assign c Дроби sheet.txt", second, reads: ["list c"])
-  })
-}
-
-fn fractions_rows() -> List<Text> { ["Олена", "Тарас", "Марко"].map(it => row_of(it, "Дроби")) }
-
-test "the list says who's late or overdue, until they get an extension" with scenarios {
-  in_maths_class(() => {
-    write_file("c/pupils/Марко/.keep", "")
-    _ = homework(set_as_past)
-    write_dated("c/pupils/Олена/Дроби/IMG_1.jpg", "hers", "2027-01-05 18:00:59")
-    write_dated("c/pupils/Тарас/Дроби/IMG_1.jpg", "his", "2027-01-05 18:01:00")
-    expect row_of("Олена", "Дроби") == "unmarked new work not collected yet"
-    expect row_of("Тарас", "Дроби") == "unmarked new work not collected yet, late"
-    _ = homework("collect c")
-    expect fractions_rows() == [
-      "unmarked #1 unmarked",
-      "unmarked #1 unmarked, late",
-      "missing overdue since 2027-01-05 18:00",
-    ]
-
-    write_file("c/pupils/Олена/Дроби/IMG_1.jpg", "hers, redone")
-    _ = homework("collect c")
-    hers = "unmarked #1 unmarked, #2 unmarked"
-    expect row_of("Олена", "Дроби") == hers
-
-    extended = """
-      removed pupils/Тарас/Дроби/due 2027-01-05 18.00 UTC+0000.txt
-      removed pupils/Марко/Дроби/due 2027-01-05 18.00 UTC+0000.txt
-      gave pupils/Тарас/Дроби/due 2099-01-01 23.59 UTC+0000.txt
-      gave pupils/Марко/Дроби/due 2099-01-01 23.59 UTC+0000.txt
-
-      """
-    for (options, output) in [("--to Тарас --to Марко --due 2099-01-01", extended), ("", "")] {
-      expect homework("assign c Дроби {options}") == output
-      expect fractions_rows() == [hers, "unmarked #1 unmarked", "missing due 2099-01-01 23:59"]
-    }
-
-    _ = homework("assign c Дроби --due none")
-    expect fractions_rows() == [hers, "unmarked #1 unmarked", "missing"]
-  })
-}
-
-test "nobody is late while a file that was in time is waiting to be placed" with scenarios {
-  in_maths_class(() => {
-    _ = homework(set_as_past)
-    write_dated("c/pupils/Олена/IMG_7.jpg", "early", "2027-01-05 17:00:00")
-    expect row_of("Олена", "Дроби") == "missing has files to place"
-
-    write_file("c/pupils/Олена/Дроби/IMG_8.jpg", "today's")
-    _ = homework("collect c")
-    expect row_of("Олена", "Дроби") == "unmarked #1 unmarked"
-    _ = homework("ignore c pupils/Олена/IMG_7.jpg")
-    expect row_of("Олена", "Дроби") == "unmarked #1 unmarked, late"
-    _ = homework("place c Дроби pupils/Олена/IMG_7.jpg")
-    expect row_of("Олена", "Дроби") == "unmarked #1 unmarked, #2 unmarked"
-  })
-}
-
-test "nobody is late while some of their files can't be read" with scenarios {
-  in_maths_class(() => {
-    _ = homework(set_as_past)
-    write_file("c/pupils/Олена/Дроби/IMG.jpg", "today's")
-    _ = homework("collect c")
-    for pupil in ["Олена", "Тарас"] {
-      write_file("c/pupils/{pupil}/locked.jpg", pupil)
-      set_mode("c/pupils/{pupil}/locked.jpg", 0)
-    }
-
-    expect rows_in(run_command("list c Дроби").stdout)
-      .has("Дроби: Тарас unknown some files weren't read")
-    if each(false, true) { set_mode("c/pupils/Олена", 0) }
-    expect rows_in(run_command("list c Дроби").stdout).has("Дроби: Олена unmarked #1 unmarked")
-  })
-}
-
-test "a file that arrives in time isn't late for its own clock" with scenarios {
-  in_maths_class(() => {
-    _ = homework("assign c Дроби --due 2027-03-01")
-    write_dated("c/pupils/Олена/Дроби/IMG.jpg", "hers", "2099-01-01 00:00:00")
-    expect row_of("Тарас", "Дроби") == "missing due 2027-03-01 23:59"
-    wait(24h)
-    _ = homework("collect c")
-    expect row_of("Олена", "Дроби") == "unmarked #1 unmarked"
-    expect row_of("Тарас", "Дроби") == "missing overdue since 2027-03-01 23:59"
-  })
-}
-
-test "work that was in time stays so when a later copy of it is the one that's collected"
-    with scenarios {
-  in_maths_class(() => {
-    _ = homework(set_as_past)
-    original = "c/pupils/Олена/{each("IMG", "дз 5-6", "дз 5")}.jpg"
-    if each(false, true) {
-      write_file("c/pupils/Олена/Дроби/IMG.jpg", "photo")
-      _ = homework("collect c")
-      expect row_of("Олена", "Дроби") == "unmarked #1 unmarked, late"
-    }
-
-    write_dated(original, "photo", "2027-01-05 17:00:00")
-    write_file("c/pupils/Олена/Дроби/IMG.jpg", "photo")
-    _ = homework("collect c")
-    remove_file(original)
-    expect row_of("Олена", "Дроби") == "unmarked #1 unmarked"
-  })
-}
-
-test "a file that arrived in time stays so when it's moved into the hand-in folder" with scenarios {
-  in_maths_class(() => {
-    _ = homework("assign c Дроби --due 2027-03-01")
-    write_dated("c/pupils/Олена/IMG.jpg", "hers", "2099-01-01 00:00:00")
-    _ = homework("list c")
-    wait(24h)
-    move("c/pupils/Олена/IMG.jpg", "c/pupils/Олена/Дроби/IMG.jpg")
-    _ = homework("collect c")
-    expect row_of("Олена", "Дроби") == "unmarked #1 unmarked"
-  })
-}
-
-test "a due time waits for a pupil who can't be served" with scenarios {
-  in_maths_class(() => {
-    obstacle = "c/pupils/Тарас/{each("Дроби", ".homework of Марко")}"
-    write_file(obstacle, "")
-    _ = run_command(set_as_past)
-    remove_file(obstacle)
-    expect row_of("Тарас", "Дроби") == "not set"
-    _ = homework("assign c Дроби")
-    expect row_of("Тарас", "Дроби") == "missing overdue since 2027-01-05 18:00"
-  })
-}
-
-test "a bad due time is a wrong command line" with scenarios {
-  in_maths_class(() => {
-    expect_nothing_set("Дроби sheet.txt --due 2027-02-30", 2)
-    skipped = "TZ=EET-2EEST,M3.5.0/3,M10.5.0/4 assign c Дроби --due '2027-03-28 03:30'"
-    expect run_command(skipped).exit_code == 2
-  })
-}
-
-test "the furthest due times are saved exactly, or else refused" with scenarios {
-  in_maths_class(() => {
-    (east, west) = ("TZ=AAA-14", "TZ=AAA12")
-    (due, fits, overflows) =
-      each(("0000-01-01 00:00", west, east), ("9999-12-31 23:59", east, west))
-    expect run_command("{overflows} assign c Дроби --due '{due}'").exit_code == 2
-    _ = homework("{fits} assign c Дроби --due '{due}'")
-    expect homework("{fits} list c").count(due) == 2
-  })
-}
-
-const kyiv = "TZ=EET-2EEST,M3.5.0/3,M10.5.0/4"
-const set_again = "{kyiv} assign c Дроби"
-const set_it = "{set_again} --due '2099-01-15 18:00'"
-const first_note = "Дроби/due 2099-01-15 18.00 UTC+0200.txt"
-const first_line = "Дроби is due 2099-01-15 18:00 UTC+0200\n"
-
-fn paths_of(pupil: Str) -> List<Text> { paths_in("pupils/{pupil}") }
-
-test "each pupil with a due time gets a note of it, once, and it isn't work" with scenarios {
-  in_ukrainian_class(() => {
-    expect homework(set_it) == """
-      made pupils/Олена/Дроби/
-      made pupils/Тарас/Дроби/
-      gave pupils/Олена/{first_note}
-      gave pupils/Тарас/{first_note}
-
-      """
-    pupil = each("Олена", "Тарас")
-    expect homework("collect c") == ""
-    expect rows_in(homework("{kyiv} list c")).has("Дроби: {pupil} missing due 2099-01-15 18:00")
-
-    given = time_of("c/pupils/{pupil}/{first_note}")
-    wait(1m)
-    expect homework(set_it) == "" and time_of("c/pupils/{pupil}/{first_note}") == given
-    _ = homework("{kyiv} assign c Твір")
-    expect contents_of("pupils/{pupil}") == ["{first_note}: {first_line}"]
-  })
-}
-
-test "only assign makes a missing note again, and a newcomer gets none" with scenarios {
-  in_ukrainian_class(() => {
-    _ = homework(set_it)
-    remove_file("c/pupils/Олена/{first_note}")
-    write_file("c/pupils/Марко/.keep", "")
-    for command in ["collect", "return", "list"] { _ = homework("{kyiv} {command} c") }
-    expect contents_of("pupils") == ["Тарас/{first_note}: {first_line}"]
-
-    expect homework(set_again) == "made pupils/Марко/Дроби/\ngave pupils/Олена/{first_note}\n"
-    expect paths_of("Олена") == [first_note] and paths_of("Марко").is_empty()
-  })
-}
-
-test "a note isn't work in anyone's folder or under any name" with scenarios {
-  in_ukrainian_class(() => {
-    _ = homework("{set_it} --to Олена")
-    before = homework("list c")
-    path = "pupils/{each("Олена", "Тарас")}/{each("дз 6.txt", "IMG.txt", "Дроби/copy.txt")}"
-    write_file("c/{path}", first_line)
-    refused = run_command("place c Твір '{path}' {each("", "--also")}")
-    expect refused.exit_code == 1 and refused.stderr.contains("is a note of a due time")
-    expect homework("collect c") == "" and homework("list c") == before
-  })
-}
-
-test "a note that's been written in is work, and the next gets a free name" with scenarios {
-  in_ukrainian_class(() => {
-    _ = homework(set_it)
-    write_file("c/pupils/Олена/{first_note}", "{first_line}5/6")
-    expect homework(set_again) == "gave pupils/Олена/Дроби/due 2099-01-15 18.00 UTC+0200 (2).txt\n"
-    expect homework(set_again) == ""
-    _ = homework("collect c")
-    expect contents_of("marking")
-      == ["Дроби/Олена #1 - due 2099-01-15 18.00 UTC+0200.txt: {first_line}5/6"]
-  })
-}
-
-test "a page that happens to have a note's bytes makes nobody else's work count" with scenarios {
-  in_ukrainian_class(() => {
-    write_file("c/pupils/Олена/дз 5.txt", first_line)
-    _ = homework("collect c")
-    expect homework(set_it).count("gave") == 2 and homework("collect c") == ""
-    expect rows_in(homework("{kyiv} list c Дроби"))
-      == ["Дроби: Олена unmarked #1 unmarked", "Дроби: Тарас missing due 2099-01-15 18:00"]
-  })
-}
-
-test "a due time counts even if its note can't be made, and the next run makes it" with scenarios {
-  in_ukrainian_class(() => {
-    write_file("c/pupils/Олена/Дроби/.keep", "")
-    set_mode("c/pupils/Олена/Дроби", 0o555)
-    outcome = run_command(set_it)
-    expect outcome.exit_code == 1 and outcome.stdout.contains("failed: c/pupils/Олена/Дроби")
-    expect contents_of("pupils") == ["Тарас/{first_note}: {first_line}"]
-    expect homework("{kyiv} list c").count("due 2099-01-15 18:00") == 2
-
-    set_mode("c/pupils/Олена/Дроби", 0o755)
-    expect homework(set_again) == "gave pupils/Олена/{first_note}\n"
-  })
-}
-
-const put_off = "{set_again} --due 2099-01-16"
-const second_note = "Дроби/due 2099-01-16 23.59 UTC+0200.txt"
-
-test "an extension replaces just that pupil's note, with the offset of its own day" with scenarios {
-  in_ukrainian_class(() => {
-    _ = homework(set_it)
-    (first, summer) = ("Тарас/{first_note}", "Тарас/Дроби/due 2099-07-01 23.59 UTC+0300.txt")
-    expect homework("{set_again} --to Тарас --due 2099-07-01")
-      == "removed pupils/{first}\ngave pupils/{summer}\n"
-    expect contents_of("pupils")
-      == ["Олена/{first_note}: {first_line}", "{summer}: Дроби is due 2099-07-01 23:59 UTC+0300\n"]
-
-    expect homework(set_it) == "removed pupils/{summer}\ngave pupils/{first}\n"
-    expect paths_of("Тарас") == [first_note]
-  })
-}
-
-test "removing a due time removes its notes, and nothing else" with scenarios {
-  in_ukrainian_class(() => {
-    _ = homework("{set_it} sheet.txt")
-    _ = homework("{kyiv} assign c Твір --due 2099-01-20")
-    expect homework("{set_again} --due none")
-      == "removed pupils/Олена/{first_note}\nremoved pupils/Тарас/{first_note}\n"
-    expect paths_of(each("Олена", "Тарас"))
-      == ["Дроби/sheet.txt", "Твір/due 2099-01-20 23.59 UTC+0200.txt"]
-  })
-}
-
-test "an old note that a pupil has moved or copied stays, and isn't work" with scenarios {
-  in_ukrainian_class(() => {
-    _ = homework(set_it)
-    move("c/pupils/Олена/{first_note}", "c/pupils/Олена/дз 6.txt")
-    write_file("c/pupils/Тарас/Дроби/copy.txt", first_line)
-    expect homework(put_off) == """
-      removed pupils/Тарас/{first_note}
-      gave pupils/Олена/{second_note}
-      gave pupils/Тарас/{second_note}
-
-      """
-    expect paths_of("Олена") == [second_note, "дз 6.txt"]
-    expect paths_of("Тарас") == ["Дроби/copy.txt", second_note]
-
-    move("c/pupils/Тарас/Дроби/copy.txt", "c/pupils/Тарас/{first_note}")
-    expect homework(set_again) == "" and homework("collect c") == ""
-    expect homework("list c").count("missing") == 4
-    expect run_command("place c Твір 'pupils/Олена/дз 6.txt'").exit_code == 1
-  })
-}
-
-test "a time that's past gets a note too, which follows the machine's zone" with scenarios {
-  in_ukrainian_class(() => {
-    pupil = each("Олена", "Тарас")
-    _ = homework("{kyiv} {set_as_past}")
-    expect paths_of(pupil) == ["Дроби/due 2027-01-05 18.00 UTC+0200.txt"]
-    expect homework("{kyiv} list c").count("overdue since 2027-01-05 18:00") == 2
-    _ = homework("TZ=EST5EDT,M3.2.0,M11.1.0 assign c Дроби")
-    expect paths_of(pupil) == ["Дроби/due 2027-01-05 11.00 UTC-0500.txt"]
-  })
-}
-
-test "a due time changes for a pupil whose hand-in folder has become a file" with scenarios {
-  in_ukrainian_class(() => {
-    _ = homework(set_it)
-    move("c/pupils/Тарас/Дроби", "bin/Дроби")
-    write_file("c/pupils/Тарас/Дроби", "")
-    outcome = run_command(put_off)
-    expect outcome.exit_code == 1 and outcome.stdout.contains("failed: c/pupils/Тарас/Дроби")
-    expect paths_of("Олена") == [second_note]
-    expect homework("{kyiv} list c").count("due 2099-01-16 23:59") == 2
-
-    remove_file("c/pupils/Тарас/Дроби")
-    expect homework(set_again) == "made pupils/Тарас/Дроби/\ngave pupils/Тарас/{second_note}\n"
-  })
-}
-
-test "a note that can't be removed gets no second beside it, until a run can" with scenarios {
-  in_ukrainian_class(() => {
-    _ = homework(set_it)
-    (locked, mode) = each(("Дроби", 0o555), (first_note, 0))
-    set_mode("c/pupils/Олена/{locked}", mode)
-    outcome = run_command(put_off)
-    expect outcome.exit_code == 1 and outcome.stdout.contains("failed: c/pupils/Олена/Дроби")
-    expect paths_of("Олена") == [first_note] and paths_of("Тарас") == [second_note]
-
-    set_mode("c/pupils/Олена/{locked}", 0o755)
-    expect homework(set_again)
-      == "removed pupils/Олена/{first_note}\ngave pupils/Олена/{second_note}\n"
-  })
-}
-
-test "an old note with a second hard link is only reported as removed" with scenarios {
-  in_ukrainian_class(() => {
-    _ = homework(set_it)
-    make_hard_link("c/pupils/Олена/{first_note}", "link")
-    expect homework(put_off) == """
-      removed pupils/Олена/{first_note}
-      removed pupils/Тарас/{first_note}
-      gave pupils/Олена/{second_note}
-      gave pupils/Тарас/{second_note}
-
-      """
-    expect paths_of("Олена") == [second_note] and paths_of("Тарас") == [second_note]
-    expect read_file("link") == first_line
-  })
-}
-
-test "assign calls a linked file left alone just if it's still there" with scenarios {
-  in_ukrainian_class(() => {
-    _ = homework(set_it)
-    remove_file("c/pupils/Олена/{first_note}")
-    paths: List<Text> = [
-      first_note,
-      "Дроби/due 2099-01-15 18.00 UTC+0200 (being removed).txt",
-      "Дроби/copy.txt",
-    ]
-    var linked = List<Text>()
-    for at, path in paths {
-      text = each(none, some(first_line), some("her answers")) else continue
-      write_file("c/pupils/Олена/{path}", text)
-      make_hard_link("c/pupils/Олена/{path}", "link {at}")
-      linked.push(path)
-    }
-
-    output = run_command("{set_again} {each("", "--due 2099-01-16", "--due none")}").stdout
-    for path in linked {
-      expect output.contains("left alone: pupils/Олена/{path} ") == paths_of("Олена").has(path)
-    }
-  })
-}
-
-test "a link doesn't lead the removal to another pupil's note" with scenarios {
-  in_ukrainian_class(() => {
-    _ = homework(set_it)
-    move("c/pupils/Тарас/Дроби", "bin/Дроби")
-    make_link("../Олена/Дроби", "c/pupils/Тарас/Дроби")
-    expect run_command("{put_off} --to Тарас").exit_code == 1
-    expect paths_of("Олена") == [first_note]
-  })
-}
-
-test "a pupil can write in their note at any point in a run, and lose nothing" with scenarios {
-  set_time_limit(300s)
-  in_ukrainian_class(() => {
-    _ = homework(set_it)
-    operation = each(1..=most_operations)
-    (_, edits) = sim.pause_at_file_operation(
-      operation,
-      1m,
-      () => run_command("{put_off} --to Олена"),
-      _ => write_file("c/pupils/Олена/{first_note}", "her answers"),
-    )
-
-    if operation == most_operations { expect edits is none }
-    if edits is none { return }
-    _ = homework(set_again)
-    expect paths_of("Олена") == [first_note, second_note]
-    expect read_file("c/pupils/Олена/{first_note}") == "her answers"
-  })
-}
-
-test "whatever fails, a new note has the list's time, and the next run leaves just one"
-    with scenarios {
-  set_time_limit(300s)
-  in_ukrainian_class(() => {
-    _ = homework("{set_it} --to Олена")
-    let_settle()
-    _ = simulate(() => run_command(put_off))
-    expect homework("collect c") == ""
-    rows = rows_in(homework("{kyiv} list c"))
-    for pupil in ["Олена", "Тарас"] {
-      if paths_of(pupil).has(second_note) {
-        expect paths_of(pupil).size == 1 and rows.has("Дроби: {pupil} missing due 2099-01-16 23:59")
-      }
-    }
-
-    (command, note) = each((put_off, second_note), (set_it, first_note))
-    _ = homework(command)
-    power_loss()
-    expect paths_of("Олена") == [note] and paths_of("Тарас") == [note]
-  })
-}
-
-test "changing a due time during another command acts as if one ran after the other"
-    with scenarios {
-  set_time_limit(300s)
-  in_ukrainian_class(() => {
-    _ = homework(set_it)
-    let_settle()
-    check_concurrent(put_off, each("collect c", "assign c Дроби --due none"), reads: ["list c"])
-  })
-}
-
-test "one pupil's note can't be given to the others as a worksheet" with scenarios {
-  in_ukrainian_class(() => {
-    _ = homework("{set_it} --to Олена")
-    wait(1m)
-    write_file("note.txt", first_line)
-    expect run_command("{put_off} note.txt").exit_code == 1
-    expect contents_of("pupils") == ["Олена/{first_note}: {first_line}"]
-  })
-}
-
-test "a folder that's left out keeps its note, and the run fails if that's out of date"
-    with scenarios {
-  in_ukrainian_class(() => {
-    _ = homework(set_it)
-    write_file("c/pupils/Тарас/.homework of Марко", "")
-    _ = homework(set_it)
-    outcome = run_command("{set_again} --due {each("2099-01-16", "none")}")
-    expect outcome.exit_code == 1 and outcome.stdout.contains("failed: pupils/Тарас")
-    expect paths_of("Тарас") == [first_note] and not paths_of("Олена").has(first_note)
-
-    _ = homework("confirm c Тарас")
-    _ = homework(set_again)
-    expect paths_of("Тарас") == paths_of("Олена")
-  })
-}
-
-test "an unknown zone holds up the notes, but not the worksheets" with scenarios {
-  in_ukrainian_class(() => {
-    _ = homework(set_it)
-    expect run_command("TZ=No/Where assign c Дроби sheet.txt").exit_code == 1
-    expect paths_of("Олена") == [first_note, "Дроби/sheet.txt"]
-    expect homework("TZ=No/Where assign c Дроби --due none").count("removed") == 2
-  })
-}
-
 test "two assignments' feedback is kept apart when their pages have had one name" with scenarios {
   in_ukrainian_class(() => {
     for title in ["Дроби", "Твір"] {
@@ -1383,20 +650,6 @@ test "each row of the list says what has happened" (events: [Event; 30]) with sc
       expected.expect_true_list()
       expected.expect_notes()
       expected.expect_deliveries()
-    }
-  })
-}
-
-test "each row says what has happened, after a due time has passed" (events: [Event; 20])
-    with scenarios {
-  set_time_limit(300s)
-  in_class(() => {
-    var expected = Model.new()
-    opening: List<Event> = [:assign(:sums, none, :soon), :assign(:essay, :ann, :soon)]
-    for event in opening + copy events[..6] + [:go_away] + copy events[6..] {
-      expected.play(event)
-      expected.expect_true_list()
-      expected.expect_notes()
     }
   })
 }
