@@ -2,16 +2,7 @@
 # Sets homework with the built program, whose limits let it read worksheets and the time zone from
 # outside the class, and with real links and file times.
 set -eu
-
-fail() { echo "$1"; cat out; exit 1; }
-expect_text() { grep -qF -- "$1" out || fail "expected '$1' in:"; }
-expect_exit() {
-  wanted=$1
-  shift
-  code=0
-  "$PROGRAM" "$@" > out 2>&1 || code=$?
-  [ "$code" = "$wanted" ] || fail "$* exited with $code"
-}
+. "$(dirname "$0")/helpers.sh"
 
 export TZ=EET-2EEST,M3.5.0/3,M10.5.0/4
 "$PROGRAM" init class > out

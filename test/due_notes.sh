@@ -1,8 +1,7 @@
 #!/bin/sh
 # Gives and replaces notes of due times on a real disk, where a pupil can have one open.
 set -eu
-
-fail() { echo "$1"; cat out; exit 1; }
+. "$(dirname "$0")/helpers.sh"
 
 umask 022
 export TZ=EET-2EEST,M3.5.0/3,M10.5.0/4
@@ -18,9 +17,8 @@ summer='due 2099-07-01 23.59 UTC+0300.txt'
 [ "$(stat -c %a "$hers/$winter")" = 644 ] || fail "a pupil's account couldn't read the note"
 
 exec 3>> "$hers/$winter"
-code=0
-"$PROGRAM" assign class Дроби --due 2099-07-01 > out 3>&- || code=$?
-[ "$code" = 1 ] && [ "$(ls -A "$hers")" = "$winter" ] || fail "an open note was replaced"
+expect_exit 1 assign class Дроби --due 2099-07-01 3>&-
+[ "$(ls -A "$hers")" = "$winter" ] || fail "an open note was replaced"
 [ "$(ls -A "$his")" = "$summer" ] || fail "Тарас wasn't served"
 echo 5/6 >&3
 exec 3>&-

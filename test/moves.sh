@@ -2,10 +2,7 @@
 # The teacher marks a file and moves it, with no run in between and no clue in its name. Only the
 # file's inode and time of birth show where it came from, and the simulated disk has no such time.
 set -eu
-
-fail() { echo "$1"; cat out; exit 1; }
-expect_count() { [ "$(grep -c -- "$2" out)" = "$1" ] || fail "expected $1 of '$2' in:"; }
-expect_file() { [ "$(cat "$1")" = "$2" ] || fail "expected '$2' in $1"; }
+. "$(dirname "$0")/helpers.sh"
 
 "$PROGRAM" init class > out
 if [ "$(stat -c %W out)" = 0 ]; then

@@ -2,10 +2,7 @@
 # Takes the built program, $PROGRAM, through what only a real kernel shows: open files, links, odd
 # names, change times, inotify and signals. It runs in an empty folder.
 set -eu
-
-fail() { echo "$1"; cat out; exit 1; }
-expect_text() { grep -qF -- "$1" out || fail "expected '$1' in:"; }
-expect_file() { [ "$(cat "$1")" = "$2" ] || fail "expected '$2' in $1"; }
+. "$(dirname "$0")/helpers.sh"
 
 wait_for() {
   for _ in $(seq 300); do
