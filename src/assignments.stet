@@ -248,6 +248,13 @@ spec fn is_plainly_named(assignment: Assignment, clues: Clues) -> Bool {
 // `unsure` has the titles that the file could belong to, which may be none.
 pub type Match = sure(title: Text) | unsure(titles: List<Text>)
 
+pub fn Match.titles(self) -> List<Text> {
+  match self {
+    :sure(title) => [title]
+    :unsure(titles) => titles
+  }
+}
+
 pub fn match_file(listed: [Assignment], clues: Clues) -> Match {
   // A file is only matched to an assignment that it fits, and if it could fit no other.
   claim if result is :sure(title) {

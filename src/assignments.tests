@@ -44,12 +44,7 @@ test "a doubtful reading is never enough by itself" {
   expect matched("homework 4-5") == :unsure(["Homework 5"])
 }
 
-fn candidates(list: Str, path: Str) -> List<Text> {
-  match matched_in(list, path) {
-    :sure(title) => [title]
-    :unsure(titles) => titles
-  }
-}
+fn candidates(list: Str, path: Str) -> List<Text> { matched_in(list, path).titles() }
 
 test "a range could be any assignment inside it" {
   expect matched_in("дз 5\nдз 6", each("дз 5-7", "дз 5-99999999999999999999"))

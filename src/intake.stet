@@ -1,7 +1,8 @@
 // Sorts the files in the pupils' folders into new work, work that's been seen before, and files
 // that the teacher has to place.
 import ./assignments { Assignment, Clues }
-import ./ledger { Decision, Digest, Ledger, Page, Tasks }
+import ./histories { History }
+import ./ledger { Decision, Ledger, Tasks }
 import ./names
 import ./survey { Seen, Survey }
 import ./whereabouts
@@ -11,18 +12,6 @@ pub data Unplaced { pupil: Text, file: Seen, could_be: List<Text> }
 
 // The arrivals are in the order that each pupil made them.
 pub data Intake { arrivals: List<Arrival> = [], unplaced: List<Unplaced> = [] }
-
-type Content = work | marks | comment
-
-// Where the same bytes have been before, in the same pupil's folder. Feedback has no path.
-data Sighting {
-  assignment: Text,
-  content: Content = :work,
-  path: Text = "",
-  first_path: Text = "",  // where it would be put back, even if another file was placed for it
-  is_withdrawn: Bool = false,
-  is_placed: Bool = false,
-}
 
 type Verdict = nothing_new | collect(assignment: Text) | ask(could_be: List<Text>)
 
@@ -42,18 +31,18 @@ pub fn sort_out(found: Survey, listed: [Assignment], book: Ledger) -> Intake {
   var intake = Intake {}
   for pupil, files in found.pupils {
     tasks = book.tasks_of(pupil)
-    var history = history_of(pupil, book)
+    var by_digest = histories.of_pupil(pupil, book)
     for file in files.sorted_by(each => each.modified) {
       // A sync program may make an empty file first, and fill it later.
       if file.is_empty { continue }
       if book.worksheets.has(file.digest) or book.due_notes.has(file.digest) { continue }
       if book.decisions.has(Decision { pupil, path: file.path, digest: file.digest }) { continue }
-      edit earlier = history.get_or_insert(file.digest, [])
-      match judge(file.path, earlier, listed, tasks) {
+      edit history = by_digest.get_or_insert(file.digest, History.new())
+      match judge(file.path, history, listed, tasks) {
         :nothing_new => {}
         :ask(could_be) => intake.unplaced.push(Unplaced { pupil, file, could_be })
         :collect(assignment) => {
-          earlier.push(Sighting { assignment, path: file.path })
+          history.add_arrival(assignment, file.path)
           intake.arrivals.push(Arrival { pupil, assignment, file })
         }
       }
@@ -63,41 +52,13 @@ pub fn sort_out(found: Survey, listed: [Assignment], book: Ledger) -> Intake {
     for file in whereabouts.departed(book, pupil, files) {
       if files.any(each => each.digest == file.digest) { continue }
       if book.decisions.has(Decision { pupil, path: file.path, digest: file.digest }) { continue }
-      if judge_collected(file.path, history[file.digest], listed, tasks) is some(:ask(could_be)) {
+      if judge_collected(file.path, by_digest[file.digest], listed, tasks) is some(:ask(could_be)) {
         intake.unplaced.push(Unplaced { pupil, file, could_be })
       }
     }
   }
 
   intake
-}
-
-fn history_of(pupil: Str, book: Ledger) -> Map<Digest, List<Sighting>> {
-  var history = Map<Digest, List<Sighting>>()
-  for attempt in book.attempts {
-    if attempt.pupil != pupil { continue }
-    for page in attempt.pages {
-      history.get_or_insert(page.digest, []).push(Sighting {
-        assignment: attempt.assignment,
-        path: page.source(),
-        first_path: page.path,
-        is_withdrawn: page.is_withdrawn,
-        is_placed: page.is_placed(),
-      })
-    }
-
-    for digest in attempt.announced {
-      content: Content = if attempt.marked.any(it => it.digest == digest) {
-        :marks
-      } else {
-        :comment
-      }
-
-      history.get_or_insert(digest, []).push(Sighting { assignment: attempt.assignment, content })
-    }
-  }
-
-  history
 }
 
 fn clues_in(path: Str, listed: [Assignment]) -> Clues {
@@ -126,66 +87,46 @@ fn match_path(path: Str, listed: [Assignment], tasks: Tasks) -> assignments.Matc
   assignments.match_file(listed, clues_in(path, listed))
 }
 
-fn judge(path: Str, earlier: [Sighting], listed: [Assignment], tasks: Tasks) -> Verdict {
+fn judge(path: Str, history: History, listed: [Assignment], tasks: Tasks) -> Verdict {
   claim if result is :collect(title) { match_path(path, listed, tasks) == :sure(title) }
 
   // Bytes that the pupil has never had before are either collected or listed.
-  claim if earlier.is_empty() { result is not :nothing_new }
+  claim if history.is_empty() { result is not :nothing_new }
 
-  if judge_collected(path, earlier, listed, tasks) is some(verdict) { return verdict }
+  if judge_collected(path, history, listed, tasks) is some(verdict) { return verdict }
+  if is_from_teacher(path, history, listed, tasks) { return :nothing_new }
 
-  // A returned file only becomes work once the pupil has changed it, or has handed it in for
-  // something else. It stays work when it's placed.
-  counted = earlier.filter(was => not was.is_withdrawn)
-  if names.is_returned(path) and earlier.any(was => not was.is_placed or was.path != path) {
-    (folder, _) = hand_in_folder(path, listed, tasks) else return :nothing_new
-    if has_it(folder, counted) or earlier.any(was => is_as_given(path, was)) { return :nothing_new }
-  }
-
-  is_teachers = not earlier.is_empty() and earlier.all(was => was.content is not :work)
-  if is_teachers and earlier.any(was => was.content is :marks) { return :nothing_new }
-
-  match match_path(path, listed, tasks) {
-    :sure(title) if has_it(title, counted) => :nothing_new
-
-    // A renamed comment can't be told from an answer of the pupil's own, if both just say "12".
-    :sure(title) if is_teachers => :ask([title])
-
-    // The teacher took these bytes off this assignment, or off all, but under another name.
-    :sure(title) if has_it(title, earlier) => :ask([title])
-    :sure(title) if counted.is_empty() and not earlier.is_empty() => :ask([title])
-    :sure(title) => :collect(title)
-    :unsure(titles) => {
-      is_known = not earlier.is_empty() and titles.all(title => has_it(title, counted))
-      if is_known { :nothing_new } else { :ask(titles) }
-    }
-  }
+  matched = match_path(path, listed, tasks)
+  titles = matched.titles()
+  if history.accounts_for(titles) { return :nothing_new }
+  if matched is :sure(title) and not history.needs_placing_in(title) { return :collect(title) }
+  :ask(titles)
 }
 
-// Whether a file with a returned file's name is only what the pupil was given. A page may have been
-// put back in any folder, since it goes where it was found.
-fn is_as_given(path: Str, was: Sighting) -> Bool {
-  was.content is not :work or names.is_put_back(path, was.first_path)
+// Whether the file is only what came back to the pupil. A file with a returned name is work once
+// the pupil has changed it, or has handed it in for something else. It stays work when it's placed.
+fn is_from_teacher(path: Str, history: History, listed: [Assignment], tasks: Tasks) -> Bool {
+  if history.is_only_marks() { return true }
+  if not (names.is_returned(path) and history.has_more_than_placing(path)) { return false }
+  (title, _) = hand_in_folder(path, listed, tasks) else return true
+  history.belongs_to(title) or history.may_have_come_back(path)
 }
 
 // A file stays where its name had it collected, even if it would fit an assignment that came later.
 // If its list or range has that one, the teacher is asked until it counts for all that it could be.
 // Returns none for any other file, or if its folder has become another assignment's hand-in folder.
-fn judge_collected(path: Str, earlier: [Sighting], listed: [Assignment], tasks: Tasks) -> Verdict? {
+fn judge_collected(path: Str, history: History, listed: [Assignment], tasks: Tasks) -> Verdict? {
   folder = hand_in_folder(path, listed, tasks)?.0
   home = try listed.first_where(each => {
-    (folder is none or folder == each.title) and earlier.any(was => {
-      was.assignment == each.title and was.path == path and not (was.is_withdrawn or was.is_placed)
-    })
+    (folder is none or folder == each.title) and history.counts_by_name(each.title, path)
   })
 
   if not has_two_numbers(path) { return :nothing_new }
 
-  counted = earlier.filter(was => not was.is_withdrawn)
   clues = clues_in(path, listed)
   if listed.any(each => each.title != home.title and each.is_listed_with(home, clues))
       and match_path(path, listed, tasks) is :unsure(titles)
-      and not titles.all(title => has_it(title, counted)) {
+      and not history.accounts_for(titles) {
     return :ask(titles)
   }
 
@@ -196,10 +137,6 @@ fn judge_collected(path: Str, earlier: [Sighting], listed: [Assignment], tasks: 
 fn has_two_numbers(path: Str) -> Bool {
   path.split('/')
     .any(name => name.bytes.chunks_by(c => c.is_digit()).count(run => run[0].is_digit()) > 1)
-}
-
-fn has_it(assignment: Str, earlier: [Sighting]) -> Bool {
-  earlier.any(was => was.assignment == assignment)
 }
 
 pub fn Unplaced.description(self) -> Text {
