@@ -31,8 +31,7 @@ pub fn collect(edit visit: Visit, settle: Duration, edit report: Report) {
 // Keeps the original and adds it to an attempt. The caller has to save the ledger.
 pub fn take_in(edit visit: Visit, arrival: Arrival, edit report: Report) {
   proved require not arrival.file.is_open
-  proved require not visit.book.worksheets.has(arrival.file.digest)
-  proved require not visit.book.due_notes.has(arrival.file.digest)
+  proved require not visit.book.is_worksheet_or_note(arrival.file.digest)
 
   Arrival { pupil, assignment, file, is_placed } = arrival
   {

@@ -52,7 +52,7 @@ pub fn add(
   folder: [Seen],
   is_all_read: Bool,
 ) {
-  proved require not book.worksheets.has(page.digest) and not book.due_notes.has(page.digest)
+  proved require not book.is_worksheet_or_note(page.digest)
 
   // The page ends up in an attempt of this pupil's, at this assignment.
   claim any attempt in book.attempts {

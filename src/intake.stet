@@ -35,7 +35,7 @@ pub fn sort_out(found: Survey, listed: [Assignment], book: Ledger) -> Intake {
     for file in files.sorted_by(each => each.modified) {
       // A sync program may make an empty file first, and fill it later.
       if file.is_empty { continue }
-      if book.worksheets.has(file.digest) or book.due_notes.has(file.digest) { continue }
+      if book.is_worksheet_or_note(file.digest) { continue }
       if book.decisions.has(Decision { pupil, path: file.path, digest: file.digest }) { continue }
       edit history = by_digest.get_or_insert(file.digest, History.new())
       match judge(file.path, history, listed, tasks) {

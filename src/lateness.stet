@@ -22,7 +22,7 @@ pub fn note_times(edit book: Ledger, found: Survey) {
     for page in book.pages_of(pupil, _ => true) { book.note_time(pupil, page.digest, page.time()) }
     for file in found.pupil_files(pupil) {
       if file.is_empty or file.is_open { continue }
-      if book.worksheets.has(file.digest) or book.due_notes.has(file.digest) { continue }
+      if book.is_worksheet_or_note(file.digest) { continue }
       book.note_time(pupil, file.digest, file.time())
     }
   }

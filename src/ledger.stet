@@ -201,14 +201,20 @@ pub fn Ledger.newest(self, pupil: Str, assignment: Str) -> Int? {
   @attempts.find_last_where(attempt => attempt.pupil == pupil and attempt.assignment == assignment)
 }
 
+// Whether `assign` has given out these bytes, so that they're nobody's work. The claims of
+// `intake.sort_out` say this in their own words, and so check it.
+pub fn Ledger.is_worksheet_or_note(self, digest: Digest) -> Bool {
+  @worksheets.has(digest) or @due_notes.has(digest)
+}
+
 pub fn Ledger.start_attempt(edit self, pupil: Str, assignment: Str, number: Int, take page: Page) {
-  proved require not @worksheets.has(page.digest) and not @due_notes.has(page.digest)
+  proved require not @is_worksheet_or_note(page.digest)
 
   @attempts.push(Attempt { pupil, assignment, number, pages: [page] })
 }
 
 pub fn Ledger.add_page(edit self, at: Int, take page: Page) {
-  proved require not @worksheets.has(page.digest) and not @due_notes.has(page.digest)
+  proved require not @is_worksheet_or_note(page.digest)
 
   @attempts[at].pages.push(page)
 }
