@@ -1,7 +1,7 @@
 // The teacher's list of assignments, and which of them a loosely named file belongs to.
 import unicode
+import ./dates
 import ./number_lists
-import ./short_dates
 import ./words { Word }
 
 // `title` names the marking folder. `names` are the title and what else pupils may call it, and
@@ -51,7 +51,7 @@ fn parse_line(line: Str) -> Assignment {
     if not other.is_blank() { names.append(names_from(other)) }
   }
 
-  Assignment { title, names, dotted: short_dates.dotted_numbers(line) }
+  Assignment { title, names, dotted: dates.dotted_numbers(line) }
 }
 
 // Returns the name as it's written, and with its words run together, as in "mysummer".
@@ -112,13 +112,13 @@ pub fn Clues.new(path: Str, listed: [Assignment]) -> Clues {
 
 // The letter of "6а 5" may be the word "and", so both readings count.
 fn readings_of(part: [Word]) -> List<List<Word>> {
-  whole = number_lists.without_dates(part)
+  whole = dates.without_dates(part)
   bare = number_lists.without_letters(whole)
   if bare.size == whole.size { [whole] } else { [whole, bare] }
 }
 
 fn words_of(path: Str, is_number: fn(Str) -> Bool) -> List<List<Word>> {
-  short_dates.with_full_years(path, is_number).split('/').map(part => words.split(part))
+  dates.with_full_years(path, is_number).split('/').map(part => words.split(part))
 }
 
 fn Assignment.has_chapter_of(self, number: Str) -> Bool {
@@ -129,7 +129,7 @@ fn Assignment.has_chapter_of(self, number: Str) -> Bool {
 fn has_phrase(part: [Word], phrase: [Word]) -> Bool {
   for start in 0..=part.size - phrase.size {
     is_there = every at in 0..phrase.size { phrase[at].is_like(part[start + at]) }
-    if is_there and not number_lists.clips_date(part, start, start + phrase.size) { return true }
+    if is_there and not dates.clips_date(part, start, start + phrase.size) { return true }
     if are_numbers(phrase) { break }
   }
 
@@ -180,7 +180,7 @@ fn may_have_dotted(part: [Word], phrase: [Word]) -> Bool {
 
 // `side` has all the words on one side of a phrase's word, and `run` has the numbers next to it.
 fn side_may_mean(side: [Word], run: [Word], wanted: [Word]) -> Bool {
-  number_lists.may_mean(number_lists.without_dates(run), wanted)
+  number_lists.may_mean(dates.without_dates(run), wanted)
     or (run.any(word => word.is_number) and number_lists.has_dotted(side, wanted))
 }
 

@@ -1,5 +1,6 @@
 // All that the numbers in a file's name may stand for, as in "дз 2, 5-7". It reads generously,
 // since a reading that's missed lets a file be guessed, and one too many only asks the teacher.
+import ./dates { is_date }
 import ./words { Word }
 
 // How a number is joined to the one before it. With `part`, as in "5.1" or "5 (2)", the two are one
@@ -152,8 +153,7 @@ fn is_between(low: [Word], wanted: [Word], high: [Word]) -> Bool {
 pub fn without_letters(all: [Word]) -> List<Word> {
   var kept = List<Word>()
   for at, word in all {
-    is_letter = not word.is_number and word.width == 1
-    if not (is_letter and kept.last()?.is_number == true and belongs_to_number(all, at)) {
+    if not (word.is_one_letter and kept.last()?.is_number == true and belongs_to_number(all, at)) {
       kept.push(word)
     }
   }
@@ -182,15 +182,14 @@ fn belongs_to_number(all: [Word], at: Int) -> Bool {
 pub fn has_dotted(all: [Word], wanted: [Word]) -> Bool {
   if wanted.size < 2 { return false }
   items = dotted_items(all)
-  is_list_of_dates = items.size > 1 and items.all(item => is_date(item))
-  items.any(item => {
-    if not is_date(item) { return is_same(item.first_items(wanted.size), wanted) }
-    if is_list_of_dates and is_same(item.last_items(wanted.size), wanted) { return true }
 
-    // A date beside an exercise just says when it was done, so 03.01.2027 isn't 3.1.
-    is_same(item.first_items(wanted.size), wanted)
-      and (is_list_of_dates or item[1].width <= wanted[1].width)
-  })
+  // In a list of dates, the year may come first or last.
+  if items.size > 1 and items.all(item => is_date(item)) {
+    return items.any(date => begins_with(date, wanted) or ends_with(date, wanted))
+  }
+
+  // Any other date may just say when an exercise was done.
+  items.any(item => begins_with(item, wanted) and not dates.only_resembles(item, wanted))
 }
 
 fn dotted_items(all: [Word]) -> List<[Word]> {
@@ -212,38 +211,10 @@ fn dotted_items(all: [Word]) -> List<[Word]> {
   items
 }
 
-fn is_same(a: [Word], b: [Word]) -> Bool {
-  a.size == b.size and every at in 0..a.size { a[at].text == b[at].text }
+fn begins_with(all: [Word], wanted: [Word]) -> Bool {
+  wanted.size <= all.size and every at in 0..wanted.size { all[at].text == wanted[at].text }
 }
 
-// Leaves out dates such as 2027-01-07, 7-1-2027 and 20270107, which would pass for wide ranges.
-pub fn without_dates(all: [Word]) -> List<Word> {
-  var kept = List<Word>()
-  for _, word in reverse all {
-    if word.is_number and word.text.size >= 8 and word.text.starts_with("20") { continue }
-    kept.insert(0, word)
-    if is_date(kept.first_items(3)) { kept.remove_range(0, 3) }
-  }
-
-  kept
-}
-
-// Whether `start..end` has just one number of a date, as "дз 7" does in "дз 7.1.2027".
-pub fn clips_date(all: [Word], start: Int, end: Int) -> Bool {
-  require 0 <= start <= end <= all.size
-
-  start < end
-    and (is_date(all[end - 1..].first_items(3)) or is_date(all[..start + 1].last_items(3)))
-}
-
-pub fn overlaps_date(all: [Word], start: Int, end: Int) -> Bool {
-  any at in 0..all.size { start - 3 < at < end and is_date(all[at..].first_items(3)) }
-}
-
-fn is_date(three: [Word]) -> Bool {
-  [first, middle, last] = three else return false
-  three.all(word => word.is_number)
-    and middle.gap is "-" | "." | "_"
-    and last.gap == middle.gap
-    and (first.text.size, middle.text.size, last.text.size) is (4, 1..=2, 1..=2) | (1..=2, 1..=2, 4)
+fn ends_with(all: [Word], wanted: [Word]) -> Bool {
+  begins_with(all.last_items(wanted.size), wanted)
 }

@@ -6,9 +6,10 @@ import unicode
 pub data Word {
   text: Text,  // a number's has no leading zeros
   is_number: Bool = false,
-  gap: Text = "",           // the punctuation before it
-  is_spaced: Bool = false,  // there's a space before or after the gap
-  width: Int,               // how many letters or digits were typed
+  gap: Text = "",               // the punctuation before it
+  is_spaced: Bool = false,      // there's a space before or after the gap
+  is_one_letter: Bool = false,  // as it was typed, though "є" is spelled "ie"
+  leading_zeros: Int = 0,       // how many a number was typed with
 }
 
 type Kind = upper | lower | digit | other
@@ -95,7 +96,10 @@ fn spell(letters: Str) -> Text {
   plain
 }
 
-fn without_leading_zeros(digits: Str) -> Str { digits[min(digits.skip(0, "0"), digits.size - 1)..] }
+// The last digit always stays, so that 0 is still a number.
+pub fn without_leading_zeros(digits: Str) -> Str {
+  digits[min(digits.skip(0, "0"), digits.size - 1)..]
+}
 
 // A word ends at punctuation, between a letter and a digit, and before the capital in "MySummer".
 pub fn split(name: Str) -> List<Word> {
@@ -120,8 +124,16 @@ pub fn split(name: Str) -> List<Word> {
 
     (is_number, gap) = (kind is :digit, between.trim())
     text: Text = if is_number { without_leading_zeros(typed) } else { spell(typed) }
-    is_spaced = gap.size < between.size
-    words.push(Word { text, is_number, gap, is_spaced, width: typed.char_count() })
+    leading_zeros = if is_number { typed.size - text.size } else { 0 }
+    words.push(Word {
+      text,
+      is_number,
+      gap,
+      is_spaced: gap.size < between.size,
+      is_one_letter: not is_number and typed.char_count() == 1,
+      leading_zeros,
+    })
+
     between = ""
   }
 
