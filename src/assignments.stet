@@ -92,25 +92,28 @@ pub fn find(listed: [Assignment], title: Str) -> Text? {
   listed.first_where(assignment => unicode.name_key(assignment.title) == key)?.title
 }
 
-// The words of each of a file's folders, and of its own name.
+// What can be read in a path. Each of its folders is a part, and so is the file's own name.
 pub type Clues {
-  plain: List<List<Word>>,
-  without_dates: List<List<Word>>,   // a part with "5б" is there twice, once with just "5"
-  with_exercises: List<List<Word>>,  // the same, but it keeps 2.10 if some name has 2.8
+  // The words of each part, with a stand-in year for each short date.
+  with_full_dates: List<List<Word>>,
+  // The ways to read each part as a list or a range. They leave out its dates.
+  list_readings: List<List<Word>>,
+  // The same, if 2.10 is taken for an exercise and not a date, since some name has 2.8.
+  exercise_readings: List<List<Word>>,
 }
 
 // `path` is below the pupil's folder, and has no extension.
 pub fn Clues.new(path: Str, listed: [Assignment]) -> Clues {
-  plain = words_of(path, number => listed.any(each => each.dotted.has(number)))
-  generous = words_of(path, number => listed.any(each => each.has_chapter_of(number)))
+  parts = words_of(path, number => listed.any(each => each.dotted.has(number)))
+  as_exercises = words_of(path, number => listed.any(each => each.has_chapter_of(number)))
   Clues {
-    plain,
-    without_dates: plain.flat_map(part => readings_of(part)),
-    with_exercises: generous.flat_map(part => readings_of(part)),
+    with_full_dates: parts,
+    list_readings: parts.flat_map(part => readings_of(part)),
+    exercise_readings: as_exercises.flat_map(part => readings_of(part)),
   }
 }
 
-// The letter of "6а 5" may be the word "and", so both readings count.
+// The letter of "6а 5" may be the word "and", so the part is read both with it and without it.
 fn readings_of(part: [Word]) -> List<List<Word>> {
   whole = dates.without_dates(part)
   bare = number_lists.without_letters(whole)
@@ -136,56 +139,46 @@ fn has_phrase(part: [Word], phrase: [Word]) -> Bool {
   false
 }
 
-// The same, if the phrase's numbers may be in a list or a range. So "дз 5-7" may have "дз 6".
-fn may_have_phrase(part: [Word], phrase: [Word]) -> Bool {
-  claim if plainly_has(part, phrase) { result }
+// Where a phrase's numbers are looked for, if they aren't right beside its word.
+type Search =
+  | in_list       // so "дз 5-7" may have "дз 6"
+  | among_dotted  // so "тест 22.01 15.01.2027" may have "тест 15.01"
+
+fn may_have_phrase(part: [Word], phrase: [Word], search: Search) -> Bool {
+  claim if search is :in_list and plainly_has(part, phrase) { result }
 
   if are_numbers(phrase) {
-    return number_lists.may_mean(number_lists.leading_run(part), phrase)
+    return search.finds(phrase, part, number_lists.leading_run(part))
   }
 
-  any at in 0..part.size { may_have_phrase_at(part, at, phrase) }
+  any at in 0..part.size { may_have_phrase_at(part, at, phrase, search) }
 }
 
 // `at` is where the phrase's one word would be.
-fn may_have_phrase_at(part: [Word], at: Int, phrase: [Word]) -> Bool {
+fn may_have_phrase_at(part: [Word], at: Int, phrase: [Word], search: Search) -> Bool {
   require 0 <= at < part.size
-  claim if plainly_has_at(part, at, phrase) { result }
+  claim if search is :in_list and plainly_has_at(part, at, phrase) { result }
 
   word = phrase.find_where(each => not each.is_number) else return false
+  (before, after) = (part[..at], part[at + 1..])
   phrase[word].is_like(part[at])
-    and number_lists.may_mean(number_lists.trailing_run(part[..at]), phrase[..word])
-    and number_lists.may_mean(number_lists.leading_run(part[at + 1..]), phrase[word + 1..])
-}
-
-// The same, if the phrase's numbers may be a later dotted number or date. So "тест 22.01
-// 15.01.2027" may have "тест 15.01". The part still has its dates.
-fn may_have_dotted(part: [Word], phrase: [Word]) -> Bool {
-  // It takes a first number and a dotted one, which most names don't have.
-  if part.count(each => each.is_number) < 3 { return false }
-
-  word = phrase.find_where(each => not each.is_number)
-    else return side_may_mean(part, number_lists.leading_run(part), phrase)
-
-  any at in 0..part.size {
-    phrase[word].is_like(part[at])
-      and side_may_mean(part[..at], number_lists.trailing_run(part[..at]), phrase[..word])
-      and side_may_mean(
-        part[at + 1..],
-        number_lists.leading_run(part[at + 1..]),
-        phrase[word + 1..],
-      )
-  }
+    and search.finds(phrase[..word], before, number_lists.trailing_run(before))
+    and search.finds(phrase[word + 1..], after, number_lists.leading_run(after))
 }
 
 // `side` has all the words on one side of a phrase's word, and `run` has the numbers next to it.
-fn side_may_mean(side: [Word], run: [Word], wanted: [Word]) -> Bool {
-  number_lists.may_mean(dates.without_dates(run), wanted)
-    or (run.any(word => word.is_number) and number_lists.has_dotted(side, wanted))
+fn Search.finds(self, wanted: [Word], side: [Word], run: [Word]) -> Bool {
+  match self {
+    :in_list => number_lists.may_mean(run, wanted)
+    :among_dotted => {
+      number_lists.may_mean(dates.without_dates(run), wanted)
+        or (run.any(word => word.is_number) and number_lists.has_dotted(side, wanted))
+    }
+  }
 }
 
 fn Name.fits(self, clues: Clues) -> Bool {
-  @phrases.all(phrase => clues.plain.any(part => has_phrase(part, phrase)))
+  @phrases.all(phrase => clues.with_full_dates.any(part => has_phrase(part, phrase)))
 }
 
 fn Assignment.fits(self, clues: Clues) -> Bool { @names.any(name => name.fits(clues)) }
@@ -201,12 +194,17 @@ fn Name.could_fit(self, clues: Clues) -> Bool {
   @fits(clues) or @phrases.all(phrase => clues.may_have(phrase))
 }
 
-// The 2.10 of "вправа 2.8-2.10" is a date if no name has it, but the file may still be for 2.9.
 fn Clues.may_have(self, phrase: [Word]) -> Bool {
-  @without_dates.any(part => may_have_phrase(part, phrase))
-    or (phrase.count(word => word.is_number) > 1
-      and (@with_exercises.any(part => may_have_phrase(part, phrase))
-        or @plain.any(part => may_have_dotted(part, phrase))))
+  if @list_readings.any(part => may_have_phrase(part, phrase, :in_list)) { return true }
+  if phrase.count(word => word.is_number) < 2 { return false }
+
+  // The 2.10 of "вправа 2.8-2.10" is a date if no name has it, but the file may still be for 2.9.
+  if @exercise_readings.any(part => may_have_phrase(part, phrase, :in_list)) { return true }
+
+  // This takes a first number and a dotted one, which most names don't have.
+  @with_full_dates.any(part => {
+    part.count(word => word.is_number) >= 3 and may_have_phrase(part, phrase, :among_dotted)
+  })
 }
 
 // Whether a file that's named for `first` has this assignment in a list or a range, as "дз 5-7" and
@@ -240,7 +238,7 @@ spec fn plainly_has(part: [Word], phrase: [Word]) -> Bool {
 spec fn is_plainly_named(assignment: Assignment, clues: Clues) -> Bool {
   any name in assignment.names {
     every phrase in name.phrases {
-      any part in clues.without_dates { plainly_has(part, phrase) }
+      any part in clues.list_readings { plainly_has(part, phrase) }
     }
   }
 }
