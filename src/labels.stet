@@ -29,34 +29,33 @@ pub fn is_collected_name(attempt: Attempt, name: Str) -> Bool {
 // Returns the page that a file is a marked copy of. The teacher may have saved it in another
 // format, or added to its name, as in "Олена #2 - дроби-annotated.pdf".
 pub fn page_answered(attempt: Attempt, path: Str) -> Page? {
-  name = names.file_name(path)
-  if attempt.pages.first_where(page => copy_name(attempt, page) == name) is some(page) {
-    return page
+  attempt.pages[try closest_page(attempt, names.file_name(path)).at]
+}
+
+// The position of the page whose copy accounts for most of a file's name, and for how many bytes of
+// it. A copy's very name beats any other.
+data Closest { at: Int? = none, likeness: Int = 0 }
+
+fn closest_page(attempt: Attempt, name: Str) -> Closest {
+  var closest = Closest {}
+  for at, page in attempt.pages {
+    copied_as = copy_name(attempt, page)
+    if copied_as == name { return Closest { at, likeness: name.size + 1 } }
+    stem = names.without_extension(copied_as)
+    if stem.size > closest.likeness and name.starts_with(stem) {
+      closest = Closest { at, likeness: stem.size }
+    }
   }
 
-  stems = attempt.pages.map(page => copy_stem(attempt, page))
-  at = try stems.find_max_by(stem => if name.starts_with(stem) { stem.size } else { 0 })
-  if name.starts_with(stems[at]) { attempt.pages[at] } else { none }
+  closest
 }
 
-fn copy_stem(attempt: Attempt, page: Page) -> Text {
-  names.without_extension(copy_name(attempt, page))
-}
-
-// How much of a file's name one of the attempt's pages accounts for. A copy's very name beats any
-// other.
+// How much of a file's name one of the attempt's pages accounts for.
 pub fn likeness(attempt: Attempt, name: Str) -> Int {
   claim (result > name.size) == attempt.pages.any(page => copy_name(attempt, page) == name)
   claim result <= name.size + 1
 
-  var longest = 0
-  for page in attempt.pages {
-    if copy_name(attempt, page) == name { return name.size + 1 }
-    stem = copy_stem(attempt, page)
-    if name.starts_with(stem) { longest = max(longest, stem.size) }
-  }
-
-  longest
+  closest_page(attempt, name).likeness
 }
 
 // A pupil's labels are the same in every assignment, so only the rest of a name can show that a
