@@ -1,6 +1,6 @@
 // Where some bytes in a pupil's folder have been before, as that pupil's pages or feedback.
 import ./ledger { Digest, Ledger }
-import ./names
+import ./returned_names
 
 // A page with these bytes, which may still be waiting to be collected.
 data AsPage {
@@ -84,7 +84,9 @@ pub fn History.has_more_than_placing(self, path: Str) -> Bool {
 // a page that was put back just there.
 pub fn History.may_have_come_back(self, path: Str) -> Bool {
   not @feedback.is_empty()
-    or @pages.any(page => page.collected_from is some(first) and names.is_put_back(path, first))
+    or @pages.any(
+      page => page.collected_from is some(first) and returned_names.is_put_back(path, first)
+    )
 }
 
 // Whether it takes the teacher to say that a file with these bytes is work for this assignment,

@@ -6,6 +6,7 @@ import ./ledger { Decision, Ledger, Tasks }
 import ./names
 import ./survey { Seen, Survey }
 import ./whereabouts
+import ./returned_names
 
 pub data Arrival { pupil: Text, assignment: Text, file: Seen, is_placed: Bool = false }
 pub data Unplaced { pupil: Text, file: Seen, could_be: List<Text> }
@@ -107,7 +108,7 @@ fn judge(path: Str, history: History, listed: [Assignment], tasks: Tasks) -> Ver
 // the pupil has changed it, or has handed it in for something else. It stays work when it's placed.
 fn is_from_teacher(path: Str, history: History, listed: [Assignment], tasks: Tasks) -> Bool {
   if history.is_only_marks() { return true }
-  if not (names.is_returned(path) and history.has_more_than_placing(path)) { return false }
+  if not (returned_names.is_returned(path) and history.has_more_than_placing(path)) { return false }
   (title, _) = hand_in_folder(path, listed, tasks) else return true
   history.belongs_to(title) or history.may_have_come_back(path)
 }

@@ -39,7 +39,7 @@ pub fn editor_locks(path: Str) -> List<Text> {
   locks.map(lock => "{folder_prefix(path)}{lock}")
 }
 
-const longest_name = 255  // in bytes, on Linux
+pub const longest_name = 255  // in bytes, on Linux
 
 // Shortens `start` so that the whole name fits.
 pub fn fitted(start: Str, ending: Str) -> Text {
@@ -57,65 +57,4 @@ pub fn numbered(name: Str, version: Int) -> Text {
 
 pub fn being_removed(path: Str) -> Text {
   "{without_extension(path)} (being removed){extension(path)}"
-}
-
-const returned_tag = " (attempt "
-
-// Returns where the last tag such as " (attempt 2, " begins. A pupil may write "(attempt 2)" too.
-fn find_tag(name: Str) -> Int? {
-  for at in reverse 0..name.size {
-    rest = name.bytes[at..].strip_prefix(returned_tag) else continue
-    (number, some(_)) = rest.cut_bytes(", ") else continue
-    if number.to_u64() is not none { return at }
-  }
-
-  none
-}
-
-pub fn is_returned(path: Str) -> Bool { find_tag(file_name(path)) is not none }
-
-pub const put_back_note = "as handed in"
-
-// Whether `path` is a name that the page at `page` could have been put back under.
-pub fn is_put_back(path: Str, page: Str) -> Bool {
-  stem = without_extension(file_name(path))
-  at = find_tag(stem) else return false
-  path != page
-    and folder_prefix(path) == folder_prefix(page)
-    and file_name(page).starts_with(stem[..at])
-    and stem[at..].contains(", {put_back_note}")
-    and stem.ends_with(")")
-}
-
-// Takes off the tag of an earlier return, unless the pupil has added to the name after it.
-fn without_tag(stem: Str) -> Str {
-  at = find_tag(stem) else return stem
-  if stem.ends_with(")") and not stem[at..].contains(") ") { stem[..at] } else { stem }
-}
-
-// Returns the part of a path that its returned files keep: all but its extension and any tag.
-pub fn stem_of(path: Str) -> Str {
-  path[..folder_prefix(path).size + without_tag(without_extension(file_name(path))).size]
-}
-
-pub fn has_stem(path: Str, stem: Str) -> Bool { path.starts_with(stem) and stem_of(path) == stem }
-
-// Returns a path such as "дроби/1 (attempt 2, marked).pdf", which sorts next to the page at
-// `beside`. Any `title` comes after the note.
-pub fn returned_path(
-  beside: Str,
-  attempt: Int,
-  note: Str,
-  ending: Str,
-  title: Text? = none,
-) -> Text {
-  stem = without_tag(without_extension(file_name(beside)))
-  var tag = "{returned_tag}{attempt}, {note}"
-  if title is some(whole) {
-    // A title can be as long as a whole name, so it may have to be shortened as well as the stem.
-    room = longest_name - "{stem}{tag}, ){ending}".size
-    tag.add(", {whole.first_bytes(max(room, 100))}")
-  }
-
-  "{folder_prefix(beside)}{fitted(stem, "{tag}){ending}")}"
 }

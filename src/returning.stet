@@ -4,14 +4,14 @@ import ./holds { Held }
 import ./labels
 import ./ledger { Attempt, Digest, Feedback, Ledger, Page }
 import ./marks
-import ./names
-import ./namesakes
+import ./naming { Namer }
 import ./owners { Owners }
 import ./privacy { Cleared }
 import ./report { Report }
 import ./survey { Seen }
 import ./visit { Visit }
 import ./whereabouts
+import ./returned_names { ReturnedName }
 
 // The files to send for the attempt at this position in the ledger.
 data Parcel { at: Int, files: List<Cleared> }
@@ -81,14 +81,14 @@ fn ready_to_send(
 
 fn send(edit visit: Visit, parcel: Parcel, edit report: Report) {
   attempt = visit.book.attempts[parcel.at]
-  has_namesake = namesakes.has_namesake(visit.book, attempt, visit.found.pupil_files(attempt.pupil))
+  namer = Namer.new(visit.book, attempt, visit.found.pupil_files(attempt.pupil))
 
   var paths = Map<Digest, Text>(), first: Text? = none
   for page in attempt.pages {
-    path = find_or_restore(visit, attempt, page, edit report)
+    path = find_or_restore(visit, attempt, page, namer, edit report)
 
     // The title in a put-back name could have brackets of its own, which would hide the tag.
-    paths[page.digest] = if path is some(now) and not names.is_put_back(now, page.path) {
+    paths[page.digest] = if path is some(now) and not returned_names.is_put_back(now, page.path) {
       now
     } else {
       page.path
@@ -116,11 +116,8 @@ fn send(edit visit: Visit, parcel: Parcel, edit report: Report) {
 
     answers = labels.page_answered(attempt, file.path)?.digest
     beside = if answers is some(page) { paths[page] } else { first else paths[fallback.digest] }
-    note = if answers is none { note_in_name(attempt, file) } else { "marked" }
-    ending = names.extension(file.path)
-    plain = names.returned_path(beside, attempt.number, note, ending)
-    is_titled = has_namesake or namesakes.is_used_elsewhere(visit.book, attempt, plain)
-    path = give_under_free_name(visit.book, attempt, beside, note, ending, is_titled, path => {
+    name = namer.for_feedback(visit.book, file, answers is not none, beside)
+    path = give_under_free_name(visit.book, attempt.pupil, name, path => {
       visit.class.give_feedback(pass, path)
     })
 
@@ -140,7 +137,13 @@ fn send(edit visit: Visit, parcel: Parcel, edit report: Report) {
 
 // Returns where the page is now in its pupil's folder, after putting it back if it's nowhere.
 // Returns none if it has to stay out.
-fn find_or_restore(visit: Visit, attempt: Attempt, page: Page, edit report: Report) -> Text? {
+fn find_or_restore(
+  visit: Visit,
+  attempt: Attempt,
+  page: Page,
+  namer: Namer,
+  edit report: Report,
+) -> Text? {
   proved require attempt.pages.has(page)
 
   // A page that the teacher has withdrawn, or that may be another pupil's, is never put back.
@@ -158,54 +161,35 @@ fn find_or_restore(visit: Visit, attempt: Attempt, page: Page, edit report: Repo
   other = whereabouts.other_pupil(visit.book, visit.found, attempt.pupil, page.digest)
   if page.is_withdrawn or other is not none { return none }
 
-  restored = give_under_free_name(
-    visit.book,
-    attempt,
-    page.path,
-    names.put_back_note,
-    names.extension(page.path),
-    namesakes.is_ambiguous(visit.book, attempt, page, files),
-    path => visit.class.give_original(attempt, page, path),
-  )
+  name = namer.for_page(visit.book, page, files)
+  restored = give_under_free_name(visit.book, attempt.pupil, name, path => {
+    visit.class.give_original(attempt, page, path)
+  })
 
   report.add(:done, "put back pupils/{attempt.pupil}/{restored}")
   restored
 }
 
-// Returns "voice" for "Олена #2 voice.ogg".
-fn note_in_name(attempt: Attempt, file: Seen) -> Text {
-  name = names.without_extension(names.file_name(file.path))
-  note = name.trim_prefix(labels.label_of(attempt)).trim_chars(separators).first_bytes(100)
-  if note.is_empty() { "comments" } else { note }
-}
-
-const separators = ascii_set(" -_.,")
-
 // Tries "marked", "marked 2" and so on, until `give` returns true. A name that's been used is never
 // used again, so the highest number is always the latest.
 fn give_under_free_name<E>(
   book: Ledger,
-  attempt: Attempt,
-  beside: Str,
-  note: Str,
-  ending: Str,
-  is_titled: Bool,
+  pupil: Str,
+  name: ReturnedName,
   give: fn(Str) -> Bool fails E,
 ) -> Text {
   // A name is never used if it's on record for any of the pupil's feedback.
   claim if succeeds {
     every other in book.attempts {
-      other.pupil != attempt.pupil or other.returned.all(sent => sent.path != result)
+      other.pupil != pupil or other.returned.all(sent => sent.path != result)
     }
   }
 
-  title: Text? = if is_titled { attempt.assignment } else { none }
   var version = 1
   loop {
-    numbered = if version == 1 { "{note}" } else { "{note} {version}" }
-    path = names.returned_path(beside, attempt.number, numbered, ending, title)
+    path = name.path(version)
     is_used = book.attempts.any(other => {
-      other.pupil == attempt.pupil and other.returned.any(sent => sent.path == path)
+      other.pupil == pupil and other.returned.any(sent => sent.path == path)
     })
 
     if not is_used and give(path) { return path }
