@@ -16,6 +16,9 @@ import ./returned_names { ReturnedName }
 // The files to send for the attempt at this position in the ledger.
 data Parcel { at: Int, files: List<Cleared> }
 
+// The path of each of an attempt's pages that's in its pupil's folder.
+type Present = Map<Digest, Text>
+
 // Leaves an attempt for later if any of its feedback has changed in the last `settle`.
 pub fn return_marked(edit visit: Visit, only: Text?, settle: Duration, edit report: Report) {
   known = Owners.new(visit.book, visit.found)
@@ -82,57 +85,69 @@ fn ready_to_send(
 fn send(edit visit: Visit, parcel: Parcel, edit report: Report) {
   attempt = visit.book.attempts[parcel.at]
   namer = Namer.new(visit.book, attempt, visit.found.pupil_files(attempt.pupil))
-
-  var paths = Map<Digest, Text>(), first: Text? = none
-  for page in attempt.pages {
-    path = find_or_restore(visit, attempt, page, namer, edit report)
-
-    // The title in a put-back name could have brackets of its own, which would hide the tag.
-    paths[page.digest] = if path is some(now) and not returned_names.is_put_back(now, page.path) {
-      now
-    } else {
-      page.path
-    }
-
-    if first is none and path is not none and not page.is_withdrawn { first = paths[page.digest] }
-
-    // The page's other assignment may be returned in this run too, and mustn't put it back again.
-    edit folder = visit.found.pupils[attempt.pupil]
-    if path is some(now) and not folder.any(file => file.path == now) {
-      folder.push(whereabouts.as_file(page, now))
-    }
-  }
-
-  // A comment goes beside the first page that still counts, or else one that isn't ignored.
-  fallback = attempt.pages.first_where(page => not visit.book.is_ignored(attempt.pupil, page))
-    else panic("nothing is cleared if every page is ignored")
+  present = restore_pages(edit visit, attempt, namer, edit report)
   files = marks.files_of(attempt, visit.found)
   for pass in parcel.files {
-    file = pass.file
-
     // It may be a duplicate of the file before it.
-    so_far = visit.book.attempts[parcel.at]
-    if not marks.is_unsent(so_far, file) { continue }
+    if not marks.is_unsent(visit.book.attempts[parcel.at], pass.file) { continue }
 
-    answers = labels.page_answered(attempt, file.path)?.digest
-    beside = if answers is some(page) { paths[page] } else { first else paths[fallback.digest] }
-    name = namer.for_feedback(visit.book, file, answers is not none, beside)
+    answered = labels.page_answered(attempt, pass.file.path)
+    page = answered else page_for_comments(visit.book, attempt, present)
+    name =
+      namer.for_feedback(visit.book, pass.file, answered is not none, path_to_follow(page, present))
     path = give_under_free_name(visit.book, attempt.pupil, name, path => {
       visit.class.give_feedback(pass, path)
     })
 
     report.add(:done, "returned pupils/{attempt.pupil}/{path}")
-    feedback = Feedback {
-      source: file.path,
-      path,
-      digest: file.digest,
-      answers,
-      sent: Clock.now(),
-      replaces: marks.version_replaced(so_far, file, files),
-    }
-
-    visit.book.note_returned(parcel.at, feedback)
+    record(edit visit.book, parcel.at, pass.file, answered?.digest, path, files)
   }
+}
+
+// Records that `file`, which is one of its attempt's `files`, has gone to this `path`.
+fn record(edit book: Ledger, at: Int, file: Seen, answers: Digest?, path: Str, files: [Seen]) {
+  replaces = marks.version_replaced(book.attempts[at], file, files)
+  book.note_returned(at, Feedback {
+    source: file.path,
+    path,
+    digest: file.digest,
+    answers,
+    sent: Clock.now(),
+    replaces,
+  })
+}
+
+// A comment goes beside the first page that still counts, or else one that isn't ignored.
+fn page_for_comments(book: Ledger, attempt: Attempt, present: Present) -> Page {
+  attempt.pages.first_where(page => present.has(page.digest) and not page.is_withdrawn)
+    else attempt.pages.first_where(page => not book.is_ignored(attempt.pupil, page))
+    else panic("nothing is cleared if every page is ignored")
+}
+
+// Returns the path that the page's feedback is named after. That's never a put-back name, whose
+// title could have brackets of its own, which would hide the tag.
+fn path_to_follow(page: Page, present: Present) -> Text {
+  now = present.get(page.digest) else return page.path
+  if returned_names.is_put_back(now, page.path) { page.path } else { now }
+}
+
+// Puts back those of the attempt's pages that are gone, unless they have to stay out.
+fn restore_pages(
+  edit visit: Visit,
+  attempt: Attempt,
+  namer: Namer,
+  edit report: Report,
+) -> Present {
+  var present = Present()
+  for page in attempt.pages {
+    path = find_or_restore(visit, attempt, page, namer, edit report) else continue
+    present[page.digest] = path
+
+    // The page's other assignment may be returned in this run too, and mustn't put it back again.
+    visit.found.add_pupil_file(attempt.pupil, whereabouts.as_file(page, path))
+  }
+
+  present
 }
 
 // Returns where the page is now in its pupil's folder, after putting it back if it's nowhere.

@@ -43,6 +43,12 @@ pub fn Survey.pupil_files(self, pupil: Str) -> [Seen] {
   if @pupils.get(pupil) is some(files) { files } else { [] }
 }
 
+// Does nothing if the pupil was found to have a file at that path.
+pub fn Survey.add_pupil_file(edit self, pupil: Str, take file: Seen) {
+  edit files = @pupils[pupil]
+  if not files.any(each => each.path == file.path) { files.push(file) }
+}
+
 pub fn Survey.marking_files(self, assignment: Str) -> [Seen] {
   if @marking.get(assignment) is some(files) { files } else { [] }
 }
