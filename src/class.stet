@@ -210,10 +210,10 @@ pub fn Class.give_feedback(self, pass: Cleared, path: Str) -> Bool {
 }
 
 // Returns false if `path` is taken.
-pub fn Class.give_worksheet(self, sheet: Worksheet, pupil: Str, path: Str) -> Bool {
-  claim before Class.give(_, _, digest) { digest == sheet.digest }
+pub fn Class.give_worksheet(self, worksheet: Worksheet, pupil: Str, path: Str) -> Bool {
+  claim before Class.give(_, _, digest) { digest == worksheet.digest }
 
-  @give(file_details.open_regular_file(sheet.source), sheet.digest, pupil, path)
+  @give(file_details.open_regular_file(worksheet.source), worksheet.digest, pupil, path)
 }
 
 fn Class.give(self, source: io.File, digest: Digest, pupil: Str, path: Str) -> Bool {

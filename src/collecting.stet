@@ -4,7 +4,7 @@
 import ./grouping
 import ./intake { Arrival }
 import ./labels
-import ./ledger { Attempt, Page, Sheet }
+import ./ledger { Attempt, Page, TrackedFile }
 import ./marks
 import ./names
 import ./report { Report }
@@ -74,19 +74,19 @@ pub fn make_copies(edit visit: Visit, edit report: Report) {
 
     made = {
       copy_pages(visit, attempt, wanted, edit report)
-      new_sheets(visit, attempt, wanted, files)
+      newly_made(visit, attempt, wanted, files)
     } catch e {
       report.add_failure(e)
       continue
     }
 
     if not made.is_empty() {
-      visit.book.set_sheets(at, attempt.sheets + made)
+      visit.book.set_tracked(at, attempt.tracked + made)
       has_news = true
     }
 
     if attempt.pages.any(page => not page.is_copied) {
-      visit.book.note_copied(at)
+      visit.book.record_copied(at)
       has_news = true
     }
   }
@@ -116,14 +116,14 @@ fn copy_pages(visit: Visit, attempt: Attempt, pages: [Page], edit report: Report
 
 // Identifies the files that were just made, since the teacher may move one before the next run.
 // `earlier` has the attempt's files that were there already.
-fn new_sheets(visit: Visit, attempt: Attempt, pages: [Page], earlier: [Seen]) -> List<Sheet> {
+fn newly_made(visit: Visit, attempt: Attempt, pages: [Page], earlier: [Seen]) -> List<TrackedFile> {
   if pages.is_empty() { return [] }
-  var sheets = List<Sheet>()
+  var tracked = List<TrackedFile>()
   for name in pages.map(page => labels.copy_name(attempt, page)) + [labels.comments_name(attempt)] {
     identity = visit.class.identity_in_marking(attempt.assignment, name) else continue
     if earlier.any(file => file.identity == identity) { continue }
-    sheets.push(Sheet { identity, answers: labels.page_answered(attempt, name)?.digest })
+    tracked.push(TrackedFile { identity, answers: labels.page_answered(attempt, name)?.digest })
   }
 
-  sheets
+  tracked
 }

@@ -63,7 +63,7 @@ pub fn Held.release(self, edit book: Ledger, found: Survey) {
       attempt = book.attempts[@at]
       answers = labels.page_answered(attempt, @file.path)?.digest
       book.forget_suspect(attempt.assignment, @file.path)
-      book.note_feedback(@at, answers, @file.digest)
+      book.record_feedback(@at, answers, @file.digest)
       @waive_doubts(edit book, found)
     }
     :moved_comment(_) => {

@@ -17,13 +17,16 @@ pub fn Remark.words(self, here: Zone) -> Text {
 
 // Of two files with the same bytes, only one is collected or listed, and it may be the later. So
 // every visit records the earliest time of the bytes, for the pupils who have been set homework.
-pub fn note_times(edit book: Ledger, found: Survey) {
+pub fn record_times(edit book: Ledger, found: Survey) {
   for pupil in book.tasks.keys() {
-    for page in book.pages_of(pupil, _ => true) { book.note_time(pupil, page.digest, page.time()) }
+    for page in book.pages_of(pupil, _ => true) {
+      book.record_time(pupil, page.digest, page.time())
+    }
+
     for file in found.pupil_files(pupil) {
       if file.is_empty or file.is_open { continue }
       if book.is_worksheet_or_note(file.digest) { continue }
-      book.note_time(pupil, file.digest, file.time())
+      book.record_time(pupil, file.digest, file.time())
     }
   }
 }

@@ -51,7 +51,7 @@ pub data Feedback {
 pub data Marked { page: Digest, digest: Digest }
 
 // A file in a marking folder, by the `identity` that it keeps when it's changed or renamed.
-pub data Sheet { identity: Text, answers: Digest? }
+pub data TrackedFile { identity: Text, answers: Digest? }
 
 // The teacher's word that the file of this name may go. holds.stet gives these, and ends them.
 pub data Release { name: Text, despite: Despite }
@@ -72,13 +72,14 @@ pub data Attempt {
   held: Map<Digest, Text> = Map(),      // feedback that was held back, and whose it may be
   marked: List<Marked> = [],            // every marked copy that a run has seen
   comments: List<Digest> = [],          // the other feedback that the last run found unsent
-  sheets: List<Sheet> = [],             // its files as the last run left them
+  tracked: List<TrackedFile> = [],      // its files as the last run left them
   withheld: Map<Text, Digest> = Map(),  // the page that each file was held for, by its path
   releases: List<Release> = [],
 }
 
 pub Attempt is Json {
   version = 2
+  tracked as "sheets"
   fn upgrade(take old: AttemptV1) -> Attempt { old_ledgers.upgraded(old) }
 }
 
@@ -94,8 +95,8 @@ pub fn Attempt.counted(self, digest: Digest) -> read Page? {
 }
 
 // Returns the page that the last run took this file for a copy of.
-pub fn Attempt.page_of_sheet(self, identity: Text?) -> Digest? {
-  @sheets.first_where(sheet => sheet.identity == identity)?.answers
+pub fn Attempt.page_tracked_as(self, identity: Text?) -> Digest? {
+  @tracked.first_where(known => known.identity == identity)?.answers
 }
 
 // A file in a marking folder that was held back, as the last run left it.
@@ -219,11 +220,11 @@ pub fn Ledger.add_page(edit self, at: Int, take page: Page) {
   @attempts[at].pages.push(page)
 }
 
-pub fn Ledger.note_copied(edit self, at: Int) {
+pub fn Ledger.record_copied(edit self, at: Int) {
   for edit page in @attempts[at].pages { page.is_copied = true }
 }
 
-pub fn Ledger.note_returned(edit self, at: Int, take feedback: Feedback) {
+pub fn Ledger.record_returned(edit self, at: Int, take feedback: Feedback) {
   @attempts[at].returned.push(feedback)
 }
 
@@ -287,7 +288,7 @@ pub fn Ledger.count_also(edit self, file: Decision, paths: [Text], assignment: S
 }
 
 // `answers` is the page that it's a marked copy of, or none for a comment.
-pub fn Ledger.note_feedback(edit self, at: Int, answers: Digest?, digest: Digest) {
+pub fn Ledger.record_feedback(edit self, at: Int, answers: Digest?, digest: Digest) {
   match answers {
     some(page) => @attempts[at].marked.push_unique(Marked { page, digest })
     none => @attempts[at].comments.push_unique(digest)
@@ -296,8 +297,8 @@ pub fn Ledger.note_feedback(edit self, at: Int, answers: Digest?, digest: Digest
 
 pub fn Ledger.forget_comments(edit self, at: Int) { @attempts[at].comments.clear() }
 
-pub fn Ledger.set_sheets(edit self, at: Int, take sheets: List<Sheet>) {
-  @attempts[at].sheets = sheets
+pub fn Ledger.set_tracked(edit self, at: Int, take tracked: List<TrackedFile>) {
+  @attempts[at].tracked = tracked
 }
 
 pub fn Ledger.hold(edit self, at: Int, digest: Digest, other_pupil: Str) {
@@ -395,7 +396,7 @@ pub fn Ledger.time_of(self, pupil: Str, digest: Digest, own: Moment) -> Moment {
   min(times.get(digest) else own, own)
 }
 
-pub fn Ledger.note_time(edit self, pupil: Str, digest: Digest, time: Moment) {
+pub fn Ledger.record_time(edit self, pupil: Str, digest: Digest, time: Moment) {
   edit known = @earliest.get_or_insert(pupil, Map()).get_or_insert(digest, time)
   known = min(known, time)
 }

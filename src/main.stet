@@ -107,23 +107,23 @@ fn assign(
   due = due_times.change_from(options.due)
   var visit = Visit.begin(folder, edit report)
   title = visit.title_of(assignment)
-  sheets = worksheets.check_all(visit, folder, files)
-  setting.assign(edit visit, title, sheets, options.to, due, edit report)
+  worksheets = worksheets.check_all(visit, folder, files)
+  setting.assign(edit visit, title, worksheets, options.to, due, edit report)
 }
 
 fn collect(folder: Path, edit report: Report) {
-  visit_patiently(folder, edit report, (edit visit, edit notes) => {
-    collecting.collect(edit visit, settle, edit notes)
+  visit_patiently(folder, edit report, (edit visit, edit so_far) => {
+    collecting.collect(edit visit, settle, edit so_far)
   })
 }
 
 fn give_back(folder: Path, assignment: Text?, edit report: Report) {
-  visit_patiently(folder, edit report, (edit visit, edit notes) => {
+  visit_patiently(folder, edit report, (edit visit, edit so_far) => {
     only = visit.chosen(assignment)
 
     // Collecting comes first, so that the teacher has any newer attempt to look at.
-    collecting.collect(edit visit, settle, edit notes)
-    returning.return_marked(edit visit, only, settle, edit notes)
+    collecting.collect(edit visit, settle, edit so_far)
+    returning.return_marked(edit visit, only, settle, edit so_far)
   })
 }
 
@@ -139,8 +139,8 @@ fn place(
   options: placing.Options,
   edit report: Report,
 ) {
-  visit_patiently(folder, edit report, (edit visit, edit notes) => {
-    placing.place(edit visit, visit.title_of(assignment), files, options, settle, edit notes)
+  visit_patiently(folder, edit report, (edit visit, edit so_far) => {
+    placing.place(edit visit, visit.title_of(assignment), files, options, settle, edit so_far)
   })
 }
 

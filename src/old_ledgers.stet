@@ -1,6 +1,6 @@
 // How earlier builds saved an attempt. Their ledgers are converted as they're read.
 import json { Json }
-import ./ledger { Attempt, Digest, Feedback, Marked, Page, Release, Sheet }
+import ./ledger { Attempt, Digest, Feedback, Marked, Page, Release, TrackedFile }
 
 pub data Waiver { name: Text, page: Digest, is_ignored: Bool }
 
@@ -15,7 +15,7 @@ pub data AttemptV1 {
   held: Map<Digest, Text> = Map(),
   marked: List<Marked> = [],
   comments: List<Digest> = [],
-  sheets: List<Sheet> = [],
+  sheets: List<TrackedFile> = [],
   withheld: Map<Text, Digest> = Map(),
   released: List<Text> = [],
   waivers: List<Waiver> = [],
@@ -39,7 +39,7 @@ pub fn upgraded(take was: AttemptV1) -> Attempt {
     held: was.held,
     marked: was.marked,
     comments: was.comments,
-    sheets: was.sheets,
+    tracked: was.sheets,
     withheld: was.withheld,
     releases: lasting + waived,
   }

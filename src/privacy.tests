@@ -33,7 +33,7 @@ test "another pupil's page is held back, marked or not" {
     sent: Moment.epoch(),
   }
 
-  book.note_returned(1, sent)
+  book.record_returned(1, sent)
   expect held_for(book, [seen(name, "his, marked")]) == "Bob"
 }
 

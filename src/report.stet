@@ -13,13 +13,13 @@ pub table Kind | prefix: Str {
   failed       | "failed: "
 }
 
-pub data Note { kind: Kind, text: Text }
+pub data Line { kind: Kind, text: Text }
 
-pub type Report { pub readonly notes: List<Note> = [] }
+pub type Report { pub readonly lines: List<Line> = [] }
 
 pub fn Report.new() -> Report { Report {} }
 
-pub fn Report.add(edit self, kind: Kind, text: Str) { @notes.push(Note { kind, text }) }
+pub fn Report.add(edit self, kind: Kind, text: Str) { @lines.push(Line { kind, text }) }
 
 // One file's failure doesn't hold up the rest of the class, but a cancel has to end the run.
 pub fn Report.add_failure(edit self, take failure: io.Error) {
@@ -27,23 +27,23 @@ pub fn Report.add_failure(edit self, take failure: io.Error) {
   @add(:failed, failure.unquoted())
 }
 
-pub fn Report.has(self, kind: Kind) -> Bool { @notes.any(note => note.kind == kind) }
+pub fn Report.has(self, kind: Kind) -> Bool { @lines.any(line => line.kind == kind) }
 
-pub fn Report.keep_only(edit self, kind: Kind) { @notes.retain(note => note.kind == kind) }
+pub fn Report.keep_only(edit self, kind: Kind) { @lines.retain(line => line.kind == kind) }
 
-pub fn Report.remove(edit self, kind: Kind) { @notes.retain(note => note.kind != kind) }
+pub fn Report.remove(edit self, kind: Kind) { @lines.retain(line => line.kind != kind) }
 
 pub fn Report.take_back(edit self, kind: Kind, text: Str) {
-  @notes.retain(note => note.kind != kind or note.text != text)
+  @lines.retain(line => line.kind != kind or line.text != text)
 }
 
 // Pupils choose their files' names, which mustn't be able to control the teacher's terminal.
-pub fn Note.line(self) -> Text { "{@kind.prefix}{printf.replace_control_chars(@text)}" }
+pub fn Line.printed(self) -> Text { "{@kind.prefix}{printf.replace_control_chars(@text)}" }
 
 pub fn Report.print(self) {
   for kind in Kind.all {
-    for note in @notes {
-      if note.kind == kind { Console.print(note.line()) }
+    for line in @lines {
+      if line.kind == kind { Console.print(line.printed()) }
     }
   }
 }

@@ -107,7 +107,7 @@ fn send(edit visit: Visit, parcel: Parcel, edit report: Report) {
 // Records that `file`, which is one of its attempt's `files`, has gone to this `path`.
 fn record(edit book: Ledger, at: Int, file: Seen, answers: Digest?, path: Str, files: [Seen]) {
   replaces = marks.version_replaced(book.attempts[at], file, files)
-  book.note_returned(at, Feedback {
+  book.record_returned(at, Feedback {
     source: file.path,
     path,
     digest: file.digest,

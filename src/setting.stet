@@ -22,12 +22,12 @@ pub Options is cli.Cli { due as "--due TIME", to as "--to PUPIL" }
 pub fn assign(
   edit visit: Visit,
   title: Str,
-  sheets: [Worksheet],
+  worksheets: [Worksheet],
   named: [Text],
   due: due_times.Change,
   edit report: Report,
 ) {
-  proved require every sheet in sheets { not visit.book.has_page(sheet.digest) }
+  proved require every worksheet in worksheets { not visit.book.has_page(worksheet.digest) }
 
   var ready = List<Text>(), left_out = List<Text>()
   for pupil in choose(visit, named, edit report) {
@@ -35,7 +35,7 @@ pub fn assign(
     if due is :replace(time) { task.due = time }
     if visit.found.pupils.has(pupil) {
       {
-        prepare(visit, pupil, title, sheets, edit task, edit report)
+        prepare(visit, pupil, title, worksheets, edit task, edit report)
         ready.push(pupil)
       } catch e {
         report.add_failure(e)
@@ -47,12 +47,12 @@ pub fn assign(
     visit.book.set_task(pupil, title, task)
   }
 
-  for sheet in sheets { visit.book.add_worksheet(sheet.digest) }
+  for worksheet in worksheets { visit.book.add_worksheet(worksheet.digest) }
   visit.save()
 
   for pupil in ready {
     var task: Task = visit.book.task(pupil, title) else panic("it was just recorded")
-    hand_out(visit, pupil, sheets, edit task, edit report) catch e { report.add_failure(e) }
+    hand_out(visit, pupil, worksheets, edit task, edit report) catch e { report.add_failure(e) }
     visit.book.set_task(pupil, title, task)
   }
 
@@ -88,7 +88,7 @@ fn prepare(
   visit: Visit,
   pupil: Str,
   title: Str,
-  sheets: [Worksheet],
+  worksheets: [Worksheet],
   edit task: Task,
   edit report: Report,
 ) {
@@ -106,9 +106,9 @@ fn prepare(
   task.handouts.retain(handout => handout.is_made)
 
   var had = Set.of(task.handouts.map(handout => handout.digest)), planned = List<Handout>()
-  for sheet in sheets {
-    if not had.add(sheet.digest) { continue }
-    planned.push(choose_path(home, files, title, sheet, planned))
+  for worksheet in worksheets {
+    if not had.add(worksheet.digest) { continue }
+    planned.push(choose_path(home, files, title, worksheet, planned))
   }
 
   task.handouts.append(planned)
@@ -120,15 +120,15 @@ fn choose_path(
   home: io.Folder,
   files: [Seen],
   title: Str,
-  sheet: Worksheet,
+  worksheet: Worksheet,
   planned: [Handout],
 ) -> Handout {
   var version = 1
   loop {
-    path = "{title}/{names.numbered(sheet.name, version)}"
-    is_made = files.any(file => file.path == path and file.digest == sheet.digest)
+    path = "{title}/{names.numbered(worksheet.name, version)}"
+    is_made = files.any(file => file.path == path and file.digest == worksheet.digest)
     if is_made or not (planned.any(other => other.path == path) or home.exists(path)) {
-      return Handout { path, digest: sheet.digest, is_made }
+      return Handout { path, digest: worksheet.digest, is_made }
     }
 
     version += 1
@@ -136,12 +136,19 @@ fn choose_path(
 }
 
 // Makes the copies that `prepare` chose paths for.
-fn hand_out(visit: Visit, pupil: Str, sheets: [Worksheet], edit task: Task, edit report: Report) {
+fn hand_out(
+  visit: Visit,
+  pupil: Str,
+  worksheets: [Worksheet],
+  edit task: Task,
+  edit report: Report,
+) {
   planned = task.handouts.filter(handout => not handout.is_made)
   task.handouts.retain(handout => handout.is_made)
   for Handout { path, digest, .. } in planned {
-    sheet = sheets.first_where(each => each.digest == digest) else panic("it was just planned")
-    is_made = visit.class.give_worksheet(sheet, pupil, path) catch e {
+    worksheet =
+      worksheets.first_where(each => each.digest == digest) else panic("it was just planned")
+    is_made = visit.class.give_worksheet(worksheet, pupil, path) catch e {
       // The copy may be there all the same. If that can't be told, the next run will look.
       may_be_made = visit.class.pupil_has(pupil, path, digest) catch _ { true }
       if may_be_made { task.handouts.push(Handout { path, digest }) }

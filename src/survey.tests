@@ -21,7 +21,7 @@ test "only a pupil's own ordinary files are seen" {
   survey = surveyed(edit report)
   expect survey.pupils.map((pupil, files) => "{pupil}: {files.map(file => file.path).join(" ")}")
     == ["Ann: a/1.jpg", "Bob: 4.jpg"]
-  expect report.notes.count(note => note.kind is :left_alone) == 4
+  expect report.lines.count(line => line.kind is :left_alone) == 4
   expect survey.incomplete.keys() == ["pupils/Ann", "pupils/Bob"]
 }
 

@@ -2,7 +2,7 @@
 // longer says whose it was. Every visit to a class does this first.
 import ./holds { Held, Hold }
 import ./labels
-import ./ledger { Attempt, Digest, Ledger, Sheet }
+import ./ledger { Attempt, Digest, Ledger, TrackedFile }
 import ./marks
 import ./names
 import ./owners { Owner, Owners }
@@ -20,7 +20,7 @@ pub fn update<E>(
   found: Survey,
   text_of: fn(Str, Seen) -> List<u8>? fails E,
 ) -> List<Held> {
-  var departures = departed_sheets(book, found)
+  var departures = departed_files(book, found)
   for each in departed_comments(book, found) {
     if not was_added_to(book.attempts[each.from], each.digest, found, text_of) {
       departures.push(each)
@@ -28,21 +28,21 @@ pub fn update<E>(
   }
 
   hold_arrivals(edit book, found, departures)
-  for each in departures { book.note_feedback(each.from, each.answers, each.digest) }
+  for each in departures { book.record_feedback(each.from, each.answers, each.digest) }
 
   suspects.follow(edit book, found)
   known = Owners.new(book, found)
   held = held_files(book, found, known)
   for at in 0..book.attempts.size {
-    note_feedback(edit book, at, found, known, held)
-    note_sheets(edit book, at, found, held)
+    record_feedback(edit book, at, found, known, held)
+    track_files(edit book, at, found, held)
   }
 
   // A comment that's held somewhere else, or has no label, is still owed to the attempt it left.
   if not departures.is_empty() {
     adrift = held.map(it => it.file.digest) + marks.strays(book, found).map(it => it.file.digest)
     for each in departures {
-      if adrift.has(each.digest) { book.note_feedback(each.from, each.answers, each.digest) }
+      if adrift.has(each.digest) { book.record_feedback(each.from, each.answers, each.digest) }
     }
   }
 
@@ -52,10 +52,10 @@ pub fn update<E>(
 }
 
 // These are noticed even if no run saw the marks before they were moved.
-fn departed_sheets(book: Ledger, found: Survey) -> List<Departure> {
+fn departed_files(book: Ledger, found: Survey) -> List<Departure> {
   var homes = Map<Text, (Int, Digest?)>()
   for at, attempt in book.attempts {
-    for sheet in attempt.sheets { homes[sheet.identity] = (at, sheet.answers) }
+    for known in attempt.tracked { homes[known.identity] = (at, known.answers) }
   }
 
   var departures = List<Departure>()
@@ -155,7 +155,7 @@ fn held_files(book: Ledger, found: Survey, known: Owners) -> List<Held> {
   held
 }
 
-fn note_feedback(edit book: Ledger, at: Int, found: Survey, known: Owners, held: [Held]) {
+fn record_feedback(edit book: Ledger, at: Int, found: Survey, known: Owners, held: [Held]) {
   attempt = book.attempts[at]
 
   // A file that wasn't read may be one of these, under another label.
@@ -181,7 +181,7 @@ fn note_feedback(edit book: Ledger, at: Int, found: Survey, known: Owners, held:
       }
     }
 
-    if is_its_own { book.note_feedback(at, page, file.digest) }
+    if is_its_own { book.record_feedback(at, page, file.digest) }
   }
 }
 
@@ -190,25 +190,25 @@ fn is_new_twin(versions: [Owner]) -> Bool {
 }
 
 // A file that's held for its label is left out, since it isn't known to be this attempt's.
-fn note_sheets(edit book: Ledger, at: Int, found: Survey, held: [Held]) {
+fn track_files(edit book: Ledger, at: Int, found: Survey, held: [Held]) {
   attempt = book.attempts[at]
   files = marks.files_of(attempt, found)
-  var sheets = files.filter_map(file => {
+  var tracked = files.filter_map(file => {
     if hold_on(at, file, held) is some(hold) and not hold.is_about_page() { return none }
     answers =
-      attempt.page_of_sheet(file.identity) else labels.page_answered(attempt, file.path)?.digest
-    Sheet { identity: try file.identity, answers }
+      attempt.page_tracked_as(file.identity) else labels.page_answered(attempt, file.path)?.digest
+    TrackedFile { identity: try file.identity, answers }
   })
 
   if found.has_all_marks() {
     holds.forget_deleted(edit book, at, files)
   } else {
-    for sheet in attempt.sheets {
-      if not held.any(each => each.file.identity == sheet.identity) { sheets.push_unique(sheet) }
+    for known in attempt.tracked {
+      if not held.any(each => each.file.identity == known.identity) { tracked.push_unique(known) }
     }
   }
 
-  book.set_sheets(at, sheets)
+  book.set_tracked(at, tracked)
 }
 
 fn hold_on(at: Int, file: Seen, held: [Held]) -> Hold? {

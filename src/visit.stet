@@ -36,7 +36,7 @@ pub fn Visit.begin(path: Path, edit report: Report) -> Visit {
   strays = marks.strays(saved, found)
   var visit = Visit { class: opened, listed, book: saved, found, held: [], strays }
   visit.update_holds(edit report)
-  lateness.note_times(edit visit.book, visit.found)
+  lateness.record_times(edit visit.book, visit.found)
 
   // The list is still worth showing if the disk is full.
   if visit.book != saved {

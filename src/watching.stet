@@ -4,7 +4,7 @@ import file_watch
 import tasks
 import ./class { Class }
 import ./collecting
-import ./report { Note, Report }
+import ./report { Line, Report }
 import ./returning
 import ./visit { Visit }
 
@@ -28,7 +28,7 @@ pub fn watch(folder: Path, delays: Delays) {
   opened = Class.open(folder)
   _ = take opened
 
-  var told = Set<Note>()
+  var told = Set<Line>()
   while not tasks.is_canceled() {
     var report = Report.new()
 
@@ -39,13 +39,13 @@ pub fn watch(folder: Path, delays: Delays) {
       if not tasks.is_canceled() { report.add(:failed, "{e}") }
     }
 
-    for note in report.notes {
-      if note.kind is :done or (note.kind is not :waiting and not told.has(note)) {
-        Console.print(note.line())
+    for line in report.lines {
+      if line.kind is :done or (line.kind is not :waiting and not told.has(line)) {
+        Console.print(line.printed())
       }
     }
 
-    told = Set.of(report.notes)
+    told = Set.of(report.lines)
     soonest = min(delays.collect_after, delays.return_after)
     pause = if report.has(:waiting) { min(soonest, longest_pause) } else { longest_pause }
     tasks.limit_waits(pause, () => wait_for_change(edit changes))

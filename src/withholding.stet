@@ -164,7 +164,7 @@ fn pages_copied(known: Owners, attempt: Attempt, file: Seen) -> List<Page> {
 
   clues: List<Digest?> = [
     labels.page_answered(attempt, file.path)?.digest,
-    attempt.page_of_sheet(file.identity),
+    attempt.page_tracked_as(file.identity),
     attempt.withheld.get(file.path),
   ]
 

@@ -23,15 +23,15 @@ pub type Worksheet {
 pub fn check_all(visit: Visit, top: Path, files: [cli.File]) -> List<Worksheet> {
   // Nobody's page is given out, even if it's ignored, and nor is a marked copy that's on record.
   claim if succeeds {
-    every sheet in result { not visit.book.has_page(sheet.digest) }
+    every worksheet in result { not visit.book.has_page(worksheet.digest) }
   }
 
   claim if succeeds {
-    every sheet in result { is_nobodys(visit.book, sheet.digest) }
+    every worksheet in result { is_nobodys(visit.book, worksheet.digest) }
   }
 
   claim if succeeds {
-    every sheet in result { not visit.book.due_notes.has(sheet.digest) }
+    every worksheet in result { not visit.book.due_notes.has(worksheet.digest) }
   }
 
   known = Owners.new(visit.book, visit.found)

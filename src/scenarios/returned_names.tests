@@ -63,8 +63,8 @@ test "however a page came to count twice, its feedback can be told apart" with s
     expect homework("return c") == ""
     given = files_in("pupils/Ann")
     for number in [5, 6] {
-      for note in ["marked", "comments", "voice"] {
-        file = given.first_where(it => it.path.contains("(attempt 1, {note}, дз {number})"))
+      for caption in ["marked", "comments", "voice"] {
+        file = given.first_where(it => it.path.contains("(attempt 1, {caption}, дз {number})"))
         expect file is some(found) and found.text.ends_with("|{if is_same { 0 } else { number }}")
       }
     }

@@ -8,7 +8,7 @@ import ./classroom {
 }
 import ./fixtures { decimals, expect_nothing_set, in_maths_class }
 
-const her_sheet = "c/pupils/Олена/Дроби/sheet.txt"
+const her_worksheet = "c/pupils/Олена/Дроби/sheet.txt"
 
 test "a worksheet is only work once it's been changed" with scenarios {
   in_maths_class(() => {
@@ -23,7 +23,7 @@ test "a worksheet is only work once it's been changed" with scenarios {
     expect homework("collect c") == ""
     expect row_of(each("Олена", "Тарас"), "Дроби") == "missing"
 
-    write_file(her_sheet, "her answers")
+    write_file(her_worksheet, "her answers")
     move("c/pupils/Тарас/Дроби/sheet.txt", "c/pupils/Тарас/дз 6.txt")
     expect homework("collect c") == "collected marking/Дроби/Олена #1 - sheet.txt\n"
     expect run_command("place c Дроби 'pupils/Тарас/дз 6.txt' {each("", "--also")}").exit_code == 1
@@ -54,7 +54,7 @@ test "a changed worksheet is collected and returned, whatever its name" with sce
 test "setting it again gives each pupil only the worksheets that they haven't had" with scenarios {
   in_maths_class(() => {
     _ = homework("assign c Дроби sheet.txt")
-    write_file(her_sheet, "her answers")
+    write_file(her_worksheet, "her answers")
     move("c/pupils/Тарас/Дроби", "bin/Дроби")
     write_file("c/pupils/Марко/.keep", "")
     expect row_of("Марко", "Дроби") == "not set" and row_of("Марко", decimals) == "missing"
@@ -99,7 +99,7 @@ test "worksheets with one name get free names, and those with the same bytes go 
 test "a worksheet that was first copied by hand can be set, and isn't given twice" with scenarios {
   in_maths_class(() => {
     wait(1m)
-    for path in [her_sheet, "c/pupils/Тарас/IMG.txt"] { write_file(path, "blank") }
+    for path in [her_worksheet, "c/pupils/Тарас/IMG.txt"] { write_file(path, "blank") }
     expect homework("assign c Дроби sheet.txt")
       == "made pupils/Тарас/Дроби/\ngave pupils/Тарас/Дроби/sheet.txt\n"
     expect homework("collect c") == ""
@@ -125,7 +125,7 @@ test "a pupil's own file isn't taken for a worksheet that couldn't be given" wit
     set_mode("c/pupils/Олена/Дроби", 0o555)
     expect run_command("assign c Дроби sheet.txt").exit_code == 1
     set_mode("c/pupils/Олена/Дроби", 0o755)
-    write_file(her_sheet, "her own")
+    write_file(her_worksheet, "her own")
     expect homework("assign c Дроби sheet.txt") == "gave pupils/Олена/Дроби/sheet (2).txt\n"
   })
 }
@@ -137,8 +137,8 @@ test "whatever fails, each pupil gets a worksheet once, and it isn't collected" 
     _ = simulate(() => run_command("assign c Дроби sheet.txt"))
     expect homework("collect c") == ""
 
-    hers = if read_file(her_sheet) is none { "blank" } else { "her answers" }
-    if hers != "blank" { write_file(her_sheet, hers) }
+    hers = if read_file(her_worksheet) is none { "blank" } else { "her answers" }
+    if hers != "blank" { write_file(her_worksheet, hers) }
     _ = homework("assign c Дроби sheet.txt")
     expect contents_of("pupils")
       == ["Олена/Дроби/sheet.txt: {hers}", "Тарас/Дроби/sheet.txt: blank"]

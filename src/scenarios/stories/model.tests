@@ -34,16 +34,16 @@ fn Upload.could_be(self) -> List<Topic> {
 
 pub type Due = unsaid | removed | just_past | soon
 
-// A `work` picks one of the pupils' files, and a `sheet` one of the teacher's.
+// A `work` picks one of the pupils' files, and a `paper` one of the teacher's.
 pub type Event =
   | hand_in(Pupil, Upload)
   | delete(work: u8)
   | place(work: u8, Topic)
   | place_also(work: u8, Topic)
   | ignore(work: u8)
-  | mark(sheet: u8)
-  | open_or_close(sheet: u8)
-  | file_or_unfile(sheet: u8)
+  | mark(paper: u8)
+  | open_or_close(paper: u8)
+  | file_or_unfile(paper: u8)
   | collect
   | give_back(only: Topic?)
   | replace_folder(Pupil)
@@ -66,7 +66,7 @@ data Work {
 data Attempt { pupil: Pupil, topic: Topic, number: Int, pages: List<Work> = [] }
 
 // A file in a marking folder: the copy of a page, or else the attempt's comments.
-data Sheet {
+data Paper {
   attempt: Int,
   name: Text,
   page: Text?,
@@ -75,13 +75,13 @@ data Sheet {
   is_filed: Bool = false,  // it's in the subfolder done/
 }
 
-data Delivery { sheet: Sheet, text: Text, sent: Duration }
+data Delivery { paper: Paper, text: Text, sent: Duration }
 
 pub type Model {
   now: Duration = 0s,
   works: List<Work> = [],
   attempts: List<Attempt> = [],
-  sheets: List<Sheet> = [],
+  papers: List<Paper> = [],
   deliveries: List<Delivery> = [],
   counts_for: Map<Text, List<Topic>> = Map(),  // by the text of each page that isn't ignored
   unconfirmed: Set<Pupil> = Set(),
@@ -104,8 +104,8 @@ fn note_path(pupil: Pupil, topic: Topic, time: Str) -> Text {
   "{pupil.folder}/{topic.title}/due {time.replace(":", ".")} UTC+0000.txt"
 }
 
-fn Model.folder_of(self, sheet: Sheet) -> Text {
-  "c/marking/{@attempts[sheet.attempt].topic.title}{if sheet.is_filed { "/done" } else { "" }}"
+fn Model.folder_of(self, paper: Paper) -> Text {
+  "c/marking/{@attempts[paper.attempt].topic.title}{if paper.is_filed { "/done" } else { "" }}"
 }
 
 // Makes the event happen, both on the simulated machine and in the model.
@@ -125,19 +125,19 @@ pub fn Model.play(edit self, event: Event) {
     :place(which, topic) => if pick(which, @works.size) is some(at) { @decide(at, topic) }
     :place_also(which, topic) => if pick(which, @works.size) is some(at) { @place_also(at, topic) }
     :ignore(which) => if pick(which, @works.size) is some(at) { @decide(at, none) }
-    :mark(which) => if pick(which, @sheets.size) is some(at) {
-      write_file("{@folder_of(@sheets[at])}/{@sheets[at].name}", "marks at {@now}")
-      @sheets[at].unsent = "marks at {@now}"
+    :mark(which) => if pick(which, @papers.size) is some(at) {
+      write_file("{@folder_of(@papers[at])}/{@papers[at].name}", "marks at {@now}")
+      @papers[at].unsent = "marks at {@now}"
     }
-    :open_or_close(which) => if pick(which, @sheets.size) is some(at) {
-      lock = "{@folder_of(@sheets[at])}/.~lock.{@sheets[at].name}#"
-      if @sheets[at].is_open { remove_file(lock) } else { write_file(lock, "teacher") }
-      @sheets[at].is_open = not @sheets[at].is_open
+    :open_or_close(which) => if pick(which, @papers.size) is some(at) {
+      lock = "{@folder_of(@papers[at])}/.~lock.{@papers[at].name}#"
+      if @papers[at].is_open { remove_file(lock) } else { write_file(lock, "teacher") }
+      @papers[at].is_open = not @papers[at].is_open
     }
-    :file_or_unfile(which) => if pick(which, @sheets.size) is some(at) and not @sheets[at].is_open {
-      from = "{@folder_of(@sheets[at])}/{@sheets[at].name}"
-      @sheets[at].is_filed = not @sheets[at].is_filed
-      move(from, "{@folder_of(@sheets[at])}/{@sheets[at].name}")
+    :file_or_unfile(which) => if pick(which, @papers.size) is some(at) and not @papers[at].is_open {
+      from = "{@folder_of(@papers[at])}/{@papers[at].name}"
+      @papers[at].is_filed = not @papers[at].is_filed
+      move(from, "{@folder_of(@papers[at])}/{@papers[at].name}")
     }
     :collect => {
       _ = homework("collect c")
@@ -270,11 +270,11 @@ fn Model.take_in(edit self, work: Work, topic: Topic) {
     attempt = newest
   } else {
     @attempts.push(Attempt { pupil: work.pupil, topic, number: earlier.size + 1 })
-    @sheets.push(Sheet { attempt, name: "{@label(attempt)} comments.txt", page: none })
+    @papers.push(Paper { attempt, name: "{@label(attempt)} comments.txt", page: none })
   }
 
   @attempts[attempt].pages.push(work)
-  @sheets.push(Sheet { attempt, name: "{@label(attempt)} - {work.upload.file}", page: work.text })
+  @papers.push(Paper { attempt, name: "{@label(attempt)} - {work.upload.file}", page: work.text })
 }
 
 fn Model.label(self, at: Int) -> Text { "{@attempts[at].pupil.folder} #{@attempts[at].number}" }
@@ -285,29 +285,29 @@ fn Model.may_join(self, at: Int, work: Work) -> Bool {
     and @attempts[at].pages.all(page => page.upload.file != work.upload.file)
 }
 
-fn Model.is_open(self, at: Int) -> Bool { @sheets.any(it => it.attempt == at and it.is_open) }
+fn Model.is_open(self, at: Int) -> Bool { @papers.any(it => it.attempt == at and it.is_open) }
 
-fn Model.is_held(self, sheet: Sheet) -> Bool {
-  pages = @attempts[sheet.attempt].pages.filter(it => sheet.page is none or sheet.page == it.text)
-  sheet.unsent is not none and not pages.any(page => @counts_for.has(page.text))
+fn Model.is_held(self, paper: Paper) -> Bool {
+  pages = @attempts[paper.attempt].pages.filter(it => paper.page is none or paper.page == it.text)
+  paper.unsent is not none and not pages.any(page => @counts_for.has(page.text))
 }
 
 fn Model.give_back(edit self, only: Topic?) {
-  for at, sheet in copy @sheets {
-    text = sheet.unsent else continue
-    attempt = @attempts[sheet.attempt]
+  for at, paper in copy @papers {
+    text = paper.unsent else continue
+    attempt = @attempts[paper.attempt]
     if only is some(topic) and topic != attempt.topic { continue }
-    if @unconfirmed.has(attempt.pupil) or @is_open(sheet.attempt) or @is_held(sheet) { continue }
-    @deliveries.push(Delivery { sheet, text, sent: @now })
-    @sheets[at].unsent = none
+    if @unconfirmed.has(attempt.pupil) or @is_open(paper.attempt) or @is_held(paper) { continue }
+    @deliveries.push(Delivery { paper, text, sent: @now })
+    @papers[at].unsent = none
   }
 }
 
 const waiting = "marks not returned yet"
 
 fn Model.stage(self, at: Int) -> Text {
-  if @sheets.any(sheet => sheet.attempt == at and sheet.unsent is not none) { return waiting }
-  if @deliveries.any(delivery => delivery.sheet.attempt == at) { return "returned" }
+  if @papers.any(paper => paper.attempt == at and paper.unsent is not none) { return waiting }
+  if @deliveries.any(delivery => delivery.paper.attempt == at) { return "returned" }
   if @is_open(at) { waiting } else { "unmarked" }
 }
 
@@ -332,7 +332,7 @@ fn Model.row(self, pupil: Pupil, topic: Topic) -> Text? {
   standing = if has_nothing {
     if has_doubtful { "to place" } else { "missing" }
   } else if unmarked_since is some(made) {
-    has_crossed = @deliveries.any(it => attempts.has(it.sheet.attempt) and it.sent > made)
+    has_crossed = @deliveries.any(it => attempts.has(it.paper.attempt) and it.sent > made)
     if is_marking or has_crossed { "resubmitted" } else { "unmarked" }
   } else {
     if is_marking { "being marked" } else { "returned" }
@@ -346,7 +346,7 @@ fn Model.row(self, pupil: Pupil, topic: Topic) -> Text? {
     details.push("has files to place")
   }
 
-  if @sheets.any(sheet => attempts.has(sheet.attempt) and @is_held(sheet)) {
+  if @papers.any(paper => attempts.has(paper.attempt) and @is_held(paper)) {
     details.push("has files held back")
   }
 
@@ -402,10 +402,10 @@ pub fn Model.expect_deliveries(self) {
   given = files_in("pupils").filter(file => file.text.starts_with("marks at "))
   expect given.size == @deliveries.size
   for delivery in @deliveries {
-    attempt = @attempts[delivery.sheet.attempt]
-    note = if delivery.sheet.page is none { "comments" } else { "marked" }
+    attempt = @attempts[delivery.paper.attempt]
+    caption = if delivery.paper.page is none { "comments" } else { "marked" }
     path = given.first_where(it => it.text == delivery.text)?.path else "lost"
     expect path.starts_with("{attempt.pupil.folder}/")
-    expect path.contains("(attempt {attempt.number}, {note}")
+    expect path.contains("(attempt {attempt.number}, {caption}")
   }
 }

@@ -6,7 +6,7 @@ pub type Photo = a | b
 pub type Holder = ann | bob | nobody
 
 // The teacher's files. The last two are saved by hand, and could show either photo.
-pub table Sheet | ending: Str         | photo: Photo? | is_collected: Bool {
+pub table Paper | ending: Str         | photo: Photo? | is_collected: Bool {
   copy_of_a     | "- a.jpg"           | Photo.a       | true
   copy_of_b     | "- b.jpg"           | Photo.b       | true
   comments      | "comments.txt"      | none          | true
@@ -15,60 +15,60 @@ pub table Sheet | ending: Str         | photo: Photo? | is_collected: Bool {
 }
 
 pub type Turn =
-  | mark(Sheet)
-  | release(Sheet)
+  | mark(Paper)
+  | release(Paper)
   | move(Photo, to: Holder)
   | ignore(Photo)
   | place(Photo, in_essay: Bool)
 
-// `unsent` has what the teacher wrote last. `waived` has each sheet that was released, with the
+// `unsent` has what the teacher wrote last. `waived` has each paper that was released, with the
 // photos that were in doubt then, and whether they were ignored.
 type Family {
   ignored: Set<Photo> = Set(),
   handed_in_by_bob: Set<Photo> = Set(),
-  released: Set<Sheet> = Set(),
-  waived: Set<(Sheet, Photo, Bool)> = Set(),
-  unsent: Map<Sheet, Text> = Map(),
+  released: Set<Paper> = Set(),
+  waived: Set<(Paper, Photo, Bool)> = Set(),
+  unsent: Map<Paper, Text> = Map(),
 }
 
 fn Photo.path(self, pupil: Str) -> Text { "c/pupils/{pupil}/essay/{@name}.jpg" }
 
 fn Photo.is_with_ann(self) -> Bool { read_file(@path("Ann")) is not none }
 
-fn Sheet.path(self) -> Text { "marking/Essay/Ann #1 {@ending}" }
+fn Paper.path(self) -> Text { "marking/Essay/Ann #1 {@ending}" }
 
-fn Sheet.photos(self) -> List<Photo> { Photo.all.filter(it => @photo is none or @photo == it) }
+fn Paper.photos(self) -> List<Photo> { Photo.all.filter(it => @photo is none or @photo == it) }
 
-fn Family.is_ignored(self, sheet: Sheet) -> Bool { sheet.photos().all(it => @ignored.has(it)) }
+fn Family.is_ignored(self, paper: Paper) -> Bool { paper.photos().all(it => @ignored.has(it)) }
 
-fn Family.doubts(self, sheet: Sheet, photo: Photo) -> Bool {
+fn Family.doubts(self, paper: Paper, photo: Photo) -> Bool {
   has_moved = @handed_in_by_bob.has(photo) and not photo.is_with_ann()
-  @ignored.has(photo) or (has_moved and not @released.has(sheet))
+  @ignored.has(photo) or (has_moved and not @released.has(paper))
 }
 
-fn Family.is_not_anns(self, sheet: Sheet) -> Bool { sheet.photos().all(it => @doubts(sheet, it)) }
+fn Family.is_not_anns(self, paper: Paper) -> Bool { paper.photos().all(it => @doubts(paper, it)) }
 
-fn Family.is_held(self, sheet: Sheet) -> Bool {
-  is_guess = not sheet.is_collected and Photo.all.any(photo => {
-    @doubts(sheet, photo) and not @waived.has((sheet, photo, @ignored.has(photo)))
+fn Family.is_held(self, paper: Paper) -> Bool {
+  is_guess = not paper.is_collected and Photo.all.any(photo => {
+    @doubts(paper, photo) and not @waived.has((paper, photo, @ignored.has(photo)))
   })
 
-  @unsent.has(sheet) and (@is_not_anns(sheet) or is_guess)
+  @unsent.has(paper) and (@is_not_anns(paper) or is_guess)
 }
 
 fn Family.play(edit self, turn: Turn, number: Int) {
   match turn {
-    :mark(sheet) => {
-      write_file("c/{sheet.path()}", "marks {number}")
-      @unsent[sheet] = "marks {number}"
+    :mark(paper) => {
+      write_file("c/{paper.path()}", "marks {number}")
+      @unsent[paper] = "marks {number}"
     }
-    :release(sheet) => {
-      is_allowed = @is_held(sheet) and not @is_ignored(sheet)
-      expect run_command("release c '{sheet.path()}'").exit_code == if is_allowed { 0 } else { 1 }
+    :release(paper) => {
+      is_allowed = @is_held(paper) and not @is_ignored(paper)
+      expect run_command("release c '{paper.path()}'").exit_code == if is_allowed { 0 } else { 1 }
       if not is_allowed { return }
-      if @is_not_anns(sheet) { @released.add(sheet) }
+      if @is_not_anns(paper) { @released.add(paper) }
       for photo in Photo.all {
-        if @doubts(sheet, photo) { @waived.add((sheet, photo, @ignored.has(photo))) }
+        if @doubts(paper, photo) { @waived.add((paper, photo, @ignored.has(photo))) }
       }
     }
     :move(photo, to) => {
@@ -100,12 +100,12 @@ pub fn expect_right_holds(turns: [Turn]) {
     family.play(turn, number)
     wait(5s)
     output = homework("return c")
-    for sheet in Sheet.all {
-      is_held = family.is_held(sheet)
-      expect output.contains("{sheet.path()} is held") == is_held
-      text = family.unsent.get(sheet) else continue
+    for paper in Paper.all {
+      is_held = family.is_held(paper)
+      expect output.contains("{paper.path()} is held") == is_held
+      text = family.unsent.get(paper) else continue
       expect texts_in("pupils/Ann").has(text) != is_held
-      if not is_held { _ = family.unsent.swap_remove(sheet) }
+      if not is_held { _ = family.unsent.swap_remove(paper) }
     }
 
     expect not texts_in("pupils/Bob").any(text => text.starts_with("marks"))
