@@ -52,7 +52,7 @@ pub fn take_in(edit visit: Visit, arrival: Arrival, edit report: Report) {
   }
 
   folder = visit.found.marking_files(assignment)
-  is_all_read = not visit.found.incomplete.has("marking/{assignment}")
+  is_all_read = not visit.found.incomplete.has(:marking(assignment))
   grouping.add(edit visit.book, pupil, assignment, page, folder, is_all_read)
 }
 

@@ -6,7 +6,6 @@ import ./due_times
 import ./ledger { Digest, Ledger, Posted, Task }
 import ./names
 import ./report { Report }
-import ./survey
 import ./visit { Visit }
 
 // Only `note_for` makes one, and a note can't be given without it.
@@ -100,7 +99,7 @@ fn prepare(
     if not removed.is_empty() { report.add(:done, "removed pupils/{pupil}/{had.path}") }
 
     // The survey passes over a file with a second hard link, and has said so.
-    for path in removed { report.take_back(:left_alone, survey.not_ordinary(path)) }
+    for path in removed { report.take_back(path) }
     task.note = none
   }
 

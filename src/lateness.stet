@@ -49,7 +49,7 @@ pub fn remark(
   // Nobody is late or overdue while work that may have been in time is unread or has to be placed.
   claim if result is some(:late | :overdue(_)) {
     book.due(pupil, title) is some(limit)
-      and not found.incomplete.has("pupils/{pupil}")
+      and not found.incomplete.has(:pupil(pupil))
       and every each in sorted.unplaced {
         if each.pupil == pupil and (each.could_be.is_empty() or each.could_be.has(title)) {
           is_after(each.file.modified, each.file.arrived, limit)
@@ -84,7 +84,7 @@ pub fn remark(
   due = try book.due(pupil, title)
   if is_missing and due_times.is_in_time(now, due) { return :due(due) }
 
-  may_be_in_time = found.incomplete.has("pupils/{pupil}") or sorted.unplaced.any(each => {
+  may_be_in_time = found.incomplete.has(:pupil(pupil)) or sorted.unplaced.any(each => {
     each.pupil == pupil
       and (each.could_be.is_empty() or each.could_be.has(title))
       and due_times.is_in_time(book.time_of(pupil, each.file.digest, each.file.time()), due)

@@ -99,8 +99,8 @@ fn row_for(visit: Visit, sorted: Intake, pupil: Str, title: Str) -> Row {
   }
 
   // Neither is said on the strength of a folder that wasn't all read.
-  claim if result.standing is :missing { not visit.found.incomplete.has("pupils/{pupil}") }
-  claim if result.standing is :returned { not visit.found.incomplete.has("marking/{title}") }
+  claim if result.standing is :missing { not visit.found.incomplete.has(:pupil(pupil)) }
+  claim if result.standing is :returned { not visit.found.incomplete.has(:marking(title)) }
 
   attempts = visit.book.attempts.filter(each => each.pupil == pupil and each.assignment == title)
   var stages = List<Stage>(), details = List<Text>(), last_arrival: Moment? = none, has_held = false
@@ -139,8 +139,8 @@ fn row_for(visit: Visit, sorted: Intake, pupil: Str, title: Str) -> Row {
   if has_held { details.push("has files held back") }
 
   apparent = standing.of(Facts { stages, has_unplaced, has_crossed, has_held })
-  if (apparent is :missing and visit.found.incomplete.has("pupils/{pupil}"))
-      or (apparent is :returned and visit.found.incomplete.has("marking/{title}")) {
+  if (apparent is :missing and visit.found.incomplete.has(:pupil(pupil)))
+      or (apparent is :returned and visit.found.incomplete.has(:marking(title))) {
     return Row { standing: :unknown, details: details + ["some files weren't read"] }
   }
 

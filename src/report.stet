@@ -13,7 +13,11 @@ pub table Kind | prefix: Str {
   failed       | "failed: "
 }
 
-pub data Line { kind: Kind, text: Text }
+pub data Line {
+  kind: Kind,
+  text: Text,
+  passed_over: Text? = none,  // the path of the file that it says was passed over
+}
 
 pub type Report { pub readonly lines: List<Line> = [] }
 
@@ -33,9 +37,12 @@ pub fn Report.keep_only(edit self, kind: Kind) { @lines.retain(line => line.kind
 
 pub fn Report.remove(edit self, kind: Kind) { @lines.retain(line => line.kind != kind) }
 
-pub fn Report.take_back(edit self, kind: Kind, text: Str) {
-  @lines.retain(line => line.kind != kind or line.text != text)
+// Says that a file was left alone. If it's then removed after all, call `take_back`.
+pub fn Report.pass_over(edit self, path: Str, why: Str) {
+  @lines.push(Line { kind: :left_alone, text: "{path} {why}", passed_over: path })
 }
+
+pub fn Report.take_back(edit self, path: Str) { @lines.retain(line => line.passed_over != path) }
 
 // Pupils choose their files' names, which mustn't be able to control the teacher's terminal.
 pub fn Line.printed(self) -> Text { "{@kind.prefix}{printf.replace_control_chars(@text)}" }

@@ -67,7 +67,7 @@ pub fn assign(
 fn choose(visit: Visit, named: [Text], edit report: Report) -> Set<Text> {
   var all = Set.of(visit.found.pupils.keys())
   for root in visit.found.incomplete {
-    if root.strip_prefix("pupils/") is some(pupil) { all.add(pupil) }
+    if root is :pupil(pupil) { all.add(pupil) }
   }
 
   if named.is_empty() { return all }

@@ -27,17 +27,25 @@ pub fn Seen.is_settled(self, settle: Duration) -> Bool { not @is_open and @still
 // A slow sync makes a file arrive late, and a fast clock makes it seem to be modified late.
 pub fn Seen.time(self) -> Moment { min(@modified, @arrived) }
 
+// A pupil's folder, or an assignment's marking folder.
+pub type Root = pupil(name: Text) | marking(title: Text)
+
+fn Root.path(self) -> Text {
+  match self {
+    :pupil(name) => "pupils/{name}"
+    :marking(title) => "marking/{title}"
+  }
+}
+
 // The files of each pupil, and the files in each assignment's marking folder. The folders in
-// `incomplete`, such as "pupils/Олена", have files that weren't read, or were left out altogether.
+// `incomplete` have files that weren't read, or were left out altogether.
 pub data Survey {
   pupils: Map<Text, List<Seen>>,
   marking: Map<Text, List<Seen>>,
-  incomplete: Set<Text> = Set(),
+  incomplete: Set<Root> = Set(),
 }
 
-pub fn Survey.has_all_marks(self) -> Bool {
-  not @incomplete.any(root => root.starts_with("marking/"))
-}
+pub fn Survey.has_all_marks(self) -> Bool { not @incomplete.any(root => root is :marking(_)) }
 
 pub fn Survey.pupil_files(self, pupil: Str) -> [Seen] {
   if @pupils.get(pupil) is some(files) { files } else { [] }
@@ -67,7 +75,7 @@ type Surveyor {
   earlier: Digests,
   wanted: Set<Text>,
   current: Digests = Digests {},
-  incomplete: Set<Text> = Set(),
+  incomplete: Set<Root> = Set(),
 }
 
 // The `wanted` paths are looked at even if they're named like an editor's own files.
@@ -78,8 +86,8 @@ pub fn look_at(opened: Class, take wanted: Set<Text>, edit report: Report) -> Su
   var surveyor = Surveyor { earlier, wanted }, survey = Survey { pupils: Map(), marking: Map() }
 
   for pupil in folders_in(opened.top, "pupils", edit report) {
-    survey.pupils[pupil] = surveyor.scan(opened.top, "pupils/{pupil}", edit report) catch e {
-      surveyor.incomplete.add("pupils/{pupil}")
+    survey.pupils[pupil] = surveyor.scan(opened.top, :pupil(pupil), edit report) catch e {
+      surveyor.incomplete.add(:pupil(pupil))
       report.add_failure(e)
       continue
     }
@@ -87,7 +95,7 @@ pub fn look_at(opened: Class, take wanted: Set<Text>, edit report: Report) -> Su
 
   // Here a failure ends the run, since a folder that seemed empty would hide the teacher's marks.
   for title in folders_in(opened.top, "marking", edit report) {
-    survey.marking[title] = surveyor.scan(opened.top, "marking/{title}", edit report)
+    survey.marking[title] = surveyor.scan(opened.top, :marking(title), edit report)
   }
 
   if surveyor.current != surveyor.earlier {
@@ -111,32 +119,29 @@ fn folders_in(top: io.Folder, path: Str, edit report: Report) -> List<Text> {
   folders
 }
 
-fn Surveyor.scan(edit self, top: io.Folder, root: Str, edit report: Report) -> List<Seen> {
-  folder = top.subfolder(root)
+fn Surveyor.scan(edit self, top: io.Folder, root: Root, edit report: Report) -> List<Seen> {
+  root_path = root.path()
+  folder = top.subfolder(root_path)
   entries = folder.walk(enter: below => not names.is_hidden(below), on_failure: (_, failure) => {
     @incomplete.add(root)
     report.add_failure(copy failure)
   })
 
   hidden = Set.of(entries.map(entry => entry.name).filter(path => names.is_hidden(path)))
-  is_marking = root.starts_with("marking/")
-  foreign = if root.strip_prefix("pupils/") is some(pupil) {
-    others_folders(pupil, hidden)
-  } else {
-    []
-  }
+  is_marking = root is :marking(_)
+  foreign = if root is :pupil(pupil) { others_folders(pupil, hidden) } else { [] }
 
   for below in foreign {
     @incomplete.add(root)
-    report.add(:left_alone, "{root}/{below} seems to be another pupil's folder")
+    report.add(:left_alone, "{root_path}/{below} seems to be another pupil's folder")
   }
 
   var files = List<Seen>()
   for entry in entries {
     if entry.stat.kind is :folder { continue }
-    if names.is_scratch(entry.name) and not @wanted.has("{root}/{entry.name}") { continue }
+    if names.is_scratch(entry.name) and not @wanted.has("{root_path}/{entry.name}") { continue }
     if foreign.any(below => entry.name.starts_with("{below}/")) { continue }
-    found = @look(folder, root, entry) catch e {
+    found = @look(folder, root_path, entry) catch e {
       @incomplete.add(root)
       if e.reason is not :missing { report.add_failure(e) }
       continue
@@ -144,11 +149,13 @@ fn Surveyor.scan(edit self, top: io.Folder, root: Str, edit report: Report) -> L
 
     var file = found else {
       if entry.stat.kind is :file { @incomplete.add(root) }
-      report.add(:left_alone, not_ordinary("{root}/{entry.name}"))
+      report.pass_over("{root_path}/{entry.name}", "is a link, or isn't an ordinary file")
       continue
     }
 
-    if file.is_empty and not is_marking { report.add(:left_alone, "{root}/{file.path} is empty") }
+    if file.is_empty and not is_marking {
+      report.add(:left_alone, "{root_path}/{file.path} is empty")
+    }
 
     // A lock in a pupil's folder came from another machine, and may never be removed.
     if is_marking and names.editor_locks(file.path).any(lock => hidden.has(lock)) {
@@ -160,8 +167,6 @@ fn Surveyor.scan(edit self, top: io.Folder, root: Str, edit report: Report) -> L
 
   files
 }
-
-pub fn not_ordinary(path: Str) -> Text { "{path} is a link, or isn't an ordinary file" }
 
 // Returns the subfolders of a pupil's folder that have somebody else's tag among the `hidden`
 // files.

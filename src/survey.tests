@@ -22,7 +22,7 @@ test "only a pupil's own ordinary files are seen" {
   expect survey.pupils.map((pupil, files) => "{pupil}: {files.map(file => file.path).join(" ")}")
     == ["Ann: a/1.jpg", "Bob: 4.jpg"]
   expect report.lines.count(line => line.kind is :left_alone) == 4
-  expect survey.incomplete.keys() == ["pupils/Ann", "pupils/Bob"]
+  expect survey.incomplete.keys() == [:pupil("Ann"), :pupil("Bob")]
 }
 
 test "a copy is open while an editor's lock is beside it" {

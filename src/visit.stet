@@ -28,7 +28,7 @@ pub fn Visit.begin(path: Path, edit report: Report) -> Visit {
   var found = survey.look_at(opened, worksheets.oddly_named(saved), edit report)
   known = known_pupils(opened, saved, found.pupils.keys(), edit report)
   for pupil in found.pupils.keys() {
-    if not known.has(pupil) { found.incomplete.add("pupils/{pupil}") }
+    if not known.has(pupil) { found.incomplete.add(:pupil(pupil)) }
   }
 
   found.pupils.retain((pupil, _) => known.has(pupil))
