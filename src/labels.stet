@@ -14,9 +14,11 @@ pub fn has_label(name: Str, wanted: Str) -> Bool {
 
 pub fn label_of(attempt: Attempt) -> Text { label(attempt.pupil, attempt.number) }
 
-pub fn copy_name(attempt: Attempt, page: Page) -> Text {
+pub fn copy_name(attempt: Attempt, page: Page) -> Text { name_under(label_of(attempt), page) }
+
+fn name_under(own_label: Str, page: Page) -> Text {
   name = names.file_name(page.path)
-  names.fitted("{label_of(attempt)} - {names.without_extension(name)}", names.extension(name))
+  names.fitted("{own_label} - {names.without_extension(name)}", names.extension(name))
 }
 
 pub fn comments_name(attempt: Attempt) -> Text { "{label_of(attempt)} comments.txt" }
@@ -37,9 +39,10 @@ pub fn page_answered(attempt: Attempt, path: Str) -> Page? {
 data Closest { at: Int? = none, likeness: Int = 0 }
 
 fn closest_page(attempt: Attempt, name: Str) -> Closest {
+  own_label = label_of(attempt)
   var closest = Closest {}
   for at, page in attempt.pages {
-    copied_as = copy_name(attempt, page)
+    copied_as = name_under(own_label, page)
     if copied_as == name { return Closest { at, likeness: name.size + 1 } }
     stem = names.without_extension(copied_as)
     if stem.size > closest.likeness and name.starts_with(stem) {
