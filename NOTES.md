@@ -37,21 +37,17 @@
   the run exit 1 if `--to` names it, or its note needs changing.
 
 ### Due times
-- A time is in the machine's zone, and is shown in the zone that it has now. A date alone means 23:59,
-  and all of the minute is in time. A time that the clocks skip is bad, and one that they repeat means
-  the later. One that's outside the years 0 to 9999 in UTC is bad too.
-- A file's time is the earlier of its modification time and its arrival. Once a pupil has been set
-  homework, their bytes keep the earliest time that any run has seen for them, so copying, renaming or
-  touching a file doesn't make it late.
+- A time is in the machine's zone, and is shown in the zone that it has now. A time that the clocks skip
+  is bad, and one that they repeat means the later. One that's outside the years 0 to 9999 in UTC is bad
+  too.
+- Once a pupil has been set homework, their bytes keep the earliest time that any run has seen for them,
+  so copying, renaming or touching a file doesn't make it late.
 - A "missing" row ends with `due TIME`, and then with `overdue since TIME`. A row ends with `late` if
   it has pages that count, collected or waiting, and none was in time.
-- Neither `late` nor `overdue` is said while some of the pupil's files weren't read, or while a file
-  that was in time is waiting to be placed, and could be this work or fits nothing.
 
 ### Notes of due times
 - A note is known by its bytes, in any pupil's folder and for good. A page that was collected before
   any note had its bytes still counts, and doesn't stop that note from being given.
-- A note that a pupil has written in is their work, and is never removed.
 - A pupil gets no note until the assignment is set for them. It's set even if the note then fails.
 - Only a pupil's latest note is removed, and only from the path where it was given. So an older one
   that they put back stays, as does one in a pupil's folder that has been renamed. A second hard link to
@@ -63,9 +59,8 @@
 - If the machine's zone is unknown and some note needs it, the run changes no note and exits 1.
 
 ### Matching
-- A file in a hand-in folder, at any depth, is for that assignment, even if the title could be another
-  or the file was once collected for another. It's listed if the rest of its path could be another
-  assignment, or completes a name of another's that the title alone doesn't have.
+- A file in a hand-in folder is for that assignment at any depth, and even if the title could be another
+  or the file was once collected for another.
 - A file with any worksheet's bytes is never collected, listed or placed. Any other file at a path
   where a worksheet was given is work for that assignment, even if it's named like a backup.
 - A file fits an assignment if its name and its folders' names have all the words of the title, or
@@ -83,8 +78,7 @@
 - A second dotted number or date is never a page. If it's another assignment's number it makes a list,
   in either order and whatever is between them: `вправа 2.4 2.3`, `тест 15.01.2027, 22.01.2027`. But the
   date in `вправа 2.3 03.01.2027` isn't the number 3.1.
-- A letter after a number doesn't end a list or a range: `дз 5б, 6`, `дз 5б 6`, `дз 5 (б), 6`. One that
-  stands alone between two numbers may mean "page", so `дз 5 с 6` is дз 5.
+- A letter after a number doesn't end a list or a range: `дз 5б, 6`, `дз 5б 6`, `дз 5 (б), 6`.
 - A date with a year of four digits isn't a range, and its day isn't an assignment's number.
 - Nor is a day from 1 to 31, a dot and a month from 01 to 12, with or without a dot and a year of two
   digits, unless some assignment's name has that number. A name with 5.1 doesn't have 5.01. The day
@@ -100,15 +94,12 @@
   later, as with `дз 5-6` or `дз 5, дз 6`, even if it has left the folder. It still counts where it
   was collected, and stays listed until it counts for all that it could be, or gets a plain `place`
   or `ignore`. Other words in its name don't get it listed.
-- Placing a file that was collected elsewhere, or ignoring it, takes it off that assignment's list.
-  Its old copy stays. A folder stands for the files in it that have to be placed.
-- `place --also` takes a file off nothing, and each assignment has its own copy, attempt and row. A
-  file that was waiting to be collected for another assignment still is. One that was listed stays so
-  until it counts for all that it could be, or gets a plain `place` or `ignore`.
-- Plain `place` means this assignment alone, and `ignore` takes a file off all of them. That includes
-  those that it was collected for before it was renamed.
-- `place` and `ignore` take a collected page by its old path, once it has left the folder. A path
-  stands for the last file that had it.
+- A plain `place` or `ignore` also takes a file off the assignments that it was collected for before it was
+  renamed. Its old copies stay.
+- After `place --also`, a file that was waiting to be collected for another assignment still is. One that
+  was listed stays so until it counts for all that it could be, or gets a plain `place` or `ignore`.
+- For `place` and `ignore`, a path stands for the last file that had it, and a folder for the files in it
+  that have to be placed.
 - A placement is for that file as it is. A new version of it is matched afresh, and a second file
   with its bytes still counts where it was collected. One that's named for an assignment which those
   bytes were taken off, or for any if they've been ignored and count nowhere, is listed to be placed.
@@ -120,14 +111,12 @@
 - A file joins the pupil's newest attempt if it was made within an hour of one of its pages, no page
   there has its name, and the teacher hasn't opened or marked that attempt. Otherwise it starts a
   new one, which has only the new files. Documents are grouped as photographs are.
-- While a file in a marking folder can't be read, no page joins an attempt that's already there.
 - A file that's open for writing is left for later. `collect`, `return` and `place` wait three
   seconds for one that has only just changed. `place` does nothing until all its files are complete.
 - If the copy of a pupil's newest attempt is deleted before it's marked, it's made again.
 - An attempt's number is skipped if some other file in the marking folder already has that label.
 
 ### Returning
-- Marks go without the teacher's approval.
 - The program's own words, such as "marked" in a returned file's name, are in English.
 - Subfolders of a marking folder count as part of it.
 - Nothing of an attempt goes back while one of its files is open for writing, or has the lock file
@@ -139,18 +128,19 @@
   folder and name as one of its own, as in `дз 5-6 (attempt 1, marked, дз 6).jpg` and then
   `marked 2, дз 6`. The extension and any `(attempt 1, …)` don't count, and a page has the name that it
   was found under and the one that it has now. An old title is another assignment.
-- Two files with the same bytes are two pages while both are there. A title is shortened if the name
-  wouldn't fit.
-- What has already gone back keeps its name. Numbers start again once a name has a title.
+- Two files with the same bytes are two pages while both are there.
+- Numbers start again once a name has a title.
 - A page that's put back names its assignment in the same way, unless the other has that very page.
 - A page that's gone from the pupil's folder is put back with the feedback, unless the teacher has
   ignored it or placed it elsewhere, or another pupil has the same bytes.
   If a file or a link has taken its folder's place, the feedback waits, and that's reported.
-- A returned file that the pupil changes is new work. In another assignment's hand-in folder, it's work
-  for that one too, and so is a page that was put back, unless that's just where it was put.
+- A returned file that the pupil changes is new work outside hand-in folders too. A page isn't work for
+  the hand-in folder that it has only been put back in.
 - Unchanged marks and comments are never collected unless they're placed, wherever they're moved.
 - A pupil's own answer may be just `12`, as a comment may. So a file with a returned comment's very text,
   under a name of the pupil's own, is listed to be placed if it's for another assignment.
+
+### Holds
 - A file with the bytes of another attempt's page or marked copy, in any version that a run has seen,
   is held until it's moved back. So is a file that was moved here from another attempt. If two
   attempts' copies are the same, both are held, unless they answer the same page.
@@ -159,24 +149,18 @@
 - An unsent comment hasn't moved while one of its attempt's comment files still contains its text, apart
   from line endings and spaces at its ends. If it's replaced or cleared, that text may be held under
   another label.
-- A comment that's held only for that can be released unchanged. That frees every comment with its text,
-  and the attempt that it came from no longer waits for it.
+- Once a held comment is released, the attempt that it came from no longer waits for it.
 - A file that's named more like a page of the pupil's other assignment than like any here is held
   until it's moved or renamed.
-- Marks on an ignored page are held. If every page of an attempt is ignored, so is all feedback under
-  its label. Placing the page in any assignment ends this hold, and `release` doesn't. Marks on a
+- Placing an ignored page in any assignment ends the hold on its marks, and `release` doesn't. Marks on a
   page that was only placed elsewhere go back.
 - A page that an older build took off an assignment counts as ignored, unless its bytes count for
   another of that pupil's.
-- The same hold applies to a page that's gone from its pupil's folder, if another pupil has handed in
-  its bytes, even if theirs is ignored or isn't collected yet. `release` ends it for the file of that
-  name, with no change needed, and later changes go too. `place` doesn't end it.
-- In an attempt with a page that's ignored or has moved like that, only the comments file and the other
-  pages' copies go back, under the very names that they were collected with. Any other unsent file under
-  its label is held until it's released, with no change needed.
-- That release is for the file of that name, and later changes go too. It ends if a run finds the file
-  gone, or if a page is then ignored, or another moves.
-- Each report of a held file says why, and what to do. Deleting the file ends it.
+- A page that's gone from its pupil's folder has moved if another pupil has handed in its bytes, even if
+  theirs is ignored or isn't collected yet. `place` doesn't end the hold on its marks. `release` ends it
+  for good, for any file of that name, so later changes go too.
+- If a file is held only since it may show an ignored or moved page, its release covers later changes too.
+  But it ends if a run finds the file gone, or if a page is then ignored, or another moves.
 - Every command but `init` and `confirm` records what it sees in the marking folders, even `list`.
   Apart from `release`, they report all that's held.
 
@@ -199,5 +183,3 @@
 - A name can't be confirmed while another folder has its hidden file. Nor can a name that has
   attempts, for a folder that has another name's. Removing that file says they're the same pupil.
 - A subfolder that has another pupil's hidden file is reported, and its files count as unread.
-- A pupil's folder has no limits. A huge file is copied twice, and folders that are nested 3,000 deep
-  make every run take a minute and a half.
