@@ -63,6 +63,11 @@ pub spec fn may_go(book: Ledger, found: Survey, attempt: Attempt, file: Seen) ->
   }
 }
 
+spec fn is_released(attempt: Attempt, page: Page, name: Str) -> Bool {
+  attempt.releases.has(Release { name, despite: :one_doubt(page.digest, true) })
+    or attempt.releases.has(Release { name, despite: :one_doubt(page.digest, false) })
+}
+
 // Either the program gave the file its name, as the comments or as the copy of a page that isn't
 // barred, or the teacher has released it in spite of each page that is.
 pub spec fn is_no_guess(book: Ledger, found: Survey, attempt: Attempt, file: Seen) -> Bool {
@@ -72,11 +77,7 @@ pub spec fn is_no_guess(book: Ledger, found: Survey, attempt: Attempt, file: See
   }
 
   name == labels.comments_name(attempt) or is_own_copy or every page in attempt.pages {
-    if is_barred(book, found, attempt, page, name) {
-      any release in attempt.releases {
-        release.name == name and release.despite is :one_doubt(digest, _) and digest == page.digest
-      }
-    }
+    if is_barred(book, found, attempt, page, name) { is_released(attempt, page, name) }
   }
 }
 
@@ -112,8 +113,24 @@ pub fn judge(book: Ledger, found: Survey, known: Owners, attempt: Attempt, file:
   }
 
   if labels.is_collected_name(attempt, name) { return none }
-  for doubt in doubts(book, found, attempt, attempt.pages, name) {
-    if not attempt.releases.has(doubt.release_for(name)) { return :may_show(doubt) }
+  :may_show(try unreleased_doubt(book, found, attempt, name))
+}
+
+// Returns the first doubt that the file of this name hasn't been released in spite of.
+fn unreleased_doubt(book: Ledger, found: Survey, attempt: Attempt, name: Str) -> Doubt? {
+  claim if result is some(doubt) {
+    attempt.pages.has(doubt.page) and is_barred(book, found, attempt, doubt.page, name)
+  }
+
+  claim every page in attempt.pages {
+    if result is none and is_barred(book, found, attempt, page, name) {
+      is_released(attempt, page, name)
+    }
+  }
+
+  for page in attempt.pages {
+    doubt = doubt_about(book, found, attempt, page, name) else continue
+    if not attempt.releases.has(doubt.release_for(name)) { return doubt }
   }
 
   none
@@ -142,7 +159,6 @@ fn doubt_about(book: Ledger, found: Survey, attempt: Attempt, page: Page, name: 
   claim (result is not none) == is_barred(book, found, attempt, page, name)
   claim if result is some(doubt) { doubt.page == page }
 
-  prove was_ignored(book, attempt.pupil, page) == book.is_ignored(attempt.pupil, page)
   prove has_moved(book, found, attempt.pupil, page)
     == (whereabouts.moved_to(book, found, attempt.pupil, page) is not none)
 
