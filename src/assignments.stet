@@ -160,9 +160,10 @@ fn may_have_phrase_at(part: [Word], at: Int, phrase: [Word], search: Search) -> 
   claim if search is :in_list and plainly_has_at(part, at, phrase) { result }
 
   word = phrase.find_where(each => not each.is_number) else return false
+  if not phrase[word].is_like(part[at]) { return false }
+
   (before, after) = (part[..at], part[at + 1..])
-  phrase[word].is_like(part[at])
-    and search.finds(phrase[..word], before, number_lists.trailing_run(before))
+  search.finds(phrase[..word], before, number_lists.trailing_run(before))
     and search.finds(phrase[word + 1..], after, number_lists.leading_run(after))
 }
 
